@@ -1,0 +1,32 @@
+// The additives and base fluids that the crew works with.
+
+pub type Name = Text
+  where not it.is_blank() and it.char_count() <= 60, "Enter a name of up to 60 characters."
+
+// Every unit is a concentration, so a jar on the bench can be compared with a whole pit.
+pub table Unit              | label: Str {
+  pounds_per_barrel         | "lb/bbl"
+  gallons_per_barrel        | "gal/bbl"
+  kilograms_per_cubic_meter | "kg/m³"
+  liters_per_cubic_meter    | "L/m³"
+  percent_by_volume         | "% vol"
+}
+
+pub table Purpose  | label: Str {
+  viscosifier      | "Viscosifier"
+  weighting        | "Weighting agent"
+  fluid_loss       | "Fluid-loss control"
+  thinner          | "Thinner"
+  shale_inhibitor  | "Shale inhibitor"
+  alkalinity       | "pH and hardness"
+  lost_circulation | "Lost circulation"
+  lubricant        | "Lubricant"
+  emulsifier       | "Emulsifier"
+  biocide          | "Biocide"
+  corrosion        | "Corrosion control"
+  other            | "Other"
+}
+
+pub data Additive { key id: Text, name: Name, purpose: Purpose, unit: Unit }
+
+pub data Catalog { additives: List<Additive> }
