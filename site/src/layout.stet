@@ -21,7 +21,7 @@ pub view Layout(children: view()) {
 
 // Goes around the screens that need an account.
 pub view Shell(children: view()) in Layout {
-  live name = await Server.account.my_name()
+  live me = await Server.account.me()
 
   // A failure that someone records shows at once in every open grid.
   task live { await Server.follow_changes() }
@@ -32,11 +32,14 @@ pub view Shell(children: view()) in Layout {
       <nav>
         <NavLink section=""><Icon name={icons.list_checks}/>"Check"</NavLink>
         <NavLink section="catalog"><Icon name={icons.package}/>"Catalog"</NavLink>
+        if @me.is_lead {
+          <NavLink section="people"><Icon name={icons.users}/>"People"</NavLink>
+        }
       </nav>
       <div class="row">
         <a class="account-link" href="/account" aria-label="Your account">
-          <Avatar name={@name}/>
-          <span class="wide-only">{@name}</span>
+          <Avatar name={@me.name}/>
+          <span class="wide-only">{@me.name}</span>
         </a>
         <button class="ghost small" on.click={Server.sign_out("/")}>"Sign out"</button>
       </div>
