@@ -1,0 +1,95 @@
+// What's proved about marks. The rules are stated here afresh, from the brief, and share no helper
+// with the code that they judge.
+import ./marks { Finding, judge }
+import ./pairs { Dose, Pair }
+
+pub spec fn is_two_additives(pair: Pair) -> Bool {
+  pair.first.additive_id != pair.second.additive_id
+}
+
+// In thousandths. It's 0 for an additive that the pair doesn't have.
+spec fn amount_in(pair: Pair, dose: Dose) -> Int {
+  if pair.first.additive_id == dose.additive_id { return pair.first.amount.units }
+  if pair.second.additive_id == dose.additive_id { pair.second.amount.units } else { 0 }
+}
+
+spec fn stands_for(finding: Finding, planned: Pair) -> Bool {
+  not finding.is_retired
+    and finding.pair.fluid_id == planned.fluid_id
+    and amount_in(finding.pair, planned.first) > 0
+    and amount_in(finding.pair, planned.second) > 0
+}
+
+// How much more of this dose's additive the test had.
+spec fn excess(finding: Finding, dose: Dose) -> Int {
+  amount_in(finding.pair, dose) - dose.amount.units
+}
+
+pub spec fn is_covering_pass(finding: Finding, planned: Pair) -> Bool {
+  finding.outcome == :pass
+    and stands_for(finding, planned)
+    and excess(finding, planned.first) >= 0
+    and excess(finding, planned.second) >= 0
+}
+
+pub spec fn is_relevant_failure(finding: Finding, planned: Pair) -> Bool {
+  (first, second) = (excess(finding, planned.first), excess(finding, planned.second))
+  was_stronger = first >= 0 and second >= 0 and first + second > 0
+  finding.outcome == :failure and stands_for(finding, planned) and not was_stronger
+}
+
+pub proof fn each_mark_means_what_it_says(planned: Pair, findings: [Finding]) {
+  require is_two_additives(planned)
+
+  spec has_pass = any finding in findings { is_covering_pass(finding, planned) }
+  spec has_failure = any finding in findings { is_relevant_failure(finding, planned) }
+  spec mark = judge(planned, findings).mark
+  claim (mark == :passed) == (has_pass and not has_failure)
+  claim (mark == :failed) == (has_failure and not has_pass)
+  claim (mark == :disputed) == (has_pass and has_failure)
+  claim (mark == :untested) == (not has_pass and not has_failure)
+}
+
+// ## Harm that must never happen
+// These don't depend on where the line is drawn for a relevant failure.
+
+spec fn is_warned_against(planned: Pair, findings: [Finding]) -> Bool {
+  judge(planned, findings).mark is :failed | :disputed
+}
+
+pub proof fn repeating_a_failed_jar_is_warned_against(findings: [Finding]) {
+  claim every finding in findings {
+    if finding.outcome == :failure and not finding.is_retired {
+      is_warned_against(finding.pair, findings)
+        and is_warned_against(finding.pair.swapped(), findings)
+    }
+  }
+}
+
+pub proof fn more_tests_never_remove_a_warning(
+  planned: Pair,
+  earlier: [Finding],
+  later: [Finding],
+) {
+  require every finding in earlier { later.has(finding) }
+
+  claim if is_warned_against(planned, earlier) { is_warned_against(planned, later) }
+}
+
+pub proof fn using_more_never_looks_safer(low: Pair, high: Pair, findings: [Finding]) {
+  require is_two_additives(low) and low.fluid_id == high.fluid_id
+  require low.first.additive_id == high.first.additive_id and low.first.amount <= high.first.amount
+  require low.second.additive_id == high.second.additive_id
+    and low.second.amount <= high.second.amount
+
+  claim if is_warned_against(low, findings) { is_warned_against(high, findings) }
+  claim if judge(high, findings).mark == :passed { judge(low, findings).mark == :passed }
+}
+
+// Whatever its amounts, a failure in the same base fluid either marks the pair or flags it.
+pub proof fn no_failure_goes_unmentioned(planned: Pair, findings: [Finding]) {
+  require is_two_additives(planned)
+  require any finding in findings { finding.outcome == :failure and stands_for(finding, planned) }
+
+  claim is_warned_against(planned, findings) or judge(planned, findings).stronger_failures > 0
+}

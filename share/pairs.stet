@@ -1,0 +1,32 @@
+// Two additives in a base fluid, whether in a jar on the bench or as part of a planned mix.
+
+// Amounts are exact decimals, so a plan at just the amount that was tested is always covered.
+pub type Thousandths = Decimal(3)
+pub type Amount = Thousandths where 0 < it <= 10_000, "Enter an amount above 0, and up to 10,000."
+
+pub fn amount_text(amount: Thousandths) -> Text { amount.text().without_trailing_zeros() }
+
+// The amount is in the additive's own unit.
+pub data Dose { additive_id: Text, amount: Amount }
+
+// It makes no difference which additive is first.
+pub data Pair { fluid_id: Text, first: Dose, second: Dose }
+
+pub fn Pair.swapped(self) -> Pair { Pair { fluid_id: @fluid_id, first: @second, second: @first } }
+
+pub fn Pair.has_same_additives(self, other: Pair) -> Bool {
+  (@first.additive_id == other.first.additive_id
+      and @second.additive_id == other.second.additive_id)
+    or (@first.additive_id == other.second.additive_id
+      and @second.additive_id == other.first.additive_id)
+}
+
+// Whether this has the same additives as `other`, and no more of either.
+pub fn Pair.is_within(self, other: Pair) -> Bool {
+  (@first.is_within(other.first) and @second.is_within(other.second))
+    or (@first.is_within(other.second) and @second.is_within(other.first))
+}
+
+fn Dose.is_within(self, other: Dose) -> Bool {
+  @additive_id == other.additive_id and @amount <= other.amount
+}
