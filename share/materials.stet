@@ -28,5 +28,7 @@ pub table Purpose  | label: Str {
 }
 
 pub data Additive { key id: Text, name: Name, purpose: Purpose, unit: Unit }
+pub data Fluid { key id: Text, name: Name }
 
-pub data Catalog { additives: List<Additive> }
+// Both lists are in order of name.
+pub data Catalog { additives: List<Additive>, fluids: List<Fluid> }

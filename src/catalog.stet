@@ -1,15 +1,94 @@
 // The list of additives and base fluids that tests and mixes choose from.
+import calls { Edit }
+import unicode
 import extra/text_order
-import server/backend { User }
-import ../share/materials { Additive, Catalog }
+import server/backend { Tx, User }
+import ../share/materials { Additive, Catalog, Fluid, Name, Purpose, Unit }
+import ./access
 import ./state { State }
 
 export query list(_: User, db: State) -> Catalog {
-  var additives = db.additives.all().map(row => shown_additive(row.key(), row.value()))
-  text_order.sort_by(edit additives, additive => additive.name)
-  Catalog { additives }
+  var additives = db.additives.all().keys().map(id => additive(db, id))
+  var fluids = db.fluids.all().keys().map(id => fluid(db, id))
+  text_order.sort_by(edit additives, it => it.name)
+  text_order.sort_by(edit fluids, it => it.name)
+  Catalog { additives, fluids }
 }
 
-fn shown_additive(id: Str, saved: state.Additive) -> Additive {
+pub fn additive(db: State, id: Str) -> Additive {
+  saved = db.additives.get(id) else fail calls.invalid("That additive is no longer in the catalog.")
   Additive { id, name: saved.name, purpose: saved.purpose, unit: saved.unit }
+}
+
+pub fn fluid(db: State, id: Str) -> Fluid {
+  saved = db.fluids.get(id) else fail calls.invalid("That base fluid is no longer in the catalog.")
+  Fluid { id, name: saved.name }
+}
+
+// What can be corrected later. The unit can't, since every amount on record is in it.
+pub data Label { name: Name, purpose: Purpose }
+
+export mutation add_additive(
+  user: User,
+  edit db: State,
+  edit tx: Tx,
+  name: Name,
+  purpose: Purpose,
+  unit: Unit,
+) -> Text {
+  access.check_may_add_to_catalog(user)
+  id = tx.new_id()
+  check_additive_name(db, id, name)
+  db.additives.insert(id, state.Additive { name, purpose, unit })
+  id
+}
+
+export mutation relabel_additive(
+  user: User,
+  edit db: State,
+  id: Text,
+  change: Edit<Label>,
+) -> Label {
+  access.check_may_correct_catalog(user)
+  saved = additive(db, id)
+  label = change.over(Label { name: saved.name, purpose: saved.purpose })
+  check_additive_name(db, id, label.name)
+  db.additives.put(id, state.Additive {
+    name: label.name,
+    purpose: label.purpose,
+    unit: saved.unit,
+  })
+
+  label
+}
+
+export mutation add_fluid(user: User, edit db: State, edit tx: Tx, name: Name) -> Text {
+  access.check_may_add_to_catalog(user)
+  id = tx.new_id()
+  check_fluid_name(db, id, name)
+  db.fluids.insert(id, state.Fluid { name })
+  id
+}
+
+export mutation rename_fluid(user: User, edit db: State, id: Text, change: Edit<Name>) -> Name {
+  access.check_may_correct_catalog(user)
+  name = change.over(fluid(db, id).name)
+  check_fluid_name(db, id, name)
+  db.fluids.put(id, state.Fluid { name })
+  name
+}
+
+// A second entry for one additive would split its tests in two, and so could hide a failure.
+fn check_additive_name(db: State, id: Str, name: Str) {
+  (other_id, other) = db.additives.find(it => it.name, unicode.name_key(name)) else return
+  if other_id != id { fail name_is_taken(other.name) }
+}
+
+fn check_fluid_name(db: State, id: Str, name: Str) {
+  (other_id, other) = db.fluids.find(it => it.name, unicode.name_key(name)) else return
+  if other_id != id { fail name_is_taken(other.name) }
+}
+
+fn name_is_taken(name: Str) -> calls.CallError {
+  calls.invalid("{name} is already in the catalog.")
 }

@@ -1,11 +1,96 @@
-import test_tabs
+import test_tabs { css }
 import server/scenarios { anonymous }
-import ./account { joined }
+import ./account { joined, signed_in }
 import ./main { play }
+import ./people { invited }
 
-test "the catalog starts empty, and a visitor can't read it" with scenarios, test_tabs {
+with scenarios
+
+test "the catalog starts empty, and a visitor can't read it" with test_tabs {
   play(() => {
     expect joined("ann").open_tab("/catalog").is_visible("There are no additives yet.")
     expect anonymous().send(Server.catalog.list()) fails e and e.kind is :signed_out
+  })
+}
+
+test "a name can't be used twice, however it's typed" {
+  play(() => {
+    lead = signed_in("lead")
+    _ = lead.send(Server.catalog.add_additive("Lime", :alkalinity, :pounds_per_barrel))
+    expect lead.send(Server.catalog.add_additive(" LIME ", :other, :percent_by_volume)) fails e
+      and e.message == "Lime is already in the catalog."
+
+    _ = lead.send(Server.catalog.add_fluid("Seawater"))
+    brine = lead.send(Server.catalog.add_fluid("brine"))
+    expect lead.send(Server.catalog.rename_fluid(brine, Edit.of("brine", "seawater"))) fails e
+      and e.message == "Seawater is already in the catalog."
+    _ = lead.send(Server.catalog.rename_fluid(brine, Edit.of("brine", "Brine")))
+    expect lead.send(Server.catalog.list()).fluids.map(it => Text(it.name)) == ["Brine", "Seawater"]
+  })
+}
+
+test "the crew can't add to the catalog, and an engineer can't correct it" {
+  play(() => {
+    (cy, (ann, _)) = (joined("cy"), invited("ann", :engineer))
+    add_lime = Server.catalog.add_additive("Lime", :alkalinity, :pounds_per_barrel)
+    add_brine = Server.catalog.add_fluid("Brine")
+    expect cy.send(add_lime) fails e and e.kind is :forbidden
+    expect cy.send(add_brine) fails e and e.kind is :forbidden
+
+    (lime, brine) = (ann.send(add_lime), ann.send(add_brine))
+    change =
+      Edit.of(Label { name: "Lime", purpose: :alkalinity }, Label { name: "Old", purpose: :other })
+    expect ann.send(Server.catalog.relabel_additive(lime, change)) fails e and e.kind is :forbidden
+    expect ann.send(Server.catalog.rename_fluid(brine, Edit.of("Brine", "Old"))) fails e
+      and e.kind is :forbidden
+  })
+}
+
+// ## Through the page
+
+test "an engineer adds to the catalog, and the crew can only read it" with test_tabs {
+  play(() => {
+    tab = invited("ann", :engineer).0.open_tab("/catalog")
+    for (name, purpose, unit) in [
+      ("Xanthan", "Viscosifier", "kg/m³"), ("glycol", "Lubricant", "% vol"),
+    ] {
+      tab.click("Add additive")
+      tab.type("Name", name)
+      tab.type("Used for", purpose)
+      tab.type("Unit", unit)
+      tab.click("Add")
+    }
+
+    tab.type("New base fluid", "Seawater")
+    tab.click("Add base fluid")
+    expect not tab.is_visible("Correct Xanthan") and not tab.is_visible("Correct Seawater")
+
+    crew = joined("cy").open_tab("/catalog")
+    expect crew.texts(css("tbody td"))
+      == ["glycol", "Lubricant", "% vol", "", "Xanthan", "Viscosifier", "kg/m³", ""]
+    expect crew.texts(css(".fluids li")) == ["Seawater"]
+    expect not crew.is_visible("Add additive") and not crew.is_visible("Add base fluid")
+  })
+}
+
+test "a lead corrects a name, and can't unknowingly undo another's correction" with test_tabs {
+  play(() => {
+    lead = signed_in("lead")
+    _ = lead.send(Server.catalog.add_additive("Zanthan", :other, :pounds_per_barrel))
+    _ = lead.send(Server.catalog.add_fluid("Sea"))
+    (day, night) = (lead.open_tab("/catalog"), invited("bo", :lead).0.open_tab("/catalog"))
+    night.click("Correct Zanthan")
+    night.type("Name", "XC polymer")
+    day.click("Correct Zanthan")
+    day.type("Name", "Xanthan")
+    day.click("Save")
+    night.click("Save")
+    expect night.has_text(css("body"), "This changed to “Xanthan” while you were editing")
+    expect lead.send(Server.catalog.list()).additives[0].name == "Xanthan"
+
+    day.click("Correct Sea")
+    day.type("Name", "Seawater")
+    day.click("Save")
+    expect day.texts(css(".fluids li")) == ["Seawater"]
   })
 }

@@ -1,22 +1,39 @@
 // What the server saves, and the rules that it follows. Rows are held in memory, and each change is
 // synced to a log on disk before the reply is sent.
+import unicode
 import server/members
 import server/saved_state
 import server/store
 import ../share/materials { Name, Purpose, Unit }
 import ./roles { Role }
+import ./state_rules
 
 // A form shows the message that follows each `where`.
 pub type UserName = Text
   where not it.is_blank() and it.char_count() <= 100, "Enter a name of up to 100 characters."
 
 pub data Additive { name: Name, purpose: Purpose, unit: Unit }
+pub data AdditiveIndexes { name: store.Index<Text> }
+
+pub AdditiveIndexes is store.Indexes<Text, Additive> {
+  fn add_keys(edit self, _id: Text, additive: Additive) {
+    @name.add_unique(unicode.name_key(additive.name))
+  }
+}
+
+pub data Fluid { name: Name }
+pub data FluidIndexes { name: store.Index<Text> }
+
+pub FluidIndexes is store.Indexes<Text, Fluid> {
+  fn add_keys(edit self, _id: Text, fluid: Fluid) { @name.add_unique(unicode.name_key(fluid.name)) }
+}
 
 // Everyone who is signed in may see all of these rows, so none of them is private.
 pub type State {
   // By user id. Show these to others, and not email addresses.
   pub names: store.Table<Text, UserName> = store.Table(),
-  pub additives: store.Table<Text, Additive> = store.Table(),  // by id
+  pub additives: store.Table<Text, Additive, store.InMemory, AdditiveIndexes> = store.Table(),
+  pub fluids: store.Table<Text, Fluid, store.InMemory, FluidIndexes> = store.Table(),
 }
 
 pub State is store.Tables
@@ -41,12 +58,22 @@ pub State is saved_state.Stored {
   // This runs after every change, whichever mutation, job or sign-up made it. If a rule is broken,
   // nothing is saved.
   fn rules(before: State, after: State, edit tx: saved_state.Tx) {
-    State { names, additives: _ } = after
+    // A new table won't compile until it's listed here, as a reminder to give it rules.
+    State { names: _, additives: _, fluids: _ } = after
 
-    only_own_name = names.all_changes(before.names, (member_id, _, _) => member_id == tx.user_id)
-    tx.guard_rule(
-      "only a lead can set someone else's name",
-      only_own_name or tx.role >= Role.lead.rank(),
-    )
+    own_name = state_rules.sets_only_own_name(before, after, tx)
+    tx.guard_rule("only a lead can set someone else's name", own_name)
+
+    adders = state_rules.only_engineers_add(before, after, tx)
+    kept_adders = tx.keeps_rule("only an engineer can add to the catalog", adders)
+    proved require kept_adders
+
+    correctors = state_rules.only_leads_correct(before, after, tx)
+    kept_correctors = tx.keeps_rule("only a lead can correct the catalog", correctors)
+    proved require kept_correctors
+
+    units = state_rules.keeps_units(before, after)
+    kept_units = tx.keeps_rule("an additive's unit never changes", units)
+    proved require kept_units
   }
 }

@@ -1,36 +1,109 @@
 // The additives and base fluids that the crew works with.
 import fields
+import icons { Icon }
 import extra/data_table { DataTable }
-import ../../share/materials { Additive }
+import ../../share/materials { Additive, Fluid }
+import ../../src/account
 import ../../src/catalog
+import ./catalog_forms { AdditiveEditor, FluidEditor, NewAdditiveDialog, NewFluidForm }
 import ./layout { Shell }
 
 view CatalogScreen() at "/catalog" in Shell {
   live stock = await Server.catalog.list()
+  live me = await Server.account.me()
+  var is_adding = false
 
   <title>"Catalog"</title>
-  <h1>"Catalog"</h1>
-  <AdditiveTable additives={@stock.additives}/>
+  <header>
+    <hgroup>
+      <h1>"Catalog"</h1>
+      <p>"One entry for each product, so that all of its tests are found together."</p>
+    </hgroup>
+    if @me.is_engineer {
+      <button class="primary" on.click={@is_adding = true}>
+        <Icon name={icons.plus}/>"Add additive"
+      </button>
+    }
+  </header>
+  <div class="columns">
+    <section class="wide">
+      <h2>"Additives"</h2>
+      <AdditiveTable additives={@stock.additives} may_correct={@me.is_lead}/>
+    </section>
+    <section>
+      <h2>"Base fluids"</h2>
+      if @stock.fluids.is_empty() { <p class="empty">"There are no base fluids yet."</p> }
+      <ul class="list fluids">
+        for fluid in @stock.fluids { <FluidRow fluid={fluid} may_correct={@me.is_lead}/> }
+      </ul>
+      if @me.is_engineer { <NewFluidForm/> }
+    </section>
+  </div>
+  if @is_adding { <NewAdditiveDialog on.close={@is_adding = false}/> }
 }
 
+// The table searches and sorts by the words that it shows.
 data AdditiveRow { id: Text, name: Text, purpose: Text, unit: Text }
 
 AdditiveRow is fields.Fields
 
-view AdditiveTable(additives: [Additive]) {
-  live rows = additives.map(it => AdditiveRow {
-    id: it.id,
-    name: it.name,
-    purpose: it.purpose.label,
-    unit: it.unit.label,
-  })
+fn additive_row(additive: Additive) -> AdditiveRow {
+  Additive { id, name, purpose, unit } = additive
+  AdditiveRow { id, name, purpose: purpose.label, unit: unit.label }
+}
 
+view AdditiveTable(additives: [Additive], may_correct: Bool) {
+  live rows = additives.map(additive_row)
   live columns = [
     data_table.column("name", "Additive"),
     data_table.column("purpose", "Purpose", filter: true),
     data_table.column("unit", "Measured in"),
+    data_table.actions_column("Corrections", width: 96),
   ]
   live table = data_table.table(@rows, row => row.id, @columns)
 
-  <DataTable table={@table} label="Additives" empty="There are no additives yet."/>
+  <DataTable table={@table} label="Additives" empty="There are no additives yet.">
+    view cell(row, field) {
+      if field != "actions" {
+        {@table.cell_text(row, field)}
+      } else if may_correct and additives.first_where(it => it.id == row.id) is some(additive) {
+        <AdditiveButtons additive={additive}/>
+      }
+    }
+  </DataTable>
+}
+
+view AdditiveButtons(additive: Additive) {
+  var is_editing = false
+
+  <button
+    class="ghost icon small"
+    aria-label="Correct {additive.name}"
+    on.click={@is_editing = true}
+  >
+    <Icon name={icons.pencil}/>
+  </button>
+  if @is_editing {
+    <AdditiveEditor additive={additive} on.close={@is_editing = false}/>
+  }
+}
+
+view FluidRow(fluid: Fluid, may_correct: Bool) {
+  var is_editing = false
+
+  <li>
+    <div>{fluid.name}</div>
+    if may_correct {
+      <button
+        class="ghost icon small"
+        aria-label="Correct {fluid.name}"
+        on.click={@is_editing = true}
+      >
+        <Icon name={icons.pencil}/>
+      </button>
+    }
+    if @is_editing {
+      <FluidEditor fluid={fluid} on.close={@is_editing = false}/>
+    }
+  </li>
 }
