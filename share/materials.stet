@@ -1,4 +1,5 @@
 // The additives and base fluids that the crew works with.
+import ./pairs { Amount, Dose, amount_text }
 
 pub type Name = Text
   where not it.is_blank() and it.char_count() <= 60, "Enter a name of up to 60 characters."
@@ -32,3 +33,9 @@ pub data Fluid { key id: Text, name: Name }
 
 // Both lists are in order of name.
 pub data Catalog { additives: List<Additive>, fluids: List<Fluid> }
+
+// A dose as people see it, with its additive's name and unit.
+pub data Portion { additive: Additive, amount: Amount }
+
+pub fn Portion.measure(self) -> Text { "{amount_text(@amount)} {@additive.unit.label}" }
+pub fn Portion.dose(self) -> Dose { Dose { additive_id: @additive.id, amount: @amount } }

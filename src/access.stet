@@ -3,6 +3,7 @@
 import calls
 import server/backend { User }
 import ./roles { Role }
+import ./state { BenchTest }
 
 pub fn is_engineer(user: User) -> Bool { user.role >= Role.engineer.rank() }
 pub fn is_lead(user: User) -> Bool { user.role >= Role.lead.rank() }
@@ -16,5 +17,19 @@ pub fn check_may_add_to_catalog(user: User) {
 pub fn check_may_correct_catalog(user: User) {
   if not is_lead(user) {
     fail calls.forbidden("Only a lead engineer can correct the catalog.")
+  }
+}
+
+pub fn check_may_record(user: User) {
+  if not is_engineer(user) { fail calls.forbidden("Only an engineer can record a test.") }
+}
+
+pub fn may_retire(user: User, saved: BenchTest) -> Bool {
+  saved.author_id == user.id or is_lead(user)
+}
+
+pub fn check_may_retire(user: User, saved: BenchTest) {
+  if not may_retire(user, saved) {
+    fail calls.forbidden("Only its author or a lead engineer can retire a test.")
   }
 }

@@ -1,9 +1,13 @@
 import server/access_test { Customer }
-import server/scenarios { anonymous }
+import server/scenarios { TestClient, anonymous }
 import server/two_worlds
+import ../share/pairs { Pair }
 import ./account { joined, signed_in }
 import ./main { play }
 import ./people { invited }
+import ./rig { dose, entry }
+import ./bench
+import ./catalog
 
 // This finds each export by itself, and fails if it lets in a visitor or someone who has left, or
 // lets one person at another's data. What the whole crew shares is listed.
@@ -13,6 +17,7 @@ test "each route keeps users apart" with scenarios {
     :shared("/_calls/account/join"),
     :shared("/_calls/reset/*"),
     :shared("/_calls/catalog/*"),
+    :shared("/_calls/bench/* except /_calls/bench/retire"),
   ])
 }
 
@@ -21,28 +26,48 @@ test "each route keeps users apart" with scenarios {
 test "only a lead can tell what a member's email address is" with scenarios {
   set_time_limit(5m)
   two_worlds.run(play, worlds => {
-    (lead, (bo, _)) = (signed_in("lead"), invited("bo"))
+    (lead, (bo, _)) = (signed_in("lead"), invited("bo", :engineer))
+    pair = new_pair(bo, "bo")
     _ = worlds.secretly_either(
       owner: lead,
       outsiders: [bo, anonymous()],
       () => lead.post_call(Server.people.invite(:crew, "Ann", "ann@example.com")),
       () => lead.post_call(Server.people.invite(:crew, "Ann", "amy@example.com")),
     )
+
+    _ = bo.send(Server.bench.record(entry(:pass, pair)))
   })
 }
 
-// This is called for each of two users, on one server. If the test can't make an export work, it
-// prints a line to add here, and a release waits for that.
+// This is called for each of two engineers, on one server. Its calls show the test how to make each
+// export work.
 fn set_up_users(name: Str) -> Customer {
-  (user, signed_out, lead) = (joined(name), joined("old-{name}"), signed_in("lead"))
+  (lead, crew, signed_out) = (signed_in("lead"), joined("crew-{name}"), joined("old-{name}"))
   expect signed_out.post("/_calls/sign_out", "").status() == 204
-  ((engineer, _), (leaver, leaver_id)) =
-    (invited("mud-{name}", :engineer), invited("left-{name}", :lead))
+  (engineer, _) = invited(name, :engineer)
+  (leaver, leaver_id) = invited("left-{name}", :lead)
+  pair = new_pair(engineer, name)
+  _ = engineer.send(Server.bench.record(entry(:failure, pair)))
   Customer {
-    people: [user],
-    staff: [copy lead],  // They may see every user's data.
+    people: [engineer],
+    staff: [lead],  // They may see every user's data.
     staff_only: ["/_calls/people/*"],
-    refused: [(signed_out, "/_calls/account/me"), (engineer, "/_calls/people/*")],
+    refused: [
+      (signed_out, "/_calls/account/me"),
+      (crew, "/_calls/bench/record /_calls/catalog/* except /_calls/catalog/list"),
+    ],
     leavers: [(leaver, lead.new_call(Server.people.set_disabled(leaver_id, true)))],
+  }
+}
+
+fn new_pair(engineer: TestClient, name: Str) -> Pair {
+  doses = ["gel", "lime"].map(kind => {
+    dose(engineer.send(Server.catalog.add_additive("{name} {kind}", :other, :pounds_per_barrel)), 4)
+  })
+
+  Pair {
+    fluid_id: engineer.send(Server.catalog.add_fluid("{name} brine")),
+    first: doses[0],
+    second: doses[1],
   }
 }

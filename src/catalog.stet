@@ -3,7 +3,8 @@ import calls { Edit }
 import unicode
 import extra/text_order
 import server/backend { Tx, User }
-import ../share/materials { Additive, Catalog, Fluid, Name, Purpose, Unit }
+import ../share/materials { Additive, Catalog, Fluid, Name, Portion, Purpose, Unit }
+import ../share/pairs { Dose }
 import ./access
 import ./state { State }
 
@@ -24,6 +25,19 @@ pub fn fluid(db: State, id: Str) -> Fluid {
   saved = db.fluids.get(id) else fail calls.invalid("That base fluid is no longer in the catalog.")
   Fluid { id, name: saved.name }
 }
+
+pub fn portion(db: State, dose: Dose) -> Portion {
+  Portion { additive: additive(db, dose.additive_id), amount: dose.amount }
+}
+
+pub fn check_dose(db: State, dose: Dose) {
+  found = additive(db, dose.additive_id)
+  if found.unit == :percent_by_volume and dose.amount > 100 {
+    fail calls.invalid("{found.name} is a percentage, so it can't be over 100.")
+  }
+}
+
+// ## Changes
 
 // What can be corrected later. The unit can't, since every amount on record is in it.
 pub data Label { name: Name, purpose: Purpose }

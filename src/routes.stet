@@ -3,6 +3,7 @@ import server/backend
 import server/http
 import ./account
 import ./account_mail
+import ./bench
 import ./catalog
 import ./people
 import ./reset
@@ -11,13 +12,14 @@ import ./state { database }
 // To keep one user from filling the server, add `calls_per_tenant` (`stet doc OVERLOAD`).
 pub fn config() -> http.Config {
   http.Config {
-    logged_params: ["id"],  // The log shows each mutation's id, so it mustn't be a secret.
+    logged_params: ["id", "number"],  // The log shows these, so they mustn't be secrets.
   }
 }
 
 // A file's add_routes serves its queries and mutations.
 pub fn add(edit router: backend.Router) {
   account.add_routes(edit router)
+  bench.add_routes(edit router)
   catalog.add_routes(edit router)
   people.add_routes(edit router)
   reset.add_routes(edit router)

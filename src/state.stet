@@ -1,16 +1,24 @@
 // What the server saves, and the rules that it follows. Rows are held in memory, and each change is
 // synced to a log on disk before the reply is sent.
+import time
 import unicode
 import server/members
 import server/saved_state
 import server/store
+import ../share/marks { Outcome }
 import ../share/materials { Name, Purpose, Unit }
+import ../share/pairs { Pair }
 import ./roles { Role }
 import ./state_rules
 
 // A form shows the message that follows each `where`.
 pub type UserName = Text
   where not it.is_blank() and it.char_count() <= 100, "Enter a name of up to 100 characters."
+
+pub type Notes = Text where it.char_count() <= 2_000, "Keep the notes to 2,000 characters."
+
+pub type Reason = Text
+  where not it.is_blank() and it.char_count() <= 500, "Say what was wrong, in up to 500 characters."
 
 pub data Additive { name: Name, purpose: Purpose, unit: Unit }
 pub data AdditiveIndexes { name: store.Index<Text> }
@@ -28,12 +36,27 @@ pub FluidIndexes is store.Indexes<Text, Fluid> {
   fn add_keys(edit self, _id: Text, fluid: Fluid) { @name.add_unique(unicode.name_key(fluid.name)) }
 }
 
+pub data Retirement { by_id: Text, at: Moment, reason: Reason }
+
+pub data BenchTest {
+  pair: Pair,
+  outcome: Outcome,
+  tested_on: time.Date,
+  notes: Notes,
+  author_id: Text,
+  recorded_at: Moment,
+  retirement: Retirement? = none,
+}
+
 // Everyone who is signed in may see all of these rows, so none of them is private.
 pub type State {
   // By user id. Show these to others, and not email addresses.
   pub names: store.Table<Text, UserName> = store.Table(),
   pub additives: store.Table<Text, Additive, store.InMemory, AdditiveIndexes> = store.Table(),
   pub fluids: store.Table<Text, Fluid, store.InMemory, FluidIndexes> = store.Table(),
+
+  // By number, from 1.
+  pub tests: store.Table<Int, BenchTest> = store.Table(),
 }
 
 pub State is store.Tables
@@ -59,7 +82,7 @@ pub State is saved_state.Stored {
   // nothing is saved.
   fn rules(before: State, after: State, edit tx: saved_state.Tx) {
     // A new table won't compile until it's listed here, as a reminder to give it rules.
-    State { names: _, additives: _, fluids: _ } = after
+    State { names: _, additives: _, fluids: _, tests: _ } = after
 
     own_name = state_rules.sets_only_own_name(before, after, tx)
     tx.guard_rule("only a lead can set someone else's name", own_name)
@@ -75,5 +98,24 @@ pub State is saved_state.Stored {
     units = state_rules.keeps_units(before, after)
     kept_units = tx.keeps_rule("an additive's unit never changes", units)
     proved require kept_units
+
+    authors = state_rules.only_engineers_record(before, after, tx)
+    kept_authors = tx.keeps_rule("only an engineer records a test, in their own name", authors)
+    proved require kept_authors
+
+    history = state_rules.keeps_every_test(before, after)
+    kept_history = tx.keeps_rule("a test is never edited, deleted or brought back", history)
+    proved require kept_history
+
+    retirers = state_rules.only_author_or_lead_retires(before, after, tx)
+    kept_retirers = tx.keeps_rule("only its author or a lead retires a test", retirers)
+    proved require kept_retirers
+  }
+
+  fn invariants(before: State, after: State, edit checks: saved_state.Checks) {
+    tested = state_rules.tests_use_the_catalog(before, after)
+    kept_tested =
+      checks.keeps_rule("a test is of two additives and a fluid from the catalog", tested)
+    proved require kept_tested
   }
 }

@@ -1,14 +1,35 @@
 // These tests break each rule in `State.rules` on purpose. The mutations never do, so nothing else
 // would notice if a rule were weakened or removed.
 
+import ./rig { dose }
 import ./roles { Role }
 
 const gel = Additive { name: "Bentonite", purpose: :viscosifier, unit: :pounds_per_barrel }
 
+fn failure_by(author_id: Str, retired_by: Str? = none) -> BenchTest {
+  BenchTest {
+    pair: Pair { fluid_id: "fresh", first: dose("gel", 20), second: dose("lime", 4) },
+    outcome: :failure,
+    tested_on: time.date(Moment.epoch()),
+    notes: "",
+    author_id,
+    recorded_at: Moment.epoch(),
+    retirement: retired_by.map(by_id => Retirement {
+      by_id,
+      at: Moment.epoch(),
+      reason: "Dirty jar",
+    }),
+  }
+}
+
+// Ann has recorded two failures, and retired the second.
 fn starting_state() -> State {
   var start = State {}
   start.fluids.insert("fresh", Fluid { name: "Fresh water" })
   start.additives.insert("gel", gel)
+  start.additives.insert("lime", Additive { ..gel, name: "Lime" })
+  start.tests.insert(1, failure_by("ann"))
+  start.tests.insert(2, failure_by("ann", retired_by: "ann"))
   start
 }
 
@@ -45,4 +66,46 @@ test "not even a lead can change an additive's unit" {
   metric = Additive { ..gel, unit: :kilograms_per_cubic_meter }
   expect broken_by("bo", :lead, db => db.additives.put("gel", metric))
     == "an additive's unit never changes"
+}
+
+test "only an engineer records a test, in their own name" {
+  rule = "only an engineer records a test, in their own name"
+  expect broken_by("bo", :engineer, db => db.tests.put(3, failure_by("bo"))) is none
+  expect broken_by("bo", :crew, db => db.tests.put(3, failure_by("bo"))) == rule
+  expect broken_by("bo", :lead, db => db.tests.put(3, failure_by("ann"))) == rule
+}
+
+test "not even a lead who wrote a test can edit it, delete it or bring it back" {
+  rule = "a test is never edited, deleted or brought back"
+  expect broken_by("ann", :lead, db => db.tests.put(1, BenchTest {
+    ..failure_by("ann"),
+    outcome: :pass,
+  })) == rule
+
+  expect broken_by("ann", :lead, db => db.tests.remove(each(1, 2))) == rule
+  expect broken_by("ann", :lead, db => db.tests.put(2, failure_by("ann"))) == rule
+  expect broken_by("bo", :lead, db => db.tests.put(2, failure_by("ann", retired_by: "bo"))) == rule
+}
+
+fn retiring(user_id: Str, role: Role, signed: Str) -> Text? {
+  broken_by(user_id, role, db => db.tests.put(1, failure_by("ann", retired_by: signed)))
+}
+
+test "only its author or a lead retires a test, and in their own name" {
+  rule = "only its author or a lead retires a test"
+  expect retiring("ann", :crew, "ann") is none and retiring("bo", :lead, "bo") is none
+  expect retiring("bo", :engineer, "bo") == rule and retiring("bo", :lead, "ann") == rule
+}
+
+test "a test is of two additives and a fluid from the catalog" {
+  good = failure_by("ann")
+  pair = each(
+    Pair { ..good.pair, fluid_id: "x" },
+    Pair { ..good.pair, first: dose("x", 1) },
+    Pair { ..good.pair, second: dose("x", 1) },
+    Pair { ..good.pair, second: dose("gel", 1) },
+  )
+
+  expect broken_by("ann", :lead, db => db.tests.put(3, BenchTest { ..good, pair }))
+    == "a test is of two additives and a fluid from the catalog"
 }

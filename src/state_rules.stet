@@ -2,7 +2,7 @@
 // change to them. They share nothing with access.stet, so a slip there can't loosen them too.
 import server/saved_state { Tx }
 import ./roles { Role }
-import ./state { State }
+import ./state { BenchTest, State }
 
 pub fn sets_only_own_name(before: State, after: State, tx: Tx) -> Bool {
   tx.role >= Role.lead.rank()
@@ -27,4 +27,45 @@ pub fn keeps_units(before: State, after: State) -> Bool {
   after.additives.all_changes(before.additives, (_, was, now) => {
     was is none or now is none or was?.unit == now?.unit
   })
+}
+
+// ## Bench tests
+
+pub fn only_engineers_record(before: State, after: State, tx: Tx) -> Bool {
+  after.tests.all_new_values(
+    before.tests,
+    saved => saved.author_id,
+    author_id => { author_id == tx.user_id and tx.role >= Role.engineer.rank() },
+  )
+}
+
+// All that can happen to a test is that it's retired, once.
+pub fn keeps_every_test(before: State, after: State) -> Bool {
+  after.tests.all_changes(before.tests, (_, was, now) => {
+    earlier = was else return true
+    later = now else return false
+    earlier == BenchTest { ..later, retirement: none }
+  })
+}
+
+pub fn only_author_or_lead_retires(before: State, after: State, tx: Tx) -> Bool {
+  after.tests.all_changes(before.tests, (_, _, now) => {
+    saved = now else return true
+    retirement = saved.retirement else return true
+    retirement.by_id == tx.user_id
+      and (saved.author_id == tx.user_id or tx.role >= Role.lead.rank())
+  })
+}
+
+pub fn tests_use_the_catalog(before: State, after: State) -> Bool {
+  after.tests.all_new_values(
+    before.tests,
+    saved => saved.pair,
+    pair => {
+      pair.first.additive_id != pair.second.additive_id
+        and after.additives.has(pair.first.additive_id)
+        and after.additives.has(pair.second.additive_id)
+        and after.fluids.has(pair.fluid_id)
+    },
+  )
 }

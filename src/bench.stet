@@ -1,0 +1,109 @@
+// Recording bench tests, and retiring them.
+import calls
+import time
+import server/backend { Now, User }
+import ../share/marks { Outcome }
+import ../share/materials { Fluid, Portion }
+import ../share/pairs { Pair }
+import ./access
+import ./account
+import ./catalog
+import ./state { State }
+
+pub type Notes = state.Notes
+pub type Reason = state.Reason
+
+pub data Entry { pair: Pair, outcome: Outcome, tested_on: time.Date, notes: Notes }
+
+// The first time zone to begin each day is this far ahead of UTC.
+const earliest_zone = 14h
+
+// Returns the new test's number.
+export mutation record(user: User, now: Now, edit db: State, entry: Entry) -> Int {
+  access.check_may_record(user)
+  Entry { pair, outcome, tested_on, notes } = entry
+  check_pair(db, pair)
+  if tested_on > time.date(now + earliest_zone) {
+    fail calls.invalid("A test can't be dated in the future.", field: "tested_on")
+  }
+
+  number = db.tests.size() + 1
+  db.tests.insert(number, state.BenchTest {
+    pair,
+    outcome,
+    tested_on,
+    notes,
+    author_id: user.id,
+    recorded_at: now,
+  })
+
+  number
+}
+
+fn check_pair(db: State, pair: Pair) {
+  if pair.first.additive_id == pair.second.additive_id {
+    fail calls.invalid("Choose two different additives.")
+  }
+
+  _ = catalog.fluid(db, pair.fluid_id)
+  catalog.check_dose(db, pair.first)
+  catalog.check_dose(db, pair.second)
+}
+
+// A test can't be edited, so its number is enough to say what the person saw.
+export mutation retire(user: User, now: Now, edit db: State, number: Int, reason: Reason) {
+  var saved = find(db, number)
+  access.check_may_retire(user, saved)
+  if saved.retirement is some(earlier) {
+    fail calls.invalid("{account.name_of(db, earlier.by_id)} has already retired this test.")
+  }
+
+  saved.retirement = state.Retirement { by_id: user.id, at: now, reason }
+  db.tests.put(number, saved)
+}
+
+fn find(db: State, number: Int) -> state.BenchTest {
+  db.tests.get(number) else fail calls.not_found("There's no test {number}.")
+}
+
+// ## Reading tests
+
+pub data Retirement { by: Text, at: Moment, reason: Text }
+
+pub data Report {
+  key number: Int,
+  fluid: Fluid,
+  first: Portion,
+  second: Portion,
+  outcome: Outcome,
+  tested_on: time.Date,
+  notes: Text,
+  author: Text,
+  recorded_at: Moment,
+  retirement: Retirement?,
+  may_retire: Bool,
+}
+
+export query one(user: User, db: State, number: Int) -> Report {
+  report(db, user, number, find(db, number))
+}
+
+pub fn report(db: State, user: User, number: Int, saved: state.BenchTest) -> Report {
+  Report {
+    number,
+    fluid: catalog.fluid(db, saved.pair.fluid_id),
+    first: catalog.portion(db, saved.pair.first),
+    second: catalog.portion(db, saved.pair.second),
+    outcome: saved.outcome,
+    tested_on: saved.tested_on,
+    notes: saved.notes,
+    author: account.name_of(db, saved.author_id),
+    recorded_at: saved.recorded_at,
+    retirement: saved.retirement.map(it => Retirement {
+      by: account.name_of(db, it.by_id),
+      at: it.at,
+      reason: it.reason,
+    }),
+    may_retire: saved.retirement is none and access.may_retire(user, saved),
+  }
+}
