@@ -34,6 +34,8 @@ pub data Fluid { key id: Text, name: Name }
 // Both lists are in order of name.
 pub data Catalog { additives: List<Additive>, fluids: List<Fluid> }
 
+pub fn Catalog.additive(self, id: Str) -> Additive? { @additives.first_where(it => it.id == id) }
+
 // A dose as people see it, with its additive's name and unit.
 pub data Portion { additive: Additive, amount: Amount }
 

@@ -3,6 +3,26 @@
 /* The app's own color is a steel blue, which leaves green, red and amber for the marks. */
 @palette { color: #1f5f8b; gray: warm }
 
+/* A mark's class sets its colors, for whatever shows it. */
+.passed { --ink: var(--success); --wash: var(--success-soft); --edge: var(--success-mark) }
+.failed { --ink: var(--destructive); --wash: var(--destructive-soft); --edge: var(--destructive) }
+.disputed { --ink: var(--warning); --wash: var(--warning-soft); --edge: var(--warning-mark) }
+.untested { --ink: var(--foreground); --wash: var(--secondary); --edge: var(--input) }
+.toned { color: var(--ink); background-color: var(--wash) }
+
+.notes { white-space: pre-wrap; overflow-wrap: anywhere }
+.unit { white-space: nowrap; color: var(--muted-foreground); font-weight: 400 }
+
+.facts { display: grid; grid-template-columns: repeat(auto-fit, minmax(8rem, 1fr)); gap: 1rem }
+.facts dt { color: var(--muted-foreground) }
+.facts dd { margin: .25rem 0 0; font-size: 1.125rem; font-weight: 600 }
+
+.form-width { width: 100%; max-width: 40rem; margin-inline: auto }
+.two-fields { display: grid; grid-template-columns: minmax(0, 3fr) minmax(9rem, 2fr); gap: .75rem }
+.outcomes { display: grid; grid-template-columns: 1fr 1fr; gap: .75rem }
+.outcomes label { padding: .875rem; border: 1px solid var(--input); border-radius: var(--radius); cursor: pointer }
+.outcomes label:has(:checked) { color: var(--ink); background: var(--wash); border-color: var(--edge) }
+
 .account-link { display: flex; align-items: center; gap: .5rem; color: inherit; text-decoration: none }
 
 .sign-in { width: 100%; max-width: 24rem; margin-inline: auto }

@@ -7,6 +7,8 @@ import ./account_screen
 import ./catalog_screen
 import ./people_screen
 import ./planner_screen
+import ./record_screen
+import ./report_screen
 import ./reset_screens
 import ./sign_in { SignInForm }
 

@@ -1,0 +1,47 @@
+// A mix or a pair that may be only half entered, in a form that fits in an address.
+import ../../share/pairs { Amount, Dose, Thousandths, amount_text }
+
+pub data Line { key additive_id: Text, amount: Amount? = none }
+
+// It's written as FLUID~ADDITIVE_AMOUNT~ADDITIVE_AMOUNT, with ids for names.
+pub data Sketch { fluid_id: Text = "", lines: List<Line> = [] }
+
+pub fn Sketch.from_doses(fluid_id: Str, doses: [Dose]) -> Sketch {
+  Sketch {
+    fluid_id,
+    lines: doses.map(dose => Line { additive_id: dose.additive_id, amount: dose.amount }),
+  }
+}
+
+pub fn Sketch.has(self, additive_id: Str) -> Bool {
+  @lines.any(line => line.additive_id == additive_id)
+}
+
+pub Sketch is Shown {
+  fn text(self) -> Text {
+    var written = @fluid_id
+    for line in @lines {
+      written.add("~{line.additive_id}")
+      if line.amount is some(amount) { written.add("_{amount_text(amount)}") }
+    }
+
+    written
+  }
+}
+
+// Anyone can edit an address, so this leaves out a repeated additive, and blanks a bad amount.
+pub Sketch is FromText {
+  fn read(text: Str) -> Sketch? {
+    (fluid_id, rest) = text.cut('~')
+    var sketch = Sketch { fluid_id }
+    for piece in (rest else "").split('~') {
+      (additive_id, amount) = piece.cut('_')
+      if additive_id.is_empty() or sketch.has(additive_id) { continue }
+      sketch.lines.push(Line { additive_id, amount: read_amount(amount else "") })
+    }
+
+    sketch
+  }
+}
+
+fn read_amount(text: Str) -> Amount? { Amount.of(try Thousandths.read(text)) }
