@@ -1,5 +1,6 @@
 // Recording bench tests, and retiring them.
 import calls
+import fields
 import time
 import server/backend { Now, User }
 import ../share/marks { Outcome }
@@ -84,11 +85,12 @@ pub data Report {
   may_retire: Bool,
 }
 
-export query one(user: User, db: State, number: Int) -> Report {
-  report(db, user, number, find(db, number))
-}
+pub Report is fields.Fields
 
-pub fn report(db: State, user: User, number: Int, saved: state.BenchTest) -> Report {
+export query one(user: User, db: State, number: Int) -> Report { report(db, user, number) }
+
+pub fn report(db: State, user: User, number: Int) -> Report {
+  saved = find(db, number)
   Report {
     number,
     fluid: catalog.fluid(db, saved.pair.fluid_id),

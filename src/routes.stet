@@ -4,6 +4,7 @@ import server/http
 import ./account
 import ./account_mail
 import ./bench
+import ./bench_log
 import ./catalog
 import ./people
 import ./reset
@@ -20,6 +21,7 @@ pub fn config() -> http.Config {
 pub fn add(edit router: backend.Router) {
   account.add_routes(edit router)
   bench.add_routes(edit router)
+  bench_log.add_routes(edit router)
   catalog.add_routes(edit router)
   people.add_routes(edit router)
   reset.add_routes(edit router)

@@ -5,6 +5,7 @@ import site
 import ./layout { Layout }
 import ./account_screen
 import ./catalog_screen
+import ./log_screen
 import ./people_screen
 import ./planner_screen
 import ./record_screen

@@ -1,0 +1,40 @@
+// Every test on record, a page at a time.
+import text_search
+import extra/data_table { Query, ServerPage }
+import extra/text_order
+import server/backend { User }
+import ./bench { Report }
+import ./state { State }
+
+export query page(user: User, db: State, query: Query) -> ServerPage<Report> {
+  var found = db.tests.all().keys().map(number => bench.report(db, user, number))
+  keep_matches(edit found, query)
+  order = query.order("-number")
+  match order.field {
+    "tested_on" => found.sort_by(report => report.tested_on)
+    "fluid" => text_order.sort_by(edit found, report => report.fluid.name)
+    "author" => text_order.sort_by(edit found, report => report.author)
+    else => {}  // They're already in order of number.
+  }
+
+  if order.is_descending { found.reverse() }
+  query.page_of(found)
+}
+
+fn keep_matches(edit reports: List<Report>, query: Query) {
+  (fluid_ids, results) = (query.filter_values("fluid"), query.filter_values("result"))
+  if not fluid_ids.is_empty() { reports.retain(report => fluid_ids.has(report.fluid.id)) }
+  if not results.is_empty() { reports.retain(report => results.has(result_of(report))) }
+  for word in query.search_words() {
+    reports.retain(report => text_search.contains(searched_text(report), word))
+  }
+}
+
+fn result_of(report: Report) -> Text {
+  if report.retirement is none { report.outcome.name } else { "retired" }
+}
+
+fn searched_text(report: Report) -> Text {
+  Report { number, first, second, fluid, author, notes, .. } = report
+  "{number} {first.additive.name} {second.additive.name} {fluid.name} {author} {notes}"
+}
