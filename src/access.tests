@@ -17,6 +17,7 @@ test "each route keeps users apart" with scenarios {
     :shared("/_calls/account/join"),
     :shared("/_calls/reset/*"),
     :shared("/_calls/catalog/*"),
+    :shared("/_calls/checking/*"),
     :shared("/_calls/bench_log/*"),
     :shared("/_calls/bench/* except /_calls/bench/retire"),
   ])

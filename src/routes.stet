@@ -6,6 +6,7 @@ import ./account_mail
 import ./bench
 import ./bench_log
 import ./catalog
+import ./checking
 import ./people
 import ./reset
 import ./state { database }
@@ -23,6 +24,7 @@ pub fn add(edit router: backend.Router) {
   bench.add_routes(edit router)
   bench_log.add_routes(edit router)
   catalog.add_routes(edit router)
+  checking.add_routes(edit router)
   people.add_routes(edit router)
   reset.add_routes(edit router)
   backend.add_sign_out(edit router, database)

@@ -5,7 +5,7 @@ import unicode
 import server/members
 import server/saved_state
 import server/store
-import ../share/marks { Outcome }
+import ../share/marks { Finding, Outcome }
 import ../share/materials { Name, Purpose, Unit }
 import ../share/pairs { Pair }
 import ./roles { Role }
@@ -48,6 +48,27 @@ pub data BenchTest {
   retirement: Retirement? = none,
 }
 
+pub fn BenchTest.finding(self) -> Finding {
+  // The claims about marks read saved tests through this, so only this would notice a slip here.
+  claim result.pair == @pair and result.outcome == @outcome
+  claim result.is_retired == (@retirement is not none)
+
+  Finding { pair: @pair, outcome: @outcome, is_retired: @retirement is not none }
+}
+
+pub data TestIndexes { additives: store.Index<(Text, Text)> }
+
+pub TestIndexes is store.Indexes<Int, BenchTest> {
+  fn add_keys(edit self, _number: Int, saved: BenchTest) {
+    @additives.add(pair_key(saved.pair.first.additive_id, saved.pair.second.additive_id))
+  }
+}
+
+// This is the same whichever additive comes first.
+pub fn pair_key(one_id: Str, other_id: Str) -> (Text, Text) {
+  if one_id <= other_id { (one_id, other_id) } else { (other_id, one_id) }
+}
+
 // Everyone who is signed in may see all of these rows, so none of them is private.
 pub type State {
   // By user id. Show these to others, and not email addresses.
@@ -56,7 +77,7 @@ pub type State {
   pub fluids: store.Table<Text, Fluid, store.InMemory, FluidIndexes> = store.Table(),
 
   // By number, from 1.
-  pub tests: store.Table<Int, BenchTest> = store.Table(),
+  pub tests: store.Table<Int, BenchTest, store.InMemory, TestIndexes> = store.Table(),
 }
 
 pub State is store.Tables

@@ -1,0 +1,59 @@
+// A planned mix, and the grid of its pairs.
+import ./marks { Mark, Verdict }
+import ./materials { Fluid, Portion }
+import ./pairs { Dose, Pair }
+
+pub const max_additives = 20
+
+pub data Plan { fluid_id: Text, doses: List<Dose> }
+
+pub fn Plan.pairs(self) -> List<Pair> {
+  claim every later in 0..@doses.size {
+    every earlier in 0..later {
+      result.has(Pair { fluid_id: @fluid_id, first: @doses[earlier], second: @doses[later] })
+    }
+  }
+
+  var found = List<Pair>()
+  for later in 0..@doses.size {
+    for earlier in 0..later {
+      found.push(Pair { fluid_id: @fluid_id, first: @doses[earlier], second: @doses[later] })
+    }
+  }
+
+  found
+}
+
+pub data Cell { pair: Pair, verdict: Verdict }
+
+pub data Grid { fluid: Fluid, portions: List<Portion>, cells: List<Cell> }
+
+pub data Tally { failed: Size, disputed: Size, untested: Size, passed: Size }
+
+pub fn tally(cells: [Cell]) -> Tally {
+  Tally {
+    failed: cells.count(cell => cell.verdict.mark == :failed),
+    disputed: cells.count(cell => cell.verdict.mark == :disputed),
+    untested: cells.count(cell => cell.verdict.mark == :untested),
+    passed: cells.count(cell => cell.verdict.mark == :passed),
+  }
+}
+
+pub fn Tally.count(self, mark: Mark) -> Size {
+  match mark {
+    :failed => @failed
+    :disputed => @disputed
+    :untested => @untested
+    :passed => @passed
+  }
+}
+
+// A mix is only as good as its worst pair.
+pub fn Tally.worst(self) -> Mark {
+  Mark.all.first_where(mark => @count(mark) > 0) else :untested
+}
+
+pub proof fn a_mix_is_clear_only_if_every_pair_passed(cells: [Cell]) {
+  claim (tally(cells).worst() == :passed)
+    == (cells.size > 0 and every cell in cells { cell.verdict.mark == :passed })
+}
