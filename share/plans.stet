@@ -28,6 +28,13 @@ pub data Cell { pair: Pair, verdict: Verdict }
 
 pub data Grid { fluid: Fluid, portions: List<Portion>, cells: List<Cell> }
 
+pub fn Grid.cell_for(self, earlier: Portion, later: Portion) -> Cell? {
+  @cells.first_where(cell => {
+    cell.pair.first.additive_id == earlier.additive.id
+      and cell.pair.second.additive_id == later.additive.id
+  })
+}
+
 pub data Tally { failed: Size, disputed: Size, untested: Size, passed: Size }
 
 pub fn tally(cells: [Cell]) -> Tally {

@@ -9,6 +9,13 @@
 .disputed { --ink: var(--warning); --wash: var(--warning-soft); --edge: var(--warning-mark) }
 .untested { --ink: var(--foreground); --wash: var(--secondary); --edge: var(--input) }
 .toned { color: var(--ink); background-color: var(--wash) }
+:root { --hatching: repeating-linear-gradient(135deg, transparent 0 5px, var(--background) 5px 10px) }
+
+.workbench { display: grid; grid-template-columns: 21rem minmax(0, 1fr); align-items: start; gap: 1.5rem }
+@media (width < 60rem) { .workbench { grid-template-columns: minmax(0, 1fr) } }
+.legend { display: grid; grid-template-columns: repeat(auto-fit, minmax(16rem, 1fr)); gap: 1.25rem 2rem; padding: .5rem 1.25rem }
+.legend dd { margin: .375rem 0 0; color: var(--muted-foreground) }
+.outdated { opacity: .3; filter: grayscale(1); transition: .15s .2s }
 
 .notes { white-space: pre-wrap; overflow-wrap: anywhere }
 .unit { white-space: nowrap; color: var(--muted-foreground); font-weight: 400 }

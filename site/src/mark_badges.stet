@@ -11,6 +11,10 @@ pub view MarkIcon(mark: Mark) {
   }
 }
 
+pub view MarkBadge(mark: Mark) {
+  <span class="badge toned {mark.name}"><MarkIcon mark={mark}/>{mark.label}</span>
+}
+
 pub view OutcomeBadge(outcome: Outcome, is_retired: Bool) {
   live mark = if outcome == :pass { Mark.passed } else { Mark.failed }
 

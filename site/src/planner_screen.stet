@@ -1,7 +1,26 @@
 // The first screen, where anyone enters a planned mix and sees its grid.
+import ../../src/catalog
 import ./layout { Shell }
+import ./sketch { Sketch }
+import ./workbench { Workbench }
 
-view PlannerScreen() at "/" in Shell {
+// The mix is kept in the address, so it lasts through a reload and can be sent as a link.
+view PlannerScreen(edit mix: Sketch = Sketch {}) at "/" in Shell {
+  live stock = await Server.catalog.list()
+
   <title>"Check a mix"</title>
-  <h1>"Check a mix"</h1>
+  <header>
+    <hgroup>
+      <h1>"Check a mix"</h1>
+      <p>"See what the bench says about every pair, before anything goes in the pit."</p>
+    </hgroup>
+  </header>
+  if @stock.fluids.is_empty() or @stock.additives.size < 2 {
+    <div class="empty">
+      <p>"Before a mix can be checked, an engineer has to add a base fluid and two additives."</p>
+      <a class="button" href="/catalog">"Open the catalog"</a>
+    </div>
+  } else {
+    <Workbench stock={@stock} sketch={edit @mix}/>
+  }
 }

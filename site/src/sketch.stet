@@ -1,5 +1,6 @@
 // A mix or a pair that may be only half entered, in a form that fits in an address.
 import ../../share/pairs { Amount, Dose, Thousandths, amount_text }
+import ../../share/plans { Plan }
 
 pub data Line { key additive_id: Text, amount: Amount? = none }
 
@@ -15,6 +16,17 @@ pub fn Sketch.from_doses(fluid_id: Str, doses: [Dose]) -> Sketch {
 
 pub fn Sketch.has(self, additive_id: Str) -> Bool {
   @lines.any(line => line.additive_id == additive_id)
+}
+
+// This is none until the sketch is whole, so a line with no amount can't drop out of a check.
+pub fn Sketch.plan(self) -> Plan? {
+  if @fluid_id.is_empty() or @lines.size < 2 { return none }
+  var doses = List<Dose>()
+  for line in @lines {
+    doses.push(Dose { additive_id: line.additive_id, amount: try line.amount })
+  }
+
+  Plan { fluid_id: @fluid_id, doses }
 }
 
 pub Sketch is Shown {

@@ -1,0 +1,31 @@
+.summary { display: flex; flex-wrap: wrap; align-items: center; gap: .75rem 1rem; min-height: 5.5rem; padding: 1rem 1.25rem; border: 1px solid var(--edge); border-radius: var(--radius) }
+.summary > div { flex: 1 1 12rem }
+.summary h2 { font-size: 1.25rem; color: inherit }
+.summary p { color: var(--foreground) }
+.summary.waiting { border: 1px dashed var(--input) }
+.emblem :global(svg) { display: block; width: 2rem; height: 2rem }
+
+.tally { display: flex; gap: .375rem; margin: 0; padding: 0; list-style: none }
+.tally li { width: 4.25rem; padding: .25rem 0; border-radius: var(--radius); background: var(--background); color: var(--ink); font-size: .75rem; text-align: center }
+.tally strong { display: block; font-size: 1.25rem; line-height: 1.2 }
+.tally .zero { color: var(--muted-foreground) }
+
+.scroller { overflow-x: auto }
+.pairs { width: auto; border-collapse: separate; border-spacing: 0 }
+.pairs :is(th, td) { padding: 2px; border: 0; background: var(--background) }
+.pairs th { color: var(--foreground); font-weight: 600; line-height: 1.25; white-space: normal; overflow-wrap: anywhere }
+.pairs th small { display: block; color: var(--muted-foreground); font-weight: 400 }
+.pairs th[scope=col] { width: 7.25rem; padding-bottom: .5rem; text-align: center; vertical-align: bottom }
+.pairs :is(th[scope=row], .corner) { position: sticky; inset-inline-start: 0; z-index: 1; min-width: 6.5rem; max-width: 9rem; padding-inline-end: .75rem; text-align: end }
+.pairs .corner { padding-bottom: .5rem; color: var(--muted-foreground); font-size: .75rem; vertical-align: bottom }
+
+.cell { display: grid; place-content: center; justify-items: center; gap: .125rem; width: 100%; min-width: 6.25rem; height: 4.5rem; padding: .25rem; border: 1px solid var(--edge); border-radius: var(--radius); line-height: 1.2; text-align: center; print-color-adjust: exact }
+.cell strong { display: flex; align-items: center; gap: .25rem }
+.cell small { color: inherit; font-size: .7rem }
+.cell small:empty { display: none }
+.cell .flag { color: var(--destructive); font-weight: 600 }
+.cell.passed { border-color: transparent }
+.cell.failed { color: var(--destructive-foreground); background-color: var(--destructive-fill) }
+
+/* An untested pair is hatched, so that it can't be taken for an empty square. */
+.cell.untested { border-style: dashed; background-image: var(--hatching) }

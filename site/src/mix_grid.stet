@@ -1,0 +1,98 @@
+// A mix's overall answer, and the grid of its pairs.
+import ../../share/marks { Mark, Verdict }
+import ../../share/materials { Portion }
+import ../../share/plans { Cell, Grid, Tally, tally }
+import ./mark_badges { MarkIcon }
+
+pub view Summary(grid: Grid) {
+  live counts = tally(grid.cells)
+  live worst = @counts.worst()
+
+  <div class="summary toned {@worst.name}" role="status">
+    <span class="emblem"><MarkIcon mark={@worst}/></span>
+    <div>
+      <h2>{headline(@counts)}</h2>
+      <p>{advice(@worst)}</p>
+    </div>
+    <ul class="tally">
+      for mark in Mark.all {
+        <li class={mark.name} class.zero={@counts.count(mark) == 0}>
+          <strong>"{@counts.count(mark)}"</strong>
+          " {mark.name}"
+        </li>
+      }
+    </ul>
+  </div>
+}
+
+// This takes the summary's place while there's no answer for what's on the screen.
+pub view NoAnswer(message: Str) {
+  <div class="summary waiting" role="status"><p>{message}</p></div>
+}
+
+fn headline(counts: Tally) -> Text {
+  match counts.worst() {
+    :failed => "{counts.failed.with_noun("pair has", "pairs have")} failed"
+    :disputed => "{counts.disputed.with_noun("pair is", "pairs are")} disputed"
+    :untested => "{counts.untested.with_noun("pair is", "pairs are")} untested"
+    :passed => "Every pair has passed"
+  }
+}
+
+table advice(worst: Mark) -> Str {
+  :failed   => "Don't mix this as it stands."
+  :disputed => "The tests disagree, so settle that first."
+  :untested => "Nothing on record clears this mix yet."
+  :passed   => "Pairs can't show how three or more behave together."
+}
+
+// Each pair appears once, so the grid is a triangle.
+pub view PairGrid(grid: Grid) {
+  <div class="scroller">
+    <table class="pairs" aria-label="Pairs in {grid.fluid.name}">
+      <thead>
+        <tr>
+          <td class="corner">"In {grid.fluid.name}"</td>
+          for i, column in grid.portions if i + 1 < grid.portions.size key column.additive.id {
+            <PortionHeader portion={column} scope="col"/>
+          }
+        </tr>
+      </thead>
+      <tbody>
+        for i, row in grid.portions if i > 0 key row.additive.id {
+          <tr>
+            <PortionHeader portion={row} scope="row"/>
+            for column in grid.portions[..i] key column.additive.id {
+              <td>
+                if grid.cell_for(column, row) is some(cell) { <PairCell cell={cell}/> }
+              </td>
+            }
+          </tr>
+        }
+      </tbody>
+    </table>
+  </div>
+}
+
+view PortionHeader(portion: Portion, ...th) {
+  <th ...>"{portion.additive.name} "<small>{portion.measure()}</small></th>
+}
+
+view PairCell(cell: Cell) {
+  live verdict = cell.verdict
+
+  <div class="cell toned {@verdict.mark.name}">
+    <strong><MarkIcon mark={@verdict.mark}/>{@verdict.mark.label}</strong>
+    <small>{tests_behind(@verdict.passes, @verdict.failures)}</small>
+    if is_flagged(@verdict) { <small class="flag">"Failed at more"</small> }
+  </div>
+}
+
+fn is_flagged(verdict: Verdict) -> Bool { verdict.stronger_failures > 0 and verdict.failures == 0 }
+
+pub fn tests_behind(passes: Int, failures: Int) -> Text {
+  var parts = List<Text>()
+  if failures > 0 { parts.push(failures.with_noun("failure", "failures")) }
+  if passes > 0 { parts.push(passes.with_noun("pass", "passes")) }
+  parts.join(", ")
+}

@@ -1,0 +1,69 @@
+// A mix's fields, beside a grid that follows them.
+import calls
+import ../../share/materials { Catalog }
+import ../../share/marks { Mark }
+import ../../share/plans { Plan }
+import ../../src/checking
+import ./mark_badges { MarkBadge }
+import ./mix_editor { MixEditor }
+import ./mix_grid { NoAnswer, PairGrid, Summary }
+import ./sketch { Sketch }
+
+pub view Workbench(stock: Catalog, edit sketch: Sketch) {
+  <div class="workbench">
+    <div class="card stack"><MixEditor stock={stock} sketch={edit @sketch}/></div>
+    <div class="stack"><Answer sketch={@sketch}/></div>
+  </div>
+}
+
+// While the mix is being changed, the last grid stays, faded, so that the screen doesn't jump. Its
+// summary goes at once, so that it can't be taken for the new mix's.
+view Answer(sketch: Sketch) {
+  live whole = sketch.plan()
+  live last_whole = calls.keep_previous(@whole)
+
+  if sketch.lines.size >= 2 and @last_whole.value is some(plan) {
+    <CheckedPlan plan={plan} missing={if @whole is none { next_step(sketch) } else { none }}/>
+  } else {
+    <NoAnswer message={next_step(sketch)}/>
+    <Legend/>
+  }
+}
+
+view CheckedPlan(plan: Plan, missing: Text?) {
+  live checked = Server.checking.grid(plan)
+  live last = calls.keep_previous(@checked)
+  live is_outdated = missing is not none or @last.is_stale
+
+  if missing is none and @checked is some(grid) {
+    <Summary grid={grid}/>
+  } else {
+    <NoAnswer message={missing else @checked.failure?.message else "Checking…"}/>
+  }
+  if @last.value is some(grid) {
+    <div class="stack" class.outdated={@is_outdated} inert={@is_outdated}>
+      <PairGrid grid={grid}/>
+    </div>
+  }
+}
+
+fn next_step(sketch: Sketch) -> Text {
+  if sketch.fluid_id.is_empty() { return "Choose the base fluid that you'll be mixing into." }
+  if sketch.lines.size < 2 { return "Add at least two additives." }
+  "Enter an amount above 0 for every additive."
+}
+
+table meaning(mark: Mark) -> Str {
+  :passed   => "A test in this base fluid passed with at least as much of both additives, and no failure counts against it."
+  :failed   => "A test in this base fluid failed, and it wasn't just a stronger mix than yours."
+  :disputed => "One test passed and another failed. A later pass never clears a failure."
+  :untested => "No test speaks for these amounts in this base fluid. That doesn't make it safe."
+}
+
+view Legend() {
+  <dl class="legend">
+    for mark in Mark.all {
+      <div><dt><MarkBadge mark={mark}/></dt><dd>{meaning(mark)}</dd></div>
+    }
+  </dl>
+}
