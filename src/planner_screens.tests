@@ -1,6 +1,8 @@
 // Checking a mix through the page.
 import test_tabs { BrowserTab, css }
 import server/scenarios { wait }
+import ../share/pairs { Pair }
+import ./bench
 import ./rig { Rig, dose, on_rig }
 
 with scenarios, test_tabs
@@ -94,5 +96,49 @@ test "a mix that can't be checked isn't shown the last mix's answer" {
     tab.set_network(:ok)
     wait(1m)
     expect tab.is_visible("1 pair is untested")
+  })
+}
+
+// ## The tests behind a mark
+
+test "a square lists every test of its pair, under the reason why it does or doesn't count" {
+  on_rig(rig => {
+    record_a_bit_of_everything(rig)
+    _ = rig.record(:failure, rig.gel_and_lime(40, 8))
+    _ = rig.record(:pass, rig.gel_and_lime(30, 1))
+    _ = rig.record(:failure, Pair { ..rig.gel_and_lime(2, 2), fluid_id: rig.brine })
+    rig.ann.send(Server.bench.retire(rig.record(:failure, rig.gel_and_lime(1, 1)), "Dirty jar"))
+    tab = rig.cy.open_tab("/")
+    enter_mix(tab, four_additives[..2])
+    tab.click(css(".cell.disputed"))
+    expect tab.texts(css(".reports h3, .reports a")) == [
+      "Failures that count against it",
+      "20 lb/bbl + 4 kg/m³",
+      "Passes that cover it",
+      "20 lb/bbl + 5 kg/m³",
+      "25 lb/bbl + 4 kg/m³",
+      "Not counted: failed in a stronger mix",
+      "40 lb/bbl + 8 kg/m³",
+      "Not counted: passed with less than you plan",
+      "30 lb/bbl + 1 kg/m³",
+      "Not counted: in another base fluid",
+      "2 lb/bbl + 2 kg/m³",
+      "Not counted: retired",
+      "1 lb/bbl + 1 kg/m³",
+    ]
+    expect tab.is_visible("Retired by ann: Dirty jar") and not tab.is_visible("Record a test")
+  })
+}
+
+test "an engineer tests an untested pair from its square, and comes back to the same mix" {
+  on_rig(rig => {
+    tab = rig.ann.open_tab("/")
+    enter_mix(tab, four_additives[..3])
+    tab.click(css("tbody tr:first-child .cell"))
+    expect tab.is_visible("Nobody has tested these two together.")
+    tab.click("Record a test")
+    tab.click("Yes, it passed")
+    tab.click("Record test")
+    expect marks_on(tab) == ["Passed", "Untested", "Untested"]
   })
 }

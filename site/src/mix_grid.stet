@@ -1,8 +1,9 @@
 // A mix's overall answer, and the grid of its pairs.
 import ../../share/marks { Mark, Verdict }
-import ../../share/materials { Portion }
+import ../../share/materials { Fluid, Portion }
 import ../../share/plans { Cell, Grid, Tally, tally }
 import ./mark_badges { MarkIcon }
+import ./pair_sheet { EvidenceSheet }
 
 pub view Summary(grid: Grid) {
   live counts = tally(grid.cells)
@@ -64,7 +65,9 @@ pub view PairGrid(grid: Grid) {
             <PortionHeader portion={row} scope="row"/>
             for column in grid.portions[..i] key column.additive.id {
               <td>
-                if grid.cell_for(column, row) is some(cell) { <PairCell cell={cell}/> }
+                if grid.cell_for(column, row) is some(cell) {
+                  <PairCell fluid={grid.fluid} first={column} second={row} cell={cell}/>
+                }
               </td>
             }
           </tr>
@@ -78,14 +81,29 @@ view PortionHeader(portion: Portion, ...th) {
   <th ...>"{portion.additive.name} "<small>{portion.measure()}</small></th>
 }
 
-view PairCell(cell: Cell) {
+view PairCell(fluid: Fluid, first: Portion, second: Portion, cell: Cell) {
   live verdict = cell.verdict
+  var is_open = false
 
-  <div class="cell toned {@verdict.mark.name}">
+  <button
+    class="plain cell toned {@verdict.mark.name}"
+    aria-haspopup="dialog"
+    on.click={@is_open = true}
+  >
+    <span class="sr-only">"{first.additive.name} + {second.additive.name}: "</span>
     <strong><MarkIcon mark={@verdict.mark}/>{@verdict.mark.label}</strong>
     <small>{tests_behind(@verdict.passes, @verdict.failures)}</small>
     if is_flagged(@verdict) { <small class="flag">"Failed at more"</small> }
-  </div>
+  </button>
+  if @is_open {
+    <EvidenceSheet
+      fluid={fluid}
+      first={first}
+      second={second}
+      cell={cell}
+      on.close={@is_open = false}
+    />
+  }
 }
 
 fn is_flagged(verdict: Verdict) -> Bool { verdict.stronger_failures > 0 and verdict.failures == 0 }

@@ -1,0 +1,112 @@
+// The drawer that shows the tests behind one square of a grid.
+import icons { Icon }
+import locale
+import router
+import widgets/dialog
+import ../../share/marks { Bearing }
+import ../../share/materials { Additive, Fluid, Portion }
+import ../../share/plans { Cell }
+import ../../src/account
+import ../../src/bench { Report }
+import ./mark_badges { MarkBadge, OutcomeBadge }
+import ./reports { finding_of, portion_of }
+import ./sketch { Sketch }
+
+table heading(bearing: Bearing) -> Str {
+  :counts_against   => "Failures that count against it"
+  :covers           => "Passes that cover it"
+  :stronger_failure => "Not counted: failed in a stronger mix"
+  :weaker_pass      => "Not counted: passed with less than you plan"
+  :other_fluid      => "Not counted: in another base fluid"
+  :retired          => "Not counted: retired"
+  :other_pair       => "Not counted: of other additives"
+}
+
+// Every test of the two additives is listed, under the reason why it does or doesn't count.
+pub view EvidenceSheet(fluid: Fluid, first: Portion, second: Portion, cell: Cell, on.close) {
+  live found = Server.bench.of_pair(first.additive.id, second.additive.id)
+
+  <PairSheet first={first.additive} second={second.additive} on.close={on.close()}>
+    <p class="row">
+      <MarkBadge mark={cell.verdict.mark}/>
+      <span>"{first.measure()} + {second.measure()} in {fluid.name}"</span>
+    </p>
+    if @found is some(tests) {
+      if tests.is_empty() { <p class="empty">"Nobody has tested these two together."</p> }
+      for bearing in Bearing.all {
+        group = tests.filter(report => finding_of(report).bearing_on(cell.pair) == bearing)
+        <ReportList
+          title={heading(bearing)}
+          tests={group}
+          first={first.additive}
+          second={second.additive}
+        />
+      }
+    } else {
+      <p class="muted">{@found.failure?.message else "Finding the tests…"}</p>
+    }
+    <div class="row">
+      <RecordLink pair={Sketch.from_doses(fluid.id, [first.dose(), second.dose()])}/>
+    </div>
+  </PairSheet>
+}
+
+pub view PairSheet(first: Additive, second: Additive, on.close, children: view()) {
+  <dialog.Sheet
+    side={:right}
+    class="pair-sheet"
+    aria-label="Tests of this pair"
+    on.close={on.close()}
+  >
+    <div class="stack">
+      <header>
+        <h2>"{first.name} + {second.name}"</h2>
+        <button class="ghost icon" aria-label="Close" on.click={on.close()}>
+          <Icon name={icons.x}/>
+        </button>
+      </header>
+      children()
+    </div>
+  </dialog.Sheet>
+}
+
+pub view RecordLink(pair: Sketch) {
+  live me = Server.account.me()
+
+  if @me?.is_engineer == true {
+    <a class="button" href="/tests/new?pair={pair}&back={router.url}">
+      <Icon name={icons.plus}/>"Record a test"
+    </a>
+  }
+}
+
+pub view ReportList(title: Str, tests: [Report], first: Additive, second: Additive) {
+  if not tests.is_empty() {
+    <section class="reports">
+      <h3>{title}</h3>
+      <ul class="list">
+        for report in tests {
+          <ReportItem report={report} first={first} second={second}/>
+        }
+      </ul>
+    </section>
+  }
+}
+
+view ReportItem(report: Report, first: Additive, second: Additive) {
+  <li>
+    <div>
+      <a href="/tests/{report.number}">
+        "{portion_of(report, first).measure()} + {portion_of(report, second).measure()}"
+      </a>
+      <small>
+        "Test {report.number} · {report.fluid.name} · {report.author} · {locale.date(report.tested_on)}"
+      </small>
+      if not report.notes.is_blank() { <p class="notes">{report.notes}</p> }
+      if report.retirement is some(retirement) {
+        <p class="notes muted">"Retired by {retirement.by}: {retirement.reason}"</p>
+      }
+    </div>
+    <OutcomeBadge outcome={report.outcome} is_retired={report.retirement is not none}/>
+  </li>
+}
