@@ -142,3 +142,29 @@ test "an engineer tests an untested pair from its square, and comes back to the 
     expect marks_on(tab) == ["Passed", "Untested", "Untested"]
   })
 }
+
+fn attributes(tab: BrowserTab, selector: Str, names: [Str]) -> List<Text> {
+  names.map(name => tab.attribute(css("figure {selector}"), name) else "missing")
+}
+
+test "the drawing places the plan and the tests that stand, and shades each mark's area" {
+  on_rig(rig => {
+    _ = rig.record(:pass, rig.gel_and_lime(30, 2).swapped())
+    _ = rig.record(:failure, rig.gel_and_lime(20, 6))
+    _ = rig.record(:pass, Pair { ..rig.gel_and_lime(90, 90), fluid_id: rig.brine })
+    rig.ann.send(Server.bench.retire(rig.record(:failure, rig.gel_and_lime(1, 1)), "Dirty jar"))
+    tab = rig.cy.open_tab("/")
+    enter_mix(tab, [("Gel", "10"), ("Lime", "5")])
+    tab.click(css(".cell"))
+
+    // The plot is 400 by 200, so a pound of gel is 10 across and a kilogram of lime is 25 up.
+    expect tab.texts(css("figure text"))
+      == ["0", "20", "40", "Gel, lb/bbl →", "4", "8", "↑ Lime, kg/m³"]
+    expect attributes(tab, ".plan", ["cx", "cy"]) == ["100", "75"]
+    expect attributes(tab, ".pass", ["cx", "cy"]) == ["300", "150"]
+    expect attributes(tab, ".failure", ["d"])[0].starts_with("M200 50m")
+    expect attributes(tab, "rect.disputed", ["y", "width", "height"]) == ["150", "300", "50"]
+    expect attributes(tab, "rect.untested", ["y", "width", "height"]) == ["50", "200", "150"]
+    expect attributes(tab, "rect.passed", ["y", "width", "height"]) == ["150", "200", "50"]
+  })
+}

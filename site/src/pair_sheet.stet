@@ -8,8 +8,9 @@ import ../../share/materials { Additive, Fluid, Portion }
 import ../../share/plans { Cell }
 import ../../src/account
 import ../../src/bench { Report }
+import ./amount_map { AmountMap }
 import ./mark_badges { MarkBadge, OutcomeBadge }
-import ./reports { finding_of, portion_of }
+import ./reports { finding_of, portion_of, stands_in }
 import ./sketch { Sketch }
 
 table heading(bearing: Bearing) -> Str {
@@ -33,6 +34,12 @@ pub view EvidenceSheet(fluid: Fluid, first: Portion, second: Portion, cell: Cell
     </p>
     if @found is some(tests) {
       if tests.is_empty() { <p class="empty">"Nobody has tested these two together."</p> }
+      <AmountMap
+        tests={tests.filter(report => stands_in(report, fluid))}
+        first={first.additive}
+        second={second.additive}
+        planned={cell.pair}
+      />
       for bearing in Bearing.all {
         group = tests.filter(report => finding_of(report).bearing_on(cell.pair) == bearing)
         <ReportList
