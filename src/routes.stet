@@ -7,6 +7,7 @@ import ./bench
 import ./bench_log
 import ./catalog
 import ./checking
+import ./common_materials
 import ./people
 import ./reset
 import ./state { database }
@@ -25,6 +26,7 @@ pub fn add(edit router: backend.Router) {
   bench_log.add_routes(edit router)
   catalog.add_routes(edit router)
   checking.add_routes(edit router)
+  common_materials.add_routes(edit router)
   people.add_routes(edit router)
   reset.add_routes(edit router)
   backend.add_sign_out(edit router, database)

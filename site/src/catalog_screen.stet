@@ -5,6 +5,7 @@ import extra/data_table { DataTable }
 import ../../share/materials { Additive, Fluid }
 import ../../src/account
 import ../../src/catalog
+import ../../src/common_materials
 import ./catalog_forms { AdditiveEditor, FluidEditor, NewAdditiveDialog, NewFluidForm }
 import ./layout { Shell }
 
@@ -25,6 +26,16 @@ view CatalogScreen() at "/catalog" in Shell {
       </button>
     }
   </header>
+  if @me.is_engineer and @stock.additives.is_empty() and @stock.fluids.is_empty() {
+    <div class="card row">
+      <p>
+        "For a quick start, add generic products such as bentonite and barite, in oilfield units."
+      </p>
+      <button class="end" on.click={await Server.common_materials.add()}>
+        "Add common materials"
+      </button>
+    </div>
+  }
   <div class="columns">
     <section class="wide">
       <h2>"Additives"</h2>

@@ -1,0 +1,32 @@
+// Generic products and base fluids, so that a new crew needn't begin by typing them. No tests come
+// with them, since a mark should only ever rest on the crew's own bench.
+import server/backend { Tx, User }
+import ../share/materials { Name, Purpose, Unit }
+import ./catalog
+import ./state { State }
+
+const fluids: List<Name> = ["Fresh water", "Seawater", "7% KCl brine", "Mineral oil"]
+
+const additives: List<(Name, Purpose, Unit)> = [
+  ("Barite", :weighting, :pounds_per_barrel),
+  ("Bentonite", :viscosifier, :pounds_per_barrel),
+  ("Calcium carbonate", :lost_circulation, :pounds_per_barrel),
+  ("Caustic soda", :alkalinity, :pounds_per_barrel),
+  ("Glutaraldehyde", :biocide, :gallons_per_barrel),
+  ("Glycol", :shale_inhibitor, :percent_by_volume),
+  ("Lignosulfonate", :thinner, :pounds_per_barrel),
+  ("Lime", :alkalinity, :pounds_per_barrel),
+  ("PAC-LV", :fluid_loss, :pounds_per_barrel),
+  ("PHPA", :shale_inhibitor, :pounds_per_barrel),
+  ("Soda ash", :alkalinity, :pounds_per_barrel),
+  ("Sodium sulfite", :corrosion, :pounds_per_barrel),
+  ("Starch", :fluid_loss, :pounds_per_barrel),
+  ("Xanthan gum", :viscosifier, :pounds_per_barrel),
+]
+
+export mutation add(user: User, edit db: State, edit tx: Tx) {
+  for name in fluids { _ = catalog.add_fluid(user, edit db, edit tx, name) }
+  for (name, purpose, unit) in additives {
+    _ = catalog.add_additive(user, edit db, edit tx, name, purpose, unit)
+  }
+}
