@@ -42,7 +42,7 @@ test "each mistake on the form is explained, and no outcome is assumed" {
     tab.click("Yes, it passed")
 
     mistakes = [
-      ("First amount", "0", "Enter an amount above 0, and up to 10,000."),
+      ("First amount", "0", "This must be from 0.001 to 10000, with at most three decimals."),
       ("First additive", "Gel", "Choose two different additives."),
       ("Tested on", "2027-03-05", "A test can't be dated in the future."),
     ]
@@ -83,9 +83,22 @@ test "a repeat starts from the first test's pair and amounts" {
     _ = rig.record(:failure, rig.gel_and_lime(20, 0.125))
     tab = rig.ann.open_tab("/tests/1")
     tab.click("Record a repeat")
+    expect tab.value("First amount") == "20"
     tab.click("Yes, it passed")
     tab.click("Record test")
     expect tab.texts(css(".facts dd"))
       == ["Pass", "Fresh water", "20 lb/bbl", "0.125 kg/m³", "Mar 1, 2027"]
+  })
+}
+
+test "the form starts afresh for the next test" {
+  on_rig(rig => {
+    tab = rig.ann.open_tab("/tests/new")
+    fill_in(tab)
+    tab.click("Yes, it passed")
+    tab.click("Record test")
+    tab.click("Tests")
+    tab.click("Record a test")
+    expect tab.value("First amount") == "" and not tab.is_checked("Yes, it passed")
   })
 }

@@ -2,6 +2,7 @@
 import test_tabs { BrowserTab, css }
 import server/scenarios { wait }
 import ../share/pairs { Pair }
+import ./account { sign_in_by_form }
 import ./bench
 import ./rig { Rig, dose, on_rig }
 
@@ -96,6 +97,21 @@ test "a mix that can't be checked isn't shown the last mix's answer" {
     tab.set_network(:ok)
     wait(1m)
     expect tab.is_visible("1 pair is untested")
+  })
+}
+
+test "an amount can have a decimal comma, unless that could be taken for thousands" {
+  on_rig(rig => {
+    tab = test_tabs.open_blank_tab()
+    tab.set_language("de")
+    tab.visit("/")
+    sign_in_by_form(tab, "cy", "a-password")
+    enter_mix(tab, [("Gel", "20"), ("Lime", "1,5")])
+    expect tab.texts(css("th[scope=row]")) == ["Lime 1.5 kg/m³"]
+
+    english = rig.cy.open_tab(tab.address())
+    english.type("Amount of Lime", "1,000")
+    expect english.count(css(".summary.waiting")) == 1
   })
 }
 

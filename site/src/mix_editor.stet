@@ -3,9 +3,9 @@ import icons { Icon }
 import text_search
 import widgets/combobox { Combobox }
 import ../../share/materials { Additive, Catalog }
-import ../../share/pairs { Amount }
 import ../../share/plans { max_additives }
 import ./sketch { Line, Sketch }
+import ./typed_amount { TypedAmount }
 
 pub view MixEditor(stock: Catalog, edit sketch: Sketch) {
   fn add(additive: Additive) {
@@ -41,7 +41,7 @@ pub view MixEditor(stock: Catalog, edit sketch: Sketch) {
   }
 }
 
-view LineFields(id: Str, additive: Additive?, edit amount: Amount?, on.remove) {
+view LineFields(id: Str, additive: Additive?, edit amount: TypedAmount?, on.remove) {
   live name: Text = additive?.name else "Unknown additive"
 
   <li>

@@ -2,14 +2,17 @@
 import editing { Draft }
 import locale
 import router
+import time
 import widgets/toasts
+import ../../share/marks { Outcome }
 import ../../share/materials { Catalog }
-import ../../share/pairs { Dose }
+import ../../share/pairs { Dose, Pair }
 import ../../src/account
 import ../../src/bench { Entry }
 import ../../src/catalog
 import ./layout { Field, Shell }
 import ./sketch { Line, Sketch }
+import ./typed_amount { TypedAmount }
 
 // A link can fill in the `pair`, and say which screen to go `back` to.
 view RecordScreen(pair: Sketch = Sketch {}, back: Text = "") at "/tests/new" in Shell {
@@ -30,30 +33,47 @@ view RecordScreen(pair: Sketch = Sketch {}, back: Text = "") at "/tests/new" in 
   }
 }
 
+data TypedDose { additive_id: Text, amount: TypedAmount }
+
+fn TypedDose.dose(self) -> Dose { Dose { additive_id: @additive_id, amount: @amount.value } }
+
+data TypedTest {
+  fluid_id: Text,
+  first: TypedDose,
+  second: TypedDose,
+  outcome: Outcome,
+  tested_on: time.Date,
+  notes: bench.Notes,
+}
+
+fn TypedTest.entry(self) -> Entry {
+  pair = Pair { fluid_id: @fluid_id, first: @first.dose(), second: @second.dose() }
+  Entry { pair, outcome: @outcome, tested_on: @tested_on, notes: @notes }
+}
+
 view RecordForm(stock: Catalog, pair: Sketch, back: Str) {
   var today = locale.local_date(Clock.now())
-  var draft = Draft<Entry>.blank().preset((edit new) => {
+  var draft = Draft<TypedTest>.blank().preset((edit new) => {
     if @today is some(day) { new.tested_on.set(day) }
-    new.pair.fluid_id.set(pair.fluid_id)
-    if pair.lines.get(0) is some(line) { fill(edit new.pair.first, line) }
-    if pair.lines.get(1) is some(line) { fill(edit new.pair.second, line) }
+    new.fluid_id.set(pair.fluid_id)
+    if pair.lines.get(0) is some(line) { fill(edit new.first, line) }
+    if pair.lines.get(1) is some(line) { fill(edit new.second, line) }
   })
 
-  <form
-    class="card form-width"
-    edits={edit @draft}
-    key="{pair}"
-    on.submit={
-      number = await Server.bench.record(form)
-      toasts.show("Test {number} is on record.", kind: :success)
-      router.push(Href.on_this_site(back) else "/tests/{number}")
-    }
-  >
+  action record(typed: TypedTest) {
+    skip if running
+
+    number = await Server.bench.record(typed.entry())
+    toasts.show("Test {number} is on record.", kind: :success)
+    router.push(Href.on_this_site(back) else "/tests/{number}")
+  }
+
+  <form class="card form-width" edits={edit @draft} key="{pair}" on.submit={record(form)}>
     <div class="two-fields">
       <div>
         <label>
           "Base fluid"
-          <select value={edit @draft.pair.fluid_id} required>
+          <select value={edit @draft.fluid_id} required>
             <option value="">"Choose…"</option>
             for fluid in stock.fluids { <option value={fluid.id}>{fluid.name}</option> }
           </select>
@@ -61,8 +81,8 @@ view RecordForm(stock: Catalog, pair: Sketch, back: Str) {
       </div>
       <Field label="Tested on" type="date" value={edit @draft.tested_on} required/>
     </div>
-    <DoseFields which="First" stock={stock} dose={edit @draft.pair.first}/>
-    <DoseFields which="Second" stock={stock} dose={edit @draft.pair.second}/>
+    <DoseFields which="First" stock={stock} dose={edit @draft.first}/>
+    <DoseFields which="Second" stock={stock} dose={edit @draft.second}/>
     <fieldset class="outcomes">
       <legend>"Did the mix behave?"</legend>
       <label class="passed">
@@ -90,12 +110,12 @@ view RecordForm(stock: Catalog, pair: Sketch, back: Str) {
   </form>
 }
 
-fn fill(edit dose: Draft<Dose>, line: Line) {
+fn fill(edit dose: Draft<TypedDose>, line: Line) {
   dose.additive_id.set(line.additive_id)
   if line.amount is some(amount) { dose.amount.set(amount) }
 }
 
-view DoseFields(which: Str, stock: Catalog, edit dose: Draft<Dose>) {
+view DoseFields(which: Str, stock: Catalog, edit dose: Draft<TypedDose>) {
   <div class="two-fields">
     <div>
       <label>

@@ -1,8 +1,9 @@
 // A mix or a pair that may be only half entered, in a form that fits in an address.
-import ../../share/pairs { Amount, Dose, Thousandths, amount_text }
+import ../../share/pairs { Dose }
 import ../../share/plans { Plan }
+import ./typed_amount { TypedAmount }
 
-pub data Line { key additive_id: Text, amount: Amount? = none }
+pub data Line { key additive_id: Text, amount: TypedAmount? = none }
 
 // It's written as FLUID~ADDITIVE_AMOUNT~ADDITIVE_AMOUNT, with ids for names.
 pub data Sketch { fluid_id: Text = "", lines: List<Line> = [] }
@@ -10,7 +11,10 @@ pub data Sketch { fluid_id: Text = "", lines: List<Line> = [] }
 pub fn Sketch.from_doses(fluid_id: Str, doses: [Dose]) -> Sketch {
   Sketch {
     fluid_id,
-    lines: doses.map(dose => Line { additive_id: dose.additive_id, amount: dose.amount }),
+    lines: doses.map(dose => Line {
+      additive_id: dose.additive_id,
+      amount: TypedAmount { value: dose.amount },
+    }),
   }
 }
 
@@ -23,7 +27,7 @@ pub fn Sketch.plan(self) -> Plan? {
   if @fluid_id.is_empty() or @lines.size < 2 { return none }
   var doses = List<Dose>()
   for line in @lines {
-    doses.push(Dose { additive_id: line.additive_id, amount: try line.amount })
+    doses.push(Dose { additive_id: line.additive_id, amount: try line.amount?.value })
   }
 
   Plan { fluid_id: @fluid_id, doses }
@@ -34,7 +38,7 @@ pub Sketch is Shown {
     var written = @fluid_id
     for line in @lines {
       written.add("~{line.additive_id}")
-      if line.amount is some(amount) { written.add("_{amount_text(amount)}") }
+      if line.amount is some(amount) { written.add("_{amount}") }
     }
 
     written
@@ -49,11 +53,9 @@ pub Sketch is FromText {
     for piece in (rest else "").split('~') {
       (additive_id, amount) = piece.cut('_')
       if additive_id.is_empty() or sketch.has(additive_id) { continue }
-      sketch.lines.push(Line { additive_id, amount: read_amount(amount else "") })
+      sketch.lines.push(Line { additive_id, amount: TypedAmount.read(amount else "") })
     }
 
     sketch
   }
 }
-
-fn read_amount(text: Str) -> Amount? { Amount.of(try Thousandths.read(text)) }

@@ -1,4 +1,4 @@
-test "a sketch comes back from its address as it was" (amounts: List<Amount?>) {
+test "a sketch comes back from its address as it was" (amounts: List<TypedAmount?>) {
   lines = List.filled_by(amounts.size, i => Line { additive_id: "a{i}", amount: amounts[i] })
   sketch = Sketch { fluid_id: each("", "f1"), lines }
   expect Sketch.read("{sketch}") == sketch
