@@ -26,6 +26,14 @@ pub fn fluid(db: State, id: Str) -> Fluid {
   Fluid { id, name: saved.name }
 }
 
+pub fn additive_named(db: State, name: Str) -> (Text, state.Additive)? {
+  db.additives.find(it => it.name, unicode.name_key(name))
+}
+
+pub fn fluid_named(db: State, name: Str) -> (Text, state.Fluid)? {
+  db.fluids.find(it => it.name, unicode.name_key(name))
+}
+
 pub fn portion(db: State, dose: Dose) -> Portion {
   Portion { additive: additive(db, dose.additive_id), amount: dose.amount }
 }
@@ -94,12 +102,12 @@ export mutation rename_fluid(user: User, edit db: State, id: Text, change: Edit<
 
 // A second entry for one additive would split its tests in two, and so could hide a failure.
 fn check_additive_name(db: State, id: Str, name: Str) {
-  (other_id, other) = db.additives.find(it => it.name, unicode.name_key(name)) else return
+  (other_id, other) = additive_named(db, name) else return
   if other_id != id { fail name_is_taken(other.name) }
 }
 
 fn check_fluid_name(db: State, id: Str, name: Str) {
-  (other_id, other) = db.fluids.find(it => it.name, unicode.name_key(name)) else return
+  (other_id, other) = fluid_named(db, name) else return
   if other_id != id { fail name_is_taken(other.name) }
 }
 

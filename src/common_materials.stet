@@ -2,6 +2,7 @@
 // with them, since a mark should only ever rest on the crew's own bench.
 import server/backend { Tx, User }
 import ../share/materials { Name, Purpose, Unit }
+import ./access
 import ./catalog
 import ./state { State }
 
@@ -24,9 +25,15 @@ const additives: List<(Name, Purpose, Unit)> = [
   ("Xanthan gum", :viscosifier, :pounds_per_barrel),
 ]
 
+// This leaves alone any that someone has added meanwhile.
 export mutation add(user: User, edit db: State, edit tx: Tx) {
-  for name in fluids { _ = catalog.add_fluid(user, edit db, edit tx, name) }
+  access.check_may_add_to_catalog(user)
+  for name in fluids {
+    if catalog.fluid_named(db, name) is none { _ = catalog.add_fluid(user, edit db, edit tx, name) }
+  }
+
   for (name, purpose, unit) in additives {
+    if catalog.additive_named(db, name) is not none { continue }
     _ = catalog.add_additive(user, edit db, edit tx, name, purpose, unit)
   }
 }

@@ -3,7 +3,7 @@ import server/scenarios
 import ./account { joined, signed_in }
 import ./main { play }
 
-test "an engineer can fill an empty catalog with common materials, once" with scenarios, test_tabs {
+test "common materials are added once, however often that's asked for" with scenarios, test_tabs {
   play(() => {
     (lead, cy) = (signed_in("lead"), joined("cy"))
     expect not cy.open_tab("/catalog").is_visible("Add common materials")
@@ -12,8 +12,8 @@ test "an engineer can fill an empty catalog with common materials, once" with sc
     tab = lead.open_tab("/")
     tab.click("Open the catalog")
     tab.click("Add common materials")
-    expect lead.send(Server.common_materials.add()) fails e
-      and e.message == "Fresh water is already in the catalog."
+    lead.send(Server.common_materials.add())
+    tab.reload()
     expect tab.count(css("tbody tr")) == 14 and tab.count(css(".fluids li")) == 4
     expect not tab.is_visible("Add common materials")
   })
