@@ -15,6 +15,7 @@
 @media (width < 60rem) { .workbench { grid-template-columns: minmax(0, 1fr) } }
 .legend { display: grid; grid-template-columns: repeat(auto-fit, minmax(16rem, 1fr)); gap: 1.25rem 2rem; padding: .5rem 1.25rem }
 .legend dd { margin: .375rem 0 0; color: var(--muted-foreground) }
+@media print { .screen-only { display: none } }
 .outdated { opacity: .3; filter: grayscale(1); transition: .15s .2s }
 
 .notes { white-space: pre-wrap; overflow-wrap: anywhere }

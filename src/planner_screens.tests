@@ -41,7 +41,7 @@ test "the grid has every pair under its own headings, with its mark and its coun
     expect tab.texts(css("th[scope=row]")) == ["Lime 4 kg/m³", "Oil 3 % vol", "Salt 10 lb/bbl"]
     expect marks_on(tab) == ["Disputed", "Passed", "Untested", "Failed", "Untested", "Untested"]
     expect tab.has_text(css(".cell.disputed"), "1 failure, 2 passes")
-    expect tab.texts(css(".cell.passed small")) == ["1 pass", "Failed at more"]
+    expect tab.texts(css(".cell.passed small")) == ["1 pass", "Stronger mix failed"]
     expect tab.texts(css(".tally li")) == ["1 failed", "1 disputed", "3 untested", "1 passed"]
     expect tab.is_visible("1 pair has failed")
 

@@ -12,5 +12,5 @@ rect { fill: var(--shade); shape-rendering: crispEdges }
 .pass { fill: var(--success) }
 .failure { stroke: var(--destructive); stroke-width: 3; stroke-linecap: round }
 
-figcaption { display: flex; flex-wrap: wrap; justify-content: center; gap: .25rem .875rem; color: var(--muted-foreground); font-size: .75rem }
+figcaption { margin-top: .5rem; display: flex; flex-wrap: wrap; justify-content: center; gap: .25rem .875rem; color: var(--muted-foreground); font-size: .75rem }
 .key::before { content: ""; display: inline-block; width: .75rem; height: .75rem; margin-inline-end: .25rem; border: 1px solid var(--edge); border-radius: 2px; background: var(--shade); vertical-align: -.1em }

@@ -70,7 +70,7 @@ pub view NewFluidForm() {
     }
   >
     <div>
-      <input name="name" aria-label="New base fluid" placeholder="Such as 7% KCl brine" required/>
+      <input name="name" aria-label="New base fluid" placeholder="Name" required/>
     </div>
     <button>"Add base fluid"</button>
   </form>

@@ -1,6 +1,6 @@
 .summary { display: flex; flex-wrap: wrap; align-items: center; gap: .75rem 1rem; min-height: 5.5rem; padding: 1rem 1.25rem; border: 1px solid var(--edge); border-radius: var(--radius) }
 .summary > div { flex: 1 1 12rem }
-.summary h2 { font-size: 1.25rem; color: inherit }
+.summary h2 { margin: 0; font-size: 1.25rem; color: inherit }
 .summary p { color: var(--foreground) }
 .summary.waiting { border: 1px dashed var(--input) }
 .emblem :global(svg) { display: block; width: 2rem; height: 2rem }
@@ -23,7 +23,7 @@
 .cell strong { display: flex; align-items: center; gap: .25rem }
 .cell small { color: inherit; font-size: .7rem }
 .cell small:empty { display: none }
-.cell .flag { color: var(--destructive); font-weight: 600 }
+.cell .flag { color: var(--destructive); font-size: .65rem; font-weight: 600 }
 .cell.passed { border-color: transparent }
 .cell.failed { color: var(--destructive-foreground); background-color: var(--destructive-fill) }
 

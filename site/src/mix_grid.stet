@@ -42,7 +42,7 @@ fn headline(counts: Tally) -> Text {
 
 table advice(worst: Mark) -> Str {
   :failed   => "Don't mix this as it stands."
-  :disputed => "The tests disagree, so settle that first."
+  :disputed => "A failure still stands. Ask an engineer before you mix."
   :untested => "Nothing on record clears this mix yet."
   :passed   => "Pairs can't show how three or more behave together."
 }
@@ -75,6 +75,7 @@ pub view PairGrid(grid: Grid) {
       </tbody>
     </table>
   </div>
+  <p class="muted screen-only">"Choose a square to see the tests behind its mark."</p>
 }
 
 view PortionHeader(portion: Portion, ...th) {
@@ -93,7 +94,7 @@ view PairCell(fluid: Fluid, first: Portion, second: Portion, cell: Cell) {
     <span class="sr-only">"{first.additive.name} + {second.additive.name}: "</span>
     <strong><MarkIcon mark={@verdict.mark}/>{@verdict.mark.label}</strong>
     <small>{tests_behind(@verdict.passes, @verdict.failures)}</small>
-    if is_flagged(@verdict) { <small class="flag">"Failed at more"</small> }
+    if is_flagged(@verdict) { <small class="flag">"Stronger mix failed"</small> }
   </button>
   if @is_open {
     <EvidenceSheet

@@ -31,6 +31,7 @@ pub view EvidenceSheet(fluid: Fluid, first: Portion, second: Portion, cell: Cell
     <p class="row">
       <MarkBadge mark={cell.verdict.mark}/>
       <span>"{first.measure()} + {second.measure()} in {fluid.name}"</span>
+      <RecordLink pair={Sketch.from_doses(fluid.id, [first.dose(), second.dose()])}/>
     </p>
     if @found is some(tests) {
       if tests.is_empty() { <p class="empty">"Nobody has tested these two together."</p> }
@@ -52,9 +53,6 @@ pub view EvidenceSheet(fluid: Fluid, first: Portion, second: Portion, cell: Cell
     } else {
       <p class="muted">{@found.failure?.message else "Finding the tests…"}</p>
     }
-    <div class="row">
-      <RecordLink pair={Sketch.from_doses(fluid.id, [first.dose(), second.dose()])}/>
-    </div>
   </PairSheet>
 }
 
@@ -81,7 +79,7 @@ pub view RecordLink(pair: Sketch) {
   live me = Server.account.me()
 
   if @me?.is_engineer == true {
-    <a class="button" href="/tests/new?pair={pair}&back={router.url}">
+    <a class="button small end" href="/tests/new?pair={pair}&back={router.url}">
       <Icon name={icons.plus}/>"Record a test"
     </a>
   }
