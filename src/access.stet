@@ -3,7 +3,7 @@
 import calls
 import server/backend { User }
 import ./roles { Role }
-import ./state { BenchTest }
+import ./state { BenchTest, Mix }
 
 pub fn is_engineer(user: User) -> Bool { user.role >= Role.engineer.rank() }
 pub fn is_lead(user: User) -> Bool { user.role >= Role.lead.rank() }
@@ -31,5 +31,18 @@ pub fn may_retire(user: User, saved: BenchTest) -> Bool {
 pub fn check_may_retire(user: User, saved: BenchTest) {
   if not may_retire(user, saved) {
     fail calls.forbidden("Only its author or a lead engineer can retire a test.")
+  }
+}
+
+pub fn may_change_mix(user: User, saved: Mix) -> Bool { saved.owner_id == user.id }
+pub fn may_delete_mix(user: User, saved: Mix) -> Bool { saved.owner_id == user.id or is_lead(user) }
+
+pub fn check_may_change_mix(user: User, saved: Mix) {
+  if not may_change_mix(user, saved) { fail calls.forbidden("Only its owner can change a mix.") }
+}
+
+pub fn check_may_delete_mix(user: User, saved: Mix) {
+  if not may_delete_mix(user, saved) {
+    fail calls.forbidden("Only its owner or a lead engineer can delete a mix.")
   }
 }

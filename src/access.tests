@@ -1,9 +1,12 @@
+import calls { Edit }
 import server/access_test { Customer }
 import server/scenarios { TestClient, anonymous }
 import server/two_worlds
 import ../share/pairs { Pair }
+import ../share/plans { Plan }
 import ./account { joined, signed_in }
 import ./main { play }
+import ./mixes { Recipe }
 import ./people { invited }
 import ./rig { dose, entry }
 import ./bench
@@ -16,7 +19,10 @@ test "each route keeps users apart" with scenarios {
   access_test.run(play, set_up_users, [
     :shared("/_calls/account/join"),
     :shared("/_calls/reset/*"),
-    :shared("/_calls/catalog/*"),
+    :shared("/_calls/catalog/* /_calls/common_materials/*"),
+    :shared("/_calls/mixes/list /_calls/mixes/one /_calls/mixes/save"),
+    :shared_input("/_calls/mixes/update", "fluid_id"),
+    :shared_input("/_calls/mixes/update", "additive_id"),
     :shared("/_calls/checking/*"),
     :shared("/_calls/bench_log/*"),
     :shared("/_calls/bench/* except /_calls/bench/retire"),
@@ -38,6 +44,8 @@ test "only a lead can tell what a member's email address is" with scenarios {
     )
 
     _ = bo.send(Server.bench.record(entry(:pass, pair)))
+    label = catalog.Label { name: "bo gel", purpose: :other }
+    _ = bo.post_call(Server.catalog.relabel_additive(pair.first.additive_id, Edit.of(label, label)))
   })
 }
 
@@ -50,6 +58,10 @@ fn set_up_users(name: Str) -> Customer {
   (leaver, leaver_id) = invited("left-{name}", :lead)
   pair = new_pair(engineer, name)
   _ = engineer.send(Server.bench.record(entry(:failure, pair)))
+  plan = Plan { fluid_id: pair.fluid_id, doses: [pair.first, pair.second] }
+  recipe = Recipe { name: "Spud mud", plan }
+  mix_id = engineer.send(Server.mixes.save(plan, recipe.name))
+  _ = engineer.send(Server.mixes.update(mix_id, Edit.of(recipe, recipe)))
   Customer {
     people: [engineer],
     staff: [lead],  // They may see every user's data.

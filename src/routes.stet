@@ -8,6 +8,7 @@ import ./bench_log
 import ./catalog
 import ./checking
 import ./common_materials
+import ./mixes
 import ./people
 import ./reset
 import ./state { database }
@@ -27,6 +28,7 @@ pub fn add(edit router: backend.Router) {
   catalog.add_routes(edit router)
   checking.add_routes(edit router)
   common_materials.add_routes(edit router)
+  mixes.add_routes(edit router)
   people.add_routes(edit router)
   reset.add_routes(edit router)
   backend.add_sign_out(edit router, database)

@@ -8,6 +8,7 @@ import server/store
 import ../share/marks { Finding, Outcome }
 import ../share/materials { Name, Purpose, Unit }
 import ../share/pairs { Pair }
+import ../share/plans { Plan }
 import ./roles { Role }
 import ./state_rules
 
@@ -69,12 +70,15 @@ pub fn pair_key(one_id: Str, other_id: Str) -> (Text, Text) {
   if one_id <= other_id { (one_id, other_id) } else { (other_id, one_id) }
 }
 
+pub data Mix { name: Name, plan: Plan, owner_id: Text, saved_at: Moment }
+
 // Everyone who is signed in may see all of these rows, so none of them is private.
 pub type State {
   // By user id. Show these to others, and not email addresses.
   pub names: store.Table<Text, UserName> = store.Table(),
   pub additives: store.Table<Text, Additive, store.InMemory, AdditiveIndexes> = store.Table(),
   pub fluids: store.Table<Text, Fluid, store.InMemory, FluidIndexes> = store.Table(),
+  pub mixes: store.Table<Text, Mix> = store.Table(),
 
   // By number, from 1.
   pub tests: store.Table<Int, BenchTest, store.InMemory, TestIndexes> = store.Table(),
@@ -103,7 +107,7 @@ pub State is saved_state.Stored {
   // nothing is saved.
   fn rules(before: State, after: State, edit tx: saved_state.Tx) {
     // A new table won't compile until it's listed here, as a reminder to give it rules.
-    State { names: _, additives: _, fluids: _, tests: _ } = after
+    State { names: _, additives: _, fluids: _, mixes: _, tests: _ } = after
 
     own_name = state_rules.sets_only_own_name(before, after, tx)
     tx.guard_rule("only a lead can set someone else's name", own_name)
@@ -131,6 +135,10 @@ pub State is saved_state.Stored {
     retirers = state_rules.only_author_or_lead_retires(before, after, tx)
     kept_retirers = tx.keeps_rule("only its author or a lead retires a test", retirers)
     proved require kept_retirers
+
+    owners = state_rules.only_owners_change_mixes(before, after, tx)
+    kept_owners = tx.keeps_rule("a mix is its owner's, though a lead can delete it", owners)
+    proved require kept_owners
   }
 
   fn invariants(before: State, after: State, edit checks: saved_state.Checks) {

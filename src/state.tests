@@ -22,7 +22,12 @@ fn failure_by(author_id: Str, retired_by: Str? = none) -> BenchTest {
   }
 }
 
-// Ann has recorded two failures, and retired the second.
+fn mix_of(owner_id: Str, name: Name = "Spud mud") -> Mix {
+  plan = Plan { fluid_id: "fresh", doses: [dose("gel", 20), dose("lime", 4)] }
+  Mix { name, plan, owner_id, saved_at: Moment.epoch() }
+}
+
+// Ann has recorded two failures, and retired the second. Cy has saved a mix.
 fn starting_state() -> State {
   var start = State {}
   start.fluids.insert("fresh", Fluid { name: "Fresh water" })
@@ -30,6 +35,7 @@ fn starting_state() -> State {
   start.additives.insert("lime", Additive { ..gel, name: "Lime" })
   start.tests.insert(1, failure_by("ann"))
   start.tests.insert(2, failure_by("ann", retired_by: "ann"))
+  start.mixes.insert("spud", mix_of("cy"))
   start
 }
 
@@ -108,4 +114,14 @@ test "a test is of two additives and a fluid from the catalog" {
 
   expect broken_by("ann", :lead, db => db.tests.put(3, BenchTest { ..good, pair }))
     == "a test is of two additives and a fluid from the catalog"
+}
+
+test "a mix is its owner's, though a lead can delete it" {
+  rule = "a mix is its owner's, though a lead can delete it"
+  expect broken_by("cy", :crew, db => db.mixes.put("spud", mix_of("cy", "Sweep"))) is none
+  expect broken_by("bo", :lead, db => db.mixes.put("spud", mix_of(each("cy", "bo"), "Sweep")))
+    == rule
+  expect broken_by("bo", :lead, db => db.mixes.put("new", mix_of("cy"))) == rule
+  expect broken_by("bo", :engineer, db => db.mixes.remove("spud")) == rule
+  expect broken_by("bo", :lead, db => db.mixes.remove("spud")) is none
 }

@@ -69,3 +69,13 @@ pub fn tests_use_the_catalog(before: State, after: State) -> Bool {
     },
   )
 }
+
+// ## Saved mixes
+
+pub fn only_owners_change_mixes(before: State, after: State, tx: Tx) -> Bool {
+  after.mixes.all_changes(before.mixes, (_, was, now) => {
+    was_own = was is none or was?.owner_id == tx.user_id
+    saved = now else return was_own or tx.role >= Role.lead.rank()
+    was_own and saved.owner_id == tx.user_id
+  })
+}

@@ -1,0 +1,106 @@
+// Mixes that are saved for the whole crew to see. Their marks are worked out at each reading.
+import calls { Edit, Seen }
+import server/backend { Now, Tx, User }
+import ../share/materials { Name }
+import ../share/plans { Grid, Plan, Tally, tally }
+import ./access
+import ./account
+import ./checking
+import ./state { State }
+
+pub data Recipe { name: Name, plan: Plan }
+
+fn recipe_of(saved: state.Mix) -> Recipe { Recipe { name: saved.name, plan: saved.plan } }
+
+pub data Mix {
+  key id: Text,
+  recipe: Recipe,
+  grid: Grid,
+  owner: Text,
+  saved_at: Moment,
+  may_change: Bool,
+  may_delete: Bool,
+}
+
+export query one(user: User, db: State, id: Text) -> Mix {
+  saved = find(db, id)
+  Mix {
+    id,
+    recipe: recipe_of(saved),
+    grid: checking.grid_for(db, saved.plan),
+    owner: account.name_of(db, saved.owner_id),
+    saved_at: saved.saved_at,
+    may_change: access.may_change_mix(user, saved),
+    may_delete: access.may_delete_mix(user, saved),
+  }
+}
+
+pub data ListedMix {
+  key id: Text,
+  name: Text,
+  fluid: Text,
+  additives: List<Name>,
+  counts: Tally,
+  owner: Text,
+  saved_at: Moment,
+}
+
+export query list(_: User, db: State) -> List<ListedMix> {
+  db.mixes.all().keys().map(id => listed(db, id))
+}
+
+fn listed(db: State, id: Str) -> ListedMix {
+  saved = find(db, id)
+  grid = checking.grid_for(db, saved.plan)
+  ListedMix {
+    id,
+    name: saved.name,
+    fluid: grid.fluid.name,
+    additives: grid.portions.map(portion => portion.additive.name),
+    counts: tally(grid.cells),
+    owner: account.name_of(db, saved.owner_id),
+    saved_at: saved.saved_at,
+  }
+}
+
+export mutation save(
+  user: User,
+  now: Now,
+  edit db: State,
+  edit tx: Tx,
+  plan: Plan,
+  name: Name,
+) -> Text {
+  checking.check_plan(db, plan)
+  id = tx.new_id()
+  db.mixes.insert(id, state.Mix { name, plan, owner_id: user.id, saved_at: now })
+  id
+}
+
+const changed_elsewhere = "You've changed this mix on another screen. Save this one as a new mix, or cancel to see the other."
+
+export mutation update(
+  user: User,
+  now: Now,
+  edit db: State,
+  id: Text,
+  change: Edit<Recipe>,
+) -> Recipe {
+  saved = find(db, id)
+  access.check_may_change_mix(user, saved)
+  recipe = change.over(recipe_of(saved), message: changed_elsewhere)
+  checking.check_plan(db, recipe.plan)
+  db.mixes.put(id, state.Mix { ..saved, name: recipe.name, plan: recipe.plan, saved_at: now })
+  recipe
+}
+
+export mutation delete(user: User, edit db: State, id: Text, seen: Seen<Recipe>) {
+  saved = db.mixes.get(id) else return
+  access.check_may_delete_mix(user, saved)
+  seen.check_unchanged(recipe_of(saved))
+  db.mixes.remove(id)
+}
+
+fn find(db: State, id: Str) -> state.Mix {
+  db.mixes.get(id) else fail calls.not_found("That mix has been deleted.")
+}
