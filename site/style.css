@@ -17,6 +17,14 @@
 .legend dd { margin: .375rem 0 0; color: var(--muted-foreground) }
 @media print { .screen-only { display: none } }
 .outdated { opacity: .3; filter: grayscale(1); transition: .15s .2s }
+.change-bar { align-items: end }
+.change-bar > form { width: 21rem; max-width: 100% }
+
+.two-lines { display: grid; gap: .125rem; padding-block: .375rem }
+.two-lines a { font-weight: 600 }
+.two-lines small { color: var(--muted-foreground); font-weight: 400 }
+.tally-bar { display: flex; gap: 2px; width: 15rem; max-width: 100%; height: .5rem; margin-block: .375rem }
+.tally-bar span { border-radius: 2px; background: var(--edge) }
 
 .notes { white-space: pre-wrap; overflow-wrap: anywhere }
 .unit { white-space: nowrap; color: var(--muted-foreground); font-weight: 400 }

@@ -1,6 +1,8 @@
 // Mixes that are saved for the whole crew to see. Their marks are worked out at each reading.
 import calls { Edit, Seen }
+import fields
 import server/backend { Now, Tx, User }
+import ../share/marks { Mark }
 import ../share/materials { Name }
 import ../share/plans { Grid, Plan, Tally, tally }
 import ./access
@@ -39,11 +41,14 @@ pub data ListedMix {
   key id: Text,
   name: Text,
   fluid: Text,
-  additives: List<Name>,
+  additives: Text,
   counts: Tally,
+  worst: Mark,
   owner: Text,
   saved_at: Moment,
 }
+
+pub ListedMix is fields.Fields
 
 export query list(_: User, db: State) -> List<ListedMix> {
   db.mixes.all().keys().map(id => listed(db, id))
@@ -52,12 +57,14 @@ export query list(_: User, db: State) -> List<ListedMix> {
 fn listed(db: State, id: Str) -> ListedMix {
   saved = find(db, id)
   grid = checking.grid_for(db, saved.plan)
+  counts = tally(grid.cells)
   ListedMix {
     id,
     name: saved.name,
     fluid: grid.fluid.name,
-    additives: grid.portions.map(portion => portion.additive.name),
-    counts: tally(grid.cells),
+    additives: grid.portions.map(portion => portion.additive.name).join(", "),
+    counts,
+    worst: counts.worst(),
     owner: account.name_of(db, saved.owner_id),
     saved_at: saved.saved_at,
   }

@@ -6,6 +6,8 @@ import ./layout { Layout }
 import ./account_screen
 import ./catalog_screen
 import ./log_screen
+import ./mix_list_screen
+import ./mix_screens
 import ./people_screen
 import ./planner_screen
 import ./record_screen

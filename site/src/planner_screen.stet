@@ -1,6 +1,7 @@
 // The first screen, where anyone enters a planned mix and sees its grid.
 import ../../src/catalog
 import ./layout { Shell }
+import ./save_mix { SaveMixButton }
 import ./sketch { Sketch }
 import ./workbench { Workbench }
 
@@ -14,6 +15,7 @@ view PlannerScreen(edit mix: Sketch = Sketch {}) at "/" in Shell {
       <h1>"Check a mix"</h1>
       <p>"See what the bench says about every pair, before anything goes in the pit."</p>
     </hgroup>
+    <SaveMixButton class="primary" label="Save mix" sketch={@mix}/>
   </header>
   if @stock.fluids.is_empty() or @stock.additives.size < 2 {
     <div class="empty">
