@@ -3,6 +3,7 @@ import server/backend
 import server/http
 import ./account
 import ./account_mail
+import ./backlog
 import ./bench
 import ./bench_log
 import ./catalog
@@ -23,6 +24,7 @@ pub fn config() -> http.Config {
 // A file's add_routes serves its queries and mutations.
 pub fn add(edit router: backend.Router) {
   account.add_routes(edit router)
+  backlog.add_routes(edit router)
   bench.add_routes(edit router)
   bench_log.add_routes(edit router)
   catalog.add_routes(edit router)

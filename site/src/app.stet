@@ -4,6 +4,7 @@ import calls { CallError }
 import site
 import ./layout { Layout }
 import ./account_screen
+import ./backlog_screen
 import ./catalog_screen
 import ./log_screen
 import ./mix_list_screen

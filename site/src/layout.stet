@@ -32,6 +32,7 @@ pub view Shell(children: view()) in Layout {
       <nav>
         <NavLink section=""><Icon name={icons.list_checks}/>"Check"</NavLink>
         <NavLink section="mixes"><Icon name={icons.bookmark}/>"Mixes"</NavLink>
+        <NavLink section="untested"><Icon name={icons.circle_dashed}/>"Untested"</NavLink>
         <NavLink section="tests"><Icon name={icons.test_tubes}/>"Tests"</NavLink>
         <NavLink section="catalog"><Icon name={icons.package}/>"Catalog"</NavLink>
         if @me.is_lead {
