@@ -17,6 +17,13 @@
 .legend dd { margin: .375rem 0 0; color: var(--muted-foreground) }
 @media print { .screen-only { display: none } }
 .outdated { opacity: .3; filter: grayscale(1); transition: .15s .2s }
+
+.chart-panel { display: grid; grid-template-columns: minmax(0, 1fr) 14rem; align-items: start; gap: 1.5rem }
+@media (width < 60rem) {
+  .chart-panel { grid-template-columns: minmax(0, 1fr) }
+  .chart-panel > .stack { order: -1 }
+}
+
 .change-bar { align-items: end }
 .change-bar > form { width: 21rem; max-width: 100% }
 

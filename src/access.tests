@@ -23,7 +23,7 @@ test "each route keeps users apart" with scenarios {
     :shared("/_calls/mixes/list /_calls/mixes/one /_calls/mixes/save"),
     :shared_input("/_calls/mixes/update", "fluid_id"),
     :shared_input("/_calls/mixes/update", "additive_id"),
-    :shared("/_calls/checking/*"),
+    :shared("/_calls/chart/* /_calls/checking/*"),
     :shared("/_calls/backlog/* /_calls/bench_log/*"),
     :shared("/_calls/bench/* except /_calls/bench/retire"),
   ])

@@ -7,6 +7,7 @@ import ./backlog
 import ./bench
 import ./bench_log
 import ./catalog
+import ./chart
 import ./checking
 import ./common_materials
 import ./mixes
@@ -28,6 +29,7 @@ pub fn add(edit router: backend.Router) {
   bench.add_routes(edit router)
   bench_log.add_routes(edit router)
   catalog.add_routes(edit router)
+  chart.add_routes(edit router)
   checking.add_routes(edit router)
   common_materials.add_routes(edit router)
   mixes.add_routes(edit router)

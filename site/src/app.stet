@@ -6,6 +6,7 @@ import ./layout { Layout }
 import ./account_screen
 import ./backlog_screen
 import ./catalog_screen
+import ./chart_screen
 import ./log_screen
 import ./mix_list_screen
 import ./mix_screens

@@ -31,6 +31,7 @@ pub view Shell(children: view()) in Layout {
       <a class="brand" href="/"><Icon name={icons.flask_conical}/>"Mixing Chart"</a>
       <nav>
         <NavLink section=""><Icon name={icons.list_checks}/>"Check"</NavLink>
+        <NavLink section="chart"><Icon name={icons.grid_3x3}/>"Chart"</NavLink>
         <NavLink section="mixes"><Icon name={icons.bookmark}/>"Mixes"</NavLink>
         <NavLink section="untested"><Icon name={icons.circle_dashed}/>"Untested"</NavLink>
         <NavLink section="tests"><Icon name={icons.test_tubes}/>"Tests"</NavLink>

@@ -11,7 +11,7 @@ import ../../src/bench { Report }
 import ./amount_map { AmountMap }
 import ./mark_badges { MarkBadge, OutcomeBadge }
 import ./reports { finding_of, portion_of, stands_in }
-import ./sketch { Sketch }
+import ./sketch { Line, Sketch }
 
 table heading(bearing: Bearing) -> Str {
   :counts_against   => "Failures that count against it"
@@ -56,7 +56,40 @@ pub view EvidenceSheet(fluid: Fluid, first: Portion, second: Portion, cell: Cell
   </PairSheet>
 }
 
-pub view PairSheet(first: Additive, second: Additive, on.close, children: view()) {
+// The same for the whole chart, which has no amounts to judge the tests by.
+pub view HistorySheet(fluid: Fluid, first: Additive, second: Additive, on.close) {
+  live found = Server.bench.of_pair(first.id, second.id)
+  live pair = Sketch {
+    fluid_id: fluid.id,
+    lines: [Line { additive_id: first.id }, Line { additive_id: second.id }],
+  }
+
+  <PairSheet first={first} second={second} on.close={on.close()}>
+    <p class="row">
+      <a class="button small" href="/?mix={@pair}">"Check your amounts"</a>
+      <RecordLink pair={@pair}/>
+    </p>
+    if @found is some(tests) {
+      standing = tests.filter(report => stands_in(report, fluid))
+      others = tests.filter(report => not stands_in(report, fluid))
+      if standing.is_empty() {
+        <p class="empty">"No test of these two stands in {fluid.name}."</p>
+      }
+      <AmountMap tests={standing} first={first} second={second}/>
+      <ReportList title="In {fluid.name}" tests={standing} first={first} second={second}/>
+      <ReportList
+        title="Retired, or in another base fluid"
+        tests={others}
+        first={first}
+        second={second}
+      />
+    } else {
+      <p class="muted">{@found.failure?.message else "Finding the tests…"}</p>
+    }
+  </PairSheet>
+}
+
+view PairSheet(first: Additive, second: Additive, on.close, children: view()) {
   <dialog.Sheet
     side={:right}
     class="pair-sheet"
@@ -75,7 +108,7 @@ pub view PairSheet(first: Additive, second: Additive, on.close, children: view()
   </dialog.Sheet>
 }
 
-pub view RecordLink(pair: Sketch) {
+view RecordLink(pair: Sketch) {
   live me = Server.account.me()
 
   if @me?.is_engineer == true {
@@ -85,7 +118,7 @@ pub view RecordLink(pair: Sketch) {
   }
 }
 
-pub view ReportList(title: Str, tests: [Report], first: Additive, second: Additive) {
+view ReportList(title: Str, tests: [Report], first: Additive, second: Additive) {
   if not tests.is_empty() {
     <section class="reports">
       <h3>{title}</h3>
