@@ -35,6 +35,15 @@ pub fn Grid.cell_for(self, earlier: Portion, later: Portion) -> Cell? {
   })
 }
 
+pub fn Grid.portion(self, dose: Dose) -> Portion {
+  @portions.first_where(it => it.additive.id == dose.additive_id)
+    else panic("a grid's cells are made from its portions")
+}
+
+pub fn Grid.names_in(self, cell: Cell) -> Text {
+  "{@portion(cell.pair.first).additive.name} + {@portion(cell.pair.second).additive.name}"
+}
+
 pub data Tally { failed: Size, disputed: Size, untested: Size, passed: Size }
 
 pub fn tally(cells: [Cell]) -> Tally {

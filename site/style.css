@@ -27,7 +27,7 @@
 .change-bar { align-items: end }
 .change-bar > form { width: 21rem; max-width: 100% }
 
-.two-lines { display: grid; gap: .125rem; padding-block: .375rem }
+.two-lines { display: grid; grid-template-columns: minmax(0, auto); gap: .125rem; padding-block: .375rem }
 .two-lines a { font-weight: 600 }
 .two-lines small { color: var(--muted-foreground); font-weight: 400 }
 .tally-bar { display: flex; gap: 2px; width: 15rem; max-width: 100%; height: .5rem; margin-block: .375rem }

@@ -44,6 +44,13 @@ test "the grid has every pair under its own headings, with its mark and its coun
     expect tab.texts(css(".cell.passed small")) == ["1 pass", "Stronger mix failed"]
     expect tab.texts(css(".tally li")) == ["1 failed", "1 disputed", "3 untested", "1 passed"]
     expect tab.is_visible("1 pair has failed")
+    expect tab.texts(css(".open-pairs li > *")).chunks(2).map(row => row.join(": ")) == [
+      "Failed: Gel + Salt",
+      "Disputed: Gel + Lime",
+      "Untested: Lime + Oil",
+      "Untested: Lime + Salt",
+      "Untested: Oil + Salt",
+    ]
 
     tab.click("Remove Salt")
     expect tab.is_visible("1 pair is disputed")

@@ -19,7 +19,7 @@
 .pairs :is(th[scope=row], .corner) { position: sticky; inset-inline-start: 0; z-index: 1; min-width: 6.5rem; max-width: 9rem; padding-inline-end: .75rem; text-align: end }
 .pairs .corner { padding-bottom: .5rem; color: var(--muted-foreground); font-size: .75rem; vertical-align: bottom }
 
-.cell { position: relative; display: grid; place-content: center; justify-items: center; gap: .125rem; width: 100%; min-width: 6.25rem; height: 4.5rem; padding: .25rem; border: 1px solid var(--edge); border-radius: var(--radius); line-height: 1.2; text-align: center; print-color-adjust: exact }
+.cell { position: relative; display: grid; place-content: center; justify-items: center; gap: .125rem; width: 100%; min-width: 6.75rem; height: 4.5rem; padding: .25rem; border: 1px solid var(--edge); border-radius: var(--radius); line-height: 1.2; text-align: center; print-color-adjust: exact }
 .cell strong { display: flex; align-items: center; gap: .25rem }
 .cell small { color: inherit; font-size: .7rem }
 .cell small:empty { display: none }
@@ -29,3 +29,7 @@
 
 /* An untested pair is hatched, so that it can't be taken for an empty square. */
 .cell.untested { border-style: dashed; background-image: var(--hatching) }
+
+.open-pairs ul { columns: 18rem; margin: .5rem 0 0; padding: 0 }
+.open-pairs li { display: grid; grid-template-columns: 6rem 1fr; place-items: center start; padding-block: .3rem; break-inside: avoid }
+.open-pairs .link { height: auto; white-space: normal; text-align: start }

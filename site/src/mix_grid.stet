@@ -1,8 +1,8 @@
 // A mix's overall answer, and the grid of its pairs.
 import ../../share/marks { Mark, Verdict }
-import ../../share/materials { Fluid, Portion }
+import ../../share/materials { Portion }
 import ../../share/plans { Cell, Grid, Tally, tally }
-import ./mark_badges { MarkIcon }
+import ./mark_badges { MarkBadge, MarkIcon }
 import ./pair_sheet { EvidenceSheet }
 
 pub view Summary(grid: Grid) {
@@ -66,7 +66,7 @@ pub view PairGrid(grid: Grid) {
             for column in grid.portions[..i] key column.additive.id {
               <td>
                 if grid.cell_for(column, row) is some(cell) {
-                  <PairCell fluid={grid.fluid} first={column} second={row} cell={cell}/>
+                  <PairCell grid={grid} cell={cell}/>
                 }
               </td>
             }
@@ -76,31 +76,55 @@ pub view PairGrid(grid: Grid) {
     </table>
   </div>
   <p class="muted screen-only">"Choose a square to see the tests behind its mark."</p>
+  <OpenPairs grid={grid}/>
 }
 
 view PortionHeader(portion: Portion, ...th) {
   <th ...>"{portion.additive.name} "<small>{portion.measure()}</small></th>
 }
 
-view PairCell(fluid: Fluid, first: Portion, second: Portion, cell: Cell) {
+view PairCell(grid: Grid, cell: Cell) {
   live verdict = cell.verdict
-  var is_open = false
 
-  <button
-    class="plain cell toned {@verdict.mark.name}"
-    aria-haspopup="dialog"
-    on.click={@is_open = true}
-  >
-    <span class="sr-only">"{first.additive.name} + {second.additive.name}: "</span>
+  <EvidenceButton class="plain cell toned {@verdict.mark.name}" grid={grid} cell={cell}>
+    <span class="sr-only">"{grid.names_in(cell)}: "</span>
     <strong><MarkIcon mark={@verdict.mark}/>{@verdict.mark.label}</strong>
     <small>{tests_behind(@verdict.passes, @verdict.failures)}</small>
     if is_flagged(@verdict) { <small class="flag">"Stronger mix failed"</small> }
-  </button>
+  </EvidenceButton>
+}
+
+// A wide grid runs off a phone or a sheet of paper, and could take a failure with it.
+view OpenPairs(grid: Grid) {
+  live cells =
+    grid.cells.filter(it => it.verdict.mark != :passed).sorted_by(it => Int(it.verdict.mark))
+
+  if not @cells.is_empty() {
+    <section class="open-pairs">
+      <h2>"Pairs that haven't passed"</h2>
+      <ul>
+        for cell in @cells key "{cell.pair.first.additive_id} {cell.pair.second.additive_id}" {
+          <li>
+            <MarkBadge mark={cell.verdict.mark}/>
+            <EvidenceButton class="link" grid={grid} cell={cell}>
+              {grid.names_in(cell)}
+            </EvidenceButton>
+          </li>
+        }
+      </ul>
+    </section>
+  }
+}
+
+view EvidenceButton(grid: Grid, cell: Cell, children: view(), ...button) {
+  var is_open = false
+
+  <button aria-haspopup="dialog" on.click={@is_open = true} ...>children()</button>
   if @is_open {
     <EvidenceSheet
-      fluid={fluid}
-      first={first}
-      second={second}
+      fluid={grid.fluid}
+      first={grid.portion(cell.pair.first)}
+      second={grid.portion(cell.pair.second)}
       cell={cell}
       on.close={@is_open = false}
     />
