@@ -1,5 +1,5 @@
 // The list of additives and base fluids that tests and mixes choose from.
-import calls { Edit }
+import calls { Edit, Seen }
 import unicode
 import extra/text_order
 import server/backend { Tx, User }
@@ -98,6 +98,26 @@ export mutation rename_fluid(user: User, edit db: State, id: Text, change: Edit<
   check_fluid_name(db, id, name)
   db.fluids.put(id, state.Fluid { name })
   name
+}
+
+export mutation remove_additive(user: User, edit db: State, seen: Seen<Additive>) {
+  access.check_may_correct_catalog(user)
+  saved = additive(db, seen.value.id)
+  seen.check_unchanged(saved)
+  if db.uses_material(saved.id) { fail is_in_use(saved.name) }
+  db.additives.remove(saved.id)
+}
+
+export mutation remove_fluid(user: User, edit db: State, seen: Seen<Fluid>) {
+  access.check_may_correct_catalog(user)
+  saved = fluid(db, seen.value.id)
+  seen.check_unchanged(saved)
+  if db.uses_material(saved.id) { fail is_in_use(saved.name) }
+  db.fluids.remove(saved.id)
+}
+
+fn is_in_use(name: Str) -> calls.CallError {
+  calls.invalid("{name} has to stay, since a test or a saved mix uses it.")
 }
 
 // A second entry for one additive would split its tests in two, and so could hide a failure.

@@ -1,8 +1,11 @@
 import test_tabs { css }
 import server/scenarios { anonymous }
+import ../share/plans { Plan }
 import ./account { joined, signed_in }
 import ./main { play }
+import ./mixes
 import ./people { invited }
+import ./rig { dose, on_rig }
 
 with scenarios
 
@@ -38,6 +41,12 @@ test "the crew can't add to the catalog, and an engineer can't correct it" {
     expect cy.send(add_brine) fails e and e.kind is :forbidden
 
     (lime, brine) = (ann.send(add_lime), ann.send(add_brine))
+    stock = ann.send(Server.catalog.list())
+    expect ann.send(Server.catalog.remove_additive(Seen.of(stock.additives[0]))) fails e
+      and e.kind is :forbidden
+    expect ann.send(Server.catalog.remove_fluid(Seen.of(stock.fluids[0]))) fails e
+      and e.kind is :forbidden
+
     change =
       Edit.of(Label { name: "Lime", purpose: :alkalinity }, Label { name: "Old", purpose: :other })
     expect ann.send(Server.catalog.relabel_additive(lime, change)) fails e and e.kind is :forbidden
@@ -92,5 +101,23 @@ test "a lead corrects a name, and can't unknowingly undo another's correction" w
     day.type("Name", "Seawater")
     day.click("Save")
     expect day.texts(css(".fluids li")) == ["Seawater"]
+  })
+}
+
+test "a lead can remove only what no test or saved mix uses" with test_tabs {
+  on_rig(rig => {
+    _ = rig.record(:failure, rig.gel_and_lime(20, 4))
+    plan = Plan { fluid_id: rig.fresh, doses: [dose(rig.gel, 20), dose(rig.oil, 3)] }
+    _ = rig.cy.send(Server.mixes.save(plan, "Sweep"))
+
+    tab = rig.lead.open_tab("/catalog")
+    for (name, is_used) in [
+      ("Lime", true), ("Oil", true), ("Salt", false), ("Fresh water", true), ("KCl brine", false),
+    ] {
+      tab.click("Remove {name}")
+      tab.click("Remove")
+      expect tab.has_text(css("body"), "{name} has to stay, since a test or a saved mix") == is_used
+      expect tab.is_visible(name) == is_used
+    }
   })
 }

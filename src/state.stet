@@ -57,11 +57,16 @@ pub fn BenchTest.finding(self) -> Finding {
   Finding { pair: @pair, outcome: @outcome, is_retired: @retirement is not none }
 }
 
-pub data TestIndexes { additives: store.Index<(Text, Text)> }
+// `material` has the id of each additive and base fluid that a row uses.
+pub data TestIndexes { additives: store.Index<(Text, Text)>, material: store.Index<Text> }
 
 pub TestIndexes is store.Indexes<Int, BenchTest> {
   fn add_keys(edit self, _number: Int, saved: BenchTest) {
-    @additives.add(pair_key(saved.pair.first.additive_id, saved.pair.second.additive_id))
+    Pair { fluid_id, first, second } = saved.pair
+    @additives.add(pair_key(first.additive_id, second.additive_id))
+    @material.add(fluid_id)
+    @material.add(first.additive_id)
+    @material.add(second.additive_id)
   }
 }
 
@@ -71,6 +76,14 @@ pub fn pair_key(one_id: Str, other_id: Str) -> (Text, Text) {
 }
 
 pub data Mix { name: Name, plan: Plan, owner_id: Text, saved_at: Moment }
+pub data MixIndexes { material: store.Index<Text> }
+
+pub MixIndexes is store.Indexes<Text, Mix> {
+  fn add_keys(edit self, _id: Text, saved: Mix) {
+    @material.add(saved.plan.fluid_id)
+    for dose in saved.plan.doses { @material.add(dose.additive_id) }
+  }
+}
 
 // Everyone who is signed in may see all of these rows, so none of them is private.
 pub type State {
@@ -78,13 +91,17 @@ pub type State {
   pub names: store.Table<Text, UserName> = store.Table(),
   pub additives: store.Table<Text, Additive, store.InMemory, AdditiveIndexes> = store.Table(),
   pub fluids: store.Table<Text, Fluid, store.InMemory, FluidIndexes> = store.Table(),
-  pub mixes: store.Table<Text, Mix> = store.Table(),
+  pub mixes: store.Table<Text, Mix, store.InMemory, MixIndexes> = store.Table(),
 
   // By number, from 1.
   pub tests: store.Table<Int, BenchTest, store.InMemory, TestIndexes> = store.Table(),
 }
 
 pub State is store.Tables
+
+pub fn State.uses_material(self, id: Str) -> Bool {
+  @tests.count_by(it => it.material, id) > 0 or @mixes.count_by(it => it.material, id) > 0
+}
 
 pub const database = saved_state.Database<State>.new()
 
@@ -146,5 +163,14 @@ pub State is saved_state.Stored {
     kept_tested =
       checks.keeps_rule("a test is of two additives and a fluid from the catalog", tested)
     proved require kept_tested
+
+    checks.guard_rule(
+      "a mix is made from the catalog",
+      state_rules.mixes_use_the_catalog(before, after),
+    )
+    checks.guard_rule(
+      "nothing in use leaves the catalog",
+      state_rules.keeps_what_is_used(before, after),
+    )
   }
 }

@@ -125,3 +125,17 @@ test "a mix is its owner's, though a lead can delete it" {
   expect broken_by("bo", :engineer, db => db.mixes.remove("spud")) == rule
   expect broken_by("bo", :lead, db => db.mixes.remove("spud")) is none
 }
+
+test "a mix is made from the catalog, and nothing in use leaves it" {
+  good = mix_of("cy")
+  plan = each(
+    Plan { ..good.plan, fluid_id: "x" },
+    Plan { ..good.plan, doses: [dose("gel", 1), dose("x", 1)] },
+  )
+  expect broken_by("cy", :crew, db => db.mixes.put("new", Mix { ..good, plan }))
+    == "a mix is made from the catalog"
+
+  rule = "nothing in use leaves the catalog"
+  expect broken_by("bo", :lead, db => db.additives.remove(each("gel", "lime"))) == rule
+  expect broken_by("bo", :lead, db => db.fluids.remove("fresh")) == rule
+}

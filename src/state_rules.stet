@@ -29,6 +29,17 @@ pub fn keeps_units(before: State, after: State) -> Bool {
   })
 }
 
+pub fn keeps_what_is_used(before: State, after: State) -> Bool {
+  after.additives.all_changes(
+    before.additives,
+    (id, _, now) => now is not none or not after.uses_material(id),
+  )
+    and after.fluids.all_changes(
+      before.fluids,
+      (id, _, now) => now is not none or not after.uses_material(id),
+    )
+}
+
 // ## Bench tests
 
 pub fn only_engineers_record(before: State, after: State, tx: Tx) -> Bool {
@@ -78,4 +89,15 @@ pub fn only_owners_change_mixes(before: State, after: State, tx: Tx) -> Bool {
     saved = now else return was_own or tx.role >= Role.lead.rank()
     was_own and saved.owner_id == tx.user_id
   })
+}
+
+pub fn mixes_use_the_catalog(before: State, after: State) -> Bool {
+  after.mixes.all_new_values(
+    before.mixes,
+    saved => saved.plan,
+    plan => {
+      after.fluids.has(plan.fluid_id)
+        and plan.doses.all(dose => after.additives.has(dose.additive_id))
+    },
+  )
 }

@@ -1,7 +1,9 @@
 // The additives and base fluids that the crew works with.
+import calls
 import fields
 import icons { Icon }
 import extra/data_table { DataTable }
+import widgets/dialog
 import ../../share/materials { Additive, Fluid }
 import ../../src/account
 import ../../src/catalog
@@ -85,36 +87,51 @@ view AdditiveTable(additives: [Additive], may_correct: Bool) {
 }
 
 view AdditiveButtons(additive: Additive) {
+  live decision = calls.deciding_on(additive)
   var is_editing = false
 
-  <button
-    class="ghost icon small"
-    aria-label="Correct {additive.name}"
-    on.click={@is_editing = true}
-  >
-    <Icon name={icons.pencil}/>
-  </button>
+  <CorrectionButtons
+    name={additive.name}
+    on.correct={@is_editing = true}
+    on.remove={await Server.catalog.remove_additive(@decision.seen)}
+  />
   if @is_editing {
     <AdditiveEditor additive={additive} on.close={@is_editing = false}/>
   }
 }
 
 view FluidRow(fluid: Fluid, may_correct: Bool) {
+  live decision = calls.deciding_on(fluid)
   var is_editing = false
 
   <li>
     <div>{fluid.name}</div>
     if may_correct {
-      <button
-        class="ghost icon small"
-        aria-label="Correct {fluid.name}"
-        on.click={@is_editing = true}
-      >
-        <Icon name={icons.pencil}/>
-      </button>
+      <CorrectionButtons
+        name={fluid.name}
+        on.correct={@is_editing = true}
+        on.remove={await Server.catalog.remove_fluid(@decision.seen)}
+      />
     }
     if @is_editing {
       <FluidEditor fluid={fluid} on.close={@is_editing = false}/>
     }
   </li>
+}
+
+view CorrectionButtons(name: Str, on.correct, on.remove) {
+  <button class="ghost icon small" aria-label="Correct {name}" on.click={on.correct()}>
+    <Icon name={icons.pencil}/>
+  </button>
+  <button
+    class="ghost icon small"
+    aria-label="Remove {name}"
+    on.click={
+      if await dialog.confirm("Remove {name}?", accept: "Remove", is_destructive: true) {
+        await on.remove()
+      }
+    }
+  >
+    <Icon name={icons.trash_2}/>
+  </button>
 }
