@@ -47,6 +47,22 @@
 .outcomes label:has(:checked) { color: var(--ink); background: var(--wash); border-color: var(--edge) }
 
 .account-link { display: flex; align-items: center; gap: .5rem; color: inherit; text-decoration: none }
+.account-name { max-width: 9rem; overflow: hidden; text-overflow: ellipsis; white-space: nowrap }
+
+/* On a tablet, the top bar has room only for the links' words. */
+@media (width < 72rem) { .account-name { display: none } }
+@media (48rem <= width < 64rem) {
+  .shell > header nav svg { display: none }
+  .shell > header nav a { padding-inline: .4rem }
+}
+
+/* A dialog may be drawn inside a table's cell. */
+dialog { text-align: start }
+form.card { align-content: start }
+
+.catalog > :last-child { min-width: 18rem }
+.fluids li { flex-wrap: nowrap }
+.fluids li > div { overflow-wrap: anywhere }
 
 .sign-in { width: 100%; max-width: 24rem; margin-inline: auto }
 .signed-out { visibility: hidden }

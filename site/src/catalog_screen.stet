@@ -38,7 +38,7 @@ view CatalogScreen() at "/catalog" in Shell {
       </button>
     </div>
   }
-  <div class="columns">
+  <div class="columns catalog">
     <section class="wide">
       <h2>"Additives"</h2>
       <AdditiveTable additives={@stock.additives} may_correct={@me.is_lead}/>
