@@ -1,0 +1,105 @@
+#!/usr/bin/env python3
+"""Fills the built server with years of tests and mixes, compares the largest grid with a plain
+model, and prints how long each screen's query takes."""
+import http.client
+import itertools
+import json
+import os
+import random
+import subprocess
+import tempfile
+import time
+import uuid
+
+TESTS = 2000
+MIXES = 100
+
+
+class Client:
+    def __init__(self):
+        self.connection = http.client.HTTPConnection("127.0.0.1", int(os.environ["PORT"]), timeout=30)
+        self.cookie = ""
+        for _ in range(300):
+            try:
+                return self.connection.connect()
+            except ConnectionRefusedError:
+                time.sleep(0.1)
+        raise SystemExit("The server didn't start.")
+
+    def call(self, export, **arguments):
+        headers = {"Content-Type": "application/json", "Cookie": self.cookie, "Idempotency-Key": str(uuid.uuid4())}
+        self.connection.request("POST", f"/_calls/{export}", json.dumps(arguments), headers)
+        reply = self.connection.getresponse()
+        body = reply.read()
+        assert reply.status in (200, 204), (export, reply.status, body)
+        if cookies := reply.headers.get_all("Set-Cookie"):
+            self.cookie = "; ".join(cookie.split(";")[0] for cookie in cookies)
+        return json.loads(body or "null")
+
+    def timed(self, export, **arguments):
+        start = time.monotonic()
+        result = self.call(export, **arguments)
+        print(f"{export}: {(time.monotonic() - start) * 1000:.0f} ms, {len(json.dumps(result)) // 1000} KB")
+        return result
+
+
+def random_doses(additives, count):
+    return [{"additive_id": id, "amount": random.randint(1, 4) / 2} for id in random.sample(additives, count)]
+
+
+def record_random_test(lead, fluids, additives):
+    first, second = random_doses(additives, 2)
+    fluid, outcome = random.choice(fluids), random.choice(["pass"] * 5 + ["failure"])
+    pair = {"fluid_id": fluid, "first": first, "second": second}
+    entry = {"pair": pair, "outcome": outcome, "tested_on": "2020-01-01", "notes": "Hot rolled overnight. " * 5}
+    number = lead.call("bench/record", entry=entry)
+    if number % 10 == 0:
+        lead.call("bench/retire", number=number, reason="Dirty jar")
+        outcome = "retired"
+    return fluid, outcome, {dose["additive_id"]: dose["amount"] for dose in (first, second)}
+
+
+def expected_mark(tests, planned_fluid, doses):
+    has_pass = has_failure = False
+    for fluid, outcome, amounts in tests:
+        if fluid == planned_fluid and all(dose["additive_id"] in amounts for dose in doses):
+            excess = [amounts[dose["additive_id"]] - dose["amount"] for dose in doses]
+            has_pass |= outcome == "pass" and min(excess) >= 0
+            has_failure |= outcome == "failure" and (min(excess) < 0 or max(excess) == 0)
+    return [["untested", "failed"], ["passed", "disputed"]][has_pass][has_failure]
+
+
+def check(lead):
+    lead.call("account/sign_in", email="lead@example.com", password="a-long-password")
+    fluids = [lead.call("catalog/add_fluid", name=f"Fluid {n}") for n in range(2)]
+    additives = [
+        lead.call("catalog/add_additive", name=f"Additive {n}", purpose="other", unit="pounds_per_barrel")
+        for n in range(30)
+    ]
+    tests = [record_random_test(lead, fluids, additives) for _ in range(TESTS)]
+    plans = [{"fluid_id": fluids[0], "doses": random_doses(additives, 20)} for _ in range(MIXES)]
+    for n, plan in enumerate(plans):
+        lead.call("mixes/save", plan=plan, name=f"Mix {n}")
+
+    cells = lead.timed("checking/grid", plan=plans[0])["cells"]
+    marks = {(c["pair"]["first"]["additive_id"], c["pair"]["second"]["additive_id"]): c["verdict"]["mark"] for c in cells}
+    assert len(cells) == 190 and len(set(marks.values())) == 4
+    for first, second in itertools.combinations(plans[0]["doses"], 2):
+        assert marks[first["additive_id"], second["additive_id"]] == expected_mark(tests, fluids[0], [first, second])
+
+    assert len(lead.timed("mixes/list")) == MIXES
+    assert lead.timed("bench_log/page", query={"search": "hot overnight", "sort": "fluid"})["total"] == TESTS
+    records = lead.timed("chart/of_fluid", fluid_id=fluids[0])["records"]
+    assert sum(record["failures"] for record in records) == sum(test[:2] == (fluids[0], "failure") for test in tests)
+    assert lead.timed("backlog/list")
+
+
+random.seed(1)
+with tempfile.TemporaryDirectory() as folder:
+    settings = {"DATA": f"{folder}/data", "ADMIN_EMAIL": "lead@example.com", "ADMIN_PASSWORD": "a-long-password"}
+    server = subprocess.Popen([os.environ["PROGRAM"]], env=os.environ | settings, stderr=subprocess.DEVNULL)
+    try:
+        check(Client())
+    finally:
+        server.kill()
+        server.wait()
