@@ -25,16 +25,18 @@ fn keep_matches(edit reports: List<Report>, query: Query) {
   (fluid_ids, results) = (query.filter_values("fluid"), query.filter_values("result"))
   if not fluid_ids.is_empty() { reports.retain(report => fluid_ids.has(report.fluid.id)) }
   if not results.is_empty() { reports.retain(report => results.has(result_of(report))) }
-  for word in query.search_words() {
-    reports.retain(report => text_search.contains(searched_text(report), word))
-  }
+  words = query.search_words()
+  if not words.is_empty() { reports.retain(report => has_words(report, words)) }
 }
 
 fn result_of(report: Report) -> Text {
   if report.retirement is none { report.outcome.name } else { "retired" }
 }
 
-fn searched_text(report: Report) -> Text {
+fn has_words(report: Report, words: [Text]) -> Bool {
   Report { number, first, second, fluid, author, notes, .. } = report
-  "{number} {first.additive.name} {second.additive.name} {fluid.name} {author} {notes}"
+  searched = text_search.fold(
+    "{number} {first.additive.name} {second.additive.name} {fluid.name} {author} {notes}"
+  )
+  words.all(word => searched.contains(word))
 }

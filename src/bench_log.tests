@@ -26,7 +26,7 @@ test "the log lists the newest test first, and can be searched, filtered and sor
     ]
     expect not tab.is_visible("Record a test")
 
-    expect numbers_at(rig, "/tests?search=lime+gel") == ["3", "1"]
+    expect numbers_at(rig, "/tests?search=LIME+gel") == ["3", "1"]
     expect numbers_at(rig, "/tests?filter=result:failure") == ["1"]
     expect numbers_at(rig, "/tests?filter=result:retired,result:pass") == ["3", "2"]
     expect numbers_at(rig, "/tests?filter=fluid:{rig.brine}") == ["2"]
