@@ -37,6 +37,17 @@ pub fn grid_for(db: State, plan: Plan) -> Grid {
 }
 
 pub fn cells_for(db: State, plan: Plan) -> List<Cell> {
+  claim every later in 0..plan.doses.size {
+    every earlier in 0..later {
+      any cell in result {
+        cell.pair
+          == Pair { fluid_id: plan.fluid_id, first: plan.doses[earlier], second: plan.doses[later] }
+      }
+    }
+  }
+
+  claim every cell in result { cell.verdict == verdict_on(db, cell.pair) }
+
   plan.pairs().map(pair => Cell { pair, verdict: verdict_on(db, pair) })
 }
 
