@@ -35,7 +35,7 @@ Catalog and mixes
 
 ## Other rules that a user would notice
 - An amount is above 0 and at most 10,000, with up to three decimals. A percentage is at most 100.
-- A mix has 2 to 20 additives, each once.
+- A mix has 2 to 20 additives, each once. Each person can have up to 100 saved mixes.
 - A saved mix keeps its amounts, and not its marks, which always come from the tests as they are now.
 - A test's date doesn't affect any mark, and tests don't expire. A date isn't in the future if it has begun anywhere on Earth.
 - An author can still retire their own test after they've stopped being an engineer.

@@ -70,6 +70,10 @@ fn listed(db: State, id: Str) -> ListedMix {
   }
 }
 
+// Each saved mix is checked whenever they're listed, so without a limit, one newcomer could slow
+// that down for everyone.
+const max_mixes_each = 100
+
 export mutation save(
   user: User,
   now: Now,
@@ -79,6 +83,10 @@ export mutation save(
   name: Name,
 ) -> Text {
   checking.check_plan(db, plan)
+  if db.mixes.count_by(it => it.owner, user.id) >= max_mixes_each {
+    fail calls.invalid("You have {max_mixes_each} saved mixes. Delete one to make room.")
+  }
+
   id = tx.new_id()
   db.mixes.insert(id, state.Mix { name, plan, owner_id: user.id, saved_at: now })
   id

@@ -60,3 +60,13 @@ test "a plan that can't be checked can't be saved, whether as a new mix or as a 
       and e.kind is :invalid
   })
 }
+
+test "each person can have 100 saved mixes" {
+  on_rig(rig => {
+    saving = Server.mixes.save(spud_mud(rig).plan, "Spud mud")
+    for _ in 0..100 { _ = rig.cy.send(saving) }
+    expect rig.cy.send(saving) fails e
+      and e.message == "You have 100 saved mixes. Delete one to make room."
+    _ = rig.ann.send(saving)
+  })
+}

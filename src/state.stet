@@ -76,10 +76,11 @@ pub fn pair_key(one_id: Str, other_id: Str) -> (Text, Text) {
 }
 
 pub data Mix { name: Name, plan: Plan, owner_id: Text, saved_at: Moment }
-pub data MixIndexes { material: store.Index<Text> }
+pub data MixIndexes { owner: store.Index<Text>, material: store.Index<Text> }
 
 pub MixIndexes is store.Indexes<Text, Mix> {
   fn add_keys(edit self, _id: Text, saved: Mix) {
+    @owner.add(saved.owner_id)
     @material.add(saved.plan.fluid_id)
     for dose in saved.plan.doses { @material.add(dose.additive_id) }
   }
