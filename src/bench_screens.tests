@@ -63,7 +63,7 @@ test "a lead retires a test with a reason, which everyone then sees" {
   on_rig(rig => {
     _ = rig.record(:failure, rig.gel_and_lime(20, 4))
     (lead, bo) = (rig.lead.open_tab("/tests/1"), invited("bo", :engineer).0.open_tab("/tests/1"))
-    expect not bo.is_visible("Retire")
+    expect bo.is_visible("Feb 20, 2027") and not bo.is_visible("Retire")
     lead.click("Retire")
     lead.type("What was wrong with it?", " ")
     lead.click("Retire test")

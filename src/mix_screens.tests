@@ -33,6 +33,7 @@ test "the list shows how each mix stands, and follows new tests" {
         "Sweep|Oil, Gel|Passed|1 passed",
         "Spud mud|Gel, Lime, Oil, Salt|Failed|1 failed, 1 disputed, 3 untested, 1 passed",
       ]
+    expect list.texts(css("tbody td"))[3..6] == ["Fresh water", "cy", "Mar 1, 2027"]
     expect list.attribute(css(".tally-bar .untested"), "style")?.contains("3") == true
 
     _ = rig.record(:failure, rig.in_fresh(dose(rig.gel, 15), dose(rig.oil, 1)))

@@ -59,6 +59,26 @@ test "the grid has every pair under its own headings, with its mark and its coun
   })
 }
 
+test "the headline counts the pairs that have the worst mark" {
+  on_rig(rig => {
+    with_gel =
+      [rig.lime, rig.oil, rig.salt].map(id => rig.in_fresh(dose(rig.gel, 20), dose(id, 10)))
+    for pair in with_gel { _ = rig.record(:pass, pair) }
+    with_salt =
+      [dose(rig.lime, 4), dose(rig.oil, 3)].map(it => rig.in_fresh(it, dose(rig.salt, 10)))
+    for pair in with_salt { _ = rig.record(:failure, pair) }
+
+    tab = rig.cy.open_tab("/")
+    enter_mix(tab, four_additives)
+    expect tab.is_visible("2 pairs have failed")
+    expect tab.texts(css(".tally li")) == ["2 failed", "0 disputed", "1 untested", "3 passed"]
+
+    for pair in with_salt { _ = rig.record(:pass, pair) }
+    wait(2s)
+    expect tab.is_visible("2 pairs are disputed")
+  })
+}
+
 test "a pass is lost with a higher amount, another fluid or an additive that has no amount" {
   on_rig(rig => {
     _ = rig.record(:pass, rig.gel_and_lime(20, 4))
@@ -149,6 +169,8 @@ test "a square lists every test of its pair, under the reason why it does or doe
       "Not counted: retired",
       "1 lb/bbl + 1 kg/m³",
     ]
+    expect tab.is_visible("20 lb/bbl + 4 kg/m³ in Fresh water")
+    expect tab.is_visible("Test 10 · KCl brine · ann · Feb 20, 2027")
     expect tab.is_visible("Retired by ann: Dirty jar") and not tab.is_visible("Record a test")
   })
 }
@@ -189,5 +211,9 @@ test "the drawing places the plan and the tests that stand, and shades each mark
     expect attributes(tab, "rect.disputed", ["y", "width", "height"]) == ["150", "300", "50"]
     expect attributes(tab, "rect.untested", ["y", "width", "height"]) == ["50", "200", "150"]
     expect attributes(tab, "rect.passed", ["y", "width", "height"]) == ["150", "200", "50"]
+
+    _ = rig.record(:failure, rig.gel_and_lime(15, 7))
+    wait(2s)
+    expect attributes(tab, "rect.untested", ["y", "width", "height"]) == ["50", "150", "150"]
   })
 }
