@@ -1,7 +1,7 @@
 # Notes
 
 ## Open questions
-1. **When is a failure "relevant"?** The brief gives amounts for a pass, but not for a failure. Here a failure in the same base fluid counts against a pair unless the test was a *stronger* mix than the plan: at least as much of both additives, and more of one. So a failure at 20 and 4 counts against 20 and 4, 25 and 5, and 21 and 1, but not against 20 and 3. A stronger mix's failure is still flagged in the grid and listed.
+1. **When is a failure "relevant"?** The brief gives amounts for a pass, but not for a failure. Here a failure in the same base fluid counts against a pair unless the test was a *stronger* mix than the plan: at least as much of both additives, and more of one. So a failure at 20 and 4 counts against 20 and 4, 25 and 5, and 21 and 1, but not against 20 and 3. A stronger mix's failure is still flagged in the grid and listed. That's the cautious reading, and its cost is that 21 and 1 stays disputed even once it has passed.
 2. **Who is "anyone"?** Here it's anyone with an account, and anyone who can reach the server and receive mail can make one. If the chart is confidential, set `anyone_may_join` to false in share/joining.stet, and a lead then invites each person.
 3. **Is there just one lead engineer?** The brief says both "a" and "the". Here a lead can make others, so that each shift has one.
 
