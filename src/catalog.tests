@@ -1,11 +1,13 @@
+import tasks
 import test_tabs { css }
 import server/scenarios { anonymous }
 import ../share/plans { Plan }
 import ./account { joined, signed_in }
+import ./bench
 import ./main { play }
 import ./mixes
 import ./people { invited }
-import ./rig { dose, on_rig }
+import ./rig { dose, entry, on_rig }
 
 with scenarios
 
@@ -52,6 +54,41 @@ test "the crew can't add to the catalog, and an engineer can't correct it" {
     expect ann.send(Server.catalog.relabel_additive(lime, change)) fails e and e.kind is :forbidden
     expect ann.send(Server.catalog.rename_fluid(brine, Edit.of("Brine", "Old"))) fails e
       and e.kind is :forbidden
+  })
+}
+
+test "an additive can't be renamed to another's name" {
+  on_rig(rig => {
+    was = Label { name: "Gel", purpose: :viscosifier }
+    renaming =
+      Server.catalog.relabel_additive(rig.gel, Edit.of(was, Label { ..was, name: "lime " }))
+    expect rig.lead.send(renaming) fails e and e.message == "Lime is already in the catalog."
+    expect rig.lead.send(Server.catalog.add_fluid("FRESH WATER")) fails e
+      and e.message == "Fresh water is already in the catalog."
+  })
+}
+
+test "a removal that races a test or a mix never leaves it without its additive" {
+  on_rig(rig => {
+    lime = rig.lead.send(Server.catalog.list()).additive(rig.lime) else panic("it was added")
+    pair = rig.gel_and_lime(20, 4)
+    plan = Plan { fluid_id: rig.fresh, doses: [pair.first, pair.second] }
+    (is_mix, remover) = (each(false, true), each(0, 1))
+    replies = tasks.map_index(2, i => {
+      if i == remover {
+        return rig.lead.post_call(Server.catalog.remove_additive(Seen.of(lime)))
+      }
+
+      if is_mix {
+        return rig.ann.post_call(Server.mixes.save(plan, "Spud mud"))
+      }
+
+      rig.ann.post_call(Server.bench.record(entry(:failure, pair)))
+    })
+
+    is_kept = rig.cy.send(Server.catalog.list()).additive(rig.lime) is not none
+    expect replies[remover].contains("Lime has to stay") == is_kept
+    expect replies[1 - remover].contains("no longer in the catalog") != is_kept
   })
 }
 

@@ -57,6 +57,10 @@ pub fn BenchTest.finding(self) -> Finding {
   Finding { pair: @pair, outcome: @outcome, is_retired: @retirement is not none }
 }
 
+spec fn BenchTest.uses(self, id: Str) -> Bool {
+  @pair.fluid_id == id or @pair.first.additive_id == id or @pair.second.additive_id == id
+}
+
 // `material` has the id of each additive and base fluid that a row uses.
 pub data TestIndexes { additives: store.Index<(Text, Text)>, material: store.Index<Text> }
 
@@ -76,10 +80,23 @@ pub fn pair_key(one_id: Str, other_id: Str) -> (Text, Text) {
 }
 
 pub data Mix { name: Name, plan: Plan, owner_id: Text, saved_at: Moment }
+
+spec fn Mix.uses(self, id: Str) -> Bool {
+  @plan.fluid_id == id or any dose in @plan.doses { dose.additive_id == id }
+}
+
 pub data MixIndexes { owner: store.Index<Text>, material: store.Index<Text> }
 
 pub MixIndexes is store.Indexes<Text, Mix> {
   fn add_keys(edit self, _id: Text, saved: Mix) {
+    claim every id: Text {
+      @material.has(id) == ((old @material).has(id) or saved.uses(id))
+    }
+
+    claim every id: Text {
+      @owner.has(id) == ((old @owner).has(id) or id == saved.owner_id)
+    }
+
     @owner.add(saved.owner_id)
     @material.add(saved.plan.fluid_id)
     for dose in saved.plan.doses { @material.add(dose.additive_id) }
@@ -101,6 +118,10 @@ pub type State {
 pub State is store.Tables
 
 pub fn State.uses_material(self, id: Str) -> Bool {
+  spec is_tested = any number: Int { @tests.row(number) is some(saved) and saved.uses(id) }
+  spec is_mixed = any mix_id: Text { @mixes.row(mix_id) is some(saved) and saved.uses(id) }
+  claim result == (is_tested or is_mixed)
+
   @tests.count_by(it => it.material, id) > 0 or @mixes.count_by(it => it.material, id) > 0
 }
 
@@ -128,7 +149,8 @@ pub State is saved_state.Stored {
     State { names: _, additives: _, fluids: _, mixes: _, tests: _ } = after
 
     own_name = state_rules.sets_only_own_name(before, after, tx)
-    tx.guard_rule("only a lead can set someone else's name", own_name)
+    kept_own_name = tx.keeps_rule("only a lead can set someone else's name", own_name)
+    proved require kept_own_name
 
     adders = state_rules.only_engineers_add(before, after, tx)
     kept_adders = tx.keeps_rule("only an engineer can add to the catalog", adders)
@@ -165,13 +187,12 @@ pub State is saved_state.Stored {
       checks.keeps_rule("a test is of two additives and a fluid from the catalog", tested)
     proved require kept_tested
 
-    checks.guard_rule(
-      "a mix is made from the catalog",
-      state_rules.mixes_use_the_catalog(before, after),
-    )
-    checks.guard_rule(
-      "nothing in use leaves the catalog",
-      state_rules.keeps_what_is_used(before, after),
-    )
+    mixed = state_rules.mixes_use_the_catalog(before, after)
+    kept_mixed = checks.keeps_rule("a mix is made from the catalog", mixed)
+    proved require kept_mixed
+
+    used = state_rules.keeps_what_is_used(before, after)
+    kept_used = checks.keeps_rule("nothing in use leaves the catalog", used)
+    proved require kept_used
   }
 }

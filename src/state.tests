@@ -41,7 +41,10 @@ fn starting_state() -> State {
 
 // Returns the name of the rule that stops this person's edit, or none if it's allowed.
 fn broken_by(user_id: Str, role: Role, make_edit: fn(edit State)) -> Text? {
-  before = starting_state()
+  broken_from(starting_state(), user_id, role, make_edit)
+}
+
+fn broken_from(before: State, user_id: Str, role: Role, make_edit: fn(edit State)) -> Text? {
   var after = copy before, tx = saved_state.fake_tx(user_id, Moment.epoch(), role.rank())
   make_edit(edit after)
   saved_state.run_rules(before, after, edit tx)
@@ -138,4 +141,17 @@ test "a mix is made from the catalog, and nothing in use leaves it" {
   rule = "nothing in use leaves the catalog"
   expect broken_by("bo", :lead, db => db.additives.remove(each("gel", "lime"))) == rule
   expect broken_by("bo", :lead, db => db.fluids.remove("fresh")) == rule
+}
+
+test "one test is enough to keep a material, even once it's retired, and so is one mix" {
+  var before = starting_state()
+  sole_user = each("standing test", "retired test", "mix", "nothing")
+  if sole_user != "standing test" { before.tests.remove(1) }
+  if sole_user != "retired test" { before.tests.remove(2) }
+  if sole_user != "mix" { before.mixes.remove("spud") }
+
+  expected: Text? = if sole_user == "nothing" { none } else { "nothing in use leaves the catalog" }
+  expect broken_from(before, "bo", :lead, db => db.additives.remove("gel")) == expected
+  expect broken_from(before, "bo", :lead, db => db.additives.remove("lime")) == expected
+  expect broken_from(before, "bo", :lead, db => db.fluids.remove("fresh")) == expected
 }

@@ -29,15 +29,27 @@ pub fn keeps_units(before: State, after: State) -> Bool {
   })
 }
 
+// The removals go by indexes, so this reads the rows themselves. It only does that on a removal.
 pub fn keeps_what_is_used(before: State, after: State) -> Bool {
   after.additives.all_changes(
     before.additives,
-    (id, _, now) => now is not none or not after.uses_material(id),
+    (id, _, now) => now is not none or not uses_additive(after, id),
   )
     and after.fluids.all_changes(
       before.fluids,
-      (id, _, now) => now is not none or not after.uses_material(id),
+      (id, _, now) => now is not none or not uses_fluid(after, id),
     )
+}
+
+fn uses_additive(db: State, id: Str) -> Bool {
+  db.tests.all().values().any(it => {
+    it.pair.first.additive_id == id or it.pair.second.additive_id == id
+  }) or db.mixes.all().values().any(it => it.plan.doses.any(dose => dose.additive_id == id))
+}
+
+fn uses_fluid(db: State, id: Str) -> Bool {
+  db.tests.all().values().any(it => it.pair.fluid_id == id)
+    or db.mixes.all().values().any(it => it.plan.fluid_id == id)
 }
 
 // ## Bench tests
