@@ -168,6 +168,10 @@ pub State is saved_state.Stored {
     kept_authors = tx.keeps_rule("only an engineer records a test, in their own name", authors)
     proved require kept_authors
 
+    stamps = state_rules.stamps_tests_with_the_time(before, after, tx)
+    kept_stamps = tx.keeps_rule("a test says truly when it was recorded", stamps)
+    proved require kept_stamps
+
     history = state_rules.keeps_every_test(before, after)
     kept_history = tx.keeps_rule("a test is never edited, deleted or brought back", history)
     proved require kept_history
@@ -179,6 +183,10 @@ pub State is saved_state.Stored {
     owners = state_rules.only_owners_change_mixes(before, after, tx)
     kept_owners = tx.keeps_rule("a mix is its owner's, though a lead can delete it", owners)
     proved require kept_owners
+
+    quota = state_rules.keeps_to_100_mixes_each(before, after)
+    kept_quota = tx.keeps_rule("nobody has more than 100 saved mixes", quota)
+    proved require kept_quota
   }
 
   fn invariants(before: State, after: State, edit checks: saved_state.Checks) {
@@ -186,6 +194,18 @@ pub State is saved_state.Stored {
     kept_tested =
       checks.keeps_rule("a test is of two additives and a fluid from the catalog", tested)
     proved require kept_tested
+
+    dates = state_rules.tests_are_in_the_past(before, after)
+    kept_dates = checks.keeps_rule("a test isn't dated in the future", dates)
+    proved require kept_dates
+
+    sizes = state_rules.mixes_have_2_to_20_additives(before, after)
+    kept_sizes = checks.keeps_rule("a mix has 2 to 20 additives, each once", sizes)
+    proved require kept_sizes
+
+    percentages = state_rules.percentages_are_possible(before, after)
+    kept_percentages = checks.keeps_rule("a percentage is at most 100", percentages)
+    proved require kept_percentages
 
     mixed = state_rules.mixes_use_the_catalog(before, after)
     kept_mixed = checks.keeps_rule("a mix is made from the catalog", mixed)

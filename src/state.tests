@@ -1,6 +1,7 @@
 // These tests break each rule in `State.rules` on purpose. The mutations never do, so nothing else
 // would notice if a rule were weakened or removed.
 
+import ../share/pairs { Amount, Dose }
 import ./rig { dose }
 import ./roles { Role }
 
@@ -154,4 +155,60 @@ test "one test is enough to keep a material, even once it's retired, and so is o
   expect broken_from(before, "bo", :lead, db => db.additives.remove("gel")) == expected
   expect broken_from(before, "bo", :lead, db => db.additives.remove("lime")) == expected
   expect broken_from(before, "bo", :lead, db => db.fluids.remove("fresh")) == expected
+}
+
+// ## Limits
+
+test "a test isn't dated in the future, even by saying that it was recorded then" {
+  tomorrow = BenchTest { ..failure_by("ann"), tested_on: time.date(Moment.epoch() + 24h) }
+  expect broken_by("ann", :lead, db => db.tests.put(3, tomorrow))
+    == "a test isn't dated in the future"
+
+  postdated = BenchTest { ..tomorrow, recorded_at: Moment.epoch() + 24h }
+  expect broken_by("ann", :lead, db => db.tests.put(3, postdated))
+    == "a test says truly when it was recorded"
+}
+
+// The catalog also has the additives "0" to "20", of which "0" is a percentage.
+fn wide_state() -> State {
+  var start = starting_state()
+  for n in 0..=20 {
+    unit: Unit = if n == 0 { :percent_by_volume } else { :pounds_per_barrel }
+    name = Name.of("Additive {n}") else panic("it's short enough")
+    start.additives.insert("{n}", Additive { name, purpose: :other, unit })
+  }
+
+  start
+}
+
+fn mixing(doses: [Dose]) -> Text? {
+  saved = Mix { ..mix_of("cy"), plan: Plan { fluid_id: "fresh", doses } }
+  broken_from(wide_state(), "cy", :crew, db => db.mixes.put(each("spud", "new"), saved))
+}
+
+test "a mix has 2 to 20 additives, each once" {
+  (rule, doses) =
+    ("a mix has 2 to 20 additives, each once", List.filled_by(21, n => dose("{n}", 1)))
+  expect mixing(doses[..2]) is none and mixing(doses[..20]) is none
+  expect mixing(doses[..1]) == rule and mixing(doses) == rule
+  expect mixing([dose("gel", 1), dose("lime", 1), dose("gel", 2)]) == rule
+}
+
+test "a percentage is at most 100, in a test or in a mix" {
+  amount: Amount = each(100, 100.001)
+  expected: Text? = if amount == 100 { none } else { "a percentage is at most 100" }
+  pair = Pair { fluid_id: "fresh", first: dose("0", amount), second: dose("gel", 500) }
+  saved = BenchTest { ..failure_by("ann"), pair: each(pair, pair.swapped()) }
+  expect broken_from(wide_state(), "ann", :lead, db => db.tests.put(3, saved)) == expected
+  expect mixing([saved.pair.first, saved.pair.second]) == expected
+}
+
+test "nobody has more than 100 saved mixes" {
+  var before = starting_state()
+  for n in 0..99 { before.mixes.insert("{n}", mix_of("bo")) }
+  expect broken_from(before, "bo", :crew, db => db.mixes.put("new", mix_of("bo"))) is none
+
+  before.mixes.insert("99", mix_of("bo"))
+  expect broken_from(before, "bo", :crew, db => db.mixes.put("new", mix_of("bo")))
+    == "nobody has more than 100 saved mixes"
 }

@@ -1,6 +1,8 @@
 // Each function here says whether one change keeps one rule. state.stet lists them, and holds every
 // change to them. They share nothing with access.stet, so a slip there can't loosen them too.
+import time
 import server/saved_state { Tx }
+import ../share/pairs { Dose }
 import ./roles { Role }
 import ./state { BenchTest, State }
 
@@ -80,6 +82,19 @@ pub fn only_author_or_lead_retires(before: State, after: State, tx: Tx) -> Bool 
   })
 }
 
+pub fn stamps_tests_with_the_time(before: State, after: State, tx: Tx) -> Bool {
+  after.tests.all_new_values(before.tests, saved => saved.recorded_at, at => at == tx.now)
+}
+
+// No clock on Earth is more than 14 hours ahead of UTC.
+pub fn tests_are_in_the_past(before: State, after: State) -> Bool {
+  after.tests.all_new_values(
+    before.tests,
+    saved => (saved.tested_on, saved.recorded_at),
+    ((tested_on, recorded_at)) => tested_on <= time.date(recorded_at + 14h),
+  )
+}
+
 pub fn tests_use_the_catalog(before: State, after: State) -> Bool {
   after.tests.all_new_values(
     before.tests,
@@ -112,4 +127,50 @@ pub fn mixes_use_the_catalog(before: State, after: State) -> Bool {
         and plan.doses.all(dose => after.additives.has(dose.additive_id))
     },
   )
+}
+
+pub fn mixes_have_2_to_20_additives(before: State, after: State) -> Bool {
+  after.mixes.all_new_values(
+    before.mixes,
+    saved => saved.plan,
+    plan => 2 <= plan.doses.size <= 20 and not has_repeat(plan.doses),
+  )
+}
+
+fn has_repeat(doses: [Dose]) -> Bool {
+  claim result != doses.all_distinct(dose => dose.additive_id)
+
+  for later, dose in doses {
+    if doses[..later].any(earlier => earlier.additive_id == dose.additive_id) { return true }
+  }
+
+  false
+}
+
+pub fn keeps_to_100_mixes_each(before: State, after: State) -> Bool {
+  after.mixes.all_new_values(
+    before.mixes,
+    saved => saved.owner_id,
+    owner_id => after.mixes.count_by(it => it.owner, owner_id) <= 100,
+  )
+}
+
+// ## Amounts
+
+pub fn percentages_are_possible(before: State, after: State) -> Bool {
+  after.tests.all_new_values(
+    before.tests,
+    saved => saved.pair,
+    pair => not is_over_100_percent(after, pair.first)
+      and not is_over_100_percent(after, pair.second),
+  )
+    and after.mixes.all_new_values(
+      before.mixes,
+      saved => saved.plan,
+      plan => not plan.doses.any(dose => is_over_100_percent(after, dose)),
+    )
+}
+
+fn is_over_100_percent(db: State, dose: Dose) -> Bool {
+  db.additives.get(dose.additive_id)?.unit == :percent_by_volume and dose.amount > 100
 }
