@@ -10,6 +10,7 @@ import ./access
 import ./account
 import ./catalog
 import ./state { State }
+import ./validity { is_valid_pair }
 
 pub type Notes = state.Notes
 pub type Reason = state.Reason
@@ -42,6 +43,8 @@ export mutation record(user: User, now: Now, edit db: State, entry: Entry) -> In
 }
 
 fn check_pair(db: State, pair: Pair) {
+  claim succeeds == is_valid_pair(db, pair)
+
   if pair.first.additive_id == pair.second.additive_id {
     fail calls.invalid("Choose two different additives.")
   }

@@ -8,6 +8,7 @@ import ../share/plans { Cell, Grid, Plan, max_additives }
 import ./bench { Report }
 import ./catalog
 import ./state { State, pair_key }
+import ./validity { is_valid_plan }
 
 export query grid(_: User, db: State, plan: Plan) -> Grid {
   check_plan(db, plan)
@@ -15,6 +16,8 @@ export query grid(_: User, db: State, plan: Plan) -> Grid {
 }
 
 pub fn check_plan(db: State, plan: Plan) {
+  claim succeeds == is_valid_plan(db, plan)
+
   if not (2 <= plan.doses.size <= max_additives) {
     fail calls.invalid("A mix needs from 2 to {max_additives} additives.")
   }

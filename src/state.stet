@@ -11,6 +11,7 @@ import ../share/pairs { Pair }
 import ../share/plans { Plan }
 import ./roles { Role }
 import ./state_rules
+import ./validity { is_valid, is_valid_pair, is_valid_plan }
 
 // A form shows the message that follows each `where`.
 pub type UserName = Text
@@ -214,5 +215,20 @@ pub State is saved_state.Stored {
     used = state_rules.keeps_what_is_used(before, after)
     kept_used = checks.keeps_rule("nothing in use leaves the catalog", used)
     proved require kept_used
+
+    // A row is valid when it's added, and the rules above keep it so. To a start, every row is new.
+    prove every number: Int {
+      if checks.have_passed() and before.tests.row(number) is none {
+        if after.tests.row(number) is some(saved) { is_valid_pair(after, saved.pair) }
+      }
+    }
+
+    prove every id: Text {
+      if checks.have_passed() and before.mixes.row(id) is none {
+        if after.mixes.row(id) is some(saved) { is_valid_plan(after, saved.plan) }
+      }
+    }
+
+    proved require if is_valid(before) and checks.have_passed() { is_valid(after) }
   }
 }
