@@ -32,10 +32,19 @@ pub spec fn is_covering_pass(finding: Finding, planned: Pair) -> Bool {
     and excess(finding, planned.second) >= 0
 }
 
-pub spec fn is_relevant_failure(finding: Finding, planned: Pair) -> Bool {
+spec fn was_stronger(finding: Finding, planned: Pair) -> Bool {
   (first, second) = (excess(finding, planned.first), excess(finding, planned.second))
-  was_stronger = first >= 0 and second >= 0 and first + second > 0
-  finding.outcome == :failure and stands_for(finding, planned) and not was_stronger
+  first >= 0 and second >= 0 and first + second > 0
+}
+
+pub spec fn is_relevant_failure(finding: Finding, planned: Pair) -> Bool {
+  finding.outcome == :failure
+    and stands_for(finding, planned)
+    and not was_stronger(finding, planned)
+}
+
+pub spec fn is_stronger_failure(finding: Finding, planned: Pair) -> Bool {
+  finding.outcome == :failure and stands_for(finding, planned) and was_stronger(finding, planned)
 }
 
 pub proof fn each_mark_means_what_it_says(planned: Pair, findings: [Finding]) {
@@ -48,6 +57,25 @@ pub proof fn each_mark_means_what_it_says(planned: Pair, findings: [Finding]) {
   claim (mark == :failed) == (has_failure and not has_pass)
   claim (mark == :disputed) == (has_pass and has_failure)
   claim (mark == :untested) == (not has_pass and not has_failure)
+}
+
+// A square's drawer lists each test under its bearing.
+pub proof fn each_test_is_listed_for_what_it_is(planned: Pair, finding: Finding) {
+  require is_two_additives(planned)
+
+  spec bearing = finding.bearing_on(planned)
+  claim (bearing == :covers) == is_covering_pass(finding, planned)
+  claim (bearing == :counts_against) == is_relevant_failure(finding, planned)
+  claim (bearing == :stronger_failure) == is_stronger_failure(finding, planned)
+}
+
+pub proof fn each_count_is_of_the_tests_behind_it(planned: Pair, findings: [Finding]) {
+  require is_two_additives(planned)
+
+  spec verdict = judge(planned, findings)
+  claim verdict.passes == findings.count(it => is_covering_pass(it, planned))
+  claim verdict.failures == findings.count(it => is_relevant_failure(it, planned))
+  claim verdict.stronger_failures == findings.count(it => is_stronger_failure(it, planned))
 }
 
 // ## Harm that must never happen

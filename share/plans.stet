@@ -73,3 +73,19 @@ pub proof fn a_mix_is_clear_only_if_every_pair_passed(cells: [Cell]) {
   claim (tally(cells).worst() == :passed)
     == (cells.size > 0 and every cell in cells { cell.verdict.mark == :passed })
 }
+
+spec fn has_mark(cells: [Cell], mark: Mark) -> Bool {
+  any cell in cells { cell.verdict.mark == mark }
+}
+
+pub proof fn the_worst_pair_decides_the_headline(cells: [Cell]) {
+  spec worst = tally(cells).worst()
+  claim (worst == :failed) == has_mark(cells, :failed)
+  claim (worst == :disputed) == (has_mark(cells, :disputed) and not has_mark(cells, :failed))
+}
+
+pub proof fn a_tally_counts_each_pair_once(cells: [Cell], mark: Mark) {
+  spec counts = tally(cells)
+  claim counts.count(mark) == cells.count(cell => cell.verdict.mark == mark)
+  claim counts.failed + counts.disputed + counts.untested + counts.passed == cells.size
+}

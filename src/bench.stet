@@ -94,8 +94,7 @@ export query one(user: User, db: State, number: Int) -> Report { report(db, user
 
 // Every test of two additives, in any base fluid, with the newest first.
 export query of_pair(user: User, db: State, one_id: Text, other_id: Text) -> List<Report> {
-  numbers = db.tests.all_with_key(it => it.additives, state.pair_key(one_id, other_id)).keys()
-  numbers.reversed().map(number => report(db, user, number))
+  db.tests_of(one_id, other_id).reversed().map(row => report(db, user, row.0))
 }
 
 pub fn report(db: State, user: User, number: Int) -> Report {

@@ -1,13 +1,16 @@
 // Checking a planned mix against the tests on record.
+part checking_lemmas
+
 import calls
 import server/backend { User }
-import ../share/mark_claims { is_covering_pass, is_relevant_failure, is_two_additives }
+import ../share/mark_claims { is_two_additives }
 import ../share/marks { Bearing, Verdict, judge }
 import ../share/pairs { Pair }
 import ../share/plans { Cell, Grid, Plan, max_additives }
 import ./bench { Report }
 import ./catalog
-import ./state { State, pair_key }
+import ./mix_claims { has_failure, has_pass, has_true_counts, has_true_mark }
+import ./state { BenchTest, State }
 import ./validity { is_valid_plan }
 
 export query grid(_: User, db: State, plan: Plan) -> Grid {
@@ -56,18 +59,17 @@ pub fn cells_for(db: State, plan: Plan) -> List<Cell> {
 
 // The claims are about every saved test, so they also show that the index misses none.
 fn verdict_on(db: State, planned: Pair) -> Verdict {
-  spec has_pass = any number: Int {
-    db.tests.row(number) is some(saved) and is_covering_pass(saved.finding(), planned)
+  claim if is_two_additives(planned) { has_true_mark(db, planned, result) }
+  claim if is_two_additives(planned) { has_true_counts(db, planned, result) }
+
+  tests = db.tests_of(planned.first.additive_id, planned.second.additive_id)
+  findings = tests.map(row => row.1.finding())
+  verdict = judge(planned, findings)
+  proof if is_two_additives(planned) {
+    mark_claims.each_count_is_of_the_tests_behind_it(planned, findings)
+    other_pairs_count_for_nothing(planned, db.tests.entries())
+    counts_show_what_exists(db, planned, verdict)
   }
 
-  spec has_failure = any number: Int {
-    db.tests.row(number) is some(saved) and is_relevant_failure(saved.finding(), planned)
-  }
-
-  claim if is_two_additives(planned) { (result.mark is :passed | :disputed) == has_pass }
-  claim if is_two_additives(planned) { (result.mark is :failed | :disputed) == has_failure }
-
-  key = pair_key(planned.first.additive_id, planned.second.additive_id)
-  tests = db.tests.all_with_key(it => it.additives, key).values()
-  judge(planned, tests.map(saved => saved.finding()))
+  verdict
 }

@@ -62,6 +62,11 @@ spec fn BenchTest.uses(self, id: Str) -> Bool {
   @pair.fluid_id == id or @pair.first.additive_id == id or @pair.second.additive_id == id
 }
 
+pub spec fn BenchTest.is_of(self, one_id: Str, other_id: Str) -> Bool {
+  (first_id, second_id) = (@pair.first.additive_id, @pair.second.additive_id)
+  (first_id == one_id and second_id == other_id) or (first_id == other_id and second_id == one_id)
+}
+
 // `material` has the id of each additive and base fluid that a row uses.
 pub data TestIndexes { additives: store.Index<(Text, Text)>, material: store.Index<Text> }
 
@@ -124,6 +129,23 @@ pub fn State.uses_material(self, id: Str) -> Bool {
   claim result == (is_tested or is_mixed)
 
   @tests.count_by(it => it.material, id) > 0 or @mixes.count_by(it => it.material, id) > 0
+}
+
+// Every test of two additives, in any base fluid, with the oldest first.
+pub fn State.tests_of(self, one_id: Str, other_id: Str) -> List<(Int, BenchTest)> {
+  spec expected = @tests.entries().filter(row => row.1.is_of(one_id, other_id))
+  claim identical(result, expected)
+
+  found = @tests.all_with_key(it => it.additives, pair_key(one_id, other_id)).to_list()
+  prove every row in found { @tests.row(row.0) is some(saved) and identical(saved, row.1) }
+  prove every row in found { row.1.is_of(one_id, other_id) }
+  prove found.all_distinct(row => row.0)
+  prove expected.strictly_sorted((a, b) => a.0 < b.0)
+  prove every row in found { expected.has(row) }
+  prove every row in expected { found.has(row) }
+  prove found.strictly_sorted((a, b) => a.0 < b.0)
+  proof same_members_sorted(found, expected, (a, b) => a.0 < b.0)
+  found
 }
 
 pub const database = saved_state.Database<State>.new()
