@@ -9,11 +9,16 @@ import ../share/pairs { Pair }
 import ../share/plans { Cell, Grid, Plan, max_additives }
 import ./bench { Report }
 import ./catalog
-import ./mix_claims { has_failure, has_pass, has_true_counts, has_true_mark }
+import ./mix_claims {
+  are_true_cells, is_true_grid, has_failure, has_pass, has_true_counts, has_true_mark,
+}
 import ./state { BenchTest, State }
 import ./validity { is_valid_plan }
 
 export query grid(_: User, db: State, plan: Plan) -> Grid {
+  claim succeeds == is_valid_plan(db, plan)
+  claim if succeeds { is_true_grid(db, plan, result) }
+
   check_plan(db, plan)
   grid_for(db, plan)
 }
@@ -35,6 +40,8 @@ pub fn check_plan(db: State, plan: Plan) {
 }
 
 pub fn grid_for(db: State, plan: Plan) -> Grid {
+  claim if is_valid_plan(db, plan) { succeeds and is_true_grid(db, plan, result) }
+
   Grid {
     fluid: catalog.fluid(db, plan.fluid_id),
     portions: plan.doses.map(dose => catalog.portion(db, dose)),
@@ -53,6 +60,7 @@ pub fn cells_for(db: State, plan: Plan) -> List<Cell> {
   }
 
   claim every cell in result { cell.verdict == verdict_on(db, cell.pair) }
+  claim if plan.has_each_additive_once() { are_true_cells(db, plan, result) }
 
   plan.pairs().map(pair => Cell { pair, verdict: verdict_on(db, pair) })
 }

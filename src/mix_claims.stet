@@ -1,8 +1,10 @@
 // What the replies about a mix have to say, in terms of every saved test. Nothing here uses an
 // index or the code that works out a mark.
 import ../share/mark_claims { is_covering_pass, is_relevant_failure, is_stronger_failure }
-import ../share/marks { Verdict }
-import ../share/pairs { Pair }
+import ../share/marks { Mark, Verdict }
+import ../share/materials { Fluid, Portion }
+import ../share/pairs { Dose, Pair }
+import ../share/plans { Cell, Grid, Plan, additive_ids, tally }
 import ./state { State }
 
 pub spec fn has_pass(db: State, planned: Pair) -> Bool {
@@ -28,4 +30,74 @@ pub spec fn has_true_counts(db: State, planned: Pair, verdict: Verdict) -> Bool 
     and verdict.failures == tests.count(row => is_relevant_failure(row.1.finding(), planned))
     and verdict.stronger_failures
       == tests.count(row => is_stronger_failure(row.1.finding(), planned))
+}
+
+// Each pair of the plan has just one cell, which is true, and there are no others.
+pub spec fn are_true_cells(db: State, plan: Plan, cells: [Cell]) -> Bool {
+  (every later in 0..plan.doses.size {
+    every earlier in 0..later {
+      any cell in cells { cell.pair == pair_at(plan, earlier, later) }
+    }
+  })
+    and cells.all_distinct(cell => additive_ids(cell.pair))
+    and every cell in cells {
+      plan.has_pair(cell.pair)
+        and has_true_mark(db, cell.pair, cell.verdict)
+        and has_true_counts(db, cell.pair, cell.verdict)
+    }
+}
+
+pub spec fn pair_at(plan: Plan, earlier: Int, later: Int) -> Pair {
+  require 0 <= earlier < later < plan.doses.size
+
+  Pair { fluid_id: plan.fluid_id, first: plan.doses[earlier], second: plan.doses[later] }
+}
+
+pub spec fn shows_fluid(db: State, fluid: Fluid, id: Str) -> Bool {
+  fluid.id == id and db.fluids.row(id)?.name == fluid.name
+}
+
+pub spec fn shows_dose(db: State, portion: Portion, dose: Dose) -> Bool {
+  portion.additive.id == dose.additive_id
+    and portion.amount == dose.amount
+    and db.additives.row(dose.additive_id) is some(saved)
+    and portion.additive.name == saved.name
+    and portion.additive.unit == saved.unit
+}
+
+pub spec fn is_true_grid(db: State, plan: Plan, grid: Grid) -> Bool {
+  shows_fluid(db, grid.fluid, plan.fluid_id)
+    and grid.portions.size == plan.doses.size
+    and (every i, dose in plan.doses { shows_dose(db, grid.portions[i], dose) })
+    and are_true_cells(db, plan, grid.cells)
+}
+
+// Whether any of the plan's pairs has or lacks a covering pass, and a relevant failure, as given.
+spec fn any_pair(db: State, plan: Plan, pass: Bool, failure: Bool) -> Bool {
+  any later in 0..plan.doses.size {
+    any earlier in 0..later {
+      has_pass(db, pair_at(plan, earlier, later)) == pass
+        and has_failure(db, pair_at(plan, earlier, later)) == failure
+    }
+  }
+}
+
+pub spec fn is_true_headline(db: State, plan: Plan, worst: Mark) -> Bool {
+  if any_pair(db, plan, false, true) { return worst == :failed }
+  if any_pair(db, plan, true, true) { return worst == :disputed }
+  if any_pair(db, plan, false, false) { worst == :untested } else { worst == :passed }
+}
+
+// The page works out a grid's headline in this way, and the server does for its list.
+pub proof fn true_cells_give_a_true_headline(db: State, plan: Plan, cells: [Cell]) {
+  require plan.doses.size >= 2 and are_true_cells(db, plan, cells)
+
+  claim is_true_headline(db, plan, tally(cells).worst())
+
+  plans.the_worst_pair_decides_the_headline(cells)
+  plans.a_mix_is_clear_only_if_every_pair_passed(cells)
+  prove any cell in cells { cell.pair == pair_at(plan, 0, 1) }
+  prove any_pair(db, plan, false, true) == any cell in cells { cell.verdict.mark == :failed }
+  prove any_pair(db, plan, true, true) == any cell in cells { cell.verdict.mark == :disputed }
+  prove any_pair(db, plan, false, false) == any cell in cells { cell.verdict.mark == :untested }
 }

@@ -8,7 +8,9 @@ import ../share/plans { Grid, Plan, Tally, tally }
 import ./access
 import ./account
 import ./checking
+import ./mix_claims { is_true_grid, is_true_headline }
 import ./state { State }
+import ./validity { is_valid }
 
 pub data Recipe { name: Name, plan: Plan }
 
@@ -25,6 +27,13 @@ pub data Mix {
 }
 
 export query one(user: User, db: State, id: Text) -> Mix {
+  claim if is_valid(db) { succeeds == (db.mixes.row(id) is not none) }
+  claim if is_valid(db) and db.mixes.row(id) is some(row) {
+    succeeds
+      and result.recipe == Recipe { name: row.name, plan: row.plan }
+      and is_true_grid(db, row.plan, result.grid)
+  }
+
   saved = find(db, id)
   Mix {
     id,
@@ -51,13 +60,34 @@ pub data ListedMix {
 pub ListedMix is fields.Fields
 
 export query list(_: User, db: State) -> List<ListedMix> {
+  claim if is_valid(db) {
+    succeeds
+      and result.map(it => it.id) == db.mixes.entries().map(row => row.0)
+      and every mix in result { is_truly_listed(db, mix) }
+  }
+
   db.mixes.all().keys().map(id => listed(db, id))
 }
 
+spec fn is_truly_listed(db: State, mix: ListedMix) -> Bool {
+  db.mixes.row(mix.id) is some(saved)
+    and mix.name == saved.name
+    and mix.counts == tally(checking.cells_for(db, saved.plan))
+    and is_true_headline(db, saved.plan, mix.worst)
+}
+
 fn listed(db: State, id: Str) -> ListedMix {
+  claim if is_valid(db) and db.mixes.row(id) is not none {
+    succeeds and result.id == id and is_truly_listed(db, result)
+  }
+
   saved = find(db, id)
   grid = checking.grid_for(db, saved.plan)
   counts = tally(grid.cells)
+  proof if is_valid(db) {
+    mix_claims.true_cells_give_a_true_headline(db, saved.plan, grid.cells)
+  }
+
   ListedMix {
     id,
     name: saved.name,

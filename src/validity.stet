@@ -19,7 +19,7 @@ pub spec fn is_valid_pair(db: State, pair: Pair) -> Bool {
 
 pub spec fn is_valid_plan(db: State, plan: Plan) -> Bool {
   2 <= plan.doses.size <= 20
-    and plan.doses.all_distinct(dose => dose.additive_id)
+    and plan.has_each_additive_once()
     and db.fluids.row(plan.fluid_id) is not none
     and every dose in plan.doses { is_valid_dose(db, dose) }
 }
