@@ -9,8 +9,9 @@ import ../share/pairs { Pair }
 import ./access
 import ./account
 import ./catalog
+import ./mix_claims { shows_dose, shows_fluid }
 import ./state { State }
-import ./validity { is_valid_pair }
+import ./validity { is_valid, is_valid_pair }
 
 pub type Notes = state.Notes
 pub type Reason = state.Reason
@@ -94,10 +95,32 @@ export query one(user: User, db: State, number: Int) -> Report { report(db, user
 
 // Every test of two additives, in any base fluid, with the newest first.
 export query of_pair(user: User, db: State, one_id: Text, other_id: Text) -> List<Report> {
+  spec rows = db.tests.entries().filter(row => row.1.is_of(one_id, other_id)).reversed()
+  claim if is_valid(db) {
+    succeeds and result.map(it => it.number) == rows.map(row => row.0)
+  }
+
+  claim if succeeds {
+    every shown in result { is_true_report(db, shown) }
+  }
+
   db.tests_of(one_id, other_id).reversed().map(row => report(db, user, row.0))
 }
 
+// Whether this has all that decides a mark, as it was saved.
+spec fn is_true_report(db: State, shown: Report) -> Bool {
+  db.tests.row(shown.number) is some(saved)
+    and shows_fluid(db, shown.fluid, saved.pair.fluid_id)
+    and shows_dose(db, shown.first, saved.pair.first)
+    and shows_dose(db, shown.second, saved.pair.second)
+    and shown.outcome == saved.outcome
+    and (shown.retirement is none) == (saved.retirement is none)
+}
+
 pub fn report(db: State, user: User, number: Int) -> Report {
+  claim if is_valid(db) { succeeds == (db.tests.row(number) is not none) }
+  claim if succeeds { result.number == number and is_true_report(db, result) }
+
   saved = find(db, number)
   Report {
     number,
