@@ -10,6 +10,7 @@ import ./access
 import ./account
 import ./catalog
 import ./mix_claims { shows_dose, shows_fluid }
+import ./roles { Role }
 import ./state { State }
 import ./validity { is_valid, is_valid_pair }
 
@@ -23,6 +24,21 @@ const earliest_zone = 14h
 
 // Returns the new test's number.
 export mutation record(user: User, now: Now, edit db: State, entry: Entry) -> Int {
+  spec is_acceptable = user.role >= Role.engineer.rank()
+    and is_valid_pair(old db, entry.pair)
+    and entry.tested_on <= time.date(now + 14h)
+  claim succeeds == is_acceptable
+  claim if succeeds {
+    db.tests.row(result) is some(saved)
+      and saved.retirement is none
+      and entry == Entry {
+        pair: saved.pair,
+        outcome: saved.outcome,
+        tested_on: saved.tested_on,
+        notes: saved.notes,
+      }
+  }
+
   access.check_may_record(user)
   Entry { pair, outcome, tested_on, notes } = entry
   check_pair(db, pair)
@@ -57,6 +73,13 @@ fn check_pair(db: State, pair: Pair) {
 
 // A test can't be edited, so its number is enough to say what the person saw.
 export mutation retire(user: User, now: Now, edit db: State, number: Int, reason: Reason) {
+  claim succeeds
+    == ((old db).tests.row(number) is some(was)
+      and was.retirement is none
+      and (was.author_id == user.id or user.role >= Role.lead.rank()))
+  claim if succeeds { db.tests.row(number)?.retirement?.reason == reason }
+  claim db.tests.differs_only_at((old db).tests, number)
+
   var saved = find(db, number)
   access.check_may_retire(user, saved)
   if saved.retirement is some(earlier) {

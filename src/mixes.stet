@@ -10,7 +10,7 @@ import ./account
 import ./checking
 import ./mix_claims { is_true_grid, is_true_headline }
 import ./state { State }
-import ./validity { is_valid }
+import ./validity { is_valid, is_valid_plan }
 
 pub data Recipe { name: Name, plan: Plan }
 
@@ -112,6 +112,13 @@ export mutation save(
   plan: Plan,
   name: Name,
 ) -> Text {
+  claim succeeds
+    == (is_valid_plan(old db, plan)
+      and (old db).mixes.rows_with(it => it.owner, user.id).size() < 100)
+  claim if succeeds {
+    db.mixes.row(result) is some(row) and recipe_of(row) == Recipe { name, plan }
+  }
+
   checking.check_plan(db, plan)
   if db.mixes.count_by(it => it.owner, user.id) >= max_mixes_each {
     fail calls.invalid("You have {max_mixes_each} saved mixes. Delete one to make room.")
@@ -131,6 +138,9 @@ export mutation update(
   id: Text,
   change: Edit<Recipe>,
 ) -> Recipe {
+  claim if succeeds { db.mixes.row(id) is some(row) and recipe_of(row) == result }
+  claim db.mixes.differs_only_at((old db).mixes, id)
+
   saved = find(db, id)
   access.check_may_change_mix(user, saved)
   recipe = change.over(recipe_of(saved), message: changed_elsewhere)

@@ -24,6 +24,16 @@ pub fn Sketch.has(self, additive_id: Str) -> Bool {
 
 // This is none until the sketch is whole, so a line with no amount can't drop out of a check.
 pub fn Sketch.plan(self) -> Plan? {
+  claim (result is not none)
+    == (not @fluid_id.is_empty()
+      and @lines.size >= 2
+      and every line in @lines { line.amount is not none })
+  claim if result is some(plan) {
+    plan.fluid_id == @fluid_id and plan.doses.size == @lines.size and every i, line in @lines {
+      plan.doses[i].additive_id == line.additive_id and line.amount?.value == plan.doses[i].amount
+    }
+  }
+
   if @fluid_id.is_empty() or @lines.size < 2 { return none }
   var doses = List<Dose>()
   for line in @lines {
