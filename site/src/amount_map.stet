@@ -1,64 +1,11 @@
 // A drawing of a pair's tests by their amounts, shaded by the mark that a plan would get at each
 // point.
-import ../../share/marks { Mark, Outcome }
+import ../../share/marks { Mark }
 import ../../share/materials { Additive }
-import ../../share/pairs { Amount, Pair, Thousandths, amount_text }
+import ../../share/pairs { Pair, Thousandths, amount_text }
 import ../../src/bench { Report }
-import ./reports { portion_of }
-
-// The size of the plot, in the drawing's own units.
-const width = 400
-const height = 200
-
-// Two amounts in thousandths, or a place in the plot, measured from its bottom left corner.
-data Point { x: Int, y: Int }
-
-fn amounts(first: Amount, second: Amount) -> Point { Point { x: first.units, y: second.units } }
-
-// `limits` has the amounts at which the axes end.
-data Plot { limits: Point, passes: List<Point>, failures: List<Point>, plan: Point? }
-
-fn plot_of(tests: [Report], first: Additive, second: Additive, planned: Pair?) -> Plot {
-  passes = points_of(tests, :pass, first, second)
-  failures = points_of(tests, :failure, first, second)
-  plan = planned.map(pair => amounts(pair.first.amount, pair.second.amount))
-  var all = passes + failures
-  if plan is some(point) { all.push(point) }
-
-  limits = Point { x: axis_end(all.map(it => it.x)), y: axis_end(all.map(it => it.y)) }
-  Plot {
-    limits,
-    passes: passes.map(it => place(it, limits)),
-    failures: failures.map(it => place(it, limits)),
-    plan: plan.map(it => place(it, limits)),
-  }
-}
-
-fn points_of(tests: [Report], outcome: Outcome, first: Additive, second: Additive) -> List<Point> {
-  tests
-    .filter(it => it.outcome == outcome)
-    .map(it => amounts(portion_of(it, first).amount, portion_of(it, second).amount))
-}
-
-// Returns a round number above them all, whose half is round too.
-fn axis_end(values: [Int]) -> Int {
-  highest = values.max() else 0
-  var power = 10
-  while power * 10 <= highest { power *= 10 }
-  power * ([1, 2, 3, 4, 6, 8].first_where(digit => digit * power > highest) else 10)
-}
-
-fn place(point: Point, limits: Point) -> Point {
-  Point { x: point.x * width / limits.x, y: point.y * height / limits.y }
-}
-
-// No failure counts against a plan that's below and to the left of this.
-fn Plot.clear_corner(self) -> Point {
-  Point {
-    x: @failures.map(it => it.x).min() else width,
-    y: @failures.map(it => it.y).min() else height,
-  }
-}
+import ./plot_claims
+import ./plots { Area, Plot, Point, height, plot_of, width }
 
 // `tests` are those that stand, in one base fluid.
 pub view AmountMap(tests: [Report], first: Additive, second: Additive, planned: Pair? = none) {
@@ -71,7 +18,7 @@ pub view AmountMap(tests: [Report], first: Additive, second: Additive, planned: 
         role="img"
         aria-label="The tests below, drawn by their amounts"
       >
-        <Shading plot={@plot}/>
+        for i, area in @plot.areas() key i { <Shade area={area}/> }
         <Axes limits={@plot.limits} first={first} second={second}/>
         <Markers plot={@plot}/>
       </svg>
@@ -83,19 +30,9 @@ pub view AmountMap(tests: [Report], first: Additive, second: Additive, planned: 
   }
 }
 
-// Each layer covers part of the one before.
-view Shading(plot: Plot) {
-  live clear = plot.clear_corner()
+view Shade(area: Area) {
+  Area { mark, corner } = area
 
-  <Area mark={:failed} corner={Point { x: width, y: height }}/>
-  for i, pass in plot.passes key i { <Area mark={:disputed} corner={pass}/> }
-  <Area mark={:untested} corner={@clear}/>
-  for i, pass in plot.passes key i {
-    <Area mark={:passed} corner={Point { x: min(pass.x, @clear.x), y: min(pass.y, @clear.y) }}/>
-  }
-}
-
-view Area(mark: Mark, corner: Point) {
   <rect class={mark.name} x="0" y="{height - corner.y}" width="{corner.x}" height="{corner.y}"/>
 }
 

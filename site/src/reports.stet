@@ -1,10 +1,18 @@
 // Reading the tests that the server sends.
 import ../../share/marks { Finding }
 import ../../share/materials { Additive, Fluid, Portion }
-import ../../share/pairs { Pair }
+import ../../share/pairs { Dose, Pair }
 import ../../src/bench { Report }
 
 pub fn finding_of(report: Report) -> Finding {
+  // The claims about the drawing read tests through this, so only this would notice a slip here.
+  claim result.outcome == report.outcome and result.is_retired == (report.retirement is not none)
+  claim result.pair.fluid_id == report.fluid.id
+  claim result.pair.first
+    == Dose { additive_id: report.first.additive.id, amount: report.first.amount }
+  claim result.pair.second
+    == Dose { additive_id: report.second.additive.id, amount: report.second.amount }
+
   Finding {
     pair: Pair {
       fluid_id: report.fluid.id,
