@@ -1,0 +1,268 @@
+// The real server beside a plain model that's written from NOTES.md, and shares no code with it.
+// The proofs are each about one call, and this is about what a run of them adds up to.
+import calls { Edit, Seen }
+import server/scenarios { TestClient, kill, start }
+import ../share/marks { Outcome, Verdict }
+import ../share/materials
+import ../share/pairs { Dose, Pair }
+import ../share/plans { Plan, Tally }
+import ./backlog
+import ./bench
+import ./catalog
+import ./chart
+import ./checking
+import ./mixes { Recipe }
+import ./rig { Rig, dose, entry, on_rig }
+
+with scenarios
+
+// There are few of each, so that steps often meet.
+type Person = cy | ann | lead
+type Stuff = gel | lime | salt
+type Level = low | high
+type Oldest = Int where 0 <= it <= 2
+data Scoop { stuff: Stuff, level: Level }
+data Batch { in_brine: Bool, first: Scoop, second: Scoop, third: Scoop? }
+
+type Step =
+  | record(Person, Batch, Outcome)
+  | retire(Person, Oldest)
+  | save(Person, Batch)
+  | change(Person, Oldest, Batch)
+  | delete(Person, Oldest)
+  | remove(Person, Stuff)
+  | crash
+
+type Steps = List<Step> where it.size <= 20
+
+data PlainTest { author: Person, plan: Plan, outcome: Outcome, is_retired: Bool = false }
+data PlainMix { id: Text, owner: Person, recipe: Recipe }
+data Model { tests: List<PlainTest> = [], mixes: List<PlainMix> = [], removed: List<Text> = [] }
+
+fn client(rig: Rig, person: Person) -> TestClient { [rig.cy, rig.ann, rig.lead][Int(person)] }
+fn id_of(rig: Rig, stuff: Stuff) -> Text { [rig.gel, rig.lime, rig.salt][Int(stuff)] }
+
+fn plan_of(rig: Rig, batch: Batch) -> Plan {
+  var scoops: List<Scoop> = [batch.first, batch.second]
+  if batch.third is some(third) { scoops.push(third) }
+  Plan {
+    fluid_id: if batch.in_brine { rig.brine } else { rig.fresh },
+    doses: scoops.map(it => dose(id_of(rig, it.stuff), if it.level == :low { 1 } else { 1.001 })),
+  }
+}
+
+fn has(plan: Plan, id: Str) -> Bool { plan.doses.any(it => it.additive_id == id) }
+
+fn pairs_in(plan: Plan) -> List<Pair> {
+  [(0, 1), (0, 2), (1, 2)].filter(it => it.1 < plan.doses.size).map(((i, j)) => {
+    Pair { fluid_id: plan.fluid_id, first: plan.doses[i], second: plan.doses[j] }
+  })
+}
+
+// ## The model
+
+fn Model.accepts(self, plan: Plan) -> Bool {
+  pairs_in(plan).all(it => it.first.additive_id != it.second.additive_id)
+    and not @removed.any(id => has(plan, id))
+}
+
+fn Model.standing(self, fluid_id: Str, one_id: Str, other_id: Str) -> List<PlainTest> {
+  @tests.filter(it => {
+    not it.is_retired
+      and it.plan.fluid_id == fluid_id
+      and has(it.plan, one_id)
+      and has(it.plan, other_id)
+  })
+}
+
+fn Model.verdict(self, pair: Pair) -> Verdict {
+  var verdict = Verdict { mark: :untested, passes: 0, failures: 0, stronger_failures: 0 }
+  for jar in @standing(pair.fluid_id, pair.first.additive_id, pair.second.additive_id) {
+    had_enough = [pair.first, pair.second].all(planned => {
+      jar.plan.doses.any(
+        it => it.additive_id == planned.additive_id and it.amount >= planned.amount
+      )
+    })
+
+    was_same = jar.plan.doses.has(pair.first) and jar.plan.doses.has(pair.second)
+    match jar.outcome {
+      :pass => if had_enough { verdict.passes += 1 }
+      :failure if had_enough and not was_same => verdict.stronger_failures += 1
+      :failure => verdict.failures += 1
+    }
+  }
+
+  if verdict.passes > 0 { verdict.mark = :passed }
+  if verdict.failures > 0 {
+    verdict.mark = if verdict.passes > 0 { :disputed } else { :failed }
+  }
+
+  verdict
+}
+
+// Takes a step on both, and expects them to agree on whether it's allowed.
+fn Model.take_step(edit self, rig: Rig, step: Step, name: Str) {
+  match step {
+    :record(person, batch, outcome) => {
+      plan = plan_of(rig, Batch { ..batch, third: none })
+      reply = client(rig, person).post_call(Server.bench.record(entry(outcome, pairs_in(plan)[0])))
+      if is_done(reply.status(), may: person != :cy, is_valid: @accepts(plan)) {
+        @tests.push(PlainTest { author: person, plan, outcome })
+      }
+    }
+    :retire(person, at) => {
+      jar = copy (@tests.get(at) else return)
+      reply = client(rig, person).post_call(Server.bench.retire(at + 1, "Dirty jar"))
+      if is_done(
+        reply.status(),
+        may: person == jar.author or person == :lead,
+        is_valid: not jar.is_retired,
+      ) {
+        @tests[at].is_retired = true
+      }
+    }
+    :save(person, batch) => {
+      recipe = Recipe {
+        name: materials.Name.of(name) else panic("it's short"),
+        plan: plan_of(rig, batch),
+      }
+
+      saving = Server.mixes.save(recipe.plan, recipe.name)
+      if @accepts(recipe.plan) {
+        @mixes.push(PlainMix { id: client(rig, person).send(saving), owner: person, recipe })
+      } else {
+        expect client(rig, person).send(saving) fails e and e.kind is :invalid
+      }
+    }
+    :change(person, at, batch) => {
+      mix = copy (@mixes.get(at) else return)
+      recipe = Recipe { ..mix.recipe, plan: plan_of(rig, batch) }
+      reply =
+        client(rig, person).post_call(Server.mixes.update(mix.id, Edit.of(mix.recipe, recipe)))
+      if is_done(reply.status(), may: person == mix.owner, is_valid: @accepts(recipe.plan)) {
+        @mixes[at].recipe = recipe
+      }
+    }
+    :delete(person, at) => {
+      mix = copy (@mixes.get(at) else return)
+      reply = client(rig, person).post_call(Server.mixes.delete(mix.id, Seen.of(mix.recipe)))
+      if is_done(reply.status(), may: person == mix.owner or person == :lead) { @mixes.remove(at) }
+    }
+    :remove(person, stuff) => {
+      id = id_of(rig, stuff)
+      additive = rig.cy.send(Server.catalog.list()).additive(id)
+      expect (additive is none) == @removed.has(id)
+      reply =
+        client(rig, person).post_call(Server.catalog.remove_additive(Seen.of(additive else return)))
+      is_used = @tests.any(it => has(it.plan, id)) or @mixes.any(it => has(it.recipe.plan, id))
+      if is_done(reply.status(), may: person == :lead, is_valid: not is_used) { @removed.push(id) }
+    }
+    :crash => {
+      kill()
+      start([])
+    }
+  }
+}
+
+fn is_done(status: Int, may: Bool, is_valid: Bool = true) -> Bool {
+  expect status == if not may { 403 } else if is_valid { 200 } else { 400 }
+  may and is_valid
+}
+
+// ## What people then see
+
+fn Model.expect_mixes(self, rig: Rig) {
+  listed = rig.cy.send(Server.mixes.list())
+  expect listed.map(it => it.id) == @mixes.map(it => it.id)
+  for i, mix in @mixes {
+    expected = pairs_in(mix.recipe.plan).map(pair => (pair, @verdict(pair)))
+    shown = rig.cy.send(Server.mixes.one(mix.id))
+    expect shown.recipe == mix.recipe
+    expect shown.grid.cells.map(it => (it.pair, it.verdict)) == expected
+    expect rig.cy.send(Server.checking.grid(mix.recipe.plan)) == shown.grid
+
+    names = expected.map(it => Text(it.1.mark.name))
+    worst_first = ["failed", "disputed", "untested", "passed"]
+    Tally { failed, disputed, untested, passed } = listed[i].counts
+    expect [failed, disputed, untested, passed]
+      == worst_first.map(name => names.count(it => it == name))
+    expect worst_first.first_where(name => names.has(name)) == listed[i].worst.name
+  }
+}
+
+fn Model.expect_untested_list(self, rig: Rig) {
+  var waiting = List<(Pair, List<Text>)>()
+  for mix in @mixes {
+    for pair in pairs_in(mix.recipe.plan) {
+      if @verdict(pair).mark != :untested { continue }
+      at = waiting.find_where(it => it.0 == pair or it.0 == pair.swapped()) else waiting.size
+      if at == waiting.size { waiting.push((pair, [])) }
+      waiting[at].1.push(mix.recipe.name)
+    }
+  }
+
+  jars = rig.cy.send(Server.backlog.list())
+  expect jars.size == waiting.size
+  for i, (pair, names) in waiting.sorted_by(it => -it.1.size) {
+    doses: List<Dose> = [jars[i].first.dose(), jars[i].second.dose()]
+    expect jars[i].fluid.id == pair.fluid_id and doses.has(pair.first) and doses.has(pair.second)
+    expect jars[i].mixes == names
+  }
+}
+
+fn Model.expect_chart(self, rig: Rig) {
+  for fluid_id in [rig.fresh, rig.brine] {
+    records = rig.cy.send(Server.chart.of_fluid(fluid_id))?.records else panic("there are fluids")
+    for (one_id, other_id) in [(rig.gel, rig.lime), (rig.salt, rig.gel), (rig.lime, rig.salt)] {
+      jars = @standing(fluid_id, one_id, other_id)
+      own = records.filter(it => [it.one_id, it.other_id].all(id => id == one_id or id == other_id))
+      passes = jars.count(it => it.outcome == :pass)
+      expect own.size == min(jars.size, 1)
+      expect own.all(it => it.passes == passes and it.failures == jars.size - passes)
+    }
+  }
+}
+
+fn run(steps: [Step]) {
+  on_rig(rig => {
+    var model = Model {}
+    for i, step in steps {
+      model.take_step(rig, step, "Mix {i}")
+      model.expect_mixes(rig)
+      model.expect_untested_list(rig)
+      model.expect_chart(rig)
+    }
+  })
+}
+
+test "the server agrees with a plain model" (steps: Steps) {
+  set_time_limit(3m)
+  run(steps)
+}
+
+test "the server agrees with a plain model, through a shift that has every mark" {
+  (gel, lime, salt) = (
+    Scoop { stuff: :gel, level: :low },
+    Scoop { stuff: :lime, level: :low },
+    Scoop { stuff: :salt, level: :low },
+  )
+  jar = Batch { in_brine: false, first: gel, second: lime, third: none }
+  stronger = Batch { ..jar, first: Scoop { ..lime, level: :high }, second: gel }
+  run([
+    :save(:cy, Batch { ..jar, third: salt }),
+    :save(:ann, Batch { ..jar, first: lime, second: gel }),
+    :record(:lead, stronger, :failure),
+    :record(:ann, jar, :failure),
+    :record(:ann, stronger, :pass),
+    :retire(:ann, 0),
+    :retire(:lead, 1),
+    :remove(:lead, :salt),
+    :change(:cy, 0, stronger),
+    :crash,
+    :remove(:lead, :salt),
+    :change(:cy, 0, Batch { ..jar, third: salt }),
+    :delete(:lead, 0),
+    :delete(:ann, 0),
+    :remove(:lead, :gel),
+  ])
+}
