@@ -49,6 +49,10 @@ test "only a lead can tell what a member's email address is" with scenarios {
   })
 }
 
+// An export that says `by anyone` is otherwise taken at its word, so this lists those that may.
+const members_only =
+  "/_calls/* except /_calls/account/join /_calls/account/sign_in /_calls/reset/* /_calls/sign_out"
+
 // This is called for each of two engineers, on one server. Its calls show the test how to make each
 // export work.
 fn set_up_users(name: Str) -> Customer {
@@ -67,7 +71,8 @@ fn set_up_users(name: Str) -> Customer {
     staff: [lead],  // They may see every user's data.
     staff_only: ["/_calls/people/*"],
     refused: [
-      (signed_out, "/_calls/account/me"),
+      (signed_out, members_only),
+      (anonymous(), members_only),
       (crew, "/_calls/bench/record /_calls/catalog/* except /_calls/catalog/list"),
     ],
     leavers: [(leaver, lead.new_call(Server.people.set_disabled(leaver_id, true)))],
