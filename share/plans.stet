@@ -36,12 +36,10 @@ pub fn Plan.pairs(self) -> List<Pair> {
 
   var found = List<Pair>()
   for later in 0..@doses.size {
-    invariant every pair in found { @is_before(pair, 0, later) }
     invariant if @has_each_additive_once() { found.all_distinct(additive_ids) }
 
     for earlier in 0..later {
       invariant every pair in found { @is_before(pair, earlier, later) }
-      invariant if @has_each_additive_once() { found.all_distinct(additive_ids) }
 
       found.push(Pair { fluid_id: @fluid_id, first: @doses[earlier], second: @doses[later] })
     }

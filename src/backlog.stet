@@ -48,10 +48,6 @@ export query list(_: User, db: State) -> List<Jar> {
   waiting = untested_pairs(db)
   var jars = List<Jar>()
   for pair, mixes in waiting {
-    invariant every done, names in waiting {
-      _rest.has(done) or any jar in jars { jar.pair() == done and jar.mixes == names }
-    }
-
     invariant every jar in jars { waiting.has(jar.pair()) }
 
     jars.push(jar_for(db, pair, mixes))
@@ -93,10 +89,6 @@ fn untested_pairs(db: State) -> Map<Pair, List<Text>> {
       every i in 0..done { has_noted(db, waiting, mixes[i]) }
     }
 
-    invariant if is_valid(db) {
-      every pair, _ in waiting { is_needed(db, pair) }
-    }
-
     note_untested(edit waiting, db, saved)
   }
 
@@ -129,12 +121,6 @@ fn note_untested(edit waiting: Map<Pair, List<Text>>, db: State, mix: Mix) {
 
   cells = checking.cells_for(db, mix.plan)
   for done, cell in cells {
-    invariant every pair: Pair {
-      every name: Text {
-        if is_noted(old waiting, pair, name) { is_noted(waiting, pair, name) }
-      }
-    }
-
     invariant every i in 0..done {
       if cells[i].verdict.mark == :untested { is_noted(waiting, in_order(cells[i].pair), mix.name) }
     }

@@ -96,7 +96,6 @@ pub proof fn true_cells_give_a_true_headline(db: State, plan: Plan, cells: [Cell
 
   plans.the_worst_pair_decides_the_headline(cells)
   plans.a_mix_is_clear_only_if_every_pair_passed(cells)
-  prove any cell in cells { cell.pair == pair_at(plan, 0, 1) }
   prove any_pair(db, plan, false, true) == any cell in cells { cell.verdict.mark == :failed }
   prove any_pair(db, plan, true, true) == any cell in cells { cell.verdict.mark == :disputed }
   prove any_pair(db, plan, false, false) == any cell in cells { cell.verdict.mark == :untested }
