@@ -12,7 +12,12 @@ pub data Dose { additive_id: Text, amount: Amount }
 // It makes no difference which additive is first.
 pub data Pair { fluid_id: Text, first: Dose, second: Dose }
 
-pub fn Pair.swapped(self) -> Pair { Pair { fluid_id: @fluid_id, first: @second, second: @first } }
+pub fn Pair.swapped(self) -> Pair {
+  // The untested list and its claims both use this, so only this would notice a slip here.
+  claim result.fluid_id == @fluid_id and result.first == @second and result.second == @first
+
+  Pair { fluid_id: @fluid_id, first: @second, second: @first }
+}
 
 pub fn Pair.has_same_additives(self, other: Pair) -> Bool {
   (@first.additive_id == other.first.additive_id

@@ -1,42 +1,16 @@
 // The untested pairs that saved mixes are waiting on.
+part backlog_claims
+
 import server/backend { User }
 import ../share/materials { Fluid, Portion }
 import ../share/pairs { Pair }
 import ./catalog
 import ./checking
-import ./mix_claims { has_failure, has_pass }
 import ./state { Mix, State }
 import ./validity { is_valid }
 
 // One jar to mix, and the names of the saved mixes that have just that pair in just those amounts.
 pub data Jar { fluid: Fluid, first: Portion, second: Portion, mixes: List<Text> }
-
-spec fn Jar.pair(self) -> Pair {
-  Pair { fluid_id: @fluid.id, first: @first.dose(), second: @second.dose() }
-}
-
-// Whether a mix has this pair, and no test speaks for it.
-spec fn waits_on(db: State, mix: Mix, pair: Pair) -> Bool {
-  mix.plan.has_pair(pair) and not has_pass(db, pair) and not has_failure(db, pair)
-}
-
-spec fn is_needed(db: State, pair: Pair) -> Bool {
-  any row in db.mixes.entries() {
-    waits_on(db, row.1, pair) or waits_on(db, row.1, pair.swapped())
-  }
-}
-
-spec fn lists_every_untested_pair(db: State, jars: [Jar]) -> Bool {
-  every row in db.mixes.entries() {
-    every pair: Pair {
-      if waits_on(db, row.1, pair) {
-        any jar in jars {
-          (jar.pair() == pair or jar.pair() == pair.swapped()) and jar.mixes.has(row.1.name)
-        }
-      }
-    }
-  }
-}
 
 // The jars that the most mixes need come first, and then those of the oldest mixes.
 export query list(_: User, db: State) -> List<Jar> {
@@ -93,16 +67,6 @@ fn untested_pairs(db: State) -> Map<Pair, List<Text>> {
   }
 
   waiting
-}
-
-spec fn is_noted(waiting: Map<Pair, List<Text>>, pair: Pair, name: Text) -> Bool {
-  waiting.get(pair) is some(names) and names.has(name)
-}
-
-spec fn has_noted(db: State, waiting: Map<Pair, List<Text>>, mix: Mix) -> Bool {
-  every pair: Pair {
-    if waits_on(db, mix, pair) { is_noted(waiting, in_order(pair), mix.name) }
-  }
 }
 
 fn note_untested(edit waiting: Map<Pair, List<Text>>, db: State, mix: Mix) {

@@ -1,0 +1,41 @@
+// What the claims in backlog.stet mean.
+part of backlog
+
+import ./mix_claims { has_failure, has_pass }
+
+spec fn Jar.pair(self) -> Pair {
+  Pair { fluid_id: @fluid.id, first: @first.dose(), second: @second.dose() }
+}
+
+// Whether a mix has this pair, and no test speaks for it.
+spec fn waits_on(db: State, mix: Mix, pair: Pair) -> Bool {
+  mix.plan.has_pair(pair) and not has_pass(db, pair) and not has_failure(db, pair)
+}
+
+spec fn is_needed(db: State, pair: Pair) -> Bool {
+  any row in db.mixes.entries() {
+    waits_on(db, row.1, pair) or waits_on(db, row.1, pair.swapped())
+  }
+}
+
+spec fn lists_every_untested_pair(db: State, jars: [Jar]) -> Bool {
+  every row in db.mixes.entries() {
+    every pair: Pair {
+      if waits_on(db, row.1, pair) {
+        any jar in jars {
+          (jar.pair() == pair or jar.pair() == pair.swapped()) and jar.mixes.has(row.1.name)
+        }
+      }
+    }
+  }
+}
+
+spec fn is_noted(waiting: Map<Pair, List<Text>>, pair: Pair, name: Text) -> Bool {
+  waiting.get(pair) is some(names) and names.has(name)
+}
+
+spec fn has_noted(db: State, waiting: Map<Pair, List<Text>>, mix: Mix) -> Bool {
+  every pair: Pair {
+    if waits_on(db, mix, pair) { is_noted(waiting, in_order(pair), mix.name) }
+  }
+}
