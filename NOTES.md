@@ -11,7 +11,7 @@
 | A visitor | Sign in or join, and see nothing else |
 | Crew, as everyone is on joining | See the chart, every test and every saved mix. Check a mix, and save, change and delete their own |
 | A mud engineer | Also record tests, and add additives and base fluids |
-| A lead engineer | Also retire anyone's test, correct the catalog, delete anyone's mix, see email addresses and give out roles |
+| A lead engineer | Also retire anyone's test, correct the catalog, delete anyone's mix, see email addresses, invite people under a name and give out roles |
 
 Marks
 - A pass covers a pair only in the same base fluid, and only if neither planned amount is higher than in that one test. Two passes are never added together.

@@ -12,21 +12,44 @@ Open the address that it prints, and sign in with those details, as the lead eng
 To check it, run `stet prove --thorough` and `stet test --thorough --scripts`. The tests also need Python 3.9 and Chromium.
 
 ## What's proved
-About marks, for any tests and amounts (share/mark_claims.stet, share/plans.stet and src/checking.stet):
-- A pair is passed just when a pass in the same base fluid had at least as much of both additives, and no relevant failure stands. The other three marks are just as NOTES.md defines them. No saved test is missed, and a retired one counts for nothing.
-- More tests never clear a failed or disputed pair, and nor do higher amounts. Repeating a jar whose failure stands is always marked failed or disputed.
-- Every pair of a mix gets a mark, and the mix as a whole is passed only if they all are.
+The proofs take Stet's store on trust. They cover calls that return, and don't rule out a panic, which would fail that one call.
 
-About every change that the server can make (src/state_rules.stet), taking Stet's store on trust:
+About marks, for any tests and amounts (share/mark_claims.stet and share/plans.stet):
+- A pair is passed just when a pass in the same base fluid had at least as much of both additives, and no relevant failure stands. The other three marks are just as NOTES.md defines them, and a retired test counts for nothing.
+- More tests never clear a failed or disputed pair, and nor do higher amounts. Repeating a jar whose failure stands is always marked failed or disputed.
+- A mix takes the mark of its worst pair: failed, then disputed, then untested. It's passed only if they all are.
+
+About every change that the server can make (src/state_rules.stet). These are checked at each change too:
 - Only its author or a lead retires a test. A test is never edited, deleted or brought back.
-- Only an engineer records a test, in their own name, and of two additives and a base fluid that are in the catalog then.
+- Only an engineer records a test, in their own name. It's of two different additives, and isn't dated in the future.
 - Only an engineer adds to the catalog, only a lead corrects it, and a unit never changes.
-- Only its owner changes a saved mix, and only they or a lead delete it.
+- All that a test or a saved mix uses is in the catalog and stays there, and no percentage in one is over 100.
+- A saved mix has 2 to 20 additives, each once, and nobody saves more than 100. Only its owner changes it, and only they or a lead delete it.
+- Only a lead changes someone else's name.
+
+The server won't start on saved tests or mixes that break the rules about materials, amounts, dates or a mix's additives. It's proved that the rows are then always valid (src/validity.stet), which the claims below rely on.
+
+About what the server answers (src/mix_claims.stet, and the claims on each export):
+- The grid of a planned or saved mix has just one square for each pair. Its mark, and its counts of passes and failures, are those of all the saved tests. A plan is refused only if it breaks the rules for a mix.
+- The list of mixes has every saved mix, with its grid's tally and its worst pair's mark.
+- The untested list has every untested pair of every saved mix, with that mix's name, and no other pair.
+- A square's drawer is sent every test of its two additives, with its saved fluid, amounts and outcome, and whether it's retired.
+- The whole chart has every pair with a standing test in that base fluid, with its counts of passes and failures.
+- Recording a test, retiring one and saving a new mix are refused only if the rules forbid it, and save what was sent.
+
+About the page's logic (site/src/sketch.stet and site/src/plot_claims.stet):
+- The plan that's made from a mix's fields has every line's additive and amount.
+- Given a pair's standing tests, the drawing of amounts has each plan's mark at that plan's place. Places are rounded, so one that's in line with a test may be shaded otherwise. Even there, it's only green if the plan has passed, and it's red or amber if a failure counts.
 
 ## What isn't
-Checked at every change, but not proved: names in the catalog are unique, a saved mix uses only what's in the catalog, and nothing in use is removed from it.
+Checked at every change, but not proved: names in the catalog are unique.
 
-Only tested: that people can do what they're allowed to, and that what they enter is what's saved or checked; all that the page shows, including the counts, the lists of tests, the drawing of amounts, the whole chart and the untested list; the limits on dates and mixes; accounts; and that visitors see nothing and only leads see email addresses. Everyone who is signed in may read the whole chart, so no table is private.
+Only tested:
+- The markup, so that each screen asks for the right thing and shows what it gets. That includes reading typed amounts, choosing which tests to draw, and turning the drawing's areas into rectangles, which src/drawing.tests compares with the marks.
+- That people can change and delete mixes and edit the catalog when they're allowed to, and that those edits save what was typed.
+- The untested list's order, and that it and the whole chart repeat no pair. src/model.tests compares those, the grids and the list of mixes with a plain model, after each step of a generated shift.
+- The rest of each reply, such as people's names, notes and dates, and the log's search and order.
+- Accounts, that visitors can only sign in, join or reset a password, and that only leads see email addresses. src/access.tests finds every export for the last two. Everyone who is signed in may read the whole chart, so no table is private.
 
 The lists of saved mixes and untested pairs check every saved mix each time. That took about 60 ms for 100 mixes of 20 additives and 2,000 tests, and 2 s for 500 and 20,000.
 
