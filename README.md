@@ -36,6 +36,7 @@ About what the server answers (src/mix_claims.stet, and the claims on each expor
 - A square's drawer is sent every test of its two additives, with its saved fluid, amounts and outcome, and whether it's retired.
 - The whole chart has every pair with a standing test in that base fluid, with its counts of passes and failures.
 - Recording a test, retiring one and saving a new mix are refused only if the rules forbid it, and save what was sent.
+- Recording a test leaves every other test as it was, so a pass can't retire a failure. Retiring a test, and saving, changing or deleting a mix, likewise touch no other.
 
 About the page's logic (site/src/sketch.stet and site/src/plot_claims.stet):
 - The plan that's made from a mix's fields has every line's additive and amount.

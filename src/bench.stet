@@ -39,6 +39,11 @@ export mutation record(user: User, now: Now, edit db: State, entry: Entry) -> In
       }
   }
 
+  // The rules would let a pass retire its author's earlier failure, or take an older test's place.
+  claim if succeeds {
+    (old db).tests.row(result) is none and db.tests.differs_only_at((old db).tests, result)
+  }
+
   access.check_may_record(user)
   Entry { pair, outcome, tested_on, notes } = entry
   check_pair(db, pair)

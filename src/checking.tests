@@ -28,6 +28,16 @@ test "a failure stands through later passes, until it's retired" {
   })
 }
 
+test "a failure stands when the same jar then passes, even for its own author" {
+  on_rig(rig => {
+    jar = rig.gel_and_lime(20, 4)
+    _ = rig.record(:failure, jar)
+    _ = each(rig.ann, rig.lead).send(Server.bench.record(entry(:pass, jar)))
+    expect marks_of(rig, Plan { fluid_id: rig.fresh, doses: [jar.first, jar.second] })
+      == [:disputed]
+  })
+}
+
 test "a plan that can't be checked is refused, with the reason" {
   on_rig(rig => {
     (gel, lime) = (dose(rig.gel, 10), dose(rig.lime, 4))

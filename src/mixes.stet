@@ -119,6 +119,10 @@ export mutation save(
     db.mixes.row(result) is some(row) and recipe_of(row) == Recipe { name, plan }
   }
 
+  claim if succeeds {
+    (old db).mixes.row(result) is none and db.mixes.differs_only_at((old db).mixes, result)
+  }
+
   checking.check_plan(db, plan)
   if db.mixes.count_by(it => it.owner, user.id) >= max_mixes_each {
     fail calls.invalid("You have {max_mixes_each} saved mixes. Delete one to make room.")
@@ -150,6 +154,9 @@ export mutation update(
 }
 
 export mutation delete(user: User, edit db: State, id: Text, seen: Seen<Recipe>) {
+  claim if succeeds { db.mixes.row(id) is none }
+  claim db.mixes.differs_only_at((old db).mixes, id)
+
   saved = db.mixes.get(id) else return
   access.check_may_delete_mix(user, saved)
   seen.check_unchanged(recipe_of(saved))
