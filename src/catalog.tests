@@ -34,6 +34,13 @@ test "a name can't be used twice, however it's typed" {
   })
 }
 
+test "a name that has a second space in it is still the same name" {
+  on_rig(rig => {
+    expect rig.ann.send(Server.catalog.add_fluid("Fresh  water")) fails e
+      and e.message == "Fresh water is already in the catalog."
+  })
+}
+
 test "the crew can't add to the catalog, and an engineer can't correct it" {
   play(() => {
     (cy, (ann, _)) = (joined("cy"), invited("ann", :engineer))
