@@ -1,0 +1,80 @@
+// Two entries that people can't tell apart would split one product's tests, and could hide a
+// failure. These try each way of naming something, with names that a keyboard or a paste could
+// give.
+import calls { Edit }
+import unicode
+import server/scenarios { Reply }
+import ../share/materials { Name }
+import ./catalog { Label }
+import ./rig { Rig, on_rig }
+
+with scenarios
+
+const spaces = ["  ", "\t", "\n", "\u{a0}", "\u{2009}", "\u{202f}", "\u{3000}", " \u{200b} "]
+const hyphens = ["\u{2010}", "\u{2011}", "\u{2013}", "\u{2212}"]
+const invisibles = ["\u{0}", "\u{ad}", "\u{200b}", "\u{200e}", "\u{2060}", "\u{fe0f}", "\u{feff}"]
+
+type Pick = Int where 0 <= it <= 55
+
+type Retyping =
+  | space(Pick)
+  | hyphen(Pick)
+  | invisible(Pick, at: Pick)
+  | padding(Pick)
+  | capitals
+  | typeset
+
+type Retypings = List<Retyping> where it.size <= 4
+
+const original = "Café sulfite-CaCl2"
+
+fn retyped(name: Str, how: Retyping) -> Text {
+  match how {
+    :space(pick) => name.replace(" ", spaces[pick % spaces.size])
+    :hyphen(pick) => name.replace("-", hyphens[pick % hyphens.size])
+    :invisible(pick, at) => {
+      start = name.first_bytes(at % (name.size + 1))
+      "{start}{invisibles[pick % invisibles.size]}{name[start.size..]}"
+    }
+    :padding(pick) => "{spaces[pick % spaces.size]}{name} "
+    :capitals => unicode.upper(name)
+    :typeset => name.replace("é", "e\u{301}").replace("fi", "\u{fb01}").replace("2", "₂")
+  }
+}
+
+// With the original in the catalog, this gives the name to a new entry and to an old one, of each
+// kind, and returns the replies.
+fn naming(rig: Rig, name: Name) -> List<Reply> {
+  _ = rig.ann.send(Server.catalog.add_additive(original, :other, :pounds_per_barrel))
+  _ = rig.ann.send(Server.catalog.add_fluid(original))
+  gel = Label { name: "Gel", purpose: :viscosifier }
+  [
+    rig.ann.post_call(Server.catalog.add_additive(name, :other, :pounds_per_barrel)),
+    rig.ann.post_call(Server.catalog.add_fluid(name)),
+    rig.lead.post_call(Server.catalog.relabel_additive(rig.gel, Edit.of(gel, Label {
+      ..gel,
+      name,
+    }))),
+    rig.lead.post_call(Server.catalog.rename_fluid(rig.brine, Edit.of("KCl brine", name))),
+  ]
+}
+
+test "a name that reads the same as another is refused, wherever it's given" (
+  retypings: Retypings,
+) {
+  var typed: Text = original
+  for how in retypings { typed = retyped(typed, how) }
+  on_rig(rig => {
+    for reply in naming(rig, Name.of(typed) else panic("it's short enough")) {
+      expect reply.contains("{original} is already in the catalog.")
+    }
+  })
+}
+
+test "a name that reads differently is accepted" {
+  name: Name =
+    each("Café sulfate-CaCl2", "Cafe sulfite-CaCl2", "Café sulfite-CaCl3", "Cafésulfite-CaCl2")
+  on_rig(rig => {
+    expect naming(rig, name)[..2].all(reply => reply.status() == 200)
+  })
+}
