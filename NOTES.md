@@ -29,7 +29,7 @@ Tests
 
 Catalog and mixes
 - An additive's unit never changes, so its amounts can always be compared.
-- No two additives, and no two base fluids, have the same name.
+- No additive is given another's name, and nor is a base fluid.
 - Only a lead engineer renames or removes an additive or a base fluid, since a new name could hide a failure. Nothing that a test or a saved mix uses is removed.
 - Only its owner changes a saved mix. Only they or a lead engineer delete it.
 
@@ -39,4 +39,4 @@ Catalog and mixes
 - A saved mix keeps its amounts, and not its marks, which always come from the tests as they are now.
 - A test's date doesn't affect any mark, and tests don't expire. A date isn't in the future if it has begun anywhere on Earth.
 - An author can still retire their own test after they've stopped being an engineer.
-- Names that differ only in case, or in spaces at their ends, are the same name.
+- Names in the catalog are the same if they differ only in case, in the kind or number of spaces, in the kind of hyphen, in invisible characters or in typesetting, as CaCl₂ and CaCl2 do. Look-alike letters from another alphabet count as different. Twins that are already saved stay, each with its own tests, so a lead should rename one.

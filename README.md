@@ -23,6 +23,7 @@ About every change that the server can make (src/state_rules.stet). These are ch
 - Only its author or a lead retires a test. A test is never edited, deleted or brought back.
 - Only an engineer records a test, in their own name. It's of two different additives, and isn't dated in the future.
 - Only an engineer adds to the catalog, only a lead corrects it, and a unit never changes.
+- No additive or base fluid is given a name that another has. Which spellings count as the same name is only tested (src/catalog_names.tests).
 - All that a test or a saved mix uses is in the catalog and stays there, and no percentage in one is over 100.
 - A saved mix has 2 to 20 additives, each once, and nobody saves more than 100. Only its owner changes it, and only they or a lead delete it.
 - Only a lead changes someone else's name.
@@ -43,8 +44,6 @@ About the page's logic (site/src/sketch.stet and site/src/plot_claims.stet):
 - Given a pair's standing tests, the drawing of amounts has each plan's mark at that plan's place. Places are rounded, so one that's in line with a test may be shaded otherwise. Even there, it's only green if the plan has passed, and it's red or amber if a failure counts.
 
 ## What isn't
-Checked at every change, but not proved: names in the catalog are unique.
-
 Only tested:
 - The markup, so that each screen asks for the right thing and shows what it gets. That includes reading typed amounts, choosing which tests to draw, and turning the drawing's areas into rectangles, which src/drawing.tests compares with the marks.
 - That people can change and delete mixes and edit the catalog when they're allowed to, and that those edits save what was typed.

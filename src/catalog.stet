@@ -1,11 +1,11 @@
 // The list of additives and base fluids that tests and mixes choose from.
 import calls { Edit, Seen }
-import unicode
 import extra/text_order
 import server/backend { Tx, User }
 import ../share/materials { Additive, Catalog, Fluid, Name, Portion, Purpose, Unit }
 import ../share/pairs { Dose }
 import ./access
+import ./catalog_names
 import ./state { State }
 
 export query list(_: User, db: State) -> Catalog {
@@ -26,12 +26,12 @@ pub fn fluid(db: State, id: Str) -> Fluid {
   Fluid { id, name: saved.name }
 }
 
-pub fn additive_named(db: State, name: Str) -> (Text, state.Additive)? {
-  db.additives.find(it => it.name, unicode.name_key(name))
+pub fn additive_named(db: State, name: Str) -> state.Additive? {
+  db.additives.all_with_key(it => it.name, catalog_names.key(name)).values().first()
 }
 
-pub fn fluid_named(db: State, name: Str) -> (Text, state.Fluid)? {
-  db.fluids.find(it => it.name, unicode.name_key(name))
+pub fn fluid_named(db: State, name: Str) -> state.Fluid? {
+  db.fluids.all_with_key(it => it.name, catalog_names.key(name)).values().first()
 }
 
 pub fn portion(db: State, dose: Dose) -> Portion {
@@ -58,9 +58,14 @@ export mutation add_additive(
   purpose: Purpose,
   unit: Unit,
 ) -> Text {
+  claim every key: Text {
+    db.additives.rows_with(it => it.name, key).size()
+      <= max(1, (old db).additives.rows_with(it => it.name, key).size())
+  }
+
   access.check_may_add_to_catalog(user)
   id = tx.new_id()
-  check_additive_name(db, id, name)
+  check_additive_name(db, name)
   db.additives.insert(id, state.Additive { name, purpose, unit })
   id
 }
@@ -74,7 +79,7 @@ export mutation relabel_additive(
   access.check_may_correct_catalog(user)
   saved = additive(db, id)
   label = change.over(Label { name: saved.name, purpose: saved.purpose })
-  check_additive_name(db, id, label.name)
+  if catalog_names.differ(saved.name, label.name) { check_additive_name(db, label.name) }
   db.additives.put(id, state.Additive {
     name: label.name,
     purpose: label.purpose,
@@ -85,17 +90,23 @@ export mutation relabel_additive(
 }
 
 export mutation add_fluid(user: User, edit db: State, edit tx: Tx, name: Name) -> Text {
+  claim every key: Text {
+    db.fluids.rows_with(it => it.name, key).size()
+      <= max(1, (old db).fluids.rows_with(it => it.name, key).size())
+  }
+
   access.check_may_add_to_catalog(user)
   id = tx.new_id()
-  check_fluid_name(db, id, name)
+  check_fluid_name(db, name)
   db.fluids.insert(id, state.Fluid { name })
   id
 }
 
 export mutation rename_fluid(user: User, edit db: State, id: Text, change: Edit<Name>) -> Name {
   access.check_may_correct_catalog(user)
-  name = change.over(fluid(db, id).name)
-  check_fluid_name(db, id, name)
+  saved = fluid(db, id)
+  name = change.over(saved.name)
+  if catalog_names.differ(saved.name, name) { check_fluid_name(db, name) }
   db.fluids.put(id, state.Fluid { name })
   name
 }
@@ -121,14 +132,12 @@ fn is_in_use(name: Str) -> calls.CallError {
 }
 
 // A second entry for one additive would split its tests in two, and so could hide a failure.
-fn check_additive_name(db: State, id: Str, name: Str) {
-  (other_id, other) = additive_named(db, name) else return
-  if other_id != id { fail name_is_taken(other.name) }
+fn check_additive_name(db: State, name: Str) {
+  if additive_named(db, name) is some(other) { fail name_is_taken(other.name) }
 }
 
-fn check_fluid_name(db: State, id: Str, name: Str) {
-  (other_id, other) = fluid_named(db, name) else return
-  if other_id != id { fail name_is_taken(other.name) }
+fn check_fluid_name(db: State, name: Str) {
+  if fluid_named(db, name) is some(other) { fail name_is_taken(other.name) }
 }
 
 fn name_is_taken(name: Str) -> calls.CallError {

@@ -30,12 +30,14 @@ export mutation add(user: User, edit db: State, edit tx: Tx) {
   access.check_may_add_to_catalog(user)
   for name in fluids {
     invariant has_only_grown(old db, db)
+    invariant has_no_new_twins(old db, db)
 
     if catalog.fluid_named(db, name) is none { _ = catalog.add_fluid(user, edit db, edit tx, name) }
   }
 
   for (name, purpose, unit) in additives {
     invariant has_only_grown(old db, db)
+    invariant has_no_new_twins(old db, db)
 
     if catalog.additive_named(db, name) is not none { continue }
     _ = catalog.add_additive(user, edit db, edit tx, name, purpose, unit)
@@ -47,5 +49,14 @@ spec fn has_only_grown(before: State, after: State) -> Bool {
     (before.fluids.row(id) is none or identical(after.fluids.row(id), before.fluids.row(id)))
       and (before.additives.row(id) is none
         or identical(after.additives.row(id), before.additives.row(id)))
+  }
+}
+
+spec fn has_no_new_twins(before: State, after: State) -> Bool {
+  every key: Text {
+    after.fluids.rows_with(it => it.name, key).size()
+        <= max(1, before.fluids.rows_with(it => it.name, key).size())
+      and after.additives.rows_with(it => it.name, key).size()
+        <= max(1, before.additives.rows_with(it => it.name, key).size())
   }
 }

@@ -1,7 +1,6 @@
 // What the server saves, and the rules that it follows. Rows are held in memory, and each change is
 // synced to a log on disk before the reply is sent.
 import time
-import unicode
 import server/members
 import server/saved_state
 import server/store
@@ -9,6 +8,7 @@ import ../share/marks { Finding, Outcome }
 import ../share/materials { Name, Purpose, Unit }
 import ../share/pairs { Pair }
 import ../share/plans { Plan }
+import ./catalog_names
 import ./roles { Role }
 import ./state_rules
 import ./validity { is_valid, is_valid_pair, is_valid_plan }
@@ -22,12 +22,14 @@ pub type Notes = Text where it.char_count() <= 2_000, "Keep the notes to 2,000 c
 pub type Reason = Text
   where not it.is_blank() and it.char_count() <= 500, "Say what was wrong, in up to 500 characters."
 
+// Names aren't in a unique index, since an earlier release may have saved two that now count as the
+// same, and the server has to start for a lead to rename one. A rule stops any more.
 pub data Additive { name: Name, purpose: Purpose, unit: Unit }
 pub data AdditiveIndexes { name: store.Index<Text> }
 
 pub AdditiveIndexes is store.Indexes<Text, Additive> {
   fn add_keys(edit self, _id: Text, additive: Additive) {
-    @name.add_unique(unicode.name_key(additive.name))
+    @name.add(catalog_names.key(additive.name))
   }
 }
 
@@ -35,7 +37,7 @@ pub data Fluid { name: Name }
 pub data FluidIndexes { name: store.Index<Text> }
 
 pub FluidIndexes is store.Indexes<Text, Fluid> {
-  fn add_keys(edit self, _id: Text, fluid: Fluid) { @name.add_unique(unicode.name_key(fluid.name)) }
+  fn add_keys(edit self, _id: Text, fluid: Fluid) { @name.add(catalog_names.key(fluid.name)) }
 }
 
 pub data Retirement { by_id: Text, at: Moment, reason: Reason }
@@ -186,6 +188,10 @@ pub State is saved_state.Stored {
     units = state_rules.keeps_units(before, after)
     kept_units = tx.keeps_rule("an additive's unit never changes", units)
     proved require kept_units
+
+    new_names = state_rules.gives_no_name_twice(before, after)
+    kept_new_names = tx.keeps_rule("a name in the catalog isn't given twice", new_names)
+    proved require kept_new_names
 
     authors = state_rules.only_engineers_record(before, after, tx)
     kept_authors = tx.keeps_rule("only an engineer records a test, in their own name", authors)

@@ -78,6 +78,20 @@ test "not even a lead can change an additive's unit" {
     == "an additive's unit never changes"
 }
 
+test "a name in the catalog isn't given twice, to a new entry or an old one" {
+  rule = "a name in the catalog isn't given twice"
+  twin = Additive { ..gel, name: "Bento\u{ad}nite" }
+  expect broken_by("bo", :lead, db => db.additives.put(each("new", "lime"), twin)) == rule
+  expect broken_by("bo", :lead, db => db.fluids.put("new", Fluid { name: "Fresh  water" })) == rule
+}
+
+test "twins that an earlier release saved stop no change, and one can be renamed" {
+  var before = starting_state()
+  before.fluids.insert("twin", Fluid { name: "Fresh  water" })
+  brine = Fluid { name: "Brine" }
+  expect broken_from(before, "bo", :lead, db => db.fluids.put(each("new", "twin"), brine)) is none
+}
+
 test "only an engineer records a test, in their own name" {
   rule = "only an engineer records a test, in their own name"
   expect broken_by("bo", :engineer, db => db.tests.put(3, failure_by("bo"))) is none

@@ -3,6 +3,7 @@
 import time
 import server/saved_state { Tx }
 import ../share/pairs { Dose }
+import ./catalog_names
 import ./roles { Role }
 import ./state { BenchTest, State }
 
@@ -29,6 +30,21 @@ pub fn keeps_units(before: State, after: State) -> Bool {
   after.additives.all_changes(before.additives, (_, was, now) => {
     was is none or now is none or was?.unit == now?.unit
   })
+}
+
+pub fn gives_no_name_twice(before: State, after: State) -> Bool {
+  after.additives.all_new_values(
+    before.additives,
+    saved => catalog_names.key(saved.name),
+    key => after.additives.count_by(it => it.name, key)
+      <= max(1, before.additives.count_by(it => it.name, key)),
+  )
+    and after.fluids.all_new_values(
+      before.fluids,
+      saved => catalog_names.key(saved.name),
+      key => after.fluids.count_by(it => it.name, key)
+        <= max(1, before.fluids.count_by(it => it.name, key)),
+    )
 }
 
 // The removals go by indexes, so this reads the rows themselves. It only does that on a removal.
