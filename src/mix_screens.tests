@@ -80,6 +80,22 @@ test "a change from a screen that's behind is refused, and can be saved as a new
   })
 }
 
+test "a screen that's behind is still refused after it's reloaded" {
+  on_rig(rig => {
+    laptop = save_mix(rig, "Spud mud", four_additives[..2])
+    phone = rig.cy.open_tab(laptop.address(), browser: "phone")
+    for tab in [laptop, phone] { tab.click("Change") }
+    laptop.type("Amount of Lime", "3")
+    laptop.click("Save changes")
+    phone.type("Amount of Gel", "25")
+    phone.reload()
+    phone.click("Save changes")
+    wait(2s)
+    expect laptop.texts(css(".pairs th")) == ["Gel 20 lb/bbl", "Lime 3 kg/m³"]
+    expect phone.has_text(css("body"), "You've changed this mix on another screen.")
+  })
+}
+
 test "a lead deletes a mix, and whoever has it open is told" {
   on_rig(rig => {
     cy = save_mix(rig, "Spud mud", four_additives[..2])
