@@ -37,6 +37,7 @@ Catalog and mixes
 - An amount is above 0 and at most 10,000, with up to three decimals. A percentage is at most 100.
 - A mix has 2 to 20 additives, each once. Each person can have up to 100 saved mixes.
 - A saved mix keeps its amounts, and not its marks, which always come from the tests as they are now.
+- A change to a mix is refused if the mix has been changed on another screen since Change was pressed, even after a reload. It can then be saved as a new mix.
 - A test's date doesn't affect any mark, and tests don't expire. A date isn't in the future if it has begun anywhere on Earth.
 - An author can still retire their own test after they've stopped being an engineer.
 - Names in the catalog are the same if they differ only in case, in the kind or number of spaces, in the kind of hyphen, in invisible characters or in typesetting, as CaCl₂ and CaCl2 do. Look-alike letters from another alphabet count as different. Twins that are already saved stay, each with its own tests, so a lead should rename one.

@@ -3,6 +3,7 @@
 import calls { Edit }
 import test_tabs { BrowserTab, css }
 import server/scenarios { wait }
+import ../share/materials { Name }
 import ../share/pairs { Amount }
 import ../share/plans { Plan }
 import ./mixes { Recipe }
@@ -65,5 +66,29 @@ test "a change is saved whole, or else is refused because of another that it wou
     expect rig.ann.send(Server.mixes.one(id)).recipe == (other else typed)
     expect tab.has_text(css("body"), "You've changed this mix on another screen.")
       == (other is not none)
+  })
+}
+
+test "a link that doesn't say what the mix began as can't change it" {
+  on_rig(rig => {
+    id = rig.ann.send(Server.mixes.save(plan_of(rig, 20, 4), "Spud mud"))
+    tab = rig.ann.open_tab("/mixes/{id}/change?mix={rig.fresh}~{rig.gel}_25~{rig.lime}_4")
+    tab.type("Mix name", "Top hole")
+    tab.click("Save changes")
+    expect tab.has_text(css("body"), "This link is incomplete.")
+    expect rig.ann.send(Server.mixes.one(id)).recipe.plan == plan_of(rig, 20, 4)
+  })
+}
+
+test "a mix can be changed and keep its name, whatever that has in it" {
+  name: Name = each(" Well 4 & 5, 50% #2 ", "a+b=c?", "Boue n°2 \u{1f6e2}", "..")
+  on_rig(rig => {
+    id = rig.ann.send(Server.mixes.save(plan_of(rig, 20, 4), name))
+    tab = rig.ann.open_tab("/mixes/{id}")
+    tab.click("Change")
+    tab.type("Amount of Gel", "25")
+    tab.reload()
+    tab.click("Save changes")
+    expect rig.ann.send(Server.mixes.one(id)).recipe == Recipe { name, plan: plan_of(rig, 25, 4) }
   })
 }

@@ -29,7 +29,11 @@ view MixScreen(id: Text) at "/mixes/{id}" in Shell {
       if @saved.may_delete { <DeleteButton saved={@saved}/> }
       <a class="button" href="/?mix={@sketch}"><Icon name={icons.copy_icon}/>"Try a copy"</a>
       if @saved.may_change {
-        <a class="button primary" href="/mixes/{id}/change?mix={@sketch}">
+        name = @saved.recipe.name
+        <a
+          class="button primary"
+          href="/mixes/{id}/change?mix={@sketch}&name={name}&old_mix={@sketch}&old_name={name}"
+        >
           <Icon name={icons.pencil}/>"Change"
         </a>
       }
@@ -61,17 +65,26 @@ view DeleteButton(saved: Mix) {
   </button>
 }
 
-// The changed mix is in the address, so that it's still there after a visit to record a test.
-view ChangeMixScreen(id: Text, edit mix: Sketch = Sketch {}) at "/mixes/{id}/change" in Shell {
+// The changed mix is in the address, so that it's still there after a reload or a visit to record a
+// test. So is the mix that it began as, by which the server tells that a save would undo another.
+view ChangeMixScreen(
+  id: Text,
+  edit mix: Sketch = Sketch {},
+  edit name: Text = "",
+  old_mix: Sketch = Sketch {},
+  old_name: Text = "",
+) at "/mixes/{id}/change" in Shell {
   live saved = await Server.mixes.one(id)
   live stock = await Server.catalog.list()
-  var began_from = @saved.recipe
 
   action save(name: Name) {
     skip if running
 
     plan = @mix.plan() else return
-    _ = await Server.mixes.update(id, Edit.of(@began_from, Recipe { name, plan }))
+    began_as = recipe_of(old_name, old_mix) else fail calls.invalid(
+      "This link is incomplete. Save this as a new mix, or cancel and start again."
+    )
+    _ = await Server.mixes.update(id, Edit.of(began_as, Recipe { name, plan }))
     router.replace("/mixes/{id}")
   }
 
@@ -79,11 +92,15 @@ view ChangeMixScreen(id: Text, edit mix: Sketch = Sketch {}) at "/mixes/{id}/cha
   <h1>"Change a mix"</h1>
   <div class="row change-bar">
     <form id="change" on.submit={save(form)}>
-      <Field label="Mix name" name="name" value={@began_from.name} required autocomplete="off"/>
+      <Field label="Mix name" name="name" value={edit @name} required autocomplete="off"/>
     </form>
     <button class="ghost end" on.click={router.replace("/mixes/{id}")}>"Cancel"</button>
     <SaveMixButton label="Save as new" sketch={@mix}/>
     <button class="primary" form="change" disabled={@mix.plan() is none}>"Save changes"</button>
   </div>
   <Workbench stock={@stock} sketch={edit @mix}/>
+}
+
+fn recipe_of(name: Str, sketch: Sketch) -> Recipe? {
+  Recipe { name: try Name.of(name), plan: try sketch.plan() }
 }
