@@ -1,0 +1,37 @@
+// Anyone can join, and an open screen fetches its data again after every save. So what one member
+// saves mustn't make a screen heavy for everyone else.
+import test_tabs
+import server/scenarios
+import ../share/materials { Name }
+import ../share/pairs { Amount, Thousandths }
+import ../share/plans { Plan }
+import ./catalog
+import ./mixes
+import ./rig { Rig, dose, on_rig }
+
+with scenarios, test_tabs
+
+// No two of these mixes have a pair at the same amounts.
+fn save_largest_mixes(rig: Rig, count: Int) {
+  ids = List.filled_by(20, n => {
+    name = Name.of("Additive {n}") else panic("it's short enough")
+    rig.ann.send(Server.catalog.add_additive(name, :other, :pounds_per_barrel))
+  })
+
+  for n in 1..=count {
+    amount = Amount.of(Thousandths.units(n)) else panic("it's above 0")
+    plan = Plan { fluid_id: rig.fresh, doses: ids.map(id => dose(id, amount)) }
+    _ = rig.cy.send(Server.mixes.save(plan, "Big"))
+  }
+}
+
+// How many more bytes a screen takes to open, once Cy has saved that many mixes.
+fn growth_of(rig: Rig, address: Str, count: Int) -> Int {
+  before = rig.lead.open_tab(address, browser: "before").received_text().size
+  save_largest_mixes(rig, count)
+  rig.lead.open_tab(address, browser: "after").received_text().size - before
+}
+
+test "the untested list stays light when a newcomer saves large mixes" {
+  on_rig(rig => { expect growth_of(rig, "/untested", 10) < 50_000 })
+}
