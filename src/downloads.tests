@@ -35,3 +35,13 @@ fn growth_of(rig: Rig, address: Str, count: Int) -> Int {
 test "the untested list stays light when a newcomer saves large mixes" {
   on_rig(rig => { expect growth_of(rig, "/untested", 10) < 50_000 })
 }
+
+test "no screen grows by more than it took to save the mixes" {
+  set_time_limit(2m)
+  address =
+    each("/", "/chart", "/mixes", "/tests", "/tests/new", "/catalog", "/people", "/untested")
+  on_rig(rig => {
+    // Saving a mix of 20 additives takes a request of over 1,200 bytes.
+    expect growth_of(rig, address, 20) < 20 * 1_200
+  })
+}
