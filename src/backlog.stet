@@ -1,9 +1,12 @@
 // The untested pairs that saved mixes are waiting on.
 part backlog_claims
 
+import text_search
+import extra/data_table { Query, ServerPage }
+import extra/text_order
 import server/backend { User }
 import ../share/materials { Fluid, Portion }
-import ../share/pairs { Pair }
+import ../share/pairs { Dose, Pair }
 import ./catalog
 import ./checking
 import ./state { Mix, State }
@@ -12,27 +15,103 @@ import ./validity { is_valid }
 // One jar to mix, and the names of the saved mixes that have just that pair in just those amounts.
 pub data Jar { fluid: Fluid, first: Portion, second: Portion, mixes: List<Text> }
 
-// The jars that the most mixes need come first, and then those of the oldest mixes.
-export query list(_: User, db: State) -> List<Jar> {
-  claim if is_valid(db) { succeeds and lists_every_untested_pair(db, result) }
+// `size` counts the jars before any search or filter.
+pub data Backlog { size: Int, page: ServerPage<Jar> }
+
+// One member's mixes can need 19,000 jars, so only a page of them is ever made and sent.
+export query list(_: User, db: State, query: Query) -> Backlog {
+  claim if is_valid(db) { succeeds and result.size == all_needs(db).size }
   claim if is_valid(db) {
-    succeeds and every jar in result { is_needed(db, jar.pair()) }
+    succeeds and every jar in result.page.rows { all_needs(db).has((jar.pair(), jar.mixes)) }
   }
 
-  waiting = untested_pairs(db)
-  var jars = List<Jar>()
-  for pair, mixes in waiting {
-    invariant every jar in jars { waiting.has(jar.pair()) }
-
-    jars.push(jar_for(db, pair, mixes))
+  // With no search, filter or order chosen, each page is the next stretch of the whole list.
+  spec is_plain = query.filter_values("fluid").is_empty()
+    and query.search_words().is_empty()
+    and query.order("").field == ""
+  claim if is_valid(db) and is_plain and query.offset() < all_needs(db).size {
+    succeeds
+      and result.page.total == all_needs(db).size
+      and result.page.rows.size == min(query.limit(), all_needs(db).size - query.offset())
+      and every i, jar in result.page.rows {
+        (jar.pair(), jar.mixes) == all_needs(db)[query.offset() + i]
+      }
   }
 
-  prove every pair, names in waiting {
-    any jar in jars { jar.pair() == pair and jar.mixes == names }
+  needs = all_needs(db)
+  var places = matching_places(db, needs, query)
+  put_in_order(edit places, db, needs, query)
+  start = min(query.offset(), places.size)
+  shown = places[start..min(start + query.limit(), places.size)]
+  rows = shown.map(at => jar_for(db, needs[at].0, needs[at].1))
+  Backlog { size: needs.size, page: ServerPage { rows, total: places.size, query } }
+}
+
+// An untested pair, and the names of the mixes that have it.
+type Need = (Pair, List<Text>)
+
+// Those that the most mixes have come first, and then those of the oldest mixes.
+fn all_needs(db: State) -> List<Need> {
+  claim if is_valid(db) { lists_every_untested_pair(db, result) }
+  claim if is_valid(db) {
+    every need in result { is_needed(db, need.0) }
   }
 
-  prove if is_valid(db) { lists_every_untested_pair(db, jars) }
-  jars.sorted_by(jar => -jar.mixes.size)
+  var needs = untested_pairs(db).into_list()
+  needs.sort_by(need => -need.1.size)
+  needs
+}
+
+fn matching_places(db: State, needs: [Need], query: Query) -> List<Int> {
+  claim if is_valid(db) and every need in needs { is_needed(db, need.0) } { succeeds }
+  claim if query.filter_values("fluid").is_empty() and query.search_words().is_empty() {
+    succeeds and result.size == needs.size and every i, at in result { at == i }
+  }
+
+  (fluid_ids, words) = (query.filter_values("fluid"), query.search_words())
+  var places = List<Int>()
+  for at, (pair, mixes) in needs {
+    invariant if fluid_ids.is_empty() and words.is_empty() {
+      places.size == at and every i, place in places { place == i }
+    }
+
+    if not fluid_ids.is_empty() and not fluid_ids.has(pair.fluid_id) { continue }
+    if words.is_empty() or has_words(jar_for(db, pair, mixes), words) { places.push(at) }
+  }
+
+  places
+}
+
+fn has_words(jar: Jar, words: [Text]) -> Bool {
+  Jar { fluid, first, second, mixes } = jar
+  searched = text_search.fold(
+    "{first.additive.name} + {second.additive.name} {first.measure()} {second.measure()} {fluid.name} {mixes.join(" ")}"
+  )
+  words.all(word => searched.contains(word))
+}
+
+fn put_in_order(edit places: List<Int>, db: State, needs: [Need], query: Query) {
+  claim if query.order("").field == "" { places == old places }
+
+  order = query.order("")
+  match order.field {
+    "additives" => text_order.sort_by(edit places, at => {
+      "{additive_name(db, needs[at].0.first)} + {additive_name(db, needs[at].0.second)}"
+    })
+    "fluid" => text_order.sort_by(edit places, at => fluid_name(db, needs[at].0))
+    "mixes" => text_order.sort_by(edit places, at => needs[at].1.join(" "))
+    else => return
+  }
+
+  if order.is_descending { places.reverse() }
+}
+
+fn additive_name(db: State, dose: Dose) -> Text {
+  db.additives.get(dose.additive_id)?.name else panic("what a mix uses stays in the catalog")
+}
+
+fn fluid_name(db: State, pair: Pair) -> Text {
+  db.fluids.get(pair.fluid_id)?.name else panic("what a mix uses stays in the catalog")
 }
 
 fn jar_for(db: State, pair: Pair, mixes: [Text]) -> Jar {

@@ -18,12 +18,12 @@ spec fn is_needed(db: State, pair: Pair) -> Bool {
   }
 }
 
-spec fn lists_every_untested_pair(db: State, jars: [Jar]) -> Bool {
+spec fn lists_every_untested_pair(db: State, needs: [Need]) -> Bool {
   every row in db.mixes.entries() {
     every pair: Pair {
       if waits_on(db, row.1, pair) {
-        any jar in jars {
-          (jar.pair() == pair or jar.pair() == pair.swapped()) and jar.mixes.has(row.1.name)
+        any need in needs {
+          (need.0 == pair or need.0 == pair.swapped()) and need.1.has(row.1.name)
         }
       }
     }

@@ -1,6 +1,7 @@
 // The real server beside a plain model that's written from NOTES.md, and shares no code with it.
 // The proofs are each about one call, and this is about what a run of them adds up to.
 import calls { Edit, Seen }
+import extra/data_table { Query }
 import server/scenarios { TestClient, kill, start }
 import ../share/marks { Outcome, Verdict }
 import ../share/materials
@@ -201,8 +202,9 @@ fn Model.expect_untested_list(self, rig: Rig) {
     }
   }
 
-  jars = rig.cy.send(Server.backlog.list())
-  expect jars.size == waiting.size
+  found = rig.cy.send(Server.backlog.list(Query { page_size: 100 }))
+  jars = found.page.rows
+  expect jars.size == waiting.size and found.size == waiting.size
   for i, (pair, names) in waiting.sorted_by(it => -it.1.size) {
     doses: List<Dose> = [jars[i].first.dose(), jars[i].second.dose()]
     expect jars[i].fluid.id == pair.fluid_id and doses.has(pair.first) and doses.has(pair.second)

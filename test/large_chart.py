@@ -91,7 +91,7 @@ def check(lead):
     assert lead.timed("bench_log/page", query={"search": "hot overnight", "sort": "fluid"})["total"] == TESTS
     records = lead.timed("chart/of_fluid", fluid_id=fluids[0])["records"]
     assert sum(record["failures"] for record in records) == sum(test[:2] == (fluids[0], "failure") for test in tests)
-    assert lead.timed("backlog/list")
+    assert len(lead.timed("backlog/list", query={})["page"]["rows"]) == 25
 
 
 random.seed(1)

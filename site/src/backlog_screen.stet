@@ -1,12 +1,13 @@
 // The bench's to-do list.
 import fields
-import extra/data_table { DataTable }
+import router
+import extra/data_table { DataTable, FilterOption, Query }
 import ../../src/account
 import ../../src/backlog { Jar }
+import ../../src/catalog
 import ./layout { Shell }
 import ./sketch { Sketch }
 
-// The table searches and sorts by the words that it shows.
 data JarRow { pair: Text, additives: Text, amounts: Text, fluid: Text, mixes: Text }
 
 JarRow is fields.Fields
@@ -22,24 +23,55 @@ fn jar_row(jar: Jar) -> JarRow {
   }
 }
 
-view BacklogScreen() at "/untested" in Shell {
-  live jars = await Server.backlog.list()
+view BacklogScreen(
+  edit search: Text = "",
+  edit filter: Text = "",
+  edit sort: Text = "",
+  edit page: Int = 1,
+  edit page_size: Int = 25,
+) at "/untested" in Shell {
+  live found = await Server.backlog.list(Query {
+    search: @search,
+    filter: @filter,
+    sort: @sort,
+    page: @page,
+    page_size: @page_size,
+  })
+
+  live stock = await Server.catalog.list()
   live me = await Server.account.me()
-  live rows = @jars.map(jar_row)
+  live query = Query {
+    search: @search,
+    filter: @filter,
+    sort: @sort,
+    page: @page,
+    page_size: @page_size,
+  }
+
+  live rows = @found.page.rows.map(jar_row)
+  live fluids = @stock.fluids.map(it => FilterOption { value: it.id, label: it.name })
   live columns = [
     data_table.column("additives", "Additives", cell_class: "wrap"),
     data_table.column("amounts", "Amounts", sortable: false),
-    data_table.column("fluid", "Base fluid", filter: true),
+    data_table.column("fluid", "Base fluid", options: @fluids),
     data_table.column("mixes", "Needed for", cell_class: "wrap"),
     data_table.actions_column("Record", width: 96),
   ]
-  live table = data_table.table(@rows, row => row.pair, @columns)
+  live table = data_table.table(
+    @rows,
+    row => row.pair,
+    @columns,
+    @query,
+    server_total: @found.page.total,
+    is_loading: @found.page.query != @query,
+    on.query: (@search, @filter, @sort, @page, @page_size) = value.parts(),
+  )
 
   <title>"Untested pairs"</title>
   <header>
     <hgroup>
       <h1>"Untested pairs"</h1>
-      <p>"The saved mixes are waiting on {@jars.size.with_noun("bench test", "bench tests")}."</p>
+      <p>"The saved mixes are waiting on {@found.size.with_noun("bench test", "bench tests")}."</p>
     </hgroup>
   </header>
   <DataTable table={@table} label="Untested pairs" empty="No saved mix has an untested pair.">
@@ -50,7 +82,7 @@ view BacklogScreen() at "/untested" in Shell {
         <a
           class="button small"
           aria-label="Record {row.additives} at {row.amounts}"
-          href="/tests/new?pair={row.pair}&back=/untested"
+          href="/tests/new?pair={row.pair}&back={router.url}"
         >
           "Record"
         </a>
