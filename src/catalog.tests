@@ -75,6 +75,28 @@ test "an additive can't be renamed to another's name" {
   })
 }
 
+test "a lead corrects what an additive is used for, and it keeps its name and unit" {
+  on_rig(rig => {
+    was = Label { name: "Oil", purpose: :lubricant }
+    _ = rig.lead.send(Server.catalog.relabel_additive(rig.oil, Edit.of(was, Label {
+      ..was,
+      purpose: :thinner,
+    })))
+
+    expect rig.cy.send(Server.catalog.list()).additive(rig.oil)
+      == Additive { id: rig.oil, name: "Oil", purpose: :thinner, unit: :percent_by_volume }
+  })
+}
+
+test "of two engineers who add the same name at once, one is told that it's there" {
+  on_rig(rig => {
+    (people, names) = ([rig.ann, rig.lead], [Name("Sea water"), Name("sea  water")])
+    replies = tasks.map_index(2, i => people[i].post_call(Server.catalog.add_fluid(names[i])))
+    expect replies.count(it => it.status() == 200) == 1
+    expect replies.count(it => it.contains("is already in the catalog.")) == 1
+  })
+}
+
 test "a removal that races a test or a mix never leaves it without its additive" {
   on_rig(rig => {
     lime = rig.lead.send(Server.catalog.list()).additive(rig.lime) else panic("it was added")
