@@ -1,9 +1,14 @@
 # Notes
 
 ## Open questions
-1. **When is a failure "relevant"?** The brief gives amounts for a pass, but not for a failure. Here a failure in the same base fluid counts against a pair unless the test was a *stronger* mix than the plan: at least as much of both additives, and more of one. So a failure at 20 and 4 counts against 20 and 4, 25 and 5, and 21 and 1, but not against 20 and 3. A stronger mix's failure is still flagged in the grid and listed. That's the cautious reading, and its cost is that 21 and 1 stays disputed even once it has passed.
-2. **Who is "anyone"?** Here it's anyone with an account, and anyone who can reach the server and receive mail can make one. If the chart is confidential, set `anyone_may_join` to false in share/joining.stet, and a lead then invites each person.
+1. **When is a failure "relevant"?** The brief gives amounts for a pass, but not for a failure. Here a failure in the same base fluid counts against a pair unless the test was a *stronger* mix than the plan: at least as much of both additives, and more of one. So a failure at 20 and 4 counts against 20 and 4, 25 and 5, and 21 and 1, but not against 20 and 3. A stronger mix's failure is still flagged in the grid and listed. This can err both ways:
+   - **A later pass can clear a mix that's all but the one that failed.** If 20 and 4 fails and then passes, a plan of 19.999 and 4 reads "Every pair has passed", and the list of mixes says "Passed". Only its square mentions the failure. To stop that, a pass could count for nothing while a failure stands at or below its own amounts, or every failure in that base fluid could count. **Settle this before the crew relies on the chart.**
+   - 21 and 1 stays disputed even once it has passed.
+2. **Who is "anyone"?** Here it's anyone with an account, and anyone who can reach the server and receive mail can make one. If the chart is confidential, set `anyone_may_join` to false in share/joining.stet, and a lead then invites each person. That's also the only defense against a flood: 28 accounts full of large mixes stop the untested list for everyone, until a lead deletes those mixes one by one. The alternative is a cap on the whole crew's mixes, which a stranger could then use up.
 3. **Is there just one lead engineer?** The brief says both "a" and "the". Here a lead can make others, so that each shift has one.
+4. **Is "1.200" ever twelve hundred for this crew?** Here a point is always a decimal point, in any language. So someone who writes thousands that way gets the marks for 1.2, which may be passed when 1200 isn't. The alternative is to refuse such amounts, as "1,200" is, which would refuse "2.500" too.
+5. **Should a lead's renaming leave a record?** Here it doesn't, and a test shows its materials' present names. So a lead who swaps two names moves their failures without a trace, where retiring one would show who did it and why. The alternative is to keep and show earlier names.
+6. **Should people choose their own names?** Here they do, two can share one, and a test shows its author's present name. So an engineer can appear on their tests as a colleague, though who may retire those doesn't change. The alternative is that only a lead sets an engineer's name.
 
 ## Rules that must always hold
 | Who | May |
@@ -16,7 +21,7 @@
 Marks
 - A pass covers a pair only in the same base fluid, and only if neither planned amount is higher than in that one test. Two passes are never added together.
 - A pair is **passed** if a pass covers it and no failure counts against it, **failed** if it's the other way round, **disputed** if there are both, and **untested** if there's neither.
-- A failure that counts is never hidden by a pass, however many there are and whenever they were recorded.
+- A failure that counts is never hidden by a pass, however many there are and whenever they were recorded. Recording a test retires no other.
 - Raising an amount never gets rid of a failure, and never turns a pair to passed.
 - Every pair in a mix is in its grid, and a mix is only called clear if every pair has passed.
 - A retired test counts for nothing.
@@ -35,6 +40,7 @@ Catalog and mixes
 
 ## Other rules that a user would notice
 - An amount is above 0 and at most 10,000, with up to three decimals. A percentage is at most 100.
+- An amount can be typed with a decimal comma, unless that could be taken for thousands, as in 1,250.
 - A mix has 2 to 20 additives, each once. Each person can have up to 100 saved mixes.
 - A saved mix keeps its amounts, and not its marks, which always come from the tests as they are now.
 - A change to a mix is refused if the mix has been changed on another screen since Change was pressed, even after a reload. It can then be saved as a new mix.
