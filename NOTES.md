@@ -4,11 +4,7 @@
 1. **When is a failure "relevant"?** The brief gives amounts for a pass, but not for a failure. Here a failure in the same base fluid counts against a pair unless the test was a *stronger* mix than the plan: at least as much of both additives, and more of one. So a failure at 20 and 4 counts against 20 and 4, 25 and 5, and 21 and 1, but not against 20 and 3. A stronger mix's failure is still flagged in the grid and listed. This can err both ways:
    - **A later pass can clear a mix that's all but the one that failed.** If 20 and 4 fails and then passes, a plan of 19.999 and 4 reads "Every pair has passed", and the list of mixes says "Passed". Only its square mentions the failure. To stop that, a pass could count for nothing while a failure stands at or below its own amounts, or every failure in that base fluid could count. **Settle this before the crew relies on the chart.**
    - 21 and 1 stays disputed even once it has passed.
-2. **Who is "anyone"?** Here it's anyone with an account, and anyone who can reach the server and receive mail can make one. If the chart is confidential, set `anyone_may_join` to false in share/joining.stet, and a lead then invites each person. That's also the only defense against a flood: 28 accounts full of large mixes stop the untested list for everyone, until a lead deletes those mixes one by one. The alternative is a cap on the whole crew's mixes, which a stranger could then use up.
-3. **Is there just one lead engineer?** The brief says both "a" and "the". Here a lead can make others, so that each shift has one.
-4. **Is "1.200" ever twelve hundred for this crew?** Here a point is always a decimal point, in any language. So someone who writes thousands that way gets the marks for 1.2, which may be passed when 1200 isn't. The alternative is to refuse such amounts, as "1,200" is, which would refuse "2.500" too.
-5. **Should a lead's renaming leave a record?** Here it doesn't, and a test shows its materials' present names. So a lead who swaps two names moves their failures without a trace, where retiring one would show who did it and why. The alternative is to keep and show earlier names.
-6. **Should people choose their own names?** Here they do, two can share one, and a test shows its author's present name. So an engineer can appear on their tests as a colleague, though who may retire those doesn't change. The alternative is that only a lead sets an engineer's name.
+2. **Should people choose their own names?** Here they do, two can share one, and a test shows its author's present name. So an engineer can appear on their tests as a colleague, though who may retire those doesn't change. The alternative is that only a lead sets an engineer's name.
 
 ## Rules that must always hold
 | Who | May |
@@ -39,6 +35,8 @@ Catalog and mixes
 - Only its owner changes a saved mix. Only they or a lead engineer delete it.
 
 ## Other rules that a user would notice
+- The brief's "anyone" is anyone with an account. Anyone who can reach the server and receive mail can make one, and there's no cap on the whole crew's mixes.
+- There may be several lead engineers, since a lead can make others.
 - An amount is above 0 and at most 10,000, with up to three decimals. A percentage is at most 100.
 - An amount can be typed with a decimal comma, unless that could be taken for thousands, as in 1,250.
 - A mix has 2 to 20 additives, each once. Each person can have up to 100 saved mixes.
@@ -46,4 +44,5 @@ Catalog and mixes
 - A change to a mix is refused if the mix has been changed on another screen since Change was pressed, even after a reload. It can then be saved as a new mix.
 - A test's date doesn't affect any mark, and tests don't expire. A date isn't in the future if it has begun anywhere on Earth.
 - An author can still retire their own test after they've stopped being an engineer.
+- Leads are trusted with the catalog. Renaming a material leaves no record, and a test shows its materials' present names.
 - Names in the catalog are the same if they differ only in case, in the kind or number of spaces, in the kind of hyphen, in invisible characters or in typesetting, as CaCl₂ and CaCl2 do. Look-alike letters from another alphabet count as different. Twins that are already saved stay, each with its own tests, so a lead should rename one.

@@ -2,6 +2,8 @@
 
 A drilling crew's shared record of which fluid additives get along. Mud engineers record bench tests of two additives in a base fluid. Anyone with an account can enter a planned mix, and see each of its pairs marked passed, failed, disputed or untested, with the tests behind the mark. Mixes can be saved, their untested pairs make a to-do list for the bench, and a chart shows the whole catalog at once. NOTES.md has the rules, and who may do what.
 
+In an amount, a point is always a decimal point, whatever the browser's language. So "1.200" is 1.2, and never twelve hundred.
+
 ## Starting it
 With Stet, and Node 22.15 or later:
 
@@ -51,7 +53,7 @@ Only tested:
 - The rest of each reply, such as people's names, notes and dates, and searching, filtering and sorting the log and the untested list.
 - Accounts, that visitors can only sign in, join or reset a password, and that only leads see email addresses. src/access.tests finds every export for the last two. Everyone who is signed in may read the whole chart, so no table is private.
 
-The lists of saved mixes and untested pairs check every saved mix each time. With mixes of 20 additives, that took about 50 ms for 100 mixes and 2,000 tests, and 2 to 4 s for 500 and 20,000, depending on how long the tests' notes were. The untested list is sent a page at a time, but is worked out whole, and is refused for lack of memory at about 500,000 different untested pairs. That's 28 accounts full of such mixes.
+The lists of saved mixes and untested pairs check every saved mix each time. With mixes of 20 additives, that took about 50 ms for 100 mixes and 2,000 tests, and 2 to 4 s for 500 and 20,000, depending on how long the tests' notes were. The untested list is sent a page at a time, but is worked out whole, and is refused for lack of memory at about 500,000 different untested pairs. That's 28 accounts full of such mixes, and the list then fails for everyone until a lead deletes some. Joining is open, and the defense is to close it: set `anyone_may_join` to false in share/joining.stet, and a lead then invites each person.
 
 ## Reading it
 share/ has the rules that both sides use, starting at marks.stet. src/ is the server, starting at state.stet and access.stet. site/ is the page, with its screens listed in site/src/app.stet.

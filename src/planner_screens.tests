@@ -142,6 +142,17 @@ test "an amount can have a decimal comma, unless that could be taken for thousan
   })
 }
 
+test "a point is a decimal point, even in a language that uses it for thousands" {
+  on_rig(_ => {
+    tab = test_tabs.open_blank_tab()
+    tab.set_language("de")
+    tab.visit("/")
+    sign_in_by_form(tab, "cy", "a-password")
+    enter_mix(tab, [("Gel", "20"), ("Lime", "1.200")])
+    expect tab.texts(css("th[scope=row]")) == ["Lime 1.2 kg/m³"]
+  })
+}
+
 // ## The tests behind a mark
 
 test "a square lists every test of its pair, under the reason why it does or doesn't count" {
