@@ -1,0 +1,91 @@
+// A pass that a failure disputes clears nothing, on any screen.
+import test_tabs { BrowserTab, css }
+import server/scenarios
+import ../share/marks { Outcome }
+import ../share/pairs { Pair }
+import ./bench
+import ./mix_screens { save_mix }
+import ./planner_screens { enter_mix }
+import ./rig { Rig, on_rig }
+
+with scenarios, test_tabs
+
+fn planning(rig: Rig, gel: Str, lime: Str) -> BrowserTab {
+  tab = rig.cy.open_tab("/")
+  enter_mix(tab, [("Gel", gel), ("Lime", lime)])
+  tab
+}
+
+// All that the plan's square says.
+fn square(rig: Rig, gel: Str, lime: Str) -> List<Text> {
+  planning(rig, gel, lime).texts(css(".cell strong, .cell small")).filter(it => not it.is_empty())
+}
+
+fn listed_marks(rig: Rig) -> List<Text> { rig.cy.open_tab("/mixes").texts(css("tbody .badge")) }
+
+fn untested_amounts(rig: Rig) -> List<Text> {
+  rig.cy.open_tab("/untested").texts(css("tbody td:nth-child(2)"))
+}
+
+const flag = "Stronger mix failed"
+
+test "a jar that has both failed and passed clears no weaker mix, until one passes by itself" {
+  on_rig(rig => {
+    _ = save_mix(rig, "Spud", [("Gel", "19"), ("Lime", "4")])
+    for outcome in each([Outcome.failure, :pass], [Outcome.pass, :failure]) {
+      _ = rig.record(outcome, rig.gel_and_lime(20, 4))
+    }
+
+    expect square(rig, "20", "4") == ["Disputed", "1 failure, 1 pass"]
+    for (gel, lime) in [("19.999", "4"), ("19", "4"), ("10", "2")] {
+      expect square(rig, gel, lime) == ["Untested", flag]
+    }
+
+    expect listed_marks(rig) == ["Untested"]
+    expect untested_amounts(rig) == ["19 lb/bbl + 4 kg/m³"]
+
+    _ = rig.record(:pass, rig.gel_and_lime(19, 4))
+    expect square(rig, "19", "4") == ["Passed", "1 pass", flag]
+    expect square(rig, "10", "2") == ["Passed", "1 pass", flag]
+    expect square(rig, "19.5", "4") == ["Untested", flag]
+    expect listed_marks(rig) == ["Passed"] and untested_amounts(rig).is_empty()
+  })
+}
+
+test "a pass above a failure clears nothing, until the failure is retired" {
+  on_rig(rig => {
+    _ = rig.record(:pass, rig.gel_and_lime(25, 5))
+    failure = rig.record(:failure, rig.gel_and_lime(20, 4))
+    expect square(rig, "19", "4") == ["Untested", flag]
+    expect square(rig, "22", "4") == ["Disputed", "1 failure, 1 pass"]
+    expect square(rig, "26", "5") == ["Failed", "1 failure"]
+
+    rig.ann.send(Server.bench.retire(failure, "Dirty jar"))
+    expect square(rig, "19", "4") == ["Passed", "1 pass"]
+    expect square(rig, "22", "4") == ["Passed", "1 pass"]
+    expect square(rig, "26", "5") == ["Untested"]
+  })
+}
+
+test "a pass is disputed by a failure that had more of one additive and less of the other" {
+  on_rig(rig => {
+    _ = rig.record(:pass, rig.gel_and_lime(20, 4))
+    _ = rig.record(:failure, rig.gel_and_lime(30, 1))
+    expect square(rig, "20", "4") == ["Disputed", "1 failure, 1 pass"]
+    expect square(rig, "15", "1") == ["Untested", flag]
+  })
+}
+
+test "a pass isn't disputed by a stronger mix's failure, or by one in another base fluid" {
+  on_rig(rig => {
+    _ = rig.record(:pass, rig.gel_and_lime(20, 4))
+    (failed, expected): (Pair, List<Text>) = if each(true, false) {
+      (rig.gel_and_lime(30, 4), ["Passed", "1 pass", flag])
+    } else {
+      (Pair { ..rig.gel_and_lime(20, 4), fluid_id: rig.brine }, ["Passed", "1 pass"])
+    }
+
+    _ = rig.record(:failure, failed)
+    expect square(rig, "20", "4") == expected and square(rig, "15", "1") == expected
+  })
+}
