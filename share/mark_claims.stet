@@ -94,6 +94,16 @@ pub proof fn repeating_a_failed_jar_is_warned_against(findings: [Finding]) {
   }
 }
 
+pub proof fn only_a_jar_that_is_marked_passed_clears_a_pair(planned: Pair, findings: [Finding]) {
+  require is_two_additives(planned)
+
+  claim if judge(planned, findings).mark == :passed {
+    any finding in findings {
+      is_covering_pass(finding, planned) and judge(finding.pair, findings).mark == :passed
+    }
+  }
+}
+
 pub proof fn more_tests_never_remove_a_warning(
   planned: Pair,
   earlier: [Finding],

@@ -76,21 +76,30 @@ fn Model.standing(self, fluid_id: Str, one_id: Str, other_id: Str) -> List<Plain
   })
 }
 
-fn Model.verdict(self, pair: Pair) -> Verdict {
-  var verdict = Verdict { mark: :untested, passes: 0, failures: 0, stronger_failures: 0 }
-  for jar in @standing(pair.fluid_id, pair.first.additive_id, pair.second.additive_id) {
-    had_enough = [pair.first, pair.second].all(planned => {
-      jar.plan.doses.any(
-        it => it.additive_id == planned.additive_id and it.amount >= planned.amount
-      )
-    })
+fn PlainTest.had_enough(self, pair: Pair) -> Bool {
+  [pair.first, pair.second].all(planned => {
+    @plan.doses.any(it => it.additive_id == planned.additive_id and it.amount >= planned.amount)
+  })
+}
 
-    was_same = jar.plan.doses.has(pair.first) and jar.plan.doses.has(pair.second)
-    match jar.outcome {
-      :pass => if had_enough { verdict.passes += 1 }
-      :failure if had_enough and not was_same => verdict.stronger_failures += 1
-      :failure => verdict.failures += 1
-    }
+fn PlainTest.counts_against(self, pair: Pair) -> Bool {
+  was_same = @plan.doses.has(pair.first) and @plan.doses.has(pair.second)
+  @outcome == :failure and (was_same or not @had_enough(pair))
+}
+
+fn Model.verdict(self, pair: Pair) -> Verdict {
+  jars = @standing(pair.fluid_id, pair.first.additive_id, pair.second.additive_id)
+  failures = jars.count(it => it.counts_against(pair))
+  var passes = jars.filter(it => it.outcome == :pass and it.had_enough(pair))
+  if failures == 0 {
+    passes.retain(pass => not jars.any(it => it.counts_against(pairs_in(pass.plan)[0])))
+  }
+
+  var verdict = Verdict {
+    mark: :untested,
+    passes: passes.size,
+    failures,
+    stronger_failures: jars.count(it => it.outcome == :failure and not it.counts_against(pair)),
   }
 
   if verdict.passes > 0 { verdict.mark = :passed }
@@ -258,6 +267,7 @@ test "the server agrees with a plain model, through a shift that has every mark"
     :record(:ann, stronger, :pass),
     :retire(:ann, 0),
     :retire(:lead, 1),
+    :record(:ann, jar, :pass),
     :remove(:lead, :salt),
     :change(:cy, 0, stronger),
     :crash,
