@@ -1,10 +1,7 @@
 # Notes
 
 ## Open questions
-1. **When is a failure "relevant"?** The brief gives amounts for a pass, but not for a failure. Here a failure in the same base fluid counts against a pair unless the test was a *stronger* mix than the plan: at least as much of both additives, and more of one. So a failure at 20 and 4 counts against 20 and 4, 25 and 5, and 21 and 1, but not against 20 and 3. A stronger mix's failure is still flagged in the grid and listed. This can err both ways:
-   - **A later pass can clear a mix that's all but the one that failed.** If 20 and 4 fails and then passes, a plan of 19.999 and 4 reads "Every pair has passed", and the list of mixes says "Passed". Only its square mentions the failure. To stop that, a pass could count for nothing while a failure stands at or below its own amounts, or every failure in that base fluid could count. **Settle this before the crew relies on the chart.**
-   - 21 and 1 stays disputed even once it has passed.
-2. **Should people choose their own names?** Here they do, two can share one, and a test shows its author's present name. So an engineer can appear on their tests as a colleague, though who may retire those doesn't change. The alternative is that only a lead sets an engineer's name.
+1. **Should people choose their own names?** Here they do, two can share one, and a test shows its author's present name. So an engineer can appear on their tests as a colleague, though who may retire those doesn't change. The alternative is that only a lead sets an engineer's name.
 
 ## Rules that must always hold
 | Who | May |
@@ -16,9 +13,12 @@
 
 Marks
 - A pass covers a pair only in the same base fluid, and only if neither planned amount is higher than in that one test. Two passes are never added together.
-- A pair is **passed** if a pass covers it and no failure counts against it, **failed** if it's the other way round, **disputed** if there are both, and **untested** if there's neither.
+- A failure always counts against a plan in its base fluid, unless it was a strictly *stronger* mix: at least as much of both additives, and more of one. So a failure at 20 + 4 counts against 20 + 4, 25 + 5 and 21 + 1, but not against 20 + 3, whose square says "Stronger mix failed".
+- A pass is *disputed* while a standing failure counts against that pass's own amounts, whichever came first.
+- Where a failure counts against a pair, it's **disputed** if any pass covers it, and otherwise **failed**. Where none does, it's **passed** if an undisputed pass covers it, and otherwise **untested**.
+- A pair is only ever shown as passed on the strength of a test whose own jar is marked passed.
 - A failure that counts is never hidden by a pass, however many there are and whenever they were recorded. Recording a test retires no other.
-- Raising an amount never gets rid of a failure, and never turns a pair to passed.
+- More tests never clear a failed or disputed pair. Raising an amount never gets rid of a failure, and never turns a pair to passed.
 - Every pair in a mix is in its grid, and a mix is only called clear if every pair has passed.
 - A retired test counts for nothing.
 
@@ -42,6 +42,8 @@ Catalog and mixes
 - A mix has 2 to 20 additives, each once. Each person can have up to 100 saved mixes.
 - A saved mix keeps its amounts, and not its marks, which always come from the tests as they are now.
 - A change to a mix is refused if the mix has been changed on another screen since Change was pressed, even after a reload. It can then be saved as a new mix.
+- Where no failure counts against a plan, its square counts only undisputed passes, and its drawer lists the disputed ones that cover it as not counted. Where one does, every covering pass is counted. The whole chart counts every standing test.
+- The drawing of amounts shows a disputed pass as an amber dot, and shades nothing green for it.
 - A test's date doesn't affect any mark, and tests don't expire. A date isn't in the future if it has begun anywhere on Earth.
 - An author can still retire their own test after they've stopped being an engineer.
 - Leads are trusted with the catalog. Renaming a material leaves no record, and a test shows its materials' present names.

@@ -17,8 +17,9 @@ To check it, run `stet prove --thorough` and `stet test --thorough --scripts`. T
 The proofs take Stet's store on trust. They cover calls that return, and don't rule out a panic, which would fail that one call.
 
 About marks, for any tests and amounts (share/mark_claims.stet and share/plans.stet):
-- A pair is passed just when a pass in the same base fluid had at least as much of both additives, and no relevant failure stands. The other three marks are just as NOTES.md defines them, and a retired test counts for nothing.
-- More tests never clear a failed or disputed pair, and nor do higher amounts. Repeating a jar whose failure stands is always marked failed or disputed.
+- A pair is passed just when a pass in the same base fluid had at least as much of both additives, and no failure counts against the pair or against that pass. The other three marks are just as NOTES.md defines them, and a retired test counts for nothing.
+- A pair is only passed on the strength of a test whose own jar is marked passed.
+- More tests never clear a failed or disputed pair, and nor do higher amounts, which never turn a pair to passed. Repeating a jar whose failure stands is always marked failed or disputed.
 - A mix takes the mark of its worst pair: failed, then disputed, then untested. It's passed only if they all are.
 
 About every change that the server can make (src/state_rules.stet). These are checked at each change too:
@@ -33,7 +34,7 @@ About every change that the server can make (src/state_rules.stet). These are ch
 The server won't start on saved tests or mixes that break the rules about materials, amounts, dates or a mix's additives. It's proved that the rows are then always valid (src/validity.stet), which the claims below rely on.
 
 About what the server answers (src/mix_claims.stet, and the claims on each export):
-- The grid of a planned or saved mix has just one square for each pair. Its mark, and its counts of passes and failures, are those of all the saved tests. A plan is refused only if it breaks the rules for a mix.
+- The grid of a planned or saved mix has just one square for each pair. Its mark, and its counts of passes and failures, are those that all the saved tests give it. A plan is refused only if it breaks the rules for a mix.
 - The list of mixes has every saved mix, with its grid's tally and its worst pair's mark.
 - The untested list has every untested pair of every saved mix, with that mix's name, and no other pair. Until it's searched, filtered or sorted, each of its pages is the next stretch of that list.
 - A square's drawer is sent every test of its two additives, with its saved fluid, amounts and outcome, and whether it's retired.

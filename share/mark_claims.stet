@@ -1,6 +1,6 @@
 // What's proved about marks. The rules are stated here afresh, from the brief, and share no helper
 // with the code that they judge.
-import ./marks { Finding, judge }
+import ./marks { Failures, Finding, judge }
 import ./pairs { Dose, Pair }
 
 pub spec fn is_two_additives(pair: Pair) -> Bool {
@@ -47,24 +47,42 @@ pub spec fn is_stronger_failure(finding: Finding, planned: Pair) -> Bool {
   finding.outcome == :failure and stands_for(finding, planned) and was_stronger(finding, planned)
 }
 
+pub spec fn has_failure(jar: Pair, findings: [Finding]) -> Bool {
+  any finding in findings { is_relevant_failure(finding, jar) }
+}
+
+// Where no failure counts against the plan, a pass is left out if one counts against its own jar.
+pub spec fn is_counted_pass(finding: Finding, planned: Pair, findings: [Finding]) -> Bool {
+  is_covering_pass(finding, planned)
+    and (has_failure(planned, findings) or not has_failure(finding.pair, findings))
+}
+
 pub proof fn each_mark_means_what_it_says(planned: Pair, findings: [Finding]) {
   require is_two_additives(planned)
 
   spec has_pass = any finding in findings { is_covering_pass(finding, planned) }
-  spec has_failure = any finding in findings { is_relevant_failure(finding, planned) }
+  spec has_undisputed_pass = any finding in findings {
+    is_covering_pass(finding, planned) and not has_failure(finding.pair, findings)
+  }
+
   spec mark = judge(planned, findings).mark
-  claim (mark == :passed) == (has_pass and not has_failure)
-  claim (mark == :failed) == (has_failure and not has_pass)
-  claim (mark == :disputed) == (has_pass and has_failure)
-  claim (mark == :untested) == (not has_pass and not has_failure)
+  claim (mark == :passed) == (has_undisputed_pass and not has_failure(planned, findings))
+  claim (mark == :failed) == (has_failure(planned, findings) and not has_pass)
+  claim (mark == :disputed) == (has_failure(planned, findings) and has_pass)
+  claim (mark == :untested) == (not has_undisputed_pass and not has_failure(planned, findings))
 }
 
 // A square's drawer lists each test under its bearing.
-pub proof fn each_test_is_listed_for_what_it_is(planned: Pair, finding: Finding) {
+pub proof fn each_test_is_listed_for_what_it_is(
+  planned: Pair,
+  finding: Finding,
+  findings: [Finding],
+) {
   require is_two_additives(planned)
 
-  spec bearing = finding.bearing_on(planned)
-  claim (bearing == :covers) == is_covering_pass(finding, planned)
+  spec bearing = finding.bearing_on(planned, Failures.of(planned, findings))
+  claim (bearing == :covers) == is_counted_pass(finding, planned, findings)
+  claim (bearing is :covers | :disputed_pass) == is_covering_pass(finding, planned)
   claim (bearing == :counts_against) == is_relevant_failure(finding, planned)
   claim (bearing == :stronger_failure) == is_stronger_failure(finding, planned)
 }
@@ -73,7 +91,7 @@ pub proof fn each_count_is_of_the_tests_behind_it(planned: Pair, findings: [Find
   require is_two_additives(planned)
 
   spec verdict = judge(planned, findings)
-  claim verdict.passes == findings.count(it => is_covering_pass(it, planned))
+  claim verdict.passes == findings.count(it => is_counted_pass(it, planned, findings))
   claim verdict.failures == findings.count(it => is_relevant_failure(it, planned))
   claim verdict.stronger_failures == findings.count(it => is_stronger_failure(it, planned))
 }
@@ -102,6 +120,16 @@ pub proof fn only_a_jar_that_is_marked_passed_clears_a_pair(planned: Pair, findi
       is_covering_pass(finding, planned) and judge(finding.pair, findings).mark == :passed
     }
   }
+
+  each_mark_means_what_it_says(planned, findings)
+  prove every finding in findings {
+    if is_covering_pass(finding, planned) and not has_failure(finding.pair, findings) {
+      judge(finding.pair, findings).mark == :passed
+    }
+  } by {
+    prove is_covering_pass(finding, finding.pair)
+    each_mark_means_what_it_says(finding.pair, findings)
+  }
 }
 
 pub proof fn more_tests_never_remove_a_warning(
@@ -112,6 +140,12 @@ pub proof fn more_tests_never_remove_a_warning(
   require every finding in earlier { later.has(finding) }
 
   claim if is_warned_against(planned, earlier) { is_warned_against(planned, later) }
+
+  spec failures = Failures.of(planned, earlier)
+  prove is_warned_against(planned, earlier)
+    == any it in earlier { it.bearing_on(planned, failures) == :counts_against }
+  prove is_warned_against(planned, later)
+    == any it in later { it.bearing_on(planned, failures) == :counts_against }
 }
 
 pub proof fn using_more_never_looks_safer(low: Pair, high: Pair, findings: [Finding]) {
@@ -122,6 +156,9 @@ pub proof fn using_more_never_looks_safer(low: Pair, high: Pair, findings: [Find
 
   claim if is_warned_against(low, findings) { is_warned_against(high, findings) }
   claim if judge(high, findings).mark == :passed { judge(low, findings).mark == :passed }
+
+  each_mark_means_what_it_says(low, findings)
+  each_mark_means_what_it_says(high, findings)
 }
 
 // Whatever its amounts, a failure in the same base fluid either marks the pair or flags it.

@@ -43,6 +43,25 @@ test "one failure disputes any number of passes, before it or after it" {
     == Verdict { mark: :disputed, passes: 9, failures: 1, stronger_failures: 0 }
 }
 
+test "a disputed pass is left out of the count, unless a failure counts against the plan" {
+  findings = [pass(jar(20, 4)), failure(jar(20, 4).swapped()), pass(jar(20, 3)), pass(jar(9, 9))]
+  expect judge(jar(5, 3), findings)
+    == Verdict { mark: :passed, passes: 1, failures: 0, stronger_failures: 1 }
+  expect judge(jar(5, 4), findings)
+    == Verdict { mark: :untested, passes: 0, failures: 0, stronger_failures: 1 }
+  expect judge(jar(5, 5), findings)
+    == Verdict { mark: :disputed, passes: 1, failures: 1, stronger_failures: 0 }
+}
+
+test "any one failure can dispute a pass, among others that are stronger in one additive or both" {
+  var findings: List<Finding> = [
+    failure(jar(20, 9)), failure(jar(30, 4)), failure(jar(40, 40)), pass(jar(20, 4)),
+  ]
+  expect judge(jar(1, 1), findings).mark == :passed
+  findings.insert(each(0..=4), failure(each(jar(20, 4), jar(19, 50), jar(50, 3).swapped())))
+  expect judge(jar(1, 1), findings).mark == :untested
+}
+
 test "a test says nothing if it's retired, in another fluid or of another pair" {
   outcome = each(Outcome.pass, Outcome.failure)
   with_salt = Pair { ..jar(20, 4), second: Dose { additive_id: "salt", amount: 4 } }
@@ -52,7 +71,8 @@ test "a test says nothing if it's retired, in another fluid or of another pair" 
     Finding { pair: with_salt, outcome },
   ]
 
-  expect findings.map(it => it.bearing_on(jar(20, 4))) == [:retired, :other_fluid, :other_pair]
+  expect findings.map(it => it.bearing_on(jar(20, 4), Failures.of(jar(20, 4), findings)))
+    == [:retired, :other_fluid, :other_pair]
   expect judge(jar(20, 4), findings) == judge(jar(20, 4), [])
   expect judge(jar(20, 4), []).mark == :untested
 }

@@ -32,6 +32,16 @@ pub fn Pair.is_within(self, other: Pair) -> Bool {
     or (@first.is_within(other.second) and @second.is_within(other.first))
 }
 
+pub fn Pair.is_weaker_than(self, other: Pair) -> Bool {
+  @is_within(other) and not other.is_within(self)
+}
+
+// This pair's amounts, in the order in which `other` has the same two additives.
+pub fn Pair.amounts_as_in(self, other: Pair) -> (Amount, Amount) {
+  if @first.additive_id == other.first.additive_id { return (@first.amount, @second.amount) }
+  (@second.amount, @first.amount)
+}
+
 fn Dose.is_within(self, other: Dose) -> Bool {
   @additive_id == other.additive_id and @amount <= other.amount
 }

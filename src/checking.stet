@@ -75,7 +75,16 @@ fn verdict_on(db: State, planned: Pair) -> Verdict {
   verdict = judge(planned, findings)
   proof if is_two_additives(planned) {
     mark_claims.each_count_is_of_the_tests_behind_it(planned, findings)
-    other_pairs_count_for_nothing(planned, db.tests.entries())
+    only_its_own_pair_can_dispute_a_jar(db, planned, planned)
+    prove every row in db.tests.entries() {
+      is_counted_pass(row.1.finding(), planned, findings) == counts_as_pass(db, row.1, planned)
+    } by {
+      if row.1.pair.has_same_additives(planned) {
+        only_its_own_pair_can_dispute_a_jar(db, planned, row.1.pair)
+      }
+    }
+
+    other_pairs_count_for_nothing(db, planned, findings, db.tests.entries())
     counts_show_what_exists(db, planned, verdict)
   }
 

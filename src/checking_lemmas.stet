@@ -1,22 +1,43 @@
 // Steps toward the claims in checking.stet.
 part of checking
 
-import ../share/mark_claims { is_covering_pass, is_relevant_failure, is_stronger_failure }
+import ../share/mark_claims { is_counted_pass, is_relevant_failure, is_stronger_failure }
+import ../share/marks { Finding }
+import ./mix_claims { counts_as_pass }
 
-proof fn other_pairs_count_for_nothing(planned: Pair, rows: [(Int, BenchTest)]) {
+proof fn other_pairs_count_for_nothing(
+  db: State,
+  planned: Pair,
+  findings: [Finding],
+  rows: [(Int, BenchTest)],
+) {
   require is_two_additives(planned)
+  require every row in rows {
+    is_counted_pass(row.1.finding(), planned, findings) == counts_as_pass(db, row.1, planned)
+  }
 
   spec own = rows
     .filter(row => row.1.is_of(planned.first.additive_id, planned.second.additive_id))
     .map(row => row.1.finding())
-  claim own.count(it => is_covering_pass(it, planned))
-    == rows.count(row => is_covering_pass(row.1.finding(), planned))
+  claim own.count(it => is_counted_pass(it, planned, findings))
+    == rows.count(row => counts_as_pass(db, row.1, planned))
   claim own.count(it => is_relevant_failure(it, planned))
     == rows.count(row => is_relevant_failure(row.1.finding(), planned))
   claim own.count(it => is_stronger_failure(it, planned))
     == rows.count(row => is_stronger_failure(row.1.finding(), planned))
 
-  if rows.size > 0 { other_pairs_count_for_nothing(planned, rows[1..]) }
+  if rows.size > 0 {
+    other_pairs_count_for_nothing(db, planned, findings, rows[1..])
+  }
+}
+
+proof fn only_its_own_pair_can_dispute_a_jar(db: State, planned: Pair, jar: Pair) {
+  require jar.has_same_additives(planned) and is_two_additives(planned)
+
+  spec own = db.tests.entries()
+    .filter(row => row.1.is_of(planned.first.additive_id, planned.second.additive_id))
+    .map(row => row.1.finding())
+  claim mark_claims.has_failure(jar, own) == has_failure(db, jar)
 }
 
 proof fn counts_show_what_exists(db: State, planned: Pair, verdict: Verdict) {

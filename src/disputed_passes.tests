@@ -27,6 +27,10 @@ fn untested_amounts(rig: Rig) -> List<Text> {
   rig.cy.open_tab("/untested").texts(css("tbody td:nth-child(2)"))
 }
 
+fn green_shapes(tab: BrowserTab) -> Int {
+  tab.count(css("figure rect.passed, figure .pass:not(.disputed)"))
+}
+
 const flag = "Stronger mix failed"
 
 test "a jar that has both failed and passed clears no weaker mix, until one passes by itself" {
@@ -49,6 +53,36 @@ test "a jar that has both failed and passed clears no weaker mix, until one pass
     expect square(rig, "10", "2") == ["Passed", "1 pass", flag]
     expect square(rig, "19.5", "4") == ["Untested", flag]
     expect listed_marks(rig) == ["Passed"] and untested_amounts(rig).is_empty()
+  })
+}
+
+test "a plan's drawer says why a disputed pass isn't counted, and draws nothing green for it" {
+  on_rig(rig => {
+    for outcome in each([Outcome.failure, :pass], [Outcome.pass, :failure]) {
+      _ = rig.record(outcome, rig.gel_and_lime(20, 4))
+    }
+
+    for (gel, lime) in [("19.999", "4"), ("19", "4"), ("10", "2")] {
+      tab = planning(rig, gel, lime)
+      tab.click(css(".cell"))
+      expect tab.texts(css(".reports h3, .reports .badge")) == [
+        "Not counted: passed, but disputed by a failure",
+        "Pass",
+        "Not counted: failed in a stronger mix",
+        "Failure",
+      ]
+      expect green_shapes(tab) == 0 and tab.count(css("figure .pass.disputed")) == 1
+    }
+
+    // The whole chart has no amounts, so it counts every test. Its drawer has the same drawing.
+    chart = rig.cy.open_tab("/chart")
+    chart.click("Gel + Lime: 1 failure, 1 pass")
+    expect green_shapes(chart) == 0 and chart.count(css("figure .pass.disputed")) == 1
+
+    // A pass that's weaker than the failure, however slightly, gets a green dot and a green area.
+    _ = rig.record(:pass, rig.gel_and_lime(19.999, 4))
+    scenarios.wait(2s)
+    expect green_shapes(chart) == 2
   })
 }
 
@@ -87,5 +121,17 @@ test "a pass isn't disputed by a stronger mix's failure, or by one in another ba
 
     _ = rig.record(:failure, failed)
     expect square(rig, "20", "4") == expected and square(rig, "15", "1") == expected
+  })
+}
+
+test "the legend says that a disputed pass clears nothing" {
+  on_rig(rig => {
+    [_, disputed, untested, passed] = rig.cy.open_tab("/").texts(css(".legend dd")) else {
+      panic("there are four marks")
+    }
+
+    expect disputed.contains("a disputed pass clears no weaker mix")
+    expect untested.contains("or only a disputed pass does")
+    expect passed.contains("no failure counts against your mix or that test")
   })
 }

@@ -78,6 +78,7 @@ test "the shade under a plan is its mark, all over a drawing that has each one" 
     findings = [
       Jar { gel: 4, lime: 1, outcome: :pass, twist: :plain },
       Jar { gel: 1, lime: 4, outcome: :pass, twist: :swapped },
+      Jar { gel: 1, lime: 2, outcome: :pass, twist: :swapped },
       Jar { gel: 2, lime: 4, outcome: :failure, twist: :swapped },
       Jar { gel: 4, lime: 3, outcome: :failure, twist: :plain },
       Jar { gel: 1, lime: 1, outcome: :failure, twist: :retired },

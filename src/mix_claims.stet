@@ -5,11 +5,17 @@ import ../share/marks { Mark, Verdict }
 import ../share/materials { Fluid, Portion }
 import ../share/pairs { Dose, Pair }
 import ../share/plans { Cell, Grid, Plan, additive_ids, tally }
-import ./state { State }
+import ./state { BenchTest, State }
+
+// Where no failure counts against the plan, a pass is left out if one counts against its own jar.
+pub spec fn counts_as_pass(db: State, saved: BenchTest, planned: Pair) -> Bool {
+  is_covering_pass(saved.finding(), planned)
+    and (has_failure(db, planned) or not has_failure(db, saved.pair))
+}
 
 pub spec fn has_pass(db: State, planned: Pair) -> Bool {
   any number: Int {
-    db.tests.row(number) is some(saved) and is_covering_pass(saved.finding(), planned)
+    db.tests.row(number) is some(saved) and counts_as_pass(db, saved, planned)
   }
 }
 
@@ -26,7 +32,7 @@ pub spec fn has_true_mark(db: State, planned: Pair, verdict: Verdict) -> Bool {
 
 pub spec fn has_true_counts(db: State, planned: Pair, verdict: Verdict) -> Bool {
   tests = db.tests.entries()
-  verdict.passes == tests.count(row => is_covering_pass(row.1.finding(), planned))
+  verdict.passes == tests.count(row => counts_as_pass(db, row.1, planned))
     and verdict.failures == tests.count(row => is_relevant_failure(row.1.finding(), planned))
     and verdict.stronger_failures
       == tests.count(row => is_stronger_failure(row.1.finding(), planned))

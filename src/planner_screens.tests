@@ -207,6 +207,7 @@ test "the drawing places the plan and the tests that stand, and shades each mark
   on_rig(rig => {
     _ = rig.record(:pass, rig.gel_and_lime(30, 2).swapped())
     _ = rig.record(:failure, rig.gel_and_lime(20, 6))
+    _ = rig.record(:pass, rig.gel_and_lime(12, 3))
     _ = rig.record(:pass, Pair { ..rig.gel_and_lime(90, 90), fluid_id: rig.brine })
     rig.ann.send(Server.bench.retire(rig.record(:failure, rig.gel_and_lime(1, 1)), "Dirty jar"))
     tab = rig.cy.open_tab("/")
@@ -217,11 +218,12 @@ test "the drawing places the plan and the tests that stand, and shades each mark
     expect tab.texts(css("figure text"))
       == ["0", "20", "40", "Gel, lb/bbl →", "4", "8", "↑ Lime, kg/m³"]
     expect attributes(tab, ".plan", ["cx", "cy"]) == ["100", "75"]
-    expect attributes(tab, ".pass", ["cx", "cy"]) == ["300", "150"]
+    expect attributes(tab, ".pass.disputed", ["cx", "cy"]) == ["300", "150"]
+    expect attributes(tab, ".pass:not(.disputed)", ["cx", "cy"]) == ["120", "125"]
     expect attributes(tab, ".failure", ["d"])[0].starts_with("M200 50m")
     expect attributes(tab, "rect.disputed", ["y", "width", "height"]) == ["150", "300", "50"]
     expect attributes(tab, "rect.untested", ["y", "width", "height"]) == ["50", "200", "150"]
-    expect attributes(tab, "rect.passed", ["y", "width", "height"]) == ["150", "200", "50"]
+    expect attributes(tab, "rect.passed", ["y", "width", "height"]) == ["125", "120", "75"]
 
     _ = rig.record(:failure, rig.gel_and_lime(15, 7))
     wait(2s)

@@ -60,13 +60,19 @@ def record_random_test(lead, fluids, additives):
 
 
 def expected_mark(tests, planned_fluid, doses):
-    has_pass = has_failure = False
-    for fluid, outcome, amounts in tests:
-        if fluid == planned_fluid and all(dose["additive_id"] in amounts for dose in doses):
-            excess = [amounts[dose["additive_id"]] - dose["amount"] for dose in doses]
-            has_pass |= outcome == "pass" and min(excess) >= 0
-            has_failure |= outcome == "failure" and (min(excess) < 0 or max(excess) == 0)
-    return [["untested", "failed"], ["passed", "disputed"]][has_pass][has_failure]
+    planned = {dose["additive_id"]: dose["amount"] for dose in doses}
+    own = [(outcome, amounts) for fluid, outcome, amounts in tests if fluid == planned_fluid and amounts.keys() == planned.keys()]
+
+    def is_within(jar, other):
+        return all(jar[id] <= other[id] for id in jar)
+
+    def has_failure(jar):
+        return any(outcome == "failure" and (jar == amounts or not is_within(jar, amounts)) for outcome, amounts in own)
+
+    passes = [amounts for outcome, amounts in own if outcome == "pass" and is_within(planned, amounts)]
+    if has_failure(planned):
+        return "disputed" if passes else "failed"
+    return "untested" if all(map(has_failure, passes)) else "passed"
 
 
 def check(lead):

@@ -10,6 +10,7 @@ rect { fill: var(--shade); shape-rendering: crispEdges }
 .axes { fill: none; stroke: var(--input) }
 .plan { fill: none; stroke: var(--foreground); stroke-width: 2 }
 .pass { fill: var(--success) }
+.pass.disputed { fill: var(--warning) }
 .failure { stroke: var(--destructive); stroke-width: 3; stroke-linecap: round }
 
 figcaption { margin-top: .5rem; display: flex; flex-wrap: wrap; justify-content: center; gap: .25rem .875rem; color: var(--muted-foreground); font-size: .75rem }

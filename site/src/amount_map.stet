@@ -62,6 +62,9 @@ view Markers(plot: Plot) {
   for i, at in plot.passes key i {
     <circle class="pass" cx="{at.x}" cy="{height - at.y}" r="5"/>
   }
+  for i, at in plot.disputed_passes key i {
+    <circle class="pass disputed" cx="{at.x}" cy="{height - at.y}" r="5"/>
+  }
   for i, at in plot.failures key i {
     <path class="failure" d="M{at.x} {height - at.y}m-5-5 10 10m0-10-10 10"/>
   }

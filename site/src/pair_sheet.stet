@@ -3,7 +3,7 @@ import icons { Icon }
 import locale
 import router
 import widgets/dialog
-import ../../share/marks { Bearing }
+import ../../share/marks { Bearing, Failures }
 import ../../share/materials { Additive, Fluid, Portion }
 import ../../share/plans { Cell }
 import ../../src/account
@@ -16,6 +16,7 @@ import ./sketch { Line, Sketch }
 table heading(bearing: Bearing) -> Str {
   :counts_against   => "Failures that count against it"
   :covers           => "Passes that cover it"
+  :disputed_pass    => "Not counted: passed, but disputed by a failure"
   :stronger_failure => "Not counted: failed in a stronger mix"
   :weaker_pass      => "Not counted: passed with less than you plan"
   :other_fluid      => "Not counted: in another base fluid"
@@ -41,8 +42,9 @@ pub view EvidenceSheet(fluid: Fluid, first: Portion, second: Portion, cell: Cell
         second={second.additive}
         planned={cell.pair}
       />
+      failures = Failures.of(cell.pair, tests.map(finding_of))
       for bearing in Bearing.all {
-        group = tests.filter(report => finding_of(report).bearing_on(cell.pair) == bearing)
+        group = tests.filter(it => finding_of(it).bearing_on(cell.pair, failures) == bearing)
         <ReportList
           title={heading(bearing)}
           tests={group}

@@ -1,5 +1,6 @@
 // The drawing works out the marks in a way of its own, so this proves that it agrees with `judge`.
-import ../../share/marks { Mark, judge, mark_for }
+import ../../share/mark_claims { has_failure, is_covering_pass, is_relevant_failure }
+import ../../share/marks { Mark, judge }
 import ../../share/materials { Additive }
 import ../../share/pairs { Pair }
 import ../../src/bench { Report }
@@ -63,50 +64,56 @@ pub proof fn the_shading_agrees_with_the_marks(
   claim if shade == :passed { mark == :passed }
   claim if mark is :failed | :disputed { shade is some(:failed | :disputed) }
 
+  spec findings = tests.map(finding_of)
   spec shows_pass = any report in tests {
-    report.outcome == :pass and is_inside(at, place_of(report, first, second, plot.limits))
+    report.outcome == :pass
+      and not has_failure(finding_of(report).pair, findings)
+      and is_inside(at, place_of(report, first, second, plot.limits))
+  }
+
+  spec shows_disputed_pass = any report in tests {
+    report.outcome == :pass
+      and has_failure(finding_of(report).pair, findings)
+      and is_inside(at, place_of(report, first, second, plot.limits))
   }
 
   spec shows_failure = any report in tests {
     report.outcome == :failure and not is_inside(at, place_of(report, first, second, plot.limits))
   }
 
-  spec has_pass = any report in tests { finding_of(report).bearing_on(tried) == :covers }
-  spec has_failure = any report in tests { finding_of(report).bearing_on(tried) == :counts_against }
   prove shows_pass == any pass in plot.passes { is_inside(at, pass) }
+  prove shows_disputed_pass == any pass in plot.disputed_passes { is_inside(at, pass) }
   prove shows_failure == any failure in plot.failures { not is_inside(at, failure) }
-  prove shade == mark_for(shows_pass, shows_failure) by { layers_give_each_mark(plot, at) }
-  prove mark == mark_for(has_pass, has_failure)
+  layers_give_each_mark(plot, at)
+  if not tests.is_empty() { mark_claims.each_mark_means_what_it_says(tried, findings) }
   prove every report in tests {
     is_drawn_truly(report, tried, at, place_of(report, first, second, plot.limits))
   } by {
     each_test_is_drawn_truly(report, first, second, tried, plot.limits)
   }
-
-  prove if shows_pass { has_pass }
-  prove if has_failure { shows_failure }
 }
 
 proof fn layers_give_each_mark(plot: Plot, at: Point) {
   require 0 <= at.x < width and 0 <= at.y < height
 
-  spec has_pass = any pass in plot.passes { is_inside(at, pass) }
-  spec has_failure = any failure in plot.failures { not is_inside(at, failure) }
-  claim shade_at(plot.areas(), at) == mark_for(has_pass, has_failure)
+  spec shade = shade_at(plot.areas(), at)
+  claim if any pass in plot.passes { is_inside(at, pass) } {
+    shade == :passed
+  } else if every failure in plot.failures { is_inside(at, failure) } {
+    shade == :untested
+  } else if any pass in plot.disputed_passes { is_inside(at, pass) } {
+    shade == :disputed
+  } else {
+    shade == :failed
+  }
 }
 
 spec fn is_drawn_truly(report: Report, tried: Pair, at: Point, placed: Point) -> Bool {
-  bearing = finding_of(report).bearing_on(tried)
+  covers = is_covering_pass(finding_of(report), tried)
+  counts_against = is_relevant_failure(finding_of(report), tried)
   is_pass = report.outcome == :pass
-  if is_inside(at, placed) {
-    return bearing == if is_pass { :covers } else { :stronger_failure }
-  }
-
-  if not is_in_line(at, placed) {
-    return bearing == if is_pass { :weaker_pass } else { :counts_against }
-  }
-
-  bearing != if is_pass { :counts_against } else { :covers }
+  if is_inside(at, placed) { return covers == is_pass and not counts_against }
+  is_in_line(at, placed) or (not covers and counts_against != is_pass)
 }
 
 proof fn each_test_is_drawn_truly(

@@ -1,10 +1,11 @@
 // Where the drawing of a pair's tests puts each one, and how it's shaded. plot_claims.stet proves
 // that the shading agrees with the marks.
-import ../../share/marks { Mark, Outcome }
+import ../../share/mark_claims { has_failure, is_two_additives }
+import ../../share/marks { Failures, Mark }
 import ../../share/materials { Additive }
 import ../../share/pairs { Amount, Pair }
 import ../../src/bench { Report }
-import ./reports { portion_of }
+import ./reports { finding_of, portion_of }
 
 // The size of the plot, in the drawing's own units.
 pub const width = 400
@@ -15,8 +16,14 @@ pub data Point { x: Int, y: Int }
 
 fn amounts(first: Amount, second: Amount) -> Point { Point { x: first.units, y: second.units } }
 
-// `limits` has the amounts at which the axes end.
-pub data Plot { limits: Point, passes: List<Point>, failures: List<Point>, plan: Point? }
+// `limits` has the amounts at which the axes end, and `passes` only those that aren't disputed.
+pub data Plot {
+  limits: Point,
+  passes: List<Point>,
+  disputed_passes: List<Point>,
+  failures: List<Point>,
+  plan: Point?,
+}
 
 pub fn plot_of(tests: [Report], first: Additive, second: Additive, planned: Pair?) -> Plot {
   // So the claims about the shading are about the plan that's drawn, too.
@@ -27,25 +34,47 @@ pub fn plot_of(tests: [Report], first: Additive, second: Additive, planned: Pair
       and result.plan == place(point, result.limits)
   }
 
-  passes = points_of(tests, :pass, first, second)
-  failures = points_of(tests, :failure, first, second)
+  passes = points_of(passes_in(tests, are_disputed: false), first, second)
+  disputed_passes = points_of(passes_in(tests, are_disputed: true), first, second)
+  failures = points_of(tests.filter(it => it.outcome == :failure), first, second)
   plan = planned.map(pair => amounts(pair.first.amount, pair.second.amount))
-  var all = passes + failures
+  var all = passes + disputed_passes + failures
   if plan is some(point) { all.push(point) }
 
   limits = Point { x: axis_end(all.map(it => it.x)), y: axis_end(all.map(it => it.y)) }
   Plot {
     limits,
     passes: passes.map(it => place(it, limits)),
+    disputed_passes: disputed_passes.map(it => place(it, limits)),
     failures: failures.map(it => place(it, limits)),
     plan: plan.map(it => place(it, limits)),
   }
 }
 
-fn points_of(tests: [Report], outcome: Outcome, first: Additive, second: Additive) -> List<Point> {
-  tests
-    .filter(it => it.outcome == outcome)
-    .map(it => amounts(portion_of(it, first).amount, portion_of(it, second).amount))
+// This goes by the amounts, since two that differ can be rounded to one place.
+fn passes_in(tests: [Report], are_disputed: Bool) -> List<Report> {
+  spec findings = tests.map(finding_of)
+  spec are_of_one_pair = every one in findings {
+    is_two_additives(one.pair) and every other in findings {
+      one.pair.fluid_id == other.pair.fluid_id and one.pair.has_same_additives(other.pair)
+    }
+  }
+
+  claim if are_of_one_pair {
+    result == tests.filter(it => {
+      it.outcome == :pass and has_failure(finding_of(it).pair, findings) == are_disputed
+    })
+  }
+
+  any_test = tests.first() else return []
+  failures = Failures.of(finding_of(any_test).pair, tests.map(finding_of))
+  tests.filter(it => {
+    it.outcome == :pass and failures.count_against(finding_of(it).pair) == are_disputed
+  })
+}
+
+fn points_of(tests: [Report], first: Additive, second: Additive) -> List<Point> {
+  tests.map(it => amounts(portion_of(it, first).amount, portion_of(it, second).amount))
 }
 
 // Returns a round number above them all, whose half is round too.
@@ -75,13 +104,9 @@ pub data Area { mark: Mark, corner: Point }
 
 // Each area is drawn over those before it.
 pub fn Plot.areas(self) -> List<Area> {
-  clear = @clear_corner()
   var areas: List<Area> = [Area { mark: :failed, corner: Point { x: width, y: height } }]
-  areas += @passes.map(pass => Area { mark: :disputed, corner: pass })
-  areas.push(Area { mark: :untested, corner: clear })
-  areas += @passes.map(pass => {
-    Area { mark: :passed, corner: Point { x: min(pass.x, clear.x), y: min(pass.y, clear.y) } }
-  })
-
+  areas += @disputed_passes.map(pass => Area { mark: :disputed, corner: pass })
+  areas.push(Area { mark: :untested, corner: @clear_corner() })
+  areas += @passes.map(pass => Area { mark: :passed, corner: pass })
   areas
 }

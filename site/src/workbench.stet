@@ -54,10 +54,10 @@ fn next_step(sketch: Sketch) -> Text {
 }
 
 table meaning(mark: Mark) -> Str {
-  :passed   => "A test in this base fluid passed with at least as much of both additives, and no failure counts against it."
+  :passed   => "A test in this base fluid passed with at least as much of both additives, and no failure counts against your mix or that test."
   :failed   => "A test in this base fluid failed, and it wasn't just a stronger mix than yours."
-  :disputed => "One test passed and another failed. A later pass never clears a failure."
-  :untested => "No test speaks for these amounts in this base fluid. That doesn't make it safe."
+  :disputed => "One test passed and another failed. A later pass never clears a failure, and a disputed pass clears no weaker mix."
+  :untested => "No test speaks for these amounts in this base fluid, or only a disputed pass does. That doesn't make it safe."
 }
 
 view Legend() {
