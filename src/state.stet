@@ -23,7 +23,13 @@ pub type Reason = Text
   where not it.is_blank() and it.char_count() <= 500, "Say what was wrong, in up to 500 characters."
 
 // Names aren't in a unique index, since an earlier release may have saved two that now count as the
-// same, and the server has to start for a lead to rename one. A rule stops any more.
+// same, and the server has to start for one to be renamed. Rules stop any more.
+pub data NameIndexes { name: store.Index<Text> }
+
+pub NameIndexes is store.Indexes<Text, UserName> {
+  fn add_keys(edit self, _id: Text, name: UserName) { @name.add(catalog_names.key(name)) }
+}
+
 pub data Additive { name: Name, purpose: Purpose, unit: Unit }
 pub data AdditiveIndexes { name: store.Index<Text> }
 
@@ -114,7 +120,7 @@ pub MixIndexes is store.Indexes<Text, Mix> {
 // Everyone who is signed in may see all of these rows, so none of them is private.
 pub type State {
   // By user id. Show these to others, and not email addresses.
-  pub names: store.Table<Text, UserName> = store.Table(),
+  pub names: store.Table<Text, UserName, store.InMemory, NameIndexes> = store.Table(),
   pub additives: store.Table<Text, Additive, store.InMemory, AdditiveIndexes> = store.Table(),
   pub fluids: store.Table<Text, Fluid, store.InMemory, FluidIndexes> = store.Table(),
   pub mixes: store.Table<Text, Mix, store.InMemory, MixIndexes> = store.Table(),
@@ -176,6 +182,10 @@ pub State is saved_state.Stored {
     own_name = state_rules.sets_only_own_name(before, after, tx)
     kept_own_name = tx.keeps_rule("only a lead can set someone else's name", own_name)
     proved require kept_own_name
+
+    free_names = state_rules.gives_nobody_a_taken_name(before, after)
+    kept_free_names = tx.keeps_rule("nobody is given a name that another person has", free_names)
+    proved require kept_free_names
 
     adders = state_rules.only_engineers_add(before, after, tx)
     kept_adders = tx.keeps_rule("only an engineer can add to the catalog", adders)

@@ -58,6 +58,29 @@ test "only a lead can set someone else's name" {
   expect broken_by("bo", :lead, db => db.names.put("ann", "Ann")) is none
 }
 
+test "not even a lead gives anyone a name that another person has" {
+  rule = "nobody is given a name that another person has"
+  var before = starting_state()
+  before.names.insert("ann", "Ann Lee")
+  before.names.insert("bo", "Bo")
+  expect broken_from(before, "bo", :lead, db => db.names.put(each("bo", "new"), "ann  LEE")) == rule
+  expect broken_from(before, "bo", :lead, db => {
+    db.names.put("bo", "Cy")
+    db.names.put("new", "Cy")
+  }) == rule
+}
+
+test "people who already share a name can keep it or leave it, but not pass it on" {
+  var before = starting_state()
+  for id in ["ann", "twin"] { before.names.insert(id, "Ann Lee") }
+  name: UserName = each("Ann Lee", "ANN LEE", "Ann Lee B")
+  expect broken_from(before, "twin", :crew, db => db.names.put("twin", name)) is none
+  expect broken_from(before, "bo", :lead, db => {
+    db.names.remove("twin")
+    db.names.put("new", "Ann Lee")
+  }) == "nobody is given a name that another person has"
+}
+
 test "only an engineer can add to the catalog" {
   (role, salt) = (each(Role.all), Additive { ..gel, name: "Salt" })
   expected: Text? = if role == :crew { "only an engineer can add to the catalog" } else { none }

@@ -12,6 +12,15 @@ pub fn sets_only_own_name(before: State, after: State, tx: Tx) -> Bool {
     or after.names.all_changes(before.names, (id, _, _) => id == tx.user_id)
 }
 
+// This passes over a name that's only respelled, so people who already share one keep it.
+pub fn gives_nobody_a_taken_name(before: State, after: State) -> Bool {
+  after.names.all_new_values(
+    before.names,
+    name => catalog_names.key(name),
+    key => after.names.count_by(it => it.name, key) <= 1,
+  )
+}
+
 // ## The catalog
 
 pub fn only_engineers_add(before: State, after: State, tx: Tx) -> Bool {
