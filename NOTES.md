@@ -1,7 +1,7 @@
 # Notes
 
 ## Open questions
-1. **Should people choose their own names?** Here they do, two can share one, and a test shows its author's present name. So an engineer can appear on their tests as a colleague, though who may retire those doesn't change. The alternative is that only a lead sets an engineer's name.
+None.
 
 ## Rules that must always hold
 | Who | May |
@@ -10,6 +10,10 @@
 | Crew, as everyone is on joining | See the chart, every test and every saved mix. Check a mix, and save, change and delete their own |
 | A mud engineer | Also record tests, and add additives and base fluids |
 | A lead engineer | Also retire anyone's test, correct the catalog, delete anyone's mix, see email addresses, invite people under a name and give out roles |
+
+People
+- Nobody is given a name that another person has, whether by renaming, an invitation, joining or a start. Invited and disabled people count, and a withdrawn invitation frees its name.
+- Someone who is joining learns that a name is taken only after giving the mailed code.
 
 Marks
 - A pass covers a pair only in the same base fluid, and only if neither planned amount is higher than in that one test. Two passes are never added together.
@@ -48,3 +52,7 @@ Catalog and mixes
 - An author can still retire their own test after they've stopped being an engineer.
 - Leads are trusted with the catalog. Renaming a material leaves no record, and a test shows its materials' present names.
 - Names in the catalog are the same if they differ only in case, in the kind or number of spaces, in the kind of hyphen, in invisible characters or in typesetting, as CaCl₂ and CaCl2 do. Look-alike letters from another alphabet count as different. Twins that are already saved stay, each with its own tests, so a lead should rename one.
+- People's names are compared in the same way. Anyone can respell their own, and people who already share one keep it. One who leaves it can't have it back while the other has it.
+- A test shows its author's present name, and a name that someone gives up is free at once.
+- A joining that's refused for its name can be sent again with another name and the same code. A refused invitation sends no mail, and leaves any earlier link to that address working.
+- A lead who is added at startup gets the first free name of "Lead engineer", "Lead engineer 2", and so on.

@@ -29,7 +29,7 @@ About every change that the server can make (src/state_rules.stet). These are ch
 - No additive or base fluid is given a name that another has. Which spellings count as the same name is only tested (src/catalog_names.tests).
 - All that a test or a saved mix uses is in the catalog and stays there, and no percentage in one is over 100.
 - A saved mix has 2 to 20 additives, each once, and nobody saves more than 100. Only its owner changes it, and only they or a lead delete it.
-- Only a lead changes someone else's name.
+- Only a lead changes someone else's name, and nobody is given a name that another person has. Here too, which spellings count as the same is only tested.
 
 The server won't start on saved tests or mixes that break the rules about materials, amounts, dates or a mix's additives. It's proved that the rows are then always valid (src/validity.stet), which the claims below rely on.
 

@@ -1,9 +1,11 @@
 // Joining, signing in, and a user's own account.
 import calls { Edit }
+import error
 import server/backend { Password, Session, User }
 import ../share/joining { anyone_may_join }
 import ./access
 import ./account_mail
+import ./catalog_names
 import ./roles { Role }
 import ./state { database, State }
 
@@ -13,6 +15,33 @@ pub fn name_of(db: State, user_id: Str) -> Text { db.names.get(user_id) else "" 
 
 fn own_name(db: State, user: User) -> UserName {
   db.names.get(user.id) else panic("an account is saved with its name")
+}
+
+pub fn is_taken(db: State, name: Str) -> Bool {
+  db.names.count_by(it => it.name, catalog_names.key(name)) > 0
+}
+
+// People judge a test by its author, so nobody may pass as someone else. Anyone can keep or respell
+// the name that they have, even if an earlier release let someone share it.
+pub fn set_name(edit db: State, user_id: Str, name: UserName) {
+  claim if fails {
+    any id: Text {
+      id != user_id
+        and (old db).names.row(id) is some(other)
+        and catalog_names.key(other) == catalog_names.key(name)
+    }
+  } else {
+    db.names.row(user_id) == name
+  }
+
+  claim db.names.differs_only_at((old db).names, user_id)
+
+  is_own = db.names.get(user_id) is some(own) and not catalog_names.differ(own, name)
+  if not is_own and is_taken(db, name) {
+    fail error.bad_request("Someone else already has that name.")
+  }
+
+  db.names.put(user_id, name)
 }
 
 pub data Me { name: UserName, role: Role, is_engineer: Bool, is_lead: Bool }
@@ -28,7 +57,7 @@ export query me(user: User, db: State) -> Me {
 
 export mutation rename(user: User, edit db: State, change: Edit<UserName>) -> UserName {
   name = change.over(own_name(db, user))
-  db.names.put(user.id, name)
+  set_name(edit db, user.id, name)
   name
 }
 
@@ -48,7 +77,8 @@ export mutation join(
   if not anyone_may_join { fail calls.forbidden("You need an invitation to join.") }
   account_mail.check_can_send()
   backend.sign_up_with_code(edit session, email, password, code, database, (draft, user) => {
-    draft.state.names.insert(user.id, name)
+    // Only now that they've given the code do they learn whether the name is taken.
+    set_name(edit draft.state, user.id, name)
   })
 }
 

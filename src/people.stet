@@ -21,8 +21,22 @@ pub fn add_first_lead() {
     "ADMIN_PASSWORD",
     database,
     Role.lead.rank(),
-    (draft, lead) => { draft.state.names.insert(lead.id, "Lead engineer") },
+    (draft, lead) => {
+      draft.state.names.insert(lead.id, free_lead_name(draft.state))
+    },
   )
+}
+
+fn free_lead_name(db: State) -> UserName {
+  claim not account.is_taken(db, result)
+
+  var name: UserName = "Lead engineer", number = 1
+  while account.is_taken(db, name) {
+    number += 1
+    name = UserName.of("Lead engineer {number}") else panic("it's short enough")
+  }
+
+  name
 }
 
 pub data Person {
@@ -61,7 +75,7 @@ Invitation is backend.Change {
   fn save(self, staff: Staff, edit db: State, edit tx: Tx) {
     member = password_reset.invite(edit tx, @email, members.as_staff(staff), database)
     members.set_role(edit tx, member.id, @role.rank(), members.as_staff(staff), database)
-    db.names.put(member.id, @name)
+    account.set_name(edit db, member.id, @name)
   }
 }
 

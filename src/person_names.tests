@@ -1,11 +1,13 @@
 // People judge a test by its author, so nobody is given a name that another person has.
 import calls { Edit }
+import tasks
 import test_tabs { open_tab }
 import server/scenarios { TestClient, anonymous, checkpoint, consistently }
 import ./account
 import ./account { UserName, mailed_code, signed_in }
 import ./main { play }
-import ./people { invited }
+import ./people { id_of, invited }
+import ./reset
 
 with scenarios, test_tabs
 
@@ -83,6 +85,57 @@ test "someone who joins hears that a name is taken once they give the code, and 
     tab.type("Name", "Ann Lee B")
     tab.click("Join")
     expect tab.is_visible("Sign out") and name_of(signed_in("new")) == "Ann Lee B"
+  })
+}
+
+test "invited and disabled people keep their names, and a withdrawn invitation frees its own" {
+  play(() => {
+    ((_, ann_id), (bo, _), lead) = (invited("ann"), invited("bo"), signed_in("lead"))
+    lead.send(Server.people.set_disabled(ann_id, true))
+    lead.send(Server.people.invite(:crew, "Cy", "cy@example.com"))
+    expect rename(bo, "Ann") fails e and e.message == taken
+    expect rename(bo, "Cy") fails e and e.message == taken
+
+    lead.send(Server.people.withdraw(id_of(lead, "cy")))
+    rename(bo, "Cy")
+    expect all_names() == ["Cy", "Lead engineer", "ann"]
+  })
+}
+
+test "a second invitation that's refused leaves the first one's name, role and link" {
+  play(() => {
+    (_, lead, since) = (ann_lee(), signed_in("lead"), checkpoint())
+    lead.send(Server.people.invite(:crew, "Cy", "cy@example.com"))
+    code = mailed_code("cy", since)
+    again = Server.people.invite(:lead, "Ann Lee", "cy@example.com")
+    expect lead.send(again) fails e and e.message == taken
+
+    anonymous().send(Server.reset.set_password(code, "a-password"))
+    me = signed_in("cy").send(Server.account.me())
+    expect me.name == "Cy" and me.role == :crew
+  })
+}
+
+test "of several who ask for one name at once, in any way, just one gets it" {
+  play(() => {
+    ((ann, _), (bo, _), lead, since) =
+      (invited("ann"), invited("bo"), signed_in("lead"), checkpoint())
+    joining = Server.account.join("dee", "new@example.com", "a-password", none)
+    _ = anonymous().post_call(joining)
+    code = mailed_code("new", since)
+    simulate(only: [], () => {
+      replies = tasks.map_index(4, i => match i {
+        0 => ann.post_call(Server.account.rename(Edit.of("ann", "Dee")))
+        1 => bo.post_call(Server.account.rename(Edit.of("bo", "DEE")))
+        2 => lead.post_call(Server.people.invite(:crew, "Dee ", "dee@example.com"))
+        else =>
+          anonymous().post_call(Server.account.join("dee", "new@example.com", "a-password", code))
+      })
+
+      expect replies.count(it => it.status() == 200) == 1
+      expect replies.count(it => it.contains(taken)) == 3
+      expect all_names().count(it => it.trim().lower_ascii() == "dee") == 1
+    })
   })
 }
 
