@@ -79,7 +79,7 @@ fn set_up_users(name: Str) -> Customer {
   }
 }
 
-fn new_pair(engineer: TestClient, name: Str) -> Pair {
+pub fn new_pair(engineer: TestClient, name: Str) -> Pair {
   doses = ["gel", "lime"].map(kind => {
     dose(engineer.send(Server.catalog.add_additive("{name} {kind}", :other, :pounds_per_barrel)), 4)
   })

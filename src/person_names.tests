@@ -11,11 +11,11 @@ import ./reset
 
 with scenarios, test_tabs
 
-const taken = "Someone else already has that name."
+pub const taken = "Someone else already has that name."
 
-fn name_of(person: TestClient) -> UserName { person.send(Server.account.me()).name }
+pub fn name_of(person: TestClient) -> UserName { person.send(Server.account.me()).name }
 
-fn rename(person: TestClient, name: UserName) {
+pub fn rename(person: TestClient, name: UserName) {
   _ = person.send(Server.account.rename(Edit.of(name_of(person), name)))
 }
 
