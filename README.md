@@ -36,7 +36,7 @@ The server won't start on saved tests or mixes that break the rules about materi
 About what the server answers (src/mix_claims.stet, and the claims on each export):
 - The grid of a planned or saved mix has just one square for each pair. Its mark, and its counts of passes and failures, are those that all the saved tests give it. A plan is refused only if it breaks the rules for a mix.
 - The list of mixes has every saved mix, with its grid's tally and its worst pair's mark.
-- The untested list has every untested pair of every saved mix, with that mix's name, and no other pair. Until it's searched, filtered or sorted, each of its pages is the next stretch of that list.
+- The untested list has every untested pair of every saved mix, with that mix's name, and no other pair. However it's searched, filtered or sorted, its pages are one stretch after another of a list of just the matching jars, so none is lost or gained between pages. Whether a jar has the words searched for is only tested.
 - A square's drawer is sent every test of its two additives, with its saved fluid, amounts and outcome, and whether it's retired.
 - The whole chart has every pair with a standing test in that base fluid, with its counts of passes and failures.
 - Recording a test, retiring one and saving a new mix are refused only if the rules forbid it, and save what was sent.
@@ -51,7 +51,7 @@ Only tested:
 - The markup, so that each screen asks for the right thing and shows what it gets. That includes reading typed amounts, choosing which tests to draw, and turning the drawing's areas into rectangles, which src/drawing.tests compares with the marks.
 - That people can change and delete mixes and edit the catalog when they're allowed to, and that those edits save what was typed.
 - The untested list's order, that it names no mix that doesn't need the pair, and that it and the whole chart repeat no pair. src/model.tests compares those, the grids and the list of mixes with a plain model, after each step of a generated shift.
-- The rest of each reply, such as people's names, notes and dates, and searching, filtering and sorting the log and the untested list.
+- The rest of each reply, such as people's names, notes and dates, searching, filtering and sorting the log, and reading the untested list's search, filter and page number.
 - Accounts, that visitors can only sign in, join or reset a password, and that only leads see email addresses. src/access.tests finds every export for the last two. Everyone who is signed in may read the whole chart, so no table is private.
 
 The lists of saved mixes and untested pairs check every saved mix each time. With mixes of 20 additives, that took about 50 ms for 100 mixes and 2,000 tests, and 2 to 4 s for 500 and 20,000, depending on how long the tests' notes were. The untested list is sent a page at a time, but is worked out whole, and is refused for lack of memory at about 500,000 different untested pairs. That's 28 accounts full of such mixes, and the list then fails for everyone until a lead deletes some. Joining is open, and the defense is to close it: set `anyone_may_join` to false in share/joining.stet, and a lead then invites each person.

@@ -2,7 +2,7 @@
 part backlog_claims
 
 import text_search
-import extra/data_table { Query, ServerPage }
+import extra/data_table { Query, ServerPage, Sort }
 import extra/text_order
 import server/backend { User }
 import ../share/materials { Fluid, Portion }
@@ -38,9 +38,22 @@ export query list(_: User, db: State, query: Query) -> Backlog {
       }
   }
 
+  // Whatever the search, filter and sort, each page is the next stretch of one list of the matches.
+  // That list is made without the page's number or size.
+  spec matches =
+    places_that_match(db, all_needs(db), query.filter_values("fluid"), query.search_words())
+  spec listed = sorted_places(db, all_needs(db), matches, query.order(""))
+  claim if is_valid(db) { succeeds and result.page.total == matches.size }
+  claim if is_valid(db) and query.offset() < matches.size {
+    succeeds
+      and result.page.rows.size == min(query.limit(), matches.size - query.offset())
+      and every i, jar in result.page.rows {
+        (jar.pair(), jar.mixes) == all_needs(db)[listed[query.offset() + i]]
+      }
+  }
+
   needs = all_needs(db)
-  var places = matching_places(db, needs, query)
-  put_in_order(edit places, db, needs, query)
+  places = sorted_places(db, needs, matching_places(db, needs, query), query.order(""))
   start = min(query.offset(), places.size)
   shown = places[start..min(start + query.limit(), places.size)]
   rows = shown.map(at => jar_for(db, needs[at].0, needs[at].1))
@@ -64,16 +77,14 @@ fn all_needs(db: State) -> List<Need> {
 
 fn matching_places(db: State, needs: [Need], query: Query) -> List<Int> {
   claim if is_valid(db) and every need in needs { is_needed(db, need.0) } { succeeds }
-  claim if query.filter_values("fluid").is_empty() and query.search_words().is_empty() {
-    succeeds and result.size == needs.size and every i, at in result { at == i }
+  claim if succeeds {
+    result == places_that_match(db, needs, query.filter_values("fluid"), query.search_words())
   }
 
   (fluid_ids, words) = (query.filter_values("fluid"), query.search_words())
   var places = List<Int>()
   for at, (pair, mixes) in needs {
-    invariant if fluid_ids.is_empty() and words.is_empty() {
-      places.size == at and every i, place in places { place == i }
-    }
+    invariant places == range_list(0, at).filter(i => is_match(db, needs[i], fluid_ids, words))
 
     if not fluid_ids.is_empty() and not fluid_ids.has(pair.fluid_id) { continue }
     if words.is_empty() or has_words(jar_for(db, pair, mixes), words) { places.push(at) }
@@ -90,20 +101,24 @@ fn has_words(jar: Jar, words: [Text]) -> Bool {
   words.all(word => searched.contains(word))
 }
 
-fn put_in_order(edit places: List<Int>, db: State, needs: [Need], query: Query) {
-  claim if query.order("").field == "" { places == old places }
+fn sorted_places(db: State, needs: [Need], unsorted: [Int], order: Sort) -> List<Int> {
+  claim is_permutation(result, unsorted)
+  claim if order.field == "" { result == unsorted }
 
-  order = query.order("")
-  match order.field {
-    "additives" => text_order.sort_by(edit places, at => {
-      "{additive_name(db, needs[at].0.first)} + {additive_name(db, needs[at].0.second)}"
-    })
-    "fluid" => text_order.sort_by(edit places, at => fluid_name(db, needs[at].0))
-    "mixes" => text_order.sort_by(edit places, at => needs[at].1.join(" "))
-    else => return
-  }
-
+  var places = unsorted.list()
+  if order.field is not "additives" | "fluid" | "mixes" { return places }
+  text_order.sort_by(edit places, at => sorting_text(db, needs[at], order.field))
   if order.is_descending { places.reverse() }
+  places
+}
+
+fn sorting_text(db: State, need: Need, field: Str) -> Text {
+  (pair, mixes) = need
+  match field {
+    "additives" => "{additive_name(db, pair.first)} + {additive_name(db, pair.second)}"
+    "fluid" => fluid_name(db, pair)
+    else => mixes.join(" ")
+  }
 }
 
 fn additive_name(db: State, dose: Dose) -> Text {

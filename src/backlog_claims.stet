@@ -30,6 +30,16 @@ spec fn lists_every_untested_pair(db: State, needs: [Need]) -> Bool {
   }
 }
 
+// With no base fluid chosen and no words, every need is a match.
+spec fn is_match(db: State, need: Need, fluid_ids: [Text], words: [Text]) -> Bool {
+  (fluid_ids.is_empty() or fluid_ids.has(need.0.fluid_id))
+    and (words.is_empty() or (has_words(jar_for(db, need.0, need.1), words) catch _ { false }))
+}
+
+spec fn places_that_match(db: State, needs: [Need], fluid_ids: [Text], words: [Text]) -> [Int] {
+  range_list(0, needs.size).filter(at => is_match(db, needs[at], fluid_ids, words))
+}
+
 spec fn is_noted(waiting: Map<Pair, List<Text>>, pair: Pair, name: Text) -> Bool {
   waiting.get(pair) is some(names) and names.has(name)
 }
