@@ -52,6 +52,7 @@ Only tested:
 - That people can change and delete mixes and edit the catalog when they're allowed to, and that those edits save what was typed.
 - The untested list's order, that it names no mix that doesn't need the pair, and that it and the whole chart repeat no pair. src/model.tests compares those, the grids and the list of mixes with a plain model, after each step of a generated shift.
 - The rest of each reply, such as people's names, notes and dates, searching, filtering and sorting the log, and reading the untested list's search, filter and page number.
+- That someone who is joining hears of a taken name only with their code, that a refused invitation isn't mailed, and that people who already share a name work as before.
 - Accounts, that visitors can only sign in, join or reset a password, and that only leads see email addresses. src/access.tests finds every export for the last two. Everyone who is signed in may read the whole chart, so no table is private.
 
 The lists of saved mixes and untested pairs check every saved mix each time. With mixes of 20 additives, that took about 50 ms for 100 mixes and 2,000 tests, and 2 to 4 s for 500 and 20,000, depending on how long the tests' notes were. The untested list is sent a page at a time, but is worked out whole, and is refused for lack of memory at about 500,000 different untested pairs. That's 28 accounts full of such mixes, and the list then fails for everyone until a lead deletes some. Joining is open, and the defense is to close it: set `anyone_may_join` to false in share/joining.stet, and a lead then invites each person.

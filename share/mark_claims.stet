@@ -127,7 +127,6 @@ pub proof fn only_a_jar_that_is_marked_passed_clears_a_pair(planned: Pair, findi
       judge(finding.pair, findings).mark == :passed
     }
   } by {
-    prove is_covering_pass(finding, finding.pair)
     each_mark_means_what_it_says(finding.pair, findings)
   }
 }

@@ -77,6 +77,7 @@ fn all_needs(db: State) -> List<Need> {
 
 fn matching_places(db: State, needs: [Need], query: Query) -> List<Int> {
   claim if is_valid(db) and every need in needs { is_needed(db, need.0) } { succeeds }
+  claim if query.search_words().is_empty() { succeeds }
   claim if succeeds {
     result == places_that_match(db, needs, query.filter_values("fluid"), query.search_words())
   }
@@ -108,6 +109,7 @@ fn sorted_places(db: State, needs: [Need], unsorted: [Int], order: Sort) -> List
   var places = unsorted.list()
   if order.field is not "additives" | "fluid" | "mixes" { return places }
   text_order.sort_by(edit places, at => sorting_text(db, needs[at], order.field))
+  prove is_permutation(places, unsorted)  // This saves the proof a long search.
   if order.is_descending { places.reverse() }
   places
 }
