@@ -1,15 +1,16 @@
 # Notes
 
 ## Open questions
-None.
+- Should a mix be refused if its percentages total over 100? It can be saved today, so a need such as 60 + 60 % vol gets a jar of its own that nobody can mix. It stays on the plan, since the plan has to clear every need.
+- Should a joint jar also be given up to protect a *weaker* passed mix? Say that a mix at 10 + 1 rests on a pass at 30 + 1. The joint jar 20 + 4 is used, as the ticket says, though its failure would dispute that pass and send the mix back to untested.
 
 ## Rules that must always hold
 | Who | May |
 |-|-|
 | A visitor | Sign in or join, and see nothing else |
-| Crew, as everyone is on joining | See the chart, every test and every saved mix. Check a mix, and save, change and delete their own |
-| A mud engineer | Also record tests, and add additives and base fluids |
-| A lead engineer | Also retire anyone's test, correct the catalog, delete anyone's mix, see email addresses, invite people under a name and give out roles |
+| Crew, as everyone is on joining | See the chart, every test, every saved mix and the bench plan. Check a mix, and save, change and delete their own |
+| A mud engineer | Also record tests, take jars and release their own, and add additives and base fluids |
+| A lead engineer | Also retire anyone's test, release anyone's jar, correct the catalog, delete anyone's mix, see email addresses, invite people under a name and give out roles |
 
 People
 - Nobody is given a name that another person has, whether by renaming, an invitation, joining or a start. Invited and disabled people count, and a withdrawn invitation frees its name.
@@ -35,8 +36,15 @@ Tests
 Catalog and mixes
 - An additive's unit never changes, so its amounts can always be compared.
 - No additive is given another's name, and nor is a base fluid.
-- Only a lead engineer renames or removes an additive or a base fluid, since a new name could hide a failure. Nothing that a test or a saved mix uses is removed.
+- Only a lead engineer renames or removes an additive or a base fluid, since a new name could hide a failure. Nothing that a test, a saved mix or a taken jar uses is removed.
 - Only its owner changes a saved mix. Only they or a lead engineer delete it.
+
+The bench plan
+- If every jar on the plan that serves a mix were recorded as a pass, no saved mix would have an untested pair.
+- No jar is offered for taking if it serves no mix, or if a standing failure counts against it.
+- A jar has one taker at most, and taking or releasing it changes no mark.
+- Only an engineer or a lead takes a jar, in their own name, and holds up to 50.
+- A taken jar keeps its amounts. Its taking ends just when its taker or a lead releases it, when anyone records a test of exactly that jar, or when its taker is disabled or becomes crew. An ended taking never comes back.
 
 ## Other rules that a user would notice
 - The brief's "anyone" is anyone with an account. Anyone who can reach the server and receive mail can make one, and there's no cap on the whole crew's mixes.
@@ -56,3 +64,15 @@ Catalog and mixes
 - A test shows its author's present name, and a name that someone gives up is free at once.
 - A joining that's refused for its name can be sent again with another name and the same code. A refused invitation sends no mail, and leaves any earlier link to that address working.
 - A lead who is added at startup gets the first free name of "Lead engineer", "Lead engineer 2", and so on.
+
+The bench plan
+- A *need* is an untested pair of a saved mix, and needs with the same base fluid and two additives form a group. A jar *serves* each mix whose need in its group it covers.
+- A group gets one *joint jar*, with the highest amount of each additive among its needs. That isn't used if a standing failure counts against it, if its amounts are two percentages that total over 100, or if a saved mix has that pair passed, in that fluid, with more of either additive. The group then gets a jar for each need that no stronger need covers, and equal needs share one.
+- The needs that a taken jar covers leave their group, so no free jar serves them. Two taken jars can serve the same need. While a taken jar covers no need, or a standing failure counts against it, it serves nothing and says "No longer needed". It still counts toward its taker's 50.
+- Jars that serve the most mixes come first. Ties go by the additives' names, then the fluid's, and then the lower amounts, with the first additive's deciding. Names go in the catalog's order, so case doesn't matter and "Gel 2" is before "Gel 10". A jar's additives are in that order too, and its mixes are oldest first. The plan can't be sorted another way.
+- A jar shows what to measure for a 350 mL lab barrel, rounded up to 0.001. One lb/bbl is 1 g, one kg/m³ is 0.35 g, one L/m³ is 0.35 mL, one % vol is 3.5 mL, and one gal/bbl is 350/42 mL.
+- Searching, filtering and paging change no jar. A search reads what the untested list's does: a jar's additives, amounts, base fluid and mixes, and not its taker.
+- Taking is refused, with the reason, if someone has that jar or it's no longer on the plan. Everyone sees a taker's present name, and when they took it.
+- A release is refused if the jar has been taken anew since it was shown, and does nothing if the jar is already free. A lead is asked before releasing someone else's.
+- Any engineer can record any jar, whoever has it.
+- The untested list keeps every row, taken or not, and its heading counts those rows.
