@@ -19,6 +19,11 @@ pub fn Pair.swapped(self) -> Pair {
   Pair { fluid_id: @fluid_id, first: @second, second: @first }
 }
 
+// The same pair is always written the same way by this.
+pub fn Pair.in_order(self) -> Pair {
+  if @first.additive_id <= @second.additive_id { self } else { @swapped() }
+}
+
 pub fn Pair.has_same_additives(self, other: Pair) -> Bool {
   (@first.additive_id == other.first.additive_id
       and @second.additive_id == other.second.additive_id)

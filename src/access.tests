@@ -24,7 +24,7 @@ test "each route keeps users apart" with scenarios {
     :shared_input("/_calls/mixes/update", "fluid_id"),
     :shared_input("/_calls/mixes/update", "additive_id"),
     :shared("/_calls/chart/* /_calls/checking/*"),
-    :shared("/_calls/backlog/* /_calls/bench_log/*"),
+    :shared("/_calls/backlog/* /_calls/bench_log/* /_calls/bench_plan/*"),
     :shared("/_calls/bench/* except /_calls/bench/retire"),
   ])
 }

@@ -94,7 +94,7 @@ fn matching_places(db: State, needs: [Need], query: Query) -> List<Int> {
   places
 }
 
-fn has_words(jar: Jar, words: [Text]) -> Bool {
+pub fn has_words(jar: Jar, words: [Text]) -> Bool {
   Jar { fluid, first, second, mixes } = jar
   searched = text_search.fold(
     "{first.additive.name} + {second.additive.name} {first.measure()} {second.measure()} {fluid.name} {mixes.join(" ")}"
@@ -131,7 +131,7 @@ fn fluid_name(db: State, pair: Pair) -> Text {
   db.fluids.get(pair.fluid_id)?.name else panic("what a mix uses stays in the catalog")
 }
 
-fn jar_for(db: State, pair: Pair, mixes: [Text]) -> Jar {
+pub fn jar_for(db: State, pair: Pair, mixes: [Text]) -> Jar {
   claim if is_valid(db) and is_needed(db, pair) { succeeds }
   claim if succeeds { result.pair() == pair and result.mixes == mixes }
 
@@ -182,7 +182,9 @@ fn note_untested(edit waiting: Map<Pair, List<Text>>, db: State, mix: Mix) {
   cells = checking.cells_for(db, mix.plan)
   for done, cell in cells {
     invariant every i in 0..done {
-      if cells[i].verdict.mark == :untested { is_noted(waiting, in_order(cells[i].pair), mix.name) }
+      if cells[i].verdict.mark == :untested {
+        is_noted(waiting, cells[i].pair.in_order(), mix.name)
+      }
     }
 
     invariant if mix.plan.has_each_additive_once() {
@@ -192,11 +194,7 @@ fn note_untested(edit waiting: Map<Pair, List<Text>>, db: State, mix: Mix) {
     }
 
     if cell.verdict.mark == :untested {
-      waiting.get_or_insert(in_order(cell.pair), []).push(mix.name)
+      waiting.get_or_insert(cell.pair.in_order(), []).push(mix.name)
     }
   }
-}
-
-fn in_order(pair: Pair) -> Pair {
-  if pair.first.additive_id <= pair.second.additive_id { pair } else { pair.swapped() }
 }

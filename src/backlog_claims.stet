@@ -46,6 +46,6 @@ spec fn is_noted(waiting: Map<Pair, List<Text>>, pair: Pair, name: Text) -> Bool
 
 spec fn has_noted(db: State, waiting: Map<Pair, List<Text>>, mix: Mix) -> Bool {
   every pair: Pair {
-    if waits_on(db, mix, pair) { is_noted(waiting, in_order(pair), mix.name) }
+    if waits_on(db, mix, pair) { is_noted(waiting, pair.in_order(), mix.name) }
   }
 }

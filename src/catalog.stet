@@ -8,7 +8,9 @@ import ./access
 import ./catalog_names
 import ./state { State }
 
-export query list(_: User, db: State) -> Catalog {
+export query list(_: User, db: State) -> Catalog { in_order(db) }
+
+pub fn in_order(db: State) -> Catalog {
   var additives = db.additives.all().keys().map(id => additive(db, id))
   var fluids = db.fluids.all().keys().map(id => fluid(db, id))
   text_order.sort_by(edit additives, it => it.name)

@@ -66,7 +66,7 @@ pub fn cells_for(db: State, plan: Plan) -> List<Cell> {
 }
 
 // The claims are about every saved test, so they also show that the index misses none.
-fn verdict_on(db: State, planned: Pair) -> Verdict {
+pub fn verdict_on(db: State, planned: Pair) -> Verdict {
   claim if is_two_additives(planned) { has_true_mark(db, planned, result) }
   claim if is_two_additives(planned) { has_true_counts(db, planned, result) }
 

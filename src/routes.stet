@@ -6,6 +6,7 @@ import ./account_mail
 import ./backlog
 import ./bench
 import ./bench_log
+import ./bench_plan
 import ./catalog
 import ./chart
 import ./checking
@@ -28,6 +29,7 @@ pub fn add(edit router: backend.Router) {
   backlog.add_routes(edit router)
   bench.add_routes(edit router)
   bench_log.add_routes(edit router)
+  bench_plan.add_routes(edit router)
   catalog.add_routes(edit router)
   chart.add_routes(edit router)
   checking.add_routes(edit router)
