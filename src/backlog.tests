@@ -22,7 +22,7 @@ test "each untested pair of a saved mix is listed once, until it's tested"
     expect rig.cy.open_tab("/untested").count(css("tbody a")) == 0
 
     tab = rig.ann.open_tab("/untested")
-    expect tab.is_visible("The saved mixes are waiting on 4 bench tests.")
+    expect tab.is_visible("The saved mixes have 4 untested pairs.")
     expect rows_on(tab) == [
       "Oil + Salt|3 % vol + 10 lb/bbl|Fresh water|Spud · Pill",
       "Lime + Oil|4 kg/m³ + 3 % vol|Fresh water|Spud",
@@ -78,7 +78,7 @@ test "the list can be searched, filtered and sorted" with scenarios, test_tabs {
     tab.type("Search", "gel")
     scenarios.wait(2s)
     expect rows_on(tab) == ["Gel + Salt|20 lb/bbl + 7.5 lb/bbl|KCl brine|Spud"]
-    expect tab.is_visible("The saved mixes are waiting on 3 bench tests.")
+    expect tab.is_visible("The saved mixes have 3 untested pairs.")
   })
 }
 
@@ -107,7 +107,7 @@ test "the pages have every jar once, and recording one leads back to its page"
     }
 
     expect tab.address() == "/untested?page=2"
-    expect tab.is_visible("The saved mixes are waiting on 26 bench tests.")
+    expect tab.is_visible("The saved mixes have 26 untested pairs.")
     expect rows_on(tab) == ["Gel + Lime|26 lb/bbl + 4 kg/m³|Fresh water|Spud"]
 
     // Once its last jar has gone, a page gives way to the one before.

@@ -5,6 +5,7 @@ import site
 import ./layout { Layout }
 import ./account_screen
 import ./backlog_screen
+import ./bench_plan_screen
 import ./catalog_screen
 import ./chart_screen
 import ./log_screen

@@ -1,5 +1,6 @@
-// The bench's to-do list.
+// Every pair that a saved mix is waiting on.
 import fields
+import icons { Icon }
 import router
 import extra/data_table { DataTable, FilterOption, Query }
 import ../../src/account
@@ -71,8 +72,9 @@ view BacklogScreen(
   <header>
     <hgroup>
       <h1>"Untested pairs"</h1>
-      <p>"The saved mixes are waiting on {@found.size.with_noun("bench test", "bench tests")}."</p>
+      <p>"The saved mixes have {@found.size.with_noun("untested pair", "untested pairs")}."</p>
     </hgroup>
+    <a class="button" href="/bench"><Icon name={icons.beaker}/>"See the bench plan"</a>
   </header>
   <DataTable table={@table} label="Untested pairs" empty="No saved mix has an untested pair.">
     view cell(row, field) {

@@ -34,6 +34,7 @@ pub view Shell(children: view()) in Layout {
         <NavLink section="chart"><Icon name={icons.grid_3x3}/>"Chart"</NavLink>
         <NavLink section="mixes"><Icon name={icons.bookmark}/>"Mixes"</NavLink>
         <NavLink section="untested"><Icon name={icons.circle_dashed}/>"Untested"</NavLink>
+        <NavLink section="bench"><Icon name={icons.beaker}/>"Bench"</NavLink>
         <NavLink section="tests"><Icon name={icons.test_tubes}/>"Tests"</NavLink>
         <NavLink section="catalog"><Icon name={icons.package}/>"Catalog"</NavLink>
         if @me.is_lead {
