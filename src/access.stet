@@ -3,7 +3,7 @@
 import calls
 import server/backend { User }
 import ./roles { Role }
-import ./state { BenchTest, Mix }
+import ./state { BenchTest, Mix, Taking }
 
 pub fn is_engineer(user: User) -> Bool { user.role >= Role.engineer.rank() }
 pub fn is_lead(user: User) -> Bool { user.role >= Role.lead.rank() }
@@ -44,5 +44,18 @@ pub fn check_may_change_mix(user: User, saved: Mix) {
 pub fn check_may_delete_mix(user: User, saved: Mix) {
   if not may_delete_mix(user, saved) {
     fail calls.forbidden("Only its owner or a lead engineer can delete a mix.")
+  }
+}
+
+pub fn check_may_take_jars(user: User) {
+  if not is_engineer(user) { fail calls.forbidden("Only an engineer can take a jar.") }
+}
+
+pub fn is_taker(user: User, saved: Taking) -> Bool { saved.taker_id == user.id }
+pub fn may_release(user: User, saved: Taking) -> Bool { is_taker(user, saved) or is_lead(user) }
+
+pub fn check_may_release(user: User, saved: Taking) {
+  if not may_release(user, saved) {
+    fail calls.forbidden("Only its taker or a lead engineer can release a jar.")
   }
 }

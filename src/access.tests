@@ -1,4 +1,5 @@
-import calls { Edit }
+import calls { Edit, Seen }
+import extra/data_table { Query }
 import server/access_test { Customer }
 import server/scenarios { TestClient, anonymous }
 import server/two_worlds
@@ -10,7 +11,9 @@ import ./mixes { Recipe }
 import ./people { invited }
 import ./rig { dose, entry }
 import ./bench
+import ./bench_plan
 import ./catalog
+import ./takings
 
 // This finds each export by itself, and fails if it lets in a visitor or someone who has left, or
 // lets one person at another's data. What the whole crew shares is listed.
@@ -26,6 +29,7 @@ test "each route keeps users apart" with scenarios {
     :shared("/_calls/chart/* /_calls/checking/*"),
     :shared("/_calls/backlog/* /_calls/bench_log/* /_calls/bench_plan/*"),
     :shared("/_calls/bench/* except /_calls/bench/retire"),
+    :shared("/_calls/takings/take_jar"),
   ])
 }
 
@@ -66,6 +70,7 @@ fn set_up_users(name: Str) -> Customer {
   recipe = Recipe { name: "Spud mud", plan }
   mix_id = engineer.send(Server.mixes.save(plan, recipe.name))
   _ = engineer.send(Server.mixes.update(mix_id, Edit.of(recipe, recipe)))
+  take_a_jar(engineer, name)
   Customer {
     people: [engineer],
     staff: [lead],  // They may see every user's data.
@@ -73,10 +78,25 @@ fn set_up_users(name: Str) -> Customer {
     refused: [
       (signed_out, members_only),
       (anonymous(), members_only),
-      (crew, "/_calls/bench/record /_calls/catalog/* except /_calls/catalog/list"),
+      (
+        crew,
+        "/_calls/bench/record /_calls/takings/take_jar /_calls/catalog/* except /_calls/catalog/list",
+      ),
     ],
     leavers: [(leaver, lead.new_call(Server.people.set_disabled(leaver_id, true)))],
   }
+}
+
+// This leaves the engineer holding a jar, which they've also released once.
+fn take_a_jar(engineer: TestClient, name: Str) {
+  jar = new_pair(engineer, "{name}'s other")
+  _ = engineer.send(
+    Server.mixes.save(Plan { fluid_id: jar.fluid_id, doses: [jar.first, jar.second] }, "Pill")
+  )
+  engineer.send(Server.takings.take_jar(jar))
+  mine = engineer.send(Server.bench_plan.list(Query { filter: "mine:true" })).page.rows
+  engineer.send(Server.takings.release(Seen.of(mine[0].taking else panic("it was taken"))))
+  engineer.send(Server.takings.take_jar(jar))
 }
 
 pub fn new_pair(engineer: TestClient, name: Str) -> Pair {

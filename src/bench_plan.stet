@@ -2,29 +2,48 @@
 import extra/data_table { Query, ServerPage }
 import server/backend { User }
 import ../share/pairs { Pair }
+import ./access
 import ./backlog { Jar }
 import ./catalog
 import ./planning { PlannedJar }
 import ./state { State }
+import ./takings { Taking }
 
-pub data ListedJar { jar: Jar }
+// A jar with no mixes is a taken one that's no longer needed.
+pub data ListedJar { jar: Jar, taking: Taking?, is_mine: Bool, may_take: Bool, may_release: Bool }
 
 // `size` counts the jars before any search or filter.
 pub data BenchPlan { size: Int, page: ServerPage<ListedJar> }
 
 // The jars are planned before the query is looked at, so it can't change one.
-export query list(_: User, db: State, query: Query) -> BenchPlan {
+export query list(user: User, db: State, query: Query) -> BenchPlan {
   (jars, names) = (planning.all_jars(db), NameOrder.of(db))
   (fluid_ids, words) = (query.filter_values("fluid"), query.search_words())
+  only_mine = query.filter_value("mine") != ""
   var matches = jars.filter(it => {
     (fluid_ids.is_empty() or fluid_ids.has(it.pair.fluid_id))
+      and (not only_mine or is_mine(user, it))
       and (words.is_empty() or backlog.has_words(shown(db, names, it), words))
   })
 
   matches.sort_by(it => names.place_of(it))
   page = query.page_of(matches)
-  rows = page.rows.map(it => ListedJar { jar: shown(db, names, it) })
+  rows = page.rows.map(it => listed(db, user, names, it))
   BenchPlan { size: jars.size, page: ServerPage { rows, total: page.total, query } }
+}
+
+fn is_mine(user: User, planned: PlannedJar) -> Bool {
+  planned.taking is some(taking) and access.is_taker(user, taking)
+}
+
+fn listed(db: State, user: User, names: NameOrder, planned: PlannedJar) -> ListedJar {
+  ListedJar {
+    jar: shown(db, names, planned),
+    taking: planned.taking.map(it => takings.shown(db, it)),
+    is_mine: is_mine(user, planned),
+    may_take: planned.taking is none and access.is_engineer(user),
+    may_release: planned.taking is some(taking) and access.may_release(user, taking),
+  }
 }
 
 fn shown(db: State, names: NameOrder, planned: PlannedJar) -> Jar {

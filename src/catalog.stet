@@ -117,7 +117,7 @@ export mutation remove_additive(user: User, edit db: State, seen: Seen<Additive>
   access.check_may_correct_catalog(user)
   saved = additive(db, seen.value.id)
   seen.check_unchanged(saved)
-  if db.uses_material(saved.id) { fail is_in_use(saved.name) }
+  check_unused(db, saved.id, saved.name)
   db.additives.remove(saved.id)
 }
 
@@ -125,12 +125,18 @@ export mutation remove_fluid(user: User, edit db: State, seen: Seen<Fluid>) {
   access.check_may_correct_catalog(user)
   saved = fluid(db, seen.value.id)
   seen.check_unchanged(saved)
-  if db.uses_material(saved.id) { fail is_in_use(saved.name) }
+  check_unused(db, saved.id, saved.name)
   db.fluids.remove(saved.id)
 }
 
-fn is_in_use(name: Str) -> calls.CallError {
-  calls.invalid("{name} has to stay, since a test or a saved mix uses it.")
+fn check_unused(db: State, id: Str, name: Str) {
+  if db.uses_material(id) {
+    fail calls.invalid("{name} has to stay, since a test or a saved mix uses it.")
+  }
+
+  if db.takings.count_by(it => it.material, id) > 0 {
+    fail calls.invalid("{name} has to stay, since it's in a jar that someone has taken.")
+  }
 }
 
 // A second entry for one additive would split its tests in two, and so could hide a failure.

@@ -1,14 +1,14 @@
 // Which jars to mix, so that a few tests answer for all the untested pairs of the saved mixes.
 import ../share/pairs { Dose, Pair }
 import ./checking
-import ./state { Mix, State }
+import ./state { Mix, State, Taking }
 
 // An untested pair, and the name of the saved mix that has it.
 data Need { pair: Pair, mix: Text }
 
-// What the saved mixes have of two additives in one base fluid. Each pair is `in_order`, so two of
-// them can be compared by their amounts alone.
-data Group { needs: List<Need> = [], passed: List<Pair> = [] }
+// What the saved mixes and the takers have of two additives in one base fluid. Each pair is
+// `in_order`, so two of them can be compared by their amounts alone.
+data Group { needs: List<Need> = [], passed: List<Pair> = [], takings: List<Taking> = [] }
 
 type GroupKey = (Text, Text, Text)
 
@@ -22,7 +22,11 @@ fn covers(jar: Pair, need: Pair) -> Bool {
 
 // A jar serves those of `needs` that it covers. A group's jars share that list, since one each
 // could take the square of the memory.
-pub type PlannedJar { pub readonly pair: Pair, needs: Frozen<List<Need>> }
+pub type PlannedJar {
+  pub readonly pair: Pair,
+  pub readonly taking: Taking?,
+  needs: Frozen<List<Need>>,
+}
 
 // The oldest mix is first.
 pub fn PlannedJar.mixes(self) -> List<Text> {
@@ -31,16 +35,34 @@ pub fn PlannedJar.mixes(self) -> List<Text> {
 
 pub fn PlannedJar.mix_count(self) -> Size { @needs.count(need => covers(@pair, need.pair)) }
 
-pub fn all_jars(db: State) -> List<PlannedJar> {
+pub fn all_jars(db: State) -> List<PlannedJar> { jars_in(db, only: none) }
+
+// Whether this jar is on the plan, and free. Other changes wait while a jar is being taken, so this
+// plans just the jar's own group.
+pub fn offers(db: State, jar: Pair) -> Bool {
+  jars_in(db, only: group_key(jar)).any(it => it.taking is none and it.pair == jar)
+}
+
+fn jars_in(db: State, only: GroupKey? = none) -> List<PlannedJar> {
   var jars = List<PlannedJar>()
-  for _, group in groups_in(db) { jars.append(jars_for(db, group)) }
+  for _, group in groups_in(db, only) { jars.append(jars_for(db, group)) }
   jars
 }
 
-fn groups_in(db: State) -> Map<GroupKey, Group> {
+fn is_in(pair: Pair, only: GroupKey?) -> Bool { only is none or only == group_key(pair) }
+
+fn groups_in(db: State, only: GroupKey?) -> Map<GroupKey, Group> {
   var groups = Map<GroupKey, Group>()
   for mix in db.mixes.all().values() {
-    for pair in mix.plan.pairs() { add_pair(edit groups, db, pair.in_order(), mix) }
+    for pair in mix.plan.pairs().map(it => it.in_order()) {
+      if is_in(pair, only) { add_pair(edit groups, db, pair, mix) }
+    }
+  }
+
+  for taking in db.takings.all().values() {
+    if is_in(taking.jar, only) {
+      groups.get_or_insert(group_key(taking.jar), Group {}).takings.push(taking)
+    }
   }
 
   groups
@@ -59,7 +81,22 @@ fn add_pair(edit groups: Map<GroupKey, Group>, db: State, pair: Pair, mix: Mix) 
 
 fn jars_for(db: State, group: Group) -> List<PlannedJar> {
   needs = Frozen.of(group.needs)
-  free_jars(db, needs, group.passed).map(pair => PlannedJar { pair, needs })
+  taken = group.takings.map(taking => taken_jar(db, taking, needs))
+
+  // The needs that a taken jar serves leave the group.
+  serving = taken.filter(jar => jar.mix_count() > 0)
+  left = Frozen.of(group.needs.filter(need => not serving.any(jar => covers(jar.pair, need.pair))))
+  taken
+    + free_jars(db, left, group.passed).map(pair => PlannedJar { pair, taking: none, needs: left })
+}
+
+// A pass would be disputed if a failure counts against its jar, so such a jar serves nothing.
+fn taken_jar(db: State, taking: Taking, needs: Frozen<List<Need>>) -> PlannedJar {
+  if is_warned_against(db, taking.jar) {
+    return PlannedJar { pair: taking.jar, taking, needs: Frozen.of([]) }
+  }
+
+  PlannedJar { pair: taking.jar, taking, needs }
 }
 
 fn free_jars(db: State, needs: [Need], passed: [Pair]) -> List<Pair> {

@@ -117,6 +117,28 @@ pub MixIndexes is store.Indexes<Text, Mix> {
   }
 }
 
+// A jar that an engineer is mixing. The row goes when the taking ends.
+pub data Taking { jar: Pair, taker_id: Text, taken_at: Moment }
+
+pub type JarKey = (Text, Text, Text, Int, Int)
+
+// This is the same whichever additive comes first.
+pub fn jar_key(jar: Pair) -> JarKey {
+  Pair { fluid_id, first, second } = jar.in_order()
+  (fluid_id, first.additive_id, second.additive_id, first.amount.units, second.amount.units)
+}
+
+pub data TakingIndexes { taker: store.Index<Text>, material: store.Index<Text> }
+
+pub TakingIndexes is store.Indexes<JarKey, Taking> {
+  fn add_keys(edit self, _key: JarKey, saved: Taking) {
+    @taker.add(saved.taker_id)
+    @material.add(saved.jar.fluid_id)
+    @material.add(saved.jar.first.additive_id)
+    @material.add(saved.jar.second.additive_id)
+  }
+}
+
 // Everyone who is signed in may see all of these rows, so none of them is private.
 pub type State {
   // By user id. Show these to others, and not email addresses.
@@ -127,6 +149,9 @@ pub type State {
 
   // By number, from 1.
   pub tests: store.Table<Int, BenchTest, store.InMemory, TestIndexes> = store.Table(),
+
+  // By jar, so there's no room for a second taker.
+  pub takings: store.Table<JarKey, Taking, store.InMemory, TakingIndexes> = store.Table(),
 }
 
 pub State is store.Tables
@@ -177,7 +202,7 @@ pub State is saved_state.Stored {
   // nothing is saved.
   fn rules(before: State, after: State, edit tx: saved_state.Tx) {
     // A new table won't compile until it's listed here, as a reminder to give it rules.
-    State { names: _, additives: _, fluids: _, mixes: _, tests: _ } = after
+    State { names: _, additives: _, fluids: _, mixes: _, tests: _, takings: _ } = after
 
     own_name = state_rules.sets_only_own_name(before, after, tx)
     kept_own_name = tx.keeps_rule("only a lead can set someone else's name", own_name)
@@ -226,6 +251,18 @@ pub State is saved_state.Stored {
     quota = state_rules.keeps_to_100_mixes_each(before, after)
     kept_quota = tx.keeps_rule("nobody has more than 100 saved mixes", quota)
     proved require kept_quota
+
+    takers = state_rules.only_engineers_take_jars(before, after, tx)
+    kept_takers = tx.keeps_rule("only an engineer takes a jar, and only a free one", takers)
+    proved require kept_takers
+
+    jar_quota = state_rules.keeps_to_50_jars_each(before, after)
+    kept_jar_quota = tx.keeps_rule("nobody has more than 50 jars", jar_quota)
+    proved require kept_jar_quota
+
+    enders = state_rules.only_taker_or_lead_releases(before, after, tx)
+    kept_enders = tx.keeps_rule("only its taker or a lead releases a jar", enders)
+    proved require kept_enders
   }
 
   fn invariants(before: State, after: State, edit checks: saved_state.Checks) {
@@ -249,6 +286,14 @@ pub State is saved_state.Stored {
     mixed = state_rules.mixes_use_the_catalog(before, after)
     kept_mixed = checks.keeps_rule("a mix is made from the catalog", mixed)
     proved require kept_mixed
+
+    jars = state_rules.takings_are_under_their_jars(before, after)
+    kept_jars = checks.keeps_rule("a jar has one taker at most", jars)
+    proved require kept_jars
+
+    taken = state_rules.takings_use_the_catalog(before, after)
+    kept_taken = checks.keeps_rule("a taken jar is made from the catalog", taken)
+    proved require kept_taken
 
     used = state_rules.keeps_what_is_used(before, after)
     kept_used = checks.keeps_rule("nothing in use leaves the catalog", used)

@@ -1,7 +1,7 @@
 // These tests break each rule in `State.rules` on purpose. The mutations never do, so nothing else
 // would notice if a rule were weakened or removed.
 
-import ../share/pairs { Amount, Dose }
+import ../share/pairs { Amount, Dose, Thousandths }
 import ./rig { dose }
 import ./roles { Role }
 
@@ -248,4 +248,78 @@ test "nobody has more than 100 saved mixes" {
   before.mixes.insert("99", mix_of("bo"))
   expect broken_from(before, "bo", :crew, db => db.mixes.put("new", mix_of("bo")))
     == "nobody has more than 100 saved mixes"
+}
+
+// ## Taken jars
+
+fn taking_by(taker_id: Str, lime: Amount = 4) -> Taking {
+  jar = Pair { fluid_id: "fresh", first: dose("gel", 25), second: dose("lime", lime) }
+  Taking { jar, taker_id, taken_at: Moment.epoch() }
+}
+
+fn State.put_taking(edit self, taking: Taking) { @takings.put(jar_key(taking.jar), taking) }
+
+fn with_anns_jar() -> State {
+  var start = starting_state()
+  start.put_taking(taking_by("ann"))
+  start
+}
+
+test "only an engineer takes a jar, in their own name, now, and only a free one" {
+  rule = "only an engineer takes a jar, and only a free one"
+  expect broken_by("bo", :engineer, db => db.put_taking(taking_by("bo"))) is none
+  expect broken_by("bo", :crew, db => db.put_taking(taking_by("bo"))) == rule
+  expect broken_by("bo", :lead, db => db.put_taking(taking_by("ann"))) == rule
+  postdated = Taking { ..taking_by("bo"), taken_at: Moment.epoch() + 1h }
+  expect broken_by("bo", :lead, db => db.put_taking(postdated)) == rule
+  expect broken_from(with_anns_jar(), "bo", :lead, db => db.put_taking(taking_by("bo"))) == rule
+}
+
+test "a jar can't get a second taker under another key" {
+  bos = taking_by("bo")
+  (key, jar) = each(
+    (jar_key(taking_by("bo", lime: 5).jar), bos.jar),
+    (JarKey(("fresh", "lime", "gel", 4_000, 25_000)), bos.jar.swapped()),
+  )
+
+  expect broken_from(with_anns_jar(), "bo", :lead, db => db.takings.put(key, Taking { ..bos, jar }))
+    == "a jar has one taker at most"
+}
+
+test "nobody has more than 50 jars" {
+  held = each(49, 50)
+  var before = starting_state()
+  for n in 1..=held {
+    before.put_taking(
+      taking_by("bo", lime: Amount.of(Thousandths.units(n)) else panic("it's small"))
+    )
+  }
+
+  expected: Text? = if held == 49 { none } else { "nobody has more than 50 jars" }
+  expect broken_from(before, "bo", :lead, db => db.put_taking(taking_by("bo"))) == expected
+}
+
+test "only its taker or a lead releases a jar" {
+  (before, key) = (with_anns_jar(), jar_key(taking_by("ann").jar))
+  expect broken_from(before, "ann", :engineer, db => db.takings.remove(key)) is none
+  expect broken_from(before, "bo", :lead, db => db.takings.remove(key)) is none
+  expect broken_from(before, "bo", :engineer, db => db.takings.remove(key))
+    == "only its taker or a lead releases a jar"
+}
+
+test "a taken jar is made from the catalog, and is enough to keep its materials there" {
+  good = taking_by("bo")
+  jar = each(
+    Pair { ..good.jar, fluid_id: "x" },
+    Pair { ..good.jar, first: dose("a", 1) },
+    Pair { ..good.jar, second: dose("x", 1) },
+  )
+
+  expect broken_by("bo", :lead, db => db.put_taking(Taking { ..good, jar }))
+    == "a taken jar is made from the catalog"
+
+  var before = State { ..with_anns_jar(), tests: store.Table(), mixes: store.Table() }
+  rule = "nothing in use leaves the catalog"
+  expect broken_from(before, "bo", :lead, db => db.additives.remove(each("gel", "lime"))) == rule
+  expect broken_from(before, "bo", :lead, db => db.fluids.remove("fresh")) == rule
 }

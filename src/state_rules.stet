@@ -2,7 +2,7 @@
 // change to them. They share nothing with access.stet, so a slip there can't loosen them too.
 import time
 import server/saved_state { Tx }
-import ../share/pairs { Dose }
+import ../share/pairs { Dose, Pair }
 import ./catalog_names
 import ./roles { Role }
 import ./state { BenchTest, State }
@@ -72,11 +72,15 @@ fn uses_additive(db: State, id: Str) -> Bool {
   db.tests.all().values().any(it => {
     it.pair.first.additive_id == id or it.pair.second.additive_id == id
   }) or db.mixes.all().values().any(it => it.plan.doses.any(dose => dose.additive_id == id))
+    or db.takings.all().values().any(it => {
+      it.jar.first.additive_id == id or it.jar.second.additive_id == id
+    })
 }
 
 fn uses_fluid(db: State, id: Str) -> Bool {
   db.tests.all().values().any(it => it.pair.fluid_id == id)
     or db.mixes.all().values().any(it => it.plan.fluid_id == id)
+    or db.takings.all().values().any(it => it.jar.fluid_id == id)
 }
 
 // ## Bench tests
@@ -177,6 +181,54 @@ pub fn keeps_to_100_mixes_each(before: State, after: State) -> Bool {
     before.mixes,
     saved => saved.owner_id,
     owner_id => after.mixes.count_by(it => it.owner, owner_id) <= 100,
+  )
+}
+
+// ## Taken jars
+
+// A taking is never edited, so it keeps its amounts and can't pass to someone else.
+pub fn only_engineers_take_jars(before: State, after: State, tx: Tx) -> Bool {
+  after.takings.all_changes(before.takings, (_, was, now) => {
+    saved = now else return true
+    was is none
+      and saved.taker_id == tx.user_id
+      and saved.taken_at == tx.now
+      and tx.role >= Role.engineer.rank()
+  })
+}
+
+pub fn keeps_to_50_jars_each(before: State, after: State) -> Bool {
+  after.takings.all_new_values(
+    before.takings,
+    saved => saved.taker_id,
+    taker_id => after.takings.count_by(it => it.taker, taker_id) <= 50,
+  )
+}
+
+pub fn only_taker_or_lead_releases(before: State, after: State, tx: Tx) -> Bool {
+  after.takings.all_old_rows(before.takings, saved => {
+    saved.taker_id == tx.user_id or tx.role >= Role.lead.rank()
+  })
+}
+
+// A key has one row, and this leaves each jar one key that it can be under.
+pub fn takings_are_under_their_jars(before: State, after: State) -> Bool {
+  after.takings.all_changes(before.takings, (key, _, now) => {
+    Pair { fluid_id, first, second } = (now else return true).jar
+    first.additive_id < second.additive_id
+      and key == (fluid_id, first.additive_id, second.additive_id, first.amount.units, second.amount.units)
+  })
+}
+
+pub fn takings_use_the_catalog(before: State, after: State) -> Bool {
+  after.takings.all_new_values(
+    before.takings,
+    saved => saved.jar,
+    jar => {
+      after.additives.has(jar.first.additive_id)
+        and after.additives.has(jar.second.additive_id)
+        and after.fluids.has(jar.fluid_id)
+    },
   )
 }
 

@@ -14,6 +14,7 @@ import ./main { play }
 import ./mixes
 import ./people { invited }
 import ./rig { dose, entry }
+import ./takings { Taking }
 
 // Ann and Bo are engineers, and Cy is crew. Both additives are in lb/bbl.
 pub data Well {
@@ -85,10 +86,16 @@ pub fn Well.rows(self, query: Query = Query {}) -> List<ListedJar> {
   @cy.send(Server.bench_plan.list(query)).page.rows
 }
 
-// Each jar is written as in "20 + 4: Spud Mid".
+// Each jar is written as in "20 + 4: Spud Mid", or once it's taken, "ann's 20 + 4: Spud Mid".
 pub fn Well.plan(self, query: Query = Query {}) -> List<Text> {
   @rows(query).map(row => {
     amounts = "{amount_text(row.jar.first.amount)} + {amount_text(row.jar.second.amount)}"
-    "{amounts}: {row.jar.mixes.join(" ")}"
+    whose = if row.taking is some(taking) { "{taking.taker}'s " } else { "" }
+    "{whose}{amounts}: {row.jar.mixes.join(" ")}"
   })
+}
+
+// The taking of the first jar on the plan that has one.
+pub fn Well.taking(self) -> Seen<Taking> {
+  Seen.of(@rows().filter_map(it => it.taking).first() else panic("no jar is taken"))
 }
