@@ -11,7 +11,7 @@ import ./account
 import ./catalog
 import ./mix_claims { shows_dose, shows_fluid }
 import ./roles { Role }
-import ./state { State }
+import ./state { State, jar_key }
 import ./validity { is_valid, is_valid_pair }
 
 pub type Notes = state.Notes
@@ -61,6 +61,7 @@ export mutation record(user: User, now: Now, edit db: State, entry: Entry) -> In
     recorded_at: now,
   })
 
+  db.takings.remove(jar_key(pair))  // Whoever had this jar needn't mix it now.
   number
 }
 

@@ -263,6 +263,10 @@ pub State is saved_state.Stored {
     enders = state_rules.only_taker_or_lead_releases(before, after, tx)
     kept_enders = tx.keeps_rule("only its taker or a lead releases a jar", enders)
     proved require kept_enders
+
+    endings = state_rules.tests_end_takings(before, after)
+    kept_endings = tx.keeps_rule("a test of a jar ends its taking", endings)
+    proved require kept_endings
   }
 
   fn invariants(before: State, after: State, edit checks: saved_state.Checks) {

@@ -307,6 +307,20 @@ test "only its taker or a lead releases a jar" {
     == "only its taker or a lead releases a jar"
 }
 
+test "a test ends the taking of exactly its jar, whoever records it" {
+  jar = taking_by("ann").jar
+  (pair, ends, expected): (Pair, Bool, Text?) = each(
+    (jar.swapped(), true, none),
+    (jar.swapped(), false, "a test of a jar ends its taking"),
+    (taking_by("ann", lime: 4.001).jar, true, "only its taker or a lead releases a jar"),
+  )
+
+  expect broken_from(with_anns_jar(), "bo", :engineer, db => {
+    db.tests.put(3, BenchTest { ..failure_by("bo"), pair })
+    if ends { db.takings.remove(jar_key(jar)) }
+  }) == expected
+}
+
 test "a taken jar is made from the catalog, and is enough to keep its materials there" {
   good = taking_by("bo")
   jar = each(

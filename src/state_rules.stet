@@ -5,7 +5,7 @@ import server/saved_state { Tx }
 import ../share/pairs { Dose, Pair }
 import ./catalog_names
 import ./roles { Role }
-import ./state { BenchTest, State }
+import ./state { BenchTest, JarKey, State, jar_key }
 
 pub fn sets_only_own_name(before: State, after: State, tx: Tx) -> Bool {
   tx.role >= Role.lead.rank()
@@ -206,9 +206,22 @@ pub fn keeps_to_50_jars_each(before: State, after: State) -> Bool {
 }
 
 pub fn only_taker_or_lead_releases(before: State, after: State, tx: Tx) -> Bool {
-  after.takings.all_old_rows(before.takings, saved => {
-    saved.taker_id == tx.user_id or tx.role >= Role.lead.rank()
+  after.takings.all_changes(before.takings, (key, was, _) => {
+    saved = was else return true
+    saved.taker_id == tx.user_id or tx.role >= Role.lead.rank() or records(before, after, key)
   })
+}
+
+// Whether the change adds a test of this jar.
+fn records(before: State, after: State, key: JarKey) -> Bool {
+  not after.tests.all_changes(before.tests, (_, was, now) => {
+    saved = now else return true
+    was is not none or jar_key(saved.pair) != key
+  })
+}
+
+pub fn tests_end_takings(before: State, after: State) -> Bool {
+  after.tests.all_new_values(before.tests, saved => saved.pair, pair => not after.takings.has(jar_key(pair)))
 }
 
 // A key has one row, and this leaves each jar one key that it can be under.

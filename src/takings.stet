@@ -46,3 +46,8 @@ export mutation release(user: User, edit db: State, seen: Seen<Taking>) {
   seen.check_unchanged(shown(db, saved))
   db.takings.remove(key)
 }
+
+// For someone who can no longer record a test.
+pub fn release_all(edit db: State, taker_id: Str) {
+  for key in db.takings.all_with_key(it => it.taker, taker_id).keys() { db.takings.remove(key) }
+}

@@ -1,9 +1,13 @@
 import tasks
 import extra/data_table { Query }
 import server/scenarios { kill, start, wait }
+import ../share/marks { Outcome }
 import ./backlog
+import ./bench
 import ./catalog
 import ./mixes
+import ./people { id_of }
+import ./rig { entry }
 import ./well { Well, on_well }
 
 with scenarios
@@ -124,5 +128,81 @@ test "a taken jar outlasts its mixes, and keeps its materials in the catalog" {
     expect well.plan() == ["ann's 20 + 4: "] and removals(well) == ["kept", "kept"]
     well.ann.send(Server.takings.release(well.taking()))
     expect well.plan() == [] and removals(well) == ["removed", "removed"]
+  })
+}
+
+// ## Other ways in which a taking ends
+
+test "anyone's test of exactly that jar ends a taking, and retiring it doesn't bring that back" {
+  on_well(well => {
+    ann_takes_the_jar(well)
+    outcome = each(Outcome.all)
+    number = well.record(outcome, well.jar(20, 4).swapped())
+    expect well.plan().size == if outcome == :pass { 0 } else { 3 }
+    expect well.rows().all(it => it.taking is none)
+    well.retire(number)
+    expect well.plan() == free
+  })
+}
+
+test "a test of another jar ends no taking, even if it leaves no need" {
+  on_well(well => {
+    ann_takes_the_jar(well)
+    _ = well.record(:pass, Pair { ..well.jar(20, 4), fluid_id: well.sea })
+    _ = well.record(:failure, well.jar(20.001, 4.001))
+    expect well.plan() == anns
+    well.retire(2)
+    _ = well.record(:pass, well.jar(20, 4.001))
+    expect well.plan() == ["ann's 20 + 4: "]
+  })
+}
+
+test "a taking ends for good when its taker becomes crew or is disabled" {
+  on_well(well => {
+    ann_takes_the_jar(well)
+    delete_the_mixes(well)
+    (ann_id, is_demoted) = (id_of(well.lead, "ann"), each(true, false))
+    for is_out in [true, false] {
+      if is_demoted {
+        well.lead.send(Server.people.set_role(ann_id, if is_out { :crew } else { :engineer }))
+      } else {
+        well.lead.send(Server.people.set_disabled(ann_id, is_out))
+      }
+
+      expect well.plan() == []
+    }
+
+    expect removals(well) == ["removed", "removed"]
+  })
+}
+
+test "a taker keeps their jar as a lead or an engineer, and when someone else leaves" {
+  on_well(well => {
+    ann_takes_the_jar(well)
+    (ann_id, bo_id) = (id_of(well.lead, "ann"), id_of(well.lead, "bo"))
+    well.lead.send(Server.people.set_role(ann_id, :lead))
+    well.lead.send(Server.people.set_role(ann_id, :engineer))
+    well.lead.send(Server.people.set_disabled(ann_id, false))
+    well.lead.send(Server.people.set_role(bo_id, :crew))
+    well.lead.send(Server.people.set_disabled(bo_id, true))
+    expect well.plan() == anns
+  })
+}
+
+test "a take that races its own ending never leaves the jar taken" {
+  on_well(well => {
+    (ann_id, jar) = (id_of(well.lead, "ann"), well.jar(20, 4))
+    (ending, taker) = (each("demotion", "disabling", "test"), each(0, 1))
+    replies = tasks.map_index(2, i => {
+      if i == taker { return well.ann.post_call(Server.takings.take_jar(jar)) }
+      match ending {
+        "demotion" => well.lead.post_call(Server.people.set_role(ann_id, :crew))
+        "disabling" => well.lead.post_call(Server.people.set_disabled(ann_id, true))
+        else => well.bo.post_call(Server.bench.record(entry(:failure, jar)))
+      }
+    })
+
+    expect replies[1 - taker].status() < 300 and replies[taker].status() < 500
+    expect well.rows().all(it => it.taking is none)
   })
 }
