@@ -33,6 +33,15 @@
 .tally-bar { display: flex; gap: 2px; width: 15rem; max-width: 100%; height: .5rem; margin-block: .375rem }
 .tally-bar span { border-radius: 2px; background: var(--edge) }
 
+.jar-buttons { display: flex; justify-content: end; gap: .5rem }
+.taker small { display: block; color: var(--muted-foreground) }
+
+/* On a tablet, the plan's columns give way, so that its buttons stay in view. */
+@media (48rem < width < 72rem) {
+  .jars td { min-width: 0; padding-inline: .5rem; white-space: normal }
+  .jars th { padding-inline: .5rem }
+}
+
 .notes { white-space: pre-wrap; overflow-wrap: anywhere }
 .unit { white-space: nowrap; color: var(--muted-foreground); font-weight: 400 }
 
@@ -50,10 +59,10 @@
 .account-name { max-width: 9rem; overflow: hidden; text-overflow: ellipsis; white-space: nowrap }
 
 /* On a tablet, the top bar has room only for the links' words. */
-@media (width < 72rem) { .account-name { display: none } }
-@media (48rem <= width < 64rem) {
+@media (width < 76rem) { .account-name { display: none } }
+@media (48rem < width < 68rem) {
   .shell > header nav svg { display: none }
-  .shell > header nav a { padding-inline: .4rem }
+  .shell > header nav a { padding-inline: .25rem }
 }
 
 /* A dialog may be drawn inside a table's cell. */

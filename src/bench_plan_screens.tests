@@ -1,17 +1,20 @@
 // The Bench screen.
 import test_tabs { BrowserTab, css }
+import extra/data_table { Query }
 import server/scenarios { wait }
 import ../share/materials { Name }
 import ../share/pairs { Pair }
 import ../share/plans { Plan }
+import ./bench_plan
 import ./mixes
 import ./rig { dose }
+import ./takings
 import ./well { Well, on_empty_well, on_well }
 
 with scenarios, test_tabs
 
 fn rows_on(tab: BrowserTab) -> List<Text> {
-  tab.texts(css("tbody td")).chunks(6).map(row => row[..5].join("|"))
+  tab.texts(css("tbody td")).chunks(7).map(row => row[..5].join("|"))
 }
 
 const joint = "Bentonite + Lime at 20 lb/bbl + 4 lb/bbl in Fresh water"
@@ -78,5 +81,98 @@ test "55 jars are on pages of 25, 25 and 5" {
     }
 
     expect pages[0] + pages[1] + pages[2] == expected
+  })
+}
+
+// ## Taking jars
+
+fn takers_on(tab: BrowserTab) -> List<Text> { tab.texts(css("tbody td:nth-child(6)")) }
+fn buttons_on(tab: BrowserTab) -> Text { tab.texts(css("tbody button, tbody a")).join(" ") }
+
+test "everyone sees who took a jar and when, and only they and a lead can release it" {
+  on_well(well => {
+    (ann, bo) = (well.ann.open_tab("/bench"), well.bo.open_tab("/bench"))
+    (cy, lead) = (well.cy.open_tab("/bench"), well.lead.open_tab("/bench"))
+    expect takers_on(cy) == ["Nobody"] and buttons_on(bo) == "Take Record"
+    ann.set_network(each(:ok, :lost_reply(1)))
+    ann.click("Take {joint}")
+    wait(2m)
+    expect [ann, bo, cy, lead].map(buttons_on) == ["Release Record", "Record", "", "Release Record"]
+    expect takers_on(cy) == ["ann Mar 1, 2027, 9:00 AM"] and rows_on(cy) == [joint_row]
+
+    if each(true, false) {
+      ann.click("Release {joint}")
+    } else {
+      lead.click("Release {joint}")
+      expect lead.is_visible("Release ann's jar?")
+      lead.click("Release jar")
+    }
+
+    wait(2s)
+    expect takers_on(cy) == ["Nobody"] and buttons_on(bo) == "Take Record"
+  })
+}
+
+test "someone whose take arrives second is told who has the jar" {
+  on_well(well => {
+    bo = well.bo.open_tab("/bench")
+    bo.set_network(:late_request(5s))
+    bo.click("Take {joint}")
+    well.ann.send(Server.takings.take_jar(well.jar(20, 4)))
+    wait(6s)
+    expect bo.is_visible("ann has already taken this jar.")
+  })
+}
+
+test "a lead who is deciding about one taking doesn't release the next" {
+  on_well(well => {
+    well.ann.send(Server.takings.take_jar(well.jar(20, 4)))
+    lead = well.lead.open_tab("/bench")
+    lead.click("Release {joint}")
+    well.ann.send(Server.takings.release(well.taking()))
+    well.bo.send(Server.takings.take_jar(well.jar(20, 4)))
+    wait(2s)
+    if lead.is_visible("Release jar") { lead.click("Release jar") }
+    expect well.plan() == ["bo's 20 + 4: Spud Mid Deep Pill"]
+  })
+}
+
+test "a taken jar that serves nothing says so, and can still be recorded" {
+  on_well(well => {
+    well.ann.send(Server.takings.take_jar(well.jar(20, 4)))
+    _ = well.record(:failure, well.jar(15, 3))
+    tab = well.ann.open_tab("/bench")
+    expect tab.texts(css("tbody td:nth-child(5)")) == ["Pill", "No longer needed"]
+    expect buttons_on(tab) == "Take Record Release Record"
+  })
+}
+
+test "an engineer holds up to 50 jars, and can narrow the plan to them" {
+  on_empty_well(well => {
+    save_mix_of_11(well)
+    for row in well.rows(Query { page_size: 50 }) {
+      pair = Pair {
+        fluid_id: well.fresh,
+        first: row.jar.first.dose(),
+        second: row.jar.second.dose(),
+      }
+
+      well.ann.send(Server.takings.take_jar(pair))
+    }
+
+    (ann, bo) = (well.ann.open_tab("/bench?page=3"), well.bo.open_tab("/bench"))
+    last = "X9 + X10 at 1 lb/bbl + 1 lb/bbl in Fresh water"
+    ann.click("Take {last}")
+    expect ann.is_visible("You have 50 jars. Record or release one to make room.")
+    well.ann.send(Server.takings.release(well.taking()))
+    ann.click("Take {last}")
+    expect buttons_on(ann).ends_with("Take Record Release Record")
+
+    for tab in [ann, bo] { tab.click("My jars") }
+    expect rows_on(ann).size == 25 and rows_on(ann)[0].starts_with("X0 + X2|")
+    expect well.ann.send(Server.bench_plan.list(Query { filter: "mine:true" })).page.total == 50
+    expect rows_on(bo) == []
+    bo.click("My jars")
+    expect rows_on(bo).size == 25
   })
 }

@@ -71,7 +71,8 @@ pub fn keeps_what_is_used(before: State, after: State) -> Bool {
 fn uses_additive(db: State, id: Str) -> Bool {
   db.tests.all().values().any(it => {
     it.pair.first.additive_id == id or it.pair.second.additive_id == id
-  }) or db.mixes.all().values().any(it => it.plan.doses.any(dose => dose.additive_id == id))
+  })
+    or db.mixes.all().values().any(it => it.plan.doses.any(dose => dose.additive_id == id))
     or db.takings.all().values().any(it => {
       it.jar.first.additive_id == id or it.jar.second.additive_id == id
     })
@@ -221,7 +222,11 @@ fn records(before: State, after: State, key: JarKey) -> Bool {
 }
 
 pub fn tests_end_takings(before: State, after: State) -> Bool {
-  after.tests.all_new_values(before.tests, saved => saved.pair, pair => not after.takings.has(jar_key(pair)))
+  after.tests.all_new_values(
+    before.tests,
+    saved => saved.pair,
+    pair => not after.takings.has(jar_key(pair)),
+  )
 }
 
 // A key has one row, and this leaves each jar one key that it can be under.
@@ -229,7 +234,14 @@ pub fn takings_are_under_their_jars(before: State, after: State) -> Bool {
   after.takings.all_changes(before.takings, (key, _, now) => {
     Pair { fluid_id, first, second } = (now else return true).jar
     first.additive_id < second.additive_id
-      and key == (fluid_id, first.additive_id, second.additive_id, first.amount.units, second.amount.units)
+      and key
+        == (
+          fluid_id,
+          first.additive_id,
+          second.additive_id,
+          first.amount.units,
+          second.amount.units,
+        )
   })
 }
 

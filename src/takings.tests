@@ -5,7 +5,6 @@ import ../share/marks { Outcome }
 import ./backlog
 import ./bench
 import ./catalog
-import ./mixes
 import ./people { id_of }
 import ./rig { entry }
 import ./well { Well, on_well }
