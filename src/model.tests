@@ -9,11 +9,15 @@ import ../share/pairs { Dose, Pair }
 import ../share/plans { Plan, Tally }
 import ./backlog
 import ./bench
+import ./bench_plan { ListedJar }
 import ./catalog
 import ./chart
 import ./checking
 import ./mixes { Recipe }
+import ./people
+import ./plain_plan { MixPair, PlainJar, PlainTaking, plain_plan }
 import ./rig { Rig, dose, entry, on_rig }
+import ./takings
 
 with scenarios
 
@@ -32,15 +36,26 @@ type Step =
   | change(Person, Oldest, Batch)
   | delete(Person, Oldest)
   | remove(Person, Stuff)
+  | take_jar(Person, Oldest)
+  | release(Person, Oldest)
+  | record_jar(Person, Oldest, Outcome)
+  | demote_ann_briefly
   | crash
 
 type Steps = List<Step> where it.size <= 20
 
 data PlainTest { author: Person, plan: Plan, outcome: Outcome, is_retired: Bool = false }
 data PlainMix { id: Text, owner: Person, recipe: Recipe }
-data Model { tests: List<PlainTest> = [], mixes: List<PlainMix> = [], removed: List<Text> = [] }
+
+data Model {
+  tests: List<PlainTest> = [],
+  mixes: List<PlainMix> = [],
+  takings: List<PlainTaking> = [],
+  removed: List<Text> = [],
+}
 
 fn client(rig: Rig, person: Person) -> TestClient { [rig.cy, rig.ann, rig.lead][Int(person)] }
+fn name_of(person: Person) -> Text { ["cy", "ann", "Lead engineer"][Int(person)] }
 fn id_of(rig: Rig, stuff: Stuff) -> Text { [rig.gel, rig.lime, rig.salt][Int(stuff)] }
 
 fn plan_of(rig: Rig, batch: Batch) -> Plan {
@@ -110,15 +125,26 @@ fn Model.verdict(self, pair: Pair) -> Verdict {
   verdict
 }
 
+fn Model.bench_plan(self, rig: Rig) -> List<PlainJar> {
+  pairs = @mixes.flat_map(mix => pairs_in(mix.recipe.plan)
+    .map(pair => MixPair { mix: mix.recipe.name, pair }))
+  plain_plan(rig.cy.send(Server.catalog.list()), pairs, @takings, pair => @verdict(pair).mark)
+}
+
+fn Model.record(edit self, rig: Rig, person: Person, jar: Pair, outcome: Outcome) {
+  plan = Plan { fluid_id: jar.fluid_id, doses: [jar.first, jar.second] }
+  reply = client(rig, person).post_call(Server.bench.record(entry(outcome, jar)))
+  if is_done(reply.status(), may: person != :cy, is_valid: @accepts(plan)) {
+    @tests.push(PlainTest { author: person, plan, outcome })
+    @takings.retain(it => it.jar != jar and it.jar != jar.swapped())
+  }
+}
+
 // Takes a step on both, and expects them to agree on whether it's allowed.
 fn Model.take_step(edit self, rig: Rig, step: Step, name: Str) {
   match step {
     :record(person, batch, outcome) => {
-      plan = plan_of(rig, Batch { ..batch, third: none })
-      reply = client(rig, person).post_call(Server.bench.record(entry(outcome, pairs_in(plan)[0])))
-      if is_done(reply.status(), may: person != :cy, is_valid: @accepts(plan)) {
-        @tests.push(PlainTest { author: person, plan, outcome })
-      }
+      @record(rig, person, pairs_in(plan_of(rig, batch))[0], outcome)
     }
     :retire(person, at) => {
       jar = copy (@tests.get(at) else return)
@@ -164,8 +190,35 @@ fn Model.take_step(edit self, rig: Rig, step: Step, name: Str) {
       expect (additive is none) == @removed.has(id)
       reply =
         client(rig, person).post_call(Server.catalog.remove_additive(Seen.of(additive else return)))
-      is_used = @tests.any(it => has(it.plan, id)) or @mixes.any(it => has(it.recipe.plan, id))
+      is_used = @tests.any(it => has(it.plan, id))
+        or @mixes.any(it => has(it.recipe.plan, id))
+        or @takings.any(it => it.jar.first.additive_id == id or it.jar.second.additive_id == id)
       if is_done(reply.status(), may: person == :lead, is_valid: not is_used) { @removed.push(id) }
+    }
+    :take_jar(person, at) => {
+      jar = copy (@bench_plan(rig).get(at) else return)
+      reply = client(rig, person).post_call(Server.takings.take_jar(jar.pair))
+      if is_done(reply.status(), may: person != :cy, is_valid: jar.taker is none) {
+        @takings.push(PlainTaking { jar: jar.pair, taker: name_of(person) })
+      }
+    }
+    :release(person, at) => {
+      jar = copy (@bench_plan(rig).get(at) else return)
+      seen = Seen.of(listed_jars(rig)[at].taking else return)
+      reply = client(rig, person).post_call(Server.takings.release(seen))
+      if is_done(reply.status(), may: jar.taker == name_of(person) or person == :lead) {
+        @takings.retain(it => it.jar != jar.pair)
+      }
+    }
+    :record_jar(person, at, outcome) => {
+      jar = copy (@bench_plan(rig).get(at) else return)
+      @record(rig, person, jar.pair.swapped(), outcome)
+    }
+    :demote_ann_briefly => {
+      ann_id = people.id_of(rig.lead, "ann")
+      rig.lead.send(Server.people.set_role(ann_id, :crew))
+      rig.lead.send(Server.people.set_role(ann_id, :engineer))
+      @takings.retain(it => it.taker != "ann")
     }
     :crash => {
       kill()
@@ -221,6 +274,22 @@ fn Model.expect_untested_list(self, rig: Rig) {
   }
 }
 
+fn listed_jars(rig: Rig) -> List<ListedJar> {
+  rig.cy.send(Server.bench_plan.list(Query { page_size: 100 })).page.rows
+}
+
+fn Model.expect_bench_plan(self, rig: Rig) {
+  expect listed_jars(rig).map(it => PlainJar {
+    pair: Pair {
+      fluid_id: it.jar.fluid.id,
+      first: it.jar.first.dose(),
+      second: it.jar.second.dose(),
+    },
+    taker: it.taking?.taker,
+    mixes: it.jar.mixes,
+  }) == @bench_plan(rig)
+}
+
 fn Model.expect_chart(self, rig: Rig) {
   for fluid_id in [rig.fresh, rig.brine] {
     records = rig.cy.send(Server.chart.of_fluid(fluid_id))?.records else panic("there are fluids")
@@ -241,6 +310,7 @@ fn run(steps: [Step]) {
       model.take_step(rig, step, "Mix {i}")
       model.expect_mixes(rig)
       model.expect_untested_list(rig)
+      model.expect_bench_plan(rig)
       model.expect_chart(rig)
     }
   })
@@ -276,5 +346,35 @@ test "the server agrees with a plain model, through a shift that has every mark"
     :delete(:lead, 0),
     :delete(:ann, 0),
     :remove(:lead, :gel),
+  ])
+}
+
+test "the server agrees with a plain model, through a shift in which jars are taken" {
+  (gel, lime) = (Scoop { stuff: :gel, level: :high }, Scoop { stuff: :lime, level: :low })
+  jar = Batch { in_brine: false, first: gel, second: lime, third: none }
+  other = Batch {
+    ..jar,
+    first: Scoop { ..lime, level: :high },
+    second: Scoop { ..gel, level: :low },
+  }
+
+  run([
+    :save(:cy, Batch { ..jar, third: Scoop { stuff: :salt, level: :low } }),
+    :take_jar(:cy, 0),
+    :take_jar(:ann, 0),
+    :take_jar(:lead, 0),
+    :take_jar(:lead, 2),
+    :save(:cy, other),
+    :crash,
+    :release(:cy, 1),
+    :release(:ann, 1),
+    :take_jar(:ann, 0),
+    :record_jar(:lead, 0, :failure),
+    :take_jar(:ann, 0),
+    :delete(:cy, 0),
+    :remove(:lead, :salt),
+    :demote_ann_briefly,
+    :release(:lead, 1),
+    :remove(:lead, :salt),
   ])
 }
