@@ -1,6 +1,6 @@
 #!/usr/bin/env python3
 """Fills the built server with years of tests and mixes, compares the largest grid with a plain
-model, and prints how long each screen's query takes."""
+model, works through the bench plan, and prints how long each screen's query takes."""
 import http.client
 import itertools
 import json
@@ -98,6 +98,25 @@ def check(lead):
     records = lead.timed("chart/of_fluid", fluid_id=fluids[0])["records"]
     assert sum(record["failures"] for record in records) == sum(test[:2] == (fluids[0], "failure") for test in tests)
     assert len(lead.timed("backlog/list", query={})["page"]["rows"]) == 25
+    check_bench_plan(lead)
+
+
+def pair_of(jar):
+    first, second = ({"additive_id": jar[side]["additive"]["id"], "amount": jar[side]["amount"]} for side in ("first", "second"))
+    return {"fluid_id": jar["fluid"]["id"], "first": first, "second": second}
+
+
+def check_bench_plan(lead):
+    assert len(lead.timed("bench_plan/list", query={})["page"]["rows"]) == 25
+    for row in lead.call("bench_plan/list", query={"page_size": 50})["page"]["rows"]:
+        lead.call("takings/take_jar", jar=pair_of(row["jar"]))
+    assert lead.timed("bench_plan/list", query={"search": "mix", "filter": "mine:true"})["page"]["total"] == 50
+
+    plan = lead.call("bench_plan/list", query={"page_size": 1000})
+    assert len(plan["page"]["rows"]) == plan["size"]
+    for row in plan["page"]["rows"]:
+        lead.call("bench/record", entry={"pair": pair_of(row["jar"]), "outcome": "pass", "tested_on": "2020-01-01", "notes": ""})
+    assert lead.call("backlog/list", query={})["size"] == lead.call("bench_plan/list", query={})["size"] == 0
 
 
 random.seed(1)
