@@ -44,6 +44,9 @@ export mutation record(user: User, now: Now, edit db: State, entry: Entry) -> In
     (old db).tests.row(result) is none and db.tests.differs_only_at((old db).tests, result)
   }
 
+  claim if succeeds { db.takings.row(jar_key(entry.pair)) is none }
+  claim db.takings.differs_only_at((old db).takings, jar_key(entry.pair))
+
   access.check_may_record(user)
   Entry { pair, outcome, tested_on, notes } = entry
   check_pair(db, pair)
@@ -65,7 +68,7 @@ export mutation record(user: User, now: Now, edit db: State, entry: Entry) -> In
   number
 }
 
-fn check_pair(db: State, pair: Pair) {
+pub fn check_pair(db: State, pair: Pair) {
   claim succeeds == is_valid_pair(db, pair)
 
   if pair.first.additive_id == pair.second.additive_id {

@@ -87,6 +87,12 @@ export mutation withdraw(staff: Staff, edit db: State, edit tx: Tx, id: Text) {
 }
 
 export mutation set_role(staff: Staff, edit db: State, edit tx: Tx, id: Text, role: Role) {
+  claim if succeeds and role == :crew {
+    takings.has_released_just(old db, db, id)
+  } else {
+    identical(db.takings, (old db).takings)
+  }
+
   members.set_role(edit tx, id, role.rank(), members.as_staff(staff), database)
   if role == :crew { takings.release_all(edit db, id) }
 }
@@ -99,6 +105,12 @@ export mutation set_disabled(
   id: Text,
   is_disabled: Bool,
 ) {
+  claim if succeeds and is_disabled {
+    takings.has_released_just(old db, db, id)
+  } else {
+    identical(db.takings, (old db).takings)
+  }
+
   if is_disabled {
     members.disable(edit tx, id, members.as_staff(staff), database)
     takings.release_all(edit db, id)

@@ -11,7 +11,7 @@ import ../share/plans { Plan }
 import ./catalog_names
 import ./roles { Role }
 import ./state_rules
-import ./validity { is_valid, is_valid_pair, is_valid_plan }
+import ./validity { is_valid, is_valid_pair, is_valid_plan, is_valid_taking }
 
 // A form shows the message that follows each `where`.
 pub type UserName = Text
@@ -126,6 +126,13 @@ pub type JarKey = (Text, Text, Text, Int, Int)
 pub fn jar_key(jar: Pair) -> JarKey {
   Pair { fluid_id, first, second } = jar.in_order()
   (fluid_id, first.additive_id, second.additive_id, first.amount.units, second.amount.units)
+}
+
+// The rules find a jar's taking by its key, so only this would notice a slip there.
+pub proof fn only_the_same_jar_has_the_same_key(one: Pair, other: Pair) {
+  require one.first.additive_id != one.second.additive_id
+
+  claim (jar_key(one) == jar_key(other)) == (one == other or one == other.swapped())
 }
 
 pub data TakingIndexes { taker: store.Index<Text>, material: store.Index<Text> }
@@ -313,6 +320,12 @@ pub State is saved_state.Stored {
     prove every id: Text {
       if checks.have_passed() and before.mixes.row(id) is none {
         if after.mixes.row(id) is some(saved) { is_valid_plan(after, saved.plan) }
+      }
+    }
+
+    prove every key: JarKey {
+      if checks.have_passed() and before.takings.row(key) is none {
+        if after.takings.row(key) is some(saved) { is_valid_taking(after, key, saved.jar) }
       }
     }
 

@@ -3,7 +3,7 @@
 import ../share/mark_claims { is_two_additives }
 import ../share/pairs { Dose, Pair }
 import ../share/plans { Plan }
-import ./state { State }
+import ./state { JarKey, State }
 
 spec fn is_valid_dose(db: State, dose: Dose) -> Bool {
   db.additives.row(dose.additive_id) is some(additive)
@@ -24,13 +24,34 @@ pub spec fn is_valid_plan(db: State, plan: Plan) -> Bool {
     and every dose in plan.doses { is_valid_dose(db, dose) }
 }
 
+pub spec fn is_valid_taking(db: State, key: JarKey, jar: Pair) -> Bool {
+  Pair { fluid_id, first, second } = jar
+  first.additive_id < second.additive_id
+    and key
+      == (fluid_id, first.additive_id, second.additive_id, first.amount.units, second.amount.units)
+    and db.fluids.row(fluid_id) is not none
+    and db.additives.row(first.additive_id) is not none
+    and db.additives.row(second.additive_id) is not none
+}
+
 pub spec fn is_valid(db: State) -> Bool {
   (every number: Int {
     if db.tests.row(number) is some(saved) { is_valid_pair(db, saved.pair) }
   })
-    and every id: Text {
+    and (every id: Text {
       if db.mixes.row(id) is some(saved) { is_valid_plan(db, saved.plan) }
+    })
+    and every key: JarKey {
+      if db.takings.row(key) is some(saved) { is_valid_taking(db, key, saved.jar) }
     }
 }
 
 pub proof fn a_new_server_is_valid() { claim is_valid(State {}) }
+
+pub proof fn a_jar_has_one_taker_at_most(db: State, one_key: JarKey, other_key: JarKey) {
+  require is_valid(db)
+
+  claim if db.takings.row(one_key) is some(one) and db.takings.row(other_key) is some(other) {
+    if one.jar == other.jar or one.jar == other.jar.swapped() { one_key == other_key }
+  }
+}
