@@ -1,15 +1,10 @@
 // What the claims in backlog.stet mean.
 part of backlog
 
-import ./mix_claims { has_failure, has_pass }
+import ./mix_claims { waits_on }
 
 spec fn Jar.pair(self) -> Pair {
   Pair { fluid_id: @fluid.id, first: @first.dose(), second: @second.dose() }
-}
-
-// Whether a mix has this pair, and no test speaks for it.
-spec fn waits_on(db: State, mix: Mix, pair: Pair) -> Bool {
-  mix.plan.has_pair(pair) and not has_pass(db, pair) and not has_failure(db, pair)
 }
 
 spec fn is_needed(db: State, pair: Pair) -> Bool {

@@ -5,7 +5,7 @@ import ../share/marks { Mark, Verdict }
 import ../share/materials { Fluid, Portion }
 import ../share/pairs { Dose, Pair }
 import ../share/plans { Cell, Grid, Plan, additive_ids, tally }
-import ./state { BenchTest, State }
+import ./state { BenchTest, Mix, State }
 
 // Where no failure counts against the plan, a pass is left out if one counts against its own jar.
 pub spec fn counts_as_pass(db: State, saved: BenchTest, planned: Pair) -> Bool {
@@ -23,6 +23,11 @@ pub spec fn has_failure(db: State, planned: Pair) -> Bool {
   any number: Int {
     db.tests.row(number) is some(saved) and is_relevant_failure(saved.finding(), planned)
   }
+}
+
+// Whether a mix has this pair, and no test speaks for it.
+pub spec fn waits_on(db: State, mix: Mix, pair: Pair) -> Bool {
+  mix.plan.has_pair(pair) and not has_pass(db, pair) and not has_failure(db, pair)
 }
 
 pub spec fn has_true_mark(db: State, planned: Pair, verdict: Verdict) -> Bool {
