@@ -3,7 +3,7 @@ part of backlog
 
 import ./mix_claims { waits_on }
 
-spec fn Jar.pair(self) -> Pair {
+pub spec fn Jar.pair(self) -> Pair {
   Pair { fluid_id: @fluid.id, first: @first.dose(), second: @second.dose() }
 }
 

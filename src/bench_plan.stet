@@ -1,4 +1,6 @@
 // The bench plan as people see it: in order, and a page at a time.
+part bench_plan_claims
+
 import extra/data_table { Query, ServerPage }
 import server/backend { User }
 import ../share/pairs { Pair }
@@ -8,6 +10,7 @@ import ./catalog
 import ./planning { PlannedJar }
 import ./state { State }
 import ./takings { Taking }
+import ./validity { is_valid }
 
 // A jar with no mixes is a taken one that's no longer needed.
 pub data ListedJar { jar: Jar, taking: Taking?, is_mine: Bool, may_take: Bool, may_release: Bool }
@@ -15,21 +18,101 @@ pub data ListedJar { jar: Jar, taking: Taking?, is_mine: Bool, may_take: Bool, m
 // `size` counts the jars before any search or filter.
 pub data BenchPlan { size: Int, page: ServerPage<ListedJar> }
 
-// The jars are planned before the query is looked at, so it can't change one.
+// The jars are planned without the query, so it can't change one.
 export query list(user: User, db: State, query: Query) -> BenchPlan {
+  spec all = planning.all_jars(db)
+  claim if succeeds {
+    result.size == all.size and every row in result.page.rows {
+      any planned in all { shows(row, planned) }
+    }
+  }
+
+  claim if is_valid(db) and succeeds {
+    every row in result.page.rows {
+      if row.may_take { is_worth_taking(db, row) }
+    }
+  }
+
+  // Each page is the next stretch of one list, which is made without the page's number or size.
+  claim if succeeds {
+    is_page_of(
+      result.page,
+      matches_in_order(db, user, NameOrder.of(db), all, narrowing_in(query)),
+      query,
+    ) catch _ {
+      false
+    }
+  }
+
   (jars, names) = (planning.all_jars(db), NameOrder.of(db))
-  (fluid_ids, words) = (query.filter_values("fluid"), query.search_words())
-  only_mine = query.filter_value("mine") != ""
-  var matches = jars.filter(it => {
-    (fluid_ids.is_empty() or fluid_ids.has(it.pair.fluid_id))
-      and (not only_mine or is_mine(user, it))
-      and (words.is_empty() or backlog.has_words(shown(db, names, it), words))
-  })
+  matches = matches_in_order(db, user, names, jars, narrowing_in(query))
+  page = page_from(db, user, names, matches, query)
+  proof if is_valid(db) {
+    prove every row in page.rows {
+      if row.may_take { is_worth_taking(db, row) }
+    } by {
+      a_free_jar_is_worth_taking(db, jars, row)
+    }
+  }
+
+  BenchPlan { size: jars.size, page }
+}
+
+data Narrowing { fluid_ids: List<Text>, only_mine: Bool, words: List<Text> }
+
+fn narrowing_in(query: Query) -> Narrowing {
+  Narrowing {
+    fluid_ids: query.filter_values("fluid"),
+    only_mine: query.filter_value("mine") != "",
+    words: query.search_words(),
+  }
+}
+
+fn matches_in_order(
+  db: State,
+  user: User,
+  names: NameOrder,
+  jars: [PlannedJar],
+  wanted: Narrowing,
+) -> List<PlannedJar> {
+  claim if succeeds {
+    every jar in result {
+      any planned in jars { identical(jar, planned) }
+    }
+  }
+
+  claim if succeeds {
+    every jar in jars { result.has(jar) == is_match(db, user, names, jar, wanted) }
+  }
+
+  var matches = List<PlannedJar>()
+  for done, jar in jars {
+    invariant identical(matches, jars[..done].filter(it => is_match(db, user, names, it, wanted)))
+
+    if not wanted.fluid_ids.is_empty() and not wanted.fluid_ids.has(jar.pair.fluid_id) { continue }
+    if wanted.only_mine and not is_mine(user, jar) { continue }
+    if wanted.words.is_empty() or backlog.has_words(shown(db, names, jar), wanted.words) {
+      matches.push(jar)
+    }
+  }
 
   matches.sort_by(it => names.place_of(it))
-  page = query.page_of(matches)
-  rows = page.rows.map(it => listed(db, user, names, it))
-  BenchPlan { size: jars.size, page: ServerPage { rows, total: page.total, query } }
+  matches
+}
+
+fn page_from(
+  db: State,
+  user: User,
+  names: NameOrder,
+  matches: [PlannedJar],
+  query: Query,
+) -> ServerPage<ListedJar> {
+  claim if succeeds { is_page_of(result, matches, query) }
+
+  start = min(query.offset(), matches.size)
+  rows =
+    matches[start..min(start + query.limit(), matches.size)].map(it => listed(db, user, names, it))
+  ServerPage { rows, total: matches.size, query }
 }
 
 fn is_mine(user: User, planned: PlannedJar) -> Bool {
@@ -37,6 +120,8 @@ fn is_mine(user: User, planned: PlannedJar) -> Bool {
 }
 
 fn listed(db: State, user: User, names: NameOrder, planned: PlannedJar) -> ListedJar {
+  claim if succeeds { shows(result, planned) }
+
   ListedJar {
     jar: shown(db, names, planned),
     taking: planned.taking.map(it => takings.shown(db, it)),

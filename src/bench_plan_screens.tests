@@ -81,6 +81,11 @@ test "55 jars are on pages of 25, 25 and 5" {
     }
 
     expect pages[0] + pages[1] + pages[2] == expected
+
+    // A page that has gone gives way to the last.
+    tab = well.cy.open_tab("/bench?page=4")
+    wait(2s)
+    expect tab.texts(css("tbody td:first-child")) == pages[2]
   })
 }
 
@@ -132,7 +137,7 @@ test "a lead who is deciding about one taking doesn't release the next" {
     well.ann.send(Server.takings.release(well.taking()))
     well.bo.send(Server.takings.take_jar(well.jar(20, 4)))
     wait(2s)
-    if lead.is_visible("Release jar") { lead.click("Release jar") }
+    lead.click("Release jar")
     expect well.plan() == ["bo's 20 + 4: Spud Mid Deep Pill"]
   })
 }
