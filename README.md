@@ -1,6 +1,6 @@
 # The Additive Mixing Chart
 
-A drilling crew's shared record of which fluid additives get along. Mud engineers record bench tests of two additives in a base fluid. Anyone with an account can enter a planned mix, and see each of its pairs marked passed, failed, disputed or untested, with the tests behind the mark. Mixes can be saved, their untested pairs make a to-do list for the bench, and a chart shows the whole catalog at once. NOTES.md has the rules, and who may do what.
+A drilling crew's shared record of which fluid additives get along. Mud engineers record bench tests of two additives in a base fluid. Anyone with an account can enter a planned mix, and see each of its pairs marked passed, failed, disputed or untested, with the tests behind the mark. Mixes can be saved, their untested pairs are listed, and a chart shows the whole catalog at once. The Bench screen turns those pairs into a shorter plan of jars to mix, and an engineer can take a jar so that nobody else mixes it. NOTES.md has the rules, and who may do what.
 
 In an amount, a point is always a decimal point, whatever the browser's language. So "1.200" is 1.2, and never twelve hundred.
 
@@ -30,8 +30,10 @@ About every change that the server can make (src/state_rules.stet). These are ch
 - All that a test or a saved mix uses is in the catalog and stays there, and no percentage in one is over 100.
 - A saved mix has 2 to 20 additives, each once, and nobody saves more than 100. Only its owner changes it, and only they or a lead delete it.
 - Only a lead changes someone else's name, and nobody is given a name that another person has. Here too, which spellings count as the same is only tested.
+- Only an engineer takes a jar, in their own name, and nobody has more than 50. A jar has one taker at most, and a taking is never edited. Its additives and base fluid stay in the catalog.
+- A test of exactly that jar always ends a taking. Otherwise only its taker or a lead can end it.
 
-The server won't start on saved tests or mixes that break the rules about materials, amounts, dates or a mix's additives. It's proved that the rows are then always valid (src/validity.stet), which the claims below rely on.
+The server won't start on saved tests, mixes or taken jars that break the rules about materials, amounts, dates, a mix's additives or a jar's one taker. It's proved that the rows are then always valid (src/validity.stet), which the claims below rely on.
 
 About what the server answers (src/mix_claims.stet, and the claims on each export):
 - The grid of a planned or saved mix has just one square for each pair. Its mark, and its counts of passes and failures, are those that all the saved tests give it. A plan is refused only if it breaks the rules for a mix.
@@ -42,8 +44,17 @@ About what the server answers (src/mix_claims.stet, and the claims on each expor
 - Recording a test, retiring one and saving a new mix are refused only if the rules forbid it, and save what was sent.
 - Recording a test leaves every other test as it was, so a pass can't retire a failure. Retiring a test, and saving, changing or deleting a mix, likewise touch no other.
 
-About the page's logic (site/src/sketch.stet and site/src/plot_claims.stet):
+About the bench plan (src/plan_claims.stet, and the claims in src/bench_plan.stet, src/takings.stet and src/people.stet):
+- If every jar that serves a mix were recorded as a pass, no saved mix would have an untested pair.
+- Each untested pair of each saved mix is covered by a jar that names that mix. A jar names a mix only if it covers an untested pair of a mix of that name, and no failure counts against it.
+- No jar is offered, or can be taken, if it serves no mix or a standing failure counts against it. Which jars the plan chooses, among those that would do, is only tested.
+- A search, a filter or a page changes no jar's amounts or mixes. The pages are one stretch after another of a list of just the matching jars. Whether a jar has the words searched for is only tested.
+- Taking or releasing a jar changes no test and no mix, and so no mark, and touches no other jar's taking. Nor does recording a test end any taking but its own jar's.
+- Disabling someone, or making them crew, ends all their takings and nobody else's. Enabling them, or giving them another role, changes none.
+
+About the page's logic (site/src/sketch.stet, site/src/lab_barrel.stet and site/src/plot_claims.stet):
 - The plan that's made from a mix's fields has every line's additive and amount.
+- The number to measure for a lab barrel is the exact one, rounded up to 0.001. Whether it's labeled g or mL is only tested.
 - Given a pair's standing tests, the drawing of amounts has each plan's mark at that plan's place. Places are rounded, so one that's in line with a test may be shaded otherwise. Even there, it's only green if the plan has passed, and it's red or amber if a failure counts.
 
 ## What isn't
@@ -51,14 +62,16 @@ Only tested:
 - The markup, so that each screen asks for the right thing and shows what it gets. That includes reading typed amounts, choosing which tests to draw, and turning the drawing's areas into rectangles, which src/drawing.tests compares with the marks.
 - That people can change and delete mixes and edit the catalog when they're allowed to, and that those edits save what was typed.
 - The untested list's order, that it names no mix that doesn't need the pair, and that it and the whole chart repeat no pair. src/model.tests compares those, the grids and the list of mixes with a plain model, after each step of a generated shift.
+- When a group gets its joint jar and when it's split, that no free jar serves what a taken one does, that every taken jar is listed, and the plan's order. src/plain_plan.tests is a plain model of those, which is compared in those shifts and on crowded groups.
+- That the plan is always answered, that an engineer can take any free jar on it and no other, that a release is allowed when it should be but spares a later taking, and that a take which races a demotion leaves no taking.
 - The rest of each reply, such as people's names, notes and dates, searching, filtering and sorting the log, and reading the untested list's search, filter and page number.
 - That someone who is joining hears of a taken name only with their code, that a refused invitation isn't mailed, and that people who already share a name work as before.
 - Accounts, that visitors can only sign in, join or reset a password, and that only leads see email addresses. src/access.tests finds every export for the last two. Everyone who is signed in may read the whole chart, so no table is private.
 
-The lists of saved mixes and untested pairs check every saved mix each time. With mixes of 20 additives, that took about 50 ms for 100 mixes and 2,000 tests, and 2 to 4 s for 500 and 20,000, depending on how long the tests' notes were. The untested list is sent a page at a time, but is worked out whole, and is refused for lack of memory at about 500,000 different untested pairs. That's 28 accounts full of such mixes, and the list then fails for everyone until a lead deletes some. Joining is open, and the defense is to close it: set `anyone_may_join` to false in share/joining.stet, and a lead then invites each person.
+The lists of saved mixes and untested pairs check every saved mix each time. With mixes of 20 additives, that took about 50 ms for 100 mixes and 2,000 tests, and 2 to 4 s for 500 and 20,000, depending on how long the tests' notes were. The bench plan checks them all too, and with 100 mixes took 10 to 20% longer than the untested list. In a catalog so large that no two mixes shared a pair, it took 60 ms to that list's 25. Taking a jar plans only its own group, in about 5 ms. The untested list is sent a page at a time, but is worked out whole, and is refused for lack of memory at about 500,000 different untested pairs. That's 28 accounts full of such mixes, and the list then fails for everyone until a lead deletes some. Joining is open, and the defense is to close it: set `anyone_may_join` to false in share/joining.stet, and a lead then invites each person.
 
 ## Reading it
-share/ has the rules that both sides use, starting at marks.stet. src/ is the server, starting at state.stet and access.stet. site/ is the page, with its screens listed in site/src/app.stet.
+share/ has the rules that both sides use, starting at marks.stet. src/ is the server, starting at state.stet and access.stet, and planning.stet chooses the jars. site/ is the page, with its screens listed in site/src/app.stet.
 
 The page uses Stet's look, data table, combobox, dialogs, menus, tabs, toasts, tooltips and icons. The two grids of pairs don't use the data table, since they have headings on both axes, and sorting or paging would break them. People is the starter's list. A test's additives are chosen in plain selects, which suit a phone and a catalog of a few dozen.
 
@@ -68,6 +81,6 @@ Stet's pages are experimental.
 For a hosting service, run `stet release --verify --target x86_64-linux-gnu` and then `stet deploy docker`, which adds a Dockerfile and out/backup. Ship everything in out/, and give it these settings. `stet doc DEPLOY BACKUPS` has the rest.
 - HOST=0.0.0.0 serves other machines, and PORT is 8080 by default. HOSTS lists the names that people call it by, separated by commas, such as notes.example.com or a router's nas.lan or nas.fritz.box. The server refuses any other, apart from an address or a local name such as localhost.
 - STET_BEHIND_PROXY=https says that a proxy in front of it handles TLS. With no proxy, as on a local network, set it to `none`. Passwords and cookies then travel unencrypted.
-- DATA is the folder that it saves in, which has to be on a disk that lasts. After the first start, set DATA_THERE=1, so that it won't start empty if that disk is missing. Back it up with `out/backup --from FOLDER --to NEW_FOLDER`, and never with cp.
+- DATA is the folder that it saves in, which has to be on a disk that lasts. After the first start, set DATA_THERE=1, so that it won't start empty if that disk is missing. Back it up with `out/backup --from FOLDER --to NEW_FOLDER`, and never with cp. A release from before the Bench screen won't start while any jar is taken, so release them all before going back to one.
 - ADMIN_EMAIL and ADMIN_PASSWORD add a lead engineer. Use an address that's yours, since its mail can reset the password. If no lead can sign in, a new address adds another. Any lead can demote or disable the others.
 - SMTP is the mail relay's HOST:PORT, and SMTP_LOGIN is user:password@HOST if it needs a login. MAIL_FROM is the sender's address, and SITE_URL is where a mail's links lead.
