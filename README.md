@@ -68,7 +68,7 @@ Only tested:
 - That someone who is joining hears of a taken name only with their code, that a refused invitation isn't mailed, and that people who already share a name work as before.
 - Accounts, that visitors can only sign in, join or reset a password, and that only leads see email addresses. src/access.tests finds every export for the last two. Everyone who is signed in may read the whole chart, so no table is private.
 
-The lists of saved mixes and untested pairs check every saved mix each time. With mixes of 20 additives, that took about 50 ms for 100 mixes and 2,000 tests, and 2 to 4 s for 500 and 20,000, depending on how long the tests' notes were. The bench plan checks them all too, and with 100 mixes took 10 to 20% longer than the untested list. In a catalog so large that no two mixes shared a pair, it took 60 ms to that list's 25. Taking a jar plans only its own group, in about 5 ms. The untested list is sent a page at a time, but is worked out whole, and is refused for lack of memory at about 500,000 different untested pairs. That's 28 accounts full of such mixes, and the list then fails for everyone until a lead deletes some. Joining is open, and the defense is to close it: set `anyone_may_join` to false in share/joining.stet, and a lead then invites each person.
+The lists of saved mixes and untested pairs check every saved mix each time. With mixes of 20 additives, that took about 50 ms for 100 mixes and 2,000 tests, and 2 to 4 s for 500 and 20,000, depending on how long the tests' notes were. The bench plan checks them all too, and took 10 to 20% longer than the untested list with 100 mixes, and as long with 500. In a catalog so large that no two mixes shared a pair, it took 60 ms to that list's 25. Taking a jar plans only its own group, in about 5 ms. The untested list is sent a page at a time, but is worked out whole, and is refused for lack of memory at about 500,000 different untested pairs. That's 28 accounts full of such mixes, and the list then fails for everyone until a lead deletes some. Joining is open, and the defense is to close it: set `anyone_may_join` to false in share/joining.stet, and a lead then invites each person.
 
 ## Reading it
 share/ has the rules that both sides use, starting at marks.stet. src/ is the server, starting at state.stet and access.stet, and planning.stet chooses the jars. site/ is the page, with its screens listed in site/src/app.stet.
