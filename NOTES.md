@@ -1,8 +1,8 @@
 # Notes
 
 ## Open questions
-- Should a mix be refused if its percentages total over 100? It can be saved today, so a need such as 60 + 60 % vol gets a jar of its own that nobody can mix. It stays on the plan, since the plan has to clear every need.
-- Should a joint jar also be given up to protect a *weaker* passed mix? Say that a mix at 10 + 1 rests on a pass at 30 + 1. The joint jar 20 + 4 is used, as the ticket says, though its failure would dispute that pass and send the mix back to untested.
+- Should "Tested since" leave out old *failures* too? The ticket calls old tests too old to rely on, but the brief says that a relevant failure is never hidden by a later pass, and that only its author or a lead can retire it. So the date leaves out only passes. A failure in March and a pass in September are still disputed since June, until someone retires the failure.
+- Should a mix that's already saved with over 100 % be allowed just a new name? For now that's refused like any other change, until its percentages are brought down.
 
 ## Rules that must always hold
 | Who | May |
@@ -26,6 +26,9 @@ Marks
 - More tests never clear a failed or disputed pair. Raising an amount never gets rid of a failure, and never turns a pair to passed.
 - Every pair in a mix is in its grid, and a mix is only called clear if every pair has passed.
 - A retired test counts for nothing.
+- With a "Tested since" date, no pair is shown as passed on the strength of an *old* test, which is one that was tested before that day, whenever it was recorded. An old pass covers nothing.
+- A failure never gets too old. Whatever the date, it counts against a plan, disputes a pass and flags a weaker mix, so a date never clears a failed or disputed pair.
+- With no date, a test's age affects no mark. Setting one changes no test, saved mix or jar.
 
 Tests
 - Only an engineer records a test, and only in their own name.
@@ -38,6 +41,7 @@ Catalog and mixes
 - No additive is given another's name, and nor is a base fluid.
 - Only a lead engineer renames or removes an additive or a base fluid, since a new name could hide a failure. Nothing that a test, a saved mix or a taken jar uses is removed.
 - Only its owner changes a saved mix. Only they or a lead engineer delete it.
+- No mix is saved or changed with percentages that total over 100.
 
 The bench plan
 - If every jar on the plan that serves a mix were recorded as a pass, no saved mix would have an untested pair.
@@ -52,11 +56,14 @@ The bench plan
 - An amount is above 0 and at most 10,000, with up to three decimals. A percentage is at most 100.
 - An amount can be typed with a decimal comma, unless that could be taken for thousands, as in 1,250.
 - A mix has 2 to 20 additives, each once. Each person can have up to 100 saved mixes.
+- A mix whose percentages total over 100 can still be checked. One that was saved before that was refused stays, and keeps its place on the untested list and the bench plan. Only amounts in % vol go toward the total.
 - A saved mix keeps its amounts, and not its marks, which always come from the tests as they are now.
 - A change to a mix is refused if the mix has been changed on another screen since Change was pressed, even after a reload. It can then be saved as a new mix.
 - Where no failure counts against a plan, its square counts only undisputed passes, and its drawer lists the disputed ones that cover it as not counted. Where one does, every covering pass is counted. The whole chart counts every standing test.
 - The drawing of amounts shows a disputed pass as an amber dot, and shades nothing green for it.
-- A test's date doesn't affect any mark, and tests don't expire. A date isn't in the future if it has begun anywhere on Earth.
+- Tests don't expire. A test's date isn't in the future if it has begun anywhere on Earth.
+- Only the Check screen has "Tested since". The date is kept in its address and not with a mix, and may be in the future. One that can't be read gives no summary and no grid, and the screen says why.
+- With a date, the summary names it, and a square's counts and drawing leave out old passes. The drawer lists one as "tested before" only if it would otherwise count, and any other keeps its own reason. A disputed pair whose covering passes are all old is failed.
 - An author can still retire their own test after they've stopped being an engineer.
 - Leads are trusted with the catalog. Renaming a material leaves no record, and a test shows its materials' present names.
 - Names in the catalog are the same if they differ only in case, in the kind or number of spaces, in the kind of hyphen, in invisible characters or in typesetting, as CaCl₂ and CaCl2 do. Look-alike letters from another alphabet count as different. Twins that are already saved stay, each with its own tests, so a lead should rename one.
@@ -67,7 +74,7 @@ The bench plan
 
 The bench plan
 - A *need* is an untested pair of a saved mix, and needs with the same base fluid and two additives form a group. A jar *serves* each mix whose need in its group it covers.
-- A group gets one *joint jar*, with the highest amount of each additive among its needs. That isn't used if a standing failure counts against it, if its amounts are two percentages that total over 100, or if a saved mix has that pair passed, in that fluid, with more of either additive. The group then gets a jar for each need that no stronger need covers, and equal needs share one.
+- A group gets one *joint jar*, with the highest amount of each additive among its needs. That isn't used if a standing failure counts against it, if its amounts are two percentages that total over 100, or if a saved mix has that pair passed, in that fluid, with more of either additive. The group then gets a jar for each need that no stronger need covers, and equal needs share one. A weaker passed mix never splits a group, though the joint jar's failure could dispute the pass behind it.
 - The needs that a taken jar covers leave their group, so no free jar serves them. Two taken jars can serve the same need. While a taken jar covers no need, or a standing failure counts against it, it serves nothing and says "No longer needed". It still counts toward its taker's 50.
 - Jars that serve the most mixes come first. Ties go by the additives' names, then the fluid's, and then the lower amounts, with the first additive's deciding. Names go in the catalog's order, so case doesn't matter and "Gel 2" is before "Gel 10". A jar's additives are in that order too, and its mixes are oldest first. The plan can't be sorted another way.
 - A jar shows what to measure for a 350 mL lab barrel, rounded up to 0.001. One lb/bbl is 1 g, one kg/m³ is 0.35 g, one L/m³ is 0.35 mL, one % vol is 3.5 mL, and one gal/bbl is 350/42 mL.
