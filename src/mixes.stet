@@ -4,13 +4,15 @@ import fields
 import server/backend { Now, Tx, User }
 import ../share/marks { Mark }
 import ../share/materials { Name }
+import ../share/pairs { Thousandths, amount_text }
 import ../share/plans { Grid, Plan, Tally, tally }
 import ./access
 import ./account
+import ./catalog
 import ./checking
 import ./mix_claims { is_true_grid, is_true_headline }
 import ./state { State }
-import ./validity { is_valid, is_valid_plan }
+import ./validity { is_savable_plan, is_valid }
 
 pub data Recipe { name: Name, plan: Plan }
 
@@ -113,7 +115,7 @@ export mutation save(
   name: Name,
 ) -> Text {
   claim succeeds
-    == (is_valid_plan(old db, plan)
+    == (is_savable_plan(old db, plan)
       and (old db).mixes.rows_with(it => it.owner, user.id).size() < 100)
   claim if succeeds {
     db.mixes.row(result) is some(row) and recipe_of(row) == Recipe { name, plan }
@@ -123,7 +125,7 @@ export mutation save(
     (old db).mixes.row(result) is none and db.mixes.differs_only_at((old db).mixes, result)
   }
 
-  checking.check_plan(db, plan)
+  check_savable(db, plan)
   if db.mixes.count_by(it => it.owner, user.id) >= max_mixes_each {
     fail calls.invalid("You have {max_mixes_each} saved mixes. Delete one to make room.")
   }
@@ -131,6 +133,20 @@ export mutation save(
   id = tx.new_id()
   db.mixes.insert(id, state.Mix { name, plan, owner_id: user.id, saved_at: now })
   id
+}
+
+fn check_savable(db: State, plan: Plan) {
+  claim succeeds == is_savable_plan(db, plan)
+
+  checking.check_plan(db, plan)
+  var total: Thousandths = 0
+  for dose in plan.doses {
+    if catalog.additive(db, dose.additive_id).unit == :percent_by_volume { total += dose.amount }
+  }
+
+  if total > 100 {
+    fail calls.invalid("This mix's percentages total {amount_text(total)}, and can't be over 100.")
+  }
 }
 
 const changed_elsewhere = "You've changed this mix on another screen. Save this one as a new mix, or cancel to see the other."
@@ -148,7 +164,7 @@ export mutation update(
   saved = find(db, id)
   access.check_may_change_mix(user, saved)
   recipe = change.over(recipe_of(saved), message: changed_elsewhere)
-  checking.check_plan(db, recipe.plan)
+  check_savable(db, recipe.plan)
   db.mixes.put(id, state.Mix { ..saved, name: recipe.name, plan: recipe.plan, saved_at: now })
   recipe
 }

@@ -259,6 +259,11 @@ pub State is saved_state.Stored {
     kept_quota = tx.keeps_rule("nobody has more than 100 saved mixes", quota)
     proved require kept_quota
 
+    // This isn't among the invariants, since a start would then refuse an earlier release's mixes.
+    totals = state_rules.percentages_total_100_at_most(before, after)
+    kept_totals = tx.keeps_rule("a mix isn't saved with over 100 percent in all", totals)
+    proved require kept_totals
+
     takers = state_rules.only_engineers_take_jars(before, after, tx)
     kept_takers = tx.keeps_rule("only an engineer takes a jar, and only a free one", takers)
     proved require kept_takers

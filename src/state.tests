@@ -237,7 +237,29 @@ test "a percentage is at most 100, in a test or in a mix" {
   pair = Pair { fluid_id: "fresh", first: dose("0", amount), second: dose("gel", 500) }
   saved = BenchTest { ..failure_by("ann"), pair: each(pair, pair.swapped()) }
   expect broken_from(wide_state(), "ann", :lead, db => db.tests.put(3, saved)) == expected
-  expect mixing([saved.pair.first, saved.pair.second]) == expected
+
+  // In a change, the rule about a mix's total speaks first. A start has only this one.
+  var mixed = wide_state()
+  doses: List<Dose> = [saved.pair.first, saved.pair.second]
+  mixed.mixes.put("new", Mix { ..mix_of("cy"), plan: Plan { fluid_id: "fresh", doses } })
+  expect state_rules.percentages_are_possible(State {}, mixed) == (expected is none)
+  expect mixing(doses) == expected.map(_ => Text("a mix isn't saved with over 100 percent in all"))
+}
+
+test "a mix isn't saved with over 100 percent in all, though one that already has may stay or go" {
+  rule = "a mix isn't saved with over 100 percent in all"
+  var before = wide_state()
+  before.additives.insert("oil", Additive { ..gel, name: "Oil", unit: :percent_by_volume })
+  before.mixes.insert("earlier", with_oil(60))
+  id = each("new", "spud", "earlier")
+  expect broken_from(before, "cy", :lead, db => db.mixes.put(id, with_oil(40))) is none
+  expect broken_from(before, "cy", :lead, db => db.mixes.put(id, with_oil(40.001))) == rule
+  expect broken_from(before, "cy", :crew, db => db.mixes.remove("earlier")) is none
+}
+
+fn with_oil(oil: Amount) -> Mix {
+  doses: List<Dose> = [dose("0", 60), dose("gel", 200), dose("oil", oil)]
+  Mix { ..mix_of("cy"), plan: Plan { fluid_id: "fresh", doses } }
 }
 
 test "nobody has more than 100 saved mixes" {

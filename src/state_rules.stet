@@ -276,3 +276,14 @@ pub fn percentages_are_possible(before: State, after: State) -> Bool {
 fn is_over_100_percent(db: State, dose: Dose) -> Bool {
   db.additives.get(dose.additive_id)?.unit == :percent_by_volume and dose.amount > 100
 }
+
+pub fn percentages_total_100_at_most(before: State, after: State) -> Bool {
+  after.mixes.all_changes(before.mixes, (_, _, now) => {
+    saved = now else return true
+    saved.plan.doses.sum(dose => thousandths_of_a_percent(after, dose)) <= 100_000
+  })
+}
+
+fn thousandths_of_a_percent(db: State, dose: Dose) -> Int {
+  if db.additives.get(dose.additive_id)?.unit == :percent_by_volume { dose.amount.units } else { 0 }
+}

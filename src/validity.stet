@@ -24,6 +24,15 @@ pub spec fn is_valid_plan(db: State, plan: Plan) -> Bool {
     and every dose in plan.doses { is_valid_dose(db, dose) }
 }
 
+// An earlier release saved mixes whose percentages total over 100, so those are still valid.
+pub spec fn is_savable_plan(db: State, plan: Plan) -> Bool {
+  is_valid_plan(db, plan) and plan.doses.sum(dose => thousandths_of_a_percent(db, dose)) <= 100_000
+}
+
+spec fn thousandths_of_a_percent(db: State, dose: Dose) -> Int {
+  if db.additives.row(dose.additive_id)?.unit == :percent_by_volume { dose.amount.units } else { 0 }
+}
+
 pub spec fn is_valid_taking(db: State, key: JarKey, jar: Pair) -> Bool {
   Pair { fluid_id, first, second } = jar
   first.additive_id < second.additive_id
