@@ -52,17 +52,26 @@ pub spec fn has_failure(jar: Pair, findings: [Finding]) -> Bool {
 }
 
 // Where no failure counts against the plan, a pass is left out if one counts against its own jar.
-pub spec fn is_counted_pass(finding: Finding, planned: Pair, findings: [Finding]) -> Bool {
+spec fn counts_but_for_age(finding: Finding, planned: Pair, findings: [Finding]) -> Bool {
   is_covering_pass(finding, planned)
     and (has_failure(planned, findings) or not has_failure(finding.pair, findings))
+}
+
+pub spec fn is_counted_pass(finding: Finding, planned: Pair, findings: [Finding]) -> Bool {
+  counts_but_for_age(finding, planned, findings) and not finding.is_old
 }
 
 pub proof fn each_mark_means_what_it_says(planned: Pair, findings: [Finding]) {
   require is_two_additives(planned)
 
-  spec has_pass = any finding in findings { is_covering_pass(finding, planned) }
+  spec has_pass = any finding in findings {
+    is_covering_pass(finding, planned) and not finding.is_old
+  }
+
   spec has_undisputed_pass = any finding in findings {
-    is_covering_pass(finding, planned) and not has_failure(finding.pair, findings)
+    is_covering_pass(finding, planned)
+      and not finding.is_old
+      and not has_failure(finding.pair, findings)
   }
 
   spec mark = judge(planned, findings).mark
@@ -82,7 +91,9 @@ pub proof fn each_test_is_listed_for_what_it_is(
 
   spec bearing = finding.bearing_on(planned, Failures.of(planned, findings))
   claim (bearing == :covers) == is_counted_pass(finding, planned, findings)
-  claim (bearing is :covers | :disputed_pass) == is_covering_pass(finding, planned)
+  claim (bearing == :old_pass)
+    == (finding.is_old and counts_but_for_age(finding, planned, findings))
+  claim (bearing is :covers | :old_pass | :disputed_pass) == is_covering_pass(finding, planned)
   claim (bearing == :counts_against) == is_relevant_failure(finding, planned)
   claim (bearing == :stronger_failure) == is_stronger_failure(finding, planned)
 }
@@ -117,13 +128,17 @@ pub proof fn only_a_jar_that_is_marked_passed_clears_a_pair(planned: Pair, findi
 
   claim if judge(planned, findings).mark == :passed {
     any finding in findings {
-      is_covering_pass(finding, planned) and judge(finding.pair, findings).mark == :passed
+      is_covering_pass(finding, planned)
+        and not finding.is_old
+        and judge(finding.pair, findings).mark == :passed
     }
   }
 
   each_mark_means_what_it_says(planned, findings)
   prove every finding in findings {
-    if is_covering_pass(finding, planned) and not has_failure(finding.pair, findings) {
+    if is_covering_pass(finding, planned)
+        and not finding.is_old
+        and not has_failure(finding.pair, findings) {
       judge(finding.pair, findings).mark == :passed
     }
   } by {

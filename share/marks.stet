@@ -1,11 +1,17 @@
 // How bench tests decide a planned pair's mark. mark_claims.stet has what's proved about it.
+import time
 import ./mark_claims { has_failure, is_two_additives }
 import ./pairs { Pair }
 
 pub type Outcome = pass | failure
 
-// What a bench test found. It has no date, so a later test can't outrank an earlier one.
-pub data Finding { pair: Pair, outcome: Outcome, is_retired: Bool = false }
+// What a bench test found. It has no date, so a later test can't outrank an earlier one, but only
+// whether it's older than someone has asked for.
+pub data Finding { pair: Pair, outcome: Outcome, is_retired: Bool = false, is_old: Bool = false }
+
+pub fn is_old(tested_on: time.Date, since: time.Date?) -> Bool {
+  since is some(day) and tested_on < day
+}
 
 // These go from the worst to the best.
 pub table Mark | label: Str {
@@ -19,6 +25,7 @@ pub table Mark | label: Str {
 pub type Bearing =
   | counts_against
   | covers
+  | old_pass
   | disputed_pass
   | stronger_failure
   | weaker_pass
@@ -39,6 +46,10 @@ pub fn Finding.bearing_on(self, planned: Pair, failures: Failures) -> Bearing {
 
     // A disputed pass clears nothing, but it's still what tells a disputed plan from a failed one.
     :pass if failures.count_against(@pair) and not failures.count_against(planned) => :disputed_pass
+
+    // Only a pass gets too old, since a date that left out a failure would let a later pass hide
+    // it.
+    :pass if @is_old => :old_pass
     :pass => :covers
   }
 }

@@ -76,3 +76,28 @@ test "a test says nothing if it's retired, in another fluid or of another pair" 
   expect judge(jar(20, 4), findings) == judge(jar(20, 4), [])
   expect judge(jar(20, 4), []).mark == :untested
 }
+
+// ## Old tests
+
+fn aged(finding: Finding) -> Finding { Finding { ..finding, is_old: true } }
+
+test "a test is old only if it was tested before the day" {
+  day = time.Date.parse("2026-03-10") else panic("it's a date")
+  expect not is_old(day, since: none) and is_old(day, since: day.plus_days(1))
+  expect not is_old(day, since: day.plus_days(each(0, -1)))
+}
+
+test "an old pass clears nothing, and doesn't soften a failure" {
+  findings = [aged(pass(jar(20, 4)))]
+  expect judge(jar(20, 2), findings) == judge(jar(20, 2), [])
+  expect judge(jar(20, 2), findings + [failure(jar(20, 2))])
+    == Verdict { mark: :failed, passes: 0, failures: 1, stronger_failures: 0 }
+}
+
+test "an old failure still counts against a plan, disputes a pass and flags a weaker mix" {
+  findings = [aged(failure(jar(20, 4))), pass(jar(20, 4))]
+  expect judge(jar(21, 4), findings).mark == :failed
+  expect judge(jar(20, 4), findings).mark == :disputed
+  expect judge(jar(19, 4), findings)
+    == Verdict { mark: :untested, passes: 0, failures: 0, stronger_failures: 1 }
+}

@@ -1,4 +1,5 @@
 // A planned mix, and the grid of its pairs.
+import time
 import ./marks { Mark, Verdict }
 import ./materials { Fluid, Portion }
 import ./pairs { Dose, Pair }
@@ -61,7 +62,8 @@ spec fn Plan.is_before(self, pair: Pair, earlier: Int, later: Int) -> Bool {
 
 pub data Cell { pair: Pair, verdict: Verdict }
 
-pub data Grid { fluid: Fluid, portions: List<Portion>, cells: List<Cell> }
+// No pass that was tested before `since` is counted in the cells.
+pub data Grid { fluid: Fluid, portions: List<Portion>, cells: List<Cell>, since: time.Date? }
 
 pub fn Grid.cell_for(self, earlier: Portion, later: Portion) -> Cell? {
   spec ids = (earlier.additive.id, later.additive.id)

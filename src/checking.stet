@@ -2,6 +2,7 @@
 part checking_lemmas
 
 import calls
+import time
 import server/backend { User }
 import ../share/mark_claims { is_two_additives }
 import ../share/marks { Bearing, Verdict, judge }
@@ -15,12 +16,13 @@ import ./mix_claims {
 import ./state { BenchTest, State }
 import ./validity { is_valid_plan }
 
-export query grid(_: User, db: State, plan: Plan) -> Grid {
+// With `since`, passes that were tested before that day are left out.
+export query grid(_: User, db: State, plan: Plan, since: time.Date? = none) -> Grid {
   claim succeeds == is_valid_plan(db, plan)
-  claim if succeeds { is_true_grid(db, plan, result) }
+  claim if succeeds { is_true_grid(db, plan, result, since) }
 
   check_plan(db, plan)
-  grid_for(db, plan)
+  grid_for(db, plan, since)
 }
 
 pub fn check_plan(db: State, plan: Plan) {
@@ -39,17 +41,18 @@ pub fn check_plan(db: State, plan: Plan) {
   for dose in plan.doses { catalog.check_dose(db, dose) }
 }
 
-pub fn grid_for(db: State, plan: Plan) -> Grid {
-  claim if is_valid_plan(db, plan) { succeeds and is_true_grid(db, plan, result) }
+pub fn grid_for(db: State, plan: Plan, since: time.Date? = none) -> Grid {
+  claim if is_valid_plan(db, plan) { succeeds and is_true_grid(db, plan, result, since) }
 
   Grid {
     fluid: catalog.fluid(db, plan.fluid_id),
     portions: plan.doses.map(dose => catalog.portion(db, dose)),
-    cells: cells_for(db, plan),
+    cells: cells_for(db, plan, since),
+    since,
   }
 }
 
-pub fn cells_for(db: State, plan: Plan) -> List<Cell> {
+pub fn cells_for(db: State, plan: Plan, since: time.Date? = none) -> List<Cell> {
   claim every later in 0..plan.doses.size {
     every earlier in 0..later {
       any cell in result {
@@ -59,33 +62,34 @@ pub fn cells_for(db: State, plan: Plan) -> List<Cell> {
     }
   }
 
-  claim every cell in result { cell.verdict == verdict_on(db, cell.pair) }
-  claim if plan.has_each_additive_once() { are_true_cells(db, plan, result) }
+  claim every cell in result { cell.verdict == verdict_on(db, cell.pair, since) }
+  claim if plan.has_each_additive_once() { are_true_cells(db, plan, result, since) }
 
-  plan.pairs().map(pair => Cell { pair, verdict: verdict_on(db, pair) })
+  plan.pairs().map(pair => Cell { pair, verdict: verdict_on(db, pair, since) })
 }
 
 // The claims are about every saved test, so they also show that the index misses none.
-pub fn verdict_on(db: State, planned: Pair) -> Verdict {
-  claim if is_two_additives(planned) { has_true_mark(db, planned, result) }
-  claim if is_two_additives(planned) { has_true_counts(db, planned, result) }
+pub fn verdict_on(db: State, planned: Pair, since: time.Date? = none) -> Verdict {
+  claim if is_two_additives(planned) { has_true_mark(db, planned, result, since) }
+  claim if is_two_additives(planned) { has_true_counts(db, planned, result, since) }
 
   tests = db.tests_of(planned.first.additive_id, planned.second.additive_id)
-  findings = tests.map(row => row.1.finding())
+  findings = tests.map(row => row.1.finding(since))
   verdict = judge(planned, findings)
   proof if is_two_additives(planned) {
     mark_claims.each_count_is_of_the_tests_behind_it(planned, findings)
-    only_its_own_pair_can_dispute_a_jar(db, planned, planned)
+    only_its_own_pair_can_dispute_a_jar(db, planned, planned, since)
     prove every row in db.tests.entries() {
-      is_counted_pass(row.1.finding(), planned, findings) == counts_as_pass(db, row.1, planned)
+      is_counted_pass(row.1.finding(since), planned, findings)
+        == counts_as_pass(db, row.1, planned, since)
     } by {
       if row.1.pair.has_same_additives(planned) {
-        only_its_own_pair_can_dispute_a_jar(db, planned, row.1.pair)
+        only_its_own_pair_can_dispute_a_jar(db, planned, row.1.pair, since)
       }
     }
 
-    other_pairs_count_for_nothing(db, planned, findings, db.tests.entries())
-    counts_show_what_exists(db, planned, verdict)
+    other_pairs_count_for_nothing(db, planned, findings, db.tests.entries(), since)
+    counts_show_what_exists(db, planned, verdict, since)
   }
 
   verdict

@@ -1,5 +1,6 @@
 // What the replies about a mix have to say, in terms of every saved test. Nothing here uses an
-// index or the code that works out a mark.
+// index or the code that works out a mark. `since` is the Check screen's date, which no other has.
+import time
 import ../share/mark_claims { is_covering_pass, is_relevant_failure, is_stronger_failure }
 import ../share/marks { Mark, Verdict }
 import ../share/materials { Fluid, Portion }
@@ -7,15 +8,20 @@ import ../share/pairs { Dose, Pair }
 import ../share/plans { Cell, Grid, Plan, additive_ids, tally }
 import ./state { BenchTest, Mix, State }
 
+spec fn is_recent(saved: BenchTest, since: time.Date?) -> Bool {
+  if since is some(day) { saved.tested_on >= day } else { true }
+}
+
 // Where no failure counts against the plan, a pass is left out if one counts against its own jar.
-pub spec fn counts_as_pass(db: State, saved: BenchTest, planned: Pair) -> Bool {
+pub spec fn counts_as_pass(db: State, saved: BenchTest, planned: Pair, since: time.Date?) -> Bool {
   is_covering_pass(saved.finding(), planned)
+    and is_recent(saved, since)
     and (has_failure(db, planned) or not has_failure(db, saved.pair))
 }
 
-pub spec fn has_pass(db: State, planned: Pair) -> Bool {
+pub spec fn has_pass(db: State, planned: Pair, since: time.Date?) -> Bool {
   any number: Int {
-    db.tests.row(number) is some(saved) and counts_as_pass(db, saved, planned)
+    db.tests.row(number) is some(saved) and counts_as_pass(db, saved, planned, since)
   }
 }
 
@@ -27,24 +33,24 @@ pub spec fn has_failure(db: State, planned: Pair) -> Bool {
 
 // Whether a mix has this pair, and no test speaks for it.
 pub spec fn waits_on(db: State, mix: Mix, pair: Pair) -> Bool {
-  mix.plan.has_pair(pair) and not has_pass(db, pair) and not has_failure(db, pair)
+  mix.plan.has_pair(pair) and not has_pass(db, pair, since: none) and not has_failure(db, pair)
 }
 
-pub spec fn has_true_mark(db: State, planned: Pair, verdict: Verdict) -> Bool {
-  (verdict.mark is :passed | :disputed) == has_pass(db, planned)
+pub spec fn has_true_mark(db: State, planned: Pair, verdict: Verdict, since: time.Date?) -> Bool {
+  (verdict.mark is :passed | :disputed) == has_pass(db, planned, since)
     and (verdict.mark is :failed | :disputed) == has_failure(db, planned)
 }
 
-pub spec fn has_true_counts(db: State, planned: Pair, verdict: Verdict) -> Bool {
+pub spec fn has_true_counts(db: State, planned: Pair, verdict: Verdict, since: time.Date?) -> Bool {
   tests = db.tests.entries()
-  verdict.passes == tests.count(row => counts_as_pass(db, row.1, planned))
+  verdict.passes == tests.count(row => counts_as_pass(db, row.1, planned, since))
     and verdict.failures == tests.count(row => is_relevant_failure(row.1.finding(), planned))
     and verdict.stronger_failures
       == tests.count(row => is_stronger_failure(row.1.finding(), planned))
 }
 
 // Each pair of the plan has just one cell, which is true, and there are no others.
-pub spec fn are_true_cells(db: State, plan: Plan, cells: [Cell]) -> Bool {
+pub spec fn are_true_cells(db: State, plan: Plan, cells: [Cell], since: time.Date?) -> Bool {
   (every later in 0..plan.doses.size {
     every earlier in 0..later {
       any cell in cells { cell.pair == pair_at(plan, earlier, later) }
@@ -53,8 +59,8 @@ pub spec fn are_true_cells(db: State, plan: Plan, cells: [Cell]) -> Bool {
     and cells.all_distinct(cell => additive_ids(cell.pair))
     and every cell in cells {
       plan.has_pair(cell.pair)
-        and has_true_mark(db, cell.pair, cell.verdict)
-        and has_true_counts(db, cell.pair, cell.verdict)
+        and has_true_mark(db, cell.pair, cell.verdict, since)
+        and has_true_counts(db, cell.pair, cell.verdict, since)
     }
 }
 
@@ -76,38 +82,46 @@ pub spec fn shows_dose(db: State, portion: Portion, dose: Dose) -> Bool {
     and portion.additive.unit == saved.unit
 }
 
-pub spec fn is_true_grid(db: State, plan: Plan, grid: Grid) -> Bool {
+pub spec fn is_true_grid(db: State, plan: Plan, grid: Grid, since: time.Date?) -> Bool {
   shows_fluid(db, grid.fluid, plan.fluid_id)
     and grid.portions.size == plan.doses.size
     and (every i, dose in plan.doses { shows_dose(db, grid.portions[i], dose) })
-    and are_true_cells(db, plan, grid.cells)
+    and grid.since == since
+    and are_true_cells(db, plan, grid.cells, since)
 }
 
 // Whether any of the plan's pairs has or lacks a covering pass, and a relevant failure, as given.
-spec fn any_pair(db: State, plan: Plan, pass: Bool, failure: Bool) -> Bool {
+spec fn any_pair(db: State, plan: Plan, pass: Bool, failure: Bool, since: time.Date?) -> Bool {
   any later in 0..plan.doses.size {
     any earlier in 0..later {
-      has_pass(db, pair_at(plan, earlier, later)) == pass
+      has_pass(db, pair_at(plan, earlier, later), since) == pass
         and has_failure(db, pair_at(plan, earlier, later)) == failure
     }
   }
 }
 
-pub spec fn is_true_headline(db: State, plan: Plan, worst: Mark) -> Bool {
-  if any_pair(db, plan, false, true) { return worst == :failed }
-  if any_pair(db, plan, true, true) { return worst == :disputed }
-  if any_pair(db, plan, false, false) { worst == :untested } else { worst == :passed }
+pub spec fn is_true_headline(db: State, plan: Plan, worst: Mark, since: time.Date?) -> Bool {
+  if any_pair(db, plan, false, true, since) { return worst == :failed }
+  if any_pair(db, plan, true, true, since) { return worst == :disputed }
+  if any_pair(db, plan, false, false, since) { worst == :untested } else { worst == :passed }
 }
 
 // The page works out a grid's headline in this way, and the server does for its list.
-pub proof fn true_cells_give_a_true_headline(db: State, plan: Plan, cells: [Cell]) {
-  require plan.doses.size >= 2 and are_true_cells(db, plan, cells)
+pub proof fn true_cells_give_a_true_headline(
+  db: State,
+  plan: Plan,
+  cells: [Cell],
+  since: time.Date?,
+) {
+  require plan.doses.size >= 2 and are_true_cells(db, plan, cells, since)
 
-  claim is_true_headline(db, plan, tally(cells).worst())
+  claim is_true_headline(db, plan, tally(cells).worst(), since)
 
   plans.the_worst_pair_decides_the_headline(cells)
   plans.a_mix_is_clear_only_if_every_pair_passed(cells)
-  prove any_pair(db, plan, false, true) == any cell in cells { cell.verdict.mark == :failed }
-  prove any_pair(db, plan, true, true) == any cell in cells { cell.verdict.mark == :disputed }
-  prove any_pair(db, plan, false, false) == any cell in cells { cell.verdict.mark == :untested }
+  prove any_pair(db, plan, false, true, since) == any cell in cells { cell.verdict.mark == :failed }
+  prove any_pair(db, plan, true, true, since)
+    == any cell in cells { cell.verdict.mark == :disputed }
+  prove any_pair(db, plan, false, false, since)
+    == any cell in cells { cell.verdict.mark == :untested }
 }

@@ -33,7 +33,7 @@ export query one(user: User, db: State, id: Text) -> Mix {
   claim if is_valid(db) and db.mixes.row(id) is some(row) {
     succeeds
       and result.recipe == Recipe { name: row.name, plan: row.plan }
-      and is_true_grid(db, row.plan, result.grid)
+      and is_true_grid(db, row.plan, result.grid, since: none)
   }
 
   saved = find(db, id)
@@ -75,7 +75,7 @@ spec fn is_truly_listed(db: State, mix: ListedMix) -> Bool {
   db.mixes.row(mix.id) is some(saved)
     and mix.name == saved.name
     and mix.counts == tally(checking.cells_for(db, saved.plan))
-    and is_true_headline(db, saved.plan, mix.worst)
+    and is_true_headline(db, saved.plan, mix.worst, since: none)
 }
 
 fn listed(db: State, id: Str) -> ListedMix {
@@ -87,7 +87,7 @@ fn listed(db: State, id: Str) -> ListedMix {
   grid = checking.grid_for(db, saved.plan)
   counts = tally(grid.cells)
   proof if is_valid(db) {
-    mix_claims.true_cells_give_a_true_headline(db, saved.plan, grid.cells)
+    mix_claims.true_cells_give_a_true_headline(db, saved.plan, grid.cells, since: none)
   }
 
   ListedMix {

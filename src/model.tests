@@ -1,6 +1,7 @@
 // The real server beside a plain model that's written from NOTES.md, and shares no code with it.
 // The proofs are each about one call, and this is about what a run of them adds up to.
 import calls { Edit, Seen }
+import time
 import extra/data_table { Query }
 import server/scenarios { TestClient, kill, start }
 import ../share/marks { Outcome, Verdict }
@@ -25,12 +26,13 @@ with scenarios
 type Person = cy | ann | lead
 type Stuff = gel | lime | salt
 type Level = low | high
+type Day = earlier | later
 type Oldest = Int where 0 <= it <= 2
 data Scoop { stuff: Stuff, level: Level }
 data Batch { in_brine: Bool, first: Scoop, second: Scoop, third: Scoop? }
 
 type Step =
-  | record(Person, Batch, Outcome)
+  | record(Person, Batch, Outcome, Day)
   | retire(Person, Oldest)
   | save(Person, Batch)
   | change(Person, Oldest, Batch)
@@ -44,7 +46,7 @@ type Step =
 
 type Steps = List<Step> where it.size <= 20
 
-data PlainTest { author: Person, plan: Plan, outcome: Outcome, is_retired: Bool = false }
+data PlainTest { author: Person, plan: Plan, outcome: Outcome, day: Day, is_retired: Bool = false }
 data PlainMix { id: Text, owner: Person, recipe: Recipe }
 
 data Model {
@@ -66,6 +68,9 @@ fn plan_of(rig: Rig, batch: Batch) -> Plan {
     doses: scoops.map(it => dose(id_of(rig, it.stuff), if it.level == :low { 1 } else { 1.001 })),
   }
 }
+
+// The last of these is after every test.
+const days = ["2026-12-31", "2027-01-01", "2027-01-02"]
 
 fn has(plan: Plan, id: Str) -> Bool { plan.doses.any(it => it.additive_id == id) }
 
@@ -102,10 +107,12 @@ fn PlainTest.counts_against(self, pair: Pair) -> Bool {
   @outcome == :failure and (was_same or not @had_enough(pair))
 }
 
-fn Model.verdict(self, pair: Pair) -> Verdict {
+// `since` is a position in `days`.
+fn Model.verdict(self, pair: Pair, since: Int = 0) -> Verdict {
   jars = @standing(pair.fluid_id, pair.first.additive_id, pair.second.additive_id)
   failures = jars.count(it => it.counts_against(pair))
-  var passes = jars.filter(it => it.outcome == :pass and it.had_enough(pair))
+  var passes =
+    jars.filter(it => it.outcome == :pass and it.had_enough(pair) and Int(it.day) >= since)
   if failures == 0 {
     passes.retain(pass => not jars.any(it => it.counts_against(pairs_in(pass.plan)[0])))
   }
@@ -131,11 +138,11 @@ fn Model.bench_plan(self, rig: Rig) -> List<PlainJar> {
   plain_plan(rig.cy.send(Server.catalog.list()), pairs, @takings, pair => @verdict(pair).mark)
 }
 
-fn Model.record(edit self, rig: Rig, person: Person, jar: Pair, outcome: Outcome) {
+fn Model.record(edit self, rig: Rig, person: Person, jar: Pair, outcome: Outcome, day: Day) {
   plan = Plan { fluid_id: jar.fluid_id, doses: [jar.first, jar.second] }
-  reply = client(rig, person).post_call(Server.bench.record(entry(outcome, jar)))
+  reply = client(rig, person).post_call(Server.bench.record(entry(outcome, jar, days[Int(day)])))
   if is_done(reply.status(), may: person != :cy, is_valid: @accepts(plan)) {
-    @tests.push(PlainTest { author: person, plan, outcome })
+    @tests.push(PlainTest { author: person, plan, outcome, day })
     @takings.retain(it => it.jar != jar and it.jar != jar.swapped())
   }
 }
@@ -143,8 +150,8 @@ fn Model.record(edit self, rig: Rig, person: Person, jar: Pair, outcome: Outcome
 // Takes a step on both, and expects them to agree on whether it's allowed.
 fn Model.take_step(edit self, rig: Rig, step: Step, name: Str) {
   match step {
-    :record(person, batch, outcome) => {
-      @record(rig, person, pairs_in(plan_of(rig, batch))[0], outcome)
+    :record(person, batch, outcome, day) => {
+      @record(rig, person, pairs_in(plan_of(rig, batch))[0], outcome, day)
     }
     :retire(person, at) => {
       jar = copy (@tests.get(at) else return)
@@ -212,7 +219,7 @@ fn Model.take_step(edit self, rig: Rig, step: Step, name: Str) {
     }
     :record_jar(person, at, outcome) => {
       jar = copy (@bench_plan(rig).get(at) else return)
-      @record(rig, person, jar.pair.swapped(), outcome)
+      @record(rig, person, jar.pair.swapped(), outcome, :later)
     }
     :demote_ann_briefly => {
       ann_id = people.id_of(rig.lead, "ann")
@@ -243,6 +250,11 @@ fn Model.expect_mixes(self, rig: Rig) {
     expect shown.recipe == mix.recipe
     expect shown.grid.cells.map(it => (it.pair, it.verdict)) == expected
     expect rig.cy.send(Server.checking.grid(mix.recipe.plan)) == shown.grid
+    for since, day in days {
+      dated = rig.cy.send(Server.checking.grid(mix.recipe.plan, since: time.Date.parse(day)))
+      expect dated.cells.map(it => (it.pair, it.verdict))
+        == pairs_in(mix.recipe.plan).map(pair => (pair, @verdict(pair, since)))
+    }
 
     names = expected.map(it => Text(it.1.mark.name))
     worst_first = ["failed", "disputed", "untested", "passed"]
@@ -332,12 +344,12 @@ test "the server agrees with a plain model, through a shift that has every mark"
   run([
     :save(:cy, Batch { ..jar, third: salt }),
     :save(:ann, Batch { ..jar, first: lime, second: gel }),
-    :record(:lead, stronger, :failure),
-    :record(:ann, jar, :failure),
-    :record(:ann, stronger, :pass),
+    :record(:lead, stronger, :failure, :earlier),
+    :record(:ann, jar, :failure, :earlier),
+    :record(:ann, stronger, :pass, :later),
     :retire(:ann, 0),
     :retire(:lead, 1),
-    :record(:ann, jar, :pass),
+    :record(:ann, jar, :pass, :earlier),
     :remove(:lead, :salt),
     :change(:cy, 0, stronger),
     :crash,

@@ -91,13 +91,13 @@ proof fn more_passes_undo_nothing(db: State, later: State, pair: Pair) {
   require only_adds_passes(db, later)
 
   claim has_failure(later, pair) == has_failure(db, pair)
-  claim if has_pass(db, pair) { has_pass(later, pair) }
+  claim if has_pass(db, pair, since: none) { has_pass(later, pair, since: none) }
   claim every jar: Pair {
     if is_two_additives(pair)
         and would_cover(jar, pair)
         and not has_failure(db, jar)
         and has_passed(later, jar) {
-      has_pass(later, pair)
+      has_pass(later, pair, since: none)
     }
   }
 

@@ -8,7 +8,7 @@ import ./validity { is_valid }
 spec fn is_need_of(db: State, mix: Mix, pair: Pair) -> Bool {
   pair.first.additive_id < pair.second.additive_id
     and (mix.plan.has_pair(pair) or mix.plan.has_pair(pair.swapped()))
-    and not has_pass(db, pair)
+    and not has_pass(db, pair, since: none)
     and not has_failure(db, pair)
 }
 
@@ -72,7 +72,7 @@ spec fn is_sound(db: State, jar: PlannedJar) -> Bool {
 
 proof fn order_makes_no_difference(db: State, pair: Pair) {
   claim has_failure(db, pair.swapped()) == has_failure(db, pair)
-  claim has_pass(db, pair.swapped()) == has_pass(db, pair)
+  claim has_pass(db, pair.swapped(), since: none) == has_pass(db, pair, since: none)
 }
 
 proof fn covering_a_need_serves_its_mix(db: State, jar: Pair, need: Need) {

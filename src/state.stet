@@ -4,7 +4,7 @@ import time
 import server/members
 import server/saved_state
 import server/store
-import ../share/marks { Finding, Outcome }
+import ../share/marks { Finding, Outcome, is_old }
 import ../share/materials { Name, Purpose, Unit }
 import ../share/pairs { Pair }
 import ../share/plans { Plan }
@@ -58,12 +58,17 @@ pub data BenchTest {
   retirement: Retirement? = none,
 }
 
-pub fn BenchTest.finding(self) -> Finding {
+pub fn BenchTest.finding(self, since: time.Date? = none) -> Finding {
   // The claims about marks read saved tests through this, so only this would notice a slip here.
   claim result.pair == @pair and result.outcome == @outcome
   claim result.is_retired == (@retirement is not none)
 
-  Finding { pair: @pair, outcome: @outcome, is_retired: @retirement is not none }
+  Finding {
+    pair: @pair,
+    outcome: @outcome,
+    is_retired: @retirement is not none,
+    is_old: is_old(@tested_on, since),
+  }
 }
 
 spec fn BenchTest.uses(self, id: Str) -> Bool {

@@ -16,6 +16,7 @@ import ./sketch { Line, Sketch }
 table heading(bearing: Bearing) -> Str {
   :counts_against   => "Failures that count against it"
   :covers           => "Passes that cover it"
+  :old_pass         => "Not counted: tested before"
   :disputed_pass    => "Not counted: passed, but disputed by a failure"
   :stronger_failure => "Not counted: failed in a stronger mix"
   :weaker_pass      => "Not counted: passed with less than you plan"
