@@ -59,6 +59,14 @@ test "the grid has every pair under its own headings, with its mark and its coun
   })
 }
 
+test "the top bar leads back to the Check screen" {
+  on_rig(rig => {
+    tab = rig.cy.open_tab("/mixes")
+    tab.click("Check")
+    expect tab.texts(css("h1")) == ["Check a mix"]
+  })
+}
+
 test "the headline counts the pairs that have the worst mark" {
   on_rig(rig => {
     with_gel =
