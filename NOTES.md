@@ -62,7 +62,7 @@ The bench plan
 - Where no failure counts against a plan, its square counts only undisputed passes, and its drawer lists the disputed ones that cover it as not counted. Where one does, every covering pass is counted. The whole chart counts every standing test.
 - The drawing of amounts shows a disputed pass as an amber dot, and shades nothing green for it.
 - Tests don't expire. A test's date isn't in the future if it has begun anywhere on Earth.
-- Only the Check screen has "Tested since". The date is kept in its address and not with a mix, and may be in the future. One that can't be read gives no summary and no grid, and the screen says why.
+- Only the Check screen has "Tested since". The date is kept in its address and not with a mix, and may be in the future. One that can't be read gives no summary and no grid, and the screen says why. That includes one that's half typed, which isn't kept in the address, so a reload blanks it.
 - With a date, the summary names it, and a square's counts and drawing leave out old passes. The drawer lists one as "tested before" only if it would otherwise count, and any other keeps its own reason. A disputed pair whose covering passes are all old is failed.
 - An author can still retire their own test after they've stopped being an engineer.
 - Leads are trusted with the catalog. Renaming a material leaves no record, and a test shows its materials' present names.

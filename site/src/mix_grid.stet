@@ -1,4 +1,5 @@
 // A mix's overall answer, and the grid of its pairs.
+import locale
 import ../../share/marks { Mark, Verdict }
 import ../../share/materials { Portion }
 import ../../share/plans { Cell, Grid, Tally, tally }
@@ -13,7 +14,10 @@ pub view Summary(grid: Grid) {
     <span class="emblem"><MarkIcon mark={@worst}/></span>
     <div>
       <h2>{headline(@counts)}</h2>
-      <p>{advice(@worst)}</p>
+      <p>{advice(@worst, has_date: grid.since is not none)}</p>
+      if grid.since is some(day) {
+        <p>"Counting passes tested since {locale.date(day)}, and failures of any age."</p>
+      }
     </div>
     <ul class="tally">
       for mark in Mark.all {
@@ -40,11 +44,12 @@ fn headline(counts: Tally) -> Text {
   }
 }
 
-table advice(worst: Mark) -> Str {
-  :failed   => "Don't mix this as it stands."
-  :disputed => "A failure still stands. Ask an engineer before you mix."
-  :untested => "Nothing on record clears this mix yet."
-  :passed   => "Pairs can't show how three or more behave together."
+table advice(worst: Mark, has_date: Bool) -> Str {
+  :failed   | _     => "Don't mix this as it stands."
+  :disputed | _     => "A failure still stands. Ask an engineer before you mix."
+  :untested | false => "Nothing on record clears this mix yet."
+  :untested | true  => "Nothing recent enough clears this mix yet."
+  :passed   | _     => "Pairs can't show how three or more behave together."
 }
 
 // Each pair appears once, so the grid is a triangle.

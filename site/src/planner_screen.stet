@@ -3,11 +3,15 @@ import ../../src/catalog
 import ./layout { Shell }
 import ./save_mix { SaveMixButton }
 import ./sketch { Sketch }
+import ./tested_since { Since, SinceField }
 import ./workbench { Workbench }
 
-// The mix is kept in the address, so it lasts through a reload and can be sent as a link.
-view PlannerScreen(edit mix: Sketch = Sketch {}) at "/" in Shell {
+// The mix and the date are kept in the address, so they last through a reload and can be sent as a
+// link. The date is text there, so that one that can't be read isn't dropped.
+view PlannerScreen(edit mix: Sketch = Sketch {}, edit since: Text = "") at "/" in Shell {
   live stock = await Server.catalog.list()
+  var has_bad_entry = false
+  live cutoff = if @since.is_empty() and @has_bad_entry { Since.unreadable } else { Since.read(@since) }
 
   <title>"Check a mix"</title>
   <header>
@@ -23,6 +27,8 @@ view PlannerScreen(edit mix: Sketch = Sketch {}) at "/" in Shell {
       <a class="button" href="/catalog">"Open the catalog"</a>
     </div>
   } else {
-    <Workbench stock={@stock} sketch={edit @mix}/>
+    <Workbench stock={@stock} sketch={edit @mix} since={@cutoff}>
+      <SinceField text={edit @since} has_bad_entry={edit @has_bad_entry}/>
+    </Workbench>
   }
 }

@@ -1,5 +1,6 @@
 // A mix's fields, beside a grid that follows them.
 import calls
+import time
 import ../../share/materials { Catalog }
 import ../../share/marks { Mark }
 import ../../share/plans { Plan }
@@ -8,30 +9,50 @@ import ./mark_badges { MarkBadge }
 import ./mix_editor { MixEditor }
 import ./mix_grid { NoAnswer, PairGrid, Summary }
 import ./sketch { Sketch }
+import ./tested_since { Since }
 
-pub view Workbench(stock: Catalog, edit sketch: Sketch) {
+// `children` go below the mix's fields.
+pub view Workbench(
+  stock: Catalog,
+  edit sketch: Sketch,
+  since: Since = :any_time,
+  children: view(),
+) {
   <div class="workbench">
-    <div class="card stack"><MixEditor stock={stock} sketch={edit @sketch}/></div>
-    <div class="stack"><Answer sketch={@sketch}/></div>
+    <div class="card stack">
+      <MixEditor stock={stock} sketch={edit @sketch}/>
+      children()
+    </div>
+    <div class="stack">
+      if since is :unreadable {
+        <NoAnswer message="The “Tested since” date can't be read. Enter a whole, real date, or clear it."/>
+      } else {
+        <Answer sketch={@sketch} since={since.date()}/>
+      }
+    </div>
   </div>
 }
 
 // While the mix is being changed, the last grid stays, faded, so that the screen doesn't jump. Its
 // summary goes at once, so that it can't be taken for the new mix's.
-view Answer(sketch: Sketch) {
+view Answer(sketch: Sketch, since: time.Date?) {
   live whole = sketch.plan()
   live last_whole = calls.keep_previous(@whole)
 
   if sketch.lines.size >= 2 and @last_whole.value is some(plan) {
-    <CheckedPlan plan={plan} missing={if @whole is none { next_step(sketch) } else { none }}/>
+    <CheckedPlan
+      plan={plan}
+      since={since}
+      missing={if @whole is none { next_step(sketch) } else { none }}
+    />
   } else {
     <NoAnswer message={next_step(sketch)}/>
     <Legend/>
   }
 }
 
-view CheckedPlan(plan: Plan, missing: Text?) {
-  live checked = Server.checking.grid(plan)
+view CheckedPlan(plan: Plan, since: time.Date?, missing: Text?) {
+  live checked = Server.checking.grid(plan, since)
   live last = calls.keep_previous(@checked)
   live is_outdated = missing is not none or @last.is_stale
 
@@ -40,7 +61,9 @@ view CheckedPlan(plan: Plan, missing: Text?) {
   } else {
     <NoAnswer message={missing else @checked.failure?.message else "Checking…"}/>
   }
-  if @last.value is some(grid) {
+
+  // Another date's grid isn't kept even faded, since it may show an old test's pair as passed.
+  if @last.value is some(grid) and grid.since == since {
     <div class="stack" class.outdated={@is_outdated} inert={@is_outdated}>
       <PairGrid grid={grid}/>
     </div>

@@ -1,0 +1,189 @@
+// Checking a mix against recent tests, through the page.
+import test_tabs { BrowserTab, css }
+import extra/data_table { Query }
+import server/scenarios { wait }
+import ../share/marks { Outcome }
+import ../share/pairs { Pair }
+import ./backlog
+import ./bench
+import ./planner_screens { enter_mix, marks_on }
+import ./rig { dose, entry }
+import ./well { Well, on_empty_well }
+
+with scenarios, test_tabs
+
+const march = "2026-03-10"
+const june = "2026-06-01"
+const september = "2026-09-01"
+
+fn record_on(well: Well, day: Str, outcome: Outcome, pair: Pair) {
+  _ = well.bo.send(Server.bench.record(entry(outcome, pair, day)))
+}
+
+// Ann's Check screen, with 20 of bentonite and 2 of lime.
+fn checking(well: Well) -> BrowserTab {
+  tab = well.ann.open_tab("/")
+  enter_mix(tab, [("Bentonite", "20"), ("Lime", "2")])
+  tab
+}
+
+// All that the only square says.
+fn square(tab: BrowserTab) -> List<Text> {
+  tab.texts(css(".cell strong, .cell small")).filter(it => not it.is_empty())
+}
+
+fn summary(tab: BrowserTab) -> List<Text> { tab.texts(css(".summary h2, .summary p")) }
+
+const since_june = "Counting passes tested since Jun 1, 2026, and failures of any age."
+
+test "a pass is old from the day after it was tested, however lately it was recorded" {
+  on_empty_well(well => {
+    record_on(well, march, :pass, well.jar(20, 4))
+    tab = checking(well)
+    expect square(tab) == ["Passed", "1 pass"]
+    tab.type("Tested since", march)
+    expect square(tab) == ["Passed", "1 pass"]
+    tab.type("Tested since", each("2026-03-11", "2099-01-01"))
+    expect square(tab) == ["Untested"]
+
+    if each(true, false) { tab.click("Clear date") } else { tab.type("Tested since", "") }
+    expect square(tab) == ["Passed", "1 pass"] and not tab.address().contains("since")
+    expect summary(tab)
+      == ["Every pair has passed", "Pairs can't show how three or more behave together."]
+  })
+}
+
+test "a square counts only recent passes, and a higher amount can leave it just an old one" {
+  on_empty_well(well => {
+    record_on(well, march, :pass, well.jar(20, 4))
+    record_on(well, september, :pass, well.jar(20, 2))
+    tab = checking(well)
+    expect square(tab) == ["Passed", "2 passes"]
+    tab.type("Tested since", june)
+    expect square(tab) == ["Passed", "1 pass"]
+    tab.type("Amount of Lime", "3")
+    expect square(tab) == ["Untested"]
+    tab.click("Clear date")
+    expect square(tab) == ["Passed", "1 pass"]
+  })
+}
+
+test "a pair that only an old pass disputed is failed" {
+  on_empty_well(well => {
+    record_on(well, march, :pass, well.jar(20, 4))
+    record_on(well, september, :failure, well.jar(20, 2))
+    tab = checking(well)
+    expect square(tab) == ["Disputed", "1 failure, 1 pass"]
+    tab.type("Tested since", june)
+    expect square(tab) == ["Failed", "1 failure"]
+    expect summary(tab) == ["1 pair has failed", "Don't mix this as it stands.", since_june]
+  })
+}
+
+test "no date lets a recent pass hide an old failure" {
+  on_empty_well(well => {
+    record_on(well, march, :failure, well.jar(20, 2))
+    record_on(well, september, :pass, well.jar(20, 4))
+    tab = checking(well)
+    tab.type("Tested since", june)
+    expect square(tab) == ["Disputed", "1 failure, 1 pass"]
+    tab.type("Amount of Lime", "1")
+    expect square(tab) == ["Untested", "Stronger mix failed"]
+  })
+}
+
+test "the date lasts through a reload, a shared link and a visit to record a test" {
+  on_empty_well(well => {
+    starch = dose(well.add("Starch"), 3)
+    jar = well.jar(20, 2)
+    record_on(well, september, :pass, jar)
+    record_on(well, september, :pass, Pair { ..jar, second: starch })
+    record_on(well, march, :pass, Pair { ..jar, first: starch })
+    tab = checking(well)
+    enter_mix(tab, [("Starch", "3")])
+    tab.type("Tested since", june)
+
+    tab.reload()
+    for viewer in [tab, well.cy.open_tab(tab.address())] {
+      expect viewer.value("Tested since") == june
+      expect marks_on(viewer) == ["Passed", "Passed", "Untested"]
+      expect viewer.texts(css(".tally li")) == ["0 failed", "0 disputed", "1 untested", "2 passed"]
+      expect summary(viewer)
+        == ["1 pair is untested", "Nothing recent enough clears this mix yet.", since_june]
+    }
+
+    tab.click(css(".cell.untested"))
+    for label in ["Record a test", "Yes, it passed", "Record test"] { tab.click(label) }
+    expect tab.value("Tested since") == june and marks_on(tab) == ["Passed", "Passed", "Passed"]
+    expect tab.is_visible("Every pair has passed") and tab.is_visible(since_june)
+  })
+}
+
+test "the date isn't saved with a mix, and no other screen uses it" {
+  on_empty_well(well => {
+    record_on(well, march, :pass, well.jar(20, 4))
+    tab = checking(well)
+    tab.type("Tested since", june)
+    tab.click("Save mix")
+    tab.type("Name", "Spud")
+    tab.click("Save")
+    expect marks_on(tab) == ["Passed"] and not tab.is_visible(since_june)
+
+    tab.click(each("Change", "Try a copy"))
+    expect marks_on(tab) == ["Passed"] and not tab.is_visible(since_june)
+    tab.click("Mixes")
+    expect tab.texts(css("tbody .badge")) == ["Passed"]
+    expect well.cy.send(Server.backlog.list(Query {})).size == 0 and well.plan().is_empty()
+  })
+}
+
+const unreadable = "The “Tested since” date can't be read. Enter a whole, real date, or clear it."
+
+test "a link whose date can't be read gives no answer, until that's mended or cleared" {
+  set_time_limit(3m)
+  on_empty_well(well => {
+    record_on(well, march, :pass, well.jar(20, 4))
+    tab = checking(well)
+    link = tab.address()
+    for bad_date in ["June", "2026-6-1", "20260-06-01", "%20", "2026-02-30"] {
+      tab.visit("{link}&since={bad_date}")
+      expect summary(tab) == [unreadable] and marks_on(tab).is_empty()
+    }
+
+    tab.type("Amount of Lime", "3")
+    tab.reload()
+    expect summary(tab) == [unreadable] and marks_on(tab).is_empty()
+
+    if each(true, false) { tab.click("Clear date") } else { tab.type("Tested since", march) }
+    expect marks_on(tab) == ["Passed"]
+  })
+}
+
+test "30 February, typed key by key, isn't taken for no date or for the one before it" {
+  set_time_limit(2m)
+  on_empty_well(well => {
+    record_on(well, march, :pass, well.jar(20, 4))
+    tab = well.cy.open_tab("{checking(well).address()}&since={each("", "2026-02-10")}")
+    tab.focus("Tested since")
+    for key in "02302026".chars { tab.press("{key}") }
+    expect summary(tab) == [unreadable] and marks_on(tab).is_empty()
+    tab.type("Amount of Lime", "3")
+    expect summary(tab) == [unreadable] and marks_on(tab).is_empty()
+
+    tab.click("Clear date")
+    expect marks_on(tab) == ["Passed"] and tab.count(css("input:invalid")) == 0
+  })
+}
+
+test "while a new date's answer is on its way, the last one's grid isn't shown" {
+  on_empty_well(well => {
+    record_on(well, march, :pass, well.jar(20, 4))
+    tab = checking(well)
+    tab.set_network(:offline)
+    tab.type("Tested since", june)
+    expect tab.count(css(".cell")) == 0 and tab.count(css(".summary.waiting")) == 1
+    tab.set_network(:ok)
+    wait(1m)
+    expect marks_on(tab) == ["Untested"]
+  })
+}
