@@ -146,6 +146,7 @@ spec fn is_true_report(db: State, shown: Report) -> Bool {
     and shows_dose(db, shown.first, saved.pair.first)
     and shows_dose(db, shown.second, saved.pair.second)
     and shown.outcome == saved.outcome
+    and shown.tested_on == saved.tested_on
     and (shown.retirement is none) == (saved.retirement is none)
 }
 

@@ -5,15 +5,17 @@ import server/scenarios
 import ../share/marks { Finding, Outcome, judge }
 import ../share/pairs { Amount, Pair, Thousandths, amount_text }
 import ./bench
-import ./rig { Rig, on_rig }
+import ./rig { Rig, entry, on_rig }
 
 with scenarios, test_tabs
 
 // Tests have whole amounts, and plans are halfway between, so no plan is on an area's edge.
 type Level = Int where 1 <= it <= 4
 type Twist = plain | swapped | retired | in_brine
-data Jar { gel: Level, lime: Level, outcome: Outcome, twist: Twist }
+data Jar { gel: Level, lime: Level, outcome: Outcome, twist: Twist, is_old: Bool = false }
 type Jars = List<Jar> where it.size <= 5
+
+const since = "2026-06-01"
 
 fn halves(count: Int) -> Amount {
   Amount.of(Thousandths.units(500 * count)) else panic("too much")
@@ -28,9 +30,10 @@ fn record(rig: Rig, jar: Jar) -> Finding {
   var pair = in_halves(rig, 2 * jar.gel, 2 * jar.lime)
   if jar.twist == :swapped { pair = pair.swapped() }
   if jar.twist == :in_brine { pair.fluid_id = rig.brine }
-  number = rig.record(jar.outcome, pair)
+  day = if jar.is_old { "2026-05-31" } else { since }
+  number = rig.ann.send(Server.bench.record(entry(jar.outcome, pair, day)))
   if jar.twist == :retired { rig.ann.send(Server.bench.retire(number, "Dirty jar")) }
-  Finding { pair, outcome: jar.outcome, is_retired: jar.twist == :retired }
+  Finding { pair, outcome: jar.outcome, is_retired: jar.twist == :retired, is_old: jar.is_old }
 }
 
 fn number_at(tab: BrowserTab, selector: Str, name: Str) -> Int {
@@ -52,13 +55,17 @@ fn shade_under_the_plan(tab: BrowserTab) -> Text? {
   none
 }
 
-fn expect_agreement(rig: Rig, findings: [Finding], gel: Int, lime: Int) {
+fn expect_agreement(rig: Rig, recorded: [Finding], gel: Int, lime: Int, has_date: Bool) {
+  findings = recorded.map(it => Finding { ..it, is_old: it.is_old and has_date })
   planned = in_halves(rig, 2 * gel - 1, 2 * lime - 1)
   doses = [planned.first, planned.second].map(it => "~{it.additive_id}_{amount_text(it.amount)}")
-  tab = rig.cy.open_tab("/?mix={rig.fresh}{doses.join("")}")
+  tab = rig.cy.open_tab(
+    "/?mix={rig.fresh}{doses.join("")}&since={if has_date { since } else { "" }}"
+  )
   mark = judge(planned, findings).mark
   tab.click(css(".cell.{mark.name}"))
-  if findings.any(it => not it.is_retired and it.pair.fluid_id == rig.fresh) {
+  standing = findings.filter(it => not it.is_retired and it.pair.fluid_id == rig.fresh)
+  if standing.any(it => it.outcome == :failure or not it.is_old) {
     expect shade_under_the_plan(tab) == mark.name
   } else {
     expect tab.count(css("figure")) == 0
@@ -69,24 +76,28 @@ fn expect_agreement(rig: Rig, findings: [Finding], gel: Int, lime: Int) {
 
 test "the shade under a plan is its mark, for any tests" (jars: Jars, gel: Level, lime: Level) {
   set_time_limit(2m)
-  on_rig(rig => expect_agreement(rig, jars.map(jar => record(rig, jar)), gel, lime))
+  on_rig(rig => {
+    findings = jars.map(jar => record(rig, jar))
+    for has_date in [false, true] { expect_agreement(rig, findings, gel, lime, has_date) }
+  })
 }
 
 test "the shade under a plan is its mark, all over a drawing that has each one" {
   set_time_limit(2m)
+  has_date = each(false, true)
   on_rig(rig => {
     findings = [
-      Jar { gel: 4, lime: 1, outcome: :pass, twist: :plain },
-      Jar { gel: 1, lime: 4, outcome: :pass, twist: :swapped },
+      Jar { gel: 4, lime: 1, outcome: :pass, twist: :plain, is_old: true },
+      Jar { gel: 1, lime: 4, outcome: :pass, twist: :swapped, is_old: true },
       Jar { gel: 1, lime: 2, outcome: :pass, twist: :swapped },
-      Jar { gel: 2, lime: 4, outcome: :failure, twist: :swapped },
+      Jar { gel: 2, lime: 4, outcome: :failure, twist: :swapped, is_old: true },
       Jar { gel: 4, lime: 3, outcome: :failure, twist: :plain },
       Jar { gel: 1, lime: 1, outcome: :failure, twist: :retired },
       Jar { gel: 4, lime: 4, outcome: :pass, twist: :in_brine },
     ].map(jar => record(rig, jar))
 
     for gel in 1..=5 {
-      for lime in 1..=5 { expect_agreement(rig, findings, gel, lime) }
+      for lime in 1..=5 { expect_agreement(rig, findings, gel, lime, has_date) }
     }
   })
 }

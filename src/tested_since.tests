@@ -187,3 +187,61 @@ test "while a new date's answer is on its way, the last one's grid isn't shown" 
     expect marks_on(tab) == ["Untested"]
   })
 }
+
+// ## A square's drawer
+
+fn open_drawer(well: Well, since: Str) -> BrowserTab {
+  tab = checking(well)
+  tab.type("Tested since", since)
+  tab.click(css(".cell"))
+  tab
+}
+
+fn listing(tab: BrowserTab) -> List<Text> {
+  tab.texts(css(".reports h3, .reports a")).map(it => it.replace(" lb/bbl", ""))
+}
+
+test "the drawer lists an old pass as tested before the day, and draws nothing green for it" {
+  on_empty_well(well => {
+    record_on(well, march, :pass, well.jar(20, 4))
+    on_the_day = open_drawer(well, march)
+    expect listing(on_the_day) == ["Passes that cover it", "20 + 4"]
+    expect on_the_day.count(css("figure rect.passed")) == 1
+
+    a_day_later = open_drawer(well, "2026-03-11")
+    expect listing(a_day_later) == ["Not counted: tested before Mar 11, 2026", "20 + 4"]
+    expect a_day_later.count(css("figure rect.passed, figure .pass")) == 0
+  })
+}
+
+test "an old test that wouldn't count anyway keeps its own reason, and an old failure counts" {
+  on_empty_well(well => {
+    record_on(well, march, :pass, well.jar(20, 4))
+    record_on(well, march, :pass, well.jar(40, 9))
+    record_on(well, march, :failure, well.jar(30, 8))
+    record_on(well, march, :pass, well.jar(20, 1))
+    record_on(well, march, :pass, Pair { ..well.jar(21, 5), fluid_id: well.sea })
+    record_on(well, march, :pass, well.jar(22, 6))
+    well.retire(6)
+    tab = open_drawer(well, june)
+    expect listing(tab).chunks(2).map(row => row.join(": ")) == [
+      "Not counted: tested before Jun 1, 2026: 20 + 4",
+      "Not counted: passed, but disputed by a failure: 40 + 9",
+      "Not counted: failed in a stronger mix: 30 + 8",
+      "Not counted: passed with less than you plan: 20 + 1",
+      "Not counted: in another base fluid: 21 + 5",
+      "Not counted: retired: 22 + 6",
+    ]
+
+    record_on(well, march, :failure, well.jar(19, 2))
+    wait(2s)
+    expect listing(tab)[..5] == [
+      "Failures that count against it",
+      "19 + 2",
+      "Not counted: tested before Jun 1, 2026",
+      "40 + 9",
+      "20 + 4",
+    ]
+    expect tab.count(css("figure .failure")) == 2 and tab.count(css("figure .pass")) == 0
+  })
+}

@@ -7,7 +7,7 @@ import ../../src/bench { Report }
 import ./plot_claims
 import ./plots { Area, Plot, Point, height, plot_of, width }
 
-// `tests` are those that stand, in one base fluid.
+// `tests` are those that stand, in one base fluid, less any pass that's too old to count.
 pub view AmountMap(tests: [Report], first: Additive, second: Additive, planned: Pair? = none) {
   live plot = plot_of(tests, first, second, planned)
 

@@ -59,7 +59,10 @@ view NavLink(section: Str, children: view()) {
   live is_current = (router.segments().first() else "") == section
 
   // A link panics if a hole in its path is empty.
-  <a href={if section.is_empty() { "/" } else { "/{section}" }} aria-current={if @is_current { "page" }}>
+  <a
+    href={if section.is_empty() { "/" } else { "/{section}" }}
+    aria-current={if @is_current { "page" }}
+  >
     children()
   </a>
 }

@@ -131,6 +131,7 @@ view EvidenceButton(grid: Grid, cell: Cell, children: view(), ...button) {
       first={grid.portion(cell.pair.first)}
       second={grid.portion(cell.pair.second)}
       cell={cell}
+      since={grid.since}
       on.close={@is_open = false}
     />
   }

@@ -2,6 +2,7 @@
 import icons { Icon }
 import locale
 import router
+import time
 import widgets/dialog
 import ../../share/marks { Bearing, Failures }
 import ../../share/materials { Additive, Fluid, Portion }
@@ -10,7 +11,7 @@ import ../../src/account
 import ../../src/bench { Report }
 import ./amount_map { AmountMap }
 import ./mark_badges { MarkBadge, OutcomeBadge }
-import ./reports { finding_of, portion_of, stands_in }
+import ./reports { finding_of, finding_since, is_old_pass, portion_of, stands_in }
 import ./sketch { Line, Sketch }
 
 table heading(bearing: Bearing) -> Str {
@@ -25,8 +26,20 @@ table heading(bearing: Bearing) -> Str {
   :other_pair       => "Not counted: of other additives"
 }
 
+fn dated_heading(bearing: Bearing, since: time.Date?) -> Text {
+  if bearing == :old_pass and since is some(day) { return "{heading(bearing)} {locale.date(day)}" }
+  heading(bearing)
+}
+
 // Every test of the two additives is listed, under the reason why it does or doesn't count.
-pub view EvidenceSheet(fluid: Fluid, first: Portion, second: Portion, cell: Cell, on.close) {
+pub view EvidenceSheet(
+  fluid: Fluid,
+  first: Portion,
+  second: Portion,
+  cell: Cell,
+  since: time.Date?,
+  on.close,
+) {
   live found = Server.bench.of_pair(first.additive.id, second.additive.id)
 
   <PairSheet first={first.additive} second={second.additive} on.close={on.close()}>
@@ -38,16 +51,17 @@ pub view EvidenceSheet(fluid: Fluid, first: Portion, second: Portion, cell: Cell
     if @found is some(tests) {
       if tests.is_empty() { <p class="empty">"Nobody has tested these two together."</p> }
       <AmountMap
-        tests={tests.filter(report => stands_in(report, fluid))}
+        tests={tests.filter(report => stands_in(report, fluid) and not is_old_pass(report, since))}
         first={first.additive}
         second={second.additive}
         planned={cell.pair}
       />
       failures = Failures.of(cell.pair, tests.map(finding_of))
       for bearing in Bearing.all {
-        group = tests.filter(it => finding_of(it).bearing_on(cell.pair, failures) == bearing)
+        group =
+          tests.filter(it => finding_since(it, since).bearing_on(cell.pair, failures) == bearing)
         <ReportList
-          title={heading(bearing)}
+          title={dated_heading(bearing, since)}
           tests={group}
           first={first.additive}
           second={second.additive}

@@ -11,7 +11,11 @@ import ./workbench { Workbench }
 view PlannerScreen(edit mix: Sketch = Sketch {}, edit since: Text = "") at "/" in Shell {
   live stock = await Server.catalog.list()
   var has_bad_entry = false
-  live cutoff = if @since.is_empty() and @has_bad_entry { Since.unreadable } else { Since.read(@since) }
+  live cutoff = if @since.is_empty() and @has_bad_entry {
+    Since.unreadable
+  } else {
+    Since.read(@since)
+  }
 
   <title>"Check a mix"</title>
   <header>

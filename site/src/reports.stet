@@ -1,5 +1,6 @@
 // Reading the tests that the server sends.
-import ../../share/marks { Finding }
+import time
+import ../../share/marks { Finding, is_old }
 import ../../share/materials { Additive, Fluid, Portion }
 import ../../share/pairs { Dose, Pair }
 import ../../src/bench { Report }
@@ -24,6 +25,10 @@ pub fn finding_of(report: Report) -> Finding {
   }
 }
 
+pub fn finding_since(report: Report, since: time.Date?) -> Finding {
+  Finding { ..finding_of(report), is_old: is_old(report.tested_on, since) }
+}
+
 // A test may have its two additives the other way round from the screen that shows it.
 pub fn portion_of(report: Report, additive: Additive) -> Portion {
   if report.first.additive.id == additive.id { report.first } else { report.second }
@@ -31,4 +36,8 @@ pub fn portion_of(report: Report, additive: Additive) -> Portion {
 
 pub fn stands_in(report: Report, fluid: Fluid) -> Bool {
   report.retirement is none and report.fluid.id == fluid.id
+}
+
+pub fn is_old_pass(report: Report, since: time.Date?) -> Bool {
+  report.outcome == :pass and is_old(report.tested_on, since)
 }
