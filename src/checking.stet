@@ -4,7 +4,7 @@ part checking_lemmas
 import calls
 import time
 import server/backend { User }
-import ../share/mark_claims { is_two_additives }
+import ../share/mark_claims { is_covering_pass, is_two_additives }
 import ../share/marks { Bearing, Verdict, judge }
 import ../share/pairs { Pair }
 import ../share/plans { Cell, Grid, Plan, max_additives }
@@ -93,4 +93,30 @@ pub fn verdict_on(db: State, planned: Pair, since: time.Date? = none) -> Verdict
   }
 
   verdict
+}
+
+// ## Harm that must never happen
+
+pub proof fn no_pair_is_passed_by_an_old_test(db: State, plan: Plan, since: time.Date) {
+  require is_valid_plan(db, plan)
+
+  claim every cell in cells_for(db, plan, since) {
+    if cell.verdict.mark == :passed {
+      any row in db.tests.entries() {
+        row.1.tested_on >= since
+          and is_covering_pass(row.1.finding(), cell.pair)
+          and not has_failure(db, row.1.pair)
+      }
+    }
+  }
+}
+
+pub proof fn no_date_makes_a_pair_look_safer(db: State, planned: Pair, since: time.Date) {
+  require is_two_additives(planned)
+
+  spec dated = verdict_on(db, planned, since)
+  spec undated = verdict_on(db, planned)
+  claim dated.failures == undated.failures and dated.stronger_failures == undated.stronger_failures
+  claim if undated.mark is :failed | :disputed { dated.mark is :failed | :disputed }
+  claim if dated.mark == :passed { undated.mark == :passed }
 }
