@@ -56,7 +56,7 @@ The bench plan
 - An amount is above 0 and at most 10,000, with up to three decimals. A percentage is at most 100.
 - An amount can be typed with a decimal comma, unless that could be taken for thousands, as in 1,250.
 - A mix has 2 to 20 additives, each once. Each person can have up to 100 saved mixes.
-- A mix whose percentages total over 100 can still be checked. One that was saved before that was refused stays, and keeps its place on the untested list and the bench plan. Only amounts in % vol go toward the total.
+- A mix whose percentages total over 100 can still be checked. One that an earlier release saved stays, and keeps its place on the untested list and the bench plan. Only amounts in % vol go toward the total.
 - A saved mix keeps its amounts, and not its marks, which always come from the tests as they are now.
 - A change to a mix is refused if the mix has been changed on another screen since Change was pressed, even after a reload. It can then be saved as a new mix.
 - Where no failure counts against a plan, its square counts only undisputed passes, and its drawer lists the disputed ones that cover it as not counted. Where one does, every covering pass is counted. The whole chart counts every standing test.

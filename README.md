@@ -1,6 +1,6 @@
 # The Additive Mixing Chart
 
-A drilling crew's shared record of which fluid additives get along. Mud engineers record bench tests of two additives in a base fluid. Anyone with an account can enter a planned mix, and see each of its pairs marked passed, failed, disputed or untested, with the tests behind the mark. Mixes can be saved, their untested pairs are listed, and a chart shows the whole catalog at once. The Bench screen turns those pairs into a shorter plan of jars to mix, and an engineer can take a jar so that nobody else mixes it. NOTES.md has the rules, and who may do what.
+A drilling crew's shared record of which fluid additives get along. Mud engineers record bench tests of two additives in a base fluid. Anyone with an account can enter a planned mix, and see each of its pairs marked passed, failed, disputed or untested, with the tests behind the mark. A "Tested since" date leaves out older passes, though never a failure. Mixes can be saved, their untested pairs are listed, and a chart shows the whole catalog at once. The Bench screen turns those pairs into a shorter plan of jars to mix, and an engineer can take a jar so that nobody else mixes it. NOTES.md has the rules, and who may do what.
 
 In an amount, a point is always a decimal point, whatever the browser's language. So "1.200" is 1.2, and never twelve hundred.
 
@@ -17,7 +17,7 @@ To check it, run `stet prove --thorough` and `stet test --thorough --scripts`. T
 The proofs take Stet's store on trust. They cover calls that return, and don't rule out a panic, which would fail that one call.
 
 About marks, for any tests and amounts (share/mark_claims.stet and share/plans.stet):
-- A pair is passed just when a pass in the same base fluid had at least as much of both additives, and no failure counts against the pair or against that pass. The other three marks are just as NOTES.md defines them, and a retired test counts for nothing.
+- A pair is passed just when a pass in the same base fluid had at least as much of both additives, and no failure counts against the pair or against that pass. The other three marks are just as NOTES.md defines them, and a retired test or an old pass counts for nothing.
 - A pair is only passed on the strength of a test whose own jar is marked passed.
 - More tests never clear a failed or disputed pair, and nor do higher amounts, which never turn a pair to passed. Repeating a jar whose failure stands is always marked failed or disputed.
 - A mix takes the mark of its worst pair: failed, then disputed, then untested. It's passed only if they all are.
@@ -29,6 +29,7 @@ About every change that the server can make (src/state_rules.stet). These are ch
 - No additive or base fluid is given a name that another has. Which spellings count as the same name is only tested (src/catalog_names.tests).
 - All that a test or a saved mix uses is in the catalog and stays there, and no percentage in one is over 100.
 - A saved mix has 2 to 20 additives, each once, and nobody saves more than 100. Only its owner changes it, and only they or a lead delete it.
+- No mix is saved or changed with percentages that total over 100. One that an earlier release saved may have more.
 - Only a lead changes someone else's name, and nobody is given a name that another person has. Here too, which spellings count as the same is only tested.
 - Only an engineer takes a jar, in their own name, and nobody has more than 50. A jar has one taker at most, and a taking is never edited. Its additives and base fluid stay in the catalog.
 - A test of exactly that jar always ends a taking. Otherwise only its taker or a lead can end it.
@@ -37,9 +38,11 @@ The server won't start on saved tests, mixes or taken jars that break the rules 
 
 About what the server answers (src/mix_claims.stet, and the claims on each export):
 - The grid of a planned or saved mix has just one square for each pair. Its mark, and its counts of passes and failures, are those that all the saved tests give it. A plan is refused only if it breaks the rules for a mix.
+- With a "Tested since" date, a grid counts just the passes that were tested on or after it, so no pair is passed by an old test. No date removes a failure from a square, clears a failed or disputed pair, or turns a pair to passed (src/checking.stet). Checking only reads, so it changes no test, mix or jar.
+- With no date, a test's age counts for nothing. A saved mix's grid, the list of mixes, the untested list and the bench plan never have one.
 - The list of mixes has every saved mix, with its grid's tally and its worst pair's mark.
 - The untested list has every untested pair of every saved mix, with that mix's name, and no other pair. However it's searched, filtered or sorted, its pages are one stretch after another of a list of just the matching jars, so none is lost or gained between pages. Whether a jar has the words searched for is only tested.
-- A square's drawer is sent every test of its two additives, with its saved fluid, amounts and outcome, and whether it's retired.
+- A square's drawer is sent every test of its two additives, with its saved fluid, amounts, outcome and date, and whether it's retired.
 - The whole chart has every pair with a standing test in that base fluid, with its counts of passes and failures.
 - Recording a test, retiring one and saving a new mix are refused only if the rules forbid it, and save what was sent.
 - Recording a test leaves every other test as it was, so a pass can't retire a failure. Retiring a test, and saving, changing or deleting a mix, likewise touch no other.
@@ -59,13 +62,14 @@ About the page's logic (site/src/sketch.stet, site/src/lab_barrel.stet and site/
 
 ## What isn't
 Only tested:
-- The markup, so that each screen asks for the right thing and shows what it gets. That includes reading typed amounts, choosing which tests to draw, and turning the drawing's areas into rectangles, which src/drawing.tests compares with the marks.
+- The markup, so that each screen asks for the right thing and shows what it gets. That includes reading typed amounts, reading the "Tested since" date and keeping it in the address, telling which of a drawer's tests are old, choosing which tests to draw, and turning the drawing's areas into rectangles, which src/drawing.tests compares with the marks.
 - That people can change and delete mixes and edit the catalog when they're allowed to, and that those edits save what was typed.
-- The untested list's order, that it names no mix that doesn't need the pair, and that it and the whole chart repeat no pair. src/model.tests compares those, the grids and the list of mixes with a plain model, after each step of a generated shift.
+- The untested list's order, that it names no mix that doesn't need the pair, and that it and the whole chart repeat no pair. src/model.tests compares those, the grids with and without a date, and the list of mixes with a plain model, after each step of a generated shift.
 - When a group gets its joint jar and when it's split, that no free jar serves what a taken one does, that every taken jar is listed, and the plan's order. src/plain_plan.tests is a plain model of those, which is compared in those shifts and on crowded groups.
 - That the plan is always answered, that an engineer can take any free jar on it and no other, that a release is allowed when it should be but spares a later taking, and that a take which races a demotion leaves no taking.
-- The rest of each reply, such as people's names, notes and dates, searching, filtering and sorting the log, and reading the untested list's search, filter and page number.
+- The rest of each reply, such as people's names, notes and other dates, searching, filtering and sorting the log, and reading the untested list's search, filter and page number.
 - That someone who is joining hears of a taken name only with their code, that a refused invitation isn't mailed, and that people who already share a name work as before.
+- That a mix which an earlier release saved with over 100 % still opens, and can be brought down or deleted.
 - Accounts, that visitors can only sign in, join or reset a password, and that only leads see email addresses. src/access.tests finds every export for the last two. Everyone who is signed in may read the whole chart, so no table is private.
 
 The lists of saved mixes and untested pairs check every saved mix each time. With mixes of 20 additives, that took about 50 ms for 100 mixes and 2,000 tests, and 2 to 4 s for 500 and 20,000, depending on how long the tests' notes were. The bench plan checks them all too, and took 10 to 20% longer than the untested list with 100 mixes, and as long with 500. In a catalog so large that no two mixes shared a pair, it took 60 ms to that list's 25. Taking a jar plans only its own group, in about 5 ms. The untested list is sent a page at a time, but is worked out whole, and is refused for lack of memory at about 500,000 different untested pairs. That's 28 accounts full of such mixes, and the list then fails for everyone until a lead deletes some. Joining is open, and the defense is to close it: set `anyone_may_join` to false in share/joining.stet, and a lead then invites each person.
