@@ -1,4 +1,5 @@
 import calls { Edit, Seen }
+import time
 import extra/data_table { Query }
 import server/access_test { Customer }
 import server/scenarios { TestClient, anonymous }
@@ -13,6 +14,7 @@ import ./rig { dose, entry }
 import ./bench
 import ./bench_plan
 import ./catalog
+import ./checking
 import ./takings
 
 // This finds each export by itself, and fails if it lets in a visitor or someone who has left, or
@@ -67,6 +69,7 @@ fn set_up_users(name: Str) -> Customer {
   pair = new_pair(engineer, name)
   _ = engineer.send(Server.bench.record(entry(:failure, pair)))
   plan = Plan { fluid_id: pair.fluid_id, doses: [pair.first, pair.second] }
+  _ = engineer.send(Server.checking.grid(plan, since: time.Date.parse("2026-06-01")))
   recipe = Recipe { name: "Spud mud", plan }
   mix_id = engineer.send(Server.mixes.save(plan, recipe.name))
   _ = engineer.send(Server.mixes.update(mix_id, Edit.of(recipe, recipe)))
