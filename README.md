@@ -14,63 +14,72 @@ Open the address that it prints, and sign in with those details, as the lead eng
 To check it, run `stet prove --thorough` and `stet test --thorough --scripts`. The tests also need Python 3.9 and Chromium.
 
 ## What's proved
-The proofs take Stet's store on trust. They cover calls that return, and don't rule out a panic, which would fail that one call.
+The proofs take Stet's store on trust. They cover calls that return, and don't rule out a panic or a lack of memory, which would fail that one call.
+
+Several rules below rest on three jobs that are only tested. REVIEWS.md has a bug in each.
+- **Reading what's typed or in a link.** The proofs start from the amounts and the date as the page read them. A year typed as 26 is read as AD 26, which lets every pass count.
+- **Telling whether two names are the same** (src/catalog_names.tests). A product that gets into the catalog twice has its tests split, so one entry can pass while the other has failed.
+- **Telling whether a row has the words searched for.**
+
+A test *stands* until it's retired. A pass is *old* if it was tested before the "Tested since" date. A *jar* is two additives, at given amounts, in a base fluid. NOTES.md says when a failure *counts against* one. A lead counts as an engineer.
 
 About marks, for any tests and amounts (share/mark_claims.stet and share/plans.stet):
-- A pair is passed just when a pass in the same base fluid had at least as much of both additives, and no failure counts against the pair or against that pass. The other three marks are just as NOTES.md defines them, and a retired test or an old pass counts for nothing.
+- A pair is passed just when a pass in the same base fluid had at least as much of both additives, and no failure counts against the pair or against that pass. The other three marks are as NOTES.md defines them.
+- A retired test or an old pass counts for nothing.
 - A pair is only passed on the strength of a test whose own jar is marked passed.
-- More tests never clear a failed or disputed pair, and nor do higher amounts, which never turn a pair to passed. Repeating a jar whose failure stands is always marked failed or disputed.
+- Neither more tests nor higher amounts clear a failed or disputed pair. Higher amounts never turn a pair to passed.
+- A pair at just the amounts of a standing failure, in its base fluid, is always failed or disputed.
 - A mix takes the mark of its worst pair: failed, then disputed, then untested. It's passed only if they all are.
 
 About every change that the server can make (src/state_rules.stet). These are checked at each change too:
 - Only its author or a lead retires a test. A test is never edited, deleted or brought back.
 - Only an engineer records a test, in their own name. It's of two different additives, and isn't dated in the future.
 - Only an engineer adds to the catalog, only a lead corrects it, and a unit never changes.
-- No additive or base fluid is given a name that another has. Which spellings count as the same name is only tested (src/catalog_names.tests).
-- All that a test or a saved mix uses is in the catalog and stays there, and no percentage in one is over 100.
+- No additive is given another's name, and nor is a base fluid.
+- All that a test or a saved mix uses is in the catalog and stays there. No single percentage in a test or a mix is over 100, though a test's two may total more.
 - A saved mix has 2 to 20 additives, each once, and nobody saves more than 100. Only its owner changes it, and only they or a lead delete it.
 - No mix is saved or changed with percentages that total over 100. One that an earlier release saved may have more.
-- Only a lead changes someone else's name, and nobody is given a name that another person has. Here too, which spellings count as the same is only tested.
-- Only an engineer takes a jar, in their own name, and nobody has more than 50. A jar has one taker at most, and a taking is never edited. Its additives and base fluid stay in the catalog.
-- A test of exactly that jar always ends a taking. Otherwise only its taker or a lead can end it.
+- Only a lead changes someone else's name, and nobody is given a name that another person has.
+- Only an engineer takes a jar, in their own name, and nobody has more than 50. A jar has one taker at most, and keeps its amounts while it's taken. Its additives and base fluid stay in the catalog.
+- Recording a test of exactly a taken jar always frees it. Otherwise only its taker or a lead can free it.
 
-The server won't start on saved tests, mixes or taken jars that break the rules about materials, amounts, dates, a mix's additives or a jar's one taker. It's proved that the rows are then always valid (src/validity.stet), which the claims below rely on.
+The server won't start on saved tests, mixes or taken jars that break the rules about materials, amounts, dates, a mix's additives or a jar's one taker. It's proved that the saved data then stays valid (src/validity.stet), which the rules below rely on.
 
 About what the server answers (src/mix_claims.stet, and the claims on each export):
-- The grid of a planned or saved mix has just one square for each pair. Its mark, and its counts of passes and failures, are those that all the saved tests give it. A plan is refused only if it breaks the rules for a mix.
-- With a "Tested since" date, a grid counts just the passes that were tested on or after it, so no pair is passed by an old test. No date removes a failure from a square, clears a failed or disputed pair, or turns a pair to passed (src/checking.stet). Checking only reads, so it changes no test, mix or jar.
+- The grid of a planned or saved mix has just one square for each pair. Its mark, and its counts of passes and failures, are those that all the saved tests give it. A check is refused only if the mix hasn't 2 to 20 different additives, uses something that isn't in the catalog, or has a single percentage over 100.
+- Given a "Tested since" date, the server's grid counts only passes that were tested on or after it, so no pair is passed by an old test. No date removes a failure from a square, clears a failed or disputed pair, or turns a pair to passed (src/checking.stet). Checking only reads, so it changes no test, mix or jar.
 - With no date, a test's age counts for nothing. A saved mix's grid, the list of mixes, the untested list and the bench plan never have one.
-- The list of mixes has every saved mix, with its grid's tally and its worst pair's mark.
-- The untested list has every untested pair of every saved mix, with that mix's name, and no other pair. However it's searched, filtered or sorted, its pages are one stretch after another of a list of just the matching jars, so none is lost or gained between pages. Whether a jar has the words searched for is only tested.
+- The list of mixes has every saved mix, with how many pairs have each mark, and its worst pair's mark.
+- The untested list has every untested pair of every saved mix, with that mix's name, and no other pair. However it's searched, filtered or sorted, its pages together have just the matching rows, and none is lost between pages.
 - A square's drawer is sent every test of its two additives, with its saved fluid, amounts, outcome and date, and whether it's retired.
 - The whole chart has every pair with a standing test in that base fluid, with its counts of passes and failures.
 - Recording a test, retiring one and saving a new mix are refused only if the rules forbid it, and save what was sent.
-- Recording a test leaves every other test as it was, so a pass can't retire a failure. Retiring a test, and saving, changing or deleting a mix, likewise touch no other.
+- Recording or retiring a test leaves every other test as it was, so a pass can't retire a failure. Saving, changing or deleting a mix touches no other mix.
 
 About the bench plan (src/plan_claims.stet, and the claims in src/bench_plan.stet, src/takings.stet and src/people.stet):
 - If every jar that serves a mix were recorded as a pass, no saved mix would have an untested pair.
-- Each untested pair of each saved mix is covered by a jar that names that mix. A jar names a mix only if it covers an untested pair of a mix of that name, and no failure counts against it.
-- No jar is offered, or can be taken, if it serves no mix or a standing failure counts against it. Which jars the plan chooses, among those that would do, is only tested.
-- A search, a filter or a page changes no jar's amounts or mixes. The pages are one stretch after another of a list of just the matching jars. Whether a jar has the words searched for is only tested.
-- Taking or releasing a jar changes no test and no mix, and so no mark, and touches no other jar's taking. Nor does recording a test end any taking but its own jar's.
-- Disabling someone, or making them crew, ends all their takings and nobody else's. Enabling them, or giving them another role, changes none.
+- Each untested pair of each saved mix is covered by a jar that's listed as serving that mix. A jar is listed as serving a mix only if it covers an untested pair of a mix with that name, and no failure counts against the jar.
+- No jar is offered, or can be taken, if it serves no mix or a standing failure counts against it. Which jars the plan chooses is only tested, and so is that their amounts are no higher than the mixes need.
+- A search, a filter or a page changes no jar's amounts or mixes. The pages together have just the matching jars, and none is lost between pages. That no jar is listed twice is only tested.
+- Taking or releasing a jar changes no test, mix or mark, and takes or frees no other jar. Recording a test frees no jar but its own.
+- Disabling someone, or making them crew, frees all their jars and nobody else's. Enabling them, or giving them another role, frees none.
 
 About the page's logic (site/src/sketch.stet, site/src/lab_barrel.stet and site/src/plot_claims.stet):
-- The plan that's made from a mix's fields has every line's additive and amount.
+- A mix that's being entered is complete only once each of its lines has an amount, and no line is then left out of it.
 - The number to measure for a lab barrel is the exact one, rounded up to 0.001. Whether it's labeled g or mL is only tested.
-- Given a pair's standing tests, the drawing of amounts has each plan's mark at that plan's place. Places are rounded, so one that's in line with a test may be shaded otherwise. Even there, it's only green if the plan has passed, and it's red or amber if a failure counts.
+- The drawing of amounts shades each point with the mark that the drawn tests give those amounts. A point that's level with a test, or straight above or below one, may be shaded otherwise, because of rounding. Even there, it's only green if those amounts have passed, and it's red or amber if a failure counts. Leaving retired tests, other fluids and old passes out of the drawing is only tested.
 
 ## What isn't
-Only tested:
-- The markup, so that each screen asks for the right thing and shows what it gets. That includes reading typed amounts, reading the "Tested since" date and keeping it in the address, telling which of a drawer's tests are old, choosing which tests to draw, and turning the drawing's areas into rectangles, which src/drawing.tests compares with the marks.
+These are only tested too:
+- The markup, so that each screen asks for the right thing and shows what it gets. That includes keeping the mix and the date in the address, telling which of a drawer's tests are old, and turning the drawing's areas into rectangles, which src/drawing.tests compares with the marks.
 - That people can change and delete mixes and edit the catalog when they're allowed to, and that those edits save what was typed.
 - The untested list's order, that it names no mix that doesn't need the pair, and that it and the whole chart repeat no pair. src/model.tests compares those, the grids with and without a date, and the list of mixes with a plain model, after each step of a generated shift.
 - When a group gets its joint jar and when it's split, that no free jar serves what a taken one does, that every taken jar is listed, and the plan's order. src/plain_plan.tests is a plain model of those, which is compared in those shifts and on crowded groups.
 - That the plan is always answered, that an engineer can take any free jar on it and no other, that a release is allowed when it should be but spares a later taking, and that a take which races a demotion leaves no taking.
-- The rest of each reply, such as people's names, notes and other dates, searching, filtering and sorting the log, and reading the untested list's search, filter and page number.
+- The rest of each reply, such as people's names, notes and other dates, searching, filtering and sorting the log, and reading the search, filter and page number of the untested list and the bench plan.
 - That someone who is joining hears of a taken name only with their code, that a refused invitation isn't mailed, and that people who already share a name work as before.
 - That a mix which an earlier release saved with over 100 % still opens, and can be brought down or deleted.
-- Accounts, that visitors can only sign in, join or reset a password, and that only leads see email addresses. src/access.tests finds every export for the last two. Everyone who is signed in may read the whole chart, so no table is private.
+- Accounts, that only a lead gives out roles, that visitors can only sign in, join or reset a password, and that only leads see email addresses. src/access.tests finds every export for the last two. Everyone who is signed in may read the whole chart, so no table is private.
 
 The lists of saved mixes and untested pairs check every saved mix each time. With mixes of 20 additives, that took about 50 ms for 100 mixes and 2,000 tests, and 2 to 4 s for 500 and 20,000, depending on how long the tests' notes were. The bench plan checks them all too, and took 10 to 20% longer than the untested list with 100 mixes, and as long with 500. In a catalog so large that no two mixes shared a pair, it took 60 ms to that list's 25. Taking a jar plans only its own group, in about 5 ms. The untested list is sent a page at a time, but is worked out whole, and is refused for lack of memory at about 500,000 different untested pairs. That's 28 accounts full of such mixes, and the list then fails for everyone until a lead deletes some. Joining is open, and the defense is to close it: set `anyone_may_join` to false in share/joining.stet, and a lead then invites each person.
 
