@@ -1,6 +1,7 @@
 // Choosing an additive by typing its name.
 import test_tabs { BrowserTab, css, role }
 import server/scenarios
+import ../share/materials { Name }
 import ../share/pairs { Pair }
 import ./planner_screens { enter_mix, marks_on }
 import ./rig { dose }
@@ -68,5 +69,59 @@ test "Lime and Enter shows Lime's row of the chart, and no other" {
 
     tab.click(role(:option, "Hydrated lime"))
     expect tab.texts(css("th[scope=row]")) == ["Hydrated lime", "Lime"]
+  })
+}
+
+// ## Any catalog
+
+// These are parts of each other, or of the purpose that's listed beside a name.
+const words = ["Lime", "Slime", "Gel", "Gél", "Other", "CaCl₂"]
+
+type Pick = Int where 0 <= it <= 5
+data Words { first: Pick, second: Pick? }
+type Typing = as_saved | capitals | spaced | plain_digits
+type Names = List<Words> where 1 <= it.size <= 6
+type Entries = List<(Pick, Typing)> where it.size <= 6
+
+fn Words.name(self) -> Name {
+  text = if @second is some(last) { "{words[@first]} {words[last]}" } else { words[@first] }
+  Name.of(text) else panic("it's short enough")
+}
+
+fn typed_as(name: Str, typing: Typing) -> Text {
+  match typing {
+    :as_saved => name
+    :capitals => name.upper_ascii()
+    :spaced => " {name.replace(" ", "  ")} "
+    :plain_digits => name.replace("₂", "2")
+  }
+}
+
+test "whole names and Enter choose just the additives that were named, in every field that can" (
+  drawn: Names,
+  entries: Entries,
+) {
+  set_time_limit(2m)
+  on_empty_well(well => {
+    var names: List<Name> = ["Lime"]
+    for name in drawn.map(it => it.name()) {
+      if names.has(name) { continue }
+      _ = well.add(name)
+      names.push(name)
+    }
+
+    for (address, field, chosen) in [
+      ("/", "Add an additive", ".lines li > div"),
+      ("/chart", "Show only these rows", "th[scope=row]"),
+    ] {
+      tab = well.cy.open_tab(address)
+      var named = Set<Text>()
+      for (pick, typing) in entries {
+        name = names[pick % names.size]
+        enter(tab, typed_as(name, typing), field)
+        _ = named.add(name)
+        expect Set.of(tab.texts(css(chosen))) == named
+      }
+    }
   })
 }
