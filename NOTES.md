@@ -39,6 +39,7 @@ Tests
 Catalog and mixes
 - An additive's unit never changes, so its amounts can always be compared.
 - No additive is given another's name, and nor is a base fluid.
+- Typing an additive's whole name and pressing Enter never adds a different one.
 - Only a lead engineer renames or removes an additive or a base fluid, since a new name could hide a failure. Nothing that a test, a saved mix or a taken jar uses is removed.
 - Only its owner changes a saved mix. Only they or a lead engineer delete it.
 - No mix is saved or changed with percentages that total over 100.
@@ -67,6 +68,7 @@ The bench plan
 - An author can still retire their own test after they've stopped being an engineer.
 - Leads are trusted with the catalog. Renaming a material leaves no record, and a test shows its materials' present names.
 - Names in the catalog are the same if they differ only in case, in the kind or number of spaces, in the kind of hyphen, in invisible characters or in typesetting, as CaCl₂ and CaCl2 do. Look-alike letters from another alphabet count as different. Twins that are already saved stay, each with its own tests, so a lead should rename one.
+- In "Add an additive" and the chart's "Show only", an additive whose whole name is typed, compared in that way, is listed first, and Enter chooses it. If it's already chosen, Enter alone chooses no other, though the arrows or a click can. Among twins the exact spelling wins, and then one that differs only in case or in spaces at its ends.
 - People's names are compared in the same way. Anyone can respell their own, and people who already share one keep it. One who leaves it can't have it back while the other has it.
 - A test shows its author's present name, and a name that someone gives up is free at once.
 - A joining that's refused for its name can be sent again with another name and the same code. A refused invitation sends no mail, and leaves any earlier link to that address working.

@@ -2,10 +2,10 @@
 import calls { Edit }
 import error
 import server/backend { Password, Session, User }
+import ../share/catalog_names
 import ../share/joining { anyone_may_join }
 import ./access
 import ./account_mail
-import ./catalog_names
 import ./roles { Role }
 import ./state { database, State }
 

@@ -2,10 +2,10 @@
 import calls { Edit, Seen }
 import extra/text_order
 import server/backend { Tx, User }
+import ../share/catalog_names
 import ../share/materials { Additive, Catalog, Fluid, Name, Portion, Purpose, Unit }
 import ../share/pairs { Dose }
 import ./access
-import ./catalog_names
 import ./state { State }
 
 export query list(_: User, db: State) -> Catalog { in_order(db) }

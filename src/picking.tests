@@ -35,6 +35,7 @@ test "Lime and Enter adds Lime, and not Hydrated lime, to a new mix or a saved o
 
     enter(tab, "Lime")
     expect names_in_mix(tab) == ["Bentonite", "Lime"]
+    tab.click("Add an additive")  // Enter has closed the list.
     tab.click(role(:option, "Hydrated lime Other"))
     expect names_in_mix(tab) == ["Bentonite", "Lime", "Hydrated lime"]
   })
@@ -67,6 +68,7 @@ test "Lime and Enter shows Lime's row of the chart, and no other" {
       expect tab.texts(css("th[scope=row]")) == ["Lime"]
     }
 
+    tab.type("Show only these rows", "Lime")
     tab.click(role(:option, "Hydrated lime"))
     expect tab.texts(css("th[scope=row]")) == ["Hydrated lime", "Lime"]
   })

@@ -4,11 +4,11 @@ import time
 import server/members
 import server/saved_state
 import server/store
+import ../share/catalog_names
 import ../share/marks { Finding, Outcome, is_old }
 import ../share/materials { Name, Purpose, Unit }
 import ../share/pairs { Pair }
 import ../share/plans { Plan }
-import ./catalog_names
 import ./roles { Role }
 import ./state_rules
 import ./validity { is_valid, is_valid_pair, is_valid_plan, is_valid_taking }

@@ -2,8 +2,8 @@
 // change to them. They share nothing with access.stet, so a slip there can't loosen them too.
 import time
 import server/saved_state { Tx }
+import ../share/catalog_names
 import ../share/pairs { Dose, Pair }
-import ./catalog_names
 import ./roles { Role }
 import ./state { BenchTest, JarKey, State, jar_key }
 

@@ -6,6 +6,7 @@ import ../../share/materials { Additive }
 import ../../src/catalog
 import ../../src/chart
 import ./layout { Shell }
+import ./offers { Offer }
 import ./wall_chart { ChartKey, WallChart }
 
 view ChartScreen(edit fluid: Text = "") at "/chart" in Shell {
@@ -55,20 +56,23 @@ view ChartScreen(edit fluid: Text = "") at "/chart" in Shell {
   }
 }
 
+// Enter always picks a MultiSelect's first option, so this goes first when it should add none.
+const nothing_more = Option { value: "", label: "Already shown" }
+
 view RowPicker(additives: [Additive], edit chosen: List<Option>) {
   var typed = ""
-  live options = additives
-    .filter(it => text_search.contains(it.name, @typed))
-    .map(it => Option { value: it.id, label: it.name })
+  live matches = additives.filter(it => text_search.contains(it.name, @typed))
+  live offer = Offer.of(additives, @chosen.map(it => it.value), @typed, @matches)
+  live options = @offer.additives.map(it => Option { value: it.id, label: it.name })
 
   <div class="screen-only">
     <MultiSelect
       aria-label="Show only these rows"
       placeholder="Show only…"
       chosen={@chosen}
-      options={@options}
+      options={if @offer.is_repeat { [nothing_more] + @options } else { @options }}
       on.search={@typed = value}
-      on.change={@chosen = value}
+      on.change={@chosen = value.filter(it => it != nothing_more)}
     />
   </div>
 }

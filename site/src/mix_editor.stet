@@ -4,6 +4,7 @@ import text_search
 import widgets/combobox { Combobox }
 import ../../share/materials { Additive, Catalog }
 import ../../share/plans { max_additives }
+import ./offers { Offer }
 import ./sketch { Line, Sketch }
 import ./typed_amount { TypedAmount }
 
@@ -33,7 +34,8 @@ pub view MixEditor(stock: Catalog, edit sketch: Sketch) {
   </ul>
   if @sketch.lines.size < max_additives {
     <AdditivePicker
-      choices={stock.additives.filter(it => not @sketch.has(it.id))}
+      additives={stock.additives}
+      chosen_ids={@sketch.lines.map(line => line.additive_id)}
       on.pick={add(value)}
     />
   } else {
@@ -62,17 +64,18 @@ view LineFields(id: Str, additive: Additive?, edit amount: TypedAmount?, on.remo
   </li>
 }
 
-view AdditivePicker(choices: [Additive], on.pick: Additive) {
+view AdditivePicker(additives: [Additive], chosen_ids: [Text], on.pick: Additive) {
   var typed = ""
   live matches =
-    choices.filter(it => text_search.contains("{it.name} {it.purpose.label}", @typed.trim()))
+    additives.filter(it => text_search.contains("{it.name} {it.purpose.label}", @typed.trim()))
+  live offer = Offer.of(additives, chosen_ids, @typed, @matches)
 
   <Combobox
     aria-label="Add an additive"
     placeholder="Add an additive…"
-    mode={:auto_highlight}
+    mode={if @offer.is_repeat { :suggest } else { :auto_highlight }}
     text={@typed}
-    options={@matches}
+    options={@offer.additives}
     on.input={@typed = value}
     on.pick={
       @typed = ""
