@@ -47,6 +47,19 @@ test "a test can be dated in the past, or on a day that has begun somewhere" {
   })
 }
 
+test "a test isn't dated before the year 1000" {
+  on_rig(rig => {
+    jar = rig.gel_and_lime(20, 4)
+    for day in ["0027-01-05", "0999-12-31"] {
+      expect rig.ann.send(Server.bench.record(entry(each(:pass, :failure), jar, day))) fails e
+        and e.message == "Enter the year in full."
+    }
+
+    expect rig.ann.send(Server.bench.record(entry(:pass, jar, "1000-01-01"))) == 1
+    expect rig.ann.send(Server.bench.record(entry(:pass, jar, "2027-01-05"))) == 2
+  })
+}
+
 test "only its author or a lead can retire a test, and only they are offered that" {
   on_rig(rig => {
     (bo, _) = invited("bo", :engineer)

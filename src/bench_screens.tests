@@ -45,6 +45,8 @@ test "each mistake on the form is explained, and no outcome is assumed" {
       ("First amount", "0", "This must be from 0.001 to 10000, with at most three decimals."),
       ("First additive", "Gel", "Choose two different additives."),
       ("Tested on", "2027-03-05", "A test can't be dated in the future."),
+      ("Tested on", "0027-01-05", "Enter the year in full."),
+      ("Tested on", "0999-12-31", "Enter the year in full."),
     ]
 
     for (field, typed, message) in mistakes {

@@ -137,7 +137,7 @@ test "the date isn't saved with a mix, and no other screen uses it" {
   })
 }
 
-const unreadable = "The “Tested since” date can't be read. Enter a whole, real date, or clear it."
+const unreadable = "The “Tested since” date can't be read. Enter a whole, real date, with the year in full, or clear it."
 
 test "a link whose date can't be read gives no answer, until that's mended or cleared" {
   set_time_limit(3m)
@@ -172,6 +172,42 @@ test "30 February, typed key by key, isn't taken for no date or for the one befo
 
     tab.click("Clear date")
     expect marks_on(tab) == ["Passed"] and tab.count(css("input:invalid")) == 0
+  })
+}
+
+test "a short year, typed key by key, gives no answer, and no century is guessed" {
+  set_time_limit(3m)
+  on_empty_well(well => {
+    record_on(well, march, :pass, well.jar(20, 4))
+    tab = well.cy.open_tab(checking(well).address())
+    years: List<(Text, List<Text>)> = [
+      ("26", []),
+      ("202", []),
+      ("00", []),
+      ("2026", ["Untested"]),
+      ("1999", ["Passed"]),
+    ]
+    for (year, marks) in years {
+      tab.focus("Tested since")
+      for key in "0601{year}".chars { tab.press("{key}") }
+      expect marks_on(tab) == marks and (summary(tab) == [unreadable]) == marks.is_empty()
+      tab.click("Clear date")
+    }
+  })
+}
+
+test "a link with a year before 1000 gives no answer" {
+  on_empty_well(well => {
+    record_on(well, march, :pass, well.jar(20, 4))
+    tab = checking(well)
+    link = tab.address()
+    for short_date in ["0026-06-01", "26-06-01", "0000-06-01", "0999-12-31"] {
+      tab.visit("{link}&since={short_date}")
+      expect summary(tab) == [unreadable] and marks_on(tab).is_empty()
+    }
+
+    tab.visit("{link}&since=1000-01-01")
+    expect marks_on(tab) == ["Passed"]
   })
 }
 
