@@ -26,6 +26,7 @@ const earliest_zone = 14h
 export mutation record(user: User, now: Now, edit db: State, entry: Entry) -> Int {
   spec is_acceptable = user.role >= Role.engineer.rank()
     and is_valid_pair(old db, entry.pair)
+    and entry.tested_on.year >= 1000
     and entry.tested_on <= time.date(now + 14h)
   claim succeeds == is_acceptable
   claim if succeeds {

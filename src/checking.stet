@@ -4,6 +4,7 @@ part checking_lemmas
 import calls
 import time
 import server/backend { User }
+import ../share/dates { FullDate }
 import ../share/mark_claims { is_covering_pass, is_two_additives }
 import ../share/marks { Bearing, Verdict, judge }
 import ../share/pairs { Pair }
@@ -17,7 +18,7 @@ import ./state { BenchTest, State }
 import ./validity { is_valid_plan }
 
 // With `since`, passes that were tested before that day are left out.
-export query grid(_: User, db: State, plan: Plan, since: time.Date? = none) -> Grid {
+export query grid(_: User, db: State, plan: Plan, since: FullDate? = none) -> Grid {
   claim succeeds == is_valid_plan(db, plan)
   claim if succeeds { is_true_grid(db, plan, result, since) }
 

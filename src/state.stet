@@ -248,6 +248,11 @@ pub State is saved_state.Stored {
     kept_stamps = tx.keeps_rule("a test says truly when it was recorded", stamps)
     proved require kept_stamps
 
+    // This isn't among the invariants, since a start would then refuse an earlier release's tests.
+    years = state_rules.new_tests_have_a_full_year(before, after)
+    kept_years = tx.keeps_rule("a new test isn't dated before the year 1000", years)
+    proved require kept_years
+
     history = state_rules.keeps_every_test(before, after)
     kept_history = tx.keeps_rule("a test is never edited, deleted or brought back", history)
     proved require kept_history

@@ -206,6 +206,18 @@ test "a test isn't dated in the future, even by saying that it was recorded then
     == "a test says truly when it was recorded"
 }
 
+test "a new test isn't dated before the year 1000, though one that already is can be retired" {
+  tested_on = time.Date.parse(each("0027-01-05", "0999-12-31")) else panic("it's a date")
+  saved = BenchTest { ..failure_by("ann"), tested_on }
+  expect broken_by("ann", :lead, db => db.tests.put(3, saved))
+    == "a new test isn't dated before the year 1000"
+
+  var before = starting_state()
+  before.tests.insert(3, saved)
+  retired = BenchTest { ..failure_by("ann", retired_by: "ann"), tested_on }
+  expect broken_from(before, "ann", :engineer, db => db.tests.put(3, retired)) is none
+}
+
 // The catalog also has the additives "0" to "20", of which "0" is a percentage.
 fn wide_state() -> State {
   var start = starting_state()

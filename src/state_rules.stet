@@ -125,6 +125,10 @@ pub fn tests_are_in_the_past(before: State, after: State) -> Bool {
   )
 }
 
+pub fn new_tests_have_a_full_year(before: State, after: State) -> Bool {
+  after.tests.all_new_values(before.tests, saved => saved.tested_on, day => day.year >= 1000)
+}
+
 pub fn tests_use_the_catalog(before: State, after: State) -> Bool {
   after.tests.all_new_values(
     before.tests,

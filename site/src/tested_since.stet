@@ -1,8 +1,9 @@
 // The Check screen's date, before which passes are too old to rely on.
 import browser
 import time
+import ../../share/dates { FullDate }
 
-pub type Since = any_time | day(time.Date) | unreadable
+pub type Since = any_time | day(FullDate) | unreadable
 
 // A date that can't be read mustn't be taken for no date, which would let old passes count.
 pub fn Since.read(text: Str) -> Since {
@@ -10,7 +11,7 @@ pub fn Since.read(text: Str) -> Since {
   :day(time.Date.parse(text) else return :unreadable)
 }
 
-pub fn Since.date(self) -> time.Date? {
+pub fn Since.date(self) -> FullDate? {
   if self is :day(day) { day } else { none }
 }
 

@@ -1,6 +1,6 @@
 // A mix's fields, beside a grid that follows them.
 import calls
-import time
+import ../../share/dates { FullDate }
 import ../../share/materials { Catalog }
 import ../../share/marks { Mark }
 import ../../share/plans { Plan }
@@ -35,7 +35,7 @@ pub view Workbench(
 
 // While the mix is being changed, the last grid stays, faded, so that the screen doesn't jump. Its
 // summary goes at once, so that it can't be taken for the new mix's.
-view Answer(sketch: Sketch, since: time.Date?) {
+view Answer(sketch: Sketch, since: FullDate?) {
   live whole = sketch.plan()
   live last_whole = calls.keep_previous(@whole)
 
@@ -51,7 +51,7 @@ view Answer(sketch: Sketch, since: time.Date?) {
   }
 }
 
-view CheckedPlan(plan: Plan, since: time.Date?, missing: Text?) {
+view CheckedPlan(plan: Plan, since: FullDate?, missing: Text?) {
   live checked = Server.checking.grid(plan, since)
   live last = calls.keep_previous(@checked)
   live is_outdated = missing is not none or @last.is_stale
