@@ -33,6 +33,7 @@ Marks
 Tests
 - Only an engineer records a test, and only in their own name.
 - A test is of two different additives from the catalog, in a base fluid from the catalog, and isn't dated in the future.
+- No new test has a year before 1000.
 - Nobody edits or deletes a test.
 - Only its author or a lead engineer retires a test. The test stays on record, with who retired it and why, and that's never undone.
 
@@ -63,8 +64,9 @@ The bench plan
 - Where no failure counts against a plan, its square counts only undisputed passes, and its drawer lists the disputed ones that cover it as not counted. Where one does, every covering pass is counted. The whole chart counts every standing test.
 - The drawing of amounts shows a disputed pass as an amber dot, and shades nothing green for it.
 - Tests don't expire. A test's date isn't in the future if it has begun anywhere on Earth.
-- Only the Check screen has "Tested since". The date is kept in its address and not with a mix, and may be in the future. One that can't be read gives no summary and no grid, and the screen says why. That includes one that's half typed, which isn't kept in the address, so a reload blanks it.
+- Only the Check screen has "Tested since". The date is kept in its address and not with a mix, and may be in the future. One that can't be read, or whose year is before 1000, gives no summary and no grid, and the screen asks for a whole date with the year in full. No century is guessed. That goes for one that's half typed too, which isn't kept in the address, so a reload blanks it.
 - With a date, the summary names it, and a square's counts and drawing leave out old passes. The drawer lists one as "tested before" only if it would otherwise count, and any other keeps its own reason. A disputed pair whose covering passes are all old is failed.
+- A test that an earlier release saved with a year before 1000 stays, and counts until it's retired.
 - An author can still retire their own test after they've stopped being an engineer.
 - Leads are trusted with the catalog. Renaming a material leaves no record, and a test shows its materials' present names.
 - Names in the catalog are the same if they differ only in case, in the kind or number of spaces, in the kind of hyphen, in invisible characters or in typesetting, as CaCl₂ and CaCl2 do. Look-alike letters from another alphabet count as different. Twins that are already saved stay, each with its own tests, so a lead should rename one.

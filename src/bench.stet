@@ -3,6 +3,7 @@ import calls
 import fields
 import time
 import server/backend { Now, User }
+import ../share/dates { FullDate }
 import ../share/marks { Outcome }
 import ../share/materials { Fluid, Portion }
 import ../share/pairs { Pair }
@@ -51,6 +52,10 @@ export mutation record(user: User, now: Now, edit db: State, entry: Entry) -> In
   access.check_may_record(user)
   Entry { pair, outcome, tested_on, notes } = entry
   check_pair(db, pair)
+  if FullDate.of(tested_on) is none {
+    fail calls.invalid("Enter the year in full.", field: "tested_on")
+  }
+
   if tested_on > time.date(now + earliest_zone) {
     fail calls.invalid("A test can't be dated in the future.", field: "tested_on")
   }

@@ -8,7 +8,8 @@ pub type Since = any_time | day(FullDate) | unreadable
 // A date that can't be read mustn't be taken for no date, which would let old passes count.
 pub fn Since.read(text: Str) -> Since {
   if text.is_empty() { return :any_time }
-  :day(time.Date.parse(text) else return :unreadable)
+  day = time.Date.parse(text) else return :unreadable
+  :day(FullDate.of(day) else return :unreadable)
 }
 
 pub fn Since.date(self) -> FullDate? {

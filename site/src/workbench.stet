@@ -25,7 +25,7 @@ pub view Workbench(
     </div>
     <div class="stack">
       if since is :unreadable {
-        <NoAnswer message="The “Tested since” date can't be read. Enter a whole, real date, or clear it."/>
+        <NoAnswer message="The “Tested since” date can't be read. Enter a whole, real date, with the year in full, or clear it."/>
       } else {
         <Answer sketch={@sketch} since={since.date()}/>
       }
