@@ -1,46 +1,13 @@
 #!/usr/bin/env python3
 """Fills the built server with years of tests and mixes, compares the largest grid with a plain
 model, works through the bench plan, and prints how long each screen's query takes."""
-import http.client
 import itertools
-import json
-import os
 import random
-import subprocess
-import tempfile
-import time
-import uuid
+
+from built_server import signed_in_lead
 
 TESTS = 2000
 MIXES = 100
-
-
-class Client:
-    def __init__(self):
-        self.connection = http.client.HTTPConnection("127.0.0.1", int(os.environ["PORT"]), timeout=30)
-        self.cookie = ""
-        for _ in range(300):
-            try:
-                return self.connection.connect()
-            except ConnectionRefusedError:
-                time.sleep(0.1)
-        raise SystemExit("The server didn't start.")
-
-    def call(self, export, **arguments):
-        headers = {"Content-Type": "application/json", "Cookie": self.cookie, "Idempotency-Key": str(uuid.uuid4())}
-        self.connection.request("POST", f"/_calls/{export}", json.dumps(arguments), headers)
-        reply = self.connection.getresponse()
-        body = reply.read()
-        assert reply.status in (200, 204), (export, reply.status, body)
-        if cookies := reply.headers.get_all("Set-Cookie"):
-            self.cookie = "; ".join(cookie.split(";")[0] for cookie in cookies)
-        return json.loads(body or "null")
-
-    def timed(self, export, **arguments):
-        start = time.monotonic()
-        result = self.call(export, **arguments)
-        print(f"{export}: {(time.monotonic() - start) * 1000:.0f} ms, {len(json.dumps(result)) // 1000} KB")
-        return result
 
 
 def random_doses(additives, count):
@@ -76,7 +43,6 @@ def expected_mark(tests, planned_fluid, doses, since):
 
 
 def check(lead):
-    lead.call("account/sign_in", email="lead@example.com", password="a-long-password")
     fluids = [lead.call("catalog/add_fluid", name=f"Fluid {n}") for n in range(2)]
     additives = [
         lead.call("catalog/add_additive", name=f"Additive {n}", purpose="other", unit="pounds_per_barrel")
@@ -121,11 +87,5 @@ def check_bench_plan(lead):
 
 
 random.seed(1)
-with tempfile.TemporaryDirectory() as folder:
-    settings = {"DATA": f"{folder}/data", "ADMIN_EMAIL": "lead@example.com", "ADMIN_PASSWORD": "a-long-password"}
-    server = subprocess.Popen([os.environ["PROGRAM"]], env=os.environ | settings, stderr=subprocess.DEVNULL)
-    try:
-        check(Client())
-    finally:
-        server.kill()
-        server.wait()
+with signed_in_lead() as lead:
+    check(lead)
