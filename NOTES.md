@@ -25,6 +25,7 @@ Marks
 - A failure that counts is never hidden by a pass, however many there are and whenever they were recorded. Recording a test retires no other.
 - More tests never clear a failed or disputed pair. Raising an amount never gets rid of a failure, and never turns a pair to passed.
 - Every pair in a mix is in its grid, and a mix is only called clear if every pair has passed.
+- A printed chart or grid leaves out no square.
 - A retired test counts for nothing.
 - With a "Tested since" date, no pair is shown as passed on the strength of an *old* test, which is one that was tested before that day, whenever it was recorded. An old pass covers nothing.
 - A failure never gets too old. Whatever the date, it counts against a plan, disputes a pass and flags a weaker mix, so a date never clears a failed or disputed pair.
@@ -62,6 +63,7 @@ The bench plan
 - A saved mix keeps its amounts, and not its marks, which always come from the tests as they are now.
 - A change to a mix is refused if the mix has been changed on another screen since Change was pressed, even after a reload. It can then be saved as a new mix.
 - Where no failure counts against a plan, its square counts only undisputed passes, and its drawer lists the disputed ones that cover it as not counted. Where one does, every covering pass is counted. The whole chart counts every standing test.
+- The chart and a mix's grid print in numbered parts, each of which fits on Letter or A4 either way up, and names its base fluid, rows and columns. A part of the chart has up to 14 rows and 14 columns, and one of a grid has up to 7 and 5, or fewer if names are long. "Show only" narrows the print as it does the screen. While a square's drawer is open, that's printed instead.
 - The drawing of amounts shows a disputed pass as an amber dot, and shades nothing green for it.
 - Tests don't expire. A test's date isn't in the future if it has begun anywhere on Earth.
 - Only the Check screen has "Tested since". The date is kept in its address and not with a mix, and may be in the future. One that can't be read, or whose year is before 1000, gives no summary and no grid, and the screen asks for a whole date with the year in full. No century is guessed. That goes for one that's half typed too, which isn't kept in the address, so a reload blanks it.

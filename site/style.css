@@ -12,17 +12,31 @@
 :root { --hatching: repeating-linear-gradient(135deg, transparent 0 5px, var(--background) 5px 10px) }
 
 .workbench { display: grid; grid-template-columns: 21rem minmax(0, 1fr); align-items: start; gap: 1.5rem }
-@media (width < 60rem) { .workbench { grid-template-columns: minmax(0, 1fr) } }
+@media print, (width < 60rem) { .workbench { grid-template-columns: minmax(0, 1fr) } }
 .legend { display: grid; grid-template-columns: repeat(auto-fit, minmax(16rem, 1fr)); gap: 1.25rem 2rem; padding: .5rem 1.25rem }
 .legend dd { margin: .375rem 0 0; color: var(--muted-foreground) }
-@media print { .screen-only { display: none } }
 .outdated { opacity: .3; filter: grayscale(1); transition: .15s .2s }
 
 .chart-panel { display: grid; grid-template-columns: minmax(0, 1fr) 14rem; align-items: start; gap: 1.5rem }
-@media (width < 60rem) {
+@media print, (width < 60rem) {
   .chart-panel { grid-template-columns: minmax(0, 1fr) }
   .chart-panel > .stack { order: -1 }
 }
+
+@media print {
+  .screen-only { display: none }
+  main:has(.printed) { padding-inline: 0 }
+
+  /* An open drawer is printed over the page, so the parts would only add blank sheets. */
+  .paper-only:has(~ dialog, ~ * dialog), .scroller:has(dialog) + .paper-only { display: none }
+}
+@media screen { .paper-only { display: none } }
+
+/* One part of a table of pairs. Its headings set its width, so no name can push a square off the sheet. */
+.printed { table-layout: fixed; width: 0; margin-bottom: 16px; border-collapse: separate; border-spacing: 0; break-inside: avoid }
+:where(.printed) :is(th, td) { height: auto; padding: 0; border: 0; color: var(--foreground); font-size: 8pt; line-height: 1.1; white-space: normal; overflow-wrap: anywhere }
+.printed .corner { font-weight: 700; vertical-align: bottom }
+.printed small { display: block; font-size: inherit; font-weight: 400 }
 
 .change-bar { align-items: end }
 .change-bar > form { width: 21rem; max-width: 100% }

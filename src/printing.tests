@@ -4,7 +4,6 @@ import server/scenarios
 import ../share/materials { Name }
 import ../share/pairs { Pair }
 import ./catalog
-import ./rig { dose }
 import ./well { on_empty_well }
 
 with scenarios, test_tabs
@@ -69,4 +68,14 @@ test "a printed chart or grid has room for the longest names" {
   set_time_limit(3m)
   shape = Shape { length: each(24, 60), word: 8 }
   print_both(18, [shape, shape, shape], shape)
+}
+
+test "a square's open drawer is printed in place of the grid or the chart" {
+  on_empty_well(well => {
+    _ = well.record(:failure, well.jar(20, 2))
+    tab = well.cy.open_tab(each("/chart", "/?mix={well.fresh}~{well.bentonite}_20~{well.lime}_2"))
+    tab.click(css("tbody tr:last-child button"))
+    tab.set_printing(true)
+    expect tab.texts(css(".reports a")).size == 1 and tab.texts(css(".printed")).is_empty()
+  })
 }

@@ -2,6 +2,7 @@
 import base64
 import collections
 import contextlib
+import functools
 import json
 import math
 import os
@@ -79,6 +80,7 @@ def read_sheets(pdf):
         header, body = objects[number].split(b"stream\n", 1)
         return (zlib.decompress(body) if b"/FlateDecode" in header else body).decode("latin-1")
 
+    @functools.cache
     def letters(font):
         """Gives the text for each of a font's codes, which are in hex, and all of one length."""
         table, found = stream(re.search(rb"/ToUnicode (\d+)", objects[font])[1]).split("endcodespacerange")[1], {}
@@ -87,12 +89,10 @@ def read_sheets(pdf):
                 found[f"{code:0{len(first)}X}"] = "".join(chr(ord(c) + code - int(first, 16)) for c in bytes.fromhex(text).decode("utf-16-be"))
         return found
 
-    for page in objects.values():
-        if not page.startswith(b"<</Type /Page\n"):
-            continue
-        fonts = {name.decode(): letters(number) for name, number in re.findall(rb"/(F\d+) (\d+) 0 R", page)}
-        runs, scales = [], [1]
-        for line in stream(re.search(rb"/Contents (\d+)", page)[1]).splitlines():
+    def runs_in(owner, contents, scale):
+        fonts = {name.decode(): letters(number) for name, number in re.findall(rb"/(F\d+) (\d+) 0 R", owner)}
+        scales = [scale]
+        for line in stream(contents).splitlines():
             *operands, operator = line.split() or [""]
             if operator == "q":
                 scales.append(scales[-1])
@@ -104,5 +104,11 @@ def read_sheets(pdf):
                 font, size = fonts[operands[0][1:]], float(operands[1])
             elif operator == "Tj":
                 codes = re.findall("." * len(min(font)), operands[-1][1:-1])
-                runs.append(Run("".join(font.get(code, "?") for code in codes), size * scales[-1]))
-        yield runs
+                yield Run("".join(font.get(code, "?") for code in codes), size * scales[-1])
+            elif operator == "Do":  # Text that's turned is in an object of its own.
+                number = operands[0].removeprefix("/X").encode()
+                if b"/Subtype /Form" in objects[number]:
+                    yield from runs_in(objects[number], number, scales[-1])
+
+    pages = (it for it in objects.values() if it.startswith(b"<</Type /Page\n"))
+    return [list(runs_in(page, re.search(rb"/Contents (\d+)", page)[1], 1)) for page in pages]

@@ -39,7 +39,7 @@ def check_prints(tab, address, fluid, marks):
     on_screen = list(itertools.compress(squares, tab.evaluate("squares.map(it => it.checkVisibility())")))
     assert collections.Counter(mark for _, _, mark in on_screen) == marks
     for paper in [(LETTER, False), (LETTER, True), (A4, False), (A4, True)]:
-        sheets = list(read_sheets(tab.print_to_pdf(*paper)))
+        sheets = read_sheets(tab.print_to_pdf(*paper))
         on_paper, unnamed = [], set()
         for runs in sheets:
             corners = collections.Counter(re.findall(r"\[(\d+)\]", "".join(run.text for run in runs)))
@@ -64,7 +64,7 @@ def check(lead, tab):
     def grid(fluid_id, names):
         return f"/?mix={fluid_id}" + "".join(f"~{ids[name]}_2" for name in names)
 
-    products = [f"Product {n}" for n in range(15, 60)]
+    products = [f"Product {n}" for n in range(15, 56)]
     add(["Zinc oxide"] + products[:13])
     for one, other, outcome in [("Xanthan gum", "Zinc oxide", "failure"), ("Bentonite", "Zinc oxide", "failure"), ("Bentonite", "Barite", "pass")]:
         pair = {"fluid_id": fresh, "first": {"additive_id": ids[one], "amount": 2}, "second": {"additive_id": ids[other], "amount": 2}}
@@ -78,9 +78,10 @@ def check(lead, tab):
     mix = ["Barite", "Bentonite"] + products[:8] + ["Xanthan gum", "Zinc oxide"]
     check_prints(tab, grid(fresh, mix), "Fresh water", {"failed": 2, "passed": 1, "untested": 63})
 
-    add(products[13:])
+    long_names = [f"Partially hydrolyzed polyacrylamide, high molecular weight {n}" for n in range(2)]
+    add(products[13:] + long_names + [f"{n} {'WWWWWWWW ' * 7}"[:60] for n in range(2)])
     check_prints(tab, f"/chart?fluid={fresh}", "Fresh water", {"failed": 4, "passed": 2, "untested": 60 * 59 - 6})
-    plan = {"fluid_id": fresh, "doses": [{"additive_id": ids[name], "amount": 2} for name in products[8:16] + mix]}
+    plan = {"fluid_id": fresh, "doses": [{"additive_id": ids[name], "amount": 2} for name in products[8:14] + long_names + mix]}
     saved = lead.call("mixes/save", plan=plan, name="Largest")
     check_prints(tab, f"/mixes/{saved}", "Fresh water", {"failed": 2, "passed": 1, "untested": 187})
 

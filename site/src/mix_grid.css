@@ -19,16 +19,25 @@
 .pairs :is(th[scope=row], .corner) { position: sticky; inset-inline-start: 0; z-index: 1; min-width: 6.5rem; max-width: 9rem; padding-inline-end: .75rem; text-align: end }
 .pairs .corner { padding-bottom: .5rem; color: var(--muted-foreground); font-size: .75rem; vertical-align: bottom }
 
-.cell { position: relative; display: grid; place-content: center; justify-items: center; gap: .125rem; width: 100%; min-width: 6.75rem; height: 4.5rem; padding: .25rem; border: 1px solid var(--edge); border-radius: var(--radius); line-height: 1.2; text-align: center; print-color-adjust: exact }
-.cell strong { display: flex; align-items: center; gap: .25rem }
-.cell small { color: inherit; font-size: .7rem }
-.cell small:empty { display: none }
-.cell .flag { color: var(--destructive); font-size: .65rem; font-weight: 600 }
-.cell.passed { border-color: transparent }
-.cell.failed { color: var(--destructive-foreground); background-color: var(--destructive-fill) }
+:is(.cell, .tile) { position: relative; display: grid; place-content: center; justify-items: center; gap: .125rem; width: 100%; min-width: 6.75rem; height: 4.5rem; padding: .25rem; border: 1px solid var(--edge); border-radius: var(--radius); line-height: 1.2; text-align: center; print-color-adjust: exact }
+:is(.cell, .tile) strong { display: flex; align-items: center; gap: .25rem }
+:is(.cell, .tile) small { color: inherit; font-size: .7rem }
+:is(.cell, .tile) small:empty { display: none }
+:is(.cell, .tile) .flag { color: var(--destructive); font-size: .65rem; font-weight: 600 }
+:is(.cell, .tile).passed { border-color: transparent }
+:is(.cell, .tile).failed { color: var(--destructive-foreground); background-color: var(--destructive-fill) }
 
 /* An untested pair is hatched, so that it can't be taken for an empty square. */
-.cell.untested { border-style: dashed; background-image: var(--hatching) }
+:is(.cell, .tile).untested { border-style: dashed; background-image: var(--hatching) }
+
+/* An open drawer is drawn inside its square, and still has to print. */
+@media print { .scroller:not(:has(:global(dialog))) { display: none } }
+
+/* A place is 112px by 76px, which holds five lines of a name and then its amount. */
+.printed :is(th, td) { padding: 2px }
+.printed th[scope=col] { width: 112px; text-align: center; vertical-align: bottom }
+.printed :is(th[scope=row], .corner) { width: 128px; padding-inline-end: 6px; text-align: end }
+.printed .tile { min-width: 0; height: 60px; padding: 0; font-size: 13px }
 
 .open-pairs ul { columns: 18rem; margin: .5rem 0 0; padding: 0 }
 .open-pairs li { display: grid; grid-template-columns: 6rem 1fr; place-items: center start; padding-block: .3rem; break-inside: avoid }

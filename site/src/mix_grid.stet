@@ -5,6 +5,7 @@ import ../../share/materials { Portion }
 import ../../share/plans { Cell, Grid, Tally, tally }
 import ./mark_badges { MarkBadge, MarkIcon }
 import ./pair_sheet { EvidenceSheet }
+import ./paper { Part, PartNumber, parts_of, places_for }
 
 pub view Summary(grid: Grid) {
   live counts = tally(grid.cells)
@@ -55,51 +56,87 @@ table advice(worst: Mark, has_date: Bool) -> Str {
 // Each pair appears once, so the grid is a triangle.
 pub view PairGrid(grid: Grid) {
   <div class="scroller">
-    <table class="pairs" aria-label="Pairs in {grid.fluid.name}">
-      <thead>
-        <tr>
-          <td class="corner">"In {grid.fluid.name}"</td>
-          for i, column in grid.portions if i + 1 < grid.portions.size key column.additive.id {
-            <PortionHeader portion={column} scope="col"/>
-          }
-        </tr>
-      </thead>
-      <tbody>
-        for i, row in grid.portions if i > 0 key row.additive.id {
-          <tr>
-            <PortionHeader portion={row} scope="row"/>
-            for column in grid.portions[..i] key column.additive.id {
-              <td>
-                if grid.cell_for(column, row) is some(cell) {
-                  <PairCell grid={grid} cell={cell}/>
-                }
-              </td>
-            }
-          </tr>
+    <PairTable class="pairs" grid={grid} part={triangle(grid)}>
+      view square(cell) {
+        <EvidenceButton class="plain cell toned {cell.verdict.mark.name}" grid={grid} cell={cell}>
+          <span class="sr-only">"{grid.names_in(cell)}: "</span>
+          <Face verdict={cell.verdict}/>
+        </EvidenceButton>
+      }
+    </PairTable>
+  </div>
+  <div class="paper-only">
+    parts = printed_parts(grid)
+    for i, part in parts key i {
+      <PairTable class="printed" grid={grid} part={part}>
+        view corner() { <PartNumber index={i} count={parts.size}/> }
+        view square(cell) {
+          <div class="tile toned {cell.verdict.mark.name}"><Face verdict={cell.verdict}/></div>
         }
-      </tbody>
-    </table>
+      </PairTable>
+    }
   </div>
   <p class="muted screen-only">"Choose a square to see the tests behind its mark."</p>
   <OpenPairs grid={grid}/>
+}
+
+fn triangle(grid: Grid) -> Part<Portion> {
+  Part { rows: grid.portions[1..], columns: grid.portions[..grid.portions.size - 1] }
+}
+
+// With the sizes in mix_grid.css, this many places fit along a sheet's shorter side.
+fn printed_parts(grid: Grid) -> List<Part<Portion>> {
+  whole = triangle(grid)
+  parts_of(
+    whole.rows,
+    whole.columns,
+    down: 7,
+    across: 5,
+    places: it => places_for(it.additive.name),
+  )
+    .map(part => Part {
+      rows: part.rows.filter(row => part.columns.any(it => grid.cell_for(it, row) is not none)),
+      columns: part.columns.filter(
+        column => part.rows.any(it => grid.cell_for(column, it) is not none)
+      ),
+    })
+    .filter(part => not part.rows.is_empty())
+}
+
+view PairTable(grid: Grid, part: Part<Portion>, corner: view(), square: view(Cell), ...table) {
+  <table aria-label="Pairs in {grid.fluid.name}" ...>
+    <thead>
+      <tr>
+        <td class="corner">"In {grid.fluid.name}" corner()</td>
+        for column in part.columns key column.additive.id {
+          <PortionHeader portion={column} scope="col"/>
+        }
+      </tr>
+    </thead>
+    <tbody>
+      for row in part.rows key row.additive.id {
+        <tr>
+          <PortionHeader portion={row} scope="row"/>
+          for column in part.columns key column.additive.id {
+            if grid.cell_for(column, row) is some(cell) { <td>square(cell)</td> }
+          }
+        </tr>
+      }
+    </tbody>
+  </table>
 }
 
 view PortionHeader(portion: Portion, ...th) {
   <th ...>"{portion.additive.name} "<small>{portion.measure()}</small></th>
 }
 
-view PairCell(grid: Grid, cell: Cell) {
-  live verdict = cell.verdict
-
-  <EvidenceButton class="plain cell toned {@verdict.mark.name}" grid={grid} cell={cell}>
-    <span class="sr-only">"{grid.names_in(cell)}: "</span>
-    <strong><MarkIcon mark={@verdict.mark}/>{@verdict.mark.label}</strong>
-    <small>{tests_behind(@verdict.passes, @verdict.failures)}</small>
-    if is_flagged(@verdict) { <small class="flag">"Stronger mix failed"</small> }
-  </EvidenceButton>
+view Face(verdict: Verdict) {
+  <strong><MarkIcon mark={verdict.mark}/>{verdict.mark.label}</strong>
+  <small>{tests_behind(verdict.passes, verdict.failures)}</small>
+  if is_flagged(verdict) { <small class="flag">"Stronger mix failed"</small> }
 }
 
-// A wide grid runs off a phone or a sheet of paper, and could take a failure with it.
+// A wide grid runs off a phone, and could take a failure with it.
 view OpenPairs(grid: Grid) {
   live cells =
     grid.cells.filter(it => it.verdict.mark != :passed).sorted_by(it => Int(it.verdict.mark))

@@ -6,12 +6,13 @@ import ../../src/chart { Chart, PairRecord }
 import ./mark_badges { MarkIcon }
 import ./mix_grid { tests_behind }
 import ./pair_sheet { HistorySheet }
+import ./paper { Part, PartNumber, parts_of, places_for }
 
 pub view WallChart(shown: Chart, rows: [Additive], columns: [Additive]) {
   live records = both_ways(shown.records)
   var opened: (Additive, Additive)? = none
 
-  <div class="scroller">
+  <div class="scroller screen-only">
     <table class="wall" aria-label="Every pair in {shown.fluid.name}">
       <thead>
         <tr>
@@ -39,10 +40,50 @@ pub view WallChart(shown: Chart, rows: [Additive], columns: [Additive]) {
       </tbody>
     </table>
   </div>
+  <div class="paper-only">
+    // With the sizes in wall_chart.css, this many places fit along a sheet's shorter side.
+    parts = parts_of(rows, columns, down: 14, across: 14, places: it => places_for(it.name))
+    for i, part in parts key i {
+      <PrintedPart part={part} records={@records}>
+        "In {shown.fluid.name}"<PartNumber index={i} count={parts.size}/>
+      </PrintedPart>
+    }
+  </div>
   <tooltips.Tooltips/>
   if @opened is some((first, second)) {
     <HistorySheet fluid={shown.fluid} first={first} second={second} on.close={@opened = none}/>
   }
+}
+
+// `children` go in its corner.
+view PrintedPart(part: Part<Additive>, records: Map<(Text, Text), PairRecord>, children: view()) {
+  <table class="printed">
+    <thead>
+      <tr>
+        <td class="corner">children()</td>
+        for column in part.columns {
+          <th style.width="{places_for(column.name) * 37}px"><span>{column.name}</span></th>
+        }
+      </tr>
+    </thead>
+    <tbody>
+      for row in part.rows {
+        <tr>
+          <th>{row.name}</th>
+          for column in part.columns {
+            mark = mark_of(records.get((row.id, column.id)))
+            <td class={if column.id != row.id { "toned {mark.name}" }}>
+              if mark != :untested { <MarkIcon mark={mark}/> }
+            </td>
+          }
+        </tr>
+      }
+    </tbody>
+  </table>
+}
+
+fn mark_of(record: PairRecord?) -> Mark {
+  mark_for((record?.passes else 0) > 0, (record?.failures else 0) > 0)
 }
 
 fn both_ways(records: [PairRecord]) -> Map<(Text, Text), PairRecord> {
@@ -56,9 +97,12 @@ fn both_ways(records: [PairRecord]) -> Map<(Text, Text), PairRecord> {
 }
 
 view Square(names: Str, record: PairRecord?, on.open) {
-  (passes, failures) = (record?.passes else 0, record?.failures else 0)
-  mark = mark_for(passes > 0, failures > 0)
-  counts = if record is none { "no tests" } else { tests_behind(passes, failures) }
+  mark = mark_of(record)
+  counts = if record is some(found) {
+    tests_behind(found.passes, found.failures)
+  } else {
+    "no tests"
+  }
 
   <button
     class="plain square toned {mark.name}"
