@@ -26,7 +26,7 @@ type Retyping =
 
 type Retypings = List<Retyping> where it.size <= 4
 
-const original = "Café sulfite-CaCl2"
+const original: Name = "Café sulfite-CaCl2"
 
 fn retyped(name: Str, how: Retyping) -> Text {
   match how {
@@ -42,11 +42,11 @@ fn retyped(name: Str, how: Retyping) -> Text {
   }
 }
 
-// With the original in the catalog, this gives the name to a new entry and to an old one, of each
+// With `saved` in the catalog, this gives the name to a new entry and to an old one, of each
 // kind, and returns the replies.
-fn naming(rig: Rig, name: Name) -> List<Reply> {
-  _ = rig.ann.send(Server.catalog.add_additive(original, :other, :pounds_per_barrel))
-  _ = rig.ann.send(Server.catalog.add_fluid(original))
+fn naming(rig: Rig, name: Name, saved: Name = original) -> List<Reply> {
+  _ = rig.ann.send(Server.catalog.add_additive(saved, :other, :pounds_per_barrel))
+  _ = rig.ann.send(Server.catalog.add_fluid(saved))
   gel = Label { name: "Gel", purpose: :viscosifier }
   [
     rig.ann.post_call(Server.catalog.add_additive(name, :other, :pounds_per_barrel)),
@@ -76,5 +76,28 @@ test "a name that reads differently is accepted" {
     each("Café sulfate-CaCl2", "Cafe sulfite-CaCl2", "Café sulfite-CaCl3", "Cafésulfite-CaCl2")
   on_rig(rig => {
     expect naming(rig, name)[..2].all(reply => reply.status() == 200)
+  })
+}
+
+test "curly marks, fractions and raised signs don't make a second product" {
+  twins: List<(Name, Name)> = [
+    ("Driller's salt", "Driller’s salt"),
+    ("Mica \"fine\"", "Mica “fine”"),
+    ("1/2\" nut plug", "½\u{2033} nut plug"),
+    ("1 1/2\" nut plug", "1½\" nut plug"),
+    ("Cl- inhibitor", "Cl⁻ inhibitor"),
+  ]
+
+  on_rig(rig => {
+    for (saved, twin) in twins {
+      for reply in naming(rig, twin, saved) {
+        expect reply.contains("{saved.replace("\"", "\\\"")} is already in the catalog.")
+      }
+    }
+
+    others: List<Name> = ["1/2' nut plug", "1/4\" nut plug", "11/2\" nut plug"]
+    for name in others {
+      _ = rig.ann.send(Server.catalog.add_additive(name, :other, :pounds_per_barrel))
+    }
   })
 }

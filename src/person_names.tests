@@ -88,6 +88,25 @@ test "someone who joins hears that a name is taken once they give the code, and 
   })
 }
 
+test "a curly apostrophe doesn't make a second Pat O'Brien, though Pat can use one" {
+  play(() => {
+    ((pat, _), (bo, _), lead, since) =
+      (invited("pat"), invited("bo"), signed_in("lead"), checkpoint())
+    rename(pat, "Pat O'Brien")
+    curly: UserName = "Pat O’Brien"
+    expect rename(bo, curly) fails e and e.message == taken
+    expect lead.send(Server.people.invite(:crew, curly, "cy@example.com")) fails e
+      and e.message == taken
+
+    _ = anonymous().post_call(Server.account.join(curly, "new@example.com", "a-password", none))
+    joining = Server.account.join(curly, "new@example.com", "a-password", mailed_code("new", since))
+    expect anonymous().send(joining) fails e and e.message == taken
+
+    rename(pat, curly)
+    expect all_names() == ["Lead engineer", curly, "bo"]
+  })
+}
+
 test "invited and disabled people keep their names, and a withdrawn invitation frees its own" {
   play(() => {
     ((_, ann_id), (bo, _), lead) = (invited("ann"), invited("bo"), signed_in("lead"))

@@ -59,6 +59,15 @@ test "a whole name is listed first, and the arrows or part of a name still choos
   })
 }
 
+test "a name that's typed with a curly apostrophe adds the additive that has a straight one" {
+  on_empty_well(well => {
+    _ = well.add("Driller's salt")
+    tab = well.cy.open_tab("/")
+    enter(tab, "Driller’s salt")
+    expect names_in_mix(tab) == ["Driller's salt"]
+  })
+}
+
 test "Lime and Enter shows Lime's row of the chart, and no other" {
   on_empty_well(well => {
     _ = well.add("Hydrated lime")
