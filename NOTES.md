@@ -1,8 +1,7 @@
 # Notes
 
 ## Open questions
-- Should "Tested since" leave out old *failures* too? The ticket calls old tests too old to rely on, but the brief says that a relevant failure is never hidden by a later pass, and that only its author or a lead can retire it. So the date leaves out only passes. A failure in March and a pass in September are still disputed since June, until someone retires the failure.
-- Should a mix that's already saved with over 100 % be allowed just a new name? For now that's refused like any other change, until its percentages are brought down.
+- Are two single marks in a row the same as one double mark, as in `1/2''` and `1/2"`? For now they are. `′′` and `″` already counted as the same, and each is now the same as its straight form. One single mark is never the same as a double one.
 
 ## Rules that must always hold
 | Who | May |
@@ -59,7 +58,7 @@ The bench plan
 - An amount is above 0 and at most 10,000, with up to three decimals. A percentage is at most 100.
 - An amount can be typed with a decimal comma, unless that could be taken for thousands, as in 1,250.
 - A mix has 2 to 20 additives, each once. Each person can have up to 100 saved mixes.
-- A mix whose percentages total over 100 can still be checked. One that an earlier release saved stays, and keeps its place on the untested list and the bench plan. Only amounts in % vol go toward the total.
+- A mix whose percentages total over 100 can still be checked. One that an earlier release saved stays, and keeps its place on the untested list and the bench plan, but can't even be renamed until they're brought down. Only amounts in % vol go toward the total.
 - A saved mix keeps its amounts, and not its marks, which always come from the tests as they are now.
 - A change to a mix is refused if the mix has been changed on another screen since Change was pressed, even after a reload. It can then be saved as a new mix.
 - Where no failure counts against a plan, its square counts only undisputed passes, and its drawer lists the disputed ones that cover it as not counted. Where one does, every covering pass is counted. The whole chart counts every standing test.
@@ -71,7 +70,7 @@ The bench plan
 - A test that an earlier release saved with a year before 1000 stays, and counts until it's retired.
 - An author can still retire their own test after they've stopped being an engineer.
 - Leads are trusted with the catalog. Renaming a material leaves no record, and a test shows its materials' present names.
-- Names in the catalog are the same if they differ only in case, in the kind or number of spaces, in the kind of hyphen, in invisible characters or in typesetting, as CaCl₂ and CaCl2 do. Look-alike letters from another alphabet count as different. Twins that are already saved stay, each with its own tests, so a lead should rename one.
+- Names in the catalog are the same if they differ only in case, in the kind or number of spaces, in the kind of hyphen, in straight, curly or prime marks, in invisible characters or in typesetting, as CaCl₂ and CaCl2, ½ and 1/2, and Cl⁻ and Cl- do. 1½ is the same as 1 1/2, and not 11/2. Twins that are already saved stay, each with its own tests, so a lead should rename one.
 - In "Add an additive" and the chart's "Show only", an additive whose whole name is typed, compared in that way, is listed first, and Enter chooses it. If it's already chosen, Enter alone chooses no other, though the arrows or a click can. Among twins the exact spelling wins, and then one that differs only in case or in spaces at its ends.
 - People's names are compared in the same way. Anyone can respell their own, and people who already share one keep it. One who leaves it can't have it back while the other has it.
 - A test shows its author's present name, and a name that someone gives up is free at once.

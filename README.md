@@ -4,6 +4,14 @@ A drilling crew's shared record of which fluid additives get along. Mud engineer
 
 In an amount, a point is always a decimal point, whatever the browser's language. So "1.200" is 1.2, and never twelve hundred.
 
+A second name for one product would split its tests, so a name that reads the same as another is refused. NOTES.md says which do. These look-alikes still count as different:
+- Letters from another alphabet, such as a Cyrillic е for a Latin e, and O and 0, or l, I and 1.
+- A letter with an accent and one without.
+- A single mark and a double one, as in `1/2'` and `1/2"`.
+- A backtick, an acute accent (`´`) or an angle mark (`‹` or `«`) in place of a quotation mark.
+- Other signs that only look alike, such as `×` and `x`, `°` and `º`, or `·` and `•`.
+- A space, a hyphen or an apostrophe that's left out, as in `PAC LV`, `PAC-LV` and `PACLV`, and a number that's written another way, as in `0.5` and `1/2`.
+
 ## Starting it
 With Stet, and Node 22.15 or later:
 
