@@ -1,4 +1,4 @@
-// A mix whose percentages total over 100 can be checked, but not saved.
+// A mix whose percentages total over 100 can be checked, but not saved. Nor can such a test.
 import calls { Edit, Seen }
 import test_tabs { css }
 import extra/data_table { Query }
@@ -6,17 +6,19 @@ import server/members
 import server/saved_state
 import server/scenarios { TestClient, kill, start }
 import server/store
-import ../share/pairs { Amount, Dose }
+import ../share/pairs { Amount, Dose, Pair }
 import ../share/plans { Plan }
 import ./account { signed_in }
+import ./bench
 import ./bench_plan
 import ./checking
 import ./main
 import ./mixes { Recipe }
 import ./planner_screens { enter_mix, marks_on }
-import ./rig { dose }
+import ./rig { dose, entry }
 import ./roles { Role }
 import ./state { Additive, Fluid, Mix, store_options }
+import ./takings
 import ./well { on_empty_well }
 
 with scenarios, test_tabs
@@ -76,6 +78,51 @@ test "the page gives the reason, for a new mix and for a change" {
     tab.type("Amount of Oil", "41")
     tab.click("Save changes")
     expect tab.has_text(css("main"), refusal("101"))
+  })
+}
+
+// ## Tests
+
+fn jar_refusal(total: Str) -> Text {
+  "This test's percentages total {total}, and can't be over 100."
+}
+
+test "a test is recorded only if its two percentages total 100 at most" {
+  on_empty_well(well => {
+    (glycol, oil) = (well.add("Glycol", :percent_by_volume), well.add("Oil", :percent_by_volume))
+    full = Pair { fluid_id: well.fresh, first: dose(glycol, 60), second: dose(oil, 40) }
+    expect well.record(:pass, Pair {
+      ..full,
+      first: dose(glycol, 80),
+      second: dose(oil, 80),
+    }) fails e and e.message == jar_refusal("160")
+
+    expect well.record(:failure, Pair { ..full, second: dose(oil, 40.001) }) fails e
+      and e.message == jar_refusal("100.001")
+
+    heavy = Pair { ..full, first: dose(glycol, 100), second: dose(well.bentonite, 200) }
+    expect well.record(:pass, full) == 1 and well.record(:pass, heavy) == 2
+  })
+}
+
+test "the form gives the reason for refusing an impossible jar, and keeps what was typed" {
+  on_empty_well(well => {
+    _ = (well.add("Glycol", :percent_by_volume), well.add("Oil", :percent_by_volume))
+    tab = well.ann.open_tab("/tests/new")
+    typed = [("First amount", "60"), ("Second amount", "40.001"), ("Notes", "Split.")]
+    for (field, text) in [
+      ("Base fluid", "Fresh water"), ("First additive", "Glycol"), ("Second additive", "Oil"),
+    ] {
+      tab.type(field, text)
+    }
+
+    for (field, text) in typed { tab.type(field, text) }
+    for label in ["No, it failed", "Record test"] { tab.click(label) }
+    expect tab.is_visible(jar_refusal("100.001")) and typed.all(it => tab.value(it.0) == it.1)
+
+    tab.type("Second amount", "40")
+    tab.click("Record test")
+    expect tab.texts(css(".facts dd"))[..4] == ["Failure", "Fresh water", "60 % vol", "40 % vol"]
   })
 }
 
@@ -160,6 +207,16 @@ test "a mix that was saved at 60 + 60 still opens, and stops nothing else" {
     expect cy.send(Server.mixes.list()).size == 2
     expect cy.send(Server.bench_plan.list(Query {})).page.rows.map(it => it.jar.second.measure())
       == ["60 % vol"]
+  })
+}
+
+test "the jar for a mix that was saved at 60 + 60 can still be taken, though not recorded" {
+  with_earlier_mix(cy => {
+    jar = Pair { fluid_id: "fresh", first: dose("glycol", 60), second: dose("oil", 60) }
+    cy.send(Server.takings.take_jar(jar))
+    expect cy.send(Server.bench.record(entry(:pass, jar))) fails e
+      and e.message == jar_refusal("120")
+    expect cy.send(Server.bench_plan.list(Query {})).page.rows.map(it => it.taking?.jar) == [jar]
   })
 }
 
