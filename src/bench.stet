@@ -13,7 +13,7 @@ import ./catalog
 import ./mix_claims { shows_dose, shows_fluid }
 import ./roles { Role }
 import ./state { State, jar_key }
-import ./validity { is_valid, is_valid_pair }
+import ./validity { is_recordable_pair, is_valid, is_valid_pair }
 
 pub type Notes = state.Notes
 pub type Reason = state.Reason
@@ -26,7 +26,7 @@ const earliest_zone = 14h
 // Returns the new test's number.
 export mutation record(user: User, now: Now, edit db: State, entry: Entry) -> Int {
   spec is_acceptable = user.role >= Role.engineer.rank()
-    and is_valid_pair(old db, entry.pair)
+    and is_recordable_pair(old db, entry.pair)
     and entry.tested_on.year >= 1000
     and entry.tested_on <= time.date(now + 14h)
   claim succeeds == is_acceptable

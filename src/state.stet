@@ -248,10 +248,14 @@ pub State is saved_state.Stored {
     kept_stamps = tx.keeps_rule("a test says truly when it was recorded", stamps)
     proved require kept_stamps
 
-    // This isn't among the invariants, since a start would then refuse an earlier release's tests.
+    // These two aren't invariants, since a start would then refuse an earlier release's tests.
     years = state_rules.new_tests_have_a_full_year(before, after)
     kept_years = tx.keeps_rule("a new test isn't dated before the year 1000", years)
     proved require kept_years
+
+    jar_totals = state_rules.new_tests_total_100_percent_at_most(before, after)
+    kept_jar_totals = tx.keeps_rule("a new test hasn't over 100 percent in all", jar_totals)
+    proved require kept_jar_totals
 
     history = state_rules.keeps_every_test(before, after)
     kept_history = tx.keeps_rule("a test is never edited, deleted or brought back", history)

@@ -248,9 +248,14 @@ test "a percentage is at most 100, in a test or in a mix" {
   expected: Text? = if amount == 100 { none } else { "a percentage is at most 100" }
   pair = Pair { fluid_id: "fresh", first: dose("0", amount), second: dose("gel", 500) }
   saved = BenchTest { ..failure_by("ann"), pair: each(pair, pair.swapped()) }
-  expect broken_from(wide_state(), "ann", :lead, db => db.tests.put(3, saved)) == expected
 
-  // In a change, the rule about a mix's total speaks first. A start has only this one.
+  // In a change, the rules about totals speak first. A start has only this one.
+  var tested = wide_state()
+  tested.tests.put(3, saved)
+  expect state_rules.percentages_are_possible(State {}, tested) == (expected is none)
+  expect broken_from(wide_state(), "ann", :lead, db => db.tests.put(3, saved))
+    == expected.map(_ => Text("a new test hasn't over 100 percent in all"))
+
   var mixed = wide_state()
   doses: List<Dose> = [saved.pair.first, saved.pair.second]
   mixed.mixes.put("new", Mix { ..mix_of("cy"), plan: Plan { fluid_id: "fresh", doses } })
@@ -267,6 +272,21 @@ test "a mix isn't saved with over 100 percent in all, though one that already ha
   expect broken_from(before, "cy", :lead, db => db.mixes.put(id, with_oil(40))) is none
   expect broken_from(before, "cy", :lead, db => db.mixes.put(id, with_oil(40.001))) == rule
   expect broken_from(before, "cy", :crew, db => db.mixes.remove("earlier")) is none
+}
+
+test "a new test hasn't over 100 percent in all, though one that already has can be retired" {
+  var before = wide_state()
+  before.additives.insert("oil", Additive { ..gel, name: "Oil", unit: :percent_by_volume })
+  full = Pair { fluid_id: "fresh", first: dose("0", 60), second: dose("oil", 40) }
+  over = BenchTest { ..failure_by("ann"), pair: Pair { ..full, second: dose("oil", 40.001) } }
+  expect broken_from(before, "ann", :lead, db => db.tests.put(3, BenchTest { ..over, pair: full }))
+    is none
+  expect broken_from(before, "ann", :lead, db => db.tests.put(3, over))
+    == "a new test hasn't over 100 percent in all"
+
+  before.tests.insert(3, over)
+  retired = BenchTest { ..failure_by("ann", retired_by: "ann"), pair: over.pair }
+  expect broken_from(before, "ann", :engineer, db => db.tests.put(3, retired)) is none
 }
 
 fn with_oil(oil: Amount) -> Mix {

@@ -288,6 +288,14 @@ pub fn percentages_total_100_at_most(before: State, after: State) -> Bool {
   })
 }
 
+pub fn new_tests_total_100_percent_at_most(before: State, after: State) -> Bool {
+  after.tests.all_new_values(
+    before.tests,
+    saved => saved.pair,
+    pair => thousandths_of_a_percent(after, pair.first) + thousandths_of_a_percent(after, pair.second) <= 100_000,
+  )
+}
+
 fn thousandths_of_a_percent(db: State, dose: Dose) -> Int {
   if db.additives.get(dose.additive_id)?.unit == :percent_by_volume { dose.amount.units } else { 0 }
 }

@@ -29,6 +29,12 @@ pub spec fn is_savable_plan(db: State, plan: Plan) -> Bool {
   is_valid_plan(db, plan) and plan.doses.sum(dose => thousandths_of_a_percent(db, dose)) <= 100_000
 }
 
+// The same goes for its tests.
+pub spec fn is_recordable_pair(db: State, pair: Pair) -> Bool {
+  is_valid_pair(db, pair)
+    and thousandths_of_a_percent(db, pair.first) + thousandths_of_a_percent(db, pair.second) <= 100_000
+}
+
 spec fn thousandths_of_a_percent(db: State, dose: Dose) -> Int {
   if db.additives.row(dose.additive_id)?.unit == :percent_by_volume { dose.amount.units } else { 0 }
 }
