@@ -33,7 +33,7 @@ Marks
 Tests
 - Only an engineer records a test, and only in their own name.
 - A test is of two different additives from the catalog, in a base fluid from the catalog, and isn't dated in the future.
-- No new test has a year before 1000.
+- No new test has a year before 1000, or two percentages that total over 100.
 - Nobody edits or deletes a test.
 - Only its author or a lead engineer retires a test. The test stays on record, with who retired it and why, and that's never undone.
 
@@ -58,7 +58,7 @@ The bench plan
 - An amount is above 0 and at most 10,000, with up to three decimals. A percentage is at most 100.
 - An amount can be typed with a decimal comma, unless that could be taken for thousands, as in 1,250.
 - A mix has 2 to 20 additives, each once. Each person can have up to 100 saved mixes.
-- A mix whose percentages total over 100 can still be checked. One that an earlier release saved stays, and keeps its place on the untested list and the bench plan, but can't even be renamed until they're brought down. Only amounts in % vol go toward the total.
+- A mix whose percentages total over 100 can still be checked. One that an earlier release saved stays, and keeps its place on the untested list and the bench plan, but can't even be renamed until they're brought down. Only amounts in % vol go toward the total, in a mix or a test.
 - A saved mix keeps its amounts, and not its marks, which always come from the tests as they are now.
 - A change to a mix is refused if the mix has been changed on another screen since Change was pressed, even after a reload. It can then be saved as a new mix.
 - Where no failure counts against a plan, its square counts only undisputed passes, and its drawer lists the disputed ones that cover it as not counted. Where one does, every covering pass is counted. The whole chart counts every standing test.
@@ -67,7 +67,7 @@ The bench plan
 - Tests don't expire. A test's date isn't in the future if it has begun anywhere on Earth.
 - Only the Check screen has "Tested since". The date is kept in its address and not with a mix, and may be in the future. One that can't be read, or whose year is before 1000, gives no summary and no grid, and the screen asks for a whole date with the year in full. No century is guessed. That goes for one that's half typed too, which isn't kept in the address, so a reload blanks it.
 - With a date, the summary names it, and a square's counts and drawing leave out old passes. The drawer lists one as "tested before" only if it would otherwise count, and any other keeps its own reason. A disputed pair whose covering passes are all old is failed.
-- A test that an earlier release saved with a year before 1000 stays, and counts until it's retired.
+- A test that an earlier release saved with a year before 1000, or with over 100 %, stays, and counts until it's retired.
 - An author can still retire their own test after they've stopped being an engineer.
 - Leads are trusted with the catalog. Renaming a material leaves no record, and a test shows its materials' present names.
 - Names in the catalog are the same if they differ only in case, in the kind or number of spaces, in the kind of hyphen, in straight, curly or prime marks, in invisible characters or in typesetting, as CaCl₂ and CaCl2, ½ and 1/2, and Cl⁻ and Cl- do. 1½ is the same as 1 1/2, and not 11/2. Twins that are already saved stay, each with its own tests, so a lead should rename one.
@@ -86,5 +86,5 @@ The bench plan
 - Searching, filtering and paging change no jar. A search reads what the untested list's does: a jar's additives, amounts, base fluid and mixes, and not its taker.
 - Taking is refused, with the reason, if someone has that jar or it's no longer on the plan. Everyone sees a taker's present name, and when they took it.
 - A release is refused if the jar has been taken anew since it was shown, and does nothing if the jar is already free. A lead is asked before releasing someone else's.
-- Any engineer can record any jar, whoever has it.
+- Any engineer can record any jar, whoever has it, unless its percentages total over 100. Only an older mix over 100 % puts such a jar on the plan. It can be taken and released, and stays until that mix is brought down or deleted.
 - The untested list keeps every row, taken or not, and its heading counts those rows.

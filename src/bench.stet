@@ -52,6 +52,9 @@ export mutation record(user: User, now: Now, edit db: State, entry: Entry) -> In
   access.check_may_record(user)
   Entry { pair, outcome, tested_on, notes } = entry
   check_pair(db, pair)
+
+  // This isn't in `check_pair`, since an older mix can put such a jar on the plan, to be taken.
+  catalog.check_total(db, [pair.first, pair.second], "test")
   if FullDate.of(tested_on) is none {
     fail calls.invalid("Enter the year in full.", field: "tested_on")
   }

@@ -4,7 +4,7 @@ import extra/text_order
 import server/backend { Tx, User }
 import ../share/catalog_names
 import ../share/materials { Additive, Catalog, Fluid, Name, Portion, Purpose, Unit }
-import ../share/pairs { Dose }
+import ../share/pairs { Dose, Thousandths, amount_text }
 import ./access
 import ./state { State }
 
@@ -44,6 +44,18 @@ pub fn check_dose(db: State, dose: Dose) {
   found = additive(db, dose.additive_id)
   if found.unit == :percent_by_volume and dose.amount > 100 {
     fail calls.invalid("{found.name} is a percentage, so it can't be over 100.")
+  }
+}
+
+// `whole` says what the doses make up, for the message.
+pub fn check_total(db: State, doses: [Dose], whole: Str) {
+  var total: Thousandths = 0
+  for dose in doses {
+    if additive(db, dose.additive_id).unit == :percent_by_volume { total += dose.amount }
+  }
+
+  if total > 100 {
+    fail calls.invalid("This {whole}'s percentages total {amount_text(total)}, and can't be over 100.")
   }
 }
 

@@ -4,7 +4,6 @@ import fields
 import server/backend { Now, Tx, User }
 import ../share/marks { Mark }
 import ../share/materials { Name }
-import ../share/pairs { Thousandths, amount_text }
 import ../share/plans { Grid, Plan, Tally, tally }
 import ./access
 import ./account
@@ -139,14 +138,7 @@ fn check_savable(db: State, plan: Plan) {
   claim succeeds == is_savable_plan(db, plan)
 
   checking.check_plan(db, plan)
-  var total: Thousandths = 0
-  for dose in plan.doses {
-    if catalog.additive(db, dose.additive_id).unit == :percent_by_volume { total += dose.amount }
-  }
-
-  if total > 100 {
-    fail calls.invalid("This mix's percentages total {amount_text(total)}, and can't be over 100.")
-  }
+  catalog.check_total(db, plan.doses, "mix")
 }
 
 const changed_elsewhere = "You've changed this mix on another screen. Save this one as a new mix, or cancel to see the other."
