@@ -17,7 +17,7 @@ button.square:hover { outline: 2px solid var(--ring) }
 /* A place is 37px, which holds three lines of a name. These are in pixels, since paper doesn't grow with the text. */
 .printed .corner { width: 168px }
 .printed thead th { padding-bottom: 4px; text-align: center; vertical-align: bottom }
-.printed thead span { max-height: 160px; writing-mode: vertical-rl; rotate: 180deg; text-align: start }
+.printed thead span { max-height: 160px; writing-mode: vertical-rl; text-orientation: sideways; rotate: 180deg; text-align: start }
 .printed :is(tbody th, .corner) { padding-inline-end: 6px; text-align: end }
 .printed .toned { height: 26px; border: 1px solid var(--edge); text-align: center }
 .printed .toned :global(svg) { width: 16px; height: 16px; vertical-align: middle }
