@@ -24,10 +24,10 @@ To check it, run `stet prove --thorough` and `stet test --thorough --scripts`. T
 ## What's proved
 The proofs take Stet's store on trust. They cover calls that return, and don't rule out a panic or a lack of memory, which would fail that one call.
 
-Several rules below rest on three jobs that are only tested. REVIEWS.md has a bug in each.
-- **Reading what's typed or in a link.** The proofs start from the amounts and the date as the page read them. A year typed as 26 is read as AD 26, which lets every pass count.
-- **Telling whether two names are the same** (src/catalog_names.tests). A product that gets into the catalog twice has its tests split, so one entry can pass while the other has failed.
-- **Telling whether a row has the words searched for.**
+Several rules below rest on three jobs that are only tested.
+- **Reading what's typed or in a link.** The proofs start from the amounts and the date as the page read them.
+- **Telling whether two names are the same** (catalog_names.tests, in share/ and in src/). A product that gets into the catalog twice has its tests split, so one entry can pass while the other has failed.
+- **Telling whether a row has the words searched for.** REVIEWS.md has two bugs in that which still stand: `CaCl2` doesn't find `CaCl₂`, and on the Tests screen, `Bentonite + Lime` finds nothing.
 
 A test *stands* until it's retired. A pass is *old* if it was tested before the "Tested since" date. A *jar* is two additives, at given amounts, in a base fluid. NOTES.md says when a failure *counts against* one. A lead counts as an engineer.
 
@@ -42,19 +42,20 @@ About marks, for any tests and amounts (share/mark_claims.stet and share/plans.s
 About every change that the server can make (src/state_rules.stet). These are checked at each change too:
 - Only its author or a lead retires a test. A test is never edited, deleted or brought back.
 - Only an engineer records a test, in their own name. It's of two different additives, and isn't dated in the future.
+- No new test has a year before 1000, or two percentages that total over 100. One that an earlier release saved may.
 - Only an engineer adds to the catalog, only a lead corrects it, and a unit never changes.
 - No additive is given another's name, and nor is a base fluid.
-- All that a test or a saved mix uses is in the catalog and stays there. No single percentage in a test or a mix is over 100, though a test's two may total more.
+- All that a test or a saved mix uses is in the catalog and stays there. No single percentage in a test or a mix is over 100.
 - A saved mix has 2 to 20 additives, each once, and nobody saves more than 100. Only its owner changes it, and only they or a lead delete it.
 - No mix is saved or changed with percentages that total over 100. One that an earlier release saved may have more.
 - Only a lead changes someone else's name, and nobody is given a name that another person has.
 - Only an engineer takes a jar, in their own name, and nobody has more than 50. A jar has one taker at most, and keeps its amounts while it's taken. Its additives and base fluid stay in the catalog.
 - Recording a test of exactly a taken jar always frees it. Otherwise only its taker or a lead can free it.
 
-The server won't start on saved tests, mixes or taken jars that break the rules about materials, amounts, dates, a mix's additives or a jar's one taker. It's proved that the saved data then stays valid (src/validity.stet), which the rules below rely on.
+The server won't start on saved tests, mixes or taken jars that break the rules about materials, single amounts, future dates, a mix's additives or a jar's one taker. It's proved that the saved data then stays valid (src/validity.stet), which the rules below rely on.
 
 About what the server answers (src/mix_claims.stet, and the claims on each export):
-- The grid of a planned or saved mix has just one square for each pair. Its mark, and its counts of passes and failures, are those that all the saved tests give it. A check is refused only if the mix hasn't 2 to 20 different additives, uses something that isn't in the catalog, or has a single percentage over 100.
+- The grid of a planned or saved mix has just one square for each pair. Its mark, and its counts of passes and failures, are those that all the saved tests give it. A check is refused only if the mix hasn't 2 to 20 different additives, uses something that isn't in the catalog, or has a single percentage over 100. A date before the year 1000 is refused before that, by its type.
 - Given a "Tested since" date, the server's grid counts only passes that were tested on or after it, so no pair is passed by an old test. No date removes a failure from a square, clears a failed or disputed pair, or turns a pair to passed (src/checking.stet). Checking only reads, so it changes no test, mix or jar.
 - With no date, a test's age counts for nothing. A saved mix's grid, the list of mixes, the untested list and the bench plan never have one.
 - The list of mixes has every saved mix, with how many pairs have each mark, and its worst pair's mark.
@@ -65,14 +66,16 @@ About what the server answers (src/mix_claims.stet, and the claims on each expor
 - Recording or retiring a test leaves every other test as it was, so a pass can't retire a failure. Saving, changing or deleting a mix touches no other mix.
 
 About the bench plan (src/plan_claims.stet, and the claims in src/bench_plan.stet, src/takings.stet and src/people.stet):
-- If every jar that serves a mix were recorded as a pass, no saved mix would have an untested pair.
+- If every jar that serves a mix were recorded as a pass, no saved mix would have an untested pair. An older mix of over 100 % can need a jar of over 100 %, though, and that can't be recorded.
 - Each untested pair of each saved mix is covered by a jar that's listed as serving that mix. A jar is listed as serving a mix only if it covers an untested pair of a mix with that name, and no failure counts against the jar.
 - No jar is offered, or can be taken, if it serves no mix or a standing failure counts against it. Which jars the plan chooses is only tested, and so is that their amounts are no higher than the mixes need.
 - A search, a filter or a page changes no jar's amounts or mixes. The pages together have just the matching jars, and none is lost between pages. That no jar is listed twice is only tested.
 - Taking or releasing a jar changes no test, mix or mark, and takes or frees no other jar. Recording a test frees no jar but its own.
 - Disabling someone, or making them crew, frees all their jars and nobody else's. Enabling them, or giving them another role, frees none.
 
-About the page's logic (site/src/sketch.stet, site/src/lab_barrel.stet and site/src/plot_claims.stet):
+About the page's logic (offers.stet, paper.stet, sketch.stet, lab_barrel.stet and plot_claims.stet, in site/src/):
+- When what's typed is an additive's whole name, the one that's offered to Enter has that name, and the exact spelling if any has it. None is offered only if an additive of that name is already chosen. That the two fields then act on the offer is only tested (src/picking.tests).
+- When a table is split for printing, each row meets each column in some part. Leaving out a grid's empty half, drawing the parts and fitting them on paper are only tested, by src/printing.tests and by test/printing.py, which reads real sheets back. Only Chromium has been tried.
 - A mix that's being entered is complete only once each of its lines has an amount, and no line is then left out of it.
 - The number to measure for a lab barrel is the exact one, rounded up to 0.001. Whether it's labeled g or mL is only tested.
 - The drawing of amounts shades each point with the mark that the drawn tests give those amounts. A point that's level with a test, or straight above or below one, may be shaded otherwise, because of rounding. Even there, it's only green if those amounts have passed, and it's red or amber if a failure counts. Leaving retired tests, other fluids and old passes out of the drawing is only tested.
@@ -87,6 +90,7 @@ These are only tested too:
 - The rest of each reply, such as people's names, notes and other dates, searching, filtering and sorting the log, and reading the search, filter and page number of the untested list and the bench plan.
 - That someone who is joining hears of a taken name only with their code, that a refused invitation isn't mailed, and that people who already share a name work as before.
 - That a mix which an earlier release saved with over 100 % still opens, and can be brought down or deleted.
+- That twins, and tests with a short year or over 100 %, which an earlier release saved, still open with the same marks (src/earlier_data.tests).
 - Accounts, that only a lead gives out roles, that visitors can only sign in, join or reset a password, and that only leads see email addresses. src/access.tests finds every export for the last two. Everyone who is signed in may read the whole chart, so no table is private.
 
 The lists of saved mixes and untested pairs check every saved mix each time. With mixes of 20 additives, that took about 50 ms for 100 mixes and 2,000 tests, and 2 to 4 s for 500 and 20,000, depending on how long the tests' notes were. The bench plan checks them all too, and took 10 to 20% longer than the untested list with 100 mixes, and as long with 500. In a catalog so large that no two mixes shared a pair, it took 60 ms to that list's 25. Taking a jar plans only its own group, in about 5 ms. The untested list is sent a page at a time, but is worked out whole, and is refused for lack of memory at about 500,000 different untested pairs. That's 28 accounts full of such mixes, and the list then fails for everyone until a lead deletes some. Joining is open, and the defense is to close it: set `anyone_may_join` to false in share/joining.stet, and a lead then invites each person.
