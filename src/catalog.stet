@@ -55,7 +55,9 @@ pub fn check_total(db: State, doses: [Dose], whole: Str) {
   }
 
   if total > 100 {
-    fail calls.invalid("This {whole}'s percentages total {amount_text(total)}, and can't be over 100.")
+    fail calls.invalid(
+      "This {whole}'s percentages total {amount_text(total)}, and can't be over 100."
+    )
   }
 }
 

@@ -292,7 +292,9 @@ pub fn new_tests_total_100_percent_at_most(before: State, after: State) -> Bool 
   after.tests.all_new_values(
     before.tests,
     saved => saved.pair,
-    pair => thousandths_of_a_percent(after, pair.first) + thousandths_of_a_percent(after, pair.second) <= 100_000,
+    pair => thousandths_of_a_percent(after, pair.first)
+        + thousandths_of_a_percent(after, pair.second)
+      <= 100_000,
   )
 }
 

@@ -32,7 +32,8 @@ pub spec fn is_savable_plan(db: State, plan: Plan) -> Bool {
 // The same goes for its tests.
 pub spec fn is_recordable_pair(db: State, pair: Pair) -> Bool {
   is_valid_pair(db, pair)
-    and thousandths_of_a_percent(db, pair.first) + thousandths_of_a_percent(db, pair.second) <= 100_000
+    and thousandths_of_a_percent(db, pair.first) + thousandths_of_a_percent(db, pair.second)
+      <= 100_000
 }
 
 spec fn thousandths_of_a_percent(db: State, dose: Dose) -> Int {

@@ -86,21 +86,17 @@ fn triangle(grid: Grid) -> Part<Portion> {
 
 // With the sizes in mix_grid.css, this many places fit along a sheet's shorter side.
 fn printed_parts(grid: Grid) -> List<Part<Portion>> {
-  whole = triangle(grid)
-  parts_of(
-    whole.rows,
-    whole.columns,
-    down: 7,
-    across: 5,
-    places: it => places_for(it.additive.name),
-  )
-    .map(part => Part {
-      rows: part.rows.filter(row => part.columns.any(it => grid.cell_for(it, row) is not none)),
-      columns: part.columns.filter(
-        column => part.rows.any(it => grid.cell_for(column, it) is not none)
-      ),
-    })
-    .filter(part => not part.rows.is_empty())
+  Part { rows, columns } = triangle(grid)
+  parts = parts_of(rows, columns, down: 7, across: 5, places: it => places_for(it.additive.name))
+  parts.map(part => without_empty_lines(part, grid)).filter(part => not part.rows.is_empty())
+}
+
+fn without_empty_lines(part: Part<Portion>, grid: Grid) -> Part<Portion> {
+  Part { rows, columns } = part
+  Part {
+    rows: rows.filter(row => columns.any(column => grid.cell_for(column, row) is not none)),
+    columns: columns.filter(column => rows.any(row => grid.cell_for(column, row) is not none)),
+  }
 }
 
 view PairTable(grid: Grid, part: Part<Portion>, corner: view(), square: view(Cell), ...table) {

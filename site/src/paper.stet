@@ -26,7 +26,9 @@ pub fn parts_of<T: Copy + Equal + Owned>(
 }
 
 fn runs_of<T: Copy + Equal + Owned>(items: [T], room: Int, places: fn(T) -> Int) -> List<List<T>> {
-  claim every item in items { any run in result { run.has(item) } }
+  claim every item in items {
+    any run in result { run.has(item) }
+  }
 
   var runs = List<List<T>>(), used = 0
   for item in items {
