@@ -4,13 +4,12 @@ import extra/data_table { Query }
 import server/access_test { Customer }
 import server/scenarios { TestClient, anonymous }
 import server/two_worlds
-import ../share/pairs { Pair }
 import ../share/plans { Plan }
 import ./account { joined, signed_in }
+import ./helpers/rig { entry, new_pair }
 import ./main { play }
 import ./mixes { Recipe }
 import ./people { invited }
-import ./rig { dose, entry }
 import ./bench
 import ./bench_plan
 import ./catalog
@@ -100,16 +99,4 @@ fn take_a_jar(engineer: TestClient, name: Str) {
   mine = engineer.send(Server.bench_plan.list(Query { filter: "mine:true" })).page.rows
   engineer.send(Server.takings.release(Seen.of(mine[0].taking else panic("it was taken"))))
   engineer.send(Server.takings.take_jar(jar))
-}
-
-pub fn new_pair(engineer: TestClient, name: Str) -> Pair {
-  doses = ["gel", "lime"].map(kind => {
-    dose(engineer.send(Server.catalog.add_additive("{name} {kind}", :other, :pounds_per_barrel)), 4)
-  })
-
-  Pair {
-    fluid_id: engineer.send(Server.catalog.add_fluid("{name} brine")),
-    first: doses[0],
-    second: doses[1],
-  }
 }

@@ -2,10 +2,9 @@ import test_tabs { BrowserTab, css }
 import server/scenarios
 import ../share/pairs { Amount, Thousandths }
 import ../share/plans { Plan }
+import ./helpers/rig { Rig, dose, four_additives, on_rig, record_a_bit_of_everything }
+import ./helpers/screens { save_mix }
 import ./mixes
-import ./mix_screens { save_mix }
-import ./planner_screens { four_additives, record_a_bit_of_everything }
-import ./rig { Rig, dose, on_rig }
 
 fn rows_on(tab: BrowserTab) -> List<Text> {
   tab.texts(css("tbody td")).chunks(5).map(row => row[..4].join("|"))

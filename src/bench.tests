@@ -1,7 +1,7 @@
 import tasks
 import server/scenarios { anonymous, kill, start }
+import ./helpers/rig { dose, entry, on_rig }
 import ./people { invited }
-import ./rig { dose, entry, on_rig }
 
 with scenarios
 

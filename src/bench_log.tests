@@ -1,7 +1,7 @@
 import test_tabs { css }
 import server/scenarios
-import ./rig { Rig, dose, entry, on_rig }
 import ../share/pairs { Pair }
+import ./helpers/rig { Rig, dose, entry, on_rig }
 
 with scenarios, test_tabs
 

@@ -1,6 +1,6 @@
 import server/scenarios
-import ./rig { dose }
-import ./well { on_empty_well, on_well }
+import ./helpers/rig { dose }
+import ./helpers/well { on_empty_well, on_well }
 
 with scenarios
 

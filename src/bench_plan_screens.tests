@@ -6,10 +6,10 @@ import ../share/materials { Name }
 import ../share/pairs { Pair }
 import ../share/plans { Plan }
 import ./bench_plan
+import ./helpers/rig { dose }
+import ./helpers/well { Well, on_empty_well, on_well }
 import ./mixes
-import ./rig { dose }
 import ./takings
-import ./well { Well, on_empty_well, on_well }
 
 with scenarios, test_tabs
 

@@ -2,8 +2,8 @@
 import test_tabs { BrowserTab, css }
 import server/scenarios { wait }
 import ./bench
+import ./helpers/rig { on_rig }
 import ./people { invited }
-import ./rig { on_rig }
 
 with scenarios, test_tabs
 

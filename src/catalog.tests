@@ -4,10 +4,10 @@ import server/scenarios { anonymous }
 import ../share/plans { Plan }
 import ./account { joined, signed_in }
 import ./bench
+import ./helpers/rig { dose, entry, on_rig }
 import ./main { play }
 import ./mixes
 import ./people { invited }
-import ./rig { dose, entry, on_rig }
 
 with scenarios
 

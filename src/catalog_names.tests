@@ -6,7 +6,7 @@ import unicode
 import server/scenarios { Reply }
 import ../share/materials { Name }
 import ./catalog { Label }
-import ./rig { Rig, on_rig }
+import ./helpers/rig { Rig, on_rig }
 
 with scenarios
 

@@ -3,9 +3,8 @@ import server/scenarios
 import ../share/pairs { Pair }
 import ./account { joined }
 import ./bench
+import ./helpers/rig { dose, on_rig, record_a_bit_of_everything }
 import ./main { play }
-import ./planner_screens { record_a_bit_of_everything }
-import ./rig { dose, on_rig }
 
 with scenarios, test_tabs
 

@@ -1,7 +1,7 @@
 import server/scenarios { anonymous, wait }
 import ../share/marks { Mark }
 import ../share/pairs { Dose }
-import ./rig { Rig, dose, entry, on_rig }
+import ./helpers/rig { Rig, dose, entry, on_rig }
 
 with scenarios
 

@@ -6,9 +6,9 @@ import ../share/pairs { Amount, Pair }
 import ../share/plans { Plan }
 import ./catalog
 import ./checking
+import ./helpers/rig { dose }
 import ./plain_plan { MixPair, PlainJar, PlainTaking, plain_plan }
 import ./planning
-import ./rig { dose }
 import ./state { Additive, BenchTest, Fluid, Mix, State, Taking, jar_key }
 
 type Level = Int where 0 <= it <= 3

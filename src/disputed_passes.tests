@@ -4,21 +4,15 @@ import server/scenarios
 import ../share/marks { Outcome }
 import ../share/pairs { Pair }
 import ./bench
-import ./mix_screens { save_mix }
-import ./planner_screens { enter_mix }
-import ./rig { Rig, on_rig }
+import ./helpers/rig { Rig, on_rig }
+import ./helpers/screens { enter_mix, save_mix, square }
 
 with scenarios, test_tabs
 
-fn planning(rig: Rig, gel: Str, lime: Str) -> BrowserTab {
+fn checking(rig: Rig, gel: Str, lime: Str) -> BrowserTab {
   tab = rig.cy.open_tab("/")
   enter_mix(tab, [("Gel", gel), ("Lime", lime)])
   tab
-}
-
-// All that the plan's square says.
-fn square(rig: Rig, gel: Str, lime: Str) -> List<Text> {
-  planning(rig, gel, lime).texts(css(".cell strong, .cell small")).filter(it => not it.is_empty())
 }
 
 fn listed_marks(rig: Rig) -> List<Text> { rig.cy.open_tab("/mixes").texts(css("tbody .badge")) }
@@ -40,18 +34,18 @@ test "a jar that has both failed and passed clears no weaker mix, until one pass
       _ = rig.record(outcome, rig.gel_and_lime(20, 4))
     }
 
-    expect square(rig, "20", "4") == ["Disputed", "1 failure, 1 pass"]
+    expect square(checking(rig, "20", "4")) == ["Disputed", "1 failure, 1 pass"]
     for (gel, lime) in [("19.999", "4"), ("19", "4"), ("10", "2")] {
-      expect square(rig, gel, lime) == ["Untested", flag]
+      expect square(checking(rig, gel, lime)) == ["Untested", flag]
     }
 
     expect listed_marks(rig) == ["Untested"]
     expect untested_amounts(rig) == ["19 lb/bbl + 4 kg/m³"]
 
     _ = rig.record(:pass, rig.gel_and_lime(19, 4))
-    expect square(rig, "19", "4") == ["Passed", "1 pass", flag]
-    expect square(rig, "10", "2") == ["Passed", "1 pass", flag]
-    expect square(rig, "19.5", "4") == ["Untested", flag]
+    expect square(checking(rig, "19", "4")) == ["Passed", "1 pass", flag]
+    expect square(checking(rig, "10", "2")) == ["Passed", "1 pass", flag]
+    expect square(checking(rig, "19.5", "4")) == ["Untested", flag]
     expect listed_marks(rig) == ["Passed"] and untested_amounts(rig).is_empty()
   })
 }
@@ -63,7 +57,7 @@ test "a plan's drawer says why a disputed pass isn't counted, and draws nothing 
     }
 
     for (gel, lime) in [("19.999", "4"), ("19", "4"), ("10", "2")] {
-      tab = planning(rig, gel, lime)
+      tab = checking(rig, gel, lime)
       tab.click(css(".cell"))
       expect tab.texts(css(".reports h3, .reports .badge")) == [
         "Not counted: passed, but disputed by a failure",
@@ -90,14 +84,14 @@ test "a pass above a failure clears nothing, until the failure is retired" {
   on_rig(rig => {
     _ = rig.record(:pass, rig.gel_and_lime(25, 5))
     failure = rig.record(:failure, rig.gel_and_lime(20, 4))
-    expect square(rig, "19", "4") == ["Untested", flag]
-    expect square(rig, "22", "4") == ["Disputed", "1 failure, 1 pass"]
-    expect square(rig, "26", "5") == ["Failed", "1 failure"]
+    expect square(checking(rig, "19", "4")) == ["Untested", flag]
+    expect square(checking(rig, "22", "4")) == ["Disputed", "1 failure, 1 pass"]
+    expect square(checking(rig, "26", "5")) == ["Failed", "1 failure"]
 
     rig.ann.send(Server.bench.retire(failure, "Dirty jar"))
-    expect square(rig, "19", "4") == ["Passed", "1 pass"]
-    expect square(rig, "22", "4") == ["Passed", "1 pass"]
-    expect square(rig, "26", "5") == ["Untested"]
+    expect square(checking(rig, "19", "4")) == ["Passed", "1 pass"]
+    expect square(checking(rig, "22", "4")) == ["Passed", "1 pass"]
+    expect square(checking(rig, "26", "5")) == ["Untested"]
   })
 }
 
@@ -105,8 +99,8 @@ test "a pass is disputed by a failure that had more of one additive and less of 
   on_rig(rig => {
     _ = rig.record(:pass, rig.gel_and_lime(20, 4))
     _ = rig.record(:failure, rig.gel_and_lime(30, 1))
-    expect square(rig, "20", "4") == ["Disputed", "1 failure, 1 pass"]
-    expect square(rig, "15", "1") == ["Untested", flag]
+    expect square(checking(rig, "20", "4")) == ["Disputed", "1 failure, 1 pass"]
+    expect square(checking(rig, "15", "1")) == ["Untested", flag]
   })
 }
 
@@ -120,7 +114,8 @@ test "a pass isn't disputed by a stronger mix's failure, or by one in another ba
     }
 
     _ = rig.record(:failure, failed)
-    expect square(rig, "20", "4") == expected and square(rig, "15", "1") == expected
+    expect square(checking(rig, "20", "4")) == expected
+      and square(checking(rig, "15", "1")) == expected
   })
 }
 

@@ -6,8 +6,8 @@ import ../share/materials { Name }
 import ../share/pairs { Amount, Thousandths }
 import ../share/plans { Plan }
 import ./catalog
+import ./helpers/rig { Rig, dose, on_rig }
 import ./mixes
-import ./rig { Rig, dose, on_rig }
 
 with scenarios, test_tabs
 

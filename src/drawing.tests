@@ -5,7 +5,7 @@ import server/scenarios
 import ../share/marks { Finding, Outcome, judge }
 import ../share/pairs { Amount, Pair, Thousandths, amount_text }
 import ./bench
-import ./rig { Rig, entry, on_rig }
+import ./helpers/rig { Rig, entry, on_rig }
 
 with scenarios, test_tabs
 

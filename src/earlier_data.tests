@@ -10,11 +10,10 @@ import ../share/materials { Name, Unit }
 import ../share/pairs { Dose, Pair }
 import ./account { signed_in }
 import ./bench
+import ./helpers/renaming { name_of }
+import ./helpers/rig { dose }
+import ./helpers/screens { enter, enter_mix, marks_on, names_in_mix }
 import ./main
-import ./person_names { name_of }
-import ./picking { enter, names_in_mix }
-import ./planner_screens { enter_mix, marks_on }
-import ./rig { dose }
 import ./roles { Role }
 import ./state { Additive, BenchTest, Fluid, store_options }
 

@@ -9,12 +9,11 @@ import ./account { signed_in }
 import ./bench { Entry }
 import ./catalog
 import ./common_materials
+import ./helpers/rig { dose, entry }
+import ./helpers/screens { enter, enter_mix, marks_on, names_in_mix }
 import ./main { play }
 import ./mixes
 import ./people { invited }
-import ./picking { enter, names_in_mix }
-import ./planner_screens { enter_mix, marks_on }
-import ./rig { dose, entry }
 import ./takings
 
 with scenarios, test_tabs

@@ -6,8 +6,8 @@ import server/scenarios { wait }
 import ../share/materials { Name }
 import ../share/pairs { Amount }
 import ../share/plans { Plan }
+import ./helpers/rig { Rig, dose, on_rig }
 import ./mixes { Recipe }
-import ./rig { Rig, dose, on_rig }
 
 with scenarios, test_tabs
 

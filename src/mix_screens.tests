@@ -1,20 +1,10 @@
 // Saving, changing and deleting mixes through the page.
 import test_tabs { BrowserTab, css }
 import server/scenarios { wait }
-import ./planner_screens { enter_mix, four_additives, marks_on, record_a_bit_of_everything }
-import ./rig { Rig, dose, on_rig }
+import ./helpers/rig { dose, four_additives, on_rig, record_a_bit_of_everything }
+import ./helpers/screens { marks_on, save_mix }
 
 with scenarios, test_tabs
-
-// Has Cy save a mix, and returns the tab that then shows it.
-pub fn save_mix(rig: Rig, name: Str, amounts: [(Str, Str)]) -> BrowserTab {
-  tab = rig.cy.open_tab("/")
-  enter_mix(tab, amounts)
-  tab.click("Save mix")
-  tab.type("Name", name)
-  tab.click("Save")
-  tab
-}
 
 test "the list shows how each mix stands, and follows new tests" {
   on_rig(rig => {

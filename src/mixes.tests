@@ -1,5 +1,5 @@
 import server/scenarios { anonymous, kill, start }
-import ./rig { Rig, dose, on_rig }
+import ./helpers/rig { Rig, dose, on_rig }
 
 with scenarios
 

@@ -14,10 +14,10 @@ import ./bench_plan { ListedJar }
 import ./catalog
 import ./chart
 import ./checking
+import ./helpers/rig { Rig, dose, entry, on_rig }
 import ./mixes { Recipe }
 import ./people
 import ./plain_plan { MixPair, PlainJar, PlainTaking, plain_plan }
-import ./rig { Rig, dose, entry, on_rig }
 import ./takings
 
 with scenarios

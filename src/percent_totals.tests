@@ -12,14 +12,14 @@ import ./account { signed_in }
 import ./bench
 import ./bench_plan
 import ./checking
+import ./helpers/rig { dose, entry }
+import ./helpers/screens { enter_mix, marks_on }
+import ./helpers/well { on_empty_well }
 import ./main
 import ./mixes { Recipe }
-import ./planner_screens { enter_mix, marks_on }
-import ./rig { dose, entry }
 import ./roles { Role }
 import ./state { Additive, Fluid, Mix, store_options }
 import ./takings
-import ./well { on_empty_well }
 
 with scenarios, test_tabs
 

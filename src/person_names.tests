@@ -5,19 +5,12 @@ import test_tabs { open_tab }
 import server/scenarios { TestClient, anonymous, checkpoint, consistently }
 import ./account
 import ./account { UserName, mailed_code, signed_in }
+import ./helpers/renaming { name_of, rename, taken }
 import ./main { play }
 import ./people { id_of, invited }
 import ./reset
 
 with scenarios, test_tabs
-
-pub const taken = "Someone else already has that name."
-
-pub fn name_of(person: TestClient) -> UserName { person.send(Server.account.me()).name }
-
-pub fn rename(person: TestClient, name: UserName) {
-  _ = person.send(Server.account.rename(Edit.of(name_of(person), name)))
-}
 
 fn all_names() -> List<Text> {
   signed_in("lead").send(Server.people.list()).map(it => it.name).sorted()

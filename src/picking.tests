@@ -3,18 +3,11 @@ import test_tabs { BrowserTab, css, role }
 import server/scenarios
 import ../share/materials { Name }
 import ../share/pairs { Pair }
-import ./planner_screens { enter_mix, marks_on }
-import ./rig { dose }
-import ./well { on_empty_well }
+import ./helpers/rig { dose }
+import ./helpers/screens { enter, enter_mix, marks_on, names_in_mix }
+import ./helpers/well { on_empty_well }
 
 with scenarios, test_tabs
-
-pub fn enter(tab: BrowserTab, name: Str, field: Str = "Add an additive") {
-  tab.type(field, name)
-  tab.press("enter")
-}
-
-pub fn names_in_mix(tab: BrowserTab) -> List<Text> { tab.texts(css(".lines li > div")) }
 
 test "Lime and Enter adds Lime, and not Hydrated lime, to a new mix or a saved one" {
   on_empty_well(well => {

@@ -2,7 +2,7 @@
 import ../share/marks { Mark }
 import ../share/materials { Catalog }
 import ../share/pairs { Amount, Pair }
-import ./rig { dose }
+import ./helpers/rig { dose }
 
 pub data MixPair { mix: Text, pair: Pair }
 pub data PlainTaking { jar: Pair, taker: Text }

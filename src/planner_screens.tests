@@ -4,33 +4,10 @@ import server/scenarios { wait }
 import ../share/pairs { Pair }
 import ./account { sign_in_by_form }
 import ./bench
-import ./rig { Rig, dose, on_rig }
+import ./helpers/rig { dose, four_additives, on_rig, record_a_bit_of_everything }
+import ./helpers/screens { enter_mix, marks_on }
 
 with scenarios, test_tabs
-
-pub fn enter_mix(tab: BrowserTab, amounts: [(Str, Str)]) {
-  tab.type("Base fluid", "Fresh water")
-  for (name, amount) in amounts {
-    tab.type("Add an additive", name)
-    tab.press("enter")
-    tab.type("Amount of {name}", amount)
-  }
-}
-
-pub fn marks_on(tab: BrowserTab) -> List<Text> { tab.texts(css(".pairs .cell strong")) }
-
-// For 20 of gel, 4 of lime, 3 of oil and 10 of salt, these give each mark at least once.
-pub fn record_a_bit_of_everything(rig: Rig) {
-  _ = rig.record(:failure, rig.gel_and_lime(20, 4))
-  _ = rig.record(:pass, rig.gel_and_lime(25, 4))
-  _ = rig.record(:pass, rig.gel_and_lime(20, 5).swapped())
-  _ = rig.record(:pass, rig.in_fresh(dose(rig.gel, 20), dose(rig.oil, 3)))
-  _ = rig.record(:failure, rig.in_fresh(dose(rig.gel, 20), dose(rig.oil, 8)))
-  _ = rig.record(:failure, rig.in_fresh(dose(rig.salt, 5), dose(rig.gel, 10)))
-  _ = rig.record(:pass, rig.in_fresh(dose(rig.salt, 9), dose(rig.lime, 4)))
-}
-
-pub const four_additives = [("Gel", "20"), ("Lime", "4"), ("Oil", "3"), ("Salt", "10")]
 
 test "the grid has every pair under its own headings, with its mark and its counts" {
   on_rig(rig => {

@@ -1,8 +1,8 @@
 import server/scenarios
 import ../share/materials { Unit }
 import ../share/pairs { Amount }
-import ./rig { dose }
-import ./well { Well, on_empty_well, on_well }
+import ./helpers/rig { dose }
+import ./helpers/well { Well, on_empty_well, on_well }
 
 with scenarios
 

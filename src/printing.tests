@@ -4,7 +4,7 @@ import server/scenarios
 import ../share/materials { Name }
 import ../share/pairs { Pair }
 import ./catalog
-import ./well { on_empty_well }
+import ./helpers/well { on_empty_well }
 
 with scenarios, test_tabs
 

@@ -2,7 +2,7 @@
 // would notice if a rule were weakened or removed.
 
 import ../share/pairs { Amount, Dose, Thousandths }
-import ./rig { dose }
+import ./helpers/rig { dose }
 import ./roles { Role }
 
 const gel = Additive { name: "Bentonite", purpose: :viscosifier, unit: :pounds_per_barrel }

@@ -5,9 +5,9 @@ import ../share/marks { Outcome }
 import ./backlog
 import ./bench
 import ./catalog
+import ./helpers/rig { entry }
+import ./helpers/well { Well, on_well }
 import ./people { id_of }
-import ./rig { entry }
-import ./well { Well, on_well }
 
 with scenarios
 

@@ -6,9 +6,9 @@ import ../share/marks { Outcome }
 import ../share/pairs { Pair }
 import ./backlog
 import ./bench
-import ./planner_screens { enter_mix, marks_on }
-import ./rig { dose, entry }
-import ./well { Well, on_empty_well }
+import ./helpers/rig { dose, entry }
+import ./helpers/screens { enter_mix, marks_on, square }
+import ./helpers/well { Well, on_empty_well }
 
 with scenarios, test_tabs
 
@@ -25,11 +25,6 @@ fn checking(well: Well) -> BrowserTab {
   tab = well.ann.open_tab("/")
   enter_mix(tab, [("Bentonite", "20"), ("Lime", "2")])
   tab
-}
-
-// All that the only square says.
-fn square(tab: BrowserTab) -> List<Text> {
-  tab.texts(css(".cell strong, .cell small")).filter(it => not it.is_empty())
 }
 
 fn summary(tab: BrowserTab) -> List<Text> { tab.texts(css(".summary h2, .summary p")) }

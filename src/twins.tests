@@ -5,10 +5,9 @@ import server/scenarios { start }
 import server/store
 import ./account { signed_in }
 import ./bench
+import ./helpers/renaming { name_of, rename, taken }
+import ./helpers/rig { entry, new_pair }
 import ./main
-import ./person_names { name_of, rename, taken }
-import ./rig { entry }
-import ./access { new_pair }
 import ./roles { Role }
 import ./state { store_options }
 

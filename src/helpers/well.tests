@@ -2,19 +2,19 @@
 import calls { Seen }
 import extra/data_table { Query }
 import server/scenarios { TestClient }
-import ../share/marks { Outcome }
-import ../share/materials { Name, Unit }
-import ../share/pairs { Amount, Pair, amount_text }
-import ../share/plans { Plan }
-import ./account { joined, signed_in }
-import ./bench
-import ./bench_plan { ListedJar }
-import ./catalog
-import ./main { play }
-import ./mixes
-import ./people { invited }
+import ../../share/marks { Outcome }
+import ../../share/materials { Name, Unit }
+import ../../share/pairs { Amount, Pair, amount_text }
+import ../../share/plans { Plan }
+import ../account { joined, signed_in }
+import ../bench
+import ../bench_plan { ListedJar }
+import ../catalog
+import ../main { play }
+import ../mixes
+import ../people { invited }
 import ./rig { dose, entry }
-import ./takings { Taking }
+import ../takings { Taking }
 
 // Ann and Bo are engineers, and Cy is crew. Both additives are in lb/bbl.
 pub data Well {
