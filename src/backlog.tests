@@ -98,16 +98,16 @@ test "the pages have every jar once, and recording one leads back to its page"
   on_rig(rig => {
     save_27_mixes(rig)
     expect column_at(rig, "/untested", 2) + column_at(rig, "/untested?page=2", 2)
-      == List.filled_by(27, n => "{n + 1} lb/bbl + 4 kg/m³")
+      == List.filled_by(27, n => "4 kg/m³ + {n + 1} lb/bbl")
 
     tab = rig.ann.open_tab("/untested?page=2")
-    for label in ["Record Gel + Lime at 27 lb/bbl + 4 kg/m³", "No, it failed", "Record test"] {
+    for label in ["Record Lime + Gel at 4 kg/m³ + 27 lb/bbl", "No, it failed", "Record test"] {
       tab.click(label)
     }
 
     expect tab.address() == "/untested?page=2"
     expect tab.is_visible("The saved mixes have 26 untested pairs.")
-    expect rows_on(tab) == ["Gel + Lime|26 lb/bbl + 4 kg/m³|Fresh water|Spud"]
+    expect rows_on(tab) == ["Lime + Gel|4 kg/m³ + 26 lb/bbl|Fresh water|Spud"]
 
     // Once its last jar has gone, a page gives way to the one before.
     _ = rig.record(:failure, rig.gel_and_lime(26, 4))
@@ -131,7 +131,7 @@ test "a search or a filter finds more than a page of jars, in any order" with sc
       (first, second) = (column_at(rig, address, 2), column_at(rig, "{address}&page=2", 2))
       expect first.size == 25 and second.size == 2
       expect (first + second).sorted()
-        == List.filled_by(27, n => "{n + 1} lb/bbl + 4 kg/m³").sorted()
+        == List.filled_by(27, n => "4 kg/m³ + {n + 1} lb/bbl").sorted()
     }
   })
 }

@@ -62,8 +62,7 @@ test "a test isn't dated before the year 1000" {
 
 test "only its author or a lead can retire a test, and only they are offered that" {
   on_rig(rig => {
-    (bo, _) = invited("bo", :engineer)
-    for (person, may) in [(rig.cy, false), (bo, false), (rig.ann, true), (rig.lead, true)] {
+    for (person, may) in [(rig.cy, false), (rig.ann, false), (rig.bo, true), (rig.lead, true)] {
       number = rig.record(:failure, rig.gel_and_lime(20, 4))
       expect person.send(Server.bench.one(number)).may_retire == may
       expect may
@@ -77,12 +76,12 @@ test "only its author or a lead can retire a test, and only they are offered tha
 
 test "someone who is no longer a lead can retire their own test, and nobody else's" {
   on_rig(rig => {
-    (bo, bo_id) = invited("bo", :lead)
-    own = bo.send(Server.bench.record(entry(:failure, rig.gel_and_lime(20, 4))))
-    anns = rig.record(:failure, rig.gel_and_lime(20, 4))
-    rig.lead.send(Server.people.set_role(bo_id, :crew))
-    bo.send(Server.bench.retire(own, "Dirty jar"))
-    expect bo.send(Server.bench.retire(anns, "Dirty jar")) fails e and e.kind is :forbidden
+    (dee, dee_id) = invited("dee", :lead)
+    own = dee.send(Server.bench.record(entry(:failure, rig.gel_and_lime(20, 4))))
+    bos = rig.record(:failure, rig.gel_and_lime(20, 4))
+    rig.lead.send(Server.people.set_role(dee_id, :crew))
+    dee.send(Server.bench.retire(own, "Dirty jar"))
+    expect dee.send(Server.bench.retire(bos, "Dirty jar")) fails e and e.kind is :forbidden
   })
 }
 

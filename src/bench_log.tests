@@ -16,13 +16,13 @@ test "the log lists the newest test first, and can be searched, filtered and sor
     in_brine = Pair { fluid_id: rig.brine, first: dose(rig.oil, 2.5), second: dose(rig.gel, 10) }
 
     _ = rig.lead.send(Server.bench.record(entry(:pass, in_brine, "2026-12-31")))
-    rig.ann.send(Server.bench.retire(rig.record(:failure, rig.gel_and_lime(5, 1)), "Dirty jar"))
+    rig.retire(rig.record(:failure, rig.gel_and_lime(5, 1)))
 
     tab = rig.cy.open_tab("/tests")
     expect tab.texts(css("tbody td")).chunks(7).map(row => row.join("|")) == [
-      "Gel + Lime|Retired failure|5 lb/bbl + 1 kg/m³|Fresh water|Feb 20, 2027|ann|3",
+      "Gel + Lime|Retired failure|5 lb/bbl + 1 kg/m³|Fresh water|Feb 20, 2027|bo|3",
       "Oil + Gel|Pass|2.5 % vol + 10 lb/bbl|KCl brine|Dec 31, 2026|Lead engineer|2",
-      "Gel + Lime|Failure|20 lb/bbl + 4 kg/m³|Fresh water|Feb 20, 2027|ann|1",
+      "Gel + Lime|Failure|20 lb/bbl + 4 kg/m³|Fresh water|Feb 20, 2027|bo|1",
     ]
     expect not tab.is_visible("Record a test")
 

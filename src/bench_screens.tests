@@ -3,7 +3,6 @@ import test_tabs { BrowserTab, css }
 import server/scenarios { wait }
 import ./bench
 import ./helpers/rig { on_rig }
-import ./people { invited }
 
 with scenarios, test_tabs
 
@@ -64,8 +63,8 @@ test "each mistake on the form is explained, and no outcome is assumed" {
 test "a lead retires a test with a reason, which everyone then sees" {
   on_rig(rig => {
     _ = rig.record(:failure, rig.gel_and_lime(20, 4))
-    (lead, bo) = (rig.lead.open_tab("/tests/1"), invited("bo", :engineer).0.open_tab("/tests/1"))
-    expect bo.is_visible("Feb 20, 2027") and not bo.is_visible("Retire")
+    (lead, ann) = (rig.lead.open_tab("/tests/1"), rig.ann.open_tab("/tests/1"))
+    expect ann.is_visible("Feb 20, 2027") and not ann.is_visible("Retire")
     lead.click("Retire")
     lead.type("What was wrong with it?", " ")
     lead.click("Retire test")
@@ -74,8 +73,8 @@ test "a lead retires a test with a reason, which everyone then sees" {
     lead.type("What was wrong with it?", "Cement in the jar.")
     lead.click("Retire test")
     wait(2s)
-    expect bo.is_visible("Retired by Lead engineer on Mar 1, 2027, so it counts for nothing.")
-    expect bo.is_visible("Cement in the jar.") and bo.is_visible("Retired failure")
+    expect ann.is_visible("Retired by Lead engineer on Mar 1, 2027, so it counts for nothing.")
+    expect ann.is_visible("Cement in the jar.") and ann.is_visible("Retired failure")
     expect not lead.is_visible("Retire")
   })
 }

@@ -2,7 +2,6 @@ import test_tabs { BrowserTab, css }
 import server/scenarios
 import ../share/pairs { Pair }
 import ./account { joined }
-import ./bench
 import ./helpers/rig { dose, on_rig, record_a_bit_of_everything }
 import ./main { play }
 
@@ -17,7 +16,7 @@ test "the chart counts the tests that stand for each pair, in one base fluid at 
   on_rig(rig => {
     record_a_bit_of_everything(rig)
     faulty = rig.record(:pass, rig.in_fresh(dose(rig.oil, 1), dose(rig.salt, 1)))
-    rig.ann.send(Server.bench.retire(faulty, "Dirty jar"))
+    rig.retire(faulty)
 
     tab = rig.cy.open_tab("/chart")
     _ = rig.record(:failure, Pair { ..rig.gel_and_lime(2, 2), fluid_id: rig.brine })

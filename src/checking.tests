@@ -21,7 +21,7 @@ test "a failure stands through later passes, until it's retired" {
     expect marks_of(rig, plan) == [:disputed]
     expect marks_of(rig, Plan { ..plan, fluid_id: rig.brine }) == [:untested]
 
-    rig.ann.send(Server.bench.retire(failure, "Dirty jar"))
+    rig.retire(failure)
     expect marks_of(rig, plan) == [:passed]
     rig.lead.send(Server.bench.retire(pass, "The scale was off"))
     expect marks_of(rig, plan) == [:untested]
@@ -32,7 +32,7 @@ test "a failure stands when the same jar then passes, even for its own author" {
   on_rig(rig => {
     jar = rig.gel_and_lime(20, 4)
     _ = rig.record(:failure, jar)
-    _ = each(rig.ann, rig.lead).send(Server.bench.record(entry(:pass, jar)))
+    _ = each(rig.bo, rig.lead).send(Server.bench.record(entry(:pass, jar)))
     expect marks_of(rig, Plan { fluid_id: rig.fresh, doses: [jar.first, jar.second] })
       == [:disputed]
   })

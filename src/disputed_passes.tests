@@ -3,7 +3,6 @@ import test_tabs { BrowserTab, css }
 import server/scenarios
 import ../share/marks { Outcome }
 import ../share/pairs { Pair }
-import ./bench
 import ./helpers/rig { Rig, on_rig }
 import ./helpers/screens { enter_mix, save_mix, square }
 
@@ -40,7 +39,7 @@ test "a jar that has both failed and passed clears no weaker mix, until one pass
     }
 
     expect listed_marks(rig) == ["Untested"]
-    expect untested_amounts(rig) == ["19 lb/bbl + 4 kg/m³"]
+    expect untested_amounts(rig) == ["4 kg/m³ + 19 lb/bbl"]
 
     _ = rig.record(:pass, rig.gel_and_lime(19, 4))
     expect square(checking(rig, "19", "4")) == ["Passed", "1 pass", flag]
@@ -88,7 +87,7 @@ test "a pass above a failure clears nothing, until the failure is retired" {
     expect square(checking(rig, "22", "4")) == ["Disputed", "1 failure, 1 pass"]
     expect square(checking(rig, "26", "5")) == ["Failed", "1 failure"]
 
-    rig.ann.send(Server.bench.retire(failure, "Dirty jar"))
+    rig.retire(failure)
     expect square(checking(rig, "19", "4")) == ["Passed", "1 pass"]
     expect square(checking(rig, "22", "4")) == ["Passed", "1 pass"]
     expect square(checking(rig, "26", "5")) == ["Untested"]

@@ -4,8 +4,7 @@ import test_tabs { BrowserTab, css }
 import server/scenarios
 import ../share/marks { Finding, Outcome, judge }
 import ../share/pairs { Amount, Pair, Thousandths, amount_text }
-import ./bench
-import ./helpers/rig { Rig, entry, on_rig }
+import ./helpers/rig { Rig, on_rig }
 
 with scenarios, test_tabs
 
@@ -26,13 +25,13 @@ fn in_halves(rig: Rig, gel: Int, lime: Int) -> Pair {
   rig.gel_and_lime(halves(gel), halves(10 * lime))
 }
 
-fn record(rig: Rig, jar: Jar) -> Finding {
+fn recorded_finding(rig: Rig, jar: Jar) -> Finding {
   var pair = in_halves(rig, 2 * jar.gel, 2 * jar.lime)
   if jar.twist == :swapped { pair = pair.swapped() }
   if jar.twist == :in_brine { pair.fluid_id = rig.brine }
   day = if jar.is_old { "2026-05-31" } else { since }
-  number = rig.ann.send(Server.bench.record(entry(jar.outcome, pair, day)))
-  if jar.twist == :retired { rig.ann.send(Server.bench.retire(number, "Dirty jar")) }
+  number = rig.record(jar.outcome, pair, day)
+  if jar.twist == :retired { rig.retire(number) }
   Finding { pair, outcome: jar.outcome, is_retired: jar.twist == :retired, is_old: jar.is_old }
 }
 
@@ -77,7 +76,7 @@ fn expect_agreement(rig: Rig, recorded: [Finding], gel: Int, lime: Int, has_date
 test "the shade under a plan is its mark, for any tests" (jars: Jars, gel: Level, lime: Level) {
   set_time_limit(2m)
   on_rig(rig => {
-    findings = jars.map(jar => record(rig, jar))
+    findings = jars.map(jar => recorded_finding(rig, jar))
     for has_date in [false, true] { expect_agreement(rig, findings, gel, lime, has_date) }
   })
 }
@@ -94,7 +93,7 @@ test "the shade under a plan is its mark, all over a drawing that has each one" 
       Jar { gel: 4, lime: 3, outcome: :failure, twist: :plain },
       Jar { gel: 1, lime: 1, outcome: :failure, twist: :retired },
       Jar { gel: 4, lime: 4, outcome: :pass, twist: :in_brine },
-    ].map(jar => record(rig, jar))
+    ].map(jar => recorded_finding(rig, jar))
 
     for gel in 1..=5 {
       for lime in 1..=5 { expect_agreement(rig, findings, gel, lime, has_date) }

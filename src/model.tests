@@ -286,9 +286,7 @@ fn Model.expect_untested_list(self, rig: Rig) {
   }
 }
 
-fn listed_jars(rig: Rig) -> List<ListedJar> {
-  rig.cy.send(Server.bench_plan.list(Query { page_size: 100 })).page.rows
-}
+fn listed_jars(rig: Rig) -> List<ListedJar> { rig.listed_jars(Query { page_size: 100 }) }
 
 fn Model.expect_bench_plan(self, rig: Rig) {
   expect listed_jars(rig).map(it => PlainJar {

@@ -12,9 +12,8 @@ import ./account { signed_in }
 import ./bench
 import ./bench_plan
 import ./checking
-import ./helpers/rig { dose, entry }
+import ./helpers/rig { dose, entry, on_rig }
 import ./helpers/screens { enter_mix, marks_on }
-import ./helpers/well { on_empty_well }
 import ./main
 import ./mixes { Recipe }
 import ./roles { Role }
@@ -28,40 +27,39 @@ fn refusal(total: Str) -> Text {
 }
 
 test "a mix is saved or changed only if its percentages total 100 at most, but is always checked" {
-  on_empty_well(well => {
-    glycol = well.add("Glycol", :percent_by_volume)
-    (oil, ester) = (well.add("Oil", :percent_by_volume), well.add("Ester", :percent_by_volume))
+  on_rig(rig => {
+    (glycol, ester) = (rig.add("Glycol", :percent_by_volume), rig.add("Ester", :percent_by_volume))
     full = Recipe {
       name: "Full",
-      plan: Plan { fluid_id: well.fresh, doses: [dose(glycol, 60), dose(oil, 40)] },
+      plan: Plan { fluid_id: rig.fresh, doses: [dose(glycol, 60), dose(rig.oil, 40)] },
     }
 
-    id = well.cy.send(Server.mixes.save(full.plan, full.name))
-    heavy = Plan { ..full.plan, doses: [dose(glycol, 60), dose(well.bentonite, 200)] }
-    _ = well.cy.send(Server.mixes.save(heavy, "Heavy"))
+    id = rig.cy.send(Server.mixes.save(full.plan, full.name))
+    heavy = Plan { ..full.plan, doses: [dose(glycol, 60), dose(rig.gel, 200)] }
+    _ = rig.cy.send(Server.mixes.save(heavy, "Heavy"))
 
     too_much: List<(List<Dose>, Text)> = [
-      ([dose(glycol, 60), dose(oil, 40.001)], "100.001"),
-      ([dose(glycol, 40), dose(oil, 40), dose(ester, 40)], "120"),
+      ([dose(glycol, 60), dose(rig.oil, 40.001)], "100.001"),
+      ([dose(glycol, 40), dose(rig.oil, 40), dose(ester, 40)], "120"),
     ]
 
     for (doses, total) in too_much {
       plan = Plan { ..full.plan, doses }
-      expect well.cy.send(Server.checking.grid(plan)).portions.size == doses.size
-      expect well.cy.send(Server.mixes.save(plan, "Over")) fails e and e.message == refusal(total)
-      expect well.cy.send(Server.mixes.update(id, Edit.of(full, Recipe { ..full, plan }))) fails e
+      expect rig.cy.send(Server.checking.grid(plan)).portions.size == doses.size
+      expect rig.cy.send(Server.mixes.save(plan, "Over")) fails e and e.message == refusal(total)
+      expect rig.cy.send(Server.mixes.update(id, Edit.of(full, Recipe { ..full, plan }))) fails e
         and e.message == refusal(total)
     }
 
-    expect well.cy.send(Server.mixes.list()).map(it => it.name) == ["Full", "Heavy"]
-    expect well.cy.send(Server.mixes.one(id)).recipe == full
+    expect rig.cy.send(Server.mixes.list()).map(it => it.name) == ["Full", "Heavy"]
+    expect rig.cy.send(Server.mixes.one(id)).recipe == full
   })
 }
 
 test "the page gives the reason, for a new mix and for a change" {
-  on_empty_well(well => {
-    _ = (well.add("Glycol", :percent_by_volume), well.add("Oil", :percent_by_volume))
-    tab = well.cy.open_tab("/")
+  on_rig(rig => {
+    _ = rig.add("Glycol", :percent_by_volume)
+    tab = rig.cy.open_tab("/")
     enter_mix(tab, [("Glycol", "60"), ("Oil", "40.001")])
     expect marks_on(tab) == ["Untested"]
     tab.click("Save mix")
@@ -88,27 +86,27 @@ fn jar_refusal(total: Str) -> Text {
 }
 
 test "a test is recorded only if its two percentages total 100 at most" {
-  on_empty_well(well => {
-    (glycol, oil) = (well.add("Glycol", :percent_by_volume), well.add("Oil", :percent_by_volume))
-    full = Pair { fluid_id: well.fresh, first: dose(glycol, 60), second: dose(oil, 40) }
-    expect well.record(:pass, Pair {
+  on_rig(rig => {
+    glycol = rig.add("Glycol", :percent_by_volume)
+    full = Pair { fluid_id: rig.fresh, first: dose(glycol, 60), second: dose(rig.oil, 40) }
+    expect rig.record(:pass, Pair {
       ..full,
       first: dose(glycol, 80),
-      second: dose(oil, 80),
+      second: dose(rig.oil, 80),
     }) fails e and e.message == jar_refusal("160")
 
-    expect well.record(:failure, Pair { ..full, second: dose(oil, 40.001) }) fails e
+    expect rig.record(:failure, Pair { ..full, second: dose(rig.oil, 40.001) }) fails e
       and e.message == jar_refusal("100.001")
 
-    heavy = Pair { ..full, first: dose(glycol, 100), second: dose(well.bentonite, 200) }
-    expect well.record(:pass, full) == 1 and well.record(:pass, heavy) == 2
+    heavy = Pair { ..full, first: dose(glycol, 100), second: dose(rig.gel, 200) }
+    expect rig.record(:pass, full) == 1 and rig.record(:pass, heavy) == 2
   })
 }
 
 test "the form gives the reason for refusing an impossible jar, and keeps what was typed" {
-  on_empty_well(well => {
-    _ = (well.add("Glycol", :percent_by_volume), well.add("Oil", :percent_by_volume))
-    tab = well.ann.open_tab("/tests/new")
+  on_rig(rig => {
+    _ = rig.add("Glycol", :percent_by_volume)
+    tab = rig.ann.open_tab("/tests/new")
     typed = [("First amount", "60"), ("Second amount", "40.001"), ("Notes", "Split.")]
     for (field, text) in [
       ("Base fluid", "Fresh water"), ("First additive", "Glycol"), ("Second additive", "Oil"),

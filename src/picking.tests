@@ -3,43 +3,46 @@ import test_tabs { BrowserTab, css, role }
 import server/scenarios
 import ../share/materials { Name }
 import ../share/pairs { Pair }
-import ./helpers/rig { dose }
+import ./helpers/rig { dose, on_rig }
 import ./helpers/screens { enter, enter_mix, marks_on, names_in_mix }
-import ./helpers/well { on_empty_well }
 
 with scenarios, test_tabs
 
 test "Lime and Enter adds Lime, and not Hydrated lime, to a new mix or a saved one" {
-  on_empty_well(well => {
-    _ = well.record(:failure, well.jar(20, 2))
-    _ = well.record(:pass, Pair { ..well.jar(20, 2), second: dose(well.add("Hydrated lime"), 2) })
-    well.save("Spud", well.jar(20, 1))
-    tab = well.cy.open_tab("/")
+  on_rig(rig => {
+    _ = rig.record(:failure, rig.gel_and_lime(20, 2))
+    _ = rig.record(:pass, Pair {
+      ..rig.gel_and_lime(20, 2),
+      second: dose(rig.add("Hydrated lime"), 2),
+    })
+
+    rig.save("Spud", rig.gel_and_lime(20, 1))
+    tab = rig.cy.open_tab("/")
     if each(true, false) {
-      enter_mix(tab, [("Bentonite", "20")])
+      enter_mix(tab, [("Gel", "20")])
     } else {
       for label in ["Mixes", "Spud", "Change", "Remove Lime"] { tab.click(label) }
     }
 
     enter(tab, each("Lime", "lime"))
-    expect names_in_mix(tab) == ["Bentonite", "Lime"]
+    expect names_in_mix(tab) == ["Gel", "Lime"]
     tab.type("Amount of Lime", "2")
     expect marks_on(tab) == ["Failed"]
 
     enter(tab, "Lime")
-    expect names_in_mix(tab) == ["Bentonite", "Lime"]
+    expect names_in_mix(tab) == ["Gel", "Lime"]
     tab.click("Add an additive")  // Enter has closed the list.
     tab.click(role(:option, "Hydrated lime Other"))
-    expect names_in_mix(tab) == ["Bentonite", "Lime", "Hydrated lime"]
+    expect names_in_mix(tab) == ["Gel", "Lime", "Hydrated lime"]
   })
 }
 
 test "a whole name is listed first, and the arrows or part of a name still choose another" {
-  on_empty_well(well => {
-    _ = (well.add("Gel"), well.add("Attapulgite gel"))
-    tab = well.cy.open_tab("/")
+  on_rig(rig => {
+    _ = rig.add("Attapulgite gel")
+    tab = rig.cy.open_tab("/")
     tab.type("Add an additive", "Gel")
-    expect tab.texts(css("[role=option]")) == ["Gel Other", "Attapulgite gel Other"]
+    expect tab.texts(css("[role=option]")) == ["Gel Viscosifier", "Attapulgite gel Other"]
     tab.press("enter")
     if each(true, false) {
       enter(tab, "Attap")
@@ -53,18 +56,18 @@ test "a whole name is listed first, and the arrows or part of a name still choos
 }
 
 test "a name that's typed with a curly apostrophe adds the additive that has a straight one" {
-  on_empty_well(well => {
-    _ = well.add("Driller's salt")
-    tab = well.cy.open_tab("/")
+  on_rig(rig => {
+    _ = rig.add("Driller's salt")
+    tab = rig.cy.open_tab("/")
     enter(tab, "Driller’s salt")
     expect names_in_mix(tab) == ["Driller's salt"]
   })
 }
 
 test "Lime and Enter shows Lime's row of the chart, and no other" {
-  on_empty_well(well => {
-    _ = well.add("Hydrated lime")
-    tab = well.cy.open_tab("/chart")
+  on_rig(rig => {
+    _ = rig.add("Hydrated lime")
+    tab = rig.cy.open_tab("/chart")
     for _ in 0..2 {
       enter(tab, "Lime", field: "Show only these rows")
       expect tab.texts(css("th[scope=row]")) == ["Lime"]
@@ -106,11 +109,11 @@ test "whole names and Enter choose just the additives that were named, in every 
   entries: Entries,
 ) {
   set_time_limit(2m)
-  on_empty_well(well => {
+  on_rig(rig => {
     var names: List<Name> = ["Lime"]
     for name in drawn.map(it => it.name()) {
       if names.has(name) { continue }
-      _ = well.add(name)
+      if name != "Gel" { _ = rig.add(name) }  // The rig has that already.
       names.push(name)
     }
 
@@ -118,7 +121,7 @@ test "whole names and Enter choose just the additives that were named, in every 
       ("/", "Add an additive", ".lines li > div"),
       ("/chart", "Show only these rows", "th[scope=row]"),
     ] {
-      tab = well.cy.open_tab(address)
+      tab = rig.cy.open_tab(address)
       var named = Set<Text>()
       for (pick, typing) in entries {
         name = names[pick % names.size]

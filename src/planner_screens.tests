@@ -3,7 +3,6 @@ import test_tabs { BrowserTab, css }
 import server/scenarios { wait }
 import ../share/pairs { Pair }
 import ./account { sign_in_by_form }
-import ./bench
 import ./helpers/rig { dose, four_additives, on_rig, record_a_bit_of_everything }
 import ./helpers/screens { enter_mix, marks_on }
 
@@ -146,7 +145,7 @@ test "a square lists every test of its pair, under the reason why it does or doe
     _ = rig.record(:failure, rig.gel_and_lime(40, 8))
     _ = rig.record(:pass, rig.gel_and_lime(30, 1))
     _ = rig.record(:failure, Pair { ..rig.gel_and_lime(2, 2), fluid_id: rig.brine })
-    rig.ann.send(Server.bench.retire(rig.record(:failure, rig.gel_and_lime(1, 1)), "Dirty jar"))
+    rig.retire(rig.record(:failure, rig.gel_and_lime(1, 1)))
     tab = rig.cy.open_tab("/")
     enter_mix(tab, four_additives[..2])
     tab.click(css(".cell.disputed"))
@@ -166,8 +165,8 @@ test "a square lists every test of its pair, under the reason why it does or doe
       "1 lb/bbl + 1 kg/m³",
     ]
     expect tab.is_visible("20 lb/bbl + 4 kg/m³ in Fresh water")
-    expect tab.is_visible("Test 10 · KCl brine · ann · Feb 20, 2027")
-    expect tab.is_visible("Retired by ann: Dirty jar") and not tab.is_visible("Record a test")
+    expect tab.is_visible("Test 10 · KCl brine · bo · Feb 20, 2027")
+    expect tab.is_visible("Retired by bo: Dirty jar") and not tab.is_visible("Record a test")
   })
 }
 
@@ -194,7 +193,7 @@ test "the drawing places the plan and the tests that stand, and shades each mark
     _ = rig.record(:failure, rig.gel_and_lime(20, 6))
     _ = rig.record(:pass, rig.gel_and_lime(12, 3))
     _ = rig.record(:pass, Pair { ..rig.gel_and_lime(90, 90), fluid_id: rig.brine })
-    rig.ann.send(Server.bench.retire(rig.record(:failure, rig.gel_and_lime(1, 1)), "Dirty jar"))
+    rig.retire(rig.record(:failure, rig.gel_and_lime(1, 1)))
     tab = rig.cy.open_tab("/")
     enter_mix(tab, [("Gel", "10"), ("Lime", "5")])
     tab.click(css(".cell"))

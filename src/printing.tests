@@ -1,10 +1,11 @@
 // What a chart or a grid looks like in print, for any catalog. test/printing.py has real sheets.
+import calls { Seen }
 import test_tabs { BrowserTab, css }
 import server/scenarios
 import ../share/materials { Name }
 import ../share/pairs { Pair }
 import ./catalog
-import ./helpers/well { on_empty_well }
+import ./helpers/rig { on_rig }
 
 with scenarios, test_tabs
 
@@ -38,19 +39,27 @@ fn expect_whole_in_print(tab: BrowserTab, fluid: Str) {
 }
 
 fn print_both(count: Count, shapes: [Shape], fluid_shape: Shape) {
-  on_empty_well(well => {
+  on_rig(rig => {
     fluid = fluid_shape.name(0)
-    fluid_id = well.lead.send(Server.catalog.add_fluid(fluid))
-    var ids: List<Text> = [well.bentonite, well.lime]
-    for n in 0..count {
-      ids.push(well.add((shapes.get(n % 3) else Shape { length: 9, word: 4 }).name(n)))
+    fluid_id = rig.lead.send(Server.catalog.add_fluid(fluid))
+
+    // Without these, the smallest chart has just two additives.
+    for unused in rig.lead.send(Server.catalog.list()).additives {
+      if unused.name is "Oil" | "Salt" {
+        rig.lead.send(Server.catalog.remove_additive(Seen.of(unused)))
+      }
     }
 
-    _ = well.record(:pass, Pair { ..well.jar(2, 2), fluid_id })
-    _ = well.record(:failure, Pair { ..well.jar(3, 3), fluid_id })
+    var ids: List<Text> = [rig.gel, rig.lime]
+    for n in 0..count {
+      ids.push(rig.add((shapes.get(n % 3) else Shape { length: 9, word: 4 }).name(n)))
+    }
+
+    _ = rig.record(:pass, Pair { ..rig.gel_and_lime(2, 2), fluid_id })
+    _ = rig.record(:failure, Pair { ..rig.gel_and_lime(3, 3), fluid_id })
     mix = ids[..min(ids.size, 20)].map(id => "~{id}_2").join("")
     for address in ["/chart?fluid={fluid_id}", "/?mix={fluid_id}{mix}"] {
-      expect_whole_in_print(well.cy.open_tab(address), fluid)
+      expect_whole_in_print(rig.cy.open_tab(address), fluid)
     }
   })
 }
@@ -71,10 +80,10 @@ test "a printed chart or grid has room for the longest names" {
 }
 
 test "a square's open drawer is printed in place of the grid or the chart" {
-  on_empty_well(well => {
-    _ = well.record(:failure, well.jar(20, 2))
-    tab = well.cy.open_tab(each("/chart", "/?mix={well.fresh}~{well.bentonite}_20~{well.lime}_2"))
-    tab.click(css("tbody tr:last-child button"))
+  on_rig(rig => {
+    _ = rig.record(:failure, rig.gel_and_lime(20, 2))
+    tab = rig.cy.open_tab(each("/chart", "/?mix={rig.fresh}~{rig.gel}_20~{rig.lime}_2"))
+    tab.click(css("tbody tr:first-child button.failed"))
     tab.set_printing(true)
     expect tab.texts(css(".reports a")).size == 1 and tab.texts(css(".printed")).is_empty()
   })

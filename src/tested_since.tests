@@ -2,13 +2,10 @@
 import test_tabs { BrowserTab, css }
 import extra/data_table { Query }
 import server/scenarios { wait }
-import ../share/marks { Outcome }
 import ../share/pairs { Pair }
 import ./backlog
-import ./bench
-import ./helpers/rig { dose, entry }
+import ./helpers/rig { Rig, dose, on_rig }
 import ./helpers/screens { enter_mix, marks_on, square }
-import ./helpers/well { Well, on_empty_well }
 
 with scenarios, test_tabs
 
@@ -16,14 +13,10 @@ const march = "2026-03-10"
 const june = "2026-06-01"
 const september = "2026-09-01"
 
-fn record_on(well: Well, day: Str, outcome: Outcome, pair: Pair) {
-  _ = well.bo.send(Server.bench.record(entry(outcome, pair, day)))
-}
-
-// Ann's Check screen, with 20 of bentonite and 2 of lime.
-fn checking(well: Well) -> BrowserTab {
-  tab = well.ann.open_tab("/")
-  enter_mix(tab, [("Bentonite", "20"), ("Lime", "2")])
+// Ann's Check screen, with 20 of gel and 2 of lime.
+fn checking(rig: Rig) -> BrowserTab {
+  tab = rig.ann.open_tab("/")
+  enter_mix(tab, [("Gel", "20"), ("Lime", "2")])
   tab
 }
 
@@ -32,9 +25,9 @@ fn summary(tab: BrowserTab) -> List<Text> { tab.texts(css(".summary h2, .summary
 const since_june = "Counting passes tested since Jun 1, 2026, and failures of any age."
 
 test "a pass is old from the day after it was tested, however lately it was recorded" {
-  on_empty_well(well => {
-    record_on(well, march, :pass, well.jar(20, 4))
-    tab = checking(well)
+  on_rig(rig => {
+    _ = rig.record(:pass, rig.gel_and_lime(20, 4), march)
+    tab = checking(rig)
     expect square(tab) == ["Passed", "1 pass"]
     tab.type("Tested since", march)
     expect square(tab) == ["Passed", "1 pass"]
@@ -49,10 +42,10 @@ test "a pass is old from the day after it was tested, however lately it was reco
 }
 
 test "a square counts only recent passes, and a higher amount can leave it just an old one" {
-  on_empty_well(well => {
-    record_on(well, march, :pass, well.jar(20, 4))
-    record_on(well, september, :pass, well.jar(20, 2))
-    tab = checking(well)
+  on_rig(rig => {
+    _ = rig.record(:pass, rig.gel_and_lime(20, 4), march)
+    _ = rig.record(:pass, rig.gel_and_lime(20, 2), september)
+    tab = checking(rig)
     expect square(tab) == ["Passed", "2 passes"]
     tab.type("Tested since", june)
     expect square(tab) == ["Passed", "1 pass"]
@@ -64,10 +57,10 @@ test "a square counts only recent passes, and a higher amount can leave it just 
 }
 
 test "a pair that only an old pass disputed is failed" {
-  on_empty_well(well => {
-    record_on(well, march, :pass, well.jar(20, 4))
-    record_on(well, september, :failure, well.jar(20, 2))
-    tab = checking(well)
+  on_rig(rig => {
+    _ = rig.record(:pass, rig.gel_and_lime(20, 4), march)
+    _ = rig.record(:failure, rig.gel_and_lime(20, 2), september)
+    tab = checking(rig)
     expect square(tab) == ["Disputed", "1 failure, 1 pass"]
     tab.type("Tested since", june)
     expect square(tab) == ["Failed", "1 failure"]
@@ -76,10 +69,10 @@ test "a pair that only an old pass disputed is failed" {
 }
 
 test "no date lets a recent pass hide an old failure" {
-  on_empty_well(well => {
-    record_on(well, march, :failure, well.jar(20, 2))
-    record_on(well, september, :pass, well.jar(20, 4))
-    tab = checking(well)
+  on_rig(rig => {
+    _ = rig.record(:failure, rig.gel_and_lime(20, 2), march)
+    _ = rig.record(:pass, rig.gel_and_lime(20, 4), september)
+    tab = checking(rig)
     tab.type("Tested since", june)
     expect square(tab) == ["Disputed", "1 failure, 1 pass"]
     tab.type("Amount of Lime", "1")
@@ -88,18 +81,18 @@ test "no date lets a recent pass hide an old failure" {
 }
 
 test "the date lasts through a reload, a shared link and a visit to record a test" {
-  on_empty_well(well => {
-    starch = dose(well.add("Starch"), 3)
-    jar = well.jar(20, 2)
-    record_on(well, september, :pass, jar)
-    record_on(well, september, :pass, Pair { ..jar, second: starch })
-    record_on(well, march, :pass, Pair { ..jar, first: starch })
-    tab = checking(well)
+  on_rig(rig => {
+    starch = dose(rig.add("Starch"), 3)
+    jar = rig.gel_and_lime(20, 2)
+    _ = rig.record(:pass, jar, september)
+    _ = rig.record(:pass, Pair { ..jar, second: starch }, september)
+    _ = rig.record(:pass, Pair { ..jar, first: starch }, march)
+    tab = checking(rig)
     enter_mix(tab, [("Starch", "3")])
     tab.type("Tested since", june)
 
     tab.reload()
-    for viewer in [tab, well.cy.open_tab(tab.address())] {
+    for viewer in [tab, rig.cy.open_tab(tab.address())] {
       expect viewer.value("Tested since") == june
       expect marks_on(viewer) == ["Passed", "Passed", "Untested"]
       expect viewer.texts(css(".tally li")) == ["0 failed", "0 disputed", "1 untested", "2 passed"]
@@ -115,9 +108,9 @@ test "the date lasts through a reload, a shared link and a visit to record a tes
 }
 
 test "the date isn't saved with a mix, and no other screen uses it" {
-  on_empty_well(well => {
-    record_on(well, march, :pass, well.jar(20, 4))
-    tab = checking(well)
+  on_rig(rig => {
+    _ = rig.record(:pass, rig.gel_and_lime(20, 4), march)
+    tab = checking(rig)
     tab.type("Tested since", june)
     tab.click("Save mix")
     tab.type("Name", "Spud")
@@ -128,7 +121,7 @@ test "the date isn't saved with a mix, and no other screen uses it" {
     expect marks_on(tab) == ["Passed"] and not tab.is_visible(since_june)
     tab.click("Mixes")
     expect tab.texts(css("tbody .badge")) == ["Passed"]
-    expect well.cy.send(Server.backlog.list(Query {})).size == 0 and well.plan().is_empty()
+    expect rig.cy.send(Server.backlog.list(Query {})).size == 0 and rig.plan().is_empty()
   })
 }
 
@@ -136,9 +129,9 @@ const unreadable = "The “Tested since” date can't be read. Enter a whole, re
 
 test "a link whose date can't be read gives no answer, until that's mended or cleared" {
   set_time_limit(3m)
-  on_empty_well(well => {
-    record_on(well, march, :pass, well.jar(20, 4))
-    tab = checking(well)
+  on_rig(rig => {
+    _ = rig.record(:pass, rig.gel_and_lime(20, 4), march)
+    tab = checking(rig)
     link = tab.address()
     for bad_date in ["June", "2026-6-1", "20260-06-01", "%20", "2026-02-30"] {
       tab.visit("{link}&since={bad_date}")
@@ -156,9 +149,9 @@ test "a link whose date can't be read gives no answer, until that's mended or cl
 
 test "30 February, typed key by key, isn't taken for no date or for the one before it" {
   set_time_limit(2m)
-  on_empty_well(well => {
-    record_on(well, march, :pass, well.jar(20, 4))
-    tab = well.cy.open_tab("{checking(well).address()}&since={each("", "2026-02-10")}")
+  on_rig(rig => {
+    _ = rig.record(:pass, rig.gel_and_lime(20, 4), march)
+    tab = rig.cy.open_tab("{checking(rig).address()}&since={each("", "2026-02-10")}")
     tab.focus("Tested since")
     for key in "02302026".chars { tab.press("{key}") }
     expect summary(tab) == [unreadable] and marks_on(tab).is_empty()
@@ -172,9 +165,9 @@ test "30 February, typed key by key, isn't taken for no date or for the one befo
 
 test "a short year, typed key by key, gives no answer, and no century is guessed" {
   set_time_limit(3m)
-  on_empty_well(well => {
-    record_on(well, march, :pass, well.jar(20, 4))
-    tab = well.cy.open_tab(checking(well).address())
+  on_rig(rig => {
+    _ = rig.record(:pass, rig.gel_and_lime(20, 4), march)
+    tab = rig.cy.open_tab(checking(rig).address())
     years: List<(Text, List<Text>)> = [
       ("26", []),
       ("202", []),
@@ -192,9 +185,9 @@ test "a short year, typed key by key, gives no answer, and no century is guessed
 }
 
 test "a link with a year before 1000 gives no answer" {
-  on_empty_well(well => {
-    record_on(well, march, :pass, well.jar(20, 4))
-    tab = checking(well)
+  on_rig(rig => {
+    _ = rig.record(:pass, rig.gel_and_lime(20, 4), march)
+    tab = checking(rig)
     link = tab.address()
     for short_date in ["0026-06-01", "26-06-01", "0000-06-01", "0999-12-31"] {
       tab.visit("{link}&since={short_date}")
@@ -207,9 +200,9 @@ test "a link with a year before 1000 gives no answer" {
 }
 
 test "while a new date's answer is on its way, the last one's grid isn't shown" {
-  on_empty_well(well => {
-    record_on(well, march, :pass, well.jar(20, 4))
-    tab = checking(well)
+  on_rig(rig => {
+    _ = rig.record(:pass, rig.gel_and_lime(20, 4), march)
+    tab = checking(rig)
     tab.set_network(:offline)
     tab.type("Tested since", june)
     expect tab.count(css(".cell")) == 0 and tab.count(css(".summary.waiting")) == 1
@@ -221,40 +214,41 @@ test "while a new date's answer is on its way, the last one's grid isn't shown" 
 
 // ## A square's drawer
 
-fn open_drawer(well: Well, since: Str) -> BrowserTab {
-  tab = checking(well)
+fn open_drawer(rig: Rig, since: Str) -> BrowserTab {
+  tab = checking(rig)
   tab.type("Tested since", since)
   tab.click(css(".cell"))
   tab
 }
 
 fn listing(tab: BrowserTab) -> List<Text> {
-  tab.texts(css(".reports h3, .reports a")).map(it => it.replace(" lb/bbl", ""))
+  tab.texts(css(".reports h3, .reports a"))
+    .map(it => it.replace(" lb/bbl", "").replace(" kg/m³", ""))
 }
 
 test "the drawer lists an old pass as tested before the day, and draws nothing green for it" {
-  on_empty_well(well => {
-    record_on(well, march, :pass, well.jar(20, 4))
-    on_the_day = open_drawer(well, march)
+  on_rig(rig => {
+    _ = rig.record(:pass, rig.gel_and_lime(20, 4), march)
+    on_the_day = open_drawer(rig, march)
     expect listing(on_the_day) == ["Passes that cover it", "20 + 4"]
     expect on_the_day.count(css("figure rect.passed")) == 1
 
-    a_day_later = open_drawer(well, "2026-03-11")
+    a_day_later = open_drawer(rig, "2026-03-11")
     expect listing(a_day_later) == ["Not counted: tested before Mar 11, 2026", "20 + 4"]
     expect a_day_later.count(css("figure rect.passed, figure .pass")) == 0
   })
 }
 
 test "an old test that wouldn't count anyway keeps its own reason, and an old failure counts" {
-  on_empty_well(well => {
-    record_on(well, march, :pass, well.jar(20, 4))
-    record_on(well, march, :pass, well.jar(40, 9))
-    record_on(well, march, :failure, well.jar(30, 8))
-    record_on(well, march, :pass, well.jar(20, 1))
-    record_on(well, march, :pass, Pair { ..well.jar(21, 5), fluid_id: well.sea })
-    record_on(well, march, :pass, well.jar(22, 6))
-    well.retire(6)
-    tab = open_drawer(well, june)
+  on_rig(rig => {
+    _ = rig.record(:pass, rig.gel_and_lime(20, 4), march)
+    _ = rig.record(:pass, rig.gel_and_lime(40, 9), march)
+    _ = rig.record(:failure, rig.gel_and_lime(30, 8), march)
+    _ = rig.record(:pass, rig.gel_and_lime(20, 1), march)
+    _ = rig.record(:pass, Pair { ..rig.gel_and_lime(21, 5), fluid_id: rig.brine }, march)
+    _ = rig.record(:pass, rig.gel_and_lime(22, 6), march)
+    rig.retire(6)
+    tab = open_drawer(rig, june)
     expect listing(tab).chunks(2).map(row => row.join(": ")) == [
       "Not counted: tested before Jun 1, 2026: 20 + 4",
       "Not counted: passed, but disputed by a failure: 40 + 9",
@@ -264,7 +258,7 @@ test "an old test that wouldn't count anyway keeps its own reason, and an old fa
       "Not counted: retired: 22 + 6",
     ]
 
-    record_on(well, march, :failure, well.jar(19, 2))
+    _ = rig.record(:failure, rig.gel_and_lime(19, 2), march)
     wait(2s)
     expect listing(tab)[..5] == [
       "Failures that count against it",
