@@ -1,4 +1,5 @@
 // A mix whose percentages total over 100 can be checked, but not saved. Nor can such a test.
+// earlier_data.tests has those that were saved before these rules.
 import calls { Edit, Seen }
 import test_tabs { css }
 import extra/data_table { Query }
@@ -121,117 +122,5 @@ test "the form gives the reason for refusing an impossible jar, and keeps what w
     tab.type("Second amount", "40")
     tab.click("Record test")
     expect tab.texts(css(".facts dd"))[..4] == ["Failure", "Fresh water", "60 % vol", "40 % vol"]
-  })
-}
-
-// ## A mix that an earlier release saved
-
-// That release had no rule about the total.
-type EarlierState {
-  names: store.Table<Text, Text> = store.Table(),
-  additives: store.Table<Text, Additive> = store.Table(),
-  fluids: store.Table<Text, Fluid> = store.Table(),
-  mixes: store.Table<Text, Mix> = store.Table(),
-}
-
-EarlierState is store.Tables
-
-EarlierState is saved_state.Stored {
-  keeps_members = true
-  keeps_jobs = true
-
-  fn rules(_before: EarlierState, _after: EarlierState, edit _tx: saved_state.Tx) {}
-}
-
-const earlier_database = saved_state.Database<EarlierState>.new()
-
-fn pill(oil: Amount) -> Recipe {
-  Recipe {
-    name: "Pill",
-    plan: Plan { fluid_id: "fresh", doses: [dose("glycol", 60), dose("oil", oil)] },
-  }
-}
-
-fn EarlierState.fill(edit self, owner_id: Str) {
-  glycol = Additive { name: "Glycol", purpose: :other, unit: :percent_by_volume }
-  @names.insert(owner_id, "Cy")
-  @fluids.insert("fresh", Fluid { name: "Fresh water" })
-  @additives.insert("glycol", glycol)
-  @additives.insert("oil", Additive { ..glycol, name: "Oil" })
-  @mixes.insert("pill", Mix {
-    name: "Pill",
-    plan: pill(60).plan,
-    owner_id,
-    saved_at: Moment.epoch(),
-  })
-}
-
-fn save_earlier_mix() {
-  with saved_state.Store = earlier_database.open(store_options) {
-    members.add_admin_from_env_with(
-      "OWNER",
-      "PASSWORD",
-      earlier_database,
-      Role.engineer.rank(),
-      (draft, owner) => { draft.state.fill(owner.id) },
-    )
-  }
-}
-
-// With OWNER set, this only saves a mix of 60 + 60 for that address.
-fn either_release() -> u8 {
-  if (Env.get("OWNER") else "").is_empty() { return main.main() }
-  save_earlier_mix() catch e { panic("the earlier release failed: {e}") }
-  0
-}
-
-fn with_earlier_mix(scene: fn(TestClient)) {
-  scenarios.run(either_release, autostart: false, settings: ["PASSWORD=a-password"], () => {
-    for owner in ["cy@example.com", ""] {
-      start(["OWNER={owner}"])
-      scenarios.wait(5s)
-    }
-
-    scene(signed_in("cy"))
-  })
-}
-
-test "a mix that was saved at 60 + 60 still opens, and stops nothing else" {
-  with_earlier_mix(cy => {
-    _ = cy.send(Server.mixes.save(pill(40).plan, "Another"))
-    kill()
-    start([])
-    expect cy.send(Server.mixes.one("pill")).recipe == pill(60)
-    expect cy.send(Server.mixes.list()).size == 2
-    expect cy.send(Server.bench_plan.list(Query {})).page.rows.map(it => it.jar.second.measure())
-      == ["60 % vol"]
-  })
-}
-
-test "the jar for a mix that was saved at 60 + 60 can still be taken, though not recorded" {
-  with_earlier_mix(cy => {
-    jar = Pair { fluid_id: "fresh", first: dose("glycol", 60), second: dose("oil", 60) }
-    cy.send(Server.takings.take_jar(jar))
-    expect cy.send(Server.bench.record(entry(:pass, jar))) fails e
-      and e.message == jar_refusal("120")
-    expect cy.send(Server.bench_plan.list(Query {})).page.rows.map(it => it.taking?.jar) == [jar]
-  })
-}
-
-test "a mix that was saved at 60 + 60 can only be brought down to 100, or deleted" {
-  with_earlier_mix(cy => {
-    renamed = Recipe { ..pill(60), name: "Sweep" }
-    for (recipe, total) in [(pill(50), "110"), (renamed, "120")] {
-      expect cy.send(Server.mixes.update("pill", Edit.of(pill(60), recipe))) fails e
-        and e.message == refusal(total)
-    }
-
-    if each(true, false) {
-      _ = cy.send(Server.mixes.update("pill", Edit.of(pill(60), pill(40))))
-      expect cy.send(Server.mixes.one("pill")).recipe == pill(40)
-    } else {
-      cy.send(Server.mixes.delete("pill", Seen.of(pill(60))))
-      expect cy.send(Server.mixes.list()).is_empty()
-    }
   })
 }
