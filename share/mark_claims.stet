@@ -51,7 +51,7 @@ pub spec fn has_failure(jar: Pair, findings: [Finding]) -> Bool {
   any finding in findings { is_relevant_failure(finding, jar) }
 }
 
-// Where no failure counts against the plan, a pass is left out if one counts against its own jar.
+// Where no failure counts against the pair, a pass is left out if one counts against its own jar.
 spec fn counts_but_for_age(finding: Finding, planned: Pair, findings: [Finding]) -> Bool {
   is_covering_pass(finding, planned)
     and (has_failure(planned, findings) or not has_failure(finding.pair, findings))

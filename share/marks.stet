@@ -44,7 +44,7 @@ pub fn Finding.bearing_on(self, planned: Pair, failures: Failures) -> Bearing {
     :failure => :counts_against
     :pass if not planned.is_within(@pair) => :weaker_pass
 
-    // A disputed pass clears nothing, but it's still what tells a disputed plan from a failed one.
+    // A disputed pass clears nothing, but it's still what tells a disputed pair from a failed one.
     :pass if failures.count_against(@pair) and not failures.count_against(planned) => :disputed_pass
 
     // Only a pass gets too old, since a date that left out a failure would let a later pass hide

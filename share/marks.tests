@@ -24,7 +24,7 @@ test "two passes aren't added together" {
   expect judge(jar(20, 4), [pass(jar(20, 1)), pass(jar(5, 4))]).mark == :untested
 }
 
-test "a failure counts unless it was a stronger mix than the plan" {
+test "a failure counts unless it was a stronger mix than the pair" {
   findings = [failure(each(jar(20, 4), jar(20, 4).swapped()))]
   for planned in [jar(20, 4), jar(25, 5), jar(21, 1), jar(1, 5)] {
     expect judge(planned, findings).mark == :failed
@@ -43,7 +43,7 @@ test "one failure disputes any number of passes, before it or after it" {
     == Verdict { mark: :disputed, passes: 9, failures: 1, stronger_failures: 0 }
 }
 
-test "a disputed pass is left out of the count, unless a failure counts against the plan" {
+test "a disputed pass is left out of the count, unless a failure counts against the pair" {
   findings = [pass(jar(20, 4)), failure(jar(20, 4).swapped()), pass(jar(20, 3)), pass(jar(9, 9))]
   expect judge(jar(5, 3), findings)
     == Verdict { mark: :passed, passes: 1, failures: 0, stronger_failures: 1 }
@@ -94,7 +94,7 @@ test "an old pass clears nothing, and doesn't soften a failure" {
     == Verdict { mark: :failed, passes: 0, failures: 1, stronger_failures: 0 }
 }
 
-test "an old failure still counts against a plan, disputes a pass and flags a weaker mix" {
+test "an old failure still counts against a pair, disputes a pass and flags a weaker mix" {
   findings = [aged(failure(jar(20, 4))), pass(jar(20, 4))]
   expect judge(jar(21, 4), findings).mark == :failed
   expect judge(jar(20, 4), findings).mark == :disputed

@@ -1,6 +1,6 @@
 // Two additives in a base fluid, whether in a jar on the bench or as part of a planned mix.
 
-// Amounts are exact decimals, so a plan at just the amount that was tested is always covered.
+// Amounts are exact decimals, so a pair at just the amount that was tested is always covered.
 pub type Thousandths = Decimal(3)
 pub type Amount = Thousandths where 0 < it <= 10_000, "Enter an amount above 0, and up to 10,000."
 

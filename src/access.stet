@@ -3,7 +3,7 @@
 import calls
 import server/backend { User }
 import ./roles { Role }
-import ./state { BenchTest, Mix, Taking }
+import ./state { BenchTest, SavedMix, Taking }
 
 pub fn is_engineer(user: User) -> Bool { user.role >= Role.engineer.rank() }
 pub fn is_lead(user: User) -> Bool { user.role >= Role.lead.rank() }
@@ -34,14 +34,17 @@ pub fn check_may_retire(user: User, saved: BenchTest) {
   }
 }
 
-pub fn may_change_mix(user: User, saved: Mix) -> Bool { saved.owner_id == user.id }
-pub fn may_delete_mix(user: User, saved: Mix) -> Bool { saved.owner_id == user.id or is_lead(user) }
+pub fn may_change_mix(user: User, saved: SavedMix) -> Bool { saved.owner_id == user.id }
 
-pub fn check_may_change_mix(user: User, saved: Mix) {
+pub fn may_delete_mix(user: User, saved: SavedMix) -> Bool {
+  saved.owner_id == user.id or is_lead(user)
+}
+
+pub fn check_may_change_mix(user: User, saved: SavedMix) {
   if not may_change_mix(user, saved) { fail calls.forbidden("Only its owner can change a mix.") }
 }
 
-pub fn check_may_delete_mix(user: User, saved: Mix) {
+pub fn check_may_delete_mix(user: User, saved: SavedMix) {
   if not may_delete_mix(user, saved) {
     fail calls.forbidden("Only its owner or a lead engineer can delete a mix.")
   }

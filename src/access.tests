@@ -4,7 +4,7 @@ import extra/data_table { Query }
 import server/access_test { Customer }
 import server/scenarios { TestClient, anonymous }
 import server/two_worlds
-import ../share/plans { Plan }
+import ../share/mix { Mix }
 import ./account { joined, signed_in }
 import ./helpers/rig { entry, new_pair }
 import ./main { play }
@@ -67,10 +67,10 @@ fn set_up_users(name: Str) -> Customer {
   (leaver, leaver_id) = invited("left-{name}", :lead)
   pair = new_pair(engineer, name)
   _ = engineer.send(Server.bench.record(entry(:failure, pair)))
-  plan = Plan { fluid_id: pair.fluid_id, doses: [pair.first, pair.second] }
-  _ = engineer.send(Server.checking.grid(plan, since: time.Date.parse("2026-06-01")))
-  recipe = Recipe { name: "Spud mud", plan }
-  mix_id = engineer.send(Server.mixes.save(plan, recipe.name))
+  mix = Mix { fluid_id: pair.fluid_id, doses: [pair.first, pair.second] }
+  _ = engineer.send(Server.checking.grid(mix, since: time.Date.parse("2026-06-01")))
+  recipe = Recipe { name: "Spud mud", plan: mix }
+  mix_id = engineer.send(Server.mixes.save(mix, recipe.name))
   _ = engineer.send(Server.mixes.update(mix_id, Edit.of(recipe, recipe)))
   take_a_jar(engineer, name)
   Customer {
@@ -93,7 +93,7 @@ fn set_up_users(name: Str) -> Customer {
 fn take_a_jar(engineer: TestClient, name: Str) {
   jar = new_pair(engineer, "{name}'s other")
   _ = engineer.send(
-    Server.mixes.save(Plan { fluid_id: jar.fluid_id, doses: [jar.first, jar.second] }, "Pill")
+    Server.mixes.save(Mix { fluid_id: jar.fluid_id, doses: [jar.first, jar.second] }, "Pill")
   )
   engineer.send(Server.takings.take_jar(jar))
   mine = engineer.send(Server.bench_plan.list(Query { filter: "mine:true" })).page.rows

@@ -9,7 +9,7 @@ import ../share/materials { Fluid, Portion }
 import ../share/pairs { Dose, Pair }
 import ./catalog
 import ./checking
-import ./state { Mix, State }
+import ./state { SavedMix, State }
 import ./validity { is_valid }
 
 // One jar to mix, and the names of the saved mixes that have just that pair in just those amounts.
@@ -165,36 +165,36 @@ fn untested_pairs(db: State) -> Map<Pair, List<Text>> {
   waiting
 }
 
-fn note_untested(edit waiting: Map<Pair, List<Text>>, db: State, mix: Mix) {
+fn note_untested(edit waiting: Map<Pair, List<Text>>, db: State, saved: SavedMix) {
   claim every pair: Pair {
     every name: Text {
       if is_noted(old waiting, pair, name) { is_noted(waiting, pair, name) }
     }
   }
 
-  claim if mix.plan.has_each_additive_once() { has_noted(db, waiting, mix) }
-  claim if mix.plan.has_each_additive_once() {
+  claim if saved.mix.has_each_additive_once() { has_noted(db, waiting, saved) }
+  claim if saved.mix.has_each_additive_once() {
     every pair, _ in waiting {
-      (old waiting).has(pair) or waits_on(db, mix, pair) or waits_on(db, mix, pair.swapped())
+      (old waiting).has(pair) or waits_on(db, saved, pair) or waits_on(db, saved, pair.swapped())
     }
   }
 
-  cells = checking.cells_for(db, mix.plan)
+  cells = checking.cells_for(db, saved.mix)
   for done, cell in cells {
     invariant every i in 0..done {
       if cells[i].verdict.mark == :untested {
-        is_noted(waiting, cells[i].pair.in_order(), mix.name)
+        is_noted(waiting, cells[i].pair.in_order(), saved.name)
       }
     }
 
-    invariant if mix.plan.has_each_additive_once() {
+    invariant if saved.mix.has_each_additive_once() {
       every pair, _ in waiting {
-        (old waiting).has(pair) or waits_on(db, mix, pair) or waits_on(db, mix, pair.swapped())
+        (old waiting).has(pair) or waits_on(db, saved, pair) or waits_on(db, saved, pair.swapped())
       }
     }
 
     if cell.verdict.mark == :untested {
-      waiting.get_or_insert(cell.pair.in_order(), []).push(mix.name)
+      waiting.get_or_insert(cell.pair.in_order(), []).push(saved.name)
     }
   }
 }

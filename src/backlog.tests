@@ -1,7 +1,7 @@
 import test_tabs { BrowserTab, css }
 import server/scenarios
+import ../share/mix { Mix }
 import ../share/pairs { Amount, Thousandths }
-import ../share/plans { Plan }
 import ./helpers/rig { Rig, dose, four_additives, on_rig, record_a_bit_of_everything }
 import ./helpers/screens { save_mix }
 import ./mixes
@@ -44,19 +44,19 @@ test "the list can be searched, filtered and sorted" with scenarios, test_tabs {
   on_rig(rig => {
     _ = rig.cy.send(
       Server.mixes.save(
-        Plan { fluid_id: rig.brine, doses: [dose(rig.lime, 4), dose(rig.oil, 3)] },
+        Mix { fluid_id: rig.brine, doses: [dose(rig.lime, 4), dose(rig.oil, 3)] },
         "Sweep",
       )
     )
     _ = rig.cy.send(
       Server.mixes.save(
-        Plan { fluid_id: rig.fresh, doses: [dose(rig.oil, 3), dose(rig.salt, 10)] },
+        Mix { fluid_id: rig.fresh, doses: [dose(rig.oil, 3), dose(rig.salt, 10)] },
         "Pill",
       )
     )
     _ = rig.cy.send(
       Server.mixes.save(
-        Plan { fluid_id: rig.brine, doses: [dose(rig.gel, 20), dose(rig.salt, 7.5)] },
+        Mix { fluid_id: rig.brine, doses: [dose(rig.gel, 20), dose(rig.salt, 7.5)] },
         "Spud",
       )
     )
@@ -88,8 +88,8 @@ fn whole(amount: Int) -> Amount {
 // Has Cy save 27 mixes in fresh water, from 1 of gel and 4 of lime up to 27 and 4.
 fn save_27_mixes(rig: Rig) {
   for gel in 1..=27 {
-    plan = Plan { fluid_id: rig.fresh, doses: [dose(rig.gel, whole(gel)), dose(rig.lime, 4)] }
-    _ = rig.cy.send(Server.mixes.save(plan, "Spud"))
+    mix = Mix { fluid_id: rig.fresh, doses: [dose(rig.gel, whole(gel)), dose(rig.lime, 4)] }
+    _ = rig.cy.send(Server.mixes.save(mix, "Spud"))
   }
 }
 
@@ -123,7 +123,7 @@ const sorts = ["", "additives", "-additives", "fluid", "-fluid", "mixes", "-mixe
 test "a search or a filter finds more than a page of jars, in any order" with scenarios, test_tabs {
   on_rig(rig => {
     save_27_mixes(rig)
-    other = Plan { fluid_id: rig.brine, doses: [dose(rig.salt, 10), dose(rig.gel, 5)] }
+    other = Mix { fluid_id: rig.brine, doses: [dose(rig.salt, 10), dose(rig.gel, 5)] }
     _ = rig.cy.send(Server.mixes.save(other, "Pill"))
     narrowing = each("search=lime", "filter=fluid:{rig.fresh}")
     for sort in sorts {
@@ -171,12 +171,12 @@ test "the pages of any search, filter and sort have every matching jar once" (
   on_rig(rig => {
     for batch in batches {
       partner = [rig.lime, rig.oil, rig.salt][Int(batch.partner)]
-      plan = Plan {
+      mix = Mix {
         fluid_id: if batch.in_brine { rig.brine } else { rig.fresh },
         doses: [dose(rig.gel, whole(batch.gel)), dose(partner, 7.5)],
       }
 
-      _ = rig.cy.send(Server.mixes.save(plan, if batch.title == :spud { "Spud" } else { "Sweep" }))
+      _ = rig.cy.send(Server.mixes.save(mix, if batch.title == :spud { "Spud" } else { "Sweep" }))
     }
 
     words = picks.map(pick => Text(search_words[pick % search_words.size]))

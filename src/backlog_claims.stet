@@ -39,8 +39,8 @@ spec fn is_noted(waiting: Map<Pair, List<Text>>, pair: Pair, name: Text) -> Bool
   waiting.get(pair) is some(names) and names.has(name)
 }
 
-spec fn has_noted(db: State, waiting: Map<Pair, List<Text>>, mix: Mix) -> Bool {
+spec fn has_noted(db: State, waiting: Map<Pair, List<Text>>, saved: SavedMix) -> Bool {
   every pair: Pair {
-    if waits_on(db, mix, pair) { is_noted(waiting, pair.in_order(), mix.name) }
+    if waits_on(db, saved, pair) { is_noted(waiting, pair.in_order(), saved.name) }
   }
 }

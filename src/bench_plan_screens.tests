@@ -3,8 +3,8 @@ import test_tabs { BrowserTab, css }
 import extra/data_table { Query }
 import server/scenarios { wait }
 import ../share/materials { Name }
+import ../share/mix { Mix }
 import ../share/pairs { Pair }
-import ../share/plans { Plan }
 import ./bench_plan
 import ./helpers/rig { Rig, dose, on_rig, on_rig_with_mixes }
 import ./mixes
@@ -62,7 +62,7 @@ fn save_mix_of_11(rig: Rig) {
   doses = (List.filled_by(11, n => n)).map(
     n => dose(rig.add(Name.of("X{n}") else panic("it's short")), 1)
   )
-  _ = rig.cy.send(Server.mixes.save(Plan { fluid_id: rig.fresh, doses }, "Wide"))
+  _ = rig.cy.send(Server.mixes.save(Mix { fluid_id: rig.fresh, doses }, "Wide"))
 }
 
 test "55 jars are on pages of 25, 25 and 5" {

@@ -1,7 +1,7 @@
 import tasks
 import test_tabs { css }
 import server/scenarios { anonymous }
-import ../share/plans { Plan }
+import ../share/mix { Mix }
 import ./account { joined, signed_in }
 import ./bench
 import ./helpers/rig { dose, entry, on_rig }
@@ -101,16 +101,14 @@ test "a removal that races a test or a mix never leaves it without its additive"
   on_rig(rig => {
     lime = rig.lead.send(Server.catalog.list()).additive(rig.lime) else panic("it was added")
     pair = rig.gel_and_lime(20, 4)
-    plan = Plan { fluid_id: rig.fresh, doses: [pair.first, pair.second] }
+    mix = Mix { fluid_id: rig.fresh, doses: [pair.first, pair.second] }
     (is_mix, remover) = (each(false, true), each(0, 1))
     replies = tasks.map_index(2, i => {
       if i == remover {
         return rig.lead.post_call(Server.catalog.remove_additive(Seen.of(lime)))
       }
 
-      if is_mix {
-        return rig.ann.post_call(Server.mixes.save(plan, "Spud mud"))
-      }
+      if is_mix { return rig.ann.post_call(Server.mixes.save(mix, "Spud mud")) }
 
       rig.ann.post_call(Server.bench.record(entry(:failure, pair)))
     })
@@ -173,8 +171,8 @@ test "a lead corrects a name, and can't unknowingly undo another's correction" w
 test "a lead can remove only what no test or saved mix uses" with test_tabs {
   on_rig(rig => {
     _ = rig.record(:failure, rig.gel_and_lime(20, 4))
-    plan = Plan { fluid_id: rig.fresh, doses: [dose(rig.gel, 20), dose(rig.oil, 3)] }
-    _ = rig.cy.send(Server.mixes.save(plan, "Sweep"))
+    mix = Mix { fluid_id: rig.fresh, doses: [dose(rig.gel, 20), dose(rig.oil, 3)] }
+    _ = rig.cy.send(Server.mixes.save(mix, "Sweep"))
 
     tab = rig.lead.open_tab("/catalog")
     for (name, is_used) in [

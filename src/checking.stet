@@ -5,68 +5,69 @@ import calls
 import time
 import server/backend { User }
 import ../share/dates { FullDate }
+import ../share/grids { Cell, Grid }
 import ../share/mark_claims { is_covering_pass, is_two_additives }
 import ../share/marks { Bearing, Verdict, judge }
+import ../share/mix { Mix, max_additives }
 import ../share/pairs { Pair }
-import ../share/plans { Cell, Grid, Plan, max_additives }
 import ./bench { Report }
 import ./catalog
 import ./mix_claims {
   are_true_cells, is_true_grid, has_failure, has_pass, has_true_counts, has_true_mark,
 }
 import ./state { BenchTest, State }
-import ./validity { is_valid_plan }
+import ./validity { is_valid_mix }
 
 // With `since`, passes that were tested before that day are left out.
-export query grid(_: User, db: State, plan: Plan, since: FullDate? = none) -> Grid {
-  claim succeeds == is_valid_plan(db, plan)
+export query grid(_: User, db: State, plan: Mix, since: FullDate? = none) -> Grid {
+  claim succeeds == is_valid_mix(db, plan)
   claim if succeeds { is_true_grid(db, plan, result, since) }
 
-  check_plan(db, plan)
+  check_mix(db, plan)
   grid_for(db, plan, since)
 }
 
-pub fn check_plan(db: State, plan: Plan) {
-  claim succeeds == is_valid_plan(db, plan)
+pub fn check_mix(db: State, mix: Mix) {
+  claim succeeds == is_valid_mix(db, mix)
 
-  if not (2 <= plan.doses.size <= max_additives) {
+  if not (2 <= mix.doses.size <= max_additives) {
     fail calls.invalid("A mix needs from 2 to {max_additives} additives.")
   }
 
   // Two small doses of one additive could each be covered when their sum isn't.
-  if Set.of(plan.doses.map(dose => dose.additive_id)).size < plan.doses.size {
+  if Set.of(mix.doses.map(dose => dose.additive_id)).size < mix.doses.size {
     fail calls.invalid("List each additive once, with its whole amount.")
   }
 
-  _ = catalog.fluid(db, plan.fluid_id)
-  for dose in plan.doses { catalog.check_dose(db, dose) }
+  _ = catalog.fluid(db, mix.fluid_id)
+  for dose in mix.doses { catalog.check_dose(db, dose) }
 }
 
-pub fn grid_for(db: State, plan: Plan, since: time.Date? = none) -> Grid {
-  claim if is_valid_plan(db, plan) { succeeds and is_true_grid(db, plan, result, since) }
+pub fn grid_for(db: State, mix: Mix, since: time.Date? = none) -> Grid {
+  claim if is_valid_mix(db, mix) { succeeds and is_true_grid(db, mix, result, since) }
 
   Grid {
-    fluid: catalog.fluid(db, plan.fluid_id),
-    portions: plan.doses.map(dose => catalog.portion(db, dose)),
-    cells: cells_for(db, plan, since),
+    fluid: catalog.fluid(db, mix.fluid_id),
+    portions: mix.doses.map(dose => catalog.portion(db, dose)),
+    cells: cells_for(db, mix, since),
     since,
   }
 }
 
-pub fn cells_for(db: State, plan: Plan, since: time.Date? = none) -> List<Cell> {
-  claim every later in 0..plan.doses.size {
+pub fn cells_for(db: State, mix: Mix, since: time.Date? = none) -> List<Cell> {
+  claim every later in 0..mix.doses.size {
     every earlier in 0..later {
       any cell in result {
         cell.pair
-          == Pair { fluid_id: plan.fluid_id, first: plan.doses[earlier], second: plan.doses[later] }
+          == Pair { fluid_id: mix.fluid_id, first: mix.doses[earlier], second: mix.doses[later] }
       }
     }
   }
 
   claim every cell in result { cell.verdict == verdict_on(db, cell.pair, since) }
-  claim if plan.has_each_additive_once() { are_true_cells(db, plan, result, since) }
+  claim if mix.has_each_additive_once() { are_true_cells(db, mix, result, since) }
 
-  plan.pairs().map(pair => Cell { pair, verdict: verdict_on(db, pair, since) })
+  mix.pairs().map(pair => Cell { pair, verdict: verdict_on(db, pair, since) })
 }
 
 // The claims are about every saved test, so they also show that the index misses none.
@@ -98,10 +99,10 @@ pub fn verdict_on(db: State, planned: Pair, since: time.Date? = none) -> Verdict
 
 // ## Harm that must never happen
 
-pub proof fn no_pair_is_passed_by_an_old_test(db: State, plan: Plan, since: time.Date) {
-  require is_valid_plan(db, plan)
+pub proof fn no_pair_is_passed_by_an_old_test(db: State, mix: Mix, since: time.Date) {
+  require is_valid_mix(db, mix)
 
-  claim every cell in cells_for(db, plan, since) {
+  claim every cell in cells_for(db, mix, since) {
     if cell.verdict.mark == :passed {
       any row in db.tests.entries() {
         row.1.tested_on >= since

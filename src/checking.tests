@@ -5,26 +5,26 @@ import ./helpers/rig { Rig, dose, entry, on_rig }
 
 with scenarios
 
-fn marks_of(rig: Rig, plan: Plan) -> List<Mark> {
-  rig.cy.send(Server.checking.grid(plan)).cells.map(cell => cell.verdict.mark)
+fn marks_of(rig: Rig, mix: Mix) -> List<Mark> {
+  rig.cy.send(Server.checking.grid(mix)).cells.map(cell => cell.verdict.mark)
 }
 
 test "a failure stands through later passes, until it's retired" {
   on_rig(rig => {
-    plan = Plan { fluid_id: rig.fresh, doses: [dose(rig.gel, 20), dose(rig.lime, 4)] }
-    expect marks_of(rig, plan) == [:untested]
+    mix = Mix { fluid_id: rig.fresh, doses: [dose(rig.gel, 20), dose(rig.lime, 4)] }
+    expect marks_of(rig, mix) == [:untested]
     failure = rig.record(:failure, rig.gel_and_lime(20, 4).swapped())
-    expect marks_of(rig, plan) == [:failed]
+    expect marks_of(rig, mix) == [:failed]
 
     wait(1m)
     pass = rig.lead.send(Server.bench.record(entry(:pass, rig.gel_and_lime(30, 6), "2027-03-01")))
-    expect marks_of(rig, plan) == [:disputed]
-    expect marks_of(rig, Plan { ..plan, fluid_id: rig.brine }) == [:untested]
+    expect marks_of(rig, mix) == [:disputed]
+    expect marks_of(rig, Mix { ..mix, fluid_id: rig.brine }) == [:untested]
 
     rig.retire(failure)
-    expect marks_of(rig, plan) == [:passed]
+    expect marks_of(rig, mix) == [:passed]
     rig.lead.send(Server.bench.retire(pass, "The scale was off"))
-    expect marks_of(rig, plan) == [:untested]
+    expect marks_of(rig, mix) == [:untested]
   })
 }
 
@@ -33,12 +33,11 @@ test "a failure stands when the same jar then passes, even for its own author" {
     jar = rig.gel_and_lime(20, 4)
     _ = rig.record(:failure, jar)
     _ = each(rig.bo, rig.lead).send(Server.bench.record(entry(:pass, jar)))
-    expect marks_of(rig, Plan { fluid_id: rig.fresh, doses: [jar.first, jar.second] })
-      == [:disputed]
+    expect marks_of(rig, Mix { fluid_id: rig.fresh, doses: [jar.first, jar.second] }) == [:disputed]
   })
 }
 
-test "a plan that can't be checked is refused, with the reason" {
+test "a mix that can't be checked is refused, with the reason" {
   on_rig(rig => {
     (gel, lime) = (dose(rig.gel, 10), dose(rig.lime, 4))
     refusals: List<(List<Dose>, Text)> = [
@@ -51,10 +50,10 @@ test "a plan that can't be checked is refused, with the reason" {
     ]
 
     for (doses, message) in refusals {
-      expect marks_of(rig, Plan { fluid_id: rig.fresh, doses }) fails e and e.message == message
+      expect marks_of(rig, Mix { fluid_id: rig.fresh, doses }) fails e and e.message == message
     }
 
-    plan = Plan { fluid_id: rig.fresh, doses: [gel, lime] }
-    expect anonymous().send(Server.checking.grid(plan)) fails e and e.kind is :signed_out
+    mix = Mix { fluid_id: rig.fresh, doses: [gel, lime] }
+    expect anonymous().send(Server.checking.grid(mix)) fails e and e.kind is :signed_out
   })
 }

@@ -2,14 +2,14 @@
 import time
 import ../share/marks { Outcome }
 import ../share/materials { Name }
+import ../share/mix { Mix }
 import ../share/pairs { Amount, Pair }
-import ../share/plans { Plan }
 import ./catalog
 import ./checking
 import ./helpers/rig { dose }
 import ./plain_plan { MixPair, PlainJar, PlainTaking, plain_plan }
 import ./planning
-import ./state { Additive, BenchTest, Fluid, Mix, State, Taking, jar_key }
+import ./state { Additive, BenchTest, Fluid, SavedMix, State, Taking, jar_key }
 
 type Level = Int where 0 <= it <= 3
 data Spot { glycol: Level, oil: Level, fluid: Level, is_swapped: Bool }
@@ -60,9 +60,9 @@ fn Rows.state(self) -> State {
   })
 
   for n, pair in @mixes.map(it => it.pair()) {
-    db.mixes.insert("{n}", Mix {
+    db.mixes.insert("{n}", SavedMix {
       name: Name.of("Mix {n}") else panic("it's short"),
-      plan: Plan { fluid_id: pair.fluid_id, doses: [pair.first, pair.second] },
+      mix: Mix { fluid_id: pair.fluid_id, doses: [pair.first, pair.second] },
       owner_id: "cy",
       saved_at: Moment.epoch(),
     })

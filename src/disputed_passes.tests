@@ -49,7 +49,7 @@ test "a jar that has both failed and passed clears no weaker mix, until one pass
   })
 }
 
-test "a plan's drawer says why a disputed pass isn't counted, and draws nothing green for it" {
+test "a square's drawer says why a disputed pass isn't counted, and draws nothing green for it" {
   on_rig(rig => {
     for outcome in each([Outcome.failure, :pass], [Outcome.pass, :failure]) {
       _ = rig.record(outcome, rig.gel_and_lime(20, 4))

@@ -3,8 +3,8 @@
 import test_tabs
 import server/scenarios
 import ../share/materials { Name }
+import ../share/mix { Mix }
 import ../share/pairs { Amount, Thousandths }
-import ../share/plans { Plan }
 import ./catalog
 import ./helpers/rig { Rig, dose, on_rig }
 import ./mixes
@@ -20,8 +20,8 @@ fn save_largest_mixes(rig: Rig, count: Int) {
 
   for n in 1..=count {
     amount = Amount.of(Thousandths.units(n)) else panic("it's above 0")
-    plan = Plan { fluid_id: rig.fresh, doses: ids.map(id => dose(id, amount)) }
-    _ = rig.cy.send(Server.mixes.save(plan, "Big"))
+    mix = Mix { fluid_id: rig.fresh, doses: ids.map(id => dose(id, amount)) }
+    _ = rig.cy.send(Server.mixes.save(mix, "Big"))
   }
 }
 

@@ -8,7 +8,7 @@ import ./helpers/rig { Rig, on_rig }
 
 with scenarios, test_tabs
 
-// Tests have whole amounts, and plans are halfway between, so no plan is on an area's edge.
+// Tests have whole amounts, and planned pairs are halfway between, so none is on an area's edge.
 type Level = Int where 1 <= it <= 4
 type Twist = plain | swapped | retired | in_brine
 data Jar { gel: Level, lime: Level, outcome: Outcome, twist: Twist, is_old: Bool = false }
@@ -39,9 +39,9 @@ fn number_at(tab: BrowserTab, selector: Str, name: Str) -> Int {
   tab.attribute(css(selector), name)?.to_int() else panic("{selector} has no {name}")
 }
 
-// The class of the last rectangle that's drawn under the plan's ring.
-fn shade_under_the_plan(tab: BrowserTab) -> Text? {
-  (x, y) = (number_at(tab, "figure .plan", "cx"), number_at(tab, "figure .plan", "cy"))
+// The class of the last rectangle that's drawn under the planned pair's ring.
+fn shade_under_the_ring(tab: BrowserTab) -> Text? {
+  (x, y) = (number_at(tab, "figure .planned", "cx"), number_at(tab, "figure .planned", "cy"))
   for n in reverse 1..=tab.count(css("figure rect")) {
     rect = "figure rect:nth-of-type({n})"
     (left, top) = (number_at(tab, rect, "x"), number_at(tab, rect, "y"))
@@ -65,7 +65,7 @@ fn expect_agreement(rig: Rig, recorded: [Finding], gel: Int, lime: Int, has_date
   tab.click(css(".cell.{mark.name}"))
   standing = findings.filter(it => not it.is_retired and it.pair.fluid_id == rig.fresh)
   if standing.any(it => it.outcome == :failure or not it.is_old) {
-    expect shade_under_the_plan(tab) == mark.name
+    expect shade_under_the_ring(tab) == mark.name
   } else {
     expect tab.count(css("figure")) == 0
   }
@@ -73,7 +73,7 @@ fn expect_agreement(rig: Rig, recorded: [Finding], gel: Int, lime: Int, has_date
   tab.close()
 }
 
-test "the shade under a plan is its mark, for any tests" (jars: Jars, gel: Level, lime: Level) {
+test "the shade under a pair is its mark, for any tests" (jars: Jars, gel: Level, lime: Level) {
   set_time_limit(2m)
   on_rig(rig => {
     findings = jars.map(jar => recorded_finding(rig, jar))
@@ -81,7 +81,7 @@ test "the shade under a plan is its mark, for any tests" (jars: Jars, gel: Level
   })
 }
 
-test "the shade under a plan is its mark, all over a drawing that has each one" {
+test "the shade under a pair is its mark, all over a drawing that has each one" {
   set_time_limit(2m)
   has_date = each(false, true)
   on_rig(rig => {

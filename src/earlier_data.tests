@@ -7,8 +7,8 @@ import extra/data_table { Query }
 import server/scenarios { TestClient, kill, start }
 import ../share/marks { Outcome }
 import ../share/materials { Name, Unit }
+import ../share/mix { Mix }
 import ../share/pairs { Amount, Dose, Pair }
-import ../share/plans { Plan }
 import ./account { signed_in }
 import ./bench
 import ./bench_plan
@@ -17,7 +17,7 @@ import ./helpers/renaming { name_of, rename, taken }
 import ./helpers/rig { dose, entry, new_pair }
 import ./helpers/screens { enter, enter_mix, marks_on, names_in_mix }
 import ./mixes { Recipe }
-import ./state { Additive, BenchTest, Fluid, Mix }
+import ./state { Additive, BenchTest, Fluid, SavedMix }
 import ./takings
 
 with scenarios, test_tabs
@@ -139,7 +139,7 @@ test "a test with over 100 percent, or a short year, counts until it's retired" 
 fn pill(oil: Amount) -> Recipe {
   Recipe {
     name: "Pill",
-    plan: Plan { fluid_id: "fresh", doses: [dose("glycol", 60), dose("oil", oil)] },
+    plan: Mix { fluid_id: "fresh", doses: [dose("glycol", 60), dose("oil", oil)] },
   }
 }
 
@@ -147,9 +147,9 @@ fn add_overfull_mix(edit db: EarlierState, owner_id: Str) {
   add_catalog(edit db, [
     ("glycol", "Glycol", :percent_by_volume), ("oil", "Oil", :percent_by_volume),
   ])
-  db.mixes.insert("pill", Mix {
+  db.mixes.insert("pill", SavedMix {
     name: "Pill",
-    plan: pill(60).plan,
+    mix: pill(60).plan,
     owner_id,
     saved_at: Moment.epoch(),
   })

@@ -3,8 +3,8 @@ import calls { Seen }
 import test_tabs { BrowserTab, css }
 import server/scenarios { TestClient, wait }
 import ../share/materials { Name }
+import ../share/mix { Mix }
 import ../share/pairs { Amount, Pair }
-import ../share/plans { Plan }
 import ./account { signed_in }
 import ./bench { Entry }
 import ./catalog
@@ -101,8 +101,8 @@ test "Untested has a jar's older additive first, and Bench goes by name and igno
   with_common_materials(lead => {
     _ = add(lead, "Attapulgite")
     jar = pair_of(lead, ("Attapulgite", 10), ("Lime", 2))
-    plan = Plan { fluid_id: jar.fluid_id, doses: [jar.first, jar.second] }
-    _ = lead.send(Server.mixes.save(plan, "Spud"))
+    mix = Mix { fluid_id: jar.fluid_id, doses: [jar.first, jar.second] }
+    _ = lead.send(Server.mixes.save(mix, "Spud"))
     invited("ann", :engineer).0.send(Server.takings.take_jar(jar))
     for page in [1, 9] {
       (untested, bench) =

@@ -4,8 +4,8 @@ import calls { Edit }
 import test_tabs { BrowserTab, css }
 import server/scenarios { wait }
 import ../share/materials { Name }
+import ../share/mix { Mix }
 import ../share/pairs { Amount }
-import ../share/plans { Plan }
 import ./helpers/rig { Rig, dose, on_rig }
 import ./mixes { Recipe }
 
@@ -33,15 +33,15 @@ fn after(detour: Detour, rig: Rig, tab: BrowserTab) -> BrowserTab {
   tab
 }
 
-fn plan_of(rig: Rig, gel: Amount, lime: Amount) -> Plan {
-  Plan { fluid_id: rig.fresh, doses: [dose(rig.gel, gel), dose(rig.lime, lime)] }
+fn mix_of(rig: Rig, gel: Amount, lime: Amount) -> Mix {
+  Mix { fluid_id: rig.fresh, doses: [dose(rig.gel, gel), dose(rig.lime, lime)] }
 }
 
 test "a change is saved whole, or else is refused because of another that it would undo" {
   set_time_limit(2m)
   (detour, elsewhere) = (each(Detour.all), each(Elsewhere.all))
   on_rig(rig => {
-    first = Recipe { name: "Well 4 & 5, 50% #2 ", plan: plan_of(rig, 20, 4.125) }
+    first = Recipe { name: "Well 4 & 5, 50% #2 ", plan: mix_of(rig, 20, 4.125) }
     id = rig.ann.send(Server.mixes.save(first.plan, first.name))
     var tab = rig.ann.open_tab("/mixes/{id}")
     tab.click("Change")
@@ -51,7 +51,7 @@ test "a change is saved whole, or else is refused because of another that it wou
     other: Recipe? = match elsewhere {
       :nothing => none
       :renamed => Recipe { ..first, name: "Sweep" }
-      :less_lime => Recipe { ..first, plan: plan_of(rig, 20, 3) }
+      :less_lime => Recipe { ..first, plan: mix_of(rig, 20, 3) }
     }
 
     if other is some(recipe) {
@@ -62,7 +62,7 @@ test "a change is saved whole, or else is refused because of another that it wou
     tab = after(detour, rig, tab)
     tab.click("Save changes")
 
-    typed = Recipe { name: "Top hole", plan: plan_of(rig, 25, 4.125) }
+    typed = Recipe { name: "Top hole", plan: mix_of(rig, 25, 4.125) }
     expect rig.ann.send(Server.mixes.one(id)).recipe == (other else typed)
     expect tab.has_text(css("body"), "You've changed this mix on another screen.")
       == (other is not none)
@@ -71,24 +71,24 @@ test "a change is saved whole, or else is refused because of another that it wou
 
 test "a link that doesn't say what the mix began as can't change it" {
   on_rig(rig => {
-    id = rig.ann.send(Server.mixes.save(plan_of(rig, 20, 4), "Spud mud"))
+    id = rig.ann.send(Server.mixes.save(mix_of(rig, 20, 4), "Spud mud"))
     tab = rig.ann.open_tab("/mixes/{id}/change?mix={rig.fresh}~{rig.gel}_25~{rig.lime}_4")
     tab.type("Mix name", "Top hole")
     tab.click("Save changes")
     expect tab.has_text(css("body"), "This link is incomplete.")
-    expect rig.ann.send(Server.mixes.one(id)).recipe.plan == plan_of(rig, 20, 4)
+    expect rig.ann.send(Server.mixes.one(id)).recipe.plan == mix_of(rig, 20, 4)
   })
 }
 
 test "a mix can be changed and keep its name, whatever that has in it" {
   name: Name = each(" Well 4 & 5, 50% #2 ", "a+b=c?", "Boue n°2 \u{1f6e2}", "..")
   on_rig(rig => {
-    id = rig.ann.send(Server.mixes.save(plan_of(rig, 20, 4), name))
+    id = rig.ann.send(Server.mixes.save(mix_of(rig, 20, 4), name))
     tab = rig.ann.open_tab("/mixes/{id}")
     tab.click("Change")
     tab.type("Amount of Gel", "25")
     tab.reload()
     tab.click("Save changes")
-    expect rig.ann.send(Server.mixes.one(id)).recipe == Recipe { name, plan: plan_of(rig, 25, 4) }
+    expect rig.ann.send(Server.mixes.one(id)).recipe == Recipe { name, plan: mix_of(rig, 25, 4) }
   })
 }

@@ -1,18 +1,19 @@
 // What the replies about a mix have to say, in terms of every saved test. Nothing here uses an
 // index or the code that works out a mark. `since` is the Check screen's date, which no other has.
 import time
+import ../share/grids { Cell, Grid, tally }
 import ../share/mark_claims { is_covering_pass, is_relevant_failure, is_stronger_failure }
 import ../share/marks { Mark, Verdict }
 import ../share/materials { Fluid, Portion }
+import ../share/mix { Mix, additive_ids }
 import ../share/pairs { Dose, Pair }
-import ../share/plans { Cell, Grid, Plan, additive_ids, tally }
-import ./state { BenchTest, Mix, State }
+import ./state { BenchTest, SavedMix, State }
 
 spec fn is_recent(saved: BenchTest, since: time.Date?) -> Bool {
   if since is some(day) { saved.tested_on >= day } else { true }
 }
 
-// Where no failure counts against the plan, a pass is left out if one counts against its own jar.
+// Where no failure counts against the pair, a pass is left out if one counts against its own jar.
 pub spec fn counts_as_pass(db: State, saved: BenchTest, planned: Pair, since: time.Date?) -> Bool {
   is_covering_pass(saved.finding(), planned)
     and is_recent(saved, since)
@@ -32,8 +33,8 @@ pub spec fn has_failure(db: State, planned: Pair) -> Bool {
 }
 
 // Whether a mix has this pair, and no test speaks for it.
-pub spec fn waits_on(db: State, mix: Mix, pair: Pair) -> Bool {
-  mix.plan.has_pair(pair) and not has_pass(db, pair, since: none) and not has_failure(db, pair)
+pub spec fn waits_on(db: State, saved: SavedMix, pair: Pair) -> Bool {
+  saved.mix.has_pair(pair) and not has_pass(db, pair, since: none) and not has_failure(db, pair)
 }
 
 pub spec fn has_true_mark(db: State, planned: Pair, verdict: Verdict, since: time.Date?) -> Bool {
@@ -49,25 +50,25 @@ pub spec fn has_true_counts(db: State, planned: Pair, verdict: Verdict, since: t
       == tests.count(row => is_stronger_failure(row.1.finding(), planned))
 }
 
-// Each pair of the plan has just one cell, which is true, and there are no others.
-pub spec fn are_true_cells(db: State, plan: Plan, cells: [Cell], since: time.Date?) -> Bool {
-  (every later in 0..plan.doses.size {
+// Each pair of the mix has just one cell, which is true, and there are no others.
+pub spec fn are_true_cells(db: State, mix: Mix, cells: [Cell], since: time.Date?) -> Bool {
+  (every later in 0..mix.doses.size {
     every earlier in 0..later {
-      any cell in cells { cell.pair == pair_at(plan, earlier, later) }
+      any cell in cells { cell.pair == pair_at(mix, earlier, later) }
     }
   })
     and cells.all_distinct(cell => additive_ids(cell.pair))
     and every cell in cells {
-      plan.has_pair(cell.pair)
+      mix.has_pair(cell.pair)
         and has_true_mark(db, cell.pair, cell.verdict, since)
         and has_true_counts(db, cell.pair, cell.verdict, since)
     }
 }
 
-pub spec fn pair_at(plan: Plan, earlier: Int, later: Int) -> Pair {
-  require 0 <= earlier < later < plan.doses.size
+pub spec fn pair_at(mix: Mix, earlier: Int, later: Int) -> Pair {
+  require 0 <= earlier < later < mix.doses.size
 
-  Pair { fluid_id: plan.fluid_id, first: plan.doses[earlier], second: plan.doses[later] }
+  Pair { fluid_id: mix.fluid_id, first: mix.doses[earlier], second: mix.doses[later] }
 }
 
 pub spec fn shows_fluid(db: State, fluid: Fluid, id: Str) -> Bool {
@@ -82,46 +83,45 @@ pub spec fn shows_dose(db: State, portion: Portion, dose: Dose) -> Bool {
     and portion.additive.unit == saved.unit
 }
 
-pub spec fn is_true_grid(db: State, plan: Plan, grid: Grid, since: time.Date?) -> Bool {
-  shows_fluid(db, grid.fluid, plan.fluid_id)
-    and grid.portions.size == plan.doses.size
-    and (every i, dose in plan.doses { shows_dose(db, grid.portions[i], dose) })
+pub spec fn is_true_grid(db: State, mix: Mix, grid: Grid, since: time.Date?) -> Bool {
+  shows_fluid(db, grid.fluid, mix.fluid_id)
+    and grid.portions.size == mix.doses.size
+    and (every i, dose in mix.doses { shows_dose(db, grid.portions[i], dose) })
     and grid.since == since
-    and are_true_cells(db, plan, grid.cells, since)
+    and are_true_cells(db, mix, grid.cells, since)
 }
 
-// Whether any of the plan's pairs has or lacks a covering pass, and a relevant failure, as given.
-spec fn any_pair(db: State, plan: Plan, pass: Bool, failure: Bool, since: time.Date?) -> Bool {
-  any later in 0..plan.doses.size {
+// Whether any of the mix's pairs has or lacks a covering pass, and a relevant failure, as given.
+spec fn any_pair(db: State, mix: Mix, pass: Bool, failure: Bool, since: time.Date?) -> Bool {
+  any later in 0..mix.doses.size {
     any earlier in 0..later {
-      has_pass(db, pair_at(plan, earlier, later), since) == pass
-        and has_failure(db, pair_at(plan, earlier, later)) == failure
+      has_pass(db, pair_at(mix, earlier, later), since) == pass
+        and has_failure(db, pair_at(mix, earlier, later)) == failure
     }
   }
 }
 
-pub spec fn is_true_headline(db: State, plan: Plan, worst: Mark, since: time.Date?) -> Bool {
-  if any_pair(db, plan, false, true, since) { return worst == :failed }
-  if any_pair(db, plan, true, true, since) { return worst == :disputed }
-  if any_pair(db, plan, false, false, since) { worst == :untested } else { worst == :passed }
+pub spec fn is_true_headline(db: State, mix: Mix, worst: Mark, since: time.Date?) -> Bool {
+  if any_pair(db, mix, false, true, since) { return worst == :failed }
+  if any_pair(db, mix, true, true, since) { return worst == :disputed }
+  if any_pair(db, mix, false, false, since) { worst == :untested } else { worst == :passed }
 }
 
 // The page works out a grid's headline in this way, and the server does for its list.
 pub proof fn true_cells_give_a_true_headline(
   db: State,
-  plan: Plan,
+  mix: Mix,
   cells: [Cell],
   since: time.Date?,
 ) {
-  require plan.doses.size >= 2 and are_true_cells(db, plan, cells, since)
+  require mix.doses.size >= 2 and are_true_cells(db, mix, cells, since)
 
-  claim is_true_headline(db, plan, tally(cells).worst(), since)
+  claim is_true_headline(db, mix, tally(cells).worst(), since)
 
-  plans.the_worst_pair_decides_the_headline(cells)
-  plans.a_mix_is_clear_only_if_every_pair_passed(cells)
-  prove any_pair(db, plan, false, true, since) == any cell in cells { cell.verdict.mark == :failed }
-  prove any_pair(db, plan, true, true, since)
-    == any cell in cells { cell.verdict.mark == :disputed }
-  prove any_pair(db, plan, false, false, since)
+  grids.the_worst_pair_decides_the_headline(cells)
+  grids.a_mix_is_clear_only_if_every_pair_passed(cells)
+  prove any_pair(db, mix, false, true, since) == any cell in cells { cell.verdict.mark == :failed }
+  prove any_pair(db, mix, true, true, since) == any cell in cells { cell.verdict.mark == :disputed }
+  prove any_pair(db, mix, false, false, since)
     == any cell in cells { cell.verdict.mark == :untested }
 }

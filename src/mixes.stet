@@ -2,22 +2,24 @@
 import calls { Edit, Seen }
 import fields
 import server/backend { Now, Tx, User }
+import ../share/grids { Grid, Tally, tally }
 import ../share/marks { Mark }
 import ../share/materials { Name }
-import ../share/plans { Grid, Plan, Tally, tally }
+import ../share/mix { Mix }
 import ./access
 import ./account
 import ./catalog
 import ./checking
 import ./mix_claims { is_true_grid, is_true_headline }
 import ./state { State }
-import ./validity { is_savable_plan, is_valid }
+import ./validity { is_savable_mix, is_valid }
 
-pub data Recipe { name: Name, plan: Plan }
+// In the server's calls, a mix is named `plan`. A page that's already open relies on that.
+pub data Recipe { name: Name, plan: Mix }
 
-fn recipe_of(saved: state.Mix) -> Recipe { Recipe { name: saved.name, plan: saved.plan } }
+fn recipe_of(saved: state.SavedMix) -> Recipe { Recipe { name: saved.name, plan: saved.mix } }
 
-pub data Mix {
+pub data ShownMix {
   key id: Text,
   recipe: Recipe,
   grid: Grid,
@@ -27,19 +29,19 @@ pub data Mix {
   may_delete: Bool,
 }
 
-export query one(user: User, db: State, id: Text) -> Mix {
+export query one(user: User, db: State, id: Text) -> ShownMix {
   claim if is_valid(db) { succeeds == (db.mixes.row(id) is not none) }
   claim if is_valid(db) and db.mixes.row(id) is some(row) {
     succeeds
-      and result.recipe == Recipe { name: row.name, plan: row.plan }
-      and is_true_grid(db, row.plan, result.grid, since: none)
+      and result.recipe == Recipe { name: row.name, plan: row.mix }
+      and is_true_grid(db, row.mix, result.grid, since: none)
   }
 
   saved = find(db, id)
-  Mix {
+  ShownMix {
     id,
     recipe: recipe_of(saved),
-    grid: checking.grid_for(db, saved.plan),
+    grid: checking.grid_for(db, saved.mix),
     owner: account.name_of(db, saved.owner_id),
     saved_at: saved.saved_at,
     may_change: access.may_change_mix(user, saved),
@@ -64,17 +66,17 @@ export query list(_: User, db: State) -> List<ListedMix> {
   claim if is_valid(db) {
     succeeds
       and result.map(it => it.id) == db.mixes.entries().map(row => row.0)
-      and every mix in result { is_truly_listed(db, mix) }
+      and every shown in result { is_truly_listed(db, shown) }
   }
 
   db.mixes.all().keys().map(id => listed(db, id))
 }
 
-spec fn is_truly_listed(db: State, mix: ListedMix) -> Bool {
-  db.mixes.row(mix.id) is some(saved)
-    and mix.name == saved.name
-    and mix.counts == tally(checking.cells_for(db, saved.plan))
-    and is_true_headline(db, saved.plan, mix.worst, since: none)
+spec fn is_truly_listed(db: State, shown: ListedMix) -> Bool {
+  db.mixes.row(shown.id) is some(saved)
+    and shown.name == saved.name
+    and shown.counts == tally(checking.cells_for(db, saved.mix))
+    and is_true_headline(db, saved.mix, shown.worst, since: none)
 }
 
 fn listed(db: State, id: Str) -> ListedMix {
@@ -83,10 +85,10 @@ fn listed(db: State, id: Str) -> ListedMix {
   }
 
   saved = find(db, id)
-  grid = checking.grid_for(db, saved.plan)
+  grid = checking.grid_for(db, saved.mix)
   counts = tally(grid.cells)
   proof if is_valid(db) {
-    mix_claims.true_cells_give_a_true_headline(db, saved.plan, grid.cells, since: none)
+    mix_claims.true_cells_give_a_true_headline(db, saved.mix, grid.cells, since: none)
   }
 
   ListedMix {
@@ -110,11 +112,11 @@ export mutation save(
   now: Now,
   edit db: State,
   edit tx: Tx,
-  plan: Plan,
+  plan: Mix,
   name: Name,
 ) -> Text {
   claim succeeds
-    == (is_savable_plan(old db, plan)
+    == (is_savable_mix(old db, plan)
       and (old db).mixes.rows_with(it => it.owner, user.id).size() < 100)
   claim if succeeds {
     db.mixes.row(result) is some(row) and recipe_of(row) == Recipe { name, plan }
@@ -130,15 +132,15 @@ export mutation save(
   }
 
   id = tx.new_id()
-  db.mixes.insert(id, state.Mix { name, plan, owner_id: user.id, saved_at: now })
+  db.mixes.insert(id, state.SavedMix { name, mix: plan, owner_id: user.id, saved_at: now })
   id
 }
 
-fn check_savable(db: State, plan: Plan) {
-  claim succeeds == is_savable_plan(db, plan)
+fn check_savable(db: State, mix: Mix) {
+  claim succeeds == is_savable_mix(db, mix)
 
-  checking.check_plan(db, plan)
-  catalog.check_total(db, plan.doses, "mix")
+  checking.check_mix(db, mix)
+  catalog.check_total(db, mix.doses, "mix")
 }
 
 const changed_elsewhere = "You've changed this mix on another screen. Save this one as a new mix, or cancel to see the other."
@@ -157,7 +159,7 @@ export mutation update(
   access.check_may_change_mix(user, saved)
   recipe = change.over(recipe_of(saved), message: changed_elsewhere)
   check_savable(db, recipe.plan)
-  db.mixes.put(id, state.Mix { ..saved, name: recipe.name, plan: recipe.plan, saved_at: now })
+  db.mixes.put(id, state.SavedMix { ..saved, name: recipe.name, mix: recipe.plan, saved_at: now })
   recipe
 }
 
@@ -171,6 +173,6 @@ export mutation delete(user: User, edit db: State, id: Text, seen: Seen<Recipe>)
   db.mixes.remove(id)
 }
 
-fn find(db: State, id: Str) -> state.Mix {
+fn find(db: State, id: Str) -> state.SavedMix {
   db.mixes.get(id) else fail calls.not_found("That mix has been deleted.")
 }

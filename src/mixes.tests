@@ -6,7 +6,7 @@ with scenarios
 fn spud_mud(rig: Rig) -> Recipe {
   Recipe {
     name: "Spud mud",
-    plan: Plan { fluid_id: rig.fresh, doses: [dose(rig.gel, 20), dose(rig.lime, 4)] },
+    plan: Mix { fluid_id: rig.fresh, doses: [dose(rig.gel, 20), dose(rig.lime, 4)] },
   }
 }
 
@@ -49,14 +49,14 @@ test "a mix that has changed can't be changed or deleted from a screen that's be
   })
 }
 
-test "a plan that can't be checked can't be saved, whether as a new mix or as a change" {
+test "a mix that can't be checked can't be saved, whether as a new mix or as a change" {
   on_rig(rig => {
     good = spud_mud(rig)
-    plan = Plan { ..good.plan, doses: [dose(rig.gel, 10), dose(each(rig.gel, "x"), 10)] }
-    expect rig.cy.send(Server.mixes.save(plan, "Bad")) fails e and e.kind is :invalid
+    mix = Mix { ..good.plan, doses: [dose(rig.gel, 10), dose(each(rig.gel, "x"), 10)] }
+    expect rig.cy.send(Server.mixes.save(mix, "Bad")) fails e and e.kind is :invalid
 
     id = rig.cy.send(Server.mixes.save(good.plan, good.name))
-    expect rig.cy.send(Server.mixes.update(id, Edit.of(good, Recipe { ..good, plan }))) fails e
+    expect rig.cy.send(Server.mixes.update(id, Edit.of(good, Recipe { ..good, plan: mix }))) fails e
       and e.kind is :invalid
   })
 }

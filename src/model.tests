@@ -4,10 +4,11 @@ import calls { Edit, Seen }
 import time
 import extra/data_table { Query }
 import server/scenarios { TestClient, kill, start }
+import ../share/grids { Tally }
 import ../share/marks { Outcome, Verdict }
 import ../share/materials
+import ../share/mix { Mix }
 import ../share/pairs { Dose, Pair }
-import ../share/plans { Plan, Tally }
 import ./backlog
 import ./bench
 import ./bench_plan { ListedJar }
@@ -46,7 +47,7 @@ type Step =
 
 type Steps = List<Step> where it.size <= 20
 
-data PlainTest { author: Person, plan: Plan, outcome: Outcome, day: Day, is_retired: Bool = false }
+data PlainTest { author: Person, mix: Mix, outcome: Outcome, day: Day, is_retired: Bool = false }
 data PlainMix { id: Text, owner: Person, recipe: Recipe }
 
 data Model {
@@ -60,10 +61,10 @@ fn client(rig: Rig, person: Person) -> TestClient { [rig.cy, rig.ann, rig.lead][
 fn name_of(person: Person) -> Text { ["cy", "ann", "Lead engineer"][Int(person)] }
 fn id_of(rig: Rig, stuff: Stuff) -> Text { [rig.gel, rig.lime, rig.salt][Int(stuff)] }
 
-fn plan_of(rig: Rig, batch: Batch) -> Plan {
+fn mix_of(rig: Rig, batch: Batch) -> Mix {
   var scoops: List<Scoop> = [batch.first, batch.second]
   if batch.third is some(third) { scoops.push(third) }
-  Plan {
+  Mix {
     fluid_id: if batch.in_brine { rig.brine } else { rig.fresh },
     doses: scoops.map(it => dose(id_of(rig, it.stuff), if it.level == :low { 1 } else { 1.001 })),
   }
@@ -72,38 +73,38 @@ fn plan_of(rig: Rig, batch: Batch) -> Plan {
 // The last of these is after every test.
 const days = ["2026-12-31", "2027-01-01", "2027-01-02"]
 
-fn has(plan: Plan, id: Str) -> Bool { plan.doses.any(it => it.additive_id == id) }
+fn has(mix: Mix, id: Str) -> Bool { mix.doses.any(it => it.additive_id == id) }
 
-fn pairs_in(plan: Plan) -> List<Pair> {
-  [(0, 1), (0, 2), (1, 2)].filter(it => it.1 < plan.doses.size).map(((i, j)) => {
-    Pair { fluid_id: plan.fluid_id, first: plan.doses[i], second: plan.doses[j] }
+fn pairs_in(mix: Mix) -> List<Pair> {
+  [(0, 1), (0, 2), (1, 2)].filter(it => it.1 < mix.doses.size).map(((i, j)) => {
+    Pair { fluid_id: mix.fluid_id, first: mix.doses[i], second: mix.doses[j] }
   })
 }
 
 // ## The model
 
-fn Model.accepts(self, plan: Plan) -> Bool {
-  pairs_in(plan).all(it => it.first.additive_id != it.second.additive_id)
-    and not @removed.any(id => has(plan, id))
+fn Model.accepts(self, mix: Mix) -> Bool {
+  pairs_in(mix).all(it => it.first.additive_id != it.second.additive_id)
+    and not @removed.any(id => has(mix, id))
 }
 
 fn Model.standing(self, fluid_id: Str, one_id: Str, other_id: Str) -> List<PlainTest> {
   @tests.filter(it => {
     not it.is_retired
-      and it.plan.fluid_id == fluid_id
-      and has(it.plan, one_id)
-      and has(it.plan, other_id)
+      and it.mix.fluid_id == fluid_id
+      and has(it.mix, one_id)
+      and has(it.mix, other_id)
   })
 }
 
 fn PlainTest.had_enough(self, pair: Pair) -> Bool {
   [pair.first, pair.second].all(planned => {
-    @plan.doses.any(it => it.additive_id == planned.additive_id and it.amount >= planned.amount)
+    @mix.doses.any(it => it.additive_id == planned.additive_id and it.amount >= planned.amount)
   })
 }
 
 fn PlainTest.counts_against(self, pair: Pair) -> Bool {
-  was_same = @plan.doses.has(pair.first) and @plan.doses.has(pair.second)
+  was_same = @mix.doses.has(pair.first) and @mix.doses.has(pair.second)
   @outcome == :failure and (was_same or not @had_enough(pair))
 }
 
@@ -114,7 +115,7 @@ fn Model.verdict(self, pair: Pair, since: Int = 0) -> Verdict {
   var passes =
     jars.filter(it => it.outcome == :pass and it.had_enough(pair) and Int(it.day) >= since)
   if failures == 0 {
-    passes.retain(pass => not jars.any(it => it.counts_against(pairs_in(pass.plan)[0])))
+    passes.retain(pass => not jars.any(it => it.counts_against(pairs_in(pass.mix)[0])))
   }
 
   var verdict = Verdict {
@@ -133,16 +134,16 @@ fn Model.verdict(self, pair: Pair, since: Int = 0) -> Verdict {
 }
 
 fn Model.bench_plan(self, rig: Rig) -> List<PlainJar> {
-  pairs = @mixes.flat_map(mix => pairs_in(mix.recipe.plan)
-    .map(pair => MixPair { mix: mix.recipe.name, pair }))
+  pairs = @mixes.flat_map(saved => pairs_in(saved.recipe.plan)
+    .map(pair => MixPair { mix: saved.recipe.name, pair }))
   plain_plan(rig.cy.send(Server.catalog.list()), pairs, @takings, pair => @verdict(pair).mark)
 }
 
 fn Model.record(edit self, rig: Rig, person: Person, jar: Pair, outcome: Outcome, day: Day) {
-  plan = Plan { fluid_id: jar.fluid_id, doses: [jar.first, jar.second] }
+  mix = Mix { fluid_id: jar.fluid_id, doses: [jar.first, jar.second] }
   reply = client(rig, person).post_call(Server.bench.record(entry(outcome, jar, days[Int(day)])))
-  if is_done(reply.status(), may: person != :cy, is_valid: @accepts(plan)) {
-    @tests.push(PlainTest { author: person, plan, outcome, day })
+  if is_done(reply.status(), may: person != :cy, is_valid: @accepts(mix)) {
+    @tests.push(PlainTest { author: person, mix, outcome, day })
     @takings.retain(it => it.jar != jar and it.jar != jar.swapped())
   }
 }
@@ -151,7 +152,7 @@ fn Model.record(edit self, rig: Rig, person: Person, jar: Pair, outcome: Outcome
 fn Model.take_step(edit self, rig: Rig, step: Step, name: Str) {
   match step {
     :record(person, batch, outcome, day) => {
-      @record(rig, person, pairs_in(plan_of(rig, batch))[0], outcome, day)
+      @record(rig, person, pairs_in(mix_of(rig, batch))[0], outcome, day)
     }
     :retire(person, at) => {
       jar = copy (@tests.get(at) else return)
@@ -167,7 +168,7 @@ fn Model.take_step(edit self, rig: Rig, step: Step, name: Str) {
     :save(person, batch) => {
       recipe = Recipe {
         name: materials.Name.of(name) else panic("it's short"),
-        plan: plan_of(rig, batch),
+        plan: mix_of(rig, batch),
       }
 
       saving = Server.mixes.save(recipe.plan, recipe.name)
@@ -178,18 +179,20 @@ fn Model.take_step(edit self, rig: Rig, step: Step, name: Str) {
       }
     }
     :change(person, at, batch) => {
-      mix = copy (@mixes.get(at) else return)
-      recipe = Recipe { ..mix.recipe, plan: plan_of(rig, batch) }
+      saved = copy (@mixes.get(at) else return)
+      recipe = Recipe { ..saved.recipe, plan: mix_of(rig, batch) }
       reply =
-        client(rig, person).post_call(Server.mixes.update(mix.id, Edit.of(mix.recipe, recipe)))
-      if is_done(reply.status(), may: person == mix.owner, is_valid: @accepts(recipe.plan)) {
+        client(rig, person).post_call(Server.mixes.update(saved.id, Edit.of(saved.recipe, recipe)))
+      if is_done(reply.status(), may: person == saved.owner, is_valid: @accepts(recipe.plan)) {
         @mixes[at].recipe = recipe
       }
     }
     :delete(person, at) => {
-      mix = copy (@mixes.get(at) else return)
-      reply = client(rig, person).post_call(Server.mixes.delete(mix.id, Seen.of(mix.recipe)))
-      if is_done(reply.status(), may: person == mix.owner or person == :lead) { @mixes.remove(at) }
+      saved = copy (@mixes.get(at) else return)
+      reply = client(rig, person).post_call(Server.mixes.delete(saved.id, Seen.of(saved.recipe)))
+      if is_done(reply.status(), may: person == saved.owner or person == :lead) {
+        @mixes.remove(at)
+      }
     }
     :remove(person, stuff) => {
       id = id_of(rig, stuff)
@@ -197,7 +200,7 @@ fn Model.take_step(edit self, rig: Rig, step: Step, name: Str) {
       expect (additive is none) == @removed.has(id)
       reply =
         client(rig, person).post_call(Server.catalog.remove_additive(Seen.of(additive else return)))
-      is_used = @tests.any(it => has(it.plan, id))
+      is_used = @tests.any(it => has(it.mix, id))
         or @mixes.any(it => has(it.recipe.plan, id))
         or @takings.any(it => it.jar.first.additive_id == id or it.jar.second.additive_id == id)
       if is_done(reply.status(), may: person == :lead, is_valid: not is_used) { @removed.push(id) }
@@ -244,16 +247,16 @@ fn is_done(status: Int, may: Bool, is_valid: Bool = true) -> Bool {
 fn Model.expect_mixes(self, rig: Rig) {
   listed = rig.cy.send(Server.mixes.list())
   expect listed.map(it => it.id) == @mixes.map(it => it.id)
-  for i, mix in @mixes {
-    expected = pairs_in(mix.recipe.plan).map(pair => (pair, @verdict(pair)))
-    shown = rig.cy.send(Server.mixes.one(mix.id))
-    expect shown.recipe == mix.recipe
+  for i, saved in @mixes {
+    expected = pairs_in(saved.recipe.plan).map(pair => (pair, @verdict(pair)))
+    shown = rig.cy.send(Server.mixes.one(saved.id))
+    expect shown.recipe == saved.recipe
     expect shown.grid.cells.map(it => (it.pair, it.verdict)) == expected
-    expect rig.cy.send(Server.checking.grid(mix.recipe.plan)) == shown.grid
+    expect rig.cy.send(Server.checking.grid(saved.recipe.plan)) == shown.grid
     for since, day in days {
-      dated = rig.cy.send(Server.checking.grid(mix.recipe.plan, since: time.Date.parse(day)))
+      dated = rig.cy.send(Server.checking.grid(saved.recipe.plan, since: time.Date.parse(day)))
       expect dated.cells.map(it => (it.pair, it.verdict))
-        == pairs_in(mix.recipe.plan).map(pair => (pair, @verdict(pair, since)))
+        == pairs_in(saved.recipe.plan).map(pair => (pair, @verdict(pair, since)))
     }
 
     names = expected.map(it => Text(it.1.mark.name))
@@ -267,12 +270,12 @@ fn Model.expect_mixes(self, rig: Rig) {
 
 fn Model.expect_untested_list(self, rig: Rig) {
   var waiting = List<(Pair, List<Text>)>()
-  for mix in @mixes {
-    for pair in pairs_in(mix.recipe.plan) {
+  for saved in @mixes {
+    for pair in pairs_in(saved.recipe.plan) {
       if @verdict(pair).mark != :untested { continue }
       at = waiting.find_where(it => it.0 == pair or it.0 == pair.swapped()) else waiting.size
       if at == waiting.size { waiting.push((pair, [])) }
-      waiting[at].1.push(mix.recipe.name)
+      waiting[at].1.push(saved.recipe.name)
     }
   }
 

@@ -2,24 +2,13 @@
 // earlier_data.tests has those that were saved before these rules.
 import calls { Edit, Seen }
 import test_tabs { css }
-import extra/data_table { Query }
-import server/members
-import server/saved_state
 import server/scenarios { TestClient, kill, start }
-import server/store
+import ../share/mix { Mix }
 import ../share/pairs { Amount, Dose, Pair }
-import ../share/plans { Plan }
-import ./account { signed_in }
-import ./bench
-import ./bench_plan
 import ./checking
 import ./helpers/rig { dose, entry, on_rig }
 import ./helpers/screens { enter_mix, marks_on }
-import ./main
 import ./mixes { Recipe }
-import ./roles { Role }
-import ./state { Additive, Fluid, Mix, store_options }
-import ./takings
 
 with scenarios, test_tabs
 
@@ -32,11 +21,11 @@ test "a mix is saved or changed only if its percentages total 100 at most, but i
     (glycol, ester) = (rig.add("Glycol", :percent_by_volume), rig.add("Ester", :percent_by_volume))
     full = Recipe {
       name: "Full",
-      plan: Plan { fluid_id: rig.fresh, doses: [dose(glycol, 60), dose(rig.oil, 40)] },
+      plan: Mix { fluid_id: rig.fresh, doses: [dose(glycol, 60), dose(rig.oil, 40)] },
     }
 
     id = rig.cy.send(Server.mixes.save(full.plan, full.name))
-    heavy = Plan { ..full.plan, doses: [dose(glycol, 60), dose(rig.gel, 200)] }
+    heavy = Mix { ..full.plan, doses: [dose(glycol, 60), dose(rig.gel, 200)] }
     _ = rig.cy.send(Server.mixes.save(heavy, "Heavy"))
 
     too_much: List<(List<Dose>, Text)> = [
@@ -45,11 +34,13 @@ test "a mix is saved or changed only if its percentages total 100 at most, but i
     ]
 
     for (doses, total) in too_much {
-      plan = Plan { ..full.plan, doses }
-      expect rig.cy.send(Server.checking.grid(plan)).portions.size == doses.size
-      expect rig.cy.send(Server.mixes.save(plan, "Over")) fails e and e.message == refusal(total)
-      expect rig.cy.send(Server.mixes.update(id, Edit.of(full, Recipe { ..full, plan }))) fails e
-        and e.message == refusal(total)
+      mix = Mix { ..full.plan, doses }
+      expect rig.cy.send(Server.checking.grid(mix)).portions.size == doses.size
+      expect rig.cy.send(Server.mixes.save(mix, "Over")) fails e and e.message == refusal(total)
+      expect rig.cy.send(Server.mixes.update(id, Edit.of(full, Recipe {
+        ..full,
+        plan: mix,
+      }))) fails e and e.message == refusal(total)
     }
 
     expect rig.cy.send(Server.mixes.list()).map(it => it.name) == ["Full", "Heavy"]

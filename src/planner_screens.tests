@@ -187,7 +187,7 @@ fn attributes(tab: BrowserTab, selector: Str, names: [Str]) -> List<Text> {
   names.map(name => tab.attribute(css("figure {selector}"), name) else "missing")
 }
 
-test "the drawing places the plan and the tests that stand, and shades each mark's area" {
+test "the drawing places the planned pair and the tests that stand, and shades each mark's area" {
   on_rig(rig => {
     _ = rig.record(:pass, rig.gel_and_lime(30, 2).swapped())
     _ = rig.record(:failure, rig.gel_and_lime(20, 6))
@@ -201,7 +201,7 @@ test "the drawing places the plan and the tests that stand, and shades each mark
     // The plot is 400 by 200, so a pound of gel is 10 across and a kilogram of lime is 25 up.
     expect tab.texts(css("figure text"))
       == ["0", "20", "40", "Gel, lb/bbl →", "4", "8", "↑ Lime, kg/m³"]
-    expect attributes(tab, ".plan", ["cx", "cy"]) == ["100", "75"]
+    expect attributes(tab, ".planned", ["cx", "cy"]) == ["100", "75"]
     expect attributes(tab, ".pass.disputed", ["cx", "cy"]) == ["300", "150"]
     expect attributes(tab, ".pass:not(.disputed)", ["cx", "cy"]) == ["120", "125"]
     expect attributes(tab, ".failure", ["d"])[0].starts_with("M200 50m")

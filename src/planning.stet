@@ -4,7 +4,7 @@ part planning_lemmas
 
 import ../share/pairs { Dose, Pair }
 import ./checking
-import ./state { Mix, State, Taking }
+import ./state { SavedMix, State, Taking }
 
 // An untested pair, and the name of the saved mix that has it.
 data Need { pair: Pair, mix: Text }
@@ -107,29 +107,29 @@ fn groups_in(db: State, only: GroupKey?) -> Map<GroupKey, Group> {
   }
 
   mixes = db.mixes.all().values()
-  for done, mix in mixes {
+  for done, saved in mixes {
     invariant if is_valid(db) { are_true_groups(db, groups) }
     invariant if is_valid(db) and only is none {
       every i in 0..done { has_needs_of(db, groups, mixes[i]) }
     }
 
-    add_mix(edit groups, db, mix, only)
+    add_mix(edit groups, db, saved, only)
   }
 
   groups
 }
 
-fn add_mix(edit groups: Map<GroupKey, Group>, db: State, mix: Mix, only: GroupKey?) {
-  spec is_saved = mix.plan.has_each_additive_once()
-    and any row in db.mixes.entries() { identical(row.1, mix) }
+fn add_mix(edit groups: Map<GroupKey, Group>, db: State, saved: SavedMix, only: GroupKey?) {
+  spec is_saved = saved.mix.has_each_additive_once()
+    and any row in db.mixes.entries() { identical(row.1, saved) }
   claim if is_saved and are_true_groups(db, old groups) { are_true_groups(db, groups) }
   claim every need: Need {
     if is_gathered(old groups, need) { is_gathered(groups, need) }
   }
 
-  claim if only is none { has_needs_of(db, groups, mix) }
+  claim if only is none { has_needs_of(db, groups, saved) }
 
-  pairs = mix.plan.pairs().map(it => it.in_order())
+  pairs = saved.mix.pairs().map(it => it.in_order())
   for done, pair in pairs {
     invariant if is_saved and are_true_groups(db, old groups) { are_true_groups(db, groups) }
     invariant every need: Need {
@@ -137,29 +137,29 @@ fn add_mix(edit groups: Map<GroupKey, Group>, db: State, mix: Mix, only: GroupKe
     }
 
     invariant every i in 0..done {
-      if only is none and is_need_of(db, mix, pairs[i]) {
-        is_gathered(groups, Need { pair: pairs[i], mix: mix.name })
+      if only is none and is_need_of(db, saved, pairs[i]) {
+        is_gathered(groups, Need { pair: pairs[i], mix: saved.name })
       }
     }
 
-    if is_in(pair, only) { add_pair(edit groups, db, pair, mix) }
+    if is_in(pair, only) { add_pair(edit groups, db, pair, saved) }
   }
 }
 
-fn add_pair(edit groups: Map<GroupKey, Group>, db: State, pair: Pair, mix: Mix) {
-  spec added = Need { pair, mix: mix.name }
-  claim if is_need_of(db, mix, pair) { is_gathered(groups, added) }
+fn add_pair(edit groups: Map<GroupKey, Group>, db: State, pair: Pair, saved: SavedMix) {
+  spec added = Need { pair, mix: saved.name }
+  claim if is_need_of(db, saved, pair) { is_gathered(groups, added) }
   claim every need: Need {
     if is_gathered(old groups, need) { is_gathered(groups, need) }
   }
 
-  claim if are_true_groups(db, old groups) and is_saved_pair(db, mix, pair) {
+  claim if are_true_groups(db, old groups) and is_saved_pair(db, saved, pair) {
     are_true_groups(db, groups)
   }
 
   match checking.verdict_on(db, pair).mark {
     :untested =>
-      groups.get_or_insert(group_key(pair), Group {}).needs.push(Need { pair, mix: mix.name })
+      groups.get_or_insert(group_key(pair), Group {}).needs.push(Need { pair, mix: saved.name })
     :passed => groups.get_or_insert(group_key(pair), Group {}).passed.push(pair)
     :failed | :disputed => {}
   }

@@ -5,17 +5,17 @@ import ./mix_claims { has_failure, has_pass, waits_on }
 import ./plan_claims { is_true_jar, may_serve, serves_every_need, would_cover }
 import ./validity { is_valid }
 
-spec fn is_need_of(db: State, mix: Mix, pair: Pair) -> Bool {
+spec fn is_need_of(db: State, saved: SavedMix, pair: Pair) -> Bool {
   pair.first.additive_id < pair.second.additive_id
-    and (mix.plan.has_pair(pair) or mix.plan.has_pair(pair.swapped()))
+    and (saved.mix.has_pair(pair) or saved.mix.has_pair(pair.swapped()))
     and not has_pass(db, pair, since: none)
     and not has_failure(db, pair)
 }
 
-spec fn is_saved_pair(db: State, mix: Mix, pair: Pair) -> Bool {
+spec fn is_saved_pair(db: State, saved: SavedMix, pair: Pair) -> Bool {
   pair.first.additive_id < pair.second.additive_id
-    and (mix.plan.has_pair(pair) or mix.plan.has_pair(pair.swapped()))
-    and any row in db.mixes.entries() { identical(row.1, mix) }
+    and (saved.mix.has_pair(pair) or saved.mix.has_pair(pair.swapped()))
+    and any row in db.mixes.entries() { identical(row.1, saved) }
 }
 
 spec fn is_true_need(db: State, need: Need) -> Bool {
@@ -40,9 +40,9 @@ spec fn is_gathered(groups: Map<GroupKey, Group>, need: Need) -> Bool {
   groups.get(group_key(need.pair)) is some(group) and group.needs.has(need)
 }
 
-spec fn has_needs_of(db: State, groups: Map<GroupKey, Group>, mix: Mix) -> Bool {
+spec fn has_needs_of(db: State, groups: Map<GroupKey, Group>, saved: SavedMix) -> Bool {
   every pair: Pair {
-    if is_need_of(db, mix, pair) { is_gathered(groups, Need { pair, mix: mix.name }) }
+    if is_need_of(db, saved, pair) { is_gathered(groups, Need { pair, mix: saved.name }) }
   }
 }
 

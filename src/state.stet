@@ -7,11 +7,11 @@ import server/store
 import ../share/catalog_names
 import ../share/marks { Finding, Outcome, is_old }
 import ../share/materials { Name, Purpose, Unit }
+import ../share/mix { Mix }
 import ../share/pairs { Pair }
-import ../share/plans { Plan }
 import ./roles { Role }
 import ./state_rules
-import ./validity { is_valid, is_valid_pair, is_valid_plan, is_valid_taking }
+import ./validity { is_valid, is_valid_pair, is_valid_mix, is_valid_taking }
 
 // A form shows the message that follows each `where`.
 pub type UserName = Text
@@ -98,16 +98,18 @@ pub fn pair_key(one_id: Str, other_id: Str) -> (Text, Text) {
   if one_id <= other_id { (one_id, other_id) } else { (other_id, one_id) }
 }
 
-pub data Mix { name: Name, plan: Plan, owner_id: Text, saved_at: Moment }
+pub data SavedMix { name: Name, mix: Mix, owner_id: Text, saved_at: Moment }
 
-spec fn Mix.uses(self, id: Str) -> Bool {
-  @plan.fluid_id == id or any dose in @plan.doses { dose.additive_id == id }
+pub SavedMix is store.Row { mix as "plan" }  // That's its name on disk.
+
+spec fn SavedMix.uses(self, id: Str) -> Bool {
+  @mix.fluid_id == id or any dose in @mix.doses { dose.additive_id == id }
 }
 
 pub data MixIndexes { owner: store.Index<Text>, material: store.Index<Text> }
 
-pub MixIndexes is store.Indexes<Text, Mix> {
-  fn add_keys(edit self, _id: Text, saved: Mix) {
+pub MixIndexes is store.Indexes<Text, SavedMix> {
+  fn add_keys(edit self, _id: Text, saved: SavedMix) {
     claim every id: Text {
       @material.has(id) == ((old @material).has(id) or saved.uses(id))
     }
@@ -117,8 +119,8 @@ pub MixIndexes is store.Indexes<Text, Mix> {
     }
 
     @owner.add(saved.owner_id)
-    @material.add(saved.plan.fluid_id)
-    for dose in saved.plan.doses { @material.add(dose.additive_id) }
+    @material.add(saved.mix.fluid_id)
+    for dose in saved.mix.doses { @material.add(dose.additive_id) }
   }
 }
 
@@ -157,7 +159,7 @@ pub type State {
   pub names: store.Table<Text, UserName, store.InMemory, NameIndexes> = store.Table(),
   pub additives: store.Table<Text, Additive, store.InMemory, AdditiveIndexes> = store.Table(),
   pub fluids: store.Table<Text, Fluid, store.InMemory, FluidIndexes> = store.Table(),
-  pub mixes: store.Table<Text, Mix, store.InMemory, MixIndexes> = store.Table(),
+  pub mixes: store.Table<Text, SavedMix, store.InMemory, MixIndexes> = store.Table(),
 
   // By number, from 1.
   pub tests: store.Table<Int, BenchTest, store.InMemory, TestIndexes> = store.Table(),
@@ -338,7 +340,7 @@ pub State is saved_state.Stored {
 
     prove every id: Text {
       if checks.have_passed() and before.mixes.row(id) is none {
-        if after.mixes.row(id) is some(saved) { is_valid_plan(after, saved.plan) }
+        if after.mixes.row(id) is some(saved) { is_valid_mix(after, saved.mix) }
       }
     }
 

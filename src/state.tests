@@ -23,9 +23,9 @@ fn failure_by(author_id: Str, retired_by: Str? = none) -> BenchTest {
   }
 }
 
-fn mix_of(owner_id: Str, name: Name = "Spud mud") -> Mix {
-  plan = Plan { fluid_id: "fresh", doses: [dose("gel", 20), dose("lime", 4)] }
-  Mix { name, plan, owner_id, saved_at: Moment.epoch() }
+fn mix_of(owner_id: Str, name: Name = "Spud mud") -> SavedMix {
+  mix = Mix { fluid_id: "fresh", doses: [dose("gel", 20), dose("lime", 4)] }
+  SavedMix { name, mix, owner_id, saved_at: Moment.epoch() }
 }
 
 // Ann has recorded two failures, and retired the second. Cy has saved a mix.
@@ -169,11 +169,11 @@ test "a mix is its owner's, though a lead can delete it" {
 
 test "a mix is made from the catalog, and nothing in use leaves it" {
   good = mix_of("cy")
-  plan = each(
-    Plan { ..good.plan, fluid_id: "x" },
-    Plan { ..good.plan, doses: [dose("gel", 1), dose("x", 1)] },
+  mix = each(
+    Mix { ..good.mix, fluid_id: "x" },
+    Mix { ..good.mix, doses: [dose("gel", 1), dose("x", 1)] },
   )
-  expect broken_by("cy", :crew, db => db.mixes.put("new", Mix { ..good, plan }))
+  expect broken_by("cy", :crew, db => db.mixes.put("new", SavedMix { ..good, mix }))
     == "a mix is made from the catalog"
 
   rule = "nothing in use leaves the catalog"
@@ -231,7 +231,7 @@ fn wide_state() -> State {
 }
 
 fn mixing(doses: [Dose]) -> Text? {
-  saved = Mix { ..mix_of("cy"), plan: Plan { fluid_id: "fresh", doses } }
+  saved = SavedMix { ..mix_of("cy"), mix: Mix { fluid_id: "fresh", doses } }
   broken_from(wide_state(), "cy", :crew, db => db.mixes.put(each("spud", "new"), saved))
 }
 
@@ -258,7 +258,7 @@ test "a percentage is at most 100, in a test or in a mix" {
 
   var mixed = wide_state()
   doses: List<Dose> = [saved.pair.first, saved.pair.second]
-  mixed.mixes.put("new", Mix { ..mix_of("cy"), plan: Plan { fluid_id: "fresh", doses } })
+  mixed.mixes.put("new", SavedMix { ..mix_of("cy"), mix: Mix { fluid_id: "fresh", doses } })
   expect state_rules.percentages_are_possible(State {}, mixed) == (expected is none)
   expect mixing(doses) == expected.map(_ => Text("a mix isn't saved with over 100 percent in all"))
 }
@@ -289,9 +289,9 @@ test "a new test hasn't over 100 percent in all, though one that already has can
   expect broken_from(before, "ann", :engineer, db => db.tests.put(3, retired)) is none
 }
 
-fn with_oil(oil: Amount) -> Mix {
+fn with_oil(oil: Amount) -> SavedMix {
   doses: List<Dose> = [dose("0", 60), dose("gel", 200), dose("oil", oil)]
-  Mix { ..mix_of("cy"), plan: Plan { fluid_id: "fresh", doses } }
+  SavedMix { ..mix_of("cy"), mix: Mix { fluid_id: "fresh", doses } }
 }
 
 test "nobody has more than 100 saved mixes" {

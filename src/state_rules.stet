@@ -72,7 +72,7 @@ fn uses_additive(db: State, id: Str) -> Bool {
   db.tests.all().values().any(it => {
     it.pair.first.additive_id == id or it.pair.second.additive_id == id
   })
-    or db.mixes.all().values().any(it => it.plan.doses.any(dose => dose.additive_id == id))
+    or db.mixes.all().values().any(it => it.mix.doses.any(dose => dose.additive_id == id))
     or db.takings.all().values().any(it => {
       it.jar.first.additive_id == id or it.jar.second.additive_id == id
     })
@@ -80,7 +80,7 @@ fn uses_additive(db: State, id: Str) -> Bool {
 
 fn uses_fluid(db: State, id: Str) -> Bool {
   db.tests.all().values().any(it => it.pair.fluid_id == id)
-    or db.mixes.all().values().any(it => it.plan.fluid_id == id)
+    or db.mixes.all().values().any(it => it.mix.fluid_id == id)
     or db.takings.all().values().any(it => it.jar.fluid_id == id)
 }
 
@@ -155,10 +155,10 @@ pub fn only_owners_change_mixes(before: State, after: State, tx: Tx) -> Bool {
 pub fn mixes_use_the_catalog(before: State, after: State) -> Bool {
   after.mixes.all_new_values(
     before.mixes,
-    saved => saved.plan,
-    plan => {
-      after.fluids.has(plan.fluid_id)
-        and plan.doses.all(dose => after.additives.has(dose.additive_id))
+    saved => saved.mix,
+    mix => {
+      after.fluids.has(mix.fluid_id)
+        and mix.doses.all(dose => after.additives.has(dose.additive_id))
     },
   )
 }
@@ -166,8 +166,8 @@ pub fn mixes_use_the_catalog(before: State, after: State) -> Bool {
 pub fn mixes_have_2_to_20_additives(before: State, after: State) -> Bool {
   after.mixes.all_new_values(
     before.mixes,
-    saved => saved.plan,
-    plan => 2 <= plan.doses.size <= 20 and not has_repeat(plan.doses),
+    saved => saved.mix,
+    mix => 2 <= mix.doses.size <= 20 and not has_repeat(mix.doses),
   )
 }
 
@@ -272,8 +272,8 @@ pub fn percentages_are_possible(before: State, after: State) -> Bool {
   )
     and after.mixes.all_new_values(
       before.mixes,
-      saved => saved.plan,
-      plan => not plan.doses.any(dose => is_over_100_percent(after, dose)),
+      saved => saved.mix,
+      mix => not mix.doses.any(dose => is_over_100_percent(after, dose)),
     )
 }
 
@@ -284,7 +284,7 @@ fn is_over_100_percent(db: State, dose: Dose) -> Bool {
 pub fn percentages_total_100_at_most(before: State, after: State) -> Bool {
   after.mixes.all_changes(before.mixes, (_, _, now) => {
     saved = now else return true
-    saved.plan.doses.sum(dose => thousandths_of_a_percent(after, dose)) <= 100_000
+    saved.mix.doses.sum(dose => thousandths_of_a_percent(after, dose)) <= 100_000
   })
 }
 

@@ -1,8 +1,8 @@
 // What's true of all the saved rows at once. state.stet proves that every change keeps it true, and
 // that the server doesn't start on rows that break it, so a claim about a reply can rest on it.
 import ../share/mark_claims { is_two_additives }
+import ../share/mix { Mix }
 import ../share/pairs { Dose, Pair }
-import ../share/plans { Plan }
 import ./state { JarKey, State }
 
 spec fn is_valid_dose(db: State, dose: Dose) -> Bool {
@@ -17,16 +17,16 @@ pub spec fn is_valid_pair(db: State, pair: Pair) -> Bool {
     and is_valid_dose(db, pair.second)
 }
 
-pub spec fn is_valid_plan(db: State, plan: Plan) -> Bool {
-  2 <= plan.doses.size <= 20
-    and plan.has_each_additive_once()
-    and db.fluids.row(plan.fluid_id) is not none
-    and every dose in plan.doses { is_valid_dose(db, dose) }
+pub spec fn is_valid_mix(db: State, mix: Mix) -> Bool {
+  2 <= mix.doses.size <= 20
+    and mix.has_each_additive_once()
+    and db.fluids.row(mix.fluid_id) is not none
+    and every dose in mix.doses { is_valid_dose(db, dose) }
 }
 
 // An earlier release saved mixes whose percentages total over 100, so those are still valid.
-pub spec fn is_savable_plan(db: State, plan: Plan) -> Bool {
-  is_valid_plan(db, plan) and plan.doses.sum(dose => thousandths_of_a_percent(db, dose)) <= 100_000
+pub spec fn is_savable_mix(db: State, mix: Mix) -> Bool {
+  is_valid_mix(db, mix) and mix.doses.sum(dose => thousandths_of_a_percent(db, dose)) <= 100_000
 }
 
 // The same goes for its tests.
@@ -55,7 +55,7 @@ pub spec fn is_valid(db: State) -> Bool {
     if db.tests.row(number) is some(saved) { is_valid_pair(db, saved.pair) }
   })
     and (every id: Text {
-      if db.mixes.row(id) is some(saved) { is_valid_plan(db, saved.plan) }
+      if db.mixes.row(id) is some(saved) { is_valid_mix(db, saved.mix) }
     })
     and every key: JarKey {
       if db.takings.row(key) is some(saved) { is_valid_taking(db, key, saved.jar) }

@@ -8,7 +8,7 @@ rect, .key { --shade: color-mix(in srgb, var(--edge) 24%, var(--background)) }
 rect { fill: var(--shade); shape-rendering: crispEdges }
 
 .axes { fill: none; stroke: var(--input) }
-.plan { fill: none; stroke: var(--foreground); stroke-width: 2 }
+.planned { fill: none; stroke: var(--foreground); stroke-width: 2 }
 .pass { fill: var(--success) }
 .pass.disputed { fill: var(--warning) }
 .failure { stroke: var(--destructive); stroke-width: 3; stroke-linecap: round }

@@ -1,4 +1,4 @@
-// A drawing of a pair's tests by their amounts, shaded by the mark that a plan would get at each
+// A drawing of a pair's tests by their amounts, shaded by the mark that a pair would get at each
 // point.
 import ../../share/marks { Mark }
 import ../../share/materials { Additive }
@@ -56,8 +56,8 @@ view Axes(limits: Point, first: Additive, second: Additive) {
 
 // Failures are drawn last, so that a pass at the same amounts can't cover one.
 view Markers(plot: Plot) {
-  if plot.plan is some(at) {
-    <circle class="plan" cx="{at.x}" cy="{height - at.y}" r="11"/>
+  if plot.planned is some(at) {
+    <circle class="planned" cx="{at.x}" cy="{height - at.y}" r="11"/>
   }
   for i, at in plot.passes key i {
     <circle class="pass" cx="{at.x}" cy="{height - at.y}" r="5"/>

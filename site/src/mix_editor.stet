@@ -3,7 +3,7 @@ import icons { Icon }
 import text_search
 import widgets/combobox { Combobox }
 import ../../share/materials { Additive, Catalog }
-import ../../share/plans { max_additives }
+import ../../share/mix { max_additives }
 import ./offers { Offer }
 import ./sketch { Line, Sketch }
 import ./typed_amount { TypedAmount }

@@ -1,8 +1,8 @@
 // A mix's overall answer, and the grid of its pairs.
 import locale
+import ../../share/grids { Cell, Grid, Tally, tally }
 import ../../share/marks { Mark, Verdict }
 import ../../share/materials { Portion }
-import ../../share/plans { Cell, Grid, Tally, tally }
 import ./mark_badges { MarkBadge, MarkIcon }
 import ./pair_sheet { EvidenceSheet }
 import ./paper { Part, PartNumber, parts_of, places_for }

@@ -2,8 +2,8 @@
 import icons { Icon }
 import locale
 import extra/data_table { DataTable, FilterOption }
+import ../../share/grids { Tally }
 import ../../share/marks { Mark }
-import ../../share/plans { Tally }
 import ../../src/mixes { ListedMix }
 import ./layout { Shell }
 import ./mark_badges { MarkBadge }

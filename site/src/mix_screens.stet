@@ -6,7 +6,7 @@ import router
 import widgets/dialog
 import ../../share/materials { Name }
 import ../../src/catalog
-import ../../src/mixes { Mix, Recipe }
+import ../../src/mixes { ShownMix, Recipe }
 import ./layout { Field, Shell }
 import ./mix_grid { PairGrid, Summary }
 import ./save_mix { SaveMixButton }
@@ -43,7 +43,7 @@ view MixScreen(id: Text) at "/mixes/{id}" in Shell {
   <PairGrid grid={@saved.grid}/>
 }
 
-view DeleteButton(saved: Mix) {
+view DeleteButton(saved: ShownMix) {
   live decision = calls.deciding_on(saved.recipe)
 
   <button
@@ -80,11 +80,11 @@ view ChangeMixScreen(
   action save(name: Name) {
     skip if running
 
-    plan = @mix.plan() else return
+    changed = @mix.whole() else return
     began_as = recipe_of(old_name, old_mix) else fail calls.invalid(
       "This link is incomplete. Save this as a new mix, or cancel and start again."
     )
-    _ = await Server.mixes.update(id, Edit.of(began_as, Recipe { name, plan }))
+    _ = await Server.mixes.update(id, Edit.of(began_as, Recipe { name, plan: changed }))
     router.replace("/mixes/{id}")
   }
 
@@ -96,11 +96,11 @@ view ChangeMixScreen(
     </form>
     <button class="ghost end" on.click={router.replace("/mixes/{id}")}>"Cancel"</button>
     <SaveMixButton label="Save as new" sketch={@mix}/>
-    <button class="primary" form="change" disabled={@mix.plan() is none}>"Save changes"</button>
+    <button class="primary" form="change" disabled={@mix.whole() is none}>"Save changes"</button>
   </div>
   <Workbench stock={@stock} sketch={edit @mix}/>
 }
 
 fn recipe_of(name: Str, sketch: Sketch) -> Recipe? {
-  Recipe { name: try Name.of(name), plan: try sketch.plan() }
+  Recipe { name: try Name.of(name), plan: try sketch.whole() }
 }

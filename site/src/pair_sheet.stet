@@ -4,9 +4,9 @@ import locale
 import router
 import time
 import widgets/dialog
+import ../../share/grids { Cell }
 import ../../share/marks { Bearing, Failures }
 import ../../share/materials { Additive, Fluid, Portion }
-import ../../share/plans { Cell }
 import ../../src/account
 import ../../src/bench { Report }
 import ./amount_map { AmountMap }

@@ -27,15 +27,15 @@ spec fn place_of(report: Report, first: Additive, second: Additive, limits: Poin
 
 spec fn is_in_line(one: Point, other: Point) -> Bool { one.x == other.x or one.y == other.y }
 
-spec fn stands_for(report: Report, first: Additive, second: Additive, plan: Pair) -> Bool {
+spec fn stands_for(report: Report, first: Additive, second: Additive, planned: Pair) -> Bool {
   report.retirement is none
-    and report.fluid.id == plan.fluid_id
+    and report.fluid.id == planned.fluid_id
     and first.id != second.id
-    and (plan.first.additive_id, plan.second.additive_id) == (first.id, second.id)
-    and finding_of(report).pair.has_same_additives(plan)
+    and (planned.first.additive_id, planned.second.additive_id) == (first.id, second.id)
+    and finding_of(report).pair.has_same_additives(planned)
 }
 
-// `tried` is any plan that's within the axes, and not only the one that's drawn.
+// `tried` is any pair that's within the axes, and not only the one that's drawn.
 pub proof fn the_shading_agrees_with_the_marks(
   tests: [Report],
   first: Additive,

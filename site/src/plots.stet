@@ -22,24 +22,24 @@ pub data Plot {
   passes: List<Point>,
   disputed_passes: List<Point>,
   failures: List<Point>,
-  plan: Point?,
+  planned: Point?,
 }
 
 pub fn plot_of(tests: [Report], first: Additive, second: Additive, planned: Pair?) -> Plot {
-  // So the claims about the shading are about the plan that's drawn, too.
+  // So the claims about the shading are about the pair that's drawn, too.
   claim if planned is some(pair) {
     spec point = amounts(pair.first.amount, pair.second.amount)
     point.x < result.limits.x
       and point.y < result.limits.y
-      and result.plan == place(point, result.limits)
+      and result.planned == place(point, result.limits)
   }
 
   passes = points_of(passes_in(tests, are_disputed: false), first, second)
   disputed_passes = points_of(passes_in(tests, are_disputed: true), first, second)
   failures = points_of(tests.filter(it => it.outcome == :failure), first, second)
-  plan = planned.map(pair => amounts(pair.first.amount, pair.second.amount))
+  planned_point = planned.map(pair => amounts(pair.first.amount, pair.second.amount))
   var all = passes + disputed_passes + failures
-  if plan is some(point) { all.push(point) }
+  if planned_point is some(point) { all.push(point) }
 
   limits = Point { x: axis_end(all.map(it => it.x)), y: axis_end(all.map(it => it.y)) }
   Plot {
@@ -47,7 +47,7 @@ pub fn plot_of(tests: [Report], first: Additive, second: Additive, planned: Pair
     passes: passes.map(it => place(it, limits)),
     disputed_passes: disputed_passes.map(it => place(it, limits)),
     failures: failures.map(it => place(it, limits)),
-    plan: plan.map(it => place(it, limits)),
+    planned: planned_point.map(it => place(it, limits)),
   }
 }
 
@@ -91,7 +91,7 @@ pub fn place(point: Point, limits: Point) -> Point {
   Point { x: point.x * width / limits.x, y: point.y * height / limits.y }
 }
 
-// No failure counts against a plan that's below and to the left of this.
+// No failure counts against a pair that's below and to the left of this.
 fn Plot.clear_corner(self) -> Point {
   Point {
     x: @failures.map(it => it.x).min() else width,

@@ -9,14 +9,14 @@ import ./sketch { Sketch }
 pub view SaveMixButton(label: Str, sketch: Sketch, ...button) {
   var is_naming = false
 
-  <button type="button" disabled={sketch.plan() is none} on.click={@is_naming = true} ...>
+  <button type="button" disabled={sketch.whole() is none} on.click={@is_naming = true} ...>
     <Icon name={icons.bookmark}/>{label}
   </button>
-  if @is_naming and sketch.plan() is some(plan) {
+  if @is_naming and sketch.whole() is some(mix) {
     <dialog.Dialog aria-label="Save this mix" on.close={@is_naming = false}>
       <form
         on.submit={
-          id = await Server.mixes.save(plan, form)
+          id = await Server.mixes.save(mix, form)
           router.push("/mixes/{id}")
         }
       >

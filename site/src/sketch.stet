@@ -1,6 +1,6 @@
 // A mix or a pair that may be only half entered, in a form that fits in an address.
+import ../../share/mix { Mix }
 import ../../share/pairs { Dose }
-import ../../share/plans { Plan }
 import ./typed_amount { TypedAmount }
 
 pub data Line { key additive_id: Text, amount: TypedAmount? = none }
@@ -23,14 +23,14 @@ pub fn Sketch.has(self, additive_id: Str) -> Bool {
 }
 
 // This is none until the sketch is whole, so a line with no amount can't drop out of a check.
-pub fn Sketch.plan(self) -> Plan? {
+pub fn Sketch.whole(self) -> Mix? {
   claim (result is not none)
     == (not @fluid_id.is_empty()
       and @lines.size >= 2
       and every line in @lines { line.amount is not none })
-  claim if result is some(plan) {
-    plan.fluid_id == @fluid_id and plan.doses.size == @lines.size and every i, line in @lines {
-      plan.doses[i].additive_id == line.additive_id and line.amount?.value == plan.doses[i].amount
+  claim if result is some(mix) {
+    mix.fluid_id == @fluid_id and mix.doses.size == @lines.size and every i, line in @lines {
+      mix.doses[i].additive_id == line.additive_id and line.amount?.value == mix.doses[i].amount
     }
   }
 
@@ -40,7 +40,7 @@ pub fn Sketch.plan(self) -> Plan? {
     doses.push(Dose { additive_id: line.additive_id, amount: try line.amount?.value })
   }
 
-  Plan { fluid_id: @fluid_id, doses }
+  Mix { fluid_id: @fluid_id, doses }
 }
 
 pub Sketch is Shown {

@@ -1,9 +1,9 @@
 // A mix's fields, beside a grid that follows them.
 import calls
 import ../../share/dates { FullDate }
-import ../../share/materials { Catalog }
 import ../../share/marks { Mark }
-import ../../share/plans { Plan }
+import ../../share/materials { Catalog }
+import ../../share/mix { Mix }
 import ../../src/checking
 import ./mark_badges { MarkBadge }
 import ./mix_editor { MixEditor }
@@ -36,12 +36,12 @@ pub view Workbench(
 // While the mix is being changed, the last grid stays, faded, so that the screen doesn't jump. Its
 // summary goes at once, so that it can't be taken for the new mix's.
 view Answer(sketch: Sketch, since: FullDate?) {
-  live whole = sketch.plan()
+  live whole = sketch.whole()
   live last_whole = calls.keep_previous(@whole)
 
-  if sketch.lines.size >= 2 and @last_whole.value is some(plan) {
-    <CheckedPlan
-      plan={plan}
+  if sketch.lines.size >= 2 and @last_whole.value is some(mix) {
+    <CheckedMix
+      mix={mix}
       since={since}
       missing={if @whole is none { next_step(sketch) } else { none }}
     />
@@ -51,8 +51,8 @@ view Answer(sketch: Sketch, since: FullDate?) {
   }
 }
 
-view CheckedPlan(plan: Plan, since: FullDate?, missing: Text?) {
-  live checked = Server.checking.grid(plan, since)
+view CheckedMix(mix: Mix, since: FullDate?, missing: Text?) {
+  live checked = Server.checking.grid(mix, since)
   live last = calls.keep_previous(@checked)
   live is_outdated = missing is not none or @last.is_stale
 

@@ -5,7 +5,7 @@ import server/scenarios { start }
 import server/store
 import ../main
 import ../roles { Role }
-import ../state { Additive, BenchTest, Fluid, Mix, store_options }
+import ../state { Additive, BenchTest, Fluid, SavedMix, store_options }
 
 // These tables have no indexes and no rules, so they take any row. There are no takings, as there
 // weren't before the Bench screen.
@@ -13,7 +13,7 @@ pub data EarlierState {
   names: store.Table<Text, Text> = store.Table(),
   additives: store.Table<Text, Additive> = store.Table(),
   fluids: store.Table<Text, Fluid> = store.Table(),
-  mixes: store.Table<Text, Mix> = store.Table(),
+  mixes: store.Table<Text, SavedMix> = store.Table(),
   tests: store.Table<Int, BenchTest> = store.Table(),
 }
 
@@ -57,7 +57,10 @@ fn either_release(people: [Member], fill: fn(edit EarlierState, Str)) -> u8 {
   person = people.first_where(it => email_of(it) == email) else return main.main()
   add_member(person, (state, id) => {
     if person == people[0] { fill(edit state, id) }
-  }) catch e { panic("the earlier release failed: {e}") }
+  }) catch e {
+    panic("the earlier release failed: {e}")
+  }
+
   0
 }
 

@@ -5,8 +5,8 @@ import extra/data_table { Query }
 import server/scenarios { TestClient }
 import ../../share/marks { Outcome }
 import ../../share/materials { Name, Unit }
+import ../../share/mix { Mix }
 import ../../share/pairs { Amount, Dose, Pair, amount_text }
-import ../../share/plans { Plan }
 import ../account { joined, signed_in }
 import ../bench { Entry }
 import ../bench_plan { ListedJar }
@@ -115,8 +115,8 @@ pub const four_additives = [("Gel", "20"), ("Lime", "4"), ("Oil", "3"), ("Salt",
 // ## Cy's mixes, and the bench plan
 
 pub fn Rig.save(self, name: Name, pair: Pair) {
-  plan = Plan { fluid_id: pair.fluid_id, doses: [pair.first, pair.second] }
-  _ = @cy.send(Server.mixes.save(plan, name))
+  mix = Mix { fluid_id: pair.fluid_id, doses: [pair.first, pair.second] }
+  _ = @cy.send(Server.mixes.save(mix, name))
 }
 
 pub fn Rig.delete(self, name: Str) {
