@@ -2,8 +2,8 @@
 import calls { Edit }
 import error
 import server/backend { Password, Session, User }
-import ../share/catalog_names
 import ../share/joining { anyone_may_join }
+import ../share/name_matching
 import ./access
 import ./account_mail
 import ./roles { Role }
@@ -18,7 +18,7 @@ fn own_name(db: State, user: User) -> UserName {
 }
 
 pub fn is_taken(db: State, name: Str) -> Bool {
-  db.names.count_by(it => it.name, catalog_names.key(name)) > 0
+  db.names.count_by(it => it.name, name_matching.key(name)) > 0
 }
 
 // People judge a test by its author, so nobody may pass as someone else. Anyone can keep or respell
@@ -28,7 +28,7 @@ pub fn set_name(edit db: State, user_id: Str, name: UserName) {
     any id: Text {
       id != user_id
         and (old db).names.row(id) is some(other)
-        and catalog_names.key(other) == catalog_names.key(name)
+        and name_matching.key(other) == name_matching.key(name)
     }
   } else {
     db.names.row(user_id) == name
@@ -36,7 +36,7 @@ pub fn set_name(edit db: State, user_id: Str, name: UserName) {
 
   claim db.names.differs_only_at((old db).names, user_id)
 
-  is_own = db.names.get(user_id) is some(own) and not catalog_names.differ(own, name)
+  is_own = db.names.get(user_id) is some(own) and not name_matching.differ(own, name)
   if not is_own and is_taken(db, name) {
     fail error.bad_request("Someone else already has that name.")
   }

@@ -1,5 +1,6 @@
-// The untested pairs that saved mixes are waiting on.
-part backlog_claims
+// The untested list, of the pairs that saved mixes are waiting on. This file keeps its name, since
+// that's part of its call's address.
+part untested_claims
 
 import text_search
 import extra/data_table { Query, ServerPage, Sort }
@@ -16,10 +17,10 @@ import ./validity { is_valid }
 pub data Jar { fluid: Fluid, first: Portion, second: Portion, mixes: List<Text> }
 
 // `size` counts the jars before any search or filter.
-pub data Backlog { size: Int, page: ServerPage<Jar> }
+pub data UntestedList { size: Int, page: ServerPage<Jar> }
 
 // One member's mixes can need 19,000 jars, so only a page of them is ever made and sent.
-export query list(_: User, db: State, query: Query) -> Backlog {
+export query list(_: User, db: State, query: Query) -> UntestedList {
   claim if is_valid(db) { succeeds and result.size == all_needs(db).size }
   claim if is_valid(db) {
     succeeds and every jar in result.page.rows { all_needs(db).has((jar.pair(), jar.mixes)) }
@@ -57,7 +58,7 @@ export query list(_: User, db: State, query: Query) -> Backlog {
   start = min(query.offset(), places.size)
   shown = places[start..min(start + query.limit(), places.size)]
   rows = shown.map(at => jar_for(db, needs[at].0, needs[at].1))
-  Backlog { size: needs.size, page: ServerPage { rows, total: places.size, query } }
+  UntestedList { size: needs.size, page: ServerPage { rows, total: places.size, query } }
 }
 
 // An untested pair, and the names of the mixes that have it.

@@ -1,4 +1,5 @@
-// Recording bench tests, and retiring them.
+// Recording bench tests, and retiring them. This isn't the Bench screen, which bench_plan.stet
+// serves, but it keeps its name, since that's part of its calls' addresses.
 import calls
 import fields
 import time

@@ -1,4 +1,5 @@
-// Every test on record, a page at a time.
+// Every test on record, a page at a time, for the Tests screen. This file keeps its name, since
+// that's part of its call's address.
 import text_search
 import extra/data_table { Query, ServerPage }
 import extra/text_order

@@ -9,7 +9,7 @@ fn numbers_at(rig: Rig, address: Str) -> List<Text> {
   rig.cy.open_tab(address).texts(css("tbody td:last-child"))
 }
 
-test "the log lists the newest test first, and can be searched, filtered and sorted" {
+test "the Tests screen lists the newest test first, and can be searched, filtered and sorted" {
   on_rig(rig => {
     expect rig.cy.open_tab("/tests").is_visible("No tests have been recorded yet.")
     _ = rig.record(:failure, rig.gel_and_lime(20, 4))

@@ -2,7 +2,7 @@
 part of bench_plan
 
 import ./mix_claims { has_failure }
-import ./plan_claims { is_true_jar, may_serve }
+import ./planning_claims { is_true_jar, may_serve }
 
 spec fn shows(row: ListedJar, planned: PlannedJar) -> Bool {
   (row.jar.pair() == planned.pair or row.jar.pair() == planned.pair.swapped())

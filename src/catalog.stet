@@ -2,8 +2,8 @@
 import calls { Edit, Seen }
 import extra/text_order
 import server/backend { Tx, User }
-import ../share/catalog_names
 import ../share/materials { Additive, Catalog, Fluid, Name, Portion, Purpose, Unit }
+import ../share/name_matching
 import ../share/pairs { Dose, Thousandths, amount_text }
 import ./access
 import ./state { State }
@@ -29,11 +29,11 @@ pub fn fluid(db: State, id: Str) -> Fluid {
 }
 
 pub fn additive_named(db: State, name: Str) -> state.Additive? {
-  db.additives.all_with_key(it => it.name, catalog_names.key(name)).values().first()
+  db.additives.all_with_key(it => it.name, name_matching.key(name)).values().first()
 }
 
 pub fn fluid_named(db: State, name: Str) -> state.Fluid? {
-  db.fluids.all_with_key(it => it.name, catalog_names.key(name)).values().first()
+  db.fluids.all_with_key(it => it.name, name_matching.key(name)).values().first()
 }
 
 pub fn portion(db: State, dose: Dose) -> Portion {
@@ -95,7 +95,7 @@ export mutation relabel_additive(
   access.check_may_correct_catalog(user)
   saved = additive(db, id)
   label = change.over(Label { name: saved.name, purpose: saved.purpose })
-  if catalog_names.differ(saved.name, label.name) { check_additive_name(db, label.name) }
+  if name_matching.differ(saved.name, label.name) { check_additive_name(db, label.name) }
   db.additives.put(id, state.Additive {
     name: label.name,
     purpose: label.purpose,
@@ -122,7 +122,7 @@ export mutation rename_fluid(user: User, edit db: State, id: Text, change: Edit<
   access.check_may_correct_catalog(user)
   saved = fluid(db, id)
   name = change.over(saved.name)
-  if catalog_names.differ(saved.name, name) { check_fluid_name(db, name) }
+  if name_matching.differ(saved.name, name) { check_fluid_name(db, name) }
   db.fluids.put(id, state.Fluid { name })
   name
 }

@@ -1,5 +1,5 @@
 // Which jars to mix, so that a few tests answer for all the untested pairs of the saved mixes.
-// plan_claims.stet has what's proved about them.
+// planning_claims.stet has what's proved about them.
 part planning_lemmas
 
 import ../share/pairs { Dose, Pair }

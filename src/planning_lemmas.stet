@@ -2,7 +2,7 @@
 part of planning
 
 import ./mix_claims { has_failure, has_pass, waits_on }
-import ./plan_claims { is_true_jar, may_serve, serves_every_need, would_cover }
+import ./planning_claims { is_true_jar, may_serve, serves_every_need, would_cover }
 import ./validity { is_valid }
 
 spec fn is_need_of(db: State, saved: SavedMix, pair: Pair) -> Bool {

@@ -4,10 +4,10 @@ import time
 import server/members
 import server/saved_state
 import server/store
-import ../share/catalog_names
 import ../share/marks { Finding, Outcome, is_old }
 import ../share/materials { Name, Purpose, Unit }
 import ../share/mix { Mix }
+import ../share/name_matching
 import ../share/pairs { Pair }
 import ./roles { Role }
 import ./state_rules
@@ -27,7 +27,7 @@ pub type Reason = Text
 pub data NameIndexes { name: store.Index<Text> }
 
 pub NameIndexes is store.Indexes<Text, UserName> {
-  fn add_keys(edit self, _id: Text, name: UserName) { @name.add(catalog_names.key(name)) }
+  fn add_keys(edit self, _id: Text, name: UserName) { @name.add(name_matching.key(name)) }
 }
 
 pub data Additive { name: Name, purpose: Purpose, unit: Unit }
@@ -35,7 +35,7 @@ pub data AdditiveIndexes { name: store.Index<Text> }
 
 pub AdditiveIndexes is store.Indexes<Text, Additive> {
   fn add_keys(edit self, _id: Text, additive: Additive) {
-    @name.add(catalog_names.key(additive.name))
+    @name.add(name_matching.key(additive.name))
   }
 }
 
@@ -43,7 +43,7 @@ pub data Fluid { name: Name }
 pub data FluidIndexes { name: store.Index<Text> }
 
 pub FluidIndexes is store.Indexes<Text, Fluid> {
-  fn add_keys(edit self, _id: Text, fluid: Fluid) { @name.add(catalog_names.key(fluid.name)) }
+  fn add_keys(edit self, _id: Text, fluid: Fluid) { @name.add(name_matching.key(fluid.name)) }
 }
 
 pub data Retirement { by_id: Text, at: Moment, reason: Reason }

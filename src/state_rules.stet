@@ -2,7 +2,7 @@
 // change to them. They share nothing with access.stet, so a slip there can't loosen them too.
 import time
 import server/saved_state { Tx }
-import ../share/catalog_names
+import ../share/name_matching
 import ../share/pairs { Dose, Pair }
 import ./roles { Role }
 import ./state { BenchTest, JarKey, State, jar_key }
@@ -16,7 +16,7 @@ pub fn sets_only_own_name(before: State, after: State, tx: Tx) -> Bool {
 pub fn gives_nobody_a_taken_name(before: State, after: State) -> Bool {
   after.names.all_new_values(
     before.names,
-    name => catalog_names.key(name),
+    name => name_matching.key(name),
     key => after.names.count_by(it => it.name, key) <= 1,
   )
 }
@@ -44,13 +44,13 @@ pub fn keeps_units(before: State, after: State) -> Bool {
 pub fn gives_no_name_twice(before: State, after: State) -> Bool {
   after.additives.all_new_values(
     before.additives,
-    saved => catalog_names.key(saved.name),
+    saved => name_matching.key(saved.name),
     key => after.additives.count_by(it => it.name, key)
       <= max(1, before.additives.count_by(it => it.name, key)),
   )
     and after.fluids.all_new_values(
       before.fluids,
-      saved => catalog_names.key(saved.name),
+      saved => name_matching.key(saved.name),
       key => after.fluids.count_by(it => it.name, key)
         <= max(1, before.fluids.count_by(it => it.name, key)),
     )

@@ -4,18 +4,18 @@ import calls { CallError }
 import site
 import ./layout { Layout }
 import ./account_screen
-import ./backlog_screen
 import ./bench_plan_screen
 import ./catalog_screen
 import ./chart_screen
-import ./log_screen
+import ./check_screen
 import ./mix_list_screen
 import ./mix_screens
 import ./people_screen
-import ./planner_screen
 import ./record_screen
 import ./report_screen
 import ./reset_screens
+import ./test_list_screen
+import ./untested_screen
 import ./welcome { Welcome }
 
 // The page's settings, which an ordinary app leaves as they are.

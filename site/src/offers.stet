@@ -1,8 +1,8 @@
 // What a field that chooses additives lists for what's been typed, and what Enter then does.
 import text_search
 import unicode
-import ../../share/catalog_names { differ }
 import ../../share/materials { Additive }
+import ../../share/name_matching { differ }
 
 // Enter chooses the first of the `additives`, unless what's typed names one that's already chosen.
 pub data Offer { additives: List<Additive>, is_repeat: Bool }

@@ -1,4 +1,4 @@
-// The bench log, which lists every test, including those that are retired.
+// The Tests screen, which lists every test, including those that are retired.
 import icons { Icon }
 import locale
 import extra/data_table { Column, DataTable, FilterOption, Query }
@@ -10,7 +10,7 @@ import ../../src/catalog
 import ./layout { Shell }
 import ./mark_badges { OutcomeBadge }
 
-view LogScreen(
+view TestListScreen(
   edit search: Text = "",
   edit filter: Text = "",
   edit sort: Text = "",
@@ -35,7 +35,7 @@ view LogScreen(
     page_size: @page_size,
   }
 
-  live columns = log_columns(@stock.fluids)
+  live columns = test_columns(@stock.fluids)
   live table = data_table.table(
     @found.rows,
     report => "{report.number}",
@@ -61,11 +61,11 @@ view LogScreen(
     table={@table}
     label="Bench tests"
     empty="No tests have been recorded yet."
-    cell={LogCell}
+    cell={TestCell}
   />
 }
 
-fn log_columns(fluids: [Fluid]) -> List<Column> {
+fn test_columns(fluids: [Fluid]) -> List<Column> {
   results = [
     FilterOption { value: "pass", label: "Pass" },
     FilterOption { value: "failure", label: "Failure" },
@@ -92,7 +92,7 @@ fn log_columns(fluids: [Fluid]) -> List<Column> {
   ]
 }
 
-view LogCell(report: Report, field: Text) {
+view TestCell(report: Report, field: Text) {
   match field {
     "pair" => <a class="row-link" href="/tests/{report.number}">
       "{report.first.additive.name} + {report.second.additive.name}"

@@ -24,7 +24,7 @@ fn jar_row(jar: Jar) -> JarRow {
   }
 }
 
-view BacklogScreen(
+view UntestedScreen(
   edit search: Text = "",
   edit filter: Text = "",
   edit sort: Text = "",

@@ -8,7 +8,7 @@ import ./workbench { Workbench }
 
 // The mix and the date are kept in the address, so they last through a reload and can be sent as a
 // link. The date is text there, so that one that can't be read isn't dropped.
-view PlannerScreen(edit mix: Sketch = Sketch {}, edit since: Text = "") at "/" in Shell {
+view CheckScreen(edit mix: Sketch = Sketch {}, edit since: Text = "") at "/" in Shell {
   live stock = await Server.catalog.list()
   var has_bad_entry = false
   live cutoff = if @since.is_empty() and @has_bad_entry {

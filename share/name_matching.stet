@@ -1,4 +1,4 @@
-// When two names in the catalog count as the same. People's names are compared in the same way.
+// When two names count as the same, whether they're of additives, base fluids or people.
 import unicode
 
 // This leaves out what a reader can't see or wouldn't notice. A name that's pasted from a data
