@@ -1,7 +1,7 @@
 // The grid of a mix's pairs, and how their marks add up.
 import time
 import ./marks { Mark, Verdict }
-import ./materials { Fluid, Portion }
+import ./materials { Fluid, Portion, names_of }
 import ./mix { additive_ids }
 import ./pairs { Dose, Pair }
 
@@ -30,7 +30,7 @@ pub fn Grid.portion(self, dose: Dose) -> Portion {
 }
 
 pub fn Grid.names_in(self, cell: Cell) -> Text {
-  "{@portion(cell.pair.first).additive.name} + {@portion(cell.pair.second).additive.name}"
+  names_of(@portion(cell.pair.first).additive, @portion(cell.pair.second).additive)
 }
 
 pub data Tally { failed: Size, disputed: Size, untested: Size, passed: Size }

@@ -41,3 +41,12 @@ pub data Portion { additive: Additive, amount: Amount }
 
 pub fn Portion.measure(self) -> Text { "{amount_text(@amount)} {@additive.unit.label}" }
 pub fn Portion.dose(self) -> Dose { Dose { additive_id: @additive.id, amount: @amount } }
+
+// How a pair is written, whether by its names or its amounts.
+pub fn pair_text(first: Str, second: Str) -> Text { "{first} + {second}" }
+
+pub fn names_of(first: Additive, second: Additive) -> Text { pair_text(first.name, second.name) }
+
+pub fn measures_of(first: Portion, second: Portion) -> Text {
+  pair_text(first.measure(), second.measure())
+}

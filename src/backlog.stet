@@ -2,123 +2,111 @@
 // that's part of its call's address.
 part untested_claims
 
-import text_search
 import extra/data_table { Query, ServerPage, Sort }
 import extra/text_order
 import server/backend { User }
-import ../share/materials { Fluid, Portion }
+import ../share/materials { pair_text }
 import ../share/pairs { Dose, Pair }
-import ./catalog
 import ./checking
+import ./jars { Jar, jar_for }
 import ./state { SavedMix, State }
 import ./validity { is_valid }
-
-// One jar to mix, and the names of the saved mixes that have just that pair in just those amounts.
-pub data Jar { fluid: Fluid, first: Portion, second: Portion, mixes: List<Text> }
 
 // `size` counts the jars before any search or filter.
 pub data UntestedList { size: Int, page: ServerPage<Jar> }
 
 // One member's mixes can need 19,000 jars, so only a page of them is ever made and sent.
 export query list(_: User, db: State, query: Query) -> UntestedList {
-  claim if is_valid(db) { succeeds and result.size == all_needs(db).size }
+  claim if is_valid(db) { succeeds and result.size == all_untested(db).size }
   claim if is_valid(db) {
-    succeeds and every jar in result.page.rows { all_needs(db).has((jar.pair(), jar.mixes)) }
+    succeeds and every jar in result.page.rows { all_untested(db).has((jar.pair(), jar.mixes)) }
   }
 
   // With no search, filter or order chosen, each page is the next stretch of the whole list.
   spec is_plain = query.filter_values("fluid").is_empty()
     and query.search_words().is_empty()
     and query.order("").field == ""
-  claim if is_valid(db) and is_plain and query.offset() < all_needs(db).size {
+  claim if is_valid(db) and is_plain and query.offset() < all_untested(db).size {
     succeeds
-      and result.page.total == all_needs(db).size
-      and result.page.rows.size == min(query.limit(), all_needs(db).size - query.offset())
+      and result.page.total == all_untested(db).size
+      and result.page.rows.size == min(query.limit(), all_untested(db).size - query.offset())
       and every i, jar in result.page.rows {
-        (jar.pair(), jar.mixes) == all_needs(db)[query.offset() + i]
+        (jar.pair(), jar.mixes) == all_untested(db)[query.offset() + i]
       }
   }
 
   // Whatever the search, filter and sort, each page is the next stretch of one list of the matches.
   // That list is made without the page's number or size.
   spec matches =
-    places_that_match(db, all_needs(db), query.filter_values("fluid"), query.search_words())
-  spec listed = sorted_places(db, all_needs(db), matches, query.order(""))
+    places_that_match(db, all_untested(db), query.filter_values("fluid"), query.search_words())
+  spec listed = sorted_places(db, all_untested(db), matches, query.order(""))
   claim if is_valid(db) { succeeds and result.page.total == matches.size }
   claim if is_valid(db) and query.offset() < matches.size {
     succeeds
       and result.page.rows.size == min(query.limit(), matches.size - query.offset())
       and every i, jar in result.page.rows {
-        (jar.pair(), jar.mixes) == all_needs(db)[listed[query.offset() + i]]
+        (jar.pair(), jar.mixes) == all_untested(db)[listed[query.offset() + i]]
       }
   }
 
-  needs = all_needs(db)
-  places = sorted_places(db, needs, matching_places(db, needs, query), query.order(""))
+  untested = all_untested(db)
+  places = sorted_places(db, untested, matching_places(db, untested, query), query.order(""))
   start = min(query.offset(), places.size)
   shown = places[start..min(start + query.limit(), places.size)]
-  rows = shown.map(at => jar_for(db, needs[at].0, needs[at].1))
-  UntestedList { size: needs.size, page: ServerPage { rows, total: places.size, query } }
+  rows = shown.map(at => jar_for(db, untested[at].0, untested[at].1))
+  UntestedList { size: untested.size, page: ServerPage { rows, total: places.size, query } }
 }
 
 // An untested pair, and the names of the mixes that have it.
-type Need = (Pair, List<Text>)
+type UntestedPair = (Pair, List<Text>)
 
 // Those that the most mixes have come first, and then those of the oldest mixes.
-fn all_needs(db: State) -> List<Need> {
+fn all_untested(db: State) -> List<UntestedPair> {
   claim if is_valid(db) { lists_every_untested_pair(db, result) }
   claim if is_valid(db) {
-    every need in result { is_needed(db, need.0) }
+    every entry in result { is_waited_on(db, entry.0) }
   }
 
-  var needs = untested_pairs(db).into_list()
-  needs.sort_by(need => -need.1.size)
-  needs
+  var untested = mixes_by_pair(db).into_list()
+  untested.sort_by(entry => -entry.1.size)
+  untested
 }
 
-fn matching_places(db: State, needs: [Need], query: Query) -> List<Int> {
-  claim if is_valid(db) and every need in needs { is_needed(db, need.0) } { succeeds }
+fn matching_places(db: State, untested: [UntestedPair], query: Query) -> List<Int> {
+  claim if is_valid(db) and every entry in untested { is_waited_on(db, entry.0) } { succeeds }
   claim if query.search_words().is_empty() { succeeds }
   claim if succeeds {
-    result == places_that_match(db, needs, query.filter_values("fluid"), query.search_words())
+    result == places_that_match(db, untested, query.filter_values("fluid"), query.search_words())
   }
 
   (fluid_ids, words) = (query.filter_values("fluid"), query.search_words())
   var places = List<Int>()
-  for at, (pair, mixes) in needs {
-    invariant places == range_list(0, at).filter(i => is_match(db, needs[i], fluid_ids, words))
+  for at, (pair, mixes) in untested {
+    invariant places == range_list(0, at).filter(i => is_match(db, untested[i], fluid_ids, words))
 
     if not fluid_ids.is_empty() and not fluid_ids.has(pair.fluid_id) { continue }
-    if words.is_empty() or has_words(jar_for(db, pair, mixes), words) { places.push(at) }
+    if words.is_empty() or jar_for(db, pair, mixes).has_words(words) { places.push(at) }
   }
 
   places
 }
 
-pub fn has_words(jar: Jar, words: [Text]) -> Bool {
-  Jar { fluid, first, second, mixes } = jar
-  searched = text_search.fold(
-    "{first.additive.name} + {second.additive.name} {first.measure()} {second.measure()} {fluid.name} {mixes.join(" ")}"
-  )
-  words.all(word => searched.contains(word))
-}
-
-fn sorted_places(db: State, needs: [Need], unsorted: [Int], order: Sort) -> List<Int> {
+fn sorted_places(db: State, untested: [UntestedPair], unsorted: [Int], order: Sort) -> List<Int> {
   claim is_permutation(result, unsorted)
   claim if order.field == "" { result == unsorted }
 
   var places = unsorted.list()
   if order.field is not "additives" | "fluid" | "mixes" { return places }
-  text_order.sort_by(edit places, at => sorting_text(db, needs[at], order.field))
+  text_order.sort_by(edit places, at => sorting_text(db, untested[at], order.field))
   prove is_permutation(places, unsorted)  // This saves the proof a long search.
   if order.is_descending { places.reverse() }
   places
 }
 
-fn sorting_text(db: State, need: Need, field: Str) -> Text {
-  (pair, mixes) = need
+fn sorting_text(db: State, entry: UntestedPair, field: Str) -> Text {
+  (pair, mixes) = entry
   match field {
-    "additives" => "{additive_name(db, pair.first)} + {additive_name(db, pair.second)}"
+    "additives" => pair_text(additive_name(db, pair.first), additive_name(db, pair.second))
     "fluid" => fluid_name(db, pair)
     else => mixes.join(" ")
   }
@@ -132,25 +120,13 @@ fn fluid_name(db: State, pair: Pair) -> Text {
   db.fluids.get(pair.fluid_id)?.name else panic("what a mix uses stays in the catalog")
 }
 
-pub fn jar_for(db: State, pair: Pair, mixes: [Text]) -> Jar {
-  claim if is_valid(db) and is_needed(db, pair) { succeeds }
-  claim if succeeds { result.pair() == pair and result.mixes == mixes }
-
-  Jar {
-    fluid: catalog.fluid(db, pair.fluid_id),
-    first: catalog.portion(db, pair.first),
-    second: catalog.portion(db, pair.second),
-    mixes,
-  }
-}
-
-fn untested_pairs(db: State) -> Map<Pair, List<Text>> {
+fn mixes_by_pair(db: State) -> Map<Pair, List<Text>> {
   claim if is_valid(db) {
     every row in db.mixes.entries() { has_noted(db, result, row.1) }
   }
 
   claim if is_valid(db) {
-    every pair, _ in result { is_needed(db, pair) }
+    every pair, _ in result { is_waited_on(db, pair) }
   }
 
   var waiting = Map<Pair, List<Text>>()

@@ -5,8 +5,8 @@ import extra/data_table { Query, ServerPage }
 import server/backend { User }
 import ../share/pairs { Pair }
 import ./access
-import ./backlog { Jar }
 import ./catalog
+import ./jars { Jar, jar_for }
 import ./planning { PlannedJar }
 import ./state { State }
 import ./takings { Taking }
@@ -91,7 +91,7 @@ fn matches_in_order(
 
     if not wanted.fluid_ids.is_empty() and not wanted.fluid_ids.has(jar.pair.fluid_id) { continue }
     if wanted.only_mine and not is_mine(user, jar) { continue }
-    if wanted.words.is_empty() or backlog.has_words(shown(db, names, jar), wanted.words) {
+    if wanted.words.is_empty() or shown(db, names, jar).has_words(wanted.words) {
       matches.push(jar)
     }
   }
@@ -132,7 +132,7 @@ fn listed(db: State, user: User, names: NameOrder, planned: PlannedJar) -> Liste
 }
 
 fn shown(db: State, names: NameOrder, planned: PlannedJar) -> Jar {
-  backlog.jar_for(db, names.arrange(planned.pair), planned.mixes())
+  jar_for(db, names.arrange(planned.pair), planned.mixes())
 }
 
 // Where each additive and base fluid comes in the catalog, by its id.

@@ -31,7 +31,7 @@ spec fn is_match(
   (wanted.fluid_ids.is_empty() or wanted.fluid_ids.has(jar.pair.fluid_id))
     and (not wanted.only_mine or jar.taking?.taker_id == user.id)
     and (wanted.words.is_empty()
-      or (backlog.has_words(shown(db, names, jar), wanted.words) catch _ { false }))
+      or (shown(db, names, jar).has_words(wanted.words) catch _ { false }))
 }
 
 proof fn a_free_jar_is_worth_taking(db: State, jars: [PlannedJar], row: ListedJar) {

@@ -5,11 +5,12 @@ import locale
 import router
 import extra/data_table { DataTable, FilterOption, Query }
 import widgets/dialog
+import ../../share/materials { measures_of, names_of, pair_text }
 import ../../share/pairs { Pair }
 import ../../src/account
-import ../../src/backlog { Jar }
 import ../../src/bench_plan { ListedJar }
 import ../../src/catalog
+import ../../src/jars { Jar }
 import ../../src/takings { Taking }
 import ./lab_barrel { to_measure }
 import ./layout { Shell }
@@ -31,9 +32,9 @@ fn plan_row(listed: ListedJar) -> PlanRow {
   Jar { fluid, first, second, mixes } = listed.jar
   PlanRow {
     id: "{Sketch.from_doses(fluid.id, [first.dose(), second.dose()])}",
-    additives: "{first.additive.name} + {second.additive.name}",
-    amounts: "{first.measure()} + {second.measure()}",
-    measure: "{to_measure(first)} + {to_measure(second)}",
+    additives: names_of(first.additive, second.additive),
+    amounts: measures_of(first, second),
+    measure: pair_text(to_measure(first), to_measure(second)),
     fluid: fluid.name,
     mixes: mixes.join(" · "),
     listed,

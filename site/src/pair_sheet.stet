@@ -6,7 +6,7 @@ import time
 import widgets/dialog
 import ../../share/grids { Cell }
 import ../../share/marks { Bearing, Failures }
-import ../../share/materials { Additive, Fluid, Portion }
+import ../../share/materials { Additive, Fluid, Portion, measures_of, names_of }
 import ../../src/account
 import ../../src/bench { Report }
 import ./amount_map { AmountMap }
@@ -45,7 +45,7 @@ pub view EvidenceSheet(
   <PairSheet first={first.additive} second={second.additive} on.close={on.close()}>
     <p class="row">
       <MarkBadge mark={cell.verdict.mark}/>
-      <span>"{first.measure()} + {second.measure()} in {fluid.name}"</span>
+      <span>"{measures_of(first, second)} in {fluid.name}"</span>
       <RecordLink pair={Sketch.from_doses(fluid.id, [first.dose(), second.dose()])}/>
     </p>
     if @found is some(tests) {
@@ -115,7 +115,7 @@ view PairSheet(first: Additive, second: Additive, on.close, children: view()) {
   >
     <div class="stack">
       <header>
-        <h2>"{first.name} + {second.name}"</h2>
+        <h2>{names_of(first, second)}</h2>
         <button class="ghost icon" aria-label="Close" on.click={on.close()}>
           <Icon name={icons.x}/>
         </button>
@@ -152,7 +152,7 @@ view ReportItem(report: Report, first: Additive, second: Additive) {
   <li>
     <div>
       <a href="/tests/{report.number}">
-        "{portion_of(report, first).measure()} + {portion_of(report, second).measure()}"
+        {measures_of(portion_of(report, first), portion_of(report, second))}
       </a>
       <small>
         "Test {report.number} · {report.fluid.name} · {report.author} · {locale.date(report.tested_on)}"

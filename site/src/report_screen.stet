@@ -2,6 +2,7 @@
 import icons { Icon }
 import locale
 import widgets/dialog
+import ../../share/materials { names_of }
 import ../../src/account
 import ../../src/bench { Report }
 import ./layout { DialogButtons, Shell }
@@ -17,7 +18,7 @@ view ReportScreen(number: Int) at "/tests/{number}" in Shell {
   <title>"Test {number}"</title>
   <header>
     <hgroup>
-      <h1>"{@report.first.additive.name} + {@report.second.additive.name}"</h1>
+      <h1>{names_of(@report.first.additive, @report.second.additive)}</h1>
       <p>
         "Test {number}, recorded by {@report.author} on {locale.date_time(@report.recorded_at)}"
       </p>

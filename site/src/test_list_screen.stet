@@ -2,7 +2,7 @@
 import icons { Icon }
 import locale
 import extra/data_table { Column, DataTable, FilterOption, Query }
-import ../../share/materials { Fluid }
+import ../../share/materials { Fluid, measures_of, names_of }
 import ../../src/account
 import ../../src/bench { Report }
 import ../../src/bench_log
@@ -95,10 +95,10 @@ fn test_columns(fluids: [Fluid]) -> List<Column> {
 view TestCell(report: Report, field: Text) {
   match field {
     "pair" => <a class="row-link" href="/tests/{report.number}">
-      "{report.first.additive.name} + {report.second.additive.name}"
+      {names_of(report.first.additive, report.second.additive)}
     </a>
     "result" => <OutcomeBadge outcome={report.outcome} is_retired={report.retirement is not none}/>
-    "amounts" => "{report.first.measure()} + {report.second.measure()}"
+    "amounts" => "{measures_of(report.first, report.second)}"
     "fluid" => "{report.fluid.name}"
     "tested_on" => "{locale.date(report.tested_on)}"
     "author" => "{report.author}"

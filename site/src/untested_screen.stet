@@ -3,9 +3,11 @@ import fields
 import icons { Icon }
 import router
 import extra/data_table { DataTable, FilterOption, Query }
+import ../../share/materials { measures_of, names_of }
 import ../../src/account
-import ../../src/backlog { Jar }
+import ../../src/backlog
 import ../../src/catalog
+import ../../src/jars { Jar }
 import ./layout { Shell }
 import ./sketch { Sketch }
 
@@ -17,8 +19,8 @@ fn jar_row(jar: Jar) -> JarRow {
   Jar { fluid, first, second, mixes } = jar
   JarRow {
     pair: "{Sketch.from_doses(fluid.id, [first.dose(), second.dose()])}",
-    additives: "{first.additive.name} + {second.additive.name}",
-    amounts: "{first.measure()} + {second.measure()}",
+    additives: names_of(first.additive, second.additive),
+    amounts: measures_of(first, second),
     fluid: fluid.name,
     mixes: mixes.join(" · "),
   }

@@ -1,7 +1,7 @@
 // The whole chart's squares. Each pair appears twice, so that one row has all of an additive's.
 import widgets/tooltips
 import ../../share/marks { Mark, mark_for }
-import ../../share/materials { Additive }
+import ../../share/materials { Additive, names_of }
 import ../../src/chart { Chart, PairRecord }
 import ./mark_badges { MarkIcon }
 import ./mix_grid { tests_behind }
@@ -28,7 +28,7 @@ pub view WallChart(shown: Chart, rows: [Additive], columns: [Additive]) {
               <td>
                 if column.id != row.id {
                   <Square
-                    names="{row.name} + {column.name}"
+                    names={names_of(row, column)}
                     record={@records.get((row.id, column.id))}
                     on.open={@opened = (row, column)}
                   />
