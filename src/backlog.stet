@@ -8,7 +8,7 @@ import server/backend { User }
 import ../share/materials { pair_text }
 import ../share/pairs { Dose, Pair }
 import ./checking
-import ./jars { Jar, jar_for }
+import ./jars { Jar, is_in_catalog, jar_for }
 import ./state { SavedMix, State }
 import ./validity { is_valid }
 
@@ -20,19 +20,6 @@ export query list(_: User, db: State, query: Query) -> UntestedList {
   claim if is_valid(db) { succeeds and result.size == all_untested(db).size }
   claim if is_valid(db) {
     succeeds and every jar in result.page.rows { all_untested(db).has((jar.pair(), jar.mixes)) }
-  }
-
-  // With no search, filter or order chosen, each page is the next stretch of the whole list.
-  spec is_plain = query.filter_values("fluid").is_empty()
-    and query.search_words().is_empty()
-    and query.order("").field == ""
-  claim if is_valid(db) and is_plain and query.offset() < all_untested(db).size {
-    succeeds
-      and result.page.total == all_untested(db).size
-      and result.page.rows.size == min(query.limit(), all_untested(db).size - query.offset())
-      and every i, jar in result.page.rows {
-        (jar.pair(), jar.mixes) == all_untested(db)[query.offset() + i]
-      }
   }
 
   // Whatever the search, filter and sort, each page is the next stretch of one list of the matches.
@@ -64,7 +51,7 @@ type UntestedPair = (Pair, List<Text>)
 fn all_untested(db: State) -> List<UntestedPair> {
   claim if is_valid(db) { lists_every_untested_pair(db, result) }
   claim if is_valid(db) {
-    every entry in result { is_waited_on(db, entry.0) }
+    every entry in result { is_waited_on(db, entry.0) and is_in_catalog(db, entry.0) }
   }
 
   var untested = mixes_by_pair(db).into_list()
@@ -73,7 +60,7 @@ fn all_untested(db: State) -> List<UntestedPair> {
 }
 
 fn matching_places(db: State, untested: [UntestedPair], query: Query) -> List<Int> {
-  claim if is_valid(db) and every entry in untested { is_waited_on(db, entry.0) } { succeeds }
+  claim if every entry in untested { is_in_catalog(db, entry.0) } { succeeds }
   claim if query.search_words().is_empty() { succeeds }
   claim if succeeds {
     result == places_that_match(db, untested, query.filter_values("fluid"), query.search_words())
@@ -92,6 +79,7 @@ fn matching_places(db: State, untested: [UntestedPair], query: Query) -> List<In
 }
 
 fn sorted_places(db: State, untested: [UntestedPair], unsorted: [Int], order: Sort) -> List<Int> {
+  // `list` and its claims both use this, so only these would notice a slip here.
   claim is_permutation(result, unsorted)
   claim if order.field == "" { result == unsorted }
 

@@ -12,11 +12,14 @@ pub spec fn Jar.pair(self) -> Pair {
   Pair { fluid_id: @fluid.id, first: @first.dose(), second: @second.dose() }
 }
 
+pub spec fn is_in_catalog(db: State, pair: Pair) -> Bool {
+  db.fluids.row(pair.fluid_id) is not none
+    and db.additives.row(pair.first.additive_id) is not none
+    and db.additives.row(pair.second.additive_id) is not none
+}
+
 pub fn jar_for(db: State, pair: Pair, mixes: [Text]) -> Jar {
-  claim succeeds
-    == (db.fluids.row(pair.fluid_id) is not none
-      and db.additives.row(pair.first.additive_id) is not none
-      and db.additives.row(pair.second.additive_id) is not none)
+  claim succeeds == is_in_catalog(db, pair)
   claim if succeeds { result.pair() == pair and result.mixes == mixes }
 
   Jar {
