@@ -1,6 +1,7 @@
 // The bench plan as people see it: in order, and a page at a time.
 part bench_plan_claims
 
+import fields
 import extra/data_table { Query, ServerPage }
 import server/backend { User }
 import ../share/pairs { Pair }
@@ -14,6 +15,8 @@ import ./validity { is_valid }
 
 // A jar with no mixes is a taken one that's no longer needed.
 pub data ListedJar { jar: Jar, taking: Taking?, is_mine: Bool, may_take: Bool, may_release: Bool }
+
+pub ListedJar is fields.Fields
 
 // `size` counts the jars before any search or filter.
 pub data BenchPlan { size: Int, page: ServerPage<ListedJar> }

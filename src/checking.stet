@@ -7,10 +7,10 @@ import server/backend { User }
 import ../share/dates { FullDate }
 import ../share/grids { Cell, Grid }
 import ../share/mark_claims { is_covering_pass, is_two_additives }
-import ../share/marks { Bearing, Verdict, judge }
+import ../share/marks { Verdict, judge }
 import ../share/mix { Mix, max_additives }
 import ../share/pairs { Pair }
-import ./bench { Report }
+import ./bench
 import ./catalog
 import ./mix_claims {
   are_true_cells, is_true_grid, has_failure, has_pass, has_true_counts, has_true_mark,

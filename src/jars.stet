@@ -1,4 +1,5 @@
 // A jar as the Untested and Bench screens both show it, and as both search it.
+import fields
 import text_search
 import ../share/materials { Fluid, Portion, names_of }
 import ../share/pairs { Pair }
@@ -7,6 +8,8 @@ import ./state { State }
 
 // One jar to mix, and the names of the saved mixes that it's for.
 pub data Jar { fluid: Fluid, first: Portion, second: Portion, mixes: List<Text> }
+
+pub Jar is fields.Fields
 
 pub spec fn Jar.pair(self) -> Pair {
   Pair { fluid_id: @fluid.id, first: @first.dose(), second: @second.dose() }

@@ -1,5 +1,5 @@
 // Saving, changing and deleting mixes through the page.
-import test_tabs { BrowserTab, css }
+import test_tabs { css }
 import server/scenarios { wait }
 import ./helpers/rig { dose, four_additives, on_rig, record_a_bit_of_everything }
 import ./helpers/screens { marks_on, save_mix }

@@ -1,12 +1,12 @@
 // A mix whose percentages total over 100 can be checked, but not saved. Nor can such a test.
 // earlier_data.tests has those that were saved before these rules.
-import calls { Edit, Seen }
+import calls { Edit }
 import test_tabs { css }
-import server/scenarios { TestClient, kill, start }
+import server/scenarios
 import ../share/mix { Mix }
 import ../share/pairs { Amount, Dose, Pair }
 import ./checking
-import ./helpers/rig { dose, entry, on_rig }
+import ./helpers/rig { dose, on_rig }
 import ./helpers/screens { enter_mix, marks_on }
 import ./mixes { Recipe }
 

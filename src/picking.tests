@@ -1,5 +1,5 @@
 // Choosing an additive by typing its name.
-import test_tabs { BrowserTab, css, role }
+import test_tabs { css, role }
 import server/scenarios
 import ../share/materials { Name }
 import ../share/pairs { Pair }

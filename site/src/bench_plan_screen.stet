@@ -1,48 +1,17 @@
 // The jars to mix next, and who is mixing them.
 import calls
-import fields
 import locale
-import router
-import extra/data_table { DataTable, FilterOption, Query }
+import extra/data_table { DataTable }
 import widgets/dialog
-import ../../share/materials { measures_of, names_of, pair_text }
 import ../../share/pairs { Pair }
 import ../../src/account
 import ../../src/bench_plan { ListedJar }
 import ../../src/catalog
 import ../../src/jars { Jar }
 import ../../src/takings { Taking }
-import ./lab_barrel { to_measure }
+import ./jar_rows { RecordJarLink, cell_text, jar_name, row_id }
 import ./layout { Shell }
-import ./sketch { Sketch }
-
-data PlanRow {
-  id: Text,
-  additives: Text,
-  amounts: Text,
-  measure: Text,
-  fluid: Text,
-  mixes: Text,
-  listed: ListedJar,
-}
-
-PlanRow is fields.Fields
-
-fn plan_row(listed: ListedJar) -> PlanRow {
-  Jar { fluid, first, second, mixes } = listed.jar
-  PlanRow {
-    id: "{Sketch.from_doses(fluid.id, [first.dose(), second.dose()])}",
-    additives: names_of(first.additive, second.additive),
-    amounts: measures_of(first, second),
-    measure: pair_text(to_measure(first), to_measure(second)),
-    fluid: fluid.name,
-    mixes: mixes.join(" · "),
-    listed,
-  }
-}
-
-// Two rows may differ only in their base fluid.
-fn PlanRow.name(self) -> Text { "{@additives} at {@amounts} in {@fluid}" }
+import ./paged_lists { fluid_options, query_of }
 
 view BenchPlanScreen(
   edit search: Text = "",
@@ -50,31 +19,28 @@ view BenchPlanScreen(
   edit page: Int = 1,
   edit page_size: Int = 25,
 ) at "/bench" in Shell {
-  live found = await Server.bench_plan.list(Query {
-    search: @search,
-    filter: @filter,
-    page: @page,
-    page_size: @page_size,
-  })
-
+  live found = await Server.bench_plan.list(query_of(@search, @filter, @page, @page_size))
   live stock = await Server.catalog.list()
   live me = await Server.account.me()
-  live query = Query { search: @search, filter: @filter, page: @page, page_size: @page_size }
+  live query = query_of(@search, @filter, @page, @page_size)
   live only_mine = @query.filter_value("mine") != ""
-  live rows = @found.page.rows.map(plan_row)
-  live fluids = @stock.fluids.map(it => FilterOption { value: it.id, label: it.name })
   live columns = [
     data_table.column("additives", "Additives", sortable: false, cell_class: "wrap"),
     data_table.column("amounts", "Amounts", sortable: false),
     data_table.column("measure", "For 350 mL", sortable: false),
-    data_table.column("fluid", "Base fluid", sortable: false, options: @fluids),
+    data_table.column(
+      "fluid",
+      "Base fluid",
+      sortable: false,
+      options: fluid_options(@stock.fluids),
+    ),
     data_table.column("mixes", "Serves", sortable: false, cell_class: "wrap"),
     data_table.column("taken", "Taken by", cell_class: "wrap", has_data: false),
     data_table.actions_column("Actions", width: 168),
   ]
   live table = data_table.table(
-    @rows,
-    row => row.id,
+    @found.page.rows,
+    row => row_id(row.jar),
     @columns,
     @query,
     server_total: @found.page.total,
@@ -110,10 +76,10 @@ view BenchPlanScreen(
     }
     view cell(row, field) {
       match field {
-        "mixes" if row.listed.jar.mixes.is_empty() => <span class="badge">"No longer needed"</span>
-        "taken" => <Taker taking={row.listed.taking}/>
+        "mixes" if row.jar.mixes.is_empty() => <span class="badge">"No longer needed"</span>
+        "taken" => <Taker taking={row.taking}/>
         "actions" => if @me.is_engineer { <JarButtons row={row}/> }
-        else => "{@table.cell_text(row, field)}"
+        else => "{cell_text(row.jar, field)}"
       }
     }
   </DataTable>
@@ -127,27 +93,24 @@ view Taker(taking: Taking?) {
   }
 }
 
-view JarButtons(row: PlanRow) {
+view JarButtons(row: ListedJar) {
+  // Two rows may differ only in their base fluid.
+  live name = "{jar_name(row.jar)} in {row.jar.fluid.name}"
+
   <div class="jar-buttons">
-    if row.listed.may_take {
+    if row.may_take {
       <button
         class="small"
-        aria-label="Take {row.name()}"
-        on.click={await Server.takings.take_jar(pair_in(row.listed.jar))}
+        aria-label="Take {@name}"
+        on.click={await Server.takings.take_jar(pair_in(row.jar))}
       >
         "Take"
       </button>
     }
-    if row.listed.may_release and row.listed.taking is some(taking) {
-      <ReleaseButton name={row.name()} taking={taking} is_mine={row.listed.is_mine}/>
+    if row.may_release and row.taking is some(taking) {
+      <ReleaseButton name={@name} taking={taking} is_mine={row.is_mine}/>
     }
-    <a
-      class="button small"
-      aria-label="Record {row.name()}"
-      href="/tests/new?pair={row.id}&back={router.url}"
-    >
-      "Record"
-    </a>
+    <RecordJarLink jar={row.jar} name={@name}/>
   </div>
 }
 

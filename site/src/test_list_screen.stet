@@ -1,7 +1,7 @@
 // The Tests screen, which lists every test, including those that are retired.
 import icons { Icon }
 import locale
-import extra/data_table { Column, DataTable, FilterOption, Query }
+import extra/data_table { Column, DataTable, FilterOption }
 import ../../share/materials { Fluid, measures_of, names_of }
 import ../../src/account
 import ../../src/bench { Report }
@@ -9,6 +9,7 @@ import ../../src/bench_log
 import ../../src/catalog
 import ./layout { Shell }
 import ./mark_badges { OutcomeBadge }
+import ./paged_lists { fluid_options, query_of }
 
 view TestListScreen(
   edit search: Text = "",
@@ -17,24 +18,11 @@ view TestListScreen(
   edit page: Int = 1,
   edit page_size: Int = 25,
 ) at "/tests" in Shell {
-  live found = await Server.bench_log.page(Query {
-    search: @search,
-    filter: @filter,
-    sort: @sort,
-    page: @page,
-    page_size: @page_size,
-  })
-
+  live found =
+    await Server.bench_log.page(query_of(@search, @filter, @page, @page_size, sort: @sort))
   live stock = await Server.catalog.list()
   live me = await Server.account.me()
-  live query = Query {
-    search: @search,
-    filter: @filter,
-    sort: @sort,
-    page: @page,
-    page_size: @page_size,
-  }
-
+  live query = query_of(@search, @filter, @page, @page_size, sort: @sort)
   live columns = test_columns(@stock.fluids)
   live table = data_table.table(
     @found.rows,
@@ -82,10 +70,7 @@ fn test_columns(fluids: [Fluid]) -> List<Column> {
       cell_class: "card-top",
     ),
     data_table.column("amounts", "Amounts", sortable: false),
-    data_table.column("fluid", "Base fluid", options: fluids.map(it => FilterOption {
-      value: it.id,
-      label: it.name,
-    })),
+    data_table.column("fluid", "Base fluid", options: fluid_options(fluids)),
     data_table.column("tested_on", "Tested on"),
     data_table.column("author", "By"),
     data_table.column("number", "Test", numeric: true),

@@ -1,30 +1,12 @@
 // Every pair that a saved mix is waiting on.
-import fields
 import icons { Icon }
-import router
-import extra/data_table { DataTable, FilterOption, Query }
-import ../../share/materials { measures_of, names_of }
+import extra/data_table { DataTable }
 import ../../src/account
 import ../../src/backlog
 import ../../src/catalog
-import ../../src/jars { Jar }
+import ./jar_rows { RecordJarLink, cell_text, jar_name, row_id }
 import ./layout { Shell }
-import ./sketch { Sketch }
-
-data JarRow { pair: Text, additives: Text, amounts: Text, fluid: Text, mixes: Text }
-
-JarRow is fields.Fields
-
-fn jar_row(jar: Jar) -> JarRow {
-  Jar { fluid, first, second, mixes } = jar
-  JarRow {
-    pair: "{Sketch.from_doses(fluid.id, [first.dose(), second.dose()])}",
-    additives: names_of(first.additive, second.additive),
-    amounts: measures_of(first, second),
-    fluid: fluid.name,
-    mixes: mixes.join(" · "),
-  }
-}
+import ./paged_lists { fluid_options, query_of }
 
 view UntestedScreen(
   edit search: Text = "",
@@ -33,36 +15,20 @@ view UntestedScreen(
   edit page: Int = 1,
   edit page_size: Int = 25,
 ) at "/untested" in Shell {
-  live found = await Server.backlog.list(Query {
-    search: @search,
-    filter: @filter,
-    sort: @sort,
-    page: @page,
-    page_size: @page_size,
-  })
-
+  live found = await Server.backlog.list(query_of(@search, @filter, @page, @page_size, sort: @sort))
   live stock = await Server.catalog.list()
   live me = await Server.account.me()
-  live query = Query {
-    search: @search,
-    filter: @filter,
-    sort: @sort,
-    page: @page,
-    page_size: @page_size,
-  }
-
-  live rows = @found.page.rows.map(jar_row)
-  live fluids = @stock.fluids.map(it => FilterOption { value: it.id, label: it.name })
+  live query = query_of(@search, @filter, @page, @page_size, sort: @sort)
   live columns = [
     data_table.column("additives", "Additives", cell_class: "wrap"),
     data_table.column("amounts", "Amounts", sortable: false),
-    data_table.column("fluid", "Base fluid", options: @fluids),
+    data_table.column("fluid", "Base fluid", options: fluid_options(@stock.fluids)),
     data_table.column("mixes", "Needed for", cell_class: "wrap"),
     data_table.actions_column("Record", width: 96),
   ]
   live table = data_table.table(
-    @rows,
-    row => row.pair,
+    @found.page.rows,
+    row_id,
     @columns,
     @query,
     server_total: @found.page.total,
@@ -79,17 +45,11 @@ view UntestedScreen(
     <a class="button" href="/bench"><Icon name={icons.beaker}/>"See the bench plan"</a>
   </header>
   <DataTable table={@table} label="Untested pairs" empty="No saved mix has an untested pair.">
-    view cell(row, field) {
+    view cell(jar, field) {
       if field != "actions" {
-        {@table.cell_text(row, field)}
+        {cell_text(jar, field)}
       } else if @me.is_engineer {
-        <a
-          class="button small"
-          aria-label="Record {row.additives} at {row.amounts}"
-          href="/tests/new?pair={row.pair}&back={router.url}"
-        >
-          "Record"
-        </a>
+        <RecordJarLink jar={jar} name={jar_name(jar)}/>
       }
     }
   </DataTable>
