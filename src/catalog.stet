@@ -47,18 +47,22 @@ pub fn check_dose(db: State, dose: Dose) {
   }
 }
 
-// `whole` says what the doses make up, for the message.
-pub fn check_total(db: State, doses: [Dose], whole: Str) {
+// Returns the total of the doses that are percentages, if that's over 100.
+pub fn overfull_total(db: State, doses: [Dose]) -> Thousandths? {
   var total: Thousandths = 0
   for dose in doses {
-    if additive(db, dose.additive_id).unit == :percent_by_volume { total += dose.amount }
+    if db.additives.get(dose.additive_id)?.unit == :percent_by_volume { total += dose.amount }
   }
 
-  if total > 100 {
-    fail calls.invalid(
-      "This {whole}'s percentages total {amount_text(total)}, and can't be over 100."
-    )
-  }
+  if total > 100 { total } else { none }
+}
+
+// `whole` says what the doses make up, for the message.
+pub fn check_total(db: State, doses: [Dose], whole: Str) {
+  total = overfull_total(db, doses) else return
+  fail calls.invalid(
+    "This {whole}'s percentages total {amount_text(total)}, and can't be over 100."
+  )
 }
 
 // ## Changes

@@ -2,7 +2,8 @@
 // planning_claims.stet has what's proved about them.
 part planning_lemmas
 
-import ../share/pairs { Dose, Pair }
+import ../share/pairs { Pair }
+import ./catalog
 import ./checking
 import ./state { SavedMix, State, Taking }
 
@@ -224,7 +225,7 @@ fn free_jars(db: State, needs: [Need], passed: [Pair]) -> List<Pair> {
 
   // If the joint jar failed, that would count against a passed pair that it doesn't cover.
   is_usable = passed.all(pair => covers(joint, pair))
-    and not is_overfull(db, joint)
+    and catalog.overfull_total(db, [joint.first, joint.second]) is none
     and not is_warned_against(db, joint)
   if is_usable { [joint] } else { strongest(needs) }
 }
@@ -269,16 +270,6 @@ fn strongest(needs: [Need]) -> List<Pair> {
   }
 
   kept
-}
-
-fn is_overfull(db: State, jar: Pair) -> Bool {
-  jar.first.amount + jar.second.amount > 100
-    and is_percentage(db, jar.first)
-    and is_percentage(db, jar.second)
-}
-
-fn is_percentage(db: State, dose: Dose) -> Bool {
-  db.additives.get(dose.additive_id)?.unit == :percent_by_volume
 }
 
 fn is_warned_against(db: State, jar: Pair) -> Bool { checking.verdict_on(db, jar).failures > 0 }
