@@ -5,31 +5,34 @@ import router
 import time
 import widgets/dialog
 import ../../share/grids { Cell }
-import ../../share/marks { Bearing, Failures }
+import ../../share/marks { Bearing, Failures, Finding }
 import ../../share/materials { Additive, Fluid, Portion, measures_of, names_of }
 import ../../src/account
 import ../../src/bench { Report }
 import ./amount_map { AmountMap }
 import ./mark_badges { MarkBadge, OutcomeBadge }
-import ./reports { finding_of, finding_since, is_old_pass, portion_of, stands_in }
+import ./reports { finding_of, finding_since, portion_of, stands_in }
 import ./sketch { Line, Sketch }
 
-table heading(bearing: Bearing) -> Str {
-  :counts_against   => "Failures that count against it"
-  :covers           => "Passes that cover it"
-  :old_pass         => "Not counted: tested before"
-  :disputed_pass    => "Not counted: passed, but disputed by a failure"
-  :stronger_failure => "Not counted: failed in a stronger mix"
-  :weaker_pass      => "Not counted: passed with less than you plan"
-  :other_fluid      => "Not counted: in another base fluid"
-  :retired          => "Not counted: retired"
-  :other_pair       => "Not counted: of other additives"
+fn heading(bearing: Bearing, since: time.Date?) -> Text {
+  match bearing {
+    :counts_against => "Failures that count against it"
+    :covers => "Passes that cover it"
+    :old_pass => {
+      day = since else panic("only a date makes a pass old")
+      "Not counted: tested before {locale.date(day)}"
+    }
+    :disputed_pass => "Not counted: passed, but disputed by a failure"
+    :stronger_failure => "Not counted: failed in a stronger mix"
+    :weaker_pass => "Not counted: passed with less than you plan"
+    :other_fluid => "Not counted: in another base fluid"
+    :retired => "Not counted: retired"
+    :other_pair => "Not counted: of other additives"
+  }
 }
 
-fn dated_heading(bearing: Bearing, since: time.Date?) -> Text {
-  if bearing == :old_pass and since is some(day) { return "{heading(bearing)} {locale.date(day)}" }
-  heading(bearing)
-}
+// An old pass would shade amounts that it no longer clears. A failure never gets too old.
+fn is_drawn(finding: Finding) -> Bool { finding.outcome == :failure or not finding.is_old }
 
 // Every test of the two additives is listed, under the reason why it does or doesn't count.
 pub view EvidenceSheet(
@@ -51,7 +54,7 @@ pub view EvidenceSheet(
     if @found is some(tests) {
       if tests.is_empty() { <p class="empty">"Nobody has tested these two together."</p> }
       <AmountMap
-        tests={tests.filter(report => stands_in(report, fluid) and not is_old_pass(report, since))}
+        tests={tests.filter(it => stands_in(it, fluid) and is_drawn(finding_since(it, since)))}
         first={first.additive}
         second={second.additive}
         planned={cell.pair}
@@ -60,8 +63,9 @@ pub view EvidenceSheet(
       for bearing in Bearing.all {
         group =
           tests.filter(it => finding_since(it, since).bearing_on(cell.pair, failures) == bearing)
+        if group.is_empty() { continue }
         <ReportList
-          title={dated_heading(bearing, since)}
+          title={heading(bearing, since)}
           tests={group}
           first={first.additive}
           second={second.additive}

@@ -37,7 +37,3 @@ pub fn portion_of(report: Report, additive: Additive) -> Portion {
 pub fn stands_in(report: Report, fluid: Fluid) -> Bool {
   report.retirement is none and report.fluid.id == fluid.id
 }
-
-pub fn is_old_pass(report: Report, since: time.Date?) -> Bool {
-  report.outcome == :pass and is_old(report.tested_on, since)
-}
