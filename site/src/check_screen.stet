@@ -3,19 +3,14 @@ import ../../src/catalog
 import ./layout { Shell }
 import ./save_mix { SaveMixButton }
 import ./sketch { Sketch }
-import ./tested_since { Since, SinceField }
+import ./tested_since { SinceField, date_entry }
 import ./workbench { Workbench }
 
 // The mix and the date are kept in the address, so they last through a reload and can be sent as a
 // link. The date is text there, so that one that can't be read isn't dropped.
 view CheckScreen(edit mix: Sketch = Sketch {}, edit since: Text = "") at "/" in Shell {
   live stock = await Server.catalog.list()
-  var has_bad_entry = false
-  live cutoff = if @since.is_empty() and @has_bad_entry {
-    Since.unreadable
-  } else {
-    Since.read(@since)
-  }
+  live date = date_entry(@since)
 
   <title>"Check a mix"</title>
   <header>
@@ -31,8 +26,8 @@ view CheckScreen(edit mix: Sketch = Sketch {}, edit since: Text = "") at "/" in 
       <a class="button" href="/catalog">"Open the catalog"</a>
     </div>
   } else {
-    <Workbench stock={@stock} sketch={edit @mix} since={@cutoff}>
-      <SinceField text={edit @since} has_bad_entry={edit @has_bad_entry}/>
+    <Workbench stock={@stock} sketch={edit @mix} since={@date.since}>
+      <SinceField text={edit @since} entry={@date}/>
     </Workbench>
   }
 }

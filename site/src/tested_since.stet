@@ -6,7 +6,7 @@ import ../../share/dates { FullDate }
 pub type Since = any_time | day(FullDate) | unreadable
 
 // A date that can't be read mustn't be taken for no date, which would let old passes count.
-pub fn Since.read(text: Str) -> Since {
+fn Since.read(text: Str) -> Since {
   if text.is_empty() { return :any_time }
   day = time.Date.parse(text) else return :unreadable
   :day(FullDate.of(day) else return :unreadable)
@@ -16,19 +16,32 @@ pub fn Since.date(self) -> FullDate? {
   if self is :day(day) { day } else { none }
 }
 
-// While a browser's date field holds something like 30 February, it says that it's blank, and may
-// send no input event. So this asks it after each key, and sets `has_bad_entry`.
-pub view SinceField(edit text: Text, edit has_bad_entry: Bool) {
-  var times_cleared = 0
+// Works out what the date's field means. Its `text` isn't enough, since a browser's field says that
+// it's blank while it holds something like 30 February.
+pub helper date_entry(text: Str) {
+  var has_bad_entry = false
 
-  fn look_at(handle: EventHandle) {
+  pub live since = if text.is_empty() and @has_bad_entry {
+    Since.unreadable
+  } else {
+    Since.read(text)
+  }
+
+  pub fn look_at(handle: EventHandle) {
     field = browser.event_of(handle)?.target?.as<HTMLInputElement>() else return
     @has_bad_entry = field.validity.bad_input
   }
 
+  pub fn forget() { @has_bad_entry = false }
+}
+
+// A bad entry may send no input event, so this looks after each key too.
+pub view SinceField(edit text: Text, entry: date_entry) {
+  var times_cleared = 0
+
   fn clear() {
     @text = ""
-    @has_bad_entry = false
+    entry.forget()
     @times_cleared += 1  // Only a new field is sure to lose a bad entry.
   }
 
@@ -39,11 +52,11 @@ pub view SinceField(edit text: Text, edit has_bad_entry: Bool) {
         type="date"
         key={@times_cleared}
         value={edit @text}
-        on.input={look_at(event.handle)}
-        on.keyup={look_at(event.handle)}
+        on.input={entry.look_at(event.handle)}
+        on.keyup={entry.look_at(event.handle)}
       />
     </label>
-    <button class="ghost" disabled={@text.is_empty() and not @has_bad_entry} on.click={clear()}>
+    <button class="ghost" disabled={entry.since is :any_time} on.click={clear()}>
       "Clear date"
     </button>
     <small class="muted">"Optional. Older passes are left out, but failures always count."</small>
