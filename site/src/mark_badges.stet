@@ -27,3 +27,11 @@ pub view OutcomeBadge(outcome: Outcome, is_retired: Bool) {
     </span>
   }
 }
+
+// What a square says of its tests, as in "1 failure, 2 passes".
+pub fn tests_behind(passes: Int, failures: Int) -> Text {
+  var parts = List<Text>()
+  if failures > 0 { parts.push(failures.with_noun("failure", "failures")) }
+  if passes > 0 { parts.push(passes.with_noun("pass", "passes")) }
+  parts.join(", ")
+}

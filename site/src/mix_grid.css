@@ -1,15 +1,3 @@
-.summary { display: flex; flex-wrap: wrap; align-items: center; gap: .75rem 1rem; min-height: 5.5rem; padding: 1rem 1.25rem; border: 1px solid var(--edge); border-radius: var(--radius) }
-.summary > div { flex: 1 1 12rem }
-.summary h2 { margin: 0; font-size: 1.25rem; color: inherit }
-.summary p { color: var(--foreground) }
-.summary.waiting { border: 1px dashed var(--input) }
-.emblem :global(svg) { display: block; width: 2rem; height: 2rem }
-
-.tally { display: flex; gap: .375rem; margin: 0; padding: 0; list-style: none }
-.tally li { width: 4.25rem; padding: .25rem 0; border-radius: var(--radius); background: var(--background); color: var(--ink); font-size: .75rem; text-align: center }
-.tally strong { display: block; font-size: 1.25rem; line-height: 1.2 }
-.tally .zero { color: var(--muted-foreground) }
-
 .scroller { overflow-x: auto }
 .pairs { width: auto; border-collapse: separate; border-spacing: 0 }
 .pairs :is(th, td) { padding: 2px; border: 0; background: var(--background) }
@@ -38,7 +26,3 @@
 .printed th[scope=col] { width: 112px; text-align: center; vertical-align: bottom }
 .printed :is(th[scope=row], .corner) { width: 128px; padding-inline-end: 6px; text-align: end }
 .printed .tile { min-width: 0; height: 60px; padding: 0; font-size: 13px }
-
-.open-pairs ul { columns: 18rem; margin: .5rem 0 0; padding: 0 }
-.open-pairs li { display: grid; grid-template-columns: 6rem 1fr; place-items: center start; padding-block: .3rem; break-inside: avoid }
-.open-pairs .link { height: auto; white-space: normal; text-align: start }

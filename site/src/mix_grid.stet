@@ -1,57 +1,11 @@
-// A mix's overall answer, and the grid of its pairs.
-import locale
-import ../../share/grids { Cell, Grid, Tally, tally }
-import ../../share/marks { Mark, Verdict }
+// The grid of a mix's pairs.
+import ../../share/grids { Cell, Grid }
+import ../../share/marks { Verdict }
 import ../../share/materials { Portion }
-import ./mark_badges { MarkBadge, MarkIcon }
-import ./pair_sheet { EvidenceSheet }
+import ./mark_badges { MarkIcon, tests_behind }
+import ./open_pairs { OpenPairs }
+import ./pair_sheet { EvidenceButton }
 import ./paper { Part, PartNumber, parts_of, places_for }
-
-pub view Summary(grid: Grid) {
-  live counts = tally(grid.cells)
-  live worst = @counts.worst()
-
-  <div class="summary toned {@worst.name}" role="status">
-    <span class="emblem"><MarkIcon mark={@worst}/></span>
-    <div>
-      <h2>{headline(@counts)}</h2>
-      <p>{advice(@worst, has_date: grid.since is not none)}</p>
-      if grid.since is some(day) {
-        <p>"Counting passes tested since {locale.date(day)}, and failures of any age."</p>
-      }
-    </div>
-    <ul class="tally">
-      for mark in Mark.all {
-        <li class={mark.name} class.zero={@counts.count(mark) == 0}>
-          <strong>"{@counts.count(mark)}"</strong>
-          " {mark.name}"
-        </li>
-      }
-    </ul>
-  </div>
-}
-
-// This takes the summary's place while there's no answer for what's on the screen.
-pub view NoAnswer(message: Str) {
-  <div class="summary waiting" role="status"><p>{message}</p></div>
-}
-
-fn headline(counts: Tally) -> Text {
-  match counts.worst() {
-    :failed => "{counts.failed.with_noun("pair has", "pairs have")} failed"
-    :disputed => "{counts.disputed.with_noun("pair is", "pairs are")} disputed"
-    :untested => "{counts.untested.with_noun("pair is", "pairs are")} untested"
-    :passed => "Every pair has passed"
-  }
-}
-
-table advice(worst: Mark, has_date: Bool) -> Str {
-  :failed   | _     => "Don't mix this as it stands."
-  :disputed | _     => "A failure still stands. Ask an engineer before you mix."
-  :untested | false => "Nothing on record clears this mix yet."
-  :untested | true  => "Nothing recent enough clears this mix yet."
-  :passed   | _     => "Pairs can't show how three or more behave together."
-}
 
 // Each pair appears once, so the grid is a triangle.
 pub view PairGrid(grid: Grid) {
@@ -132,49 +86,4 @@ view Face(verdict: Verdict) {
   if is_flagged(verdict) { <small class="flag">"Stronger mix failed"</small> }
 }
 
-// A wide grid runs off a phone, and could take a failure with it.
-view OpenPairs(grid: Grid) {
-  live cells =
-    grid.cells.filter(it => it.verdict.mark != :passed).sorted_by(it => Int(it.verdict.mark))
-
-  if not @cells.is_empty() {
-    <section class="open-pairs">
-      <h2>"Pairs that haven't passed"</h2>
-      <ul>
-        for cell in @cells key "{cell.pair.first.additive_id} {cell.pair.second.additive_id}" {
-          <li>
-            <MarkBadge mark={cell.verdict.mark}/>
-            <EvidenceButton class="link" grid={grid} cell={cell}>
-              {grid.names_in(cell)}
-            </EvidenceButton>
-          </li>
-        }
-      </ul>
-    </section>
-  }
-}
-
-view EvidenceButton(grid: Grid, cell: Cell, children: view(), ...button) {
-  var is_open = false
-
-  <button aria-haspopup="dialog" on.click={@is_open = true} ...>children()</button>
-  if @is_open {
-    <EvidenceSheet
-      fluid={grid.fluid}
-      first={grid.portion(cell.pair.first)}
-      second={grid.portion(cell.pair.second)}
-      cell={cell}
-      since={grid.since}
-      on.close={@is_open = false}
-    />
-  }
-}
-
 fn is_flagged(verdict: Verdict) -> Bool { verdict.stronger_failures > 0 and verdict.failures == 0 }
-
-pub fn tests_behind(passes: Int, failures: Int) -> Text {
-  var parts = List<Text>()
-  if failures > 0 { parts.push(failures.with_noun("failure", "failures")) }
-  if passes > 0 { parts.push(passes.with_noun("pass", "passes")) }
-  parts.join(", ")
-}

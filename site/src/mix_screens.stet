@@ -8,7 +8,8 @@ import ../../share/materials { Name }
 import ../../src/catalog
 import ../../src/mixes { ShownMix, Recipe }
 import ./layout { Field, Shell }
-import ./mix_grid { PairGrid, Summary }
+import ./mix_grid { PairGrid }
+import ./mix_summary { Summary }
 import ./save_mix { SaveMixButton }
 import ./sketch { Sketch }
 import ./workbench { Workbench }

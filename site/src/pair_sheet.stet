@@ -4,7 +4,7 @@ import locale
 import router
 import time
 import widgets/dialog
-import ../../share/grids { Cell }
+import ../../share/grids { Cell, Grid }
 import ../../share/marks { Bearing, Failures, Finding }
 import ../../share/materials { Additive, Fluid, Portion, measures_of, names_of }
 import ../../src/account
@@ -34,8 +34,25 @@ fn heading(bearing: Bearing, since: time.Date?) -> Text {
 // An old pass would shade amounts that it no longer clears. A failure never gets too old.
 fn is_drawn(finding: Finding) -> Bool { finding.outcome == :failure or not finding.is_old }
 
+// Opens the drawer for one of a mix's pairs.
+pub view EvidenceButton(grid: Grid, cell: Cell, children: view(), ...button) {
+  var is_open = false
+
+  <button aria-haspopup="dialog" on.click={@is_open = true} ...>children()</button>
+  if @is_open {
+    <EvidenceSheet
+      fluid={grid.fluid}
+      first={grid.portion(cell.pair.first)}
+      second={grid.portion(cell.pair.second)}
+      cell={cell}
+      since={grid.since}
+      on.close={@is_open = false}
+    />
+  }
+}
+
 // Every test of the two additives is listed, under the reason why it does or doesn't count.
-pub view EvidenceSheet(
+view EvidenceSheet(
   fluid: Fluid,
   first: Portion,
   second: Portion,

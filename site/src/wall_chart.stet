@@ -3,8 +3,7 @@ import widgets/tooltips
 import ../../share/marks { Mark, mark_for }
 import ../../share/materials { Additive, names_of }
 import ../../src/chart { Chart, PairRecord }
-import ./mark_badges { MarkIcon }
-import ./mix_grid { tests_behind }
+import ./mark_badges { MarkIcon, tests_behind }
 import ./pair_sheet { HistorySheet }
 import ./paper { Part, PartNumber, parts_of, places_for }
 

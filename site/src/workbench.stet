@@ -7,7 +7,8 @@ import ../../share/mix { Mix }
 import ../../src/checking
 import ./mark_badges { MarkBadge }
 import ./mix_editor { MixEditor }
-import ./mix_grid { NoAnswer, PairGrid, Summary }
+import ./mix_grid { PairGrid }
+import ./mix_summary { NoAnswer, Summary }
 import ./sketch { Sketch }
 import ./tested_since { Since }
 
