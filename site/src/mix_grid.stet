@@ -5,29 +5,30 @@ import ../../share/materials { Portion }
 import ./mark_badges { MarkIcon, tests_behind }
 import ./open_pairs { OpenPairs }
 import ./pair_sheet { EvidenceButton }
-import ./paper { Part, PartNumber, parts_of, places_for }
+import ./pair_table { PairTable, Part }
+import ./paper { PartNumber, parts_of, places_for }
 
 // Each pair appears once, so the grid is a triangle.
 pub view PairGrid(grid: Grid) {
   <div class="scroller">
-    <PairTable class="pairs" grid={grid} part={triangle(grid)}>
-      view square(cell) {
+    <GridTable class="pairs" grid={grid} part={triangle(grid)}>
+      view face(cell) {
         <EvidenceButton class="plain cell toned {cell.verdict.mark.name}" grid={grid} cell={cell}>
           <span class="sr-only">"{grid.names_in(cell)}: "</span>
           <Face verdict={cell.verdict}/>
         </EvidenceButton>
       }
-    </PairTable>
+    </GridTable>
   </div>
   <div class="paper-only">
     parts = printed_parts(grid)
     for i, part in parts key i {
-      <PairTable class="printed" grid={grid} part={part}>
-        view corner() { <PartNumber index={i} count={parts.size}/> }
-        view square(cell) {
+      <GridTable class="printed" grid={grid} part={part}>
+        view caption() { <PartNumber index={i} count={parts.size}/> }
+        view face(cell) {
           <div class="tile toned {cell.verdict.mark.name}"><Face verdict={cell.verdict}/></div>
         }
-      </PairTable>
+      </GridTable>
     }
   </div>
   <p class="muted screen-only">"Choose a square to see the tests behind its mark."</p>
@@ -53,27 +54,17 @@ fn without_empty_lines(part: Part<Portion>, grid: Grid) -> Part<Portion> {
   }
 }
 
-view PairTable(grid: Grid, part: Part<Portion>, corner: view(), square: view(Cell), ...table) {
-  <table aria-label="Pairs in {grid.fluid.name}" ...>
-    <thead>
-      <tr>
-        <td class="corner">"In {grid.fluid.name}" corner()</td>
-        for column in part.columns key column.additive.id {
-          <PortionHeader portion={column} scope="col"/>
-        }
-      </tr>
-    </thead>
-    <tbody>
-      for row in part.rows key row.additive.id {
-        <tr>
-          <PortionHeader portion={row} scope="row"/>
-          for column in part.columns key column.additive.id {
-            if grid.cell_for(column, row) is some(cell) { <td>square(cell)</td> }
-          }
-        </tr>
+view GridTable(grid: Grid, part: Part<Portion>, caption: view(), face: view(Cell), ...table) {
+  <PairTable aria-label="Pairs in {grid.fluid.name}" part={part} id_of={it => it.additive.id} ...>
+    view corner() { <td class="corner">"In {grid.fluid.name}" caption()</td> }
+    view column_heading(column) { <PortionHeader portion={column} scope="col"/> }
+    view row_heading(row) { <PortionHeader portion={row} scope="row"/> }
+    view squares(row) {
+      for column in part.columns key column.additive.id {
+        if grid.cell_for(column, row) is some(cell) { <td>face(cell)</td> }
       }
-    </tbody>
-  </table>
+    }
+  </PairTable>
 }
 
 view PortionHeader(portion: Portion, ...th) {

@@ -1,6 +1,5 @@
 // Paper can't scroll, so a table of pairs is printed in parts, each of which fits on a sheet.
-
-pub data Part<T> { rows: List<T>, columns: List<T> }
+import ./pair_table { Part }
 
 // How many places a row or a column takes. A place is sure to hold a name of 24 letters.
 pub fn places_for(name: Str) -> Int { name.char_count().ceil_div(24) }

@@ -1,43 +1,42 @@
 // The whole chart's squares. Each pair appears twice, so that one row has all of an additive's.
 import widgets/tooltips
-import ../../share/marks { Mark, mark_for }
+import ../../share/marks { Mark }
 import ../../share/materials { Additive, names_of }
 import ../../src/chart { Chart, PairRecord }
+import ./chart_records { Records, both_ways, mark_of }
 import ./mark_badges { MarkIcon, tests_behind }
 import ./pair_sheet { HistorySheet }
-import ./paper { Part, PartNumber, parts_of, places_for }
+import ./pair_table { PairTable, Part }
+import ./paper { PartNumber, parts_of, places_for }
 
 pub view WallChart(shown: Chart, rows: [Additive], columns: [Additive]) {
   live records = both_ways(shown.records)
   var opened: (Additive, Additive)? = none
 
   <div class="scroller screen-only">
-    <table class="wall" aria-label="Every pair in {shown.fluid.name}">
-      <thead>
-        <tr>
-          <td></td>
-          for column in columns { <th scope="col"><span>{column.name}</span></th> }
-        </tr>
-      </thead>
-      <tbody>
-        for row in rows {
-          <tr>
-            <th scope="row">{row.name}</th>
-            for column in columns {
-              <td>
-                if column.id != row.id {
-                  <Square
-                    names={names_of(row, column)}
-                    record={@records.get((row.id, column.id))}
-                    on.open={@opened = (row, column)}
-                  />
-                }
-              </td>
+    <PairTable
+      class="wall"
+      aria-label="Every pair in {shown.fluid.name}"
+      part={Part { rows, columns }}
+      id_of={it => it.id}
+    >
+      view corner() { <td class="corner"></td> }
+      view column_heading(column) { <th scope="col"><span>{column.name}</span></th> }
+      view row_heading(row) { <th scope="row">{row.name}</th> }
+      view squares(row) {
+        for column in columns {
+          <td>
+            if column.id != row.id {
+              <Square
+                names={names_of(row, column)}
+                record={@records.get((row.id, column.id))}
+                on.open={@opened = (row, column)}
+              />
             }
-          </tr>
+          </td>
         }
-      </tbody>
-    </table>
+      }
+    </PairTable>
   </div>
   <div class="paper-only">
     // With the sizes in wall_chart.css, this many places fit along a sheet's shorter side.
@@ -55,44 +54,22 @@ pub view WallChart(shown: Chart, rows: [Additive], columns: [Additive]) {
 }
 
 // `children` go in its corner.
-view PrintedPart(part: Part<Additive>, records: Map<(Text, Text), PairRecord>, children: view()) {
-  <table class="printed">
-    <thead>
-      <tr>
-        <td class="corner">children()</td>
-        for column in part.columns {
-          <th style.width="{places_for(column.name) * 37}px"><span>{column.name}</span></th>
-        }
-      </tr>
-    </thead>
-    <tbody>
-      for row in part.rows {
-        <tr>
-          <th>{row.name}</th>
-          for column in part.columns {
-            mark = mark_of(records.get((row.id, column.id)))
-            <td class={if column.id != row.id { "toned {mark.name}" }}>
-              if mark != :untested { <MarkIcon mark={mark}/> }
-            </td>
-          }
-        </tr>
+view PrintedPart(part: Part<Additive>, records: Records, children: view()) {
+  <PairTable class="printed" part={part} id_of={it => it.id}>
+    view corner() { <td class="corner">children()</td> }
+    view column_heading(column) {
+      <th style.width="{places_for(column.name) * 37}px"><span>{column.name}</span></th>
+    }
+    view row_heading(row) { <th>{row.name}</th> }
+    view squares(row) {
+      for column in part.columns {
+        mark = mark_of(records.get((row.id, column.id)))
+        <td class={if column.id != row.id { "toned {mark.name}" }}>
+          if mark != :untested { <MarkIcon mark={mark}/> }
+        </td>
       }
-    </tbody>
-  </table>
-}
-
-fn mark_of(record: PairRecord?) -> Mark {
-  mark_for((record?.passes else 0) > 0, (record?.failures else 0) > 0)
-}
-
-fn both_ways(records: [PairRecord]) -> Map<(Text, Text), PairRecord> {
-  var by_ids = Map<(Text, Text), PairRecord>()
-  for record in records {
-    by_ids[(record.one_id, record.other_id)] = record
-    by_ids[(record.other_id, record.one_id)] = record
-  }
-
-  by_ids
+    }
+  </PairTable>
 }
 
 view Square(names: Str, record: PairRecord?, on.open) {
