@@ -32,12 +32,6 @@
 }
 @media screen { .paper-only { display: none } }
 
-/* One part of a table of pairs. Its headings set its width, so no name can push a square off the sheet. */
-.printed { table-layout: fixed; width: 0; margin-bottom: 16px; border-collapse: separate; border-spacing: 0; break-inside: avoid }
-:where(.printed) :is(th, td) { height: auto; padding: 0; border: 0; color: var(--foreground); font-size: 8pt; line-height: 1.1; white-space: normal; overflow-wrap: anywhere }
-.printed .corner { font-weight: 700; vertical-align: bottom }
-.printed small { display: block; font-size: inherit; font-weight: 400 }
-
 .change-bar { align-items: end }
 .change-bar > form { width: 21rem; max-width: 100% }
 

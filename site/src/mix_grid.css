@@ -20,9 +20,3 @@
 
 /* An open drawer is drawn inside its square, and still has to print. */
 @media print { .scroller:not(:has(:global(dialog))) { display: none } }
-
-/* A place is 112px by 76px, which holds five lines of a name and then its amount. */
-.printed :is(th, td) { padding: 2px }
-.printed th[scope=col] { width: 112px; text-align: center; vertical-align: bottom }
-.printed :is(th[scope=row], .corner) { width: 128px; padding-inline-end: 6px; text-align: end }
-.printed .tile { min-width: 0; height: 60px; padding: 0; font-size: 13px }

@@ -3,12 +3,9 @@ import ../../share/grids { Cell, Grid }
 import ../../share/marks { Verdict }
 import ../../share/materials { Portion }
 import ./mark_badges { MarkIcon, tests_behind }
-import ./open_pairs { OpenPairs }
 import ./pair_sheet { EvidenceButton }
 import ./pair_table { PairTable, Part }
-import ./paper { PartNumber, parts_of, places_for }
 
-// Each pair appears once, so the grid is a triangle.
 pub view PairGrid(grid: Grid) {
   <div class="scroller">
     <GridTable class="pairs" grid={grid} part={triangle(grid)}>
@@ -20,41 +17,15 @@ pub view PairGrid(grid: Grid) {
       }
     </GridTable>
   </div>
-  <div class="paper-only">
-    parts = printed_parts(grid)
-    for i, part in parts key i {
-      <GridTable class="printed" grid={grid} part={part}>
-        view caption() { <PartNumber index={i} count={parts.size}/> }
-        view face(cell) {
-          <div class="tile toned {cell.verdict.mark.name}"><Face verdict={cell.verdict}/></div>
-        }
-      </GridTable>
-    }
-  </div>
-  <p class="muted screen-only">"Choose a square to see the tests behind its mark."</p>
-  <OpenPairs grid={grid}/>
 }
 
-fn triangle(grid: Grid) -> Part<Portion> {
+// Each pair appears once, so the grid is a triangle.
+pub fn triangle(grid: Grid) -> Part<Portion> {
   Part { rows: grid.portions[1..], columns: grid.portions[..grid.portions.size - 1] }
 }
 
-// With the sizes in mix_grid.css, this many places fit along a sheet's shorter side.
-fn printed_parts(grid: Grid) -> List<Part<Portion>> {
-  Part { rows, columns } = triangle(grid)
-  parts = parts_of(rows, columns, down: 7, across: 5, places: it => places_for(it.additive.name))
-  parts.map(part => without_empty_lines(part, grid)).filter(part => not part.rows.is_empty())
-}
-
-fn without_empty_lines(part: Part<Portion>, grid: Grid) -> Part<Portion> {
-  Part { rows, columns } = part
-  Part {
-    rows: rows.filter(row => columns.any(column => grid.cell_for(column, row) is not none)),
-    columns: columns.filter(column => rows.any(row => grid.cell_for(column, row) is not none)),
-  }
-}
-
-view GridTable(grid: Grid, part: Part<Portion>, caption: view(), face: view(Cell), ...table) {
+// `caption` goes in the corner, and `face` in each square.
+pub view GridTable(grid: Grid, part: Part<Portion>, caption: view(), face: view(Cell), ...table) {
   <PairTable aria-label="Pairs in {grid.fluid.name}" part={part} id_of={it => it.additive.id} ...>
     view corner() { <td class="corner">"In {grid.fluid.name}" caption()</td> }
     view column_heading(column) { <PortionHeader portion={column} scope="col"/> }
@@ -69,6 +40,11 @@ view GridTable(grid: Grid, part: Part<Portion>, caption: view(), face: view(Cell
 
 view PortionHeader(portion: Portion, ...th) {
   <th ...>"{portion.additive.name} "<small>{portion.measure()}</small></th>
+}
+
+// A square that can't be pressed.
+pub view Tile(verdict: Verdict) {
+  <div class="tile toned {verdict.mark.name}"><Face verdict={verdict}/></div>
 }
 
 view Face(verdict: Verdict) {

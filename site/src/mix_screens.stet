@@ -8,7 +8,7 @@ import ../../share/materials { Name }
 import ../../src/catalog
 import ../../src/mixes { ShownMix, Recipe }
 import ./layout { Field, Shell }
-import ./mix_grid { PairGrid }
+import ./mix_pairs { MixPairs }
 import ./mix_summary { Summary }
 import ./save_mix { SaveMixButton }
 import ./sketch { Sketch }
@@ -41,7 +41,7 @@ view MixScreen(id: Text) at "/mixes/{id}" in Shell {
     </div>
   </header>
   <Summary grid={@saved.grid}/>
-  <PairGrid grid={@saved.grid}/>
+  <MixPairs grid={@saved.grid}/>
 }
 
 view DeleteButton(saved: ShownMix) {

@@ -10,22 +10,9 @@
 
 .square { display: grid; place-content: center; width: 3rem; height: 2rem; min-height: 0; padding: 0; border: 1px solid var(--edge); border-radius: 4px; print-color-adjust: exact }
 button.square:hover { outline: 2px solid var(--ring) }
-:is(.square, .printed .toned).failed { color: var(--destructive-foreground); background-color: var(--destructive-fill) }
+.square.failed { color: var(--destructive-foreground); background-color: var(--destructive-fill) }
 .square.untested { border-color: var(--border); background-image: var(--hatching) }
 @media (width < 60rem) { .square { width: 2.25rem } }
-
-/* A place is 37px, which holds three lines of a name. These are in pixels, since paper doesn't grow with the text. */
-.printed .corner { width: 168px }
-.printed :global(thead) th { padding-bottom: 4px; text-align: center; vertical-align: bottom }
-.printed :global(thead) span { max-height: 160px; writing-mode: vertical-rl; text-orientation: sideways; rotate: 180deg; text-align: start }
-.printed :global(tbody) th, .printed .corner { padding-inline-end: 6px; text-align: end }
-.printed .toned { height: 26px; border: 1px solid var(--edge); text-align: center }
-.printed .toned :global(svg) { width: 16px; height: 16px; vertical-align: middle }
-
-/* The table is hatched once, and shows through its untested squares. Hatching each makes printing slow. */
-.printed { background: var(--hatching) var(--secondary); print-color-adjust: exact }
-.printed :is(th, td):not(.toned) { background: var(--background) }
-.printed .toned.untested { border-color: var(--border); background: none }
 
 .chart-key { display: grid; grid-template-columns: repeat(auto-fill, minmax(10.5rem, 1fr)); gap: .5rem }
 .square.swatch { width: 1.75rem; height: 1.5rem }

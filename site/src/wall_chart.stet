@@ -3,13 +3,14 @@ import widgets/tooltips
 import ../../share/marks { Mark }
 import ../../share/materials { Additive, names_of }
 import ../../src/chart { Chart, PairRecord }
-import ./chart_records { Records, both_ways, mark_of }
+import ./chart_records { both_ways, mark_of }
 import ./mark_badges { MarkIcon, tests_behind }
 import ./pair_sheet { HistorySheet }
 import ./pair_table { PairTable, Part }
-import ./paper { PartNumber, parts_of, places_for }
+import ./printed_tables { PrintedChart }
 
 pub view WallChart(shown: Chart, rows: [Additive], columns: [Additive]) {
+  live whole = Part { rows, columns }
   live records = both_ways(shown.records)
   var opened: (Additive, Additive)? = none
 
@@ -17,7 +18,7 @@ pub view WallChart(shown: Chart, rows: [Additive], columns: [Additive]) {
     <PairTable
       class="wall"
       aria-label="Every pair in {shown.fluid.name}"
-      part={Part { rows, columns }}
+      part={@whole}
       id_of={it => it.id}
     >
       view corner() { <td class="corner"></td> }
@@ -38,38 +39,11 @@ pub view WallChart(shown: Chart, rows: [Additive], columns: [Additive]) {
       }
     </PairTable>
   </div>
-  <div class="paper-only">
-    // With the sizes in wall_chart.css, this many places fit along a sheet's shorter side.
-    parts = parts_of(rows, columns, down: 14, across: 14, places: it => places_for(it.name))
-    for i, part in parts key i {
-      <PrintedPart part={part} records={@records}>
-        "In {shown.fluid.name}"<PartNumber index={i} count={parts.size}/>
-      </PrintedPart>
-    }
-  </div>
+  <PrintedChart fluid={shown.fluid} whole={@whole} records={@records}/>
   <tooltips.Tooltips/>
   if @opened is some((first, second)) {
     <HistorySheet fluid={shown.fluid} first={first} second={second} on.close={@opened = none}/>
   }
-}
-
-// `children` go in its corner.
-view PrintedPart(part: Part<Additive>, records: Records, children: view()) {
-  <PairTable class="printed" part={part} id_of={it => it.id}>
-    view corner() { <td class="corner">children()</td> }
-    view column_heading(column) {
-      <th style.width="{places_for(column.name) * 37}px"><span>{column.name}</span></th>
-    }
-    view row_heading(row) { <th>{row.name}</th> }
-    view squares(row) {
-      for column in part.columns {
-        mark = mark_of(records.get((row.id, column.id)))
-        <td class={if column.id != row.id { "toned {mark.name}" }}>
-          if mark != :untested { <MarkIcon mark={mark}/> }
-        </td>
-      }
-    }
-  </PairTable>
 }
 
 view Square(names: Str, record: PairRecord?, on.open) {

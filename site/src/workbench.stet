@@ -7,7 +7,7 @@ import ../../share/mix { Mix }
 import ../../src/checking
 import ./mark_badges { MarkBadge }
 import ./mix_editor { MixEditor }
-import ./mix_grid { PairGrid }
+import ./mix_pairs { MixPairs }
 import ./mix_summary { NoAnswer, Summary }
 import ./sketch { Sketch }
 import ./tested_since { Since }
@@ -66,7 +66,7 @@ view CheckedMix(mix: Mix, since: FullDate?, missing: Text?) {
   // Another date's grid isn't kept even faded, since it may show an old test's pair as passed.
   if @last.value is some(grid) and grid.since == since {
     <div class="stack" class.outdated={@is_outdated} inert={@is_outdated}>
-      <PairGrid grid={grid}/>
+      <MixPairs grid={grid}/>
     </div>
   }
 }
