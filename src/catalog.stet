@@ -49,6 +49,9 @@ pub fn check_dose(db: State, dose: Dose) {
 
 // Returns the total of the doses that are percentages, if that's over 100.
 pub fn overfull_total(db: State, doses: [Dose]) -> Thousandths? {
+  // The bench plan asks about thousands of jars, and this saves looking up most of their units.
+  if doses.sum(dose => dose.amount.units) <= 100_000 { return none }
+
   var total: Thousandths = 0
   for dose in doses {
     if db.additives.get(dose.additive_id)?.unit == :percent_by_volume { total += dose.amount }
