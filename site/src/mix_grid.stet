@@ -26,14 +26,16 @@ pub fn triangle(grid: Grid) -> Part<Portion> {
 
 // `caption` goes in the corner, and `face` in each square.
 pub view GridTable(grid: Grid, part: Part<Portion>, caption: view(), face: view(Cell), ...table) {
-  <PairTable aria-label="Pairs in {grid.fluid.name}" part={part} id_of={it => it.additive.id} ...>
+  <PairTable aria-label="Pairs in {grid.fluid.name}" columns={part.columns} ...>
     view corner() { <td class="corner">"In {grid.fluid.name}" caption()</td> }
     view column_heading(column) { <PortionHeader portion={column} scope="col"/> }
-    view row_heading(row) { <PortionHeader portion={row} scope="row"/> }
-    view squares(row) {
-      for column in part.columns key column.additive.id {
-        if grid.cell_for(column, row) is some(cell) { <td>face(cell)</td> }
-      }
+    for row in part.rows key row.additive.id {
+      <tr>
+        <PortionHeader portion={row} scope="row"/>
+        for column in part.columns key column.additive.id {
+          if grid.cell_for(column, row) is some(cell) { <td>face(cell)</td> }
+        }
+      </tr>
     }
   </PairTable>
 }

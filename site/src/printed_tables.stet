@@ -38,7 +38,7 @@ pub view PrintedChart(fluid: Fluid, whole: Part<Additive>, records: Records) {
   <OnPaper sizes={chart_sizes}>
     parts = split(whole, chart_sizes, it => places_for(it.name))
     for i, part in parts key i {
-      <PairTable class="printed chart-part" part={part} id_of={it => it.id}>
+      <PairTable class="printed chart-part" columns={part.columns}>
         view corner() {
           <td class="corner">"In {fluid.name}"<PartNumber index={i} count={parts.size}/></td>
         }
@@ -47,14 +47,16 @@ pub view PrintedChart(fluid: Fluid, whole: Part<Additive>, records: Records) {
             <span>{column.name}</span>
           </th>
         }
-        view row_heading(row) { <th>{row.name}</th> }
-        view squares(row) {
-          for column in part.columns {
-            mark = mark_of(records.get((row.id, column.id)))
-            <td class={if column.id != row.id { "toned {mark.name}" }}>
-              if mark != :untested { <MarkIcon mark={mark}/> }
-            </td>
-          }
+        for row in part.rows {
+          <tr>
+            <th>{row.name}</th>
+            for column in part.columns {
+              mark = mark_of(records.get((row.id, column.id)))
+              <td class={if column.id != row.id { "toned {mark.name}" }}>
+                if mark != :untested { <MarkIcon mark={mark}/> }
+              </td>
+            }
+          </tr>
         }
       </PairTable>
     }

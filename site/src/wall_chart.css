@@ -6,7 +6,7 @@
 .wall th[scope=col] { padding-bottom: .5rem; text-align: center; vertical-align: bottom }
 .wall th[scope=col] span { max-height: 6.5rem; writing-mode: vertical-rl; rotate: 180deg; text-align: start }
 .wall :is(th[scope=row], .corner) { position: sticky; inset-inline-start: 0; z-index: 1; min-width: 7rem; max-width: 11rem; padding-inline-end: .625rem; text-align: end }
-.wall :global(tr:hover) th[scope=row] { color: var(--primary-text) }
+.wall tr:hover th[scope=row] { color: var(--primary-text) }
 
 .square { display: grid; place-content: center; width: 3rem; height: 2rem; min-height: 0; padding: 0; border: 1px solid var(--edge); border-radius: 4px; print-color-adjust: exact }
 button.square:hover { outline: 2px solid var(--ring) }

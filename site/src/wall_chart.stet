@@ -10,58 +10,46 @@ import ./pair_table { PairTable, Part }
 import ./printed_tables { PrintedChart }
 
 pub view WallChart(shown: Chart, rows: [Additive], columns: [Additive]) {
-  live whole = Part { rows, columns }
   live records = both_ways(shown.records)
   var opened: (Additive, Additive)? = none
 
   <div class="scroller screen-only">
-    <PairTable
-      class="wall"
-      aria-label="Every pair in {shown.fluid.name}"
-      part={@whole}
-      id_of={it => it.id}
-    >
+    <PairTable class="wall" aria-label="Every pair in {shown.fluid.name}" columns={columns}>
       view corner() { <td class="corner"></td> }
       view column_heading(column) { <th scope="col"><span>{column.name}</span></th> }
-      view row_heading(row) { <th scope="row">{row.name}</th> }
-      view squares(row) {
-        for column in columns {
-          <td>
-            if column.id != row.id {
-              <Square
-                names={names_of(row, column)}
-                record={@records.get((row.id, column.id))}
-                on.open={@opened = (row, column)}
-              />
-            }
-          </td>
-        }
+      for row in rows {
+        <tr>
+          <th scope="row">{row.name}</th>
+          for column in columns {
+            <td>
+              if column.id != row.id {
+                record = @records.get((row.id, column.id))
+                mark = mark_of(record)
+                label = "{names_of(row, column)}: {counts_in(record)}"
+                <button
+                  class="plain square toned {mark.name}"
+                  aria-label={label}
+                  data-tip={label}
+                  on.click={@opened = (row, column)}
+                >
+                  if mark != :untested { <MarkIcon mark={mark}/> }
+                </button>
+              }
+            </td>
+          }
+        </tr>
       }
     </PairTable>
   </div>
-  <PrintedChart fluid={shown.fluid} whole={@whole} records={@records}/>
+  <PrintedChart fluid={shown.fluid} whole={Part { rows, columns }} records={@records}/>
   <tooltips.Tooltips/>
   if @opened is some((first, second)) {
     <HistorySheet fluid={shown.fluid} first={first} second={second} on.close={@opened = none}/>
   }
 }
 
-view Square(names: Str, record: PairRecord?, on.open) {
-  mark = mark_of(record)
-  counts = if record is some(found) {
-    tests_behind(found.passes, found.failures)
-  } else {
-    "no tests"
-  }
-
-  <button
-    class="plain square toned {mark.name}"
-    aria-label="{names}: {counts}"
-    data-tip="{names}: {counts}"
-    on.click={on.open()}
-  >
-    if mark != :untested { <MarkIcon mark={mark}/> }
-  </button>
+fn counts_in(record: PairRecord?) -> Text {
+  if record is some(found) { tests_behind(found.passes, found.failures) } else { "no tests" }
 }
 
 // The chart has no amounts, so it doesn't use the words that a mix's marks do.
