@@ -47,7 +47,7 @@
 
 ### Names
 - Two names are the same if they differ only in case, in the kind or number of spaces, in the kind of hyphen, in straight, curly or prime marks, in invisible characters or in typesetting, as CaCl₂ and CaCl2, ½ and 1/2, and Cl⁻ and Cl- do. Two single marks count as one double, so `1/2''` is `1/2"`. `1½` is `1 1/2`, and not `11/2`.
-- Anyone can respell their own name. A name that's given up, or whose invitation is withdrawn, is free at once. Tests and taken jars show the present names of their people and materials.
+- Anyone can respell their own name. A withdrawn invitation frees its name. Tests and taken jars show the present names of their people and materials.
 - In "Add an additive" and the chart's "Show only", an additive whose whole name is typed is listed first, and Enter chooses it. If it's already chosen, Enter alone chooses no other, though the arrows or a click can.
 
 ### Amounts and mixes

@@ -50,19 +50,36 @@ fn column(tab: BrowserTab, number: Int) -> List<Text> {
   tab.texts(css("tbody td:nth-child({number})"))
 }
 
+fn record_by_form(tab: BrowserTab, doses: [(Str, Str)], outcome: Str) {
+  for label in ["Tests", "Record a test"] { tab.click(label) }
+  tab.type("Base fluid", "Fresh water")
+  for i, which in ["First", "Second"] {
+    tab.type("{which} additive", doses[i].0)
+    tab.type("{which} amount", doses[i].1)
+  }
+
+  for label in [outcome, "Record test"] { tab.click(label) }
+}
+
+// README.md gives these steps.
 test "a mix with a passed, a failed and an untested pair has failed, until a pass disputes that" {
-  with_common_materials(lead => {
-    _ = lead.send(Server.bench.record(entry(:pass, pair_of(lead, ("Bentonite", 25), ("Lime", 4)))))
-    failed = pair_of(lead, ("Bentonite", 20), ("Starch", 3))
-    _ = lead.send(Server.bench.record(entry(:failure, failed)))
+  play(() => {
+    lead = signed_in("lead")
     tab = lead.open_tab("/")
+    for label in ["Catalog", "Add common materials"] { tab.click(label) }
+    record_by_form(tab, [("Bentonite", "25"), ("Lime", "4")], "Yes, it passed")
+    record_by_form(tab, [("Bentonite", "20"), ("Starch", "3")], "No, it failed")
+    tab.click("Check")
     enter_mix(tab, [("Bentonite", "20"), ("Lime", "2"), ("Starch", "4")])
     expect tab.is_visible("1 pair has failed") and marks_on(tab) == ["Passed", "Failed", "Untested"]
 
-    passed = pair_of(lead, ("Bentonite", 25), ("Starch", 5))
-    _ = lead.send(Server.bench.record(entry(:pass, passed)))
-    wait(2s)
+    tab.click(css(".cell.failed"))
+    tab.click("Record a test")
+    tab.type("First amount", "25")
+    tab.type("Second amount", "5")
+    for label in ["Yes, it passed", "Record test"] { tab.click(label) }
     expect tab.is_visible("1 pair is disputed")
+    expect marks_on(tab) == ["Passed", "Disputed", "Untested"]
   })
 }
 
